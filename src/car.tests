@@ -1,0 +1,59 @@
+const racer = Car {
+  mass: 250,
+  drag_area: 100,
+  rolling_resistance: 500,
+  motor_efficiency: 950,
+  regen_efficiency: 600,
+  electronics: 20,
+  panel_area: 400,
+  panel_efficiency: 240,
+}
+
+// At 25 m/s the tires take 12.2625 N and the air 37.5 N, and a grade of 1% is 24.525 N.
+test "power on the flat, uphill and downhill, worked out by hand" {
+  expect racer.driving_watts(1000, 0, 40) == 20 + 1310     // 1244.06 W / 0.95
+  expect racer.driving_watts(1000, 200, 40) == 20 + 2601   // 2470.31 W / 0.95
+  expect racer.driving_watts(1000, -500, 40) == 20 - 1092  // 1821.56 W * 0.6
+}
+
+test "solar power is rounded down" {
+  expect racer.solar_watts(1000) == 960
+  expect racer.solar_watts(1) == 0
+}
+
+test "it's within a watt of the textbook formula, and never in the car's favor" (
+  car: Car,
+  meters: Meters,
+  grade: Grade,
+  extra_seconds: u16,
+) {
+  seconds = (meters * 36).ceil_div(max_speed * 10) + extra_seconds
+  speed = F64(meters) / F64(seconds)
+  slope = F64(car.rolling_resistance) / 1e5 + F64(grade) / 1e4
+  force = F64(car.mass) * 9.81 * slope + 0.5 * 1.2 * F64(car.drag_area) / 1e3 * speed * speed
+  losses = if force >= 0.0 {
+    1e3 / F64(car.motor_efficiency)
+  } else {
+    F64(car.regen_efficiency) / 1e3
+  }
+
+  excess = F64(car.driving_watts(meters, grade, seconds) - car.electronics) - force * speed * losses
+  expect -1e-6 < excess < 1.0 + 1e-6
+}
+
+test "the most extreme car and road stay in range" {
+  truck = Car {
+    mass: 5000,
+    drag_area: 5000,
+    rolling_resistance: 10_000,
+    motor_efficiency: 100,
+    regen_efficiency: 1000,
+    electronics: 10_000,
+    panel_area: 10_000,
+    panel_efficiency: 1000,
+  }
+
+  expect truck.driving_watts(max_meters, 5000, 120_000) == 41_896_112
+  expect truck.driving_watts(max_meters, -5000, 1 << 26) == 7077
+  expect truck.solar_watts(2000) == 200_000
+}
