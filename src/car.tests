@@ -1,13 +1,4 @@
-const racer = Car {
-  mass: 250,
-  drag_area: 100,
-  rolling_resistance: 500,
-  motor_efficiency: 950,
-  regen_efficiency: 600,
-  electronics: 20,
-  panel_area: 400,
-  panel_efficiency: 240,
-}
+import ./samples { racer }
 
 // At 25 m/s the tires take 12.2625 N and the air 37.5 N, and a grade of 1% is 24.525 N.
 test "power on the flat, uphill and downhill, worked out by hand" {

@@ -1,0 +1,79 @@
+// A race: the car, the road ahead, the forecast, and the rules that a plan has to keep.
+import ./calendar { Hours, Time }
+import ./car { Car, Grade, Meters, SolarWatts, Speed, Watts }
+
+pub const max_joules = 200_000 * 3600  // Twice this has to fit in the table's 32-bit cells.
+
+pub type Joules = Int where 0 <= it <= max_joules
+pub type TickLength = Int where 1 <= it <= 3600  // seconds
+pub type Seconds = Int where 0 <= it <= 1 << 26
+
+pub data Segment { meters: Meters, grade: Grade, limit: Speed }
+
+// A stop lasts for at least its number of seconds.
+pub type Action = drive(Segment) | stop(Time)
+
+// `end` is where the leg ends, in meters along the road.
+pub data Leg { action: Action, end: Size, name: Text = "" }
+
+// A stretch of time in which the panels give a steady power.
+pub data Spell { from: Time, to: Time, watts: SolarWatts }
+
+// The spells are in order and don't overlap. It's dark between them.
+pub data Forecast { spells: List<Spell> }
+
+pub data Race {
+  car: Car,
+  capacity: Joules,
+  reserve: Joules,
+  charge: Joules,  // at the start
+  start: Time,
+  deadline: Time,
+  hours: Hours,
+  tick: TickLength,  // Every leg lasts a whole number of ticks.
+  min_speed: Speed,
+  legs: List<Leg>,
+  forecast: Forecast,
+} where reserve <= charge <= capacity, start <= deadline
+
+// Returns the solar power at this time, and the next time at which it may change.
+pub fn Forecast.at(self, time: Time) -> (SolarWatts, Time) {
+  next = @spells.partition_point(spell => spell.to <= time)
+  spell = @spells.get(next) else return (0, calendar.max_time)
+  if spell.from <= time { (spell.watts, spell.to) } else { (0, spell.from) }
+}
+
+// Whether a leg that takes this long keeps to its speed limit, or serves its whole stop.
+pub spec fn is_lawful(action: Action, seconds: Int) -> Bool {
+  match action {
+    :drive(segment) => segment.meters * 3600 <= segment.limit * 1000 * seconds
+    :stop(required) => seconds >= required
+  }
+}
+
+pub fn Race.fewest_ticks(self, action: Action) -> Seconds {
+  // It's lawful, and nothing faster on the grid is.
+  claim is_lawful(action, result * @tick) and not is_lawful(action, (result - 1) * @tick)
+
+  match action {
+    :drive(segment) => (segment.meters * 3600).ceil_div(segment.limit * 1000 * @tick)
+    :stop(required) => required.ceil_div(@tick)
+  }
+}
+
+// The minimum speed gives way where the limit or the grid leaves no lawful speed above it.
+pub fn Race.most_ticks(self, action: Action) -> Seconds {
+  match action {
+    :drive(segment) =>
+      max(segment.meters * 3600 / (@min_speed * 1000 * @tick), @fewest_ticks(action))
+    :stop(_) => calendar.max_time
+  }
+}
+
+// The power that a leg draws in each of its racing seconds.
+pub fn Race.watts(self, action: Action, seconds: Seconds) -> Watts {
+  match action {
+    :drive(segment) => @car.driving_watts(segment.meters, segment.grade, seconds)
+    :stop(_) => @car.electronics
+  }
+}

@@ -1,0 +1,123 @@
+// Follows a plan one second at a time. This defines what a plan does to the battery, and shares no
+// battery arithmetic with the planner's table.
+import ./calendar { Time }
+import ./car { Watts }
+import ./race { Action, Joules, Race, Seconds, is_lawful }
+
+pub data State { time: Time, charge: Joules }
+
+// A leg that took this many racing seconds, and the state at its end.
+pub data Row { seconds: Seconds, end: State }
+
+pub table Problem | message: Str {
+  too_fast        | "it breaks the speed limit"
+  too_slow        | "it's below the minimum speed"
+  stop_too_short  | "the stop is too short"
+  off_grid        | "it doesn't last a whole number of ticks"
+  below_reserve   | "the battery falls below the reserve"
+  late            | "the deadline passes"
+}
+
+// The leg is counted from 0.
+pub data Violation { leg: Size, problem: Problem }
+
+// Takes the number of racing seconds for each leg.
+pub fn replay(race: Race, plan: [Seconds]) -> List<Row> {
+  require plan.size == race.legs.size
+  claim if succeeds {
+    is_sound(race, result) and every i in 0..plan.size { result[i].seconds == plan[i] }
+  }
+
+  var rows = List<Row>()
+  for index, leg in race.legs {
+    invariant rows.size == index
+    invariant every i in 0..index {
+      rows[i].seconds == plan[i]
+        and is_sound_row(race, race.legs[i].action, state_before(race, rows, i), rows[i])
+    }
+
+    row = follow(race, leg.action, state_before(race, rows, index), plan[index]) catch problem {
+      fail Violation { leg: index, problem }
+    }
+
+    rows.push(row)
+  }
+
+  rows
+}
+
+pub fn state_before(race: Race, rows: [Row], leg: Size) -> State {
+  require leg <= rows.size
+
+  if leg == 0 { State { time: race.start, charge: race.charge } } else { rows[leg - 1].end }
+}
+
+fn follow(race: Race, action: Action, start: State, seconds: Seconds) -> Row {
+  claim if succeeds {
+    result.seconds == seconds and is_sound_row(race, action, start, result)
+  }
+
+  if seconds % race.tick != 0 { fail Problem.off_grid }
+  if seconds < race.fewest_ticks(action) * race.tick {
+    fail if action is :drive(_) { Problem.too_fast } else { Problem.stop_too_short }
+  }
+
+  if seconds > race.most_ticks(action) * race.tick { fail Problem.too_slow }
+  Row { seconds, end: run(race, race.watts(action, seconds), start, seconds) }
+}
+
+fn run(race: Race, watts: Watts, start: State, seconds: Seconds) -> State {
+  claim if succeeds { is_safe_run(race, watts, start, seconds, result) }
+
+  var time = start.time, charge = start.charge, left = seconds
+  while left > 0 {
+    invariant is_safe_run(race, watts, start, seconds - left, State { time, charge })
+
+    if time >= race.deadline { fail Problem.late }
+    (solar, _) = race.forecast.at(time)
+    var next = charge + solar
+    if race.hours.is_open(time) {
+      next -= watts
+      left -= 1
+    }
+
+    if next < race.reserve { fail Problem.below_reserve }
+    charge = min(next, race.capacity)
+    time += 1
+  }
+
+  State { time, charge }
+}
+
+// There's a row for each leg, and each carries on from the one before it.
+pub spec fn is_sound(race: Race, rows: [Row]) -> Bool {
+  rows.size == race.legs.size and every i in 0..rows.size {
+    is_sound_row(race, race.legs[i].action, state_before(race, rows, i), rows[i])
+  }
+}
+
+pub spec fn is_sound_row(race: Race, action: Action, start: State, row: Row) -> Bool {
+  is_lawful(action, row.seconds)
+    and is_safe_run(race, race.watts(action, row.seconds), start, row.seconds, row.end)
+}
+
+// The run has the right length and the exact final charge, and no second of it is below the reserve
+// or past the deadline.
+pub spec fn is_safe_run(race: Race, watts: Int, start: State, seconds: Int, end: State) -> Bool {
+  start.time <= end.time
+    and race.hours.racing_seconds(start.time, end.time) == seconds
+    and end.charge == level(race, watts, start, end.time)
+    and every time in start.time + 1..=end.time {
+      level(race, watts, start, time) >= race.reserve and time <= race.deadline
+    }
+}
+
+// The battery's level at a time. Each second adds the sun's power and, except at night, takes the
+// car's. What doesn't fit in the battery is lost.
+pub spec fn level(race: Race, watts: Int, start: State, time: Int) -> Int {
+  decreases time
+
+  if time <= start.time or time > calendar.max_time { return start.charge }
+  drawn = if race.hours.is_open(time - 1) { watts } else { 0 }
+  min(level(race, watts, start, time - 1) + race.forecast.at(time - 1).0 - drawn, race.capacity)
+}
