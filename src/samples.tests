@@ -34,3 +34,30 @@ pub fn short_race() -> Race {
     forecast: Forecast { spells: [] },
   }
 }
+
+// The same car as `racer`.
+pub const car_text = """
+  mass 250
+  drag_area 0.1
+  rolling_resistance 0.005
+  motor_efficiency 95
+  regen_efficiency 60
+  electronics 20
+  panel_area 4
+  panel_efficiency 24
+  battery 100
+  reserve 10
+  """
+
+pub const race_text = """
+  start 16:58
+  deadline 2/09:00
+  hours 08:00 17:00
+  charge 40.5
+  min_speed 36
+  road 1 0 90  # flat
+  stop 1 Glen  Control
+  road 0.8 -2.5 60 the descent
+  sun 16:00 16:59 500
+  sun 2/07:59 2/12:00 100
+  """

@@ -1,0 +1,216 @@
+// Reads a race from text files, which README.md describes. Each number's range is checked here.
+import ./calendar { Hours, Time }
+import ./car { Car }
+import ./race { Forecast, Leg, Race, Segment, Spell }
+
+pub data Source { name: Text, text: Text }
+pub data Error { message: Text }
+
+type Number = Decimal(5)
+
+// A number is stored as a count of its last decimal place, and `low` and `high` are such counts.
+table Quantity       | places: Int | low: Int | high: Int                            | unit: Str {
+  mass               | 0           | 1        | 5000                                 | " kg"
+  drag_area          | 3           | 0        | 5000                                 | " m²"
+  rolling_resistance | 5           | 0        | 10_000                               | ""
+  motor_efficiency   | 1           | 100      | 1000                                 | "%"
+  regen_efficiency   | 1           | 0        | 1000                                 | "%"
+  electronics        | 0           | 0        | 10_000                               | " W"
+  panel_area         | 2           | 0        | 10_000                               | " m²"
+  panel_efficiency   | 1           | 0        | 1000                                 | "%"
+  battery            | 1           | 0        | race.max_joules / joules_per_unit    | " Wh"
+  reserve            | 1           | 0        | race.max_joules / joules_per_unit    | " Wh"
+  charge             | 1           | 0        | race.max_joules / joules_per_unit    | " Wh"
+  min_speed          | 0           | 1        | car.max_speed                        | " km/h"
+  tick               | 0           | 1        | 3600                                 | " s"
+  length             | 3           | 1        | car.max_meters                       | " km"
+  grade              | 2           | -5000    | 5000                                 | "%"
+  limit              | 0           | 1        | car.max_speed                        | " km/h"
+  stop               | 1           | 0        | calendar.max_time / seconds_per_unit | " minutes"
+  sunshine           | 0           | 0        | 2000                                 | " W/m²"
+}
+
+const joules_per_unit = 360  // a tenth of a Wh
+const seconds_per_unit = 6   // a tenth of a minute
+
+// The other quantities are only parts of a line.
+fn Quantity.is_setting(self) -> Bool { self is not :length | :grade | :limit | :stop | :sunshine }
+
+fn Quantity.read(self, word: Str) -> Int {
+  scale = 10.pow(Number.places - @places)
+  if Number.read(word) is some(number)
+      and number.units % scale == 0
+      and @low <= number.units / scale <= @high {
+    return number.units / scale
+  }
+
+  (low, high, step) = (@text(@low), @text(@high), @text(1))
+  fail Error {
+    message: "{@name} must be from {low} to {high}{@unit}, in steps of {step}, not {word}",
+  }
+}
+
+fn Quantity.text(self, count: Int) -> Text {
+  Number.units(count * 10.pow(Number.places - @places)).text().without_trailing_zeros()
+}
+
+data Sunshine { from: Time, to: Time, irradiance: car.Irradiance }
+
+// What the lines so far have said.
+type Draft {
+  settings: Map<Quantity, Int> = Map(),
+  start: Time? = none,
+  deadline: Time? = none,
+  hours: Hours? = none,
+  legs: List<Leg> = [],
+  sunshine: List<Sunshine> = [],
+}
+
+// The files are read in order, as if they were one.
+pub fn read_race(sources: [Source]) -> Race {
+  var draft = Draft {}
+  for source in sources {
+    for index, line in source.text.lines() {
+      draft.add(words_of(line)) catch error {
+        fail Error { message: "{source.name}:{index + 1}: {error.message}" }
+      }
+    }
+  }
+
+  draft.finish()
+}
+
+// Leaves out a comment, and the byte-order mark that some editors begin a file with.
+pub fn words_of(line: Str) -> List<Str> { line.trim_prefix("\u{feff}").cut('#').0.words().list() }
+
+fn Draft.add(edit self, words: [Str]) {
+  match words {
+    [] => {}
+    ["road", length, grade, limit, ..] => {
+      segment = Segment {
+        meters: Quantity.length.read(length),
+        grade: Quantity.grade.read(grade),
+        limit: Quantity.limit.read(limit),
+      }
+
+      @legs.push(Leg {
+        action: :drive(segment),
+        end: @road_end() + segment.meters,
+        name: words[4..].join(" "),
+      })
+    }
+    ["stop", minutes, ..] => {
+      seconds = Quantity.stop.read(minutes) * seconds_per_unit
+      @legs.push(Leg { action: :stop(seconds), end: @road_end(), name: words[2..].join(" ") })
+    }
+    ["sun", from, to, irradiance] =>
+      @add_sunshine(read_time(from), read_time(to), Quantity.sunshine.read(irradiance))
+    ["start", time] => set_once("start", edit @start, read_time(time))
+    ["deadline", time] => set_once("deadline", edit @deadline, read_time(time))
+    ["hours", open, close] => set_once("hours", edit @hours, read_hours(open, close))
+    ["road", ..] => fail Error { message: "expected: road KM GRADE LIMIT [NAME]" }
+    ["stop", ..] => fail Error { message: "expected: stop MINUTES [NAME]" }
+    ["sun", ..] => fail Error { message: "expected: sun FROM TO SUNSHINE" }
+    ["start" | "deadline", ..] => fail Error { message: "expected: {words[0]} TIME" }
+    ["hours", ..] => fail Error { message: "expected: hours OPEN CLOSE" }
+    [name, ..] => @add_setting(name, words[1..])
+  }
+}
+
+fn Draft.road_end(self) -> Size { @legs.last()?.end else 0 }
+
+fn Draft.add_setting(edit self, name: Str, values: [Str]) {
+  quantity = Quantity.all.first_where(each => each.name == name and each.is_setting())
+    else fail Error { message: "unknown keyword {name}" }
+  [value] = values else fail Error { message: "expected: {name} NUMBER" }
+  if @settings.has(quantity) { fail Error { message: "{name} is given twice" } }
+  @settings[quantity] = quantity.read(value)
+}
+
+fn Draft.add_sunshine(edit self, from: Time, to: Time, irradiance: car.Irradiance) {
+  if to <= from {
+    fail Error { message: "the sunshine must end after it begins" }
+  }
+
+  if @sunshine.last() is some(last) and from < last.to {
+    fail Error { message: "the sunshine begins before the last sun line ends" }
+  }
+
+  @sunshine.push(Sunshine { from, to, irradiance })
+}
+
+fn set_once<T>(name: Str, edit slot: T?, take value: T) {
+  if slot is not none { fail Error { message: "{name} is given twice" } }
+  slot = some(value)
+}
+
+fn read_time(word: Str) -> Time {
+  calendar.parse_time(word)
+    else fail Error { message: "expected a time such as 08:30 or 2/08:30, not {word}" }
+}
+
+fn read_hours(open_word: Str, close_word: Str) -> Hours {
+  (open, close) = (read_time(open_word), read_time(close_word))
+  if not open < close <= calendar.day {
+    fail Error { message: "the hours must open and then close within one day" }
+  }
+
+  Hours { open, close }
+}
+
+fn missing(name: Str) -> Error { Error { message: "there's no {name} line" } }
+
+fn Draft.get(self, quantity: Quantity) -> Int {
+  @settings.get(quantity) else fail missing(quantity.name)
+}
+
+fn Draft.finish(self) -> Race {
+  vehicle = Car {
+    mass: @get(:mass),
+    drag_area: @get(:drag_area),
+    rolling_resistance: @get(:rolling_resistance),
+    motor_efficiency: @get(:motor_efficiency),
+    regen_efficiency: @get(:regen_efficiency),
+    electronics: @get(:electronics),
+    panel_area: @get(:panel_area),
+    panel_efficiency: @get(:panel_efficiency),
+  }
+
+  capacity = @get(:battery) * joules_per_unit
+  reserve = @get(:reserve) * joules_per_unit
+  charge = @get(:charge) * joules_per_unit
+  if charge > capacity {
+    fail Error { message: "the charge is more than the battery holds" }
+  }
+
+  if charge < reserve {
+    fail Error { message: "the charge is already below the reserve" }
+  }
+
+  start = @start else fail missing("start")
+  deadline = @deadline else fail missing("deadline")
+  if deadline < start { fail Error { message: "the deadline is before the start" } }
+  if @road_end() == 0 { fail missing("road") }
+
+  // A race in the dark is allowed, but more likely the forecast's file was left out.
+  if @sunshine.is_empty() { fail missing("sun") }
+  spells = @sunshine.map(sun => Spell {
+    from: sun.from,
+    to: sun.to,
+    watts: vehicle.solar_watts(sun.irradiance),
+  })
+
+  Race {
+    car: vehicle,
+    capacity,
+    reserve,
+    charge,
+    start,
+    deadline,
+    hours: @hours else calendar.all_day,
+    tick: @settings.get(:tick) else 1,
+    min_speed: @get(:min_speed),
+    legs: @legs,
+    forecast: Forecast { spells },
+  }
+}

@@ -1,0 +1,95 @@
+import ./calendar { day }
+import ./samples { car_text, race_text }
+
+fn read(text: Str) -> Race { read_race([Source { name: "in", text }]) }
+
+fn complaint(text: Str) -> Text {
+  _ = read(text) catch error { return error.message }
+  "accepted"
+}
+
+// What's said about the sample race, once a piece of it is replaced.
+fn complaint_with(piece: Str, replacement: Str) -> Text {
+  complaint("{car_text}\n{race_text}".replace(piece, replacement))
+}
+
+test "a race is read from several files" {
+  sources = [
+    Source { name: "car", text: "\u{feff}{car_text}" },
+    Source { name: "race", text: race_text.replace("\n", "\r\n") },
+  ]
+  expect read_race(sources) == Race {
+    car: samples.racer,
+    capacity: 360_000,
+    reserve: 36_000,
+    charge: 145_800,
+    start: 61_080,
+    deadline: day + 9 * 3600,
+    hours: Hours { open: 8 * 3600, close: 17 * 3600 },
+    tick: 1,
+    min_speed: 36,
+    legs: [
+      Leg { action: :drive(Segment { meters: 1000, grade: 0, limit: 90 }), end: 1000 },
+      Leg { action: :stop(60), end: 1000, name: "Glen Control" },
+      Leg {
+        action: :drive(Segment { meters: 800, grade: -250, limit: 60 }),
+        end: 1800,
+        name: "the descent",
+      },
+    ],
+    forecast: Forecast {
+      spells: [
+        Spell { from: 57_600, to: 61_140, watts: 480 },
+        Spell { from: day + 28_740, to: day + 43_200, watts: 96 },
+      ],
+    },
+  }
+}
+
+test complaint {
+  "\nwind 5"                          => "in:2: unknown keyword wind"
+  "grade 5"                           => "in:1: unknown keyword grade"
+  "mass"                              => "in:1: expected: mass NUMBER"
+  "mass 1\nmass 1"                    => "in:2: mass is given twice"
+  "mass 250.5"                        => "in:1: mass must be from 1 to 5000 kg, in steps of 1, not 250.5"
+  "road 0 0 90"                       => "in:1: length must be from 0.001 to 10000 km, in steps of 0.001, not 0"
+  "road 1 x 90"                       => "in:1: grade must be from -50 to 50%, in steps of 0.01, not x"
+  "road 1 0"                          => "in:1: expected: road KM GRADE LIMIT [NAME]"
+  "stop"                              => "in:1: expected: stop MINUTES [NAME]"
+  "sun 8:00 500"                      => "in:1: expected: sun FROM TO SUNSHINE"
+  "sun 8:00 8:00 500"                 => "in:1: the sunshine must end after it begins"
+  "sun 8:00 9:00 5\nsun 8:59 10:00 5" => "in:2: the sunshine begins before the last sun line ends"
+  "start"                             => "in:1: expected: start TIME"
+  "start 8"                           => "in:1: expected a time such as 08:30 or 2/08:30, not 8"
+  "start 8:00\nstart 9:00"            => "in:2: start is given twice"
+  "hours 8:00"                        => "in:1: expected: hours OPEN CLOSE"
+  "hours 8:00 2/07:00"                => "in:1: the hours must open and then close within one day"
+  ""                                  => "there's no mass line"
+}
+
+test complaint_with {
+  "charge 40.5", "charge 100.1" => "the charge is more than the battery holds"
+  "charge 40.5", "charge 9.9"   => "the charge is already below the reserve"
+  "charge 40.5", "charge 10"    => "accepted"
+  "2/09:00", "09:00"            => "the deadline is before the start"
+  "deadline", "#"               => "there's no deadline line"
+  "road", "#"                   => "there's no road line"
+  "sun", "#"                    => "there's no sun line"
+}
+
+// The table's ranges have to fit the types that the numbers are stored in.
+test "both ends of every range are accepted, and nothing beyond them" {
+  is_high = each(false, true)
+  words =
+    Quantity.all.map(quantity => quantity.text(if is_high { quantity.high } else { quantity.low }))
+  var text = "start 0:00\ndeadline 1:00\nstop {words[Int(Quantity.stop)]}\n"
+  text.add("sun 0:00 1:00 {words[Int(Quantity.sunshine)]}\n")
+  text.add("road {words[Int(Quantity.length)..=Int(Quantity.limit)].join(" ")}\n")
+  for quantity in Quantity.all {
+    if quantity.is_setting() { text.add("{quantity.name} {words[Int(quantity)]}\n") }
+    beyond = if is_high { quantity.high + 1 } else { quantity.low - 1 }
+    expect quantity.read(quantity.text(beyond)) fails Error { .. }
+  }
+
+  expect complaint(text) == "accepted"
+}
