@@ -61,3 +61,14 @@ pub const race_text = """
   sun 16:00 16:59 500
   sun 2/07:59 2/12:00 100
   """
+
+// That race, at the speed limits.
+pub const card_text = """
+  leg       km  limit  km/h  seconds        time    Wh  joules  note
+  start  0.000      -     -        -  1/16:58:00  40.5  145800
+  drive  1.000     90  90.0       40  1/16:58:40  31.0  111800
+  stop   1.000      -     -       60  1/16:59:40  33.3  120200  Glen Control
+  drive  1.800     60  60.0       48  2/08:00:28  39.7  143192  the descent; parked at km 1.334 until 2/08:00:00
+  # Finish at 2/08:00:28 with 39.7 Wh.
+
+  """
