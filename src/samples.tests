@@ -1,7 +1,8 @@
 // Races for the other modules' tests.
-import ./calendar
+import random
+import ./calendar { Hours }
 import ./car { Car }
-import ./race { Forecast, Leg, Race, Segment }
+import ./race { Forecast, Leg, Race, Segment, Spell }
 
 // On the flat, a kilometer takes 1,330 W for 40 s, or 784 W for 50 s.
 pub const racer = Car {
@@ -72,3 +73,50 @@ pub const card_text = """
   # Finish at 2/08:00:28 with 39.7 Wh.
 
   """
+
+// A short race in which every rule gets in the way: the battery holds a few segments' worth, the
+// sun changes within a segment, and the nights are a few seconds around midnight.
+pub fn random_race(seed: u64, leg_count: Int, max_meters: Int) -> Race {
+  var rng = random.new(seed)
+  var legs = List<Leg>(), end = 0
+  for _ in 0..leg_count {
+    if rng.chance(0.2) {
+      legs.push(Leg { action: :stop(rng.between(0, 12)), end })
+    } else {
+      segment = Segment {
+        meters: rng.between(1, max_meters),
+        grade: rng.between(-400, 400),
+        limit: rng.between(50, 130),
+      }
+
+      end += segment.meters
+      legs.push(Leg { action: :drive(segment), end })
+    }
+  }
+
+  length = 10 + leg_count * max_meters / 12
+  start = calendar.day - rng.between(0, 2 * length)
+  longest_spell = rng.choice([3, 20, length, 4 * length]) else panic("there are choices")
+  var spells = List<Spell>(), from = start - rng.below(5)
+  while from < start + length {
+    to = from + rng.between(1, longest_spell)
+    if rng.chance(0.8) { spells.push(Spell { from, to, watts: rng.between(0, 2500) }) }
+    from = to
+  }
+
+  reserve = rng.between(0, 10 * max_meters)
+  capacity = reserve + rng.between(0, 100 * max_meters)
+  Race {
+    car: racer,
+    capacity,
+    reserve,
+    charge: rng.between(reserve, capacity),
+    start,
+    deadline: start + rng.between(length / 3, length),
+    hours: Hours { open: rng.below(8), close: calendar.day - rng.below(8) },
+    tick: rng.choice([1, 1, 1, 2, 3]) else panic("there are choices"),
+    min_speed: rng.between(20, 60),
+    legs,
+    forecast: Forecast { spells },
+  }
+}
