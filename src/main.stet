@@ -4,12 +4,14 @@ import io
 import system
 import ./card
 import ./input
+import ./planner
 import ./race { Race }
 
 // Plans a solar car's speed over a long road.
 data Options { command: Command }
 
 type Command =
+  | plan(files: Files)                    // print the speed card with the earliest finish
   | replay(card: cli.File, files: Files)  // check a speed card by following it second by second
 
 type Files = List<cli.File> where it.size > 0
@@ -25,6 +27,10 @@ fn read_race(files: Files) -> Race {
 
 fn run(command: Command) -> Text {
   match command {
+    :plan(files) => {
+      race = read_race(files)
+      card.render(race, planner.plan(race))
+    }
     :replay(card_file, files) => {
       race = read_race(files)
       rows = card.check(race, io.read_text(card_file.path()))
@@ -41,6 +47,7 @@ fn main() -> u8 {
   options = cli.read<Options>("solarplan") catch e { return cli.report(e) }
   output = run(options.command) catch failure {
     return match failure {
+      planner.NoPlan(e) => report(1, "there's no plan: {e.message}")
       card.Mismatch(e) => report(1, "the card doesn't replay: {e.message}")
       input.Error(e) => report(2, e.message)
       io.Error(e) => report(2, "{e}")

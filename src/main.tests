@@ -11,6 +11,15 @@ fn refusal(exit_code: Int, message: Str) -> CommandResult {
   CommandResult { exit_code, stderr: "solarplan: {message}\n" }
 }
 
+test "a race is planned" with scenarios {
+  with_tool(() => {
+    expect run_command("plan car race") == CommandResult { stdout: card_text }
+    scenarios.write_file("race", race_text.replace("2/09:00", "17:00"))
+    expect run_command("plan car race")
+      == refusal(1, "there's no plan: even at the speed limits, the finish is after the deadline")
+  })
+}
+
 test "a card is replayed" with scenarios {
   with_tool(() => {
     expect run_command("replay card car race")

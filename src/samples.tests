@@ -24,7 +24,7 @@ pub fn short_race() -> Race {
     reserve: 10_000,
     charge: 80_000,
     start: 0,
-    deadline: 2 * calendar.day,
+    deadline: calendar.day + 200,
     hours: calendar.all_day,
     tick: 1,
     min_speed: 36,
@@ -94,7 +94,7 @@ pub fn random_race(seed: u64, leg_count: Int, max_meters: Int) -> Race {
     }
   }
 
-  length = 10 + leg_count * max_meters / 12
+  length = 20 + leg_count * max_meters / 10
   start = calendar.day - rng.between(0, 2 * length)
   longest_spell = rng.choice([3, 20, length, 4 * length]) else panic("there are choices")
   var spells = List<Spell>(), from = start - rng.below(5)
@@ -112,10 +112,10 @@ pub fn random_race(seed: u64, leg_count: Int, max_meters: Int) -> Race {
     reserve,
     charge: rng.between(reserve, capacity),
     start,
-    deadline: start + rng.between(length / 3, length),
+    deadline: start + rng.between(length / 2, length),
     hours: Hours { open: rng.below(8), close: calendar.day - rng.below(8) },
     tick: rng.choice([1, 1, 1, 2, 3]) else panic("there are choices"),
-    min_speed: rng.between(20, 60),
+    min_speed: rng.between(15, 50),
     legs,
     forecast: Forecast { spells },
   }

@@ -1,0 +1,73 @@
+// Finds the earliest finish by dynamic programming. It fills the table a layer at a time, and then
+// walks back from the finish to recover the plan.
+import ./layer { Layer, Window }
+import ./race { Joules, Leg, Race, Seconds }
+import ./replay { Row }
+import ./timeline { Timeline }
+
+pub table NoPlan    | message: Str {
+  too_little_time   | "even at the speed limits, the finish is after the deadline"
+  too_little_energy | "every way to finish by the deadline takes the battery below the reserve"
+}
+
+// Of the plans that finish earliest, this returns one that has the most charge left.
+pub fn plan(race: Race) -> List<Row> {
+  // This holds because every plan is replayed before it's returned.
+  claim if succeeds { replay.is_sound(race, result) }
+
+  last_tick = race.hours.racing_seconds(race.start, race.deadline) / race.tick
+  if race.legs.sum(leg => race.fewest_ticks(leg.action)) > last_tick { fail NoPlan.too_little_time }
+  route = search(race, last_tick) else fail NoPlan.too_little_energy
+
+  rows = replay.replay(race, route.map(step => step.seconds)) catch violation {
+    panic("the plan is unsound at leg {violation.leg}: {violation.problem.message}")
+  }
+
+  for index, row in rows {
+    if row.end.charge != route[index].charge {
+      panic("the table and the replay differ at leg {index}")
+    }
+  }
+
+  rows
+}
+
+// A leg's time, and the charge that the table has at its end.
+data Step { seconds: Seconds, charge: Joules }
+
+fn search(race: Race, last_tick: Size) -> List<Step>? {
+  timeline = Timeline.new(race, last_tick)
+  windows = windows_toward(race, race.legs, Window { first: 0, end: last_tick + 1 })
+  var layers: List<Layer> = [Layer.at_start(race.charge)]
+  for index, leg in race.legs {
+    var next = Layer.empty()
+    next.advance(layers[index], race, timeline, leg.action, windows[index])
+    if next.is_empty() { return none }
+    layers.push(next)
+  }
+
+  var steps = List<Step>(), tick = layers[race.legs.size].first
+  for index, leg in reverse race.legs {
+    charge =
+      layers[index + 1].get(tick) else panic("the route only visits ticks that can be reached")
+    departure = layers[index].departure(race, timeline, leg.action, tick, charge)
+    steps.push(Step { seconds: (tick - departure) * race.tick, charge })
+    tick = departure
+  }
+
+  steps.reversed()
+}
+
+// For each leg, the ticks at its end from which the last leg could end within `goal`.
+fn windows_toward(race: Race, legs: [Leg], goal: Window) -> List<Window> {
+  var windows = List<Window>(), window = goal
+  for leg in reverse legs {
+    windows.push(window)
+    window = Window {
+      first: window.first - race.most_ticks(leg.action),
+      end: window.end - race.fewest_ticks(leg.action),
+    }
+  }
+
+  windows.reversed()
+}

@@ -1,0 +1,70 @@
+import ./car
+import ./model
+import ./race { Forecast, Spell }
+import ./samples { random_race, short_race }
+
+fn finish(race: Race) -> model.State? {
+  rows = plan(race) catch _ { return none }
+  end = rows[rows.size - 1].end
+  (end.time, end.charge)
+}
+
+fn seconds(race: Race) -> List<Int> { plan(race).map(row => Int(row.seconds)) }
+
+test "no plan at all finishes sooner, or as soon with more charge" (seed: u64) {
+  race = random_race(seed, 4, 80)
+  expect finish(race) == model.best_finish(race, keep_all: true)
+}
+
+test "longer races agree with the plain table" (seed: u64) {
+  race = random_race(seed, 9, 120)
+  expect finish(race) == model.best_finish(race, keep_all: false)
+}
+
+// Both tests above would pass if every race were impossible, or could be driven flat out.
+test "the random races are a mix of easy, tight and impossible ones" {
+  var easy = 0, tight = 0, impossible = 0
+  for seed in 0..100 {
+    race = random_race(u64(seed), 4, 80)
+    total = seconds(race).sum() catch _ {
+      impossible += 1
+      continue
+    }
+
+    fastest = race.legs.sum(leg => race.fewest_ticks(leg.action)) * race.tick
+    if total == fastest { easy += 1 } else { tight += 1 }
+  }
+
+  expect easy >= 10 and tight >= 20 and impossible >= 10
+}
+
+test "with energy to spare, the car drives at the limit" {
+  expect seconds(short_race()) == [40, 60]
+}
+
+test "the last joule above the reserve is used" {
+  expect seconds(Race { ..short_race(), reserve: 25_600 }) == [40, 60]
+  expect seconds(Race { ..short_race(), reserve: 25_601 }) == [41, 60]
+}
+
+test "the car stays at a stop until it has the charge to go on" {
+  race = short_race()
+  dawn = Race {
+    ..race,
+    car: car.Car { ..race.car, electronics: 0 },
+    charge: race.reserve,
+    deadline: 2000,
+    min_speed: 90,
+    legs: race.legs.reversed(),
+    forecast: Forecast { spells: [Spell { from: 500, to: 2000, watts: 310 }] },
+  }
+
+  // The segment takes (1310 - 310) * 40 J, which is 129.03 s of sun.
+  expect seconds(dawn) == [500 + 130, 40]
+}
+
+test "an impossible race says what it lacks" {
+  expect seconds(Race { ..short_race(), deadline: 100 }) == [40, 60]
+  expect plan(Race { ..short_race(), deadline: 99 }) fails :too_little_time
+  expect plan(Race { ..short_race(), charge: 20_000 }) fails :too_little_energy
+}
