@@ -35,19 +35,51 @@ pub fn plan(race: Race) -> List<Row> {
 // A leg's time, and the charge that the table has at its end.
 data Step { seconds: Seconds, charge: Joules }
 
+// The table would take gigabytes, so it's cut into spans of about √n legs, and only the layer that
+// begins each span is saved. The walk back then works out one span at a time again.
 fn search(race: Race, last_tick: Size) -> List<Step>? {
   timeline = Timeline.new(race, last_tick)
   windows = windows_toward(race, race.legs, Window { first: 0, end: last_tick + 1 })
-  var layers: List<Layer> = [Layer.at_start(race.charge)]
+  span = max(race.legs.size.isqrt(), 1)
+
+  var saved = List<Layer>(), current = Layer.at_start(race.charge), next = Layer.empty()
   for index, leg in race.legs {
+    if index % span == 0 { saved.push(current) }
+    next.advance(current, race, timeline, leg.action, windows[index])
+    if next.is_empty() { return none }
+    swap(edit current, edit next)
+  }
+
+  var steps = List<Step>(), tick = current.first
+  while saved.pop() is some(start) {
+    first_leg = saved.size * span
+    legs = race.legs[first_leg..].first_items(span)
+    tick = walk_back(race, timeline, start, legs, tick, edit steps)
+  }
+
+  steps.reversed()
+}
+
+// Adds the steps of a span that ends at the tick `goal`, last first, and returns the tick at which
+// it begins. Only the cells that could lead to `goal` are worked out, which is usually few of them.
+fn walk_back(
+  race: Race,
+  timeline: Timeline,
+  take start: Layer,
+  legs: [Leg],
+  goal: Size,
+  edit steps: List<Step>,
+) -> Size {
+  windows = windows_toward(race, legs, Window { first: goal, end: goal + 1 })
+  var layers: List<Layer> = [start]
+  for index, leg in legs {
     var next = Layer.empty()
     next.advance(layers[index], race, timeline, leg.action, windows[index])
-    if next.is_empty() { return none }
     layers.push(next)
   }
 
-  var steps = List<Step>(), tick = layers[race.legs.size].first
-  for index, leg in reverse race.legs {
+  var tick = goal
+  for index, leg in reverse legs {
     charge =
       layers[index + 1].get(tick) else panic("the route only visits ticks that can be reached")
     departure = layers[index].departure(race, timeline, leg.action, tick, charge)
@@ -55,7 +87,7 @@ fn search(race: Race, last_tick: Size) -> List<Step>? {
     tick = departure
   }
 
-  steps.reversed()
+  tick
 }
 
 // For each leg, the ticks at its end from which the last leg could end within `goal`.

@@ -21,7 +21,12 @@ test "longer races agree with the plain table" (seed: u64) {
   expect finish(race) == model.best_finish(race, keep_all: false)
 }
 
-// Both tests above would pass if every race were impossible, or could be driven flat out.
+test "the last span may be of any length" {
+  race = random_race(u64(each(0..4)), each(1..=12), 40)
+  expect finish(race) == model.best_finish(race, keep_all: false)
+}
+
+// The tests above would pass if every race were impossible, or could be driven flat out.
 test "the random races are a mix of easy, tight and impossible ones" {
   var easy = 0, tight = 0, impossible = 0
   for seed in 0..100 {
