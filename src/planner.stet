@@ -15,10 +15,7 @@ pub fn plan(race: Race) -> List<Row> {
   // This holds because every plan is replayed before it's returned.
   claim if succeeds { replay.is_sound(race, result) }
 
-  last_tick = race.hours.racing_seconds(race.start, race.deadline) / race.tick
-  if race.legs.sum(leg => race.fewest_ticks(leg.action)) > last_tick { fail NoPlan.too_little_time }
-  route = search(race, last_tick) else fail NoPlan.too_little_energy
-
+  route = best_route(race)
   rows = replay.replay(race, route.map(step => step.seconds)) catch violation {
     panic("the plan is unsound at leg {violation.leg}: {violation.problem.message}")
   }
@@ -34,6 +31,22 @@ pub fn plan(race: Race) -> List<Row> {
 
 // A leg's time, and the charge that the table has at its end.
 data Step { seconds: Seconds, charge: Joules }
+
+// A cell doesn't depend on later ticks, so a short table that reaches the finish has the same
+// answer as a long one. Starting short means that a generous deadline costs nothing.
+fn best_route(race: Race) -> List<Step> {
+  available = race.hours.racing_seconds(race.start, race.deadline) / race.tick
+  fastest = race.legs.sum(leg => race.fewest_ticks(leg.action))
+  if fastest > available { fail NoPlan.too_little_time }
+
+  var slack = fastest + 1
+  loop {
+    last_tick = min(fastest + slack, available)
+    if search(race, last_tick) is some(route) { return route }
+    if last_tick == available { fail NoPlan.too_little_energy }
+    slack *= 2
+  }
+}
 
 // The table would take gigabytes, so it's cut into spans of about √n legs, and only the layer that
 // begins each span is saved. The walk back then works out one span at a time again.

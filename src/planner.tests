@@ -1,3 +1,4 @@
+import ./calendar
 import ./car
 import ./model
 import ./race { Forecast, Spell }
@@ -66,6 +67,11 @@ test "the car stays at a stop until it has the charge to go on" {
 
   // The segment takes (1310 - 310) * 40 J, which is 129.03 s of sun.
   expect seconds(dawn) == [500 + 130, 40]
+}
+
+test "a distant deadline doesn't change the plan" {
+  race = Race { ..short_race(), reserve: 40_000 }
+  expect plan(Race { ..race, deadline: calendar.max_time }) == plan(Race { ..race, deadline: 120 })
 }
 
 test "an impossible race says what it lacks" {
