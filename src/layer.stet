@@ -1,29 +1,52 @@
 // One row of the table: for each tick at which the car could end a leg, the most charge that it
 // could have then. More charge is never worse, so that's all that the later legs need to know.
-import ./car { Watts }
+import ./kernel { Departures, Pace, unreachable }
 import ./race { Action, Joules, Race }
-import ./timeline { Timeline }
+import ./timeline { Timeline, margin }
 
 // The ticks from `first` up to, but not including, `end`.
 pub data Window { first: Int, end: Int }
 
-const unreachable: i32 = -1_000_000_000
-
-// It covers just the ticks from the first that can be reached to the last.
-pub type Layer { pub readonly first: Size = 0, cells: List<i32> = [] }
+// It covers just the ticks from the first that can be reached to the last. They're somewhere in
+// `cells`, whose first item is for the tick `origin`, with unreachable margins around them.
+pub type Layer {
+  pub readonly first: Size = 0,
+  pub readonly end: Size = 0,
+  origin: Int = 0,
+  cells: List<i32> = [],
+}
 
 pub fn Layer.empty() -> Layer { Layer {} }
 
-pub fn Layer.at_start(charge: Joules) -> Layer { Layer { cells: [i32(charge)] } }
+pub fn Layer.at_start(charge: Joules) -> Layer {
+  var layer = Layer {}
+  layer.cover(0, 1)
+  layer.cells[margin] = i32(charge)
+  layer
+}
 
-pub fn Layer.end(self) -> Size { @first + @cells.size }
+pub fn Layer.is_empty(self) -> Bool { @first == @end }
 
-pub fn Layer.is_empty(self) -> Bool { @cells.is_empty() }
+pub fn Layer.get(self, tick: Int) -> Joules? { Joules.of(try @cells.get(tick - @origin)) }
 
-pub fn Layer.get(self, tick: Int) -> Joules? { Joules.of(try @cells.get(tick - @first)) }
+fn Layer.with_margins(self) -> Departures {
+  origin = @first - margin
+  Departures { origin, cells: @cells[origin - @origin..@end + margin - @origin] }
+}
 
-// One way to do a leg.
-data Pace { ticks: Size, watts: Watts }
+// Reuses the memory, and leaves the cells between the margins for the caller to fill.
+fn Layer.cover(edit self, first: Size, end: Size) {
+  (@first, @end, @origin) = (first, end, first - margin)
+  size = end - first + 2 * margin
+  @cells.truncate(size)
+  @cells.grow_to(size, unreachable)
+  @cells[..margin].fill(unreachable)
+  @cells[size - margin..].fill(unreachable)
+}
+
+fn pace_of(race: Race, action: Action, ticks: Size) -> Pace {
+  Pace { ticks, seconds: ticks * race.tick, watts: race.watts(action, ticks * race.tick) }
+}
 
 // The paces that take up to `most` ticks, fastest first. A stop has only its shortest, since
 // staying longer is handled a tick at a time.
@@ -31,10 +54,7 @@ fn paces(race: Race, action: Action, most: Int) -> List<Pace> {
   fewest = race.fewest_ticks(action)
   slowest = if action is :stop(_) { fewest } else { race.most_ticks(action) }
   count = max(min(slowest, most) - fewest + 1, 0)
-  List.filled_by(count, i => Pace {
-    ticks: fewest + i,
-    watts: race.watts(action, (fewest + i) * race.tick),
-  })
+  List.filled_by(count, i => pace_of(race, action, fewest + i))
 }
 
 // The charge on ending the next leg at this tick and this pace.
@@ -55,35 +75,30 @@ pub fn Layer.advance(
 ) {
   // A long stay grows out of a shorter one, so a stop can't skip its early ticks.
   earliest = before.first + race.fewest_ticks(action)
-  @first = if action is :stop(_) { earliest } else { max(earliest, wanted.first) }
-  end = min(before.end() + race.most_ticks(action), wanted.end)
+  first = if action is :stop(_) { earliest } else { max(earliest, wanted.first) }
+  end = max(min(before.end + race.most_ticks(action), wanted.end), first)
+  @cover(first, end)
+
   choices = paces(race, action, end - 1 - before.first)
+  departures = before.with_margins()
+  kernel.fill(departures, timeline, choices, first, edit @cells[margin..margin + end - first])
 
-  @cells.clear()
-  for tick in @first..end {
-    best = choices.filter_map(pace => before.arrive(timeline, pace, tick)).max()
-    @cells.push(if best is some(charge) { i32(charge) } else { unreachable })
-  }
-
-  if action is :stop(_) { @linger(timeline, race.car.electronics) }
+  if action is :stop(_) { @linger(timeline, pace_of(race, action, 1)) }
   @trim()
 }
 
 // Lets the car stay at a stop for as long as it likes.
-fn Layer.linger(edit self, timeline: Timeline, watts: Watts) {
-  for tick in @first + 1..@end() {
-    if @arrive(timeline, Pace { ticks: 1, watts }, tick) is some(charge) {
-      @cells[tick - @first] = max(@cells[tick - @first], i32(charge))
+fn Layer.linger(edit self, timeline: Timeline, one_tick: Pace) {
+  for tick in @first + 1..@end {
+    if @arrive(timeline, one_tick, tick) is some(charge) {
+      @cells[tick - @origin] = max(@cells[tick - @origin], i32(charge))
     }
   }
 }
 
 fn Layer.trim(edit self) {
-  last = @cells.find_last_where(cell => cell != unreachable) else -1
-  @cells.truncate(last + 1)
-  skipped = @cells.find_where(cell => cell != unreachable) else 0
-  @cells.remove_range(0, skipped)
-  @first += skipped
+  while @first < @end and @get(@first) is none { @first += 1 }
+  while @first < @end and @get(@end - 1) is none { @end -= 1 }
 }
 
 // Undoes `advance` for one of its cells, and returns the tick in this layer that it came from. If
@@ -96,18 +111,8 @@ pub fn Layer.departure(
   arrival: Size,
   charge: Joules,
 ) -> Size {
-  choices = paces(race, action, arrival - @first)
-  if action is :drive(_) {
-    pace = choices.first_where(pace => @arrive(timeline, pace, arrival) == charge)
-      else panic("every cell comes from one in the layer before")
-    return arrival - pace.ticks
-  }
-
-  for tick in reverse @first..=arrival - choices[0].ticks {
-    if @arrive(timeline, Pace { ticks: arrival - tick, watts: choices[0].watts }, arrival)
-        == charge {
-      return tick
-    }
+  for ticks in race.fewest_ticks(action)..=min(race.most_ticks(action), arrival - @first) {
+    if @arrive(timeline, pace_of(race, action, ticks), arrival) == charge { return arrival - ticks }
   }
 
   panic("every cell comes from one in the layer before")

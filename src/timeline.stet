@@ -11,11 +11,14 @@ pub fn Period.net_watts(self, watts: Watts) -> Int {
   @solar - if @is_open { watts } else { 0 }
 }
 
+// Vector code reads a little way past both ends of the grid.
+pub const margin = 64
+
 // Ticks count racing seconds from the start, so the table has no cells for the nights.
 pub type Timeline {
   pub readonly capacity: Joules,
   pub readonly reserve: Joules,
-  pub readonly times: List<i32>,  // the time of each tick
+  times: List<i32>,  // the time of each tick, with the first and last repeated in the margins
   pub readonly periods: List<Period>,
 }
 
@@ -28,11 +31,19 @@ pub fn Timeline.new(race: Race, last_tick: Size) -> Timeline {
     start = end
   }
 
-  times = List.filled_by(last_tick + 1, tick => i32(race.hours.after(race.start, tick * race.tick)))
+  times = List.filled_by(last_tick + 1 + 2 * margin, index => {
+    tick = (index - margin).clamp(0, last_tick)
+    i32(race.hours.after(race.start, tick * race.tick))
+  })
+
   Timeline { capacity: race.capacity, reserve: race.reserve, times, periods }
 }
 
-// The periods that have at least one second between two times.
+pub fn Timeline.time(self, tick: Int) -> Int { @times[tick + margin] }
+
+pub fn Timeline.times_from(self, tick: Int) -> [i32] { @times[tick + margin..] }
+
+// The periods that end after `start` and begin before `end`.
 pub fn Timeline.periods_between(self, start: Int, end: Int) -> [Period] {
   later = @periods[@periods.partition_point(period => period.end <= start)..]
   later[..later.partition_point(period => period.start < end)]
@@ -41,7 +52,7 @@ pub fn Timeline.periods_between(self, start: Int, end: Int) -> [Period] {
 // The charge at tick `to`, after a steady draw since tick `from`. Returns none if it dips below the
 // reserve on the way.
 pub fn Timeline.carry(self, charge: Joules, watts: Watts, from: Size, to: Size) -> Joules? {
-  (start, end) = (Int(@times[from]), Int(@times[to]))
+  (start, end) = (@time(from), @time(to))
   var level = charge
   for period in @periods_between(start, end) {
     seconds = min(end, period.end) - max(start, period.start)

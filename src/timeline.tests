@@ -13,7 +13,7 @@ test "ticks skip the night, and a period ends wherever the sun or the hours chan
   }
 
   timeline = Timeline.new(race, 4)
-  expect timeline.times == [190, 194, 198, day + 102, day + 106]
+  expect timeline.times_from(0)[..5] == [190, 194, 198, day + 102, day + 106]
   expect timeline.periods.map(period => Int(period.end))
     == [195, 200, 300, day, day + 100, day + 150]
   expect timeline.periods.map(period => period.net_watts(10)) == [-10, -3, 7, 0, 0, -10]
@@ -29,9 +29,9 @@ test "a period at a time gives the same charge as a second at a time" (
   last_tick = race.hours.racing_seconds(race.start, race.deadline) / race.tick
   timeline = Timeline.new(race, last_tick)
   from = Int(skip) % (last_tick + 1)
-  var level: Int = race.charge, has_dipped = false, time = Int(timeline.times[from])
+  var level: Int = race.charge, has_dipped = false, time = timeline.time(from)
   for to in from..=last_tick {
-    while time < timeline.times[to] {
+    while time < timeline.time(to) {
       sun = race.forecast.spells
         .filter(spell => spell.from <= time < spell.to)
         .sum(spell => spell.watts)
