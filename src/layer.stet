@@ -4,6 +4,10 @@ import ./kernel { Departures, Pace, unreachable }
 import ./race { Action, Joules, Race }
 import ./timeline { Timeline, margin }
 
+// The ticks that a thread takes at a time. A cell depends only on the layer before, so the answer
+// is the same however they're shared out.
+const chunk_size = 1024
+
 // The ticks from `first` up to, but not including, `end`.
 pub data Window { first: Int, end: Int }
 
@@ -81,7 +85,9 @@ pub fn Layer.advance(
 
   choices = paces(race, action, end - 1 - before.first)
   departures = before.with_margins()
-  kernel.fill(departures, timeline, choices, first, edit @cells[margin..margin + end - first])
+  @cells[margin..margin + end - first].parallel_chunks(chunk_size, (at, edit chunk) => {
+    kernel.fill(departures, timeline, choices, first + at, edit chunk)
+  })
 
   if action is :stop(_) { @linger(timeline, pace_of(race, action, 1)) }
   @trim()

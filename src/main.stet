@@ -1,5 +1,6 @@
 // The command line and the files. README.md has the usage and the exit codes.
 import cli
+import cores
 import io
 import system
 import ./card
@@ -11,12 +12,18 @@ import ./race { Race }
 data Options { command: Command }
 
 type Command =
-  | plan(files: Files)                    // print the speed card with the earliest finish
+  | plan(files: Files, PlanOptions)       // print the speed card with the earliest finish
   | replay(card: cli.File, files: Files)  // check a speed card by following it second by second
 
+data PlanOptions {
+  threads: Threads?,  // use at most this many threads, and not one for each core
+}
+
+type Threads = Int where it >= 1, "must be at least 1"
 type Files = List<cli.File> where it.size > 0
 
 Options is cli.Cli { command as "COMMAND" }
+PlanOptions is cli.Cli { threads as "-j --threads" }
 
 fn read_race(files: Files) -> Race {
   input.read_race(files.map(file => input.Source {
@@ -27,7 +34,8 @@ fn read_race(files: Files) -> Race {
 
 fn run(command: Command) -> Text {
   match command {
-    :plan(files) => {
+    :plan(files, options) => {
+      if options.threads is some(count) { cores.at_most(count) }
       race = read_race(files)
       card.render(race, planner.plan(race))
     }

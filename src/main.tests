@@ -14,6 +14,7 @@ fn refusal(exit_code: Int, message: Str) -> CommandResult {
 test "a race is planned" with scenarios {
   with_tool(() => {
     expect run_command("plan car race") == CommandResult { stdout: card_text }
+    expect run_command("plan --threads 1 car race") == CommandResult { stdout: card_text }
     scenarios.write_file("race", race_text.replace("2/09:00", "17:00"))
     expect run_command("plan car race")
       == refusal(1, "there's no plan: even at the speed limits, the finish is after the deadline")
@@ -34,6 +35,7 @@ test "bad input is refused" with scenarios {
   with_tool(() => {
     expect run_command("replay card car x") == refusal(2, "\"x\": no such file or folder")
     expect run_command("replay card car car") == refusal(2, "car:1: mass is given twice")
+    expect run_command("plan --threads 0 car race").exit_code == 2
     expect run_command("replay card").exit_code == 2
   })
 }
