@@ -21,7 +21,10 @@ pub fn render(race: Race, rows: [Row]) -> Text {
   require rows.size == race.legs.size
 
   start = replay.state_before(race, rows, 0)
-  var lines: List<List<Text>> = [heading, line_of(["start", km(0), "-", "-", "-"], start, "")]
+  var lines: List<List<Text>> = [
+    heading,
+    line_of(["start", km(race.position), "-", "-", "-"], start, ""),
+  ]
   for index, leg in race.legs {
     row = rows[index]
     var notes = night_notes(race, leg, replay.state_before(race, rows, index).time, row)

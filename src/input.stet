@@ -22,6 +22,7 @@ table Quantity       | places: Int | low: Int | high: Int                       
   reserve            | 1           | 0        | race.max_joules / joules_per_unit    | " Wh"
   charge             | 1           | 0        | race.max_joules / joules_per_unit    | " Wh"
   min_speed          | 0           | 1        | car.max_speed                        | " km/h"
+  start_km           | 3           | 0        | 1_000_000_000                        | " km"
   tick               | 0           | 1        | 3600                                 | " s"
   length             | 3           | 1        | car.max_meters                       | " km"
   grade              | 2           | -5000    | 5000                                 | "%"
@@ -158,6 +159,17 @@ fn read_hours(open_word: Str, close_word: Str) -> Hours {
   Hours { open, close }
 }
 
+// What's left of a leg for a car at this position. A stop right there is still to be served.
+fn part_ahead(leg: Leg, position: Size) -> Leg? {
+  match leg.action {
+    :stop(_) => if leg.end >= position { leg } else { none }
+    :drive(segment) => {
+      meters = try car.Meters.of(min(segment.meters, leg.end - position))
+      Leg { ..leg, action: :drive(Segment { ..segment, meters }) }
+    }
+  }
+}
+
 fn missing(name: Str) -> Error { Error { message: "there's no {name} line" } }
 
 fn Draft.get(self, quantity: Quantity) -> Int {
@@ -191,6 +203,8 @@ fn Draft.finish(self) -> Race {
   deadline = @deadline else fail missing("deadline")
   if deadline < start { fail Error { message: "the deadline is before the start" } }
   if @road_end() == 0 { fail missing("road") }
+  position = @settings.get(:start_km) else 0
+  if position >= @road_end() { fail Error { message: "start_km leaves no road to drive" } }
 
   // A race in the dark is allowed, but more likely the forecast's file was left out.
   if @sunshine.is_empty() { fail missing("sun") }
@@ -210,7 +224,8 @@ fn Draft.finish(self) -> Race {
     hours: @hours else calendar.all_day,
     tick: @settings.get(:tick) else 1,
     min_speed: @get(:min_speed),
-    legs: @legs,
+    position,
+    legs: @legs.filter_map(leg => part_ahead(leg, position)),
     forecast: Forecast { spells },
   }
 }

@@ -46,6 +46,13 @@ test "a race is read from several files" {
   }
 }
 
+test "start_km drops the road behind the car" {
+  whole = read("{car_text}\n{race_text}").legs
+  expect read("{car_text}\n{race_text}\nstart_km 1").legs == whole[1..]
+  expect read("{car_text}\n{race_text}\nstart_km 1.3").legs
+    == [Leg { ..whole[2], action: :drive(Segment { meters: 500, grade: -250, limit: 60 }) }]
+}
+
 test complaint {
   "\nwind 5"                          => "in:2: unknown keyword wind"
   "grade 5"                           => "in:1: unknown keyword grade"
@@ -71,6 +78,7 @@ test complaint_with {
   "charge 40.5", "charge 100.1" => "the charge is more than the battery holds"
   "charge 40.5", "charge 9.9"   => "the charge is already below the reserve"
   "charge 40.5", "charge 10"    => "accepted"
+  "# flat", "\nstart_km 1.8"    => "start_km leaves no road to drive"
   "2/09:00", "09:00"            => "the deadline is before the start"
   "deadline", "#"               => "there's no deadline line"
   "road", "#"                   => "there's no road line"
@@ -85,6 +93,7 @@ test "both ends of every range are accepted, and nothing beyond them" {
   var text = "start 0:00\ndeadline 1:00\nstop {words[Int(Quantity.stop)]}\n"
   text.add("sun 0:00 1:00 {words[Int(Quantity.sunshine)]}\n")
   text.add("road {words[Int(Quantity.length)..=Int(Quantity.limit)].join(" ")}\n")
+  text.add("road 10000 0 100\n".repeat(100))  // start_km has to be on the road.
   for quantity in Quantity.all {
     if quantity.is_setting() { text.add("{quantity.name} {words[Int(quantity)]}\n") }
     beyond = if is_high { quantity.high + 1 } else { quantity.low - 1 }

@@ -21,6 +21,19 @@ test "a race is planned" with scenarios {
   })
 }
 
+test "the next morning's plan begins where the car is parked" with scenarios {
+  with_tool(() => {
+    scenarios.write_file("race", race_text.replace("16:58", "2/07:59\nstart_km 1.334"))
+    expect run_command("plan car race").stdout == """
+      leg       km  limit  km/h  seconds        time    Wh  joules  note
+      start  1.334      -     -        -  2/07:59:00  40.5  145800
+      drive  1.800     60  59.9       28  2/08:00:28  45.2  162732  the descent; parked at km 1.334 until 2/08:00:00
+      # Finish at 2/08:00:28 with 45.2 Wh.
+
+      """
+  })
+}
+
 test "a card is replayed" with scenarios {
   with_tool(() => {
     expect run_command("replay card car race")

@@ -32,6 +32,7 @@ pub data Race {
   hours: Hours,
   tick: TickLength,  // Every leg lasts a whole number of ticks.
   min_speed: Speed,
+  position: Size = 0,  // where the first leg begins, in meters along the road
   legs: List<Leg>,
   forecast: Forecast,
 } where reserve <= charge <= capacity, start <= deadline
