@@ -1,3 +1,4 @@
+import ./planner
 import ./samples { car_text, card_text, race_text }
 
 fn sample_race() -> Race {
@@ -19,6 +20,12 @@ test "a card has a line for each leg, and says where the night is spent" {
 test "midnight isn't a night if the race runs all day" {
   race = Race { ..samples.short_race(), start: calendar.day - 10 }
   expect not render(race, replay.replay(race, [40, 60])).contains("parked")
+}
+
+test "every planned card replays, with the same levels" (seed: u64) {
+  race = samples.random_race(seed, 6, 100)
+  rows = planner.plan(race) catch _ { return }
+  expect check(race, render(race, rows)) == rows
 }
 
 test verdict_with {

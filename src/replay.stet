@@ -121,3 +121,15 @@ pub spec fn level(race: Race, watts: Int, start: State, time: Int) -> Int {
   drawn = if race.hours.is_open(time - 1) { watts } else { 0 }
   min(level(race, watts, start, time - 1) + race.forecast.at(time - 1).0 - drawn, race.capacity)
 }
+
+// This is why the table only needs the most charge for each time.
+pub proof fn more_charge_never_hurts(
+  race: Race,
+  watts: Int,
+  poorer: State,
+  richer: State,
+  time: Int,
+) {
+  require poorer.time == richer.time, poorer.charge <= richer.charge
+  claim level(race, watts, poorer, time) <= level(race, watts, richer, time)
+}
