@@ -18,6 +18,21 @@ expect_text() {
   grep -qF -- "$2" "$1" || { echo "expected '$2' in $1, but got: $(cat "$1")"; exit 1; }
 }
 
+# README.md's example.
+cp "$(dirname "$0")"/../example/*.txt .
+expect_exit 0 "$PROGRAM" plan car.txt road.txt today.txt
+diff card.txt out
+expect_exit 0 "$PROGRAM" replay card.txt car.txt road.txt today.txt
+expect_text out 'The card replays exactly.'
+
+sed 's/ 640$/ 600/' today.txt > cloudier.txt
+expect_exit 1 "$PROGRAM" replay card.txt car.txt road.txt cloudier.txt
+expect_text err 'line 12: the battery falls below the reserve'
+
+sed 's/ 640$/ 700/' today.txt > sunnier.txt
+expect_exit 1 "$PROGRAM" replay card.txt car.txt road.txt sunnier.txt
+expect_text err 'line 7: the replay gives'
+
 expect_exit 2 "$PROGRAM" replay card missing
 expect_text err 'no such file or folder'
 
