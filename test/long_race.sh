@@ -18,3 +18,7 @@ awk '$1 == "drive" && $4 > $3 || $1 == "stop" && $5 < 1800 || NR > 1 && $1 != "#
   print "bad line: " $0
   exit 1
 }' card
+
+# The plain planner, with no vectors or threads, found this finish on a grid of five seconds.
+echo 'tick 5' > coarse
+[ "$("$PROGRAM" plan "$car" race coarse | tail -n 1)" = '# Finish at 6/08:15:30 with 682.2 Wh.' ]
