@@ -1,0 +1,49 @@
+# Prints a race over 3,000 km of rolling road, for the car in example/car.txt. Segments are from
+# `shortest` to `longest` km, the forecast has a line every `minutes`, and `min_speed` is in km/h.
+# Each `seed` has its own hills and weather.
+function clock(day, minute) { return sprintf("%d/%02d:%02d", day, minute / 60, minute % 60) }
+
+# Every awk has its own rand(), and this gives the same numbers in all of them.
+function between(low, high) {
+  state = state * 16807 % 2147483647
+  return low + (high - low) * state / 2147483647
+}
+
+BEGIN {
+  state = 1234567 * (seed + 1) % 2147483647
+  print "start 08:00\ndeadline 8/17:00\nhours 08:00 17:00\ncharge 3000\nmin_speed " min_speed
+  hills = between(0.8, 2.5)
+  bumps = between(0, 1)
+  phase = between(0, 1000)
+  overcast = between(0.1, 0.7)
+  flicker = between(0, 0.4)
+  for (day = 1; day <= 8; day++) clearness[day] = 1 - between(0, overcast)
+
+  split("60 80 100 110 110 130 130 130", limits)
+  next_stop = 300000
+  for (at = 0; at < 3000000; at += meters) {
+    if (at >= next_stop) {
+      print "stop 30 Control " ++stops
+      next_stop += between(280000, 320000)
+    }
+
+    if (at >= next_limit) {
+      limit = limits[int(between(1, 9))]
+      next_limit = at + between(1000, 30000)
+    }
+
+    meters = int(1000 * between(shortest, longest))
+    if (meters > 3000000 - at) meters = 3000000 - at
+    km = phase + at / 1000
+    grade = hills * sin(km / 7) * sin(km / 53) + between(-bumps, bumps)
+    printf "road %.3f %.2f %d\n", meters / 1000, grade / (1 + meters / 50000), limit
+  }
+
+  for (day = 1; day <= 8; day++) {
+    for (minute = 360; minute < 1140; minute += minutes) {
+      arc = 1000 * sin(3.14159 * (minute + minutes / 2 - 360) / 780)
+      cloud = clearness[day] * (0.85 + 0.15 * sin(day * 2 + minute / 47)) * (1 - between(0, flicker))
+      printf "sun %s %s %d\n", clock(day, minute), clock(day, minute + minutes), arc * cloud
+    }
+  }
+}
