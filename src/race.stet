@@ -44,6 +44,13 @@ pub fn Forecast.at(self, time: Time) -> (SolarWatts, Time) {
   if spell.from <= time { (spell.watts, spell.to) } else { (0, spell.from) }
 }
 
+// The same, for a caller that goes forward in time. `next` counts the spells that have ended.
+pub inline fn Forecast.next_at(self, time: Time, edit next: Size) -> (SolarWatts, Time) {
+  while next < @spells.size and @spells[next].to <= time { next += 1 }
+  spell = @spells.get(next) else return (0, calendar.max_time)
+  if spell.from <= time { (spell.watts, spell.to) } else { (0, spell.from) }
+}
+
 // Whether a leg that takes this long keeps to its speed limit, or serves its whole stop.
 pub spec fn is_lawful(action: Action, seconds: Int) -> Bool {
   match action {

@@ -1,0 +1,96 @@
+// How much energy the car can have spent by each racing second.
+//
+// `spent` counts all that the car has drawn since the start, and any sun that a full battery lost.
+// If it has spent the `most` that it can, the battery is at the reserve, and if it has spent `room`
+// less, the battery is full. So a plan is a path that stays inside a band, which rises with the
+// sun. Away from the band's edges, what a leg spends doesn't depend on when it's driven.
+import ./car { Watts }
+import ./race { Joules, Race }
+
+// A stretch of racing seconds with a steady sun, which lasts until the next period starts. A night
+// is a period of no length, in which the band jumps. It belongs to whatever comes after it.
+pub data Period { start: i32, solar: i32, most: Int }
+
+// The `solar` of a night, which outshines any draw.
+const night = i32.max_value()
+
+pub fn Period.most_at(self, second: Int) -> Int { @most + Int(@solar) * (second - @start) }
+
+pub type Band {
+  pub readonly room: Joules,  // between the reserve and a full battery
+  pub readonly end: Size,     // the deadline, in racing seconds
+  // The first period is before the start. The last two are the dark after the deadline, and its
+  // end.
+  pub readonly periods: List<Period>,
+}
+
+pub fn Band.new(race: Race) -> Band {
+  var most: Int = race.charge - race.reserve, second = 0, time = race.start, spell: Size = 0
+  var periods: List<Period> = [Period { start: -1, solar: 0, most }]
+  periods.reserve(race.forecast.spells.size)
+  while time < race.deadline {
+    (watts, sun_change) = race.forecast.next_at(time, edit spell)
+    until = min(min(sun_change, race.hours.next_change(time)), race.deadline)
+    is_open = race.hours.is_open(time)
+    solar = if is_open { i32(watts) } else { night }
+    if solar != periods[periods.size - 1].solar {
+      periods.push(Period { start: i32(second), solar, most })
+    }
+
+    most += watts * (until - time)
+    if is_open { second += until - time }
+    time = until
+  }
+
+  periods.push(Period { start: i32(second), solar: 0, most })
+  periods.push(Period { start: i32.max_value(), solar: 0, most })
+  Band { room: race.capacity - race.reserve, end: second, periods }
+}
+
+// The period that leads up to this second.
+pub fn Band.find(self, second: Int) -> Size {
+  @periods.partition_point(period => period.start < second) - 1
+}
+
+// The same, by walking from a period that's close to it.
+pub inline fn Band.find_near(self, second: Int, near: Size) -> Size {
+  var at = near
+  while @periods[at].start >= second { at -= 1 }
+  while @periods[at + 1].start < second { at += 1 }
+  at
+}
+
+pub fn Band.most(self, second: Int) -> Int { @periods[@find(second)].most_at(second) }
+
+// The periods that start at `from` or later, and before `to`.
+pub fn Band.starting_within(self, from: Int, to: Int) -> [Period] {
+  @periods[@find(from) + 1..@find(to) + 1]
+}
+
+// The first second at which `most + price * second` reaches `cost`. If none does by the deadline,
+// it's the one after that.
+pub fn Band.crossing(self, price: Size, cost: Int) -> Size {
+  below = @periods.partition_point(period => period.most + price * period.start < cost)
+  if below == 0 { return 0 }
+  if below >= @periods.size - 1 { return @end + 1 }
+
+  period = @periods[below - 1]
+  if period.solar == night { return period.start + 1 }
+  period.start + (cost - period.most - price * period.start).ceil_div(price + period.solar)
+}
+
+// What's spent by the second `to`, after a steady draw since `from`. Returns none if the battery
+// dips below the reserve. It only rises or only falls within a period, so their ends are enough.
+pub fn Band.carry(self, spent: Int, watts: Watts, from: Size, to: Size) -> Int? {
+  var total = spent, second: Int = from
+  for period in @starting_within(from, to) {
+    total = try @settle(total + watts * (period.start - second), period.most)
+    second = period.start
+  }
+
+  @settle(total + watts * (to - second), @most(to))
+}
+
+pub inline fn Band.settle(self, spent: Int, most: Int) -> Int? {
+  if spent > most { none } else { max(spent, most - @room) }
+}
