@@ -51,3 +51,58 @@ pub fn Car.driving_watts(self, meters: Meters, grade: Grade, seconds: Int) -> Wa
 pub fn Car.solar_watts(self, sunshine: Irradiance) -> SolarWatts {
   sunshine * @panel_area * @panel_efficiency / 100_000
 }
+
+// The same car in floats, for guesses that never decide an answer.
+pub data RoughCar {
+  weight: F32,      // N
+  rolling: F32,     // N
+  drag: F32,        // N at 1 m/s
+  motor_loss: F32,  // joules drawn for each that reaches the wheels
+  regen: F32,       // joules stored for each that the brakes take
+  electronics: F32,
+}
+
+pub fn Car.rough(self) -> RoughCar {
+  weight = F32(@mass * gravity) / 100.0
+  RoughCar {
+    weight,
+    rolling: weight * F32(@rolling_resistance) / 1e5,
+    drag: F32(max(half_air_density * @drag_area, 1)) / 1e7,  // It's divided by, so it's never 0.
+    motor_loss: 1000.0 / F32(@motor_efficiency),
+    regen: F32(@regen_efficiency) / 1000.0,
+    electronics: F32(@electronics),
+  }
+}
+
+// The newtons that the tires and the hill take.
+pub fn RoughCar.road_force(self, grade: Grade) -> F32 { @rolling + @weight * F32(grade) * 1e-4 }
+
+// The seconds per meter at which one more second saves as many joules as it's priced at.
+pub data Cruise { price: F32, motoring: F32, braking: F32 }
+
+pub fn RoughCar.cruise(self, price: Size) -> Cruise {
+  worth = max(F32(price) + @electronics, 0.001)
+  Cruise {
+    price: F32(price),
+    motoring: (2.0 * @drag * @motor_loss / worth).cbrt(),
+    braking: (2.0 * @drag * @regen / worth).cbrt(),
+  }
+}
+
+// The seconds per meter at which the car rolls freely. It's huge except downhill.
+pub inline fn RoughCar.coasting(self, road_force: F32) -> F32 {
+  (@drag / larger(-road_force, 1e-9)).sqrt()
+}
+
+pub inline fn Cruise.seconds_per_meter(self, coasting: F32) -> F32 {
+  smaller(larger(coasting, @braking), @motoring)
+}
+
+// These take one instruction, where `min` and `max` also have to look for a NaN.
+pub inline fn smaller(a: F32, b: F32) -> F32 {
+  if a < b { a } else { b }
+}
+
+pub inline fn larger(a: F32, b: F32) -> F32 {
+  if a > b { a } else { b }
+}

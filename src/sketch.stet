@@ -1,0 +1,133 @@
+// A rough copy of the road, which quickly says how the car would drive it if each second had a
+// price in joules. It works on 16 legs at a time, one in each vector lane.
+import ./car { Cruise, RoughCar, larger, smaller }
+import ./race { Race }
+
+// A place on the road counts legs, in parts of this many to a leg.
+pub const whole = 4096
+
+const lanes = 16
+type Row = [F32; lanes]
+
+// A stop has no meters, and the lanes after the last leg take no time either.
+data Block { meters: Row, force: Row, coasting: Row, fewest_ticks: Row }
+
+// The time and energy that part of the road takes.
+pub data Effort { seconds: F64, joules: F64 }
+
+pub fn Effort.plus(self, other: Effort) -> Effort {
+  Effort { seconds: @seconds + other.seconds, joules: @joules + other.joules }
+}
+
+pub fn Effort.times(self, share: F64) -> Effort {
+  Effort { seconds: @seconds * share, joules: @joules * share }
+}
+
+data Efforts { seconds: Row, joules: Row }
+
+pub type Sketch {
+  pub readonly car: RoughCar,
+  tick: F32,
+  most_ticks_per_meter: F32,
+  blocks: List<Block>,
+}
+
+pub fn Sketch.new(race: Race) -> Sketch {
+  (rough, zero) = (race.car.rough(), [F32(0); lanes])
+  empty = Block { meters: zero, force: zero, coasting: zero, fewest_ticks: zero }
+  var blocks = List.filled(race.legs.size.ceil_div(lanes), empty)
+  for index, leg in race.legs {
+    edit block = blocks[index / lanes]
+    k = index % lanes
+    block.fewest_ticks[k] = F32(race.fewest_ticks(leg.action))
+    if leg.action is :drive(segment) {
+      block.meters[k] = F32(segment.meters)
+      block.force[k] = rough.road_force(segment.grade)
+      block.coasting[k] = rough.coasting(block.force[k])
+    }
+  }
+
+  most_ticks_per_meter = 3.600001 / F32(race.min_speed * race.tick)
+  Sketch { car: rough, tick: F32(race.tick), most_ticks_per_meter, blocks }
+}
+
+// The effort between two places.
+pub simd fn Sketch.total(self, from: Size, to: Size, cruise: Cruise) -> Effort {
+  var seconds = [F32(0); lanes], joules = [F32(0); lanes]
+  for index in from / (lanes * whole)..to.ceil_div(lanes * whole) {
+    efforts = @efforts(index, from, to, cruise)
+    for k in 0..lanes {
+      seconds[k] += efforts.seconds[k]
+      joules[k] += efforts.joules[k]
+    }
+  }
+
+  var sum = Effort { seconds: 0.0, joules: 0.0 }
+  for k in 0..lanes {
+    sum = sum.plus(Effort { seconds: F64(seconds[k]), joules: F64(joules[k]) })
+  }
+
+  sum
+}
+
+// A mix of two ways to drive, with this share of the faster.
+pub data Blend { slower: Cruise, faster: Cruise, share: F32 }
+
+// Calls `visit` for each leg between two places, with its index and its effort between them.
+pub simd fn Sketch.each_leg(self, from: Size, to: Size, blend: Blend, visit: fn(Size, Effort)) {
+  for index in from / (lanes * whole)..to.ceil_div(lanes * whole) {
+    var mix = @efforts(index, from, to, blend.slower)
+    faster = @efforts(index, from, to, blend.faster)
+    for k in 0..lanes {
+      mix.seconds[k] += blend.share * (faster.seconds[k] - mix.seconds[k])
+      mix.joules[k] += blend.share * (faster.joules[k] - mix.joules[k])
+    }
+
+    first = index * lanes
+    for k in max(from / whole - first, 0)..min(to.ceil_div(whole) - first, lanes) {
+      visit(first + k, Effort { seconds: F64(mix.seconds[k]), joules: F64(mix.joules[k]) })
+    }
+  }
+}
+
+// Each leg takes the cheaper of the two numbers of ticks around its ideal time.
+inline fn Sketch.efforts(self, index: Size, from: Size, to: Size, cruise: Cruise) -> Efforts {
+  block = @blocks[index]
+  var seconds = [F32(0); lanes], joules = [F32(0); lanes]
+  per_tick = 1.0 / @tick
+  for k in 0..lanes {
+    (meters, force, fewest) = (block.meters[k], block.force[k], block.fewest_ticks[k])
+    most = (meters * @most_ticks_per_meter).floor()
+    ideal = (meters * cruise.seconds_per_meter(block.coasting[k]) * per_tick).floor()
+    short = larger(smaller(ideal, most), fewest) * @tick
+    long = larger(smaller(ideal + 1.0, most), fewest) * @tick
+    (hurried, relaxed) = (@joules(meters, force, short), @joules(meters, force, long))
+    is_worth_it = hurried - relaxed <= cruise.price * @tick
+    seconds[k] = if is_worth_it { short } else { long }
+    joules[k] = if is_worth_it { hurried } else { relaxed }
+  }
+
+  start = index * lanes * whole
+  if start < from or start + lanes * whole > to {
+    (low, high) = (F32(from - start) / F32(whole), F32(to - start) / F32(whole))
+    for k in 0..lanes {
+      share = larger(smaller(high, lane_numbers[k] + 1.0) - larger(low, lane_numbers[k]), 0.0)
+      seconds[k] *= share
+      joules[k] *= share
+    }
+  }
+
+  Efforts { seconds, joules }
+}
+
+const lane_numbers: List<F32> = List.filled_by(lanes, k => F32(k))
+
+// Watts are rounded up, but a long leg has so many times to choose from that one of them loses
+// little by it.
+inline fn Sketch.joules(self, meters: F32, road_force: F32, seconds: F32) -> F32 {
+  per_second = 1.0 / larger(seconds, 1.0)
+  speed = meters * per_second
+  wheels = (road_force + @car.drag * speed * speed) * speed
+  watts = larger(wheels * @car.motor_loss, wheels * @car.regen)
+  (smaller(watts.ceil(), watts + 0.03 + 80.0 * per_second) + @car.electronics) * seconds
+}
