@@ -1,0 +1,37 @@
+import ./race { Forecast, Leg, Segment, Spell }
+import ./samples
+
+// Sixty flat kilometers with a small battery, and a sun that changes after half an hour.
+fn prices_under(first_watts: Int, second_watts: Int) -> List<Int> {
+  segment = Segment { meters: 1000, grade: 0, limit: 130 }
+  race = Race {
+    ..samples.short_race(),
+    legs: List.filled_by(60, i => Leg { action: :drive(segment), end: 1000 * (i + 1) }),
+    forecast: Forecast {
+      spells: [
+        Spell { from: 0, to: 1800, watts: first_watts },
+        Spell { from: 1800, to: 9000, watts: second_watts },
+      ],
+    },
+  }
+
+  guess(race, Band.new(race)).map(stretch => Int(stretch.price))
+}
+
+test "the price is steady under a steady sun, and otherwise follows the sun" {
+  expect prices_under(500, 500).size == 1
+  expect prices_under(300, 900) is [dull, .., bright] and 2 * dull < bright
+  expect prices_under(900, 300) is [early, .., late] and early > 2 * late
+}
+
+test "the stretches are in order, and cover the road" (seed: u64) {
+  race = samples.random_race(seed, 20, 200)
+  stretches = guess(race, Band.new(race))
+  var place = 0
+  for stretch in stretches {
+    expect place < stretch.end and stretch.price <= max_price
+    place = stretch.end
+  }
+
+  expect place == 20 * whole
+}
