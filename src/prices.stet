@@ -4,11 +4,12 @@
 // The best plan is like a string that's pulled taut through the band. Its price is steady while
 // it's clear of the edges, rises where the battery is empty, and falls where it's full.
 import ./band { Band }
+import ./car { Cruise }
 import ./race { Race }
 import ./sketch { Blend, Effort, Sketch, whole }
 
 // The price up to a place on the road, from where the stretch before it ends.
-pub data Stretch { end: Size, price: Size }
+pub data Stretch { end: Size, price: Size, cruise: Cruise }
 
 // Prices are tried in steps of 1.5%. At the last, every car drives flat out.
 const steps_per_doubling = 48
@@ -56,7 +57,11 @@ pub fn guess(race: Race, band: Band) -> List<Stretch> {
     }
   }
 
-  anchors.map(anchor => Stretch { end: anchor.contact.place, price: anchor.price })
+  anchors.map(anchor => Stretch {
+    end: anchor.contact.place,
+    price: anchor.price,
+    cruise: sketch.car.cruise(anchor.price),
+  })
 }
 
 fn Anchor.is_slack(self, next_price: Size) -> Bool {

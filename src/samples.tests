@@ -2,7 +2,9 @@
 import random
 import ./calendar { Hours }
 import ./car { Car }
+import ./prices { Stretch }
 import ./race { Forecast, Leg, Race, Segment, Spell }
+import ./sketch { whole }
 
 // On the flat, a kilometer takes 1,330 W for 40 s, or 784 W for 50 s.
 pub const racer = Car {
@@ -119,4 +121,22 @@ pub fn random_race(seed: u64, leg_count: Int, max_meters: Int) -> Race {
     legs,
     forecast: Forecast { spells },
   }
+}
+
+// Prices that have nothing to do with the race, and change between legs and within them.
+pub fn random_prices(seed: u64, race: Race) -> List<Stretch> {
+  var rng = random.new(seed), stretches = List<Stretch>(), end = 0
+  while end < race.legs.size * whole {
+    end += rng.between(1, 3 * whole)
+    end = min(if rng.chance(0.5) { end.round_up(whole) } else { end }, race.legs.size * whole)
+    price = match rng.below(10) {
+      0 => 0
+      1 => prices.max_price
+      else => rng.below(3000)
+    }
+
+    stretches.push(Stretch { end, price, cruise: race.car.rough().cruise(price) })
+  }
+
+  stretches
 }
