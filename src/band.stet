@@ -62,35 +62,47 @@ pub inline fn Band.find_near(self, second: Int, near: Size) -> Size {
 
 pub fn Band.most(self, second: Int) -> Int { @periods[@find(second)].most_at(second) }
 
-// The periods that start at `from` or later, and before `to`.
-pub fn Band.starting_within(self, from: Int, to: Int) -> [Period] {
-  @periods[@find(from) + 1..@find(to) + 1]
-}
+// The moment that's `rise / rate` seconds after `start`.
+pub data Crossing { start: Int, rise: Int = 0, rate: Int = 1 }
 
-// The first second at which `most + price * second` reaches `cost`. If none does by the deadline,
-// it's the one after that.
-pub fn Band.crossing(self, price: Size, cost: Int) -> Size {
+// The first whole second that has reached the cost. A crossing with no rise is in a night, so it's
+// just after its start.
+pub fn Crossing.next_second(self) -> Size { @start + max(@rise.ceil_div(@rate), 1) }
+
+// When `most + price * second` reaches `cost`, or just after the deadline if it doesn't.
+pub fn Band.crossing(self, price: Size, cost: Int) -> Crossing {
   below = @periods.partition_point(period => period.most + price * period.start < cost)
-  if below == 0 { return 0 }
-  if below >= @periods.size - 1 { return @end + 1 }
+  if below == 0 { return Crossing { start: -1 } }
+  if below >= @periods.size - 1 { return Crossing { start: @end } }
 
-  period = @periods[below - 1]
-  if period.solar == night { return period.start + 1 }
-  period.start + (cost - period.most - price * period.start).ceil_div(price + period.solar)
+  Period { start, solar, most } = @periods[below - 1]
+  if solar == night { return Crossing { start } }
+  Crossing { start, rise: cost - most - price * start, rate: price + solar }
 }
 
 // What's spent by the second `to`, after a steady draw since `from`. Returns none if the battery
 // dips below the reserve. It only rises or only falls within a period, so their ends are enough.
-pub fn Band.carry(self, spent: Int, watts: Watts, from: Size, to: Size) -> Int? {
+// `near` is a period to start looking from, and is left at the last one.
+pub inline fn Band.carry(
+  self,
+  spent: Int,
+  watts: Watts,
+  from: Size,
+  to: Size,
+  edit near: Size,
+) -> Int? {
   var total = spent, second: Int = from
-  for period in @starting_within(from, to) {
+  near = @find_near(from, near)
+  while @periods[near + 1].start < to {
+    near += 1
+    period = @periods[near]
     total = try @settle(total + watts * (period.start - second), period.most)
     second = period.start
   }
 
-  @settle(total + watts * (to - second), @most(to))
+  @settle(total + watts * (to - second), @periods[near].most_at(to))
 }
 
-pub inline fn Band.settle(self, spent: Int, most: Int) -> Int? {
+inline fn Band.settle(self, spent: Int, most: Int) -> Int? {
   if spent > most { none } else { max(spent, most - @room) }
 }

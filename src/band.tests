@@ -26,6 +26,7 @@ test "a period at a time gives the same charge as a second at a time" (
   from = Int(skip) % (band.end + 1)
   spent = band.most(from) + race.reserve - race.charge
   var level: Int = race.charge, has_dipped = false, time = race.hours.after(race.start, from)
+  var near: Size = 0
   for to in from..=band.end {
     while time < race.hours.after(race.start, to) {
       sun = race.forecast.spells
@@ -36,7 +37,7 @@ test "a period at a time gives the same charge as a second at a time" (
       time += 1
     }
 
-    expect band.carry(spent, draw, from, to)
+    expect band.carry(spent, draw, from, to, edit near)
       == if has_dipped { none } else { some(band.most(to) + race.reserve - level) }
   }
 }
@@ -46,7 +47,7 @@ test "a crossing is the first second that reaches the cost" (seed: u64, skip: u8
   price = each(0, 1, 900)
   costs = List.filled_by(band.end + 1, second => band.most(second) + price * second)
   cost = costs[Int(skip) % costs.size] + each(-100_000, -1, 0, 1, 100_000)
-  expect band.crossing(price, cost) == costs.count(reached => reached < cost)
+  expect band.crossing(price, cost).next_second() == costs.count(reached => reached < cost)
 }
 
 test "walking to a period finds the same one as searching" (seed: u64, second: u8, near: u8) {

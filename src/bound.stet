@@ -28,25 +28,35 @@ pub data Pace { ticks: Size, watts: Watts, cost: Int }
 // The costs of the states that are kept are from `least` up to, but not including, `limit`.
 pub data Bound { stretch: Size, price: Size, least: Int, limit: Int }
 
-pub fn Bound.at_start(course: Course, gap: Size) -> Bound {
-  Bound { stretch: 0, price: course.stretches[0].price, least: 0, limit: gap }
+pub fn Bound.at_start(course: Course, slack: Size) -> Bound {
+  Bound { stretch: 0, price: course.stretches[0].price, least: 0, limit: no_limit }.within(slack)
+}
+
+// Lowers the limit to about this many milliseconds' worth above the least cost.
+pub fn Bound.within(self, slack: Size) -> Bound {
+  gap = slack.checked_mul(@price + prices.usual_sun) else return self
+  Bound { ..self, limit: min(@limit, @least + gap / 1000 + 1) }
 }
 
 // The first tick at which a state that's left out could be above the reserve.
 pub fn Bound.first_tick_left_out(self, course: Course) -> Size {
-  course.band.crossing(@price, @limit).ceil_div(course.race.tick)
+  course.band.crossing(@price, @limit).next_second().ceil_div(course.race.tick)
 }
 
 // Returns the bound after a leg, and lists the paces that could stay within it, fastest first.
 pub fn Bound.after(self, course: Course, leg: Size, edit paces: List<Pace>) -> Bound {
-  var last = @stretch
-  while last + 1 < course.stretches.size and course.stretches[last].end <= (leg + 1) * whole {
-    last += 1
+  action = course.race.legs[leg].action
+  stretch = course.stretches[@stretch]
+  cheapest = cheap_paces(course, action, stretch, @gap(), edit paces)
+  has_ended = match stretch.corner {
+    some(cost) => @limit + cheapest.cost >= cost
+    none => stretch.end <= (leg + 1) * whole
   }
 
-  if last > @stretch { return @after_new_prices(course, leg, last, edit paces) }
-  action = course.race.legs[leg].action
-  cheapest = cheap_paces(course, action, course.stretches[@stretch], @gap(), edit paces)
+  if has_ended and @stretch + 1 < course.stretches.size {
+    return @after_new_prices(course, leg, edit paces)
+  }
+
   Bound { ..self, least: @least + cheapest.cost, limit: @limit + cheapest.cost }
 }
 
@@ -100,39 +110,42 @@ fn cheap_paces(
   cheapest
 }
 
-// The same as `after`, for a leg in which the price changes on the way to the stretch `last`.
-fn Bound.after_new_prices(
-  self,
-  course: Course,
-  leg: Size,
-  last: Size,
-  edit paces: List<Pace>,
-) -> Bound {
+// The same as `after`, for a leg in which the price changes.
+fn Bound.after_new_prices(self, course: Course, leg: Size, edit paces: List<Pace>) -> Bound {
+  last = course.stretches
+    .partition_point(stretch => stretch.end <= (leg + 1) * whole)
+    .clamp(@stretch + 1, course.stretches.size - 1)
   (action, stretches) = (course.race.legs[leg].action, course.stretches[@stretch..=last])
   highest = stretches.max_by(stretch => stretch.price) else panic("there are two stretches")
   lowest = stretches.min_by(stretch => stretch.price) else panic("there are two stretches")
 
-  // At each of the prices, a pace outside this range costs at least the gap more than `fast` or
-  // `slow` does.
   fast = cheap_paces(course, action, highest, @gap(), edit paces)
   fewest = paces[0].ticks
   slow = cheap_paces(course, action, lowest, @gap(), edit paces)
   most = paces[paces.size - 1].ticks
-  var limit = min(
-    least_after(course, leg, stretches, @least, fast, @gap()),
-    least_after(course, leg, stretches, @least, slow, @gap()),
-  )
+
+  // Any slower pace costs at least the gap more than `slow` at the lowest price, and a higher price
+  // only adds to that. The same goes for a faster pace and a lower price.
+  (race, tick) = (course.race, course.race.tick)
+  too_slow = Outlay.costing(slow.cost + @gap(), lowest.price, (most + 1) * tick)
+  var limit = least_after(course, leg, stretches, @least, too_slow)
+  if fewest > race.fewest_ticks(action) {
+    too_fast = Outlay.costing(fast.cost + @gap(), highest.price, (fewest - 1) * tick)
+    limit = min(limit, least_after(course, leg, stretches, @least, too_fast))
+  }
 
   paces.clear()
   for ticks in fewest..=most {
-    pace = pace_of(course.race, action, ticks, @price)
-    limit = min(limit, least_after(course, leg, stretches, @limit, pace))
+    pace = pace_of(race, action, ticks, @price)
+    outlay = Outlay.costing(pace.cost, @price, ticks * tick)
+    limit = min(limit, least_after(course, leg, stretches, @limit, outlay))
     paces.push(pace)
   }
 
   var least = limit
   paces.retain(pace => {
-    cost = least_after(course, leg, stretches, @least, pace)
+    outlay = Outlay.costing(pace.cost, @price, pace.ticks * tick)
+    cost = least_after(course, leg, stretches, @least, outlay)
     least = min(least, cost)
     cost < limit
   })
@@ -140,50 +153,62 @@ fn Bound.after_new_prices(
   Bound { stretch: last, price: course.stretches[last].price, least, limit }
 }
 
-// The least that a state can cost after a leg, if it cost at least `before`, and the leg costs at
-// least `extra` more than this pace does. Each stretch has its share of the leg.
+// What a whole leg takes.
+data Outlay { seconds: Int, joules: Int }
+
+fn Outlay.costing(cost: Int, price: Size, seconds: Int) -> Outlay {
+  Outlay { seconds, joules: cost - price * seconds }
+}
+
+const parts = 1 << 24
+
+// The least that a state can cost after a leg, if it cost at least `before`. Each stretch has some
+// of the leg's `parts`, and the answer holds however they're divided.
 fn least_after(
   course: Course,
   leg: Size,
   stretches: [Stretch],
   before: Int,
-  pace: Pace,
-  extra: Int = 0,
+  outlay: Outlay,
 ) -> Int {
-  var cost = before, place = leg * whole
+  var cost = before, done = 0
   for index, stretch in stretches {
-    end = min(stretch.end, (leg + 1) * whole)
-    leg_cost = (pace.watts + stretch.price) * pace.ticks * course.race.tick + extra
-    cost += leg_cost.floor_div(whole) * (end - place)
-      + leg_cost.floor_mod(whole) * (end - place) / whole
-    place = end
-    if stretches.get(index + 1) is some(next) {
-      tick = if place % whole == 0 { some(course.race.tick) } else { none }
-      cost = reprice(course.band, cost, stretch.price, next.price, tick)
+    leg_cost = outlay.joules + stretch.price * outlay.seconds
+    next = stretches.get(index + 1) else return cost + part_of(leg_cost, parts - done, parts)
+    share = match stretch.corner {
+      some(corner) =>
+        (F64(corner - cost) / F64(leg_cost) * F64(parts)).to_int_clamped(0, parts - done)
+      none => if stretch.end <= leg * whole { 0 } else { parts - done }
     }
+
+    done += share
+    tick = if done % parts == 0 { some(course.race.tick) } else { none }
+    cost =
+      reprice(course.band, cost + part_of(leg_cost, share, parts), stretch.price, next.price, tick)
   }
 
   cost
 }
 
+// `number * share / total`, rounded down, where the product might not fit.
+inline fn part_of(number: Int, share: Int, total: Int) -> Int {
+  number.floor_div(total) * share + (number.floor_mod(total) * share).floor_div(total)
+}
+
 // The least that a state in the band can cost at the price `to`, if it costs at least `cost` at the
 // price `from`. It's at a multiple of `tick`, or if there's none, at any fraction of a second.
+//
+// If the price rises, the earliest such state is the cheapest, and its battery is empty. If the
+// price falls, later ones are cheaper until the battery is full.
 fn reprice(band: Band, cost: Int, from: Size, to: Size, tick: Int?) -> Int {
   if cost > band.periods[band.periods.size - 1].most + from * band.end { return no_limit }
 
-  // Any earlier, it would have spent more than it can.
-  if to >= from {
-    second = band.crossing(from, cost)
-    return cost + (to - from) * if tick is some(step) { second.round_up(step) } else { second - 1 }
-  }
+  crossing = band.crossing(from, if to >= from { cost } else { cost + band.room })
+  step = tick else return cost
+    + (to - from) * crossing.start
+    + part_of(crossing.rise, to - from, crossing.rate)
 
-  // From this second on, even a full battery costs that much.
-  second = band.crossing(from, cost + band.room)
-  (before, full) = match tick {
-    some(step) => (second.round_up(step) - step, second.round_up(step))
-    none => (second - 1, max(second - 1, 0))
-  }
-
-  least = min(cost - (from - to) * before, band.most(full) - band.room + to * full)
-  max(least, cost - (from - to) * second)
+  second = crossing.next_second().round_up(step)
+  if to >= from { return cost + (to - from) * second }
+  min(cost + (to - from) * (second - step), band.most(second) - band.room + to * second)
 }

@@ -1,130 +1,217 @@
-// The hot loop. It works out a block of neighboring cells at once, one in each vector lane.
-import ./car { Watts }
-import ./race { max_joules }
-import ./timeline { Period, Timeline, margin }
+// The hot loops. They work out neighboring cells at once, one in each vector lane.
+import ./band { Band, Period }
+import ./bound { Bound, Pace, no_limit }
 
-const block_size = margin
-const lanes = 16
-const rows = block_size / lanes
+const lanes = 8
+const rows = 4
+pub const block_size = rows * lanes
 
-type Block = [[i32; lanes]; rows]
+// Even after a leg that gains energy, it's over every limit.
+pub const unreachable = 2 * no_limit
 
-// A change this large fills or empties any battery, so a larger one can be cut down to about this.
-// Then no sum in a lane overflows, and `unreachable` plus any gain is still below every reserve.
-const full_swing = max_joules + 1
-pub const unreachable: i32 = -1_000_000_000
+// The layer that a leg starts from. The cost at the tick `first + i` is
+// `base + cells[block_size + i]`, and there's a block of unreachable cells on each side.
+pub data Departures { first: Size, base: Int, cells: [Int], bound: Bound, period: Size }
 
-// One way to do a leg.
-pub data Pace { ticks: Size, seconds: Size, watts: Watts }
+fn Departures.end(self) -> Int { @first + @cells.size - 2 * block_size }
 
-// The layer that a leg starts from, with a block of unreachable cells on each side. `origin` is the
-// tick of `cells[0]`.
-pub data Departures { origin: Int, cells: [i32] }
-
-// Fills `out` with the most charge on arriving at each tick from `first` on. The paces are fastest
-// first.
-pub simd fn fill(
+// Fills whole blocks of `out` with the least cost of arriving at each tick from `first` on, as if
+// the battery had no limits. A cost of `limit` or more becomes unreachable.
+pub simd fn fill_freely(
   before: Departures,
-  timeline: Timeline,
   paces: [Pace],
+  limit: Int,
   first: Size,
-  edit out: [i32],
+  edit out: [Int],
 ) {
+  // The paces from `low` up to `high` are those whose block of departures lies within the cells.
+  var low: Size = 0, high: Size = 0
   for at in 0..out.size by block_size {
-    best = best_arrivals(before, timeline, paces, first + at)
-    var cells = [unreachable; block_size]
-    for row in 0..rows {
-      for k in 0..lanes { cells[row * lanes + k] = best[row][k] }
+    offset = first + at - before.first + block_size
+    while high < paces.size and paces[high].ticks <= offset { high += 1 }
+    while low < high and offset - paces[low].ticks + block_size > before.cells.size { low += 1 }
+
+    var best = [[unreachable; lanes]; rows]
+    for pace in paces[low..high] {
+      (cells, cost) = (before.cells[offset - pace.ticks..][..block_size], before.base + pace.cost)
+      for row in 0..rows {
+        for k in 0..lanes {
+          best[row][k] = min(best[row][k], cells[row * lanes + k] +% cost)
+        }
+      }
     }
 
-    count = min(block_size, out.size - at)
-    out[at..at + count].copy_from(cells[..count])
+    edit block = out[at..at + block_size]
+    for row in 0..rows {
+      for k in 0..lanes {
+        block[row * lanes + k] = if best[row][k] < limit { best[row][k] } else { unreachable }
+      }
+    }
   }
 }
 
-inline fn best_arrivals(
+// The same within the battery's limits, and at the price of the bound `after`.
+pub fn fill(
   before: Departures,
-  timeline: Timeline,
   paces: [Pace],
+  band: Band,
+  tick: Size,
+  after: Bound,
   first: Size,
-) -> Block {
-  // These are the paces whose block of departures lies within the cells.
-  offset = first - before.origin
-  slow_enough =
-    paces[paces.partition_point(pace => offset - pace.ticks + block_size > before.cells.size)..]
-  usable = slow_enough[..slow_enough.partition_point(pace => pace.ticks <= offset)]
-
-  var best = [[unreachable; lanes]; rows]
-  slowest = usable.last() else return best
-  arrivals = timeline.times_from(first)[..block_size]
-  periods = timeline.periods_between(timeline.time(first - slowest.ticks), arrivals[block_size - 1])
-
-  // Most paces lie within one period, where they change every lane by the same amount. The
-  // battery's limits keep charges in order, so they only have to be applied to the best.
-  var steady = 0
-  if periods.last() is some(period) {
-    steady = usable.partition_point(pace => timeline.time(first - pace.ticks) >= period.start)
-    for pace in usable[..steady] {
-      gain = i32((period.net_watts(pace.watts) * pace.seconds).clamp(-full_swing, full_swing))
-      cells = before.cells[offset - pace.ticks..][..block_size]
-      for row in 0..rows {
-        for k in 0..lanes {
-          best[row][k] = max(best[row][k], cells[row * lanes + k] +% gain)
-        }
-      }
-    }
+  edit out: [Int],
+) {
+  hazards = hazards_of(before, paces, band, tick, first, first + out.size)
+  if hazards.is_empty() {
+    fill_freely(before, paces, no_limit, first, edit out)
+  } else {
+    fill_through(hazards, before, paces, band.room, tick, first, edit out)
   }
 
-  reserve = i32(timeline.reserve)
-  capacity = i32(timeline.capacity)
-  for row in 0..rows {
-    for k in 0..lanes { best[row][k] = settle(best[row][k], reserve, capacity) }
-  }
-
-  // The rest follow the battery through each period that they touch.
-  var first_period = periods.size
-  for pace in usable[steady..] {
-    departures = timeline.times_from(first - pace.ticks)[..block_size]
-    while first_period > 0 and periods[first_period - 1].end > departures[0] { first_period -= 1 }
-
-    cells = before.cells[offset - pace.ticks..][..block_size]
-    var level = [[unreachable; lanes]; rows]
-    for row in 0..rows {
-      for k in 0..lanes { level[row][k] = cells[row * lanes + k] }
-    }
-
-    for period in periods[first_period..] {
-      (start, end, net) = (i32(period.start), i32(period.end), i32(period.net_watts(pace.watts)))
-      longest = seconds_that_matter(period, net)
-      for row in 0..rows {
-        for k in 0..lanes {
-          overlap = min(arrivals[row * lanes + k], end) -% max(departures[row * lanes + k], start)
-          seconds = min(max(overlap, 0), longest)
-          level[row][k] = settle(level[row][k] +% seconds *% net, reserve, capacity)
-        }
-      }
-    }
-
-    for row in 0..rows {
-      for k in 0..lanes { best[row][k] = max(best[row][k], level[row][k]) }
-    }
-  }
-
-  best
+  settle(before, band, tick, after, first, edit out)
 }
 
-inline fn settle(level: i32, reserve: i32, capacity: i32) -> i32 {
-  if level < reserve { unreachable } else { min(level, capacity) }
+// A change of sun at which the battery might be at one of its limits.
+data Hazard { second: Int, most: Int, solar_before: Int, solar_after: Int }
+
+// Bounds on `spent - watts * second`, which stays the same during a leg while the battery isn't
+// full.
+data Envelope { low: Int, high: Int }
+
+// It's for departures from the second `from` to the second `to`.
+inline fn Envelope.new(bound: Bound, watts: Int, from: Int, to: Int) -> Envelope {
+  (early, late) = ((bound.price + watts) * from, (bound.price + watts) * to)
+  Envelope { low: bound.least - max(early, late), high: bound.limit - min(early, late) }
 }
 
-// The period's length, or less if that's enough for a full swing.
-inline fn seconds_that_matter(period: Period, net_watts: Int) -> i32 {
-  length = period.end - period.start
-  i32(
-    if length * net_watts.abs() <= full_swing {
-      length
-    } else {
-      full_swing.ceil_div(net_watts.abs())
+// The hazards on the way to the ticks from `first` up to `end`. The battery is only at its lowest
+// where it turns from falling to rising, and at its highest where it turns the other way.
+fn hazards_of(
+  before: Departures,
+  paces: [Pace],
+  band: Band,
+  tick: Size,
+  first: Size,
+  end: Size,
+) -> List<Hazard> {
+  from = max(first - paces[paces.size - 1].ticks, before.first) * tick
+  to = min(end - paces[0].ticks, before.end()) * tick
+  var low_watts = paces[0].watts, high_watts = paces[0].watts
+  for pace in paces {
+    (low_watts, high_watts) = (min(low_watts, pace.watts), max(high_watts, pace.watts))
+  }
+
+  low = Envelope.new(before.bound, low_watts, from, to).low
+  var high = Envelope.new(before.bound, high_watts, from, to).high
+  var hazards = List<Hazard>(), at = band.find_near(from, before.period) + 1
+  while band.periods[at].start < (end - 1) * tick {
+    (solar_before, period) = (band.periods[at - 1].solar, band.periods[at])
+    second = Int(period.start)
+    high = max(high, period.most - band.room - high_watts * second)
+    may_empty = high + high_watts * second > period.most
+      and solar_before < high_watts
+      and period.solar >= low_watts
+    may_fill = low + low_watts * second < period.most - band.room
+      and solar_before >= low_watts
+      and period.solar < high_watts
+    if may_empty or may_fill {
+      hazards.push(Hazard { second, most: period.most, solar_before, solar_after: period.solar })
     }
-  )
+
+    at += 1
+  }
+
+  hazards
+}
+
+// Like `fill_freely`, but takes each pace's departures through the hazards.
+simd fn fill_through(
+  hazards: [Hazard],
+  before: Departures,
+  paces: [Pace],
+  room: Int,
+  tick: Size,
+  first: Size,
+  edit out: [Int],
+) {
+  out.fill(unreachable)
+  var costs = List.filled(out.size, unreachable)
+  for pace in paces {
+    (from, to) =
+      (max(first - pace.ticks, before.first), min(first + out.size - pace.ticks, before.end()))
+    if from >= to { continue }
+
+    costs[..to - from].copy_from(before.cells[from - before.first + block_size..][..to - from])
+    var envelope = Envelope.new(before.bound, pace.watts, from * tick, to * tick)
+    slope = (before.bound.price + pace.watts) * tick
+    for hazard in hazards {
+      most = hazard.most - pace.watts * hazard.second
+      if envelope.high <= most and envelope.low >= most - room { continue }
+      if (hazard.solar_before < pace.watts) == (hazard.solar_after < pace.watts) { continue }
+
+      // These are the departures that are under way at the hazard.
+      next_tick = hazard.second / tick + 1
+      (low, high) = (max(next_tick - pace.ticks, from), min(next_tick, to))
+      if low >= high { continue }
+      confine(edit costs[low - from..high - from], most + slope * low - before.base, slope, room)
+
+      envelope.high = max(envelope.high, most - room)
+      if high - low == to - from {
+        envelope = Envelope { low: max(envelope.low, most - room), high: min(envelope.high, most) }
+      }
+    }
+
+    keep_least(
+      edit out[from + pace.ticks - first..][..to - from],
+      costs[..to - from],
+      before.base + pace.cost,
+    )
+  }
+}
+
+// Keeps each cost within `room` below a line, or makes it unreachable if it's above the line.
+inline fn confine(edit costs: [Int], first_most: Int, slope: Int, room: Int) {
+  var most = first_most
+  for edit cost in costs {
+    cost = if cost > most { unreachable } else { max(cost, most -% room) }
+    most = most +% slope
+  }
+}
+
+inline fn keep_least(edit out: [Int], costs: [Int], added: Int) {
+  require costs.size == out.size
+
+  for i in 0..out.size { out[i] = min(out[i], costs[i] +% added) }
+}
+
+// Applies the battery's limits on arrival, and then the new price and its limit.
+simd fn settle(
+  before: Departures,
+  band: Band,
+  tick: Size,
+  after: Bound,
+  first: Size,
+  edit out: [Int],
+) {
+  price = before.bound.price
+  var at: Size = 0, near = before.period
+  while at < out.size {
+    second = (first + at) * tick
+    near = band.find_near(second, near)
+    period = band.periods[near]
+    end = min(Int(band.periods[near + 1].start) / tick + 1 - first, out.size)
+    confine(
+      edit out[at..end],
+      period.most_at(second) + price * second,
+      (price + period.solar) * tick,
+      band.room,
+    )
+    at = end
+  }
+
+  slope = (after.price - price) * tick
+  var added = slope * first
+  for edit cost in out {
+    cost = if cost +% added < after.limit { cost +% added } else { unreachable }
+    added = added +% slope
+  }
 }

@@ -1,48 +1,72 @@
 import random
 import ./calendar { Hours }
 import ./car
-import ./race { Forecast, Joules, Race, Spell }
+import ./race { Forecast, Race, Spell, max_joules }
 import ./samples
 
-const last_tick = 300
+// The plain version.
+fn plain_cell(
+  before: Departures,
+  paces: [Pace],
+  band: Band,
+  tick: Size,
+  after: Bound,
+  arrival: Size,
+) -> Int {
+  var best = unreachable, near: Size = 0
+  for pace in paces {
+    departure = arrival - pace.ticks
+    cell = before.cells.get(departure - before.first + block_size) else continue
+    if cell == unreachable { continue }
+    start = before.base + cell - before.bound.price * departure * tick
+    spent = band.carry(start, pace.watts, departure * tick, arrival * tick, edit near) else continue
+    best = min(best, spent + after.price * arrival * tick)
+  }
 
-// The plain version, which the planner used first.
-fn plain_cell(before: Departures, timeline: Timeline, paces: [Pace], tick: Size) -> i32 {
-  best = paces
-    .filter_map(pace => {
-      charge = try Joules.of(try before.cells.get(tick - pace.ticks - before.origin))
-      timeline.carry(charge, pace.watts, tick - pace.ticks, tick)
-    })
-    .max()
-
-  if best is some(charge) { i32(charge) } else { unreachable }
+  if best < after.limit { best } else { unreachable }
 }
 
 // Compares the two on a random layer that has holes, and full and empty batteries.
 fn compare(race: Race, seed: u64, max_watts: Int) {
   var rng = random.new(seed)
-  timeline = Timeline.new(race, last_tick)
-  charges = List.filled_by(rng.between(1, 150), _ => match rng.below(6) {
-    0 => unreachable
-    1 => i32(race.reserve)
-    2 => i32(race.capacity)
-    else => i32(rng.between(race.reserve, race.capacity))
+  (band, origin, price) = (Band.new(race), rng.below(70), rng.below(2000))
+  costs = List.filled_by(rng.between(1, each(3, 150)), i => {
+    second = (origin + i) * race.tick
+    when_empty = band.most(second) + price * second
+    match rng.below(6) {
+      0 => unreachable
+      1 => when_empty
+      2 => when_empty - band.room
+      else => when_empty - rng.between(0, band.room)
+    }
   })
 
-  edge = List.filled(margin, unreachable)
-  cells = edge + charges + edge
-  before = Departures { origin: rng.below(70) - margin, cells }
+  kept = costs.filter(cost => cost != unreachable)
+  limits = Bound { stretch: 0, price, least: kept.min() else 0, limit: (kept.max() else 0) + 1 }
+  edge = List.filled(block_size, unreachable)
+  cells = edge + costs + edge
+  before = Departures { first: origin, base: 0, cells, bound: limits, period: 0 }
   fewest = rng.below(40)
-  paces = List.filled_by(rng.between(1, 12), i => Pace {
-    ticks: fewest + i,
-    seconds: (fewest + i) * race.tick,
-    watts: rng.between(-max_watts / 4, max_watts),
+  paces = List.filled_by(rng.between(1, 12), i => {
+    watts = rng.between(-max_watts / 4, max_watts)
+    Pace { ticks: fewest + i, watts, cost: (watts + price) * (fewest + i) * race.tick }
   })
 
   first = rng.below(100)
-  var out = List.filled(last_tick + 1 - first, i32(0))
-  fill(before, timeline, paces, first, edit out)
-  expect out == List.filled_by(out.size, i => plain_cell(before, timeline, paces, first + i))
+  after = Bound {
+    ..limits,
+    price: rng.below(2000),
+    limit: if rng.chance(0.3) { limits.limit } else { no_limit },
+  }
+
+  var out = List.filled(8 * block_size, 0)
+  fill(before, paces, band, race.tick, after, first, edit out)
+
+  in_time = out.first_items(band.end / race.tick + 1 - first)
+  expect in_time == List.filled_by(
+    in_time.size,
+    i => plain_cell(before, paces, band, race.tick, after, first + i),
+  )
 }
 
 test "it matches the plain version in changing weather" (seed: u64) {

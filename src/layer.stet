@@ -1,125 +1,222 @@
 // One row of the table: for each tick at which the car could end a leg, the most charge that it
 // could have then. More charge is never worse, so that's all that the later legs need to know.
-import ./kernel { Departures, Pace, unreachable }
-import ./race { Action, Joules, Race }
-import ./timeline { Timeline, margin }
+// A cell holds it as a cost, which at any one tick is lower by a joule for each joule of charge.
+import ./bound { Bound, Course, Pace, pace_of }
+import ./kernel { Departures, block_size, unreachable }
+import ./race { Action, Joules }
 
 // The ticks that a thread takes at a time. A cell depends only on the layer before, so the answer
 // is the same however they're shared out.
-const chunk_size = 1024
+const chunk_size = 256
 
-// The ticks from `first` up to, but not including, `end`.
-pub data Window { first: Int, end: Int }
+// With fewer cells times paces than this, waking the threads takes longer than the work.
+const work_to_share = 1_000_000
 
-// It covers just the ticks from the first that can be reached to the last. They're somewhere in
-// `cells`, whose first item is for the tick `origin`, with unreachable margins around them.
+// It covers just the ticks from the first that's kept to the last. They're somewhere in `cells`,
+// whose first item is for the tick `origin`, with a block of unreachable ones on each side.
 pub type Layer {
+  pub readonly legs_done: Size = 0,
   pub readonly first: Size = 0,
   pub readonly end: Size = 0,
+  pub readonly last_tick: Size,  // Any later is too late, even at the speed limits.
+  pub readonly bound: Bound,
   origin: Int = 0,
-  cells: List<i32> = [],
+  base: Int = 0,  // what's added to each cell to give its cost
+  cells: List<Int> = [],
+  paces: List<Pace> = [],  // of the leg that led here
+  is_clear: Bool = false,  // whether that leg stayed clear of the battery's limits
+  first_period: Size = 0,  // periods of the band that are near each end
+  last_period: Size = 0,
 }
 
-pub fn Layer.empty() -> Layer { Layer {} }
-
-pub fn Layer.at_start(charge: Joules) -> Layer {
-  var layer = Layer {}
+pub fn Layer.at_start(course: Course, slack: Size) -> Layer {
+  var layer = Layer { last_tick: course.spare_ticks, bound: Bound.at_start(course, slack) }
   layer.cover(0, 1)
-  layer.cells[margin] = i32(charge)
+  layer.cells[block_size] = 0
+  layer.trim()
   layer
+}
+
+pub fn Layer.keep_within(edit self, slack: Size) { @lower_limit(@bound.within(slack).limit) }
+
+fn Layer.lower_limit(edit self, limit: Int) {
+  @bound.limit = limit
+  for edit cell in @cells[@first - @origin..@end - @origin] {
+    if cell >= limit - @base { cell = unreachable }
+  }
+
+  @trim()
 }
 
 pub fn Layer.is_empty(self) -> Bool { @first == @end }
 
-pub fn Layer.get(self, tick: Int) -> Joules? { Joules.of(try @cells.get(tick - @origin)) }
-
-fn Layer.with_margins(self) -> Departures {
-  origin = @first - margin
-  Departures { origin, cells: @cells[origin - @origin..@end + margin - @origin] }
+inline fn Layer.cost(self, tick: Int) -> Int? {
+  if not @first <= tick < @end or @cells[tick - @origin] == unreachable { return none }
+  @base + @cells[tick - @origin]
 }
 
-// Reuses the memory, and leaves the cells between the margins for the caller to fill.
+inline fn Layer.spent(self, course: Course, tick: Int) -> Int? {
+  (try @cost(tick)) - @bound.price * tick * course.race.tick
+}
+
+pub fn Layer.charge(self, course: Course, tick: Size) -> Joules {
+  spent = @spent(course, tick) else panic("the route only visits cells that are kept")
+  second = tick * course.race.tick
+  period = course.band.periods[course.band.find_near(second, @last_period)]
+  course.race.reserve + period.most_at(second) - spent
+}
+
+fn Layer.departures(self) -> Departures {
+  cells = @cells[@first - block_size - @origin..@end + block_size - @origin]
+  Departures { first: @first, base: @base, cells, bound: @bound, period: @first_period }
+}
+
+// A copy with no spare cells.
+pub fn Layer.compact(self) -> Layer {
+  Layer { ..self, origin: @first - block_size, cells: @departures().cells }
+}
+
+// Reuses the memory, and leaves the cells for the caller to fill and trim.
 fn Layer.cover(edit self, first: Size, end: Size) {
-  (@first, @end, @origin) = (first, end, first - margin)
-  size = end - first + 2 * margin
-  @cells.truncate(size)
-  @cells.grow_to(size, unreachable)
-  @cells[..margin].fill(unreachable)
-  @cells[size - margin..].fill(unreachable)
-}
-
-fn pace_of(race: Race, action: Action, ticks: Size) -> Pace {
-  Pace { ticks, seconds: ticks * race.tick, watts: race.watts(action, ticks * race.tick) }
-}
-
-// The paces that take up to `most` ticks, fastest first. A stop has only its shortest, since
-// staying longer is handled a tick at a time.
-fn paces(race: Race, action: Action, most: Int) -> List<Pace> {
-  fewest = race.fewest_ticks(action)
-  slowest = if action is :stop(_) { fewest } else { race.most_ticks(action) }
-  count = max(min(slowest, most) - fewest + 1, 0)
-  List.filled_by(count, i => pace_of(race, action, fewest + i))
-}
-
-// The charge on ending the next leg at this tick and this pace.
-fn Layer.arrive(self, timeline: Timeline, pace: Pace, tick: Size) -> Joules? {
-  departure = tick - pace.ticks
-  timeline.carry(try @get(departure), pace.watts, departure, tick)
-}
-
-// Becomes the layer that follows `before`. Its cells are exact within `wanted`, as long as `before`
-// has every tick that leads there.
-pub fn Layer.advance(
-  edit self,
-  before: Layer,
-  race: Race,
-  timeline: Timeline,
-  action: Action,
-  wanted: Window,
-) {
-  // A long stay grows out of a shorter one, so a stop can't skip its early ticks.
-  earliest = before.first + race.fewest_ticks(action)
-  first = if action is :stop(_) { earliest } else { max(earliest, wanted.first) }
-  end = max(min(before.end + race.most_ticks(action), wanted.end), first)
-  @cover(first, end)
-
-  choices = paces(race, action, end - 1 - before.first)
-  departures = before.with_margins()
-  @cells[margin..margin + end - first].parallel_chunks(chunk_size, (at, edit chunk) => {
-    kernel.fill(departures, timeline, choices, first + at, edit chunk)
-  })
-
-  if action is :stop(_) { @linger(timeline, pace_of(race, action, 1)) }
-  @trim()
-}
-
-// Lets the car stay at a stop for as long as it likes.
-fn Layer.linger(edit self, timeline: Timeline, one_tick: Pace) {
-  for tick in @first + 1..@end {
-    if @arrive(timeline, one_tick, tick) is some(charge) {
-      @cells[tick - @origin] = max(@cells[tick - @origin], i32(charge))
-    }
-  }
+  (@first, @end, @origin, @base) = (first, end, first - block_size, 0)
+  @cells.grow_to((end - first).round_up(block_size) + 2 * block_size, unreachable)
 }
 
 fn Layer.trim(edit self) {
-  while @first < @end and @get(@first) is none { @first += 1 }
-  while @first < @end and @get(@end - 1) is none { @end -= 1 }
+  @cells[@end - @origin..][..block_size].fill(unreachable)
+  while @first < @end and @cells[@first - @origin] == unreachable { @first += 1 }
+  while @first < @end and @cells[@end - 1 - @origin] == unreachable { @end -= 1 }
 }
 
-// Undoes `advance` for one of its cells, and returns the tick in this layer that it came from. If
+// Becomes the layer that follows `before`, from the tick `earliest` on.
+pub fn Layer.advance(edit self, before: Layer, course: Course, earliest: Int = 0) {
+  leg = before.legs_done
+  @legs_done = leg + 1
+  (action, tick) = (course.race.legs[leg].action, course.race.tick)
+  @bound = before.bound.after(course, leg, edit @paces)
+  @last_tick = before.last_tick + course.race.fewest_ticks(action)
+  if before.is_empty() or @paces.is_empty() {
+    (@end, @bound.least) = (@first, @bound.limit)
+    return
+  }
+
+  // A long stay grows out of a shorter one, so a stop can't skip its early ticks.
+  first = max(before.first + @paces[0].ticks, if action is :stop(_) { 0 } else { earliest })
+  end = max(min(before.end + @paces[@paces.size - 1].ticks, @last_tick + 1), first)
+  @cover(first, end)
+  @first_period = course.band.find_near(before.first * tick, before.first_period)
+  @last_period = course.band.find_near(end * tick, before.last_period)
+  @is_clear = action is :drive(_) and @stays_clear(before, course)
+
+  departures = before.departures()
+  edit out = @cells[block_size..][..(end - first).round_up(block_size)]
+  if out.size * @paces.size >= work_to_share {
+    out.parallel_chunks(chunk_size, (at, edit chunk) => {
+      kernel.fill(departures, @paces, course.band, tick, @bound, first + at, edit chunk)
+    })
+  } else if @is_clear {
+    kernel.fill_freely(departures, @paces, @bound.limit, first, edit out)
+  } else {
+    for at in 0..out.size by chunk_size {
+      edit chunk = out[at..min(at + chunk_size, out.size)]
+      kernel.fill(departures, @paces, course.band, tick, @bound, first + at, edit chunk)
+    }
+  }
+
+  @trim()
+  if action is :stop(_) { @linger(course, action) }
+  if not @is_clear {
+    @bound.least = @cells[@first - @origin..@end - @origin].min() else @bound.limit
+  }
+}
+
+// Whether the price is steady on the way here, and it's plain that the battery is never empty or
+// full.
+inline fn Layer.stays_clear(self, before: Layer, course: Course) -> Bool {
+  (from, to) = (before.first * course.race.tick, @end * course.race.tick)
+  periods = course.band.periods
+  @bound.stretch == before.bound.stretch
+    and max(before.bound.limit, @bound.limit) - @bound.price * from
+      <= periods[@first_period].most_at(from)
+    and min(before.bound.least, @bound.least) - @bound.price * to
+      >= periods[@last_period].most_at(to) - course.band.room
+}
+
+// Lets the car stay at a stop for as long as it likes.
+fn Layer.linger(edit self, course: Course, action: Action) {
+  one_tick = pace_of(course.race, action, 1, @bound.price)
+  var tick = @first + 1, near = @first_period
+  while tick <= min(@end, @last_tick) {
+    if @arrive(course, one_tick, tick, edit near) is some(spent) {
+      cost = spent + @bound.price * tick * course.race.tick
+      if cost < min(@cells[tick - @origin], @bound.limit) {
+        @cells[tick - @origin] = cost
+        @end = max(@end, tick + 1)
+        @cells.grow_to(@end + block_size - @origin, unreachable)
+        @cells[@end + block_size - 1 - @origin] = unreachable
+      }
+    }
+
+    tick += 1
+  }
+}
+
+// What's spent on ending the next leg at this tick and this pace.
+inline fn Layer.arrive(self, course: Course, pace: Pace, tick: Size, edit near: Size) -> Int? {
+  departure = tick - pace.ticks
+  spent = try @spent(course, departure)
+  course.band.carry(
+    spent,
+    pace.watts,
+    departure * course.race.tick,
+    tick * course.race.tick,
+    edit near,
+  )
+}
+
+// Lowers the limit and the last tick, to leave out what can't lead to this cell of a later layer.
+pub fn Layer.toward(take self, later: Layer, tick: Size) -> Layer {
+  var layer = self
+  layer.last_tick -= later.last_tick - tick
+  if later.bound.stretch == layer.bound.stretch {
+    cost = later.cost(tick) else panic("the route only visits cells that are kept")
+    layer.lower_limit(layer.bound.limit - (later.bound.limit - (cost + 1)))
+  }
+
+  layer
+}
+
+// Undoes `advance` for one of its cells, and returns the tick of `before` that it came from. If
 // several would do, it's the latest.
-pub fn Layer.departure(
-  self,
-  race: Race,
-  timeline: Timeline,
-  action: Action,
-  arrival: Size,
-  charge: Joules,
-) -> Size {
-  for ticks in race.fewest_ticks(action)..=min(race.most_ticks(action), arrival - @first) {
-    if @arrive(timeline, pace_of(race, action, ticks), arrival) == charge { return arrival - ticks }
+pub fn Layer.departure(self, before: Layer, course: Course, arrival: Size) -> Size {
+  action = course.race.legs[before.legs_done].action
+  var near = @first_period
+  if action is :stop(_) {
+    for ticks in @paces[0].ticks..=arrival - before.first {
+      pace = pace_of(course.race, action, ticks, before.bound.price)
+      if @comes_from(before, course, pace, arrival, edit near) { return arrival - ticks }
+    }
+  } else {
+    for pace in @paces {
+      if @comes_from(before, course, pace, arrival, edit near) { return arrival - pace.ticks }
+    }
   }
 
   panic("every cell comes from one in the layer before")
+}
+
+inline fn Layer.comes_from(
+  self,
+  before: Layer,
+  course: Course,
+  pace: Pace,
+  arrival: Size,
+  edit near: Size,
+) -> Bool {
+  spent = @spent(course, arrival) else return false
+  start = before.spent(course, arrival - pace.ticks) else return false
+
+  // A full battery only adds to what's spent.
+  start + pace.watts * pace.ticks * course.race.tick <= spent
+    and (@is_clear or before.arrive(course, pace, arrival, edit near) == spent)
 }

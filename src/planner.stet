@@ -1,9 +1,11 @@
 // Finds the earliest finish by dynamic programming. It fills the table a layer at a time, and then
 // walks back from the finish to recover the plan.
-import ./layer { Layer, Window }
-import ./race { Joules, Leg, Race, Seconds }
+import ./band { Band }
+import ./bound { Course }
+import ./layer { Layer }
+import ./prices
+import ./race { Joules, Race, Seconds }
 import ./replay { Row }
-import ./timeline { Timeline }
 
 pub table NoPlan    | message: Str {
   too_little_time   | "even at the speed limits, the finish is after the deadline"
@@ -32,87 +34,87 @@ pub fn plan(race: Race) -> List<Row> {
 // A leg's time, and the charge that the table has at its end.
 data Step { seconds: Seconds, charge: Joules }
 
-// A cell doesn't depend on later ticks, so a short table that reaches the finish has the same
-// answer as a long one. Starting short means that a generous deadline costs nothing.
 fn best_route(race: Race) -> List<Step> {
-  available = race.hours.racing_seconds(race.start, race.deadline) / race.tick
+  band = Band.new(race)
   fastest = race.legs.sum(leg => race.fewest_ticks(leg.action))
-  if fastest > available { fail NoPlan.too_little_time }
+  spare_ticks = band.end / race.tick - fastest
+  if spare_ticks < 0 { fail NoPlan.too_little_time }
 
-  var slack = fastest + 1
+  // The longer the legs, the further the best plan tends to be from what the prices promise.
+  slack = 100 + 70 * (fastest * race.tick / max(race.legs.size, 1)).isqrt()
+  stretches = prices.guess(race, band)
+  search(Course { race, band, car: race.car.rough(), stretches, spare_ticks }, slack)
+}
+
+// Fills a table of the states that are within `slack` milliseconds of the best, and widens it until
+// nothing that it leaves out could finish sooner. A cell that's kept has the same charge as in the
+// whole table, and so does every cell that it could come from, so the plan is the same too.
+fn search(course: Course, first_slack: Size) -> List<Step> {
+  var slack = first_slack
   loop {
-    last_tick = min(fastest + slack, available)
-    if search(race, last_tick) is some(route) { return route }
-    if last_tick == available { fail NoPlan.too_little_energy }
-    slack *= 2
+    if fill_table(course, slack) is some(route) { return route }
+    slack *= 4
   }
 }
 
-// The table would take gigabytes, so it's cut into spans of about √n legs, and only the layer that
-// begins each span is saved. The walk back then works out one span at a time again.
-fn search(race: Race, last_tick: Size) -> List<Step>? {
-  timeline = Timeline.new(race, last_tick)
-  windows = windows_toward(race, race.legs, Window { first: 0, end: last_tick + 1 })
-  span = max(race.legs.size.isqrt(), 1)
+// With this much slack, the bound is followed to the finish even after a layer is empty, to find
+// out whether there's no plan at all.
+const wide_slack = 10_000
 
-  var saved = List<Layer>(), current = Layer.at_start(race.charge), next = Layer.empty()
-  for index, leg in race.legs {
-    if index % span == 0 { saved.push(current) }
-    next.advance(current, race, timeline, leg.action, windows[index])
-    if next.is_empty() { return none }
+// The table is cut into spans of about √n legs, and only the layer that begins each span is saved.
+// A leg in which the price changes is a span of its own. Returns none if the slack is too little.
+fn fill_table(course: Course, slack: Size) -> List<Step>? {
+  legs = course.race.legs.size
+  var saved = List<Layer>(), next_save = 0
+  var current = Layer.at_start(course, slack), next = Layer.at_start(course, slack)
+  for leg in 0..legs {
+    next.advance(current, course)
+    has_new_price = next.bound.stretch != current.bound.stretch
+    if leg == next_save or has_new_price {
+      saved.push(current.compact())
+      next_save = leg + if has_new_price { 1 } else { legs.isqrt() }
+    }
+
+    if has_new_price { next.keep_within(2 * slack) }
     swap(edit current, edit next)
+    if current.is_empty() and slack < wide_slack { return none }
   }
 
-  var steps = List<Step>(), tick = current.first
+  left_out = current.bound.first_tick_left_out(course)
+  if current.is_empty() and left_out > current.last_tick { fail NoPlan.too_little_energy }
+  if current.is_empty() or left_out < current.first { return none }
+  walk_back(course, saved, current)
+}
+
+// Works out one span at a time again, last first. Only the cells that could lead to the route's
+// cell at the span's end are needed.
+fn walk_back(course: Course, take saved: List<Layer>, take finish: Layer) -> List<Step> {
+  race = course.race
+  var steps = List.filled(race.legs.size, Step { seconds: 0, charge: 0 }), tick = finish.first
+  var layers: List<Layer> = [finish]
   while saved.pop() is some(start) {
-    first_leg = saved.size * span
-    legs = race.legs[first_leg..].first_items(span)
-    tick = walk_back(race, timeline, start, legs, tick, edit steps)
-  }
+    legs = race.legs[start.legs_done..layers[0].legs_done]
+    while layers.size <= legs.size { layers.push(Layer.at_start(course, 1)) }
+    layers.swap(0, legs.size)
+    layers[0] = start.toward(layers[legs.size], tick)
 
-  steps.reversed()
-}
+    var earliest = tick - legs.sum(leg => race.most_ticks(leg.action))
+    for index, leg in legs[..legs.size - 1] {
+      earliest += race.most_ticks(leg.action)
+      layers.edit_two(index, index + 1, (before, next) => next.advance(before, course, earliest))
+    }
 
-// Adds the steps of a span that ends at the tick `goal`, last first, and returns the tick at which
-// it begins. Only the cells that could lead to `goal` are worked out, which is usually few of them.
-fn walk_back(
-  race: Race,
-  timeline: Timeline,
-  take start: Layer,
-  legs: [Leg],
-  goal: Size,
-  edit steps: List<Step>,
-) -> Size {
-  windows = windows_toward(race, legs, Window { first: goal, end: goal + 1 })
-  var layers: List<Layer> = [start]
-  for index, leg in legs {
-    var next = Layer.empty()
-    next.advance(layers[index], race, timeline, leg.action, windows[index])
-    layers.push(next)
-  }
+    for index in reverse 0..legs.size {
+      (before, after) = (layers[index], layers[index + 1])
+      departure = after.departure(before, course, tick)
+      steps[before.legs_done] = Step {
+        seconds: (tick - departure) * race.tick,
+        charge: after.charge(course, tick),
+      }
 
-  var tick = goal
-  for index, leg in reverse legs {
-    charge =
-      layers[index + 1].get(tick) else panic("the route only visits ticks that can be reached")
-    departure = layers[index].departure(race, timeline, leg.action, tick, charge)
-    steps.push(Step { seconds: (tick - departure) * race.tick, charge })
-    tick = departure
-  }
-
-  tick
-}
-
-// For each leg, the ticks at its end from which the last leg could end within `goal`.
-fn windows_toward(race: Race, legs: [Leg], goal: Window) -> List<Window> {
-  var windows = List<Window>(), window = goal
-  for leg in reverse legs {
-    windows.push(window)
-    window = Window {
-      first: window.first - race.most_ticks(leg.action),
-      end: window.end - race.fewest_ticks(leg.action),
+      tick = departure
     }
   }
 
-  windows.reversed()
+  steps
 }

@@ -1,6 +1,7 @@
 import ./calendar
 import ./car
 import ./model
+import ./plain
 import ./race { Forecast, Spell }
 import ./samples { random_race, short_race }
 
@@ -25,6 +26,36 @@ test "longer races agree with the plain table" (seed: u64) {
 test "the last span may be of any length" {
   race = random_race(u64(each(0..4)), each(1..=12), 40)
   expect finish(race) == model.best_finish(race, keep_all: false)
+}
+
+fn planned(race: Race) -> List<Int>? {
+  some(seconds(race) catch _ { return none })
+}
+
+test "it's the very plan that the whole table gives" (seed: u64) {
+  race = random_race(seed, 8, 300)
+  expect planned(race) == plain.best_plan(race)
+}
+
+test "so it is with the largest numbers" (seed: u64, vehicle: car.Car) {
+  race = samples.extreme_race(seed, vehicle)
+  expect planned(race) == plain.best_plan(race)
+}
+
+// Plans with prices that have nothing to do with the race.
+fn misguided(race: Race, seed: u64) -> List<Int>? {
+  band = Band.new(race)
+  fastest = race.legs.sum(leg => race.fewest_ticks(leg.action))
+  spare_ticks = try Size.of(band.end / race.tick - fastest)
+  stretches = samples.random_prices(seed, race)
+  course = Course { race, band, car: race.car.rough(), stretches, spare_ticks }
+  route = search(course, 1) catch _ { return none }
+  route.map(step => Int(step.seconds))
+}
+
+test "any prices give the same plan" (seed: u64, vehicle: car.Car) {
+  race = each(random_race(seed, 8, 150), samples.extreme_race(seed, vehicle))
+  expect misguided(race, seed) == plain.best_plan(race)
 }
 
 // The tests above would pass if every race were impossible, or could be driven flat out.

@@ -8,13 +8,17 @@ import ./car { Cruise }
 import ./race { Race }
 import ./sketch { Blend, Effort, Sketch, whole }
 
-// The price up to a place on the road, from where the stretch before it ends.
-pub data Stretch { end: Size, price: Size, cruise: Cruise }
+// The price up to a place on the road, from where the stretch before it ends. One that ends
+// within a leg does so at a corner of the band, and has that corner's cost at its price.
+pub data Stretch { end: Size, price: Size, cruise: Cruise, corner: Int? = none }
 
 // Prices are tried in steps of 1.5%. At the last, every car drives flat out.
 const steps_per_doubling = 48
 const last_step = 26 * steps_per_doubling
 pub const max_price = (1 << 26) - 1
+
+// A second's delay is worth its price, and also about this many joules of sunshine.
+pub const usual_sun = 500
 
 fn price_at(step: Int) -> Size { rounded((F64(step) / F64(steps_per_doubling)).exp2()) - 1 }
 
@@ -22,8 +26,13 @@ fn rounded(number: F64) -> Int { number.round().to_int_clamped() }
 
 type Edge = empty | full
 
-// A place where the plan is thought to touch an edge.
-data Contact { place: Size, edge: Edge }
+// How far it is below the band's `most`.
+fn Edge.depth(self, band: Band) -> Int {
+  if self is :full { band.room } else { 0 }
+}
+
+// A place where the plan is thought to touch an edge. Within a leg, it's at the start of a period.
+data Contact { place: Size, edge: Edge, period: Size? = none }
 
 // A contact, with the price that leads to it and the effort since the start.
 data Anchor { contact: Contact, price: Size, effort: Effort }
@@ -35,8 +44,9 @@ pub fn guess(race: Race, band: Band) -> List<Stretch> {
   var anchors = List<Anchor>(), step = 10 * steps_per_doubling
   var targets: List<Contact> = [Contact { place: race.legs.size * whole, edge: :empty }]
 
-  // Rounding could make it go in circles, so in the end it settles for the contacts that it has.
-  var patience = 64 * race.legs.size + 10_000
+  // Rounding could make it go in circles, so it looks for strays only once between two places, and
+  // in the end it settles for the contacts that it has.
+  var tried = Set<(Size, Size)>(), patience = 64 * race.legs.size + 10_000
   while targets.last() is some(target) {
     (from, start) = if anchors.last() is some(anchor) {
       (anchor.contact.place, anchor.effort)
@@ -47,7 +57,9 @@ pub fn guess(race: Race, band: Band) -> List<Stretch> {
     aim = take_aim(sketch, band, from, start, target, step)
     if 0 < aim.step < last_step { step = aim.step }
     patience -= (target.place - from) / whole + 16
-    if patience > 0 and worst_stray(sketch, band, from, start, aim) is some(contact) {
+    if patience > 0
+        and tried.add((from, target.place))
+        and worst_stray(sketch, band, from, start, aim) is some(contact) {
       targets.push(contact)
     } else if patience > 0 and anchors.last() is some(anchor) and anchor.is_slack(aim.end.price) {
       anchors.pop()
@@ -57,11 +69,16 @@ pub fn guess(race: Race, band: Band) -> List<Stretch> {
     }
   }
 
-  anchors.map(anchor => Stretch {
-    end: anchor.contact.place,
-    price: anchor.price,
-    cruise: sketch.car.cruise(anchor.price),
+  runs = anchors.chunks_by(anchor => anchor.price)
+  runs.map(run => run[run.size - 1].stretch(sketch, band))
+}
+
+fn Anchor.stretch(self, sketch: Sketch, band: Band) -> Stretch {
+  corner = @contact.period.map(at => {
+    band.periods[at].most - @contact.edge.depth(band) + @price * band.periods[at].start
   })
+
+  Stretch { end: @contact.place, price: @price, cruise: sketch.car.cruise(@price), corner }
 }
 
 fn Anchor.is_slack(self, next_price: Size) -> Bool {
@@ -103,10 +120,10 @@ fn take_aim(
 
   slower = slow else fast else panic("there was a trial")
   faster = fast else slower
-  share = if slower.step == faster.step { 0.0 } else { slower.lead / (slower.lead - faster.lead) }
   (low_price, high_price) = (price_at(slower.step), price_at(faster.step))
+  share = share_to_touch(band, target.edge, low_price, slower.effort, faster.effort)
   price = low_price + rounded(share * F64(high_price - low_price))
-  var effort = slower.effort.times(1.0 - share).plus(faster.effort.times(share))
+  var effort = slower.effort.toward(faster.effort, share)
 
   // Where no price is low enough the car waits for the sun, and where none is high enough it loses
   // some.
@@ -123,6 +140,18 @@ fn take_aim(
   }
 
   Aim { step: slower.step, blend, end: Anchor { contact: target, price, effort } }
+}
+
+// How far to go from one effort toward the other. It bisects, since the edge has corners.
+fn share_to_touch(band: Band, edge: Edge, price: Size, slower: Effort, faster: Effort) -> F64 {
+  var share = 0.5, change = 0.25
+  while change * (slower.seconds - faster.seconds) > 0.002 {
+    is_early = Gauge.new(band, edge, price, slower.toward(faster, share)).lead(band) > 0.0
+    share += if is_early { -change } else { change }
+    change /= 2.0
+  }
+
+  share
 }
 
 // The secant method. It starts from the time going as the cube root of the price.
@@ -146,11 +175,11 @@ type Gauge {
   period: Size,      // the last one that starts at a lower cost
   worst: F64 = 0.0,  // the most seconds by which the path has been outside the edge
   worst_place: F64 = 0.0,
+  worst_period: Size? = none,
 }
 
 fn Gauge.new(band: Band, edge: Edge, price: Size, effort: Effort) -> Gauge {
-  offset = if edge is :full { band.room } else { 0 }
-  cost = effort.joules + F64(price) * effort.seconds + F64(offset)
+  cost = effort.joules + F64(price) * effort.seconds + F64(edge.depth(band))
   period = band.periods[1..band.periods.size - 1].partition_point(
     each => F64(each.most + price * each.start) < cost
   )
@@ -172,8 +201,10 @@ inline fn Gauge.stray(self, lead: F64) -> F64 {
   if @edge is :empty { lead } else { -lead }
 }
 
-inline fn Gauge.note(edit self, lead: F64, place: F64) {
-  if @stray(lead) > @worst { (@worst, @worst_place) = (@stray(lead), place) }
+inline fn Gauge.note(edit self, lead: F64, place: F64, period: Size?) {
+  if @stray(lead) > @worst {
+    (@worst, @worst_place, @worst_period) = (@stray(lead), place, period)
+  }
 }
 
 // Looks at each change of sun between two places, and at the second place.
@@ -184,17 +215,16 @@ inline fn Gauge.follow(edit self, band: Band, effort: Effort, from: F64, to: F64
     @period += 1
     share = (@cost_at(band, @period) - @cost) / rise
     lead = F64(band.periods[@period].start) - @seconds - share * effort.seconds
-    @note(lead, from + share * (to - from))
+    @note(lead, from + share * (to - from), @period)
   }
 
   while rise < 0.0 and @period > 0 and @cost_at(band, @period) >= cost { @period -= 1 }
   (@cost, @seconds) = (cost, @seconds + effort.seconds)
-  @note(@lead(band), to)
+  @note(@lead(band), to, none)
 }
 
 // Straying by fewer joules than this costs less to put up with than to mend.
 const tolerance = 100.0
-const usual_sun = 500.0  // W
 
 fn worst_stray(sketch: Sketch, band: Band, from: Size, start: Effort, aim: Aim) -> Contact? {
   (to, price) = (aim.end.contact.place, aim.end.price)
@@ -205,13 +235,14 @@ fn worst_stray(sketch: Sketch, band: Band, from: Size, start: Effort, aim: Aim) 
     full.follow(band, effort, first, last)
   })
 
-  var worst: Contact? = none, most_seconds = tolerance / (F64(price) + usual_sun)
+  var worst: Contact? = none, most_seconds = tolerance / F64(price + usual_sun)
   for gauge in [empty, full] {
     // What's still amiss at the target can't be mended by a contact before it.
     seconds = gauge.worst - max(gauge.stray(gauge.lead(band)), 0.0)
     place = rounded(gauge.worst_place)
     if seconds > most_seconds and from < place < to {
-      (worst, most_seconds) = (Contact { place, edge: gauge.edge }, seconds)
+      (worst, most_seconds) =
+        (Contact { place, edge: gauge.edge, period: gauge.worst_period }, seconds)
     }
   }
 

@@ -3,7 +3,7 @@ import random
 import ./calendar { Hours }
 import ./car { Car }
 import ./prices { Stretch }
-import ./race { Forecast, Leg, Race, Segment, Spell }
+import ./race { Forecast, Leg, Race, Segment, Spell, max_joules }
 import ./sketch { whole }
 
 // On the flat, a kilometer takes 1,330 W for 40 s, or 784 W for 50 s.
@@ -135,8 +135,51 @@ pub fn random_prices(seed: u64, race: Race) -> List<Stretch> {
       else => rng.below(3000)
     }
 
-    stretches.push(Stretch { end, price, cruise: race.car.rough().cruise(price) })
+    corner = if end % whole == 0 {
+      none
+    } else {
+      some(rng.below(10 * (price + 1000)) * end / whole)
+    }
+
+    stretches.push(Stretch { end, price, cruise: race.car.rough().cruise(price), corner })
   }
 
   stretches
+}
+
+// A race with any car, and a battery, ticks and nights up to the largest that the input allows.
+pub fn extreme_race(seed: u64, vehicle: Car) -> Race {
+  var rng = random.new(seed)
+  tick = rng.choice([60, 3600]) else panic("there are choices")
+  legs = List.filled_by(5, _ => {
+    segment = Segment {
+      meters: rng.between(1, 100 * tick),
+      grade: rng.between(-5000, 100),
+      limit: 300,
+    }
+
+    Leg {
+      action: if rng.chance(0.3) { :stop(rng.below(3 * tick)) } else { :drive(segment) },
+      end: 0,
+    }
+  })
+
+  spells = List.filled_by(10, i => Spell {
+    from: i * 8 * tick + rng.below(4 * tick),
+    to: (i + 1) * 8 * tick,
+    watts: rng.between(0, 200_000),
+  })
+
+  Race {
+    ..short_race(),
+    car: vehicle,
+    capacity: max_joules,
+    charge: rng.between(10_000, max_joules),
+    deadline: 80 * tick,
+    hours: Hours { open: rng.below(10 * tick), close: calendar.day },
+    tick,
+    min_speed: 20,
+    legs,
+    forecast: Forecast { spells },
+  }
 }

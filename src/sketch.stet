@@ -19,8 +19,11 @@ pub fn Effort.plus(self, other: Effort) -> Effort {
   Effort { seconds: @seconds + other.seconds, joules: @joules + other.joules }
 }
 
-pub fn Effort.times(self, share: F64) -> Effort {
-  Effort { seconds: @seconds * share, joules: @joules * share }
+pub fn Effort.toward(self, other: Effort, share: F64) -> Effort {
+  Effort {
+    seconds: @seconds + share * (other.seconds - @seconds),
+    joules: @joules + share * (other.joules - @joules),
+  }
 }
 
 data Efforts { seconds: Row, joules: Row }
