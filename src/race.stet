@@ -17,10 +17,11 @@ pub type Action = drive(Segment) | stop(Time)
 pub data Leg { action: Action, end: Size, name: Text = "" }
 
 // A stretch of time in which the panels give a steady power.
-pub data Spell { from: Time, to: Time, watts: SolarWatts }
+pub data Spell { from: Time, to: Time, watts: SolarWatts } where from < to
 
 // The spells are in order and don't overlap. It's dark between them.
 pub data Forecast { spells: List<Spell> }
+  where every i in 1..spells.size { spells[i - 1].to <= spells[i].from }
 
 pub data Race {
   car: Car,
@@ -44,7 +45,12 @@ pub fn Forecast.at(self, time: Time) -> (SolarWatts, Time) {
   if spell.from <= time { (spell.watts, spell.to) } else { (0, spell.from) }
 }
 
-// The same, for a caller that goes forward in time. `next` counts the spells that have ended.
+// Whether this many spells are over by this time.
+pub fn Forecast.have_ended(self, count: Size, time: Time) -> Bool {
+  count == 0 or (count <= @spells.size and @spells[count - 1].to <= time)
+}
+
+// Like `at`, for a caller that goes forward in time. `next` counts spells that have ended.
 pub inline fn Forecast.next_at(self, time: Time, edit next: Size) -> (SolarWatts, Time) {
   while next < @spells.size and @spells[next].to <= time { next += 1 }
   spell = @spells.get(next) else return (0, calendar.max_time)

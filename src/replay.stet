@@ -1,4 +1,4 @@
-// Follows a plan one second at a time. This defines what a plan does to the battery, and shares no
+// Follows a plan through every second. This defines what a plan does to the battery, and shares no
 // battery arithmetic with the planner's table.
 import ./calendar { Time }
 import ./car { Watts }
@@ -28,7 +28,8 @@ pub fn replay(race: Race, plan: [Seconds]) -> List<Row> {
     is_sound(race, result) and every i in 0..plan.size { result[i].seconds == plan[i] }
   }
 
-  var rows = List<Row>()
+  var rows = List<Row>(), spell: Size = 0
+  rows.reserve_exact(plan.size)
   for index, leg in race.legs {
     invariant rows.size == index
     invariant every i in 0..index {
@@ -36,7 +37,13 @@ pub fn replay(race: Race, plan: [Seconds]) -> List<Row> {
         and is_sound_row(race, race.legs[i].action, state_before(race, rows, i), rows[i])
     }
 
-    row = follow(race, leg.action, state_before(race, rows, index), plan[index]) catch problem {
+    row = follow(
+      race,
+      leg.action,
+      state_before(race, rows, index),
+      plan[index],
+      edit spell,
+    ) catch problem {
       fail Violation { leg: index, problem }
     }
 
@@ -52,7 +59,8 @@ pub fn state_before(race: Race, rows: [Row], leg: Size) -> State {
   if leg == 0 { State { time: race.start, charge: race.charge } } else { rows[leg - 1].end }
 }
 
-fn follow(race: Race, action: Action, start: State, seconds: Seconds) -> Row {
+fn follow(race: Race, action: Action, start: State, seconds: Seconds, edit spell: Size) -> Row {
+  require race.reserve <= start.charge <= race.capacity, race.forecast.have_ended(spell, start.time)
   claim if succeeds {
     result.seconds == seconds and is_sound_row(race, action, start, result)
   }
@@ -63,27 +71,31 @@ fn follow(race: Race, action: Action, start: State, seconds: Seconds) -> Row {
   }
 
   if seconds > race.most_ticks(action) * race.tick { fail Problem.too_slow }
-  Row { seconds, end: run(race, race.watts(action, seconds), start, seconds) }
+  Row { seconds, end: run(race, race.watts(action, seconds), start, seconds, edit spell) }
 }
 
-fn run(race: Race, watts: Watts, start: State, seconds: Seconds) -> State {
-  claim if succeeds { is_safe_run(race, watts, start, seconds, result) }
+// While the sun and the racing hours stay the same, the battery only rises or only falls, so it's
+// enough to look at the last second before each change.
+fn run(race: Race, watts: Watts, start: State, seconds: Seconds, edit spell: Size) -> State {
+  require race.reserve <= start.charge <= race.capacity, race.forecast.have_ended(spell, start.time)
+  tested claim if succeeds { is_safe_run(race, watts, start, seconds, result) }
 
   var time = start.time, charge = start.charge, left = seconds
   while left > 0 {
-    invariant is_safe_run(race, watts, start, seconds - left, State { time, charge })
-
     if time >= race.deadline { fail Problem.late }
-    (solar, _) = race.forecast.at(time)
-    var next = charge + solar
+    (solar, sun_change) = race.forecast.next_at(time, edit spell)
+    var steady = min(min(sun_change, race.hours.next_change(time)), race.deadline) - time
+    var net: Int = solar
     if race.hours.is_open(time) {
-      next -= watts
-      left -= 1
+      steady = min(steady, left)
+      net -= watts
+      left -= steady
     }
 
+    next = charge + net * steady
     if next < race.reserve { fail Problem.below_reserve }
     charge = min(next, race.capacity)
-    time += 1
+    time += steady
   }
 
   State { time, charge }

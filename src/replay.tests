@@ -60,3 +60,39 @@ test "a limit below the minimum speed leaves one speed" {
   expect replay(race, [40, 60]) succeeds
   expect replay(race, [41, 60]) fails Violation { leg: 0, problem: :too_slow }
 }
+
+// The plain version, which takes a second at a time.
+fn plain_run(race: Race, watts: Watts, start: State, seconds: Seconds) -> State {
+  var time = start.time, charge = start.charge, left = seconds
+  while left > 0 {
+    if time >= race.deadline { fail Problem.late }
+    (solar, _) = race.forecast.at(time)
+    var next = charge + solar
+    if race.hours.is_open(time) {
+      next -= watts
+      left -= 1
+    }
+
+    if next < race.reserve { fail Problem.below_reserve }
+    charge = min(next, race.capacity)
+    time += 1
+  }
+
+  State { time, charge }
+}
+
+test "a run ends as it does a second at a time" (seed: u64, watts: i16, seconds: u8) {
+  race = samples.random_race(seed, 8, 300)
+  (start, draw) = (state_before(race, [], 0), Int(watts) / 10)
+  var spell: Size = 0
+  end = plain_run(race, draw, start, seconds) catch expected {
+    _ = run(race, draw, start, seconds, edit spell) catch problem {
+      expect problem == expected
+      return
+    }
+
+    panic("the run should have failed")
+  }
+
+  expect run(race, draw, start, seconds, edit spell) == end
+}
