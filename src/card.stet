@@ -1,8 +1,9 @@
 // The speed card: writing one, and checking one by replaying it.
 import unicode
 import ./calendar { Time, format_time }
+import ./digits
 import ./input
-import ./race { Leg, Race, Seconds }
+import ./race { Action, Leg, Race, Seconds, Segment }
 import ./replay { Row, State }
 
 pub data Mismatch { message: Text }
@@ -10,52 +11,146 @@ pub data Mismatch { message: Text }
 type Tenths = Decimal(1)
 type Kilometers = Decimal(3)
 
-const heading: List<Text> = [
-  "leg", "km", "limit", "km/h", "seconds", "time", "Wh", "joules", "note",
-]
+// The columns between the kind of leg and the note.
+table Column | title: Str {
+  km         | "km"
+  limit      | "limit"
+  speed      | "km/h"
+  seconds    | "seconds"
+  time       | "time"
+  watt_hours | "Wh"
+  joules     | "joules"
+}
+
+const column_count = 7
+type Ends = [Int; column_count]
 
 const seconds_column = 4
 const lines_before_legs = 2  // the heading and the start
 
-pub fn render(race: Race, rows: [Row]) -> Text {
+// The card is handed over in pieces of about this many bytes.
+const piece_size = 32 * 1024
+
+// Puts each number straight into its column. card.tests has a plain version.
+pub fn write<E>(race: Race, rows: [Row], add: fn([u8]) fails E) {
   require rows.size == race.legs.size
 
-  start = replay.state_before(race, rows, 0)
-  var lines: List<List<Text>> = [
-    heading,
-    line_of(["start", km(race.position), "-", "-", "-"], start, ""),
-  ]
-  for index, leg in race.legs {
-    row = rows[index]
-    var notes = night_notes(race, leg, replay.state_before(race, rows, index).time, row)
-    if not leg.name.is_empty() { notes.insert(0, leg.name) }
-    lines.push(line_of(leg_cells(leg, row.seconds), row.end, notes.join("; ")))
+  ends = column_ends(race, rows)
+  var text = List<u8>(), before = replay.state_before(race, rows, 0)
+  text.extend("leg")
+  for column in Column.all {
+    text.extend(column.title.pad_start(ends[Int(column)] - text.size))
   }
 
-  alignments = heading.map(name => if name is "leg" | "note" { unicode.Align.left } else { :right })
-  unicode.format_table(lines, alignments) + "# {summary(race, rows)}\n"
+  text.extend("  note\n")
+  add_numbers(edit text, ends, none, race.position, Row { seconds: 0, end: before })
+  text.push('\n')
+
+  for index, leg in race.legs {
+    if text.size >= piece_size {
+      add(text)
+      text.clear()
+    }
+
+    row = rows[index]
+    add_numbers(edit text, ends, leg.action, leg.end, row)
+    has_night = row.end.time - before.time > row.seconds
+    if has_night or not leg.name.is_empty() {
+      text.extend(last_cell(race, leg, before.time, row))
+    } else {
+      text.push('\n')
+    }
+
+    before = row.end
+  }
+
+  text.extend("# {summary(race, rows)}\n")
+  add(text)
+}
+
+pub fn render(race: Race, rows: [Row]) -> Text {
+  var text = List<u8>()
+  write(race, rows, piece => text.extend(piece))
+  text.into_text() else panic("a card is made of whole characters")
+}
+
+// Where each column ends in a line. Its widest cell is its title or its largest number.
+fn column_ends(race: Race, rows: [Row]) -> Ends {
+  var position = race.position, limit = 0, speed = 0, seconds = 0, charge = race.charge
+  for index, leg in race.legs {
+    row = rows[index]
+    (position, seconds) = (max(position, leg.end), max(seconds, row.seconds))
+    charge = max(charge, row.end.charge)
+    if leg.action is :drive(segment) {
+      (limit, speed) = (max(limit, segment.limit), max(speed, speed_of(segment, row.seconds)))
+    }
+  }
+
+  finish = replay.state_before(race, rows, rows.size).time
+  var ends = [0; column_count], end = "start".size
+  for column in Column.all {
+    widest = match column {
+      :km => km(position)
+      :limit => "{limit}"
+      :speed => "{Tenths.units(speed)}"
+      :seconds => "{seconds}"
+      :time => format_time(finish)
+      :watt_hours => watt_hours(charge)
+      :joules => "{charge}"
+    }
+
+    end += 2 + max(widest.size, column.title.size)
+    ends[Int(column)] = end
+  }
+
+  ends
+}
+
+// In tenths of a km/h. It's rounded down, so that the speed on the card is within the limit too.
+inline fn speed_of(segment: Segment, seconds: Seconds) -> Size { segment.meters * 36 / seconds }
+
+// Adds a line as far as its note. The start's line has no action.
+fn add_numbers(edit text: List<u8>, ends: Ends, action: Action?, position: Size, row: Row) {
+  start = text.size
+  text.grow_by(ends[Int(Column.joules)], ' ')
+  edit line = text[start..]
+
+  // A number blanks a few bytes to its left, so they go in from right to left.
+  digits.put(edit line, ends[Int(Column.joules)], row.end.charge)
+  digits.put_tenths(edit line, ends[Int(Column.watt_hours)], row.end.charge / 360)
+  digits.put_time(edit line, ends[Int(Column.time)], row.end.time)
+  if action is none {
+    line[ends[Int(Column.seconds)] - 1] = '-'
+  } else {
+    digits.put(edit line, ends[Int(Column.seconds)], row.seconds)
+  }
+
+  if action is some(:drive(segment)) {
+    digits.put_tenths(edit line, ends[Int(Column.speed)], speed_of(segment, row.seconds))
+    digits.put(edit line, ends[Int(Column.limit)], segment.limit)
+  } else {
+    line[ends[Int(Column.speed)] - 1] = '-'
+    line[ends[Int(Column.limit)] - 1] = '-'
+  }
+
+  digits.put_thousandths(edit line, ends[Int(Column.km)], position)
+  match action {
+    none => line[..5].copy_from("start")
+    some(:drive(_)) => line[..5].copy_from("drive")
+    some(:stop(_)) => line[..4].copy_from("stop")
+  }
+}
+
+// The rest of a line that may have a note. `format_table` makes a name safe to print.
+fn last_cell(race: Race, leg: Leg, start: Time, row: Row) -> Text {
+  var notes = night_notes(race, leg, start, row)
+  if not leg.name.is_empty() { notes.insert(0, leg.name) }
+  if notes.is_empty() { "\n" } else { unicode.format_table([["-", notes.join("; ")]], [])[1..] }
 }
 
 pub fn summary(race: Race, rows: [Row]) -> Text {
   end = replay.state_before(race, rows, rows.size)
   "Finish at {format_time(end.time)} with {watt_hours(end.charge)} Wh."
-}
-
-fn leg_cells(leg: Leg, seconds: Seconds) -> List<Text> {
-  match leg.action {
-    :drive(segment) => {
-      // It's rounded down, so that the speed on the card is within the limit too.
-      speed = Tenths.units(segment.meters * 36 / seconds)
-      ["drive", km(leg.end), "{segment.limit}", "{speed}", "{seconds}"]
-    }
-    :stop(_) => ["stop", km(leg.end), "-", "-", "{seconds}"]
-  }
-}
-
-fn line_of(take cells: List<Text>, state: State, note: Str) -> List<Text> {
-  cells.append([format_time(state.time), watt_hours(state.charge), "{state.charge}"])
-  if not note.is_empty() { cells.push(note) }
-  cells
 }
 
 // Says where the car spends each night that falls within a leg.

@@ -1,3 +1,4 @@
+import ./car
 import ./planner
 import ./samples { car_text, card_text, race_text }
 
@@ -39,4 +40,59 @@ test verdict_with {
   " 48 ", " x "           => "line 5: expected a number of seconds in column 5"
   " 48 ", " 99999999999 " => "line 5: expected a number of seconds in column 5"
   "stop", "#"             => "this race needs 5 lines, and the card has 4"
+}
+
+const heading: List<Text> = [
+  "leg", "km", "limit", "km/h", "seconds", "time", "Wh", "joules", "note",
+]
+
+// The plain version.
+fn plain_render(race: Race, rows: [Row]) -> Text {
+  require rows.size == race.legs.size
+
+  start = replay.state_before(race, rows, 0)
+  var lines: List<List<Text>> = [
+    heading,
+    line_of(["start", km(race.position), "-", "-", "-"], start, ""),
+  ]
+  for index, leg in race.legs {
+    row = rows[index]
+    var notes = night_notes(race, leg, replay.state_before(race, rows, index).time, row)
+    if not leg.name.is_empty() { notes.insert(0, leg.name) }
+    lines.push(line_of(leg_cells(leg, row.seconds), row.end, notes.join("; ")))
+  }
+
+  alignments = heading.map(name => if name is "leg" | "note" { unicode.Align.left } else { :right })
+  unicode.format_table(lines, alignments) + "# {summary(race, rows)}\n"
+}
+
+fn leg_cells(leg: Leg, seconds: Seconds) -> List<Text> {
+  match leg.action {
+    :drive(segment) => {
+      // It's rounded down, so that the speed on the card is within the limit too.
+      speed = Tenths.units(segment.meters * 36 / seconds)
+      ["drive", km(leg.end), "{segment.limit}", "{speed}", "{seconds}"]
+    }
+    :stop(_) => ["stop", km(leg.end), "-", "-", "{seconds}"]
+  }
+}
+
+fn line_of(take cells: List<Text>, state: State, note: Str) -> List<Text> {
+  cells.append([format_time(state.time), watt_hours(state.charge), "{state.charge}"])
+  if not note.is_empty() { cells.push(note) }
+  cells
+}
+
+test "it prints what the plain version does" (
+  seed: u64,
+  name: Text,
+  position: u32,
+  vehicle: car.Car,
+) {
+  base = each(samples.random_race(seed, 6, 100), samples.extreme_race(seed, vehicle))
+  var legs = base.legs.map(leg => Leg { ..leg, end: leg.end + position })
+  legs[1].name = each(name, "\u{200e}", "a\u{1}b")
+  race = Race { ..base, position, legs }
+  rows = planner.plan(race) catch _ { return }
+  expect render(race, rows) == plain_render(race, rows)
 }

@@ -32,17 +32,23 @@ fn read_race(files: Files) -> Race {
   }))
 }
 
-fn run(command: Command) -> Text {
+data OutputLost { cause: io.Error }
+
+fn print(bytes: [u8]) {
+  io.write_stdout(bytes) catch cause { fail OutputLost { cause } }
+}
+
+fn run(command: Command) {
   match command {
     :plan(files, options) => {
       if options.threads is some(count) { cores.at_most(count) }
       race = read_race(files)
-      card.render(race, planner.plan(race))
+      card.write(race, planner.plan(race), piece => print(piece))
     }
     :replay(card_file, files) => {
       race = read_race(files)
       rows = card.check(race, io.read_text(card_file.path()))
-      "The card replays exactly. {card.summary(race, rows)}\n"
+      print("The card replays exactly. {card.summary(race, rows)}\n")
     }
   }
 }
@@ -53,15 +59,15 @@ fn report(exit_code: u8, message: Str) -> u8 {
 
 fn main() -> u8 {
   options = cli.read<Options>("solarplan") catch e { return cli.report(e) }
-  output = run(options.command) catch failure {
+  run(options.command) catch failure {
     return match failure {
       planner.NoPlan(e) => report(1, "there's no plan: {e.message}")
       card.Mismatch(e) => report(1, "the card doesn't replay: {e.message}")
       input.Error(e) => report(2, e.message)
       io.Error(e) => report(2, "{e}")
+      OutputLost(e) => report(3, "the output is incomplete: {e.cause}")
     }
   }
 
-  io.write_stdout(output) catch e { return report(3, "the output is incomplete: {e}") }
   0
 }
