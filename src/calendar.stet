@@ -12,20 +12,25 @@ pub fn parse_time(text: Str) -> Time? {
   (before, after) = text.cut('/')
   day_number = if after is none { 1 } else { try before.parse_digits(10) }
   parts = (after else before).split(':').list()
-  if not 1 <= day_number <= max_days or not 2 <= parts.size <= 3 { return none }
+  if not 2 <= parts.size <= 3 { return none }
 
   hours = try parts[0].parse_digits(10)
-  minutes = try sixtieths(parts[1])
-  seconds = if parts.size == 3 { try sixtieths(parts[2]) } else { 0 }
-  if hours > 24 { return none }
+  minutes = try two_digits(parts[1])
+  seconds = if parts.size == 3 { try two_digits(parts[2]) } else { 0 }
+  time_of(day_number, hours, minutes, seconds)
+}
+
+// Returns none if a part is out of range.
+pub inline fn time_of(day_number: Int, hours: Int, minutes: Int, seconds: Int) -> Time? {
+  if not 1 <= day_number <= max_days or hours > 24 or minutes >= 60 or seconds >= 60 { return none }
   time_of_day = hours * 3600 + minutes * 60 + seconds
   if time_of_day > day { return none }
   Time.of((day_number - 1) * day + time_of_day)
 }
 
-fn sixtieths(text: Str) -> Int? {
+fn two_digits(text: Str) -> Int? {
   number = try text.parse_digits(10)
-  if text.size == 2 and number < 60 { number } else { none }
+  if text.size == 2 { number } else { none }
 }
 
 pub fn format_time(time: Time) -> Text {

@@ -2,6 +2,7 @@
 import ./calendar { Hours, Time }
 import ./car { Car }
 import ./race { Forecast, Leg, Race, Segment, Spell }
+import ./shortcut { Cursor, Sunshine }
 
 pub data Source { name: Text, text: Text }
 pub data Error { message: Text }
@@ -55,8 +56,6 @@ fn Quantity.text(self, count: Int) -> Text {
   Number.units(count * 10.pow(Number.places - @places)).text().without_trailing_zeros()
 }
 
-data Sunshine { from: Time, to: Time, irradiance: car.Irradiance }
-
 // What the lines so far have said.
 type Draft {
   settings: Map<Quantity, Int> = Map(),
@@ -71,9 +70,12 @@ type Draft {
 pub fn read_race(sources: [Source]) -> Race {
   var draft = Draft {}
   for source in sources {
-    for index, line in source.text.lines() {
-      draft.add(words_of(line)) catch error {
-        fail Error { message: "{source.name}:{index + 1}: {error.message}" }
+    text = source.text.trim_prefix("\u{feff}")
+    var at: Size = 0, line_number = 0
+    while at < text.size {
+      line_number += 1
+      at = draft.add_line(text, at) catch error {
+        fail Error { message: "{source.name}:{line_number}: {error.message}" }
       }
     }
   }
@@ -83,6 +85,24 @@ pub fn read_race(sources: [Source]) -> Race {
 
 // Leaves out a comment, and the byte-order mark that some editors begin a file with.
 pub fn words_of(line: Str) -> List<Str> { line.trim_prefix("\u{feff}").cut('#').0.words().list() }
+
+// Reads the line that begins at `at`, and returns where the next one begins.
+inline fn Draft.add_line(edit self, text: Str, at: Size) -> Size {
+  var road = Cursor { text, at }, sun = Cursor { text, at }
+  if road.road_line() is some(segment) {
+    @add_segment(segment, "")
+    return road.at
+  }
+
+  if sun.sun_line() is some(line) {
+    @add_sunshine(line.from, line.to, line.irradiance)
+    return sun.at
+  }
+
+  (line, _) = text[at..].cut('\n')
+  @add(words_of(line))
+  at + line.size + 1
+}
 
 fn Draft.add(edit self, words: [Str]) {
   match words {
@@ -94,11 +114,7 @@ fn Draft.add(edit self, words: [Str]) {
         limit: Quantity.limit.read(limit),
       }
 
-      @legs.push(Leg {
-        action: :drive(segment),
-        end: @road_end() + segment.meters,
-        name: words[4..].join(" "),
-      })
+      @add_segment(segment, words[4..].join(" "))
     }
     ["stop", minutes, ..] => {
       seconds = Quantity.stop.read(minutes) * seconds_per_unit
@@ -116,6 +132,10 @@ fn Draft.add(edit self, words: [Str]) {
     ["hours", ..] => fail Error { message: "expected: hours OPEN CLOSE" }
     [name, ..] => @add_setting(name, words[1..])
   }
+}
+
+fn Draft.add_segment(edit self, segment: Segment, take name: Text) {
+  @legs.push(Leg { action: :drive(segment), end: @road_end() + segment.meters, name })
 }
 
 fn Draft.road_end(self) -> Size { @legs.last()?.end else 0 }

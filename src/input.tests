@@ -1,3 +1,4 @@
+import random
 import ./calendar { day }
 import ./samples { car_text, race_text }
 
@@ -101,4 +102,46 @@ test "both ends of every range are accepted, and nothing beyond them" {
   }
 
   expect complaint(text) == "accepted"
+}
+
+const numbers: List<Text> = [
+  "0", "1", "7", "90", "300", "2000", "0.125", "-1.25", "12.5", "007", "1.",
+]
+
+const times: List<Text> = ["0:00", "8:05", "08:05:09", "24:00", "2/08:30", "99/23:59:59"]
+
+const odd_words: List<Text> = [
+  "", "-", "-0", "+1", ".5", "1e1", "301", "2001", "50.01", "-50", "10000", "10000.001", "1.0001",
+  "1.2500", "0000000001", "99999999999999999999", "1-1", "1#", "1 x", "8:5", "8:60", "8:00:60",
+  "8:000", "8:00:", "24:00:01", "0/8:00", "99/24:00", "100/0:00", "1/2/3:00", "é",
+]
+
+fn read_by(read_line: fn(edit Draft) fails Error) -> (Draft, Text) {
+  var draft = Draft {}
+  read_line(edit draft) catch error { return (draft, error.message) }
+  (draft, "accepted")
+}
+
+test "a line means the same with the shortcut as without it" (seed: u64) {
+  var rng = random.new(seed)
+  for _ in 0..50 {
+    is_road = rng.chance(0.5)
+    var line: Text = if is_road { "road" } else { "sun" }
+    for index in 0..3 {
+      words = if rng.chance(0.2) {
+        odd_words
+      } else if is_road or index == 2 {
+        numbers
+      } else {
+        times
+      }
+
+      line.add([" ", " ", " ", " ", "   ", "\t", ""][rng.below(7)])
+      line.add(words[rng.below(words.size)])
+    }
+
+    line.add(["\n", "\n", "\r\n", " \n", "\r1\n"][rng.below(5)])
+    expect read_by((edit draft) => { _ = draft.add_line(line, 0) })
+      == read_by((edit draft) => draft.add(words_of(line)))
+  }
 }
