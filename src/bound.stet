@@ -7,7 +7,7 @@
 import ./band { Band }
 import ./car { RoughCar, Watts }
 import ./prices { Stretch }
-import ./race { Action, Race }
+import ./race { Action, Race, Segment }
 import ./sketch { whole }
 
 // It's above every cost.
@@ -49,7 +49,7 @@ pub fn Bound.after(self, course: Course, leg: Size, edit paces: List<Pace>) -> B
   stretch = course.stretches[@stretch]
   cheapest = cheap_paces(course, action, stretch, @gap(), edit paces)
   has_ended = match stretch.corner {
-    some(cost) => @limit + cheapest.cost >= cost
+    some(cost) => @limit + cheapest >= cost
     none => stretch.end <= (leg + 1) * whole
   }
 
@@ -57,7 +57,7 @@ pub fn Bound.after(self, course: Course, leg: Size, edit paces: List<Pace>) -> B
     return @after_new_prices(course, leg, edit paces)
   }
 
-  Bound { ..self, least: @least + cheapest.cost, limit: @limit + cheapest.cost }
+  Bound { ..self, least: @least + cheapest, limit: @limit + cheapest }
 }
 
 fn Bound.gap(self) -> Int { max(@limit - @least, 1) }
@@ -68,46 +68,104 @@ pub inline fn pace_of(race: Race, action: Action, ticks: Size, price: Size) -> P
   Pace { ticks, watts, cost: (watts + price) * seconds }
 }
 
-// Returns the cheapest pace, and lists those that cost less than `gap` more. A stop has only its
-// shortest, since staying longer is handled a tick at a time.
-//
+const lanes = 8
+
+// The paces from a number of ticks on, one in each vector lane.
+data Batch { ticks: Size, watts: [Int; lanes], costs: [Int; lanes] }
+
+const lane_numbers: List<F64> = List.filled_by(lanes, k => F64(k))
+
+// Any pace beyond `most` ticks costs `no_limit`.
+inline fn Batch.new(race: Race, segment: Segment, price: Size, ticks: Size, most: Size) -> Batch {
+  draw = race.car.draw(segment.meters, segment.grade)
+  var watts = [0; lanes], costs = [0; lanes], doubts = 0
+  for k in 0..lanes {
+    (rounded, is_sure) = draw.watts((F64(ticks) + lane_numbers[k]) * F64(race.tick))
+    watts[k] = rounded
+    doubts |= if is_sure { 0 } else { 1 }
+  }
+
+  if doubts != 0 {
+    for k in 0..lanes {
+      watts[k] = race.watts(:drive(segment), (ticks + k) * race.tick)
+    }
+  }
+
+  for k in 0..lanes {
+    costs[k] = if ticks + k <= most {
+      (watts[k] +% price) *% ((ticks + k) *% race.tick)
+    } else {
+      no_limit
+    }
+  }
+
+  Batch { ticks, watts, costs }
+}
+
+inline fn Batch.least(self) -> Int {
+  var least = no_limit
+  for k in 0..lanes { least = min(least, @costs[k]) }
+  least
+}
+
 // Before its watts are rounded up, a segment's cost is convex in its time, and the rounding adds
 // less than a joule a second. So once a pace is too dear by that much, so are all beyond it.
-fn cheap_paces(
+inline fn Batch.is_beyond(self, k: Size, limit: Int, tick: Size) -> Bool {
+  @costs[k] - (@ticks + k) * tick >= limit
+}
+
+// Returns the cost of the cheapest pace, and lists those that cost less than `gap` more. A stop has
+// only its shortest, since staying longer is handled a tick at a time.
+simd fn cheap_paces(
   course: Course,
   action: Action,
   stretch: Stretch,
   gap: Int,
   edit paces: List<Pace>,
-) -> Pace {
+) -> Int {
   race = course.race
   fewest = race.fewest_ticks(action)
   paces.clear()
   :drive(segment) = action else {
     paces.push(pace_of(race, action, fewest, stretch.price))
-    return paces[0]
+    return paces[0].cost
   }
 
   most = min(race.most_ticks(action), fewest + course.spare_ticks)
   coasting = course.car.coasting(course.car.road_force(segment.grade))
-  ideal = F32(segment.meters) * stretch.cruise.seconds_per_meter(coasting) / F32(race.tick)
-  middle = (ideal + 0.5).to_int_clamped(fewest, most)
-  var cheapest = pace_of(race, action, middle, stretch.price)
-  paces.push(cheapest)
-  for direction in [-1, 1] {
-    paces.reverse()
-    var ticks = middle + direction
-    while fewest <= ticks <= most {
-      pace = pace_of(race, action, ticks, stretch.price)
-      if pace.cost - ticks * race.tick >= cheapest.cost + gap { break }
-      if pace.cost < cheapest.cost { cheapest = pace }
-      paces.push(pace)
-      ticks += direction
-    }
+  ideal = F32(segment.meters) / F32(race.tick) * stretch.cruise.seconds_per_meter(coasting)
+  start = max(ideal.to_int_clamped(0, most) - (lanes / 2 - 1), fewest)
+
+  // It goes back in growing steps until the paces are too fast, and then forward until they're too
+  // slow.
+  var batch = Batch.new(race, segment, stretch.price, start, most), least = batch.least()
+  while batch.ticks > fewest and not batch.is_beyond(0, least + gap, race.tick) {
+    batch =
+      Batch.new(race, segment, stretch.price, max(2 * batch.ticks - start - lanes, fewest), most)
+    least = min(least, batch.least())
   }
 
-  paces.retain(pace => pace.cost < cheapest.cost + gap)
-  cheapest
+  var has_stale = false
+  loop {
+    var cheap: u32 = 0
+    for k in 0..lanes {
+      cheap |= if batch.costs[k] < least + gap { u32(1) << k } else { 0 }
+    }
+
+    while cheap != 0 {
+      k = cheap.trailing_zeros()
+      paces.push(Pace { ticks: batch.ticks + k, watts: batch.watts[k], cost: batch.costs[k] })
+      cheap &= cheap - 1
+    }
+
+    if batch.ticks + lanes > most { break }
+    if not paces.is_empty() and batch.is_beyond(lanes - 1, least + gap, race.tick) { break }
+    batch = Batch.new(race, segment, stretch.price, batch.ticks + lanes, most)
+    if batch.least() < least { (least, has_stale) = (batch.least(), true) }
+  }
+
+  if has_stale { paces.retain(pace => pace.cost < least + gap) }
+  least
 }
 
 // The same as `after`, for a leg in which the price changes.
@@ -127,10 +185,10 @@ fn Bound.after_new_prices(self, course: Course, leg: Size, edit paces: List<Pace
   // Any slower pace costs at least the gap more than `slow` at the lowest price, and a higher price
   // only adds to that. The same goes for a faster pace and a lower price.
   (race, tick) = (course.race, course.race.tick)
-  too_slow = Outlay.costing(slow.cost + @gap(), lowest.price, (most + 1) * tick)
+  too_slow = Outlay.costing(slow + @gap(), lowest.price, (most + 1) * tick)
   var limit = least_after(course, leg, stretches, @least, too_slow)
   if fewest > race.fewest_ticks(action) {
-    too_fast = Outlay.costing(fast.cost + @gap(), highest.price, (fewest - 1) * tick)
+    too_fast = Outlay.costing(fast + @gap(), highest.price, (fewest - 1) * tick)
     limit = min(limit, least_after(course, leg, stretches, @least, too_fast))
   }
 

@@ -51,6 +51,6 @@ test "the paces of a long segment are all those within the gap" (
   var paces = List<Pace>()
   cheapest = cheap_paces(course, action, stretch, Int(gap) + 1, edit paces)
   all = List.filled_by(900 - 139 + 1, i => pace_of(long, action, 139 + i, price))
-  expect all.map(pace => pace.cost).min() == cheapest.cost
-  expect paces == all.filter(pace => pace.cost <= cheapest.cost + gap)
+  expect all.map(pace => pace.cost).min() == cheapest
+  expect paces == all.filter(pace => pace.cost <= cheapest + gap)
 }

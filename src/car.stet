@@ -48,6 +48,42 @@ pub fn Car.driving_watts(self, meters: Meters, grade: Grade, seconds: Int) -> Wa
   }
 }
 
+// `driving_watts` for one segment, in floats. They're many times faster, and are off by less than a
+// millionth of a watt, so they round the same way unless they're very near a whole number.
+pub type Draw {
+  meters: F64,
+  road_force: F64,
+  drag: F64,
+  motor_loss: F64,
+  regen: F64,
+  electronics: F64,
+}
+
+pub inline fn Car.draw(self, meters: Meters, grade: Grade) -> Draw {
+  Draw {
+    meters: F64(meters),
+    road_force: F64(@mass * gravity * (@rolling_resistance + 10 * grade)) * 1e-7,
+    drag: F64(half_air_density * @drag_area) * 1e-7,
+    motor_loss: 1000.0 / F64(@motor_efficiency),
+    regen: F64(@regen_efficiency) * 1e-3,
+    electronics: F64(@electronics),
+  }
+}
+
+// Returns the watts, and whether they're sure.
+pub inline fn Draw.watts(self, seconds: F64) -> (Int, Bool) {
+  speed = @meters / seconds
+  wheels = (@road_force + @drag * speed * speed) * speed
+  power = wheels * if wheels >= 0.0 { @motor_loss } else { @regen }
+  (whole_number(power.ceil() + @electronics), (power.ceil() - power - 0.5).abs() < 0.49999)
+}
+
+// `to_int` has no vector version. After this sum, the number is in the float's low bits.
+inline fn whole_number(number: F64) -> Int {
+  offset = F64(3 << 51)
+  Int.wrap((number + offset).bits() -% offset.bits())
+}
+
 pub fn Car.solar_watts(self, sunshine: Irradiance) -> SolarWatts {
   sunshine * @panel_area * @panel_efficiency / 100_000
 }

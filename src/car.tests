@@ -48,3 +48,20 @@ test "the most extreme car and road stay in range" {
   expect truck.driving_watts(max_meters, -5000, 1 << 26) == 7077
   expect truck.solar_watts(2000) == 200_000
 }
+
+test "where the floats are sure, they give the exact watts" (
+  car: Car,
+  meters: Meters,
+  grade: Grade,
+  extra_seconds: u16,
+) {
+  seconds = (meters * 36).ceil_div(max_speed * 10) + extra_seconds
+  (watts, is_sure) = car.draw(meters, grade).watts(F64(seconds))
+  expect not is_sure or watts == car.driving_watts(meters, grade, seconds)
+}
+
+test "the floats are sure, except at a whole number of watts" {
+  expect racer.draw(1000, 0).watts(40.0) == (1330, true)
+  expect not Car { ..racer, rolling_resistance: 0, motor_efficiency: 1000 }.draw(1000, 0)
+    .watts(100.0).1
+}
