@@ -5,6 +5,7 @@
 // it's clear of the edges, rises where the battery is empty, and falls where it's full.
 import ./band { Band }
 import ./car { Cruise }
+import ./gauge { Contact, Edge, Gauge, Trip }
 import ./race { Race }
 import ./sketch { Blend, Effort, Sketch, whole }
 
@@ -23,16 +24,6 @@ pub const usual_sun = 500
 fn price_at(step: Int) -> Size { rounded((F64(step) / F64(steps_per_doubling)).exp2()) - 1 }
 
 fn rounded(number: F64) -> Int { number.round().to_int_clamped() }
-
-type Edge = empty | full
-
-// How far it is below the band's `most`.
-fn Edge.depth(self, band: Band) -> Int {
-  if self is :full { band.room } else { 0 }
-}
-
-// A place where the plan is thought to touch an edge. Within a leg, it's at the start of a period.
-data Contact { place: Size, edge: Edge, period: Size? = none }
 
 // A contact, with the price that leads to it and the effort since the start.
 data Anchor { contact: Contact, price: Size, effort: Effort }
@@ -165,86 +156,10 @@ fn next_step(start: Effort, previous: Trial?, trial: Trial, low: Int, high: Int)
   if slope > 0.0 { rounded(F64(trial.step) - trial.lead / slope) } else { (low + high) / 2 }
 }
 
-// Follows a path, and measures it against an edge at equal cost: its joules plus the price of its
-// seconds. A small change of speed moves a path in just that direction.
-type Gauge {
-  edge: Edge,
-  price: F64,
-  seconds: F64,
-  cost: F64,         // with the band's room added for the full edge, so both edges follow `most`
-  period: Size,      // the last one that starts at a lower cost
-  worst: F64 = 0.0,  // the most seconds by which the path has been outside the edge
-  worst_place: F64 = 0.0,
-  worst_period: Size? = none,
-}
-
-fn Gauge.new(band: Band, edge: Edge, price: Size, effort: Effort) -> Gauge {
-  cost = effort.joules + F64(price) * effort.seconds + F64(edge.depth(band))
-  period = band.periods[1..band.periods.size - 1].partition_point(
-    each => F64(each.most + price * each.start) < cost
-  )
-  Gauge { edge, price: F64(price), seconds: effort.seconds, cost, period }
-}
-
-// The seconds until the edge reaches the path's cost.
-inline fn Gauge.lead(self, band: Band) -> F64 {
-  period = band.periods[@period]
-  rise = @cost - @cost_at(band, @period)
-  F64(period.start) + rise / (@price + F64(period.solar) + 1e-3) - @seconds
-}
-
-inline fn Gauge.cost_at(self, band: Band, period: Size) -> F64 {
-  F64(band.periods[period].most) + @price * F64(band.periods[period].start)
-}
-
-inline fn Gauge.stray(self, lead: F64) -> F64 {
-  if @edge is :empty { lead } else { -lead }
-}
-
-inline fn Gauge.note(edit self, lead: F64, place: F64, period: Size?) {
-  if @stray(lead) > @worst {
-    (@worst, @worst_place, @worst_period) = (@stray(lead), place, period)
-  }
-}
-
-// Looks at each change of sun between two places, and at the second place.
-inline fn Gauge.follow(edit self, band: Band, effort: Effort, from: F64, to: F64) {
-  rise = effort.joules + @price * effort.seconds
-  cost = @cost + rise
-  while @period + 2 < band.periods.size and @cost_at(band, @period + 1) < cost {
-    @period += 1
-    share = (@cost_at(band, @period) - @cost) / rise
-    lead = F64(band.periods[@period].start) - @seconds - share * effort.seconds
-    @note(lead, from + share * (to - from), @period)
-  }
-
-  while rise < 0.0 and @period > 0 and @cost_at(band, @period) >= cost { @period -= 1 }
-  (@cost, @seconds) = (cost, @seconds + effort.seconds)
-  @note(@lead(band), to, none)
-}
-
 // Straying by fewer joules than this costs less to put up with than to mend.
 const tolerance = 100.0
 
 fn worst_stray(sketch: Sketch, band: Band, from: Size, start: Effort, aim: Aim) -> Contact? {
-  (to, price) = (aim.end.contact.place, aim.end.price)
-  var empty = Gauge.new(band, :empty, price, start), full = Gauge.new(band, :full, price, start)
-  sketch.each_leg(from, to, aim.blend, (leg, effort) => {
-    (first, last) = (F64(max(leg * whole, from)), F64(min((leg + 1) * whole, to)))
-    empty.follow(band, effort, first, last)
-    full.follow(band, effort, first, last)
-  })
-
-  var worst: Contact? = none, most_seconds = tolerance / F64(price + usual_sun)
-  for gauge in [empty, full] {
-    // What's still amiss at the target can't be mended by a contact before it.
-    seconds = gauge.worst - max(gauge.stray(gauge.lead(band)), 0.0)
-    place = rounded(gauge.worst_place)
-    if seconds > most_seconds and from < place < to {
-      (worst, most_seconds) =
-        (Contact { place, edge: gauge.edge, period: gauge.worst_period }, seconds)
-    }
-  }
-
-  worst
+  trip = Trip { from, to: aim.end.contact.place, start, blend: aim.blend, price: aim.end.price }
+  trip.worst_stray(sketch, band, tolerance / F64(trip.price + usual_sun))
 }

@@ -65,32 +65,62 @@ pub simd fn Sketch.total(self, from: Size, to: Size, cruise: Cruise) -> Effort {
     }
   }
 
-  var sum = Effort { seconds: 0.0, joules: 0.0 }
-  for k in 0..lanes {
-    sum = sum.plus(Effort { seconds: F64(seconds[k]), joules: F64(joules[k]) })
+  Effort { seconds: sum_of(seconds), joules: sum_of(joules) }
+}
+
+inline fn sum_of(row: Row) -> F64 {
+  var quarters = [F32(0); 4]
+  for k in 0..4 {
+    quarters[k] = (row[k] + row[k + 4]) + (row[k + 8] + row[k + 12])
   }
 
-  sum
+  F64((quarters[0] + quarters[1]) + (quarters[2] + quarters[3]))
 }
 
 // A mix of two ways to drive, with this share of the faster.
 pub data Blend { slower: Cruise, faster: Cruise, share: F32 }
 
-// Calls `visit` for each leg between two places, with its index and its effort between them.
-pub simd fn Sketch.each_leg(self, from: Size, to: Size, blend: Blend, visit: fn(Size, Effort)) {
-  for index in from / (lanes * whole)..to.ceil_div(lanes * whole) {
-    var mix = @efforts(index, from, to, blend.slower)
-    faster = @efforts(index, from, to, blend.faster)
-    for k in 0..lanes {
-      mix.seconds[k] += blend.share * (faster.seconds[k] - mix.seconds[k])
-      mix.joules[k] += blend.share * (faster.joules[k] - mix.joules[k])
-    }
+// The road between two places. Its `swing` adds up the joules that go into the battery and out.
+pub data Piece { from: Size, to: Size, effort: Effort, swing: F64 }
 
-    first = index * lanes
-    for k in max(from / whole - first, 0)..min(to.ceil_div(whole) - first, lanes) {
-      visit(first + k, Effort { seconds: F64(mix.seconds[k]), joules: F64(mix.joules[k]) })
-    }
+// Visits the road between two places, 16 legs at a time.
+pub simd fn Sketch.each_block(self, from: Size, to: Size, blend: Blend, visit: fn(Piece)) {
+  for index in from / (lanes * whole)..to.ceil_div(lanes * whole) {
+    mix = @blended(index, from, to, blend)
+    var swings = [F32(0); lanes]
+    for k in 0..lanes { swings[k] = mix.joules[k].abs() }
+    visit(Piece {
+      from: max(index * lanes * whole, from),
+      to: min((index + 1) * lanes * whole, to),
+      effort: Effort { seconds: sum_of(mix.seconds), joules: sum_of(mix.joules) },
+      swing: sum_of(swings),
+    })
   }
+}
+
+// Visits one of those blocks a leg at a time.
+pub simd fn Sketch.each_leg(self, from: Size, to: Size, blend: Blend, visit: fn(Piece)) {
+  mix = @blended(from / (lanes * whole), from, to, blend)
+  for leg in from / whole..to.ceil_div(whole) {
+    effort = Effort { seconds: F64(mix.seconds[leg % lanes]), joules: F64(mix.joules[leg % lanes]) }
+    visit(Piece {
+      from: max(leg * whole, from),
+      to: min((leg + 1) * whole, to),
+      effort,
+      swing: effort.joules.abs(),
+    })
+  }
+}
+
+inline fn Sketch.blended(self, index: Size, from: Size, to: Size, blend: Blend) -> Efforts {
+  var mix = @efforts(index, from, to, blend.slower)
+  faster = @efforts(index, from, to, blend.faster)
+  for k in 0..lanes {
+    mix.seconds[k] += blend.share * (faster.seconds[k] - mix.seconds[k])
+    mix.joules[k] += blend.share * (faster.joules[k] - mix.joules[k])
+  }
+
+  mix
 }
 
 // Each leg takes the cheaper of the two numbers of ticks around its ideal time.

@@ -22,8 +22,13 @@ test "the legs between two places add up to the total" (seed: u64, a: u16, lengt
   sketch = Sketch.new(samples.random_race(seed, 40, 400))
   (from, to) = (Int(a), Int(a) + length)
   blend = Blend { slower: sketch.car.cruise(100), faster: sketch.car.cruise(900), share: 0.25 }
-  var seconds = 0.0
-  sketch.each_leg(from, to, blend, (_, effort) => { seconds += effort.seconds })
+  var seconds = 0.0, by_blocks = 0.0
+  sketch.each_block(from, to, blend, block => {
+    by_blocks += block.effort.seconds
+    sketch.each_leg(block.from, block.to, blend, leg => { seconds += leg.effort.seconds })
+  })
+
+  expect (seconds - by_blocks).abs() < 0.01
   (slower, faster) = (sketch.total(from, to, blend.slower), sketch.total(from, to, blend.faster))
   expect (seconds - 0.75 * slower.seconds - 0.25 * faster.seconds).abs() < 0.01
 }
