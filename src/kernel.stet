@@ -1,28 +1,55 @@
 // The hot loops. They work out neighboring cells at once, one in each vector lane.
-import ./band { Band, Period }
+import ./band { Band }
 import ./bound { Bound, Pace, no_limit }
 
-const lanes = 8
+const lanes = 16
 const rows = 4
 pub const block_size = rows * lanes
+pub const chunk_size = 4 * block_size
 
-// Even after a leg that gains energy, it's over every limit.
-pub const unreachable = 2 * no_limit
+// A cell holds its cost, less its layer's base, modulo `cell_range`. That loses nothing, because
+// the costs at one tick differ by no more than the battery holds. In a narrow layer, which nearly
+// all are, the limit is so near the base that nothing wraps.
+const cell_range = 1 << 30
+pub const unreachable: i32 = cell_range
 
-// The layer that a leg starts from. The cost at the tick `first + i` is
-// `base + cells[block_size + i]`, and there's a block of unreachable cells on each side.
-pub data Departures { first: Size, base: Int, cells: [Int], bound: Bound, period: Size }
+// The cost of an unreachable cell. Even after a leg that gains energy, it's over every limit.
+const no_cost = 2 * no_limit
+
+// What a layer's cells mean. `period` is one of the band's that's near them.
+pub data Scale { base: Int, bound: Bound, period: Size }
+
+pub fn Scale.width(self) -> Int { @bound.limit - @base }
+
+pub fn Scale.is_narrow(self) -> Bool { @width() <= cell_range }
+
+pub inline fn Scale.cell(self, cost: Int) -> i32 {
+  if cost < @bound.limit { i32((cost -% @base) & (cell_range - 1)) } else { unreachable }
+}
+
+pub inline fn Scale.cost(self, band: Band, second: Int, cell: i32) -> Int? {
+  if cell == unreachable { return none }
+  if @is_narrow() { return @base + cell }
+  when_empty = band.most(second) + @bound.price * second
+  when_empty - (when_empty - @base - cell).floor_mod(cell_range)
+}
+
+// The layer that a leg starts from. `cells[block_size]` is for the tick `first`, and there's a
+// block of unreachable cells on each side.
+pub data Departures { first: Size, cells: [i32], scale: read Scale }
 
 fn Departures.end(self) -> Int { @first + @cells.size - 2 * block_size }
 
 // Fills whole blocks of `out` with the least cost of arriving at each tick from `first` on, as if
-// the battery had no limits. A cost of `limit` or more becomes unreachable.
+// the battery had no limits. Both layers have to be narrow, and `base` and `width` are the new
+// one's.
 pub simd fn fill_freely(
   before: Departures,
   paces: [Pace],
-  limit: Int,
+  base: Int,
+  width: i32,
   first: Size,
-  edit out: [Int],
+  edit out: [i32],
 ) {
   // The paces from `low` up to `high` are those whose block of departures lies within the cells.
   var low: Size = 0, high: Size = 0
@@ -32,8 +59,9 @@ pub simd fn fill_freely(
     while low < high and offset - paces[low].ticks + block_size > before.cells.size { low += 1 }
 
     var best = [[unreachable; lanes]; rows]
+    shift = before.scale.base - base
     for pace in paces[low..high] {
-      (cells, cost) = (before.cells[offset - pace.ticks..][..block_size], before.base + pace.cost)
+      (cells, cost) = (before.cells[offset - pace.ticks..][..block_size], i32(shift + pace.cost))
       for row in 0..rows {
         for k in 0..lanes {
           best[row][k] = min(best[row][k], cells[row * lanes + k] +% cost)
@@ -44,30 +72,62 @@ pub simd fn fill_freely(
     edit block = out[at..at + block_size]
     for row in 0..rows {
       for k in 0..lanes {
-        block[row * lanes + k] = if best[row][k] < limit { best[row][k] } else { unreachable }
+        block[row * lanes + k] = if best[row][k] < width { best[row][k] } else { unreachable }
       }
     }
   }
 }
 
-// The same within the battery's limits, and at the price of the bound `after`.
-pub fn fill(
+// The same for up to a chunk of any layer, within the battery's limits.
+pub simd fn fill(
   before: Departures,
   paces: [Pace],
   band: Band,
   tick: Size,
-  after: Bound,
+  after: Scale,
   first: Size,
-  edit out: [Int],
+  edit out: [i32],
 ) {
-  hazards = hazards_of(before, paces, band, tick, first, first + out.size)
-  if hazards.is_empty() {
-    fill_freely(before, paces, no_limit, first, edit out)
+  require out.size <= chunk_size
+
+  extremes = Extremes.of(paces)
+  hazards = hazards_of(before, paces, extremes, band, tick, first, first + out.size)
+  var costs = [no_cost; chunk_size]
+  if hazards.is_empty()
+      and before.scale.width() + extremes.high_cost - extremes.low_cost <= cell_range {
+    base = before.scale.base + extremes.low_cost
+    fill_freely(before, paces, base, unreachable, first, edit out)
+    for i in 0..out.size {
+      costs[i] = if out[i] == unreachable { no_cost } else { base +% Int(out[i]) }
+    }
   } else {
-    fill_through(hazards, before, paces, band.room, tick, first, edit out)
+    fill_through(hazards, before, paces, band, tick, first, edit costs[..out.size])
   }
 
-  settle(before, band, tick, after, first, edit out)
+  settle(before.scale, band, tick, first, edit costs[..out.size])
+  slope = (after.bound.price - before.scale.bound.price) * tick
+  var repricing = slope * first
+  for i in 0..out.size {
+    out[i] = after.cell(costs[i] +% repricing)
+    repricing = repricing +% slope
+  }
+}
+
+data Extremes { low_watts: Int, high_watts: Int, low_cost: Int, high_cost: Int }
+
+fn Extremes.of(paces: [Pace]) -> Extremes {
+  Pace { watts, cost, .. } = paces[0]
+  var found = Extremes { low_watts: watts, high_watts: watts, low_cost: cost, high_cost: cost }
+  for pace in paces {
+    found = Extremes {
+      low_watts: min(found.low_watts, pace.watts),
+      high_watts: max(found.high_watts, pace.watts),
+      low_cost: min(found.low_cost, pace.cost),
+      high_cost: max(found.high_cost, pace.cost),
+    }
+  }
+
+  found
 }
 
 // A change of sun at which the battery might be at one of its limits.
@@ -88,6 +148,7 @@ inline fn Envelope.new(bound: Bound, watts: Int, from: Int, to: Int) -> Envelope
 fn hazards_of(
   before: Departures,
   paces: [Pace],
+  extremes: Extremes,
   band: Band,
   tick: Size,
   first: Size,
@@ -95,14 +156,10 @@ fn hazards_of(
 ) -> List<Hazard> {
   from = max(first - paces[paces.size - 1].ticks, before.first) * tick
   to = min(end - paces[0].ticks, before.end()) * tick
-  var low_watts = paces[0].watts, high_watts = paces[0].watts
-  for pace in paces {
-    (low_watts, high_watts) = (min(low_watts, pace.watts), max(high_watts, pace.watts))
-  }
-
-  low = Envelope.new(before.bound, low_watts, from, to).low
-  var high = Envelope.new(before.bound, high_watts, from, to).high
-  var hazards = List<Hazard>(), at = band.find_near(from, before.period) + 1
+  Extremes { low_watts, high_watts, .. } = extremes
+  low = Envelope.new(before.scale.bound, low_watts, from, to).low
+  var high = Envelope.new(before.scale.bound, high_watts, from, to).high
+  var hazards = List<Hazard>(), at = band.find_near(from, before.scale.period) + 1
   while band.periods[at].start < (end - 1) * tick {
     (solar_before, period) = (band.periods[at - 1].solar, band.periods[at])
     second = Int(period.start)
@@ -123,26 +180,33 @@ fn hazards_of(
   hazards
 }
 
-// Like `fill_freely`, but takes each pace's departures through the hazards.
+// Lowers each cost in `out` to the least that any pace gives, after taking it through the hazards.
 simd fn fill_through(
   hazards: [Hazard],
   before: Departures,
   paces: [Pace],
-  room: Int,
+  band: Band,
   tick: Size,
   first: Size,
   edit out: [Int],
 ) {
-  out.fill(unreachable)
-  var costs = List.filled(out.size, unreachable)
+  origin = max(first - paces[paces.size - 1].ticks, before.first)
+  end = min(first + out.size - paces[0].ticks, before.end())
+  starts = List.filled_by(max(end - origin, 0), i => {
+    cell = before.cells[origin + i - before.first + block_size]
+    before.scale.cost(band, (origin + i) * tick, cell) else no_cost
+  })
+
+  room = band.room
+  var costs = [no_cost; chunk_size]
   for pace in paces {
     (from, to) =
       (max(first - pace.ticks, before.first), min(first + out.size - pace.ticks, before.end()))
     if from >= to { continue }
 
-    costs[..to - from].copy_from(before.cells[from - before.first + block_size..][..to - from])
-    var envelope = Envelope.new(before.bound, pace.watts, from * tick, to * tick)
-    slope = (before.bound.price + pace.watts) * tick
+    costs[..to - from].copy_from(starts[from - origin..to - origin])
+    var envelope = Envelope.new(before.scale.bound, pace.watts, from * tick, to * tick)
+    slope = (before.scale.bound.price + pace.watts) * tick
     for hazard in hazards {
       most = hazard.most - pace.watts * hazard.second
       if envelope.high <= most and envelope.low >= most - room { continue }
@@ -152,7 +216,7 @@ simd fn fill_through(
       next_tick = hazard.second / tick + 1
       (low, high) = (max(next_tick - pace.ticks, from), min(next_tick, to))
       if low >= high { continue }
-      confine(edit costs[low - from..high - from], most + slope * low - before.base, slope, room)
+      confine(edit costs[low - from..high - from], most + slope * low, slope, room)
 
       envelope.high = max(envelope.high, most - room)
       if high - low == to - from {
@@ -160,11 +224,7 @@ simd fn fill_through(
       }
     }
 
-    keep_least(
-      edit out[from + pace.ticks - first..][..to - from],
-      costs[..to - from],
-      before.base + pace.cost,
-    )
+    keep_least(edit out[from + pace.ticks - first..][..to - from], costs[..to - from], pace.cost)
   }
 }
 
@@ -172,7 +232,7 @@ simd fn fill_through(
 inline fn confine(edit costs: [Int], first_most: Int, slope: Int, room: Int) {
   var most = first_most
   for edit cost in costs {
-    cost = if cost > most { unreachable } else { max(cost, most -% room) }
+    cost = if cost > most { no_cost } else { max(cost, most -% room) }
     most = most +% slope
   }
 }
@@ -183,17 +243,10 @@ inline fn keep_least(edit out: [Int], costs: [Int], added: Int) {
   for i in 0..out.size { out[i] = min(out[i], costs[i] +% added) }
 }
 
-// Applies the battery's limits on arrival, and then the new price and its limit.
-simd fn settle(
-  before: Departures,
-  band: Band,
-  tick: Size,
-  after: Bound,
-  first: Size,
-  edit out: [Int],
-) {
-  price = before.bound.price
-  var at: Size = 0, near = before.period
+// Applies the battery's limits on arrival.
+inline fn settle(scale: Scale, band: Band, tick: Size, first: Size, edit out: [Int]) {
+  price = scale.bound.price
+  var at: Size = 0, near = scale.period
   while at < out.size {
     second = (first + at) * tick
     near = band.find_near(second, near)
@@ -206,12 +259,5 @@ simd fn settle(
       band.room,
     )
     at = end
-  }
-
-  slope = (after.price - price) * tick
-  var added = slope * first
-  for edit cost in out {
-    cost = if cost +% added < after.limit { cost +% added } else { unreachable }
-    added = added +% slope
   }
 }

@@ -5,25 +5,23 @@ import ./race { Forecast, Race, Spell, max_joules }
 import ./samples
 
 // The plain version.
-fn plain_cell(
-  before: Departures,
+fn plain_cost(
+  spent_at: fn(Int) -> Int?,
   paces: [Pace],
   band: Band,
   tick: Size,
   after: Bound,
   arrival: Size,
-) -> Int {
-  var best = unreachable, near: Size = 0
+) -> Int? {
+  var best = after.limit, near: Size = 0
   for pace in paces {
     departure = arrival - pace.ticks
-    cell = before.cells.get(departure - before.first + block_size) else continue
-    if cell == unreachable { continue }
-    start = before.base + cell - before.bound.price * departure * tick
+    start = spent_at(departure) else continue
     spent = band.carry(start, pace.watts, departure * tick, arrival * tick, edit near) else continue
     best = min(best, spent + after.price * arrival * tick)
   }
 
-  if best < after.limit { best } else { unreachable }
+  if best < after.limit { best } else { none }
 }
 
 // Compares the two on a random layer that has holes, and full and empty batteries.
@@ -34,18 +32,19 @@ fn compare(race: Race, seed: u64, max_watts: Int) {
     second = (origin + i) * race.tick
     when_empty = band.most(second) + price * second
     match rng.below(6) {
-      0 => unreachable
+      0 => no_cost
       1 => when_empty
       2 => when_empty - band.room
       else => when_empty - rng.between(0, band.room)
     }
   })
 
-  kept = costs.filter(cost => cost != unreachable)
+  kept = costs.filter(cost => cost != no_cost)
   limits = Bound { stretch: 0, price, least: kept.min() else 0, limit: (kept.max() else 0) + 1 }
   edge = List.filled(block_size, unreachable)
-  cells = edge + costs + edge
-  before = Departures { first: origin, base: 0, cells, bound: limits, period: 0 }
+  scale = Scale { base: limits.least, bound: limits, period: 0 }
+  cells = edge + costs.map(cost => scale.cell(cost)) + edge
+  before = Departures { first: origin, cells, scale }
   fewest = rng.below(40)
   paces = List.filled_by(rng.between(1, 12), i => {
     watts = rng.between(-max_watts / 4, max_watts)
@@ -59,14 +58,25 @@ fn compare(race: Race, seed: u64, max_watts: Int) {
     limit: if rng.chance(0.3) { limits.limit } else { no_limit },
   }
 
-  var out = List.filled(8 * block_size, 0)
-  fill(before, paces, band, race.tick, after, first, edit out)
+  new_scale = Scale { base: -max_joules, bound: after, period: 0 }
+  var out = List.filled(chunk_size, i32(0))
+  fill(before, paces, band, race.tick, new_scale, first, edit out)
 
-  in_time = out.first_items(band.end / race.tick + 1 - first)
-  expect in_time == List.filled_by(
-    in_time.size,
-    i => plain_cell(before, paces, band, race.tick, after, first + i),
-  )
+  for i, cell in out.first_items(band.end / race.tick + 1 - first) {
+    expected = plain_cost(
+      tick => {
+        cost = try costs.get(tick - origin)
+        if cost == no_cost { none } else { some(cost - price * tick * race.tick) }
+      },
+      paces,
+      band,
+      race.tick,
+      after,
+      first + i,
+    )
+
+    expect new_scale.cost(band, (first + i) * race.tick, cell) == expected
+  }
 }
 
 test "it matches the plain version in changing weather" (seed: u64) {

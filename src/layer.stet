@@ -2,12 +2,8 @@
 // could have then. More charge is never worse, so that's all that the later legs need to know.
 // A cell holds it as a cost, which at any one tick is lower by a joule for each joule of charge.
 import ./bound { Bound, Course, Pace, pace_of }
-import ./kernel { Departures, block_size, unreachable }
+import ./kernel { Departures, Scale, block_size, chunk_size, unreachable }
 import ./race { Action, Joules }
-
-// The ticks that a thread takes at a time. A cell depends only on the layer before, so the answer
-// is the same however they're shared out.
-const chunk_size = 256
 
 // With fewer cells times paces than this, waking the threads takes longer than the work.
 const work_to_share = 1_000_000
@@ -19,44 +15,57 @@ pub type Layer {
   pub readonly first: Size = 0,
   pub readonly end: Size = 0,
   pub readonly last_tick: Size,  // Any later is too late, even at the speed limits.
-  pub readonly bound: Bound,
+  pub readonly scale: Scale,
   origin: Int = 0,
-  base: Int = 0,  // what's added to each cell to give its cost
-  cells: List<Int> = [],
+  cells: List<i32> = [],
   paces: List<Pace> = [],  // of the leg that led here
   is_clear: Bool = false,  // whether that leg stayed clear of the battery's limits
-  first_period: Size = 0,  // periods of the band that are near each end
-  last_period: Size = 0,
+  last_period: Size = 0,   // one of the band's that's near the end
 }
 
 pub fn Layer.at_start(course: Course, slack: Size) -> Layer {
-  var layer = Layer { last_tick: course.spare_ticks, bound: Bound.at_start(course, slack) }
+  scale = Scale { base: 0, bound: Bound.at_start(course, slack), period: 0 }
+  var layer = Layer { last_tick: course.spare_ticks, scale }
   layer.cover(0, 1)
   layer.cells[block_size] = 0
   layer.trim()
   layer
 }
 
-pub fn Layer.keep_within(edit self, slack: Size) { @lower_limit(@bound.within(slack).limit) }
+pub fn Layer.keep_within(edit self, course: Course, slack: Size) {
+  @lower_limit(course, @scale.bound.within(slack).limit)
+}
 
-fn Layer.lower_limit(edit self, limit: Int) {
-  @bound.limit = limit
-  for edit cell in @cells[@first - @origin..@end - @origin] {
-    if cell >= limit - @base { cell = unreachable }
+fn Layer.lower_limit(edit self, course: Course, limit: Int) {
+  for tick in @first..@end {
+    if @cost(course, tick) is some(cost) and cost >= limit { @cells[tick - @origin] = unreachable }
   }
 
+  @scale.bound.limit = limit
   @trim()
 }
 
 pub fn Layer.is_empty(self) -> Bool { @first == @end }
 
-inline fn Layer.cost(self, tick: Int) -> Int? {
-  if not @first <= tick < @end or @cells[tick - @origin] == unreachable { return none }
-  @base + @cells[tick - @origin]
+inline fn Layer.cost(self, course: Course, tick: Int) -> Int? {
+  if not @first <= tick < @end { return none }
+  @scale.cost(course.band, tick * course.race.tick, @cells[tick - @origin])
+}
+
+simd fn Layer.least_cost(self, course: Course) -> Int {
+  var least = @scale.bound.limit
+  if @scale.is_narrow() {
+    var lowest = unreachable
+    for cell in @cells[@first - @origin..@end - @origin] { lowest = min(lowest, cell) }
+    return min(least, @scale.base + lowest)
+  }
+
+  for tick in @first..@end { least = min(least, @cost(course, tick) else least) }
+  least
 }
 
 inline fn Layer.spent(self, course: Course, tick: Int) -> Int? {
-  (try @cost(tick)) - @bound.price * tick * course.race.tick
+  (try @cost(course, tick)) - @scale.bound.price * tick * course.race.tick
 }
 
 pub fn Layer.charge(self, course: Course, tick: Size) -> Joules {
@@ -68,7 +77,7 @@ pub fn Layer.charge(self, course: Course, tick: Size) -> Joules {
 
 fn Layer.departures(self) -> Departures {
   cells = @cells[@first - block_size - @origin..@end + block_size - @origin]
-  Departures { first: @first, base: @base, cells, bound: @bound, period: @first_period }
+  Departures { first: @first, cells, scale: @scale }
 }
 
 // A copy with no spare cells.
@@ -78,7 +87,7 @@ pub fn Layer.compact(self) -> Layer {
 
 // Reuses the memory, and leaves the cells for the caller to fill and trim.
 fn Layer.cover(edit self, first: Size, end: Size) {
-  (@first, @end, @origin, @base) = (first, end, first - block_size, 0)
+  (@first, @end, @origin) = (first, end, first - block_size)
   @cells.grow_to((end - first).round_up(block_size) + 2 * block_size, unreachable)
 }
 
@@ -93,10 +102,16 @@ pub fn Layer.advance(edit self, before: Layer, course: Course, earliest: Int = 0
   leg = before.legs_done
   @legs_done = leg + 1
   (action, tick) = (course.race.legs[leg].action, course.race.tick)
-  @bound = before.bound.after(course, leg, edit @paces)
+  @scale.bound = before.scale.bound.after(course, leg, edit @paces)
+  @scale.base = if @scale.bound.stretch == before.scale.bound.stretch {
+    before.scale.base + (@scale.bound.limit - before.scale.bound.limit)
+  } else {
+    @scale.bound.least
+  }
+
   @last_tick = before.last_tick + course.race.fewest_ticks(action)
   if before.is_empty() or @paces.is_empty() {
-    (@end, @bound.least) = (@first, @bound.limit)
+    (@end, @scale.bound.least) = (@first, @scale.bound.limit)
     return
   }
 
@@ -104,30 +119,29 @@ pub fn Layer.advance(edit self, before: Layer, course: Course, earliest: Int = 0
   first = max(before.first + @paces[0].ticks, if action is :stop(_) { 0 } else { earliest })
   end = max(min(before.end + @paces[@paces.size - 1].ticks, @last_tick + 1), first)
   @cover(first, end)
-  @first_period = course.band.find_near(before.first * tick, before.first_period)
+  @scale.period = course.band.find_near(before.first * tick, before.scale.period)
   @last_period = course.band.find_near(end * tick, before.last_period)
   @is_clear = action is :drive(_) and @stays_clear(before, course)
 
   departures = before.departures()
   edit out = @cells[block_size..][..(end - first).round_up(block_size)]
   if out.size * @paces.size >= work_to_share {
+    // A cell depends only on the layer before, so it's the same however they're shared out.
     out.parallel_chunks(chunk_size, (at, edit chunk) => {
-      kernel.fill(departures, @paces, course.band, tick, @bound, first + at, edit chunk)
+      kernel.fill(departures, @paces, course.band, tick, @scale, first + at, edit chunk)
     })
-  } else if @is_clear {
-    kernel.fill_freely(departures, @paces, @bound.limit, first, edit out)
+  } else if @is_clear and @scale.is_narrow() {
+    kernel.fill_freely(departures, @paces, @scale.base, i32(@scale.width()), first, edit out)
   } else {
     for at in 0..out.size by chunk_size {
       edit chunk = out[at..min(at + chunk_size, out.size)]
-      kernel.fill(departures, @paces, course.band, tick, @bound, first + at, edit chunk)
+      kernel.fill(departures, @paces, course.band, tick, @scale, first + at, edit chunk)
     }
   }
 
   @trim()
   if action is :stop(_) { @linger(course, action) }
-  if not @is_clear {
-    @bound.least = @cells[@first - @origin..@end - @origin].min() else @bound.limit
-  }
+  if not @is_clear { @scale.bound.least = @least_cost(course) }
 }
 
 // Whether the price is steady on the way here, and it's plain that the battery is never empty or
@@ -135,22 +149,22 @@ pub fn Layer.advance(edit self, before: Layer, course: Course, earliest: Int = 0
 inline fn Layer.stays_clear(self, before: Layer, course: Course) -> Bool {
   (from, to) = (before.first * course.race.tick, @end * course.race.tick)
   periods = course.band.periods
-  @bound.stretch == before.bound.stretch
-    and max(before.bound.limit, @bound.limit) - @bound.price * from
-      <= periods[@first_period].most_at(from)
-    and min(before.bound.least, @bound.least) - @bound.price * to
+  @scale.bound.stretch == before.scale.bound.stretch
+    and max(before.scale.bound.limit, @scale.bound.limit) - @scale.bound.price * from
+      <= periods[@scale.period].most_at(from)
+    and min(before.scale.bound.least, @scale.bound.least) - @scale.bound.price * to
       >= periods[@last_period].most_at(to) - course.band.room
 }
 
 // Lets the car stay at a stop for as long as it likes.
 fn Layer.linger(edit self, course: Course, action: Action) {
-  one_tick = pace_of(course.race, action, 1, @bound.price)
-  var tick = @first + 1, near = @first_period
+  one_tick = pace_of(course.race, action, 1, @scale.bound.price)
+  var tick = @first + 1, near = @scale.period
   while tick <= min(@end, @last_tick) {
     if @arrive(course, one_tick, tick, edit near) is some(spent) {
-      cost = spent + @bound.price * tick * course.race.tick
-      if cost < min(@cells[tick - @origin], @bound.limit) {
-        @cells[tick - @origin] = cost
+      cost = spent + @scale.bound.price * tick * course.race.tick
+      if cost < (@cost(course, tick) else @scale.bound.limit) {
+        @cells[tick - @origin] = @scale.cell(cost)
         @end = max(@end, tick + 1)
         @cells.grow_to(@end + block_size - @origin, unreachable)
         @cells[@end + block_size - 1 - @origin] = unreachable
@@ -175,12 +189,12 @@ inline fn Layer.arrive(self, course: Course, pace: Pace, tick: Size, edit near: 
 }
 
 // Lowers the limit and the last tick, to leave out what can't lead to this cell of a later layer.
-pub fn Layer.toward(take self, later: Layer, tick: Size) -> Layer {
+pub fn Layer.toward(take self, course: Course, later: Layer, tick: Size) -> Layer {
   var layer = self
   layer.last_tick -= later.last_tick - tick
-  if later.bound.stretch == layer.bound.stretch {
-    cost = later.cost(tick) else panic("the route only visits cells that are kept")
-    layer.lower_limit(layer.bound.limit - (later.bound.limit - (cost + 1)))
+  if later.scale.bound.stretch == layer.scale.bound.stretch {
+    cost = later.cost(course, tick) else panic("the route only visits cells that are kept")
+    layer.lower_limit(course, layer.scale.bound.limit - (later.scale.bound.limit - (cost + 1)))
   }
 
   layer
@@ -190,10 +204,10 @@ pub fn Layer.toward(take self, later: Layer, tick: Size) -> Layer {
 // several would do, it's the latest.
 pub fn Layer.departure(self, before: Layer, course: Course, arrival: Size) -> Size {
   action = course.race.legs[before.legs_done].action
-  var near = @first_period
+  var near = @scale.period
   if action is :stop(_) {
     for ticks in @paces[0].ticks..=arrival - before.first {
-      pace = pace_of(course.race, action, ticks, before.bound.price)
+      pace = pace_of(course.race, action, ticks, before.scale.bound.price)
       if @comes_from(before, course, pace, arrival, edit near) { return arrival - ticks }
     }
   } else {

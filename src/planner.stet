@@ -69,18 +69,18 @@ fn fill_table(course: Course, slack: Size) -> List<Step>? {
   var current = Layer.at_start(course, slack), next = Layer.at_start(course, slack)
   for leg in 0..legs {
     next.advance(current, course)
-    has_new_price = next.bound.stretch != current.bound.stretch
+    has_new_price = next.scale.bound.stretch != current.scale.bound.stretch
     if leg == next_save or has_new_price {
       saved.push(current.compact())
       next_save = leg + if has_new_price { 1 } else { legs.isqrt() }
     }
 
-    if has_new_price { next.keep_within(2 * slack) }
+    if has_new_price { next.keep_within(course, 2 * slack) }
     swap(edit current, edit next)
     if current.is_empty() and slack < wide_slack { return none }
   }
 
-  left_out = current.bound.first_tick_left_out(course)
+  left_out = current.scale.bound.first_tick_left_out(course)
   if current.is_empty() and left_out > current.last_tick { fail NoPlan.too_little_energy }
   if current.is_empty() or left_out < current.first { return none }
   walk_back(course, saved, current)
@@ -96,7 +96,7 @@ fn walk_back(course: Course, take saved: List<Layer>, take finish: Layer) -> Lis
     legs = race.legs[start.legs_done..layers[0].legs_done]
     while layers.size <= legs.size { layers.push(Layer.at_start(course, 1)) }
     layers.swap(0, legs.size)
-    layers[0] = start.toward(layers[legs.size], tick)
+    layers[0] = start.toward(course, layers[legs.size], tick)
 
     var earliest = tick - legs.sum(leg => race.most_ticks(leg.action))
     for index, leg in legs[..legs.size - 1] {
