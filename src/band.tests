@@ -8,7 +8,7 @@ test "the band rises with the sun, and jumps just after a day's last racing seco
     start: 190,
     deadline: day + 150,
     hours: Hours { open: 100, close: 200 },
-    forecast: Forecast { spells: [Spell { from: 195, to: 300, watts: 7 }] },
+    forecast: Forecast { spells: [Spell(from: 195, to: 300, watts: 7)] },
   })
 
   expect (band.room, band.end) == (90_000, 60)

@@ -7,7 +7,7 @@
 import ./band { Band }
 import ./car { RoughCar, Watts }
 import ./prices { Stretch }
-import ./race { Action, Race, Segment }
+import ./race { Leg, Race, Segment }
 import ./sketch { whole }
 
 // It's above every cost.
@@ -44,17 +44,17 @@ pub fn Bound.first_tick_left_out(self, course: Course) -> Size {
 }
 
 // Returns the bound after a leg, and lists the paces that could stay within it, fastest first.
-pub fn Bound.after(self, course: Course, leg: Size, edit paces: List<Pace>) -> Bound {
-  action = course.race.legs[leg].action
+pub fn Bound.after(self, course: Course, index: Size, edit paces: List<Pace>) -> Bound {
+  leg = course.race.legs[index]
   stretch = course.stretches[@stretch]
-  cheapest = cheap_paces(course, action, stretch, @gap(), edit paces)
+  cheapest = cheap_paces(course, leg, stretch, @gap(), edit paces)
   has_ended = match stretch.corner {
     some(cost) => @limit + cheapest >= cost
-    none => stretch.end <= (leg + 1) * whole
+    none => stretch.end <= (index + 1) * whole
   }
 
   if has_ended and @stretch + 1 < course.stretches.size {
-    return @after_new_prices(course, leg, edit paces)
+    return @after_new_prices(course, index, edit paces)
   }
 
   Bound { ..self, least: @least + cheapest, limit: @limit + cheapest }
@@ -62,9 +62,9 @@ pub fn Bound.after(self, course: Course, leg: Size, edit paces: List<Pace>) -> B
 
 fn Bound.gap(self) -> Int { max(@limit - @least, 1) }
 
-pub inline fn pace_of(race: Race, action: Action, ticks: Size, price: Size) -> Pace {
+pub inline fn pace_of(race: Race, leg: Leg, ticks: Size, price: Size) -> Pace {
   seconds = ticks * race.tick
-  watts = race.watts(action, seconds)
+  watts = race.watts(leg, seconds)
   Pace { ticks, watts, cost: (watts + price) * seconds }
 }
 
@@ -118,20 +118,20 @@ inline fn Batch.is_beyond(self, k: Size, limit: Int, tick: Size) -> Bool {
 // only its shortest, since staying longer is handled a tick at a time.
 simd fn cheap_paces(
   course: Course,
-  action: Action,
+  leg: Leg,
   stretch: Stretch,
   gap: Int,
   edit paces: List<Pace>,
 ) -> Int {
   race = course.race
-  fewest = race.fewest_ticks(action)
+  fewest = race.fewest_ticks(leg)
   paces.clear()
-  :drive(segment) = action else {
-    paces.push(pace_of(race, action, fewest, stretch.price))
+  :drive(segment) = leg else {
+    paces.push(pace_of(race, leg, fewest, stretch.price))
     return paces[0].cost
   }
 
-  most = min(race.most_ticks(action), fewest + course.spare_ticks)
+  most = min(race.most_ticks(leg), fewest + course.spare_ticks)
   coasting = course.car.coasting(course.car.road_force(segment.grade))
   ideal = F32(segment.meters) / F32(race.tick) * stretch.cruise.seconds_per_meter(coasting)
   start = max(ideal.to_int_clamped(0, most) - (lanes / 2 - 1), fewest)
@@ -169,41 +169,41 @@ simd fn cheap_paces(
 }
 
 // The same as `after`, for a leg in which the price changes.
-fn Bound.after_new_prices(self, course: Course, leg: Size, edit paces: List<Pace>) -> Bound {
+fn Bound.after_new_prices(self, course: Course, index: Size, edit paces: List<Pace>) -> Bound {
   last = course.stretches
-    .partition_point(stretch => stretch.end <= (leg + 1) * whole)
+    .partition_point(stretch => stretch.end <= (index + 1) * whole)
     .clamp(@stretch + 1, course.stretches.size - 1)
-  (action, stretches) = (course.race.legs[leg].action, course.stretches[@stretch..=last])
+  (leg, stretches) = (course.race.legs[index], course.stretches[@stretch..=last])
   highest = stretches.max_by(stretch => stretch.price) else panic("there are two stretches")
   lowest = stretches.min_by(stretch => stretch.price) else panic("there are two stretches")
 
-  fast = cheap_paces(course, action, highest, @gap(), edit paces)
+  fast = cheap_paces(course, leg, highest, @gap(), edit paces)
   fewest = paces[0].ticks
-  slow = cheap_paces(course, action, lowest, @gap(), edit paces)
+  slow = cheap_paces(course, leg, lowest, @gap(), edit paces)
   most = paces[paces.size - 1].ticks
 
   // Any slower pace costs at least the gap more than `slow` at the lowest price, and a higher price
   // only adds to that. The same goes for a faster pace and a lower price.
   (race, tick) = (course.race, course.race.tick)
   too_slow = Outlay.costing(slow + @gap(), lowest.price, (most + 1) * tick)
-  var limit = least_after(course, leg, stretches, @least, too_slow)
-  if fewest > race.fewest_ticks(action) {
+  var limit = least_after(course, index, stretches, @least, too_slow)
+  if fewest > race.fewest_ticks(leg) {
     too_fast = Outlay.costing(fast + @gap(), highest.price, (fewest - 1) * tick)
-    limit = min(limit, least_after(course, leg, stretches, @least, too_fast))
+    limit = min(limit, least_after(course, index, stretches, @least, too_fast))
   }
 
   paces.clear()
   for ticks in fewest..=most {
-    pace = pace_of(race, action, ticks, @price)
+    pace = pace_of(race, leg, ticks, @price)
     outlay = Outlay.costing(pace.cost, @price, ticks * tick)
-    limit = min(limit, least_after(course, leg, stretches, @limit, outlay))
+    limit = min(limit, least_after(course, index, stretches, @limit, outlay))
     paces.push(pace)
   }
 
   var least = limit
   paces.retain(pace => {
     outlay = Outlay.costing(pace.cost, @price, pace.ticks * tick)
-    cost = least_after(course, leg, stretches, @least, outlay)
+    cost = least_after(course, index, stretches, @least, outlay)
     least = min(least, cost)
     cost < limit
   })
@@ -224,19 +224,19 @@ const parts = 1 << 24
 // of the leg's `parts`, and the answer holds however they're divided.
 fn least_after(
   course: Course,
-  leg: Size,
+  index: Size,
   stretches: [Stretch],
   before: Int,
   outlay: Outlay,
 ) -> Int {
   var cost = before, done = 0
-  for index, stretch in stretches {
+  for at, stretch in stretches {
     leg_cost = outlay.joules + stretch.price * outlay.seconds
-    next = stretches.get(index + 1) else return cost + part_of(leg_cost, parts - done, parts)
+    next = stretches.get(at + 1) else return cost + part_of(leg_cost, parts - done, parts)
     share = match stretch.corner {
       some(corner) =>
         (F64(corner - cost) / F64(leg_cost) * F64(parts)).to_int_clamped(0, parts - done)
-      none => if stretch.end <= leg * whole { 0 } else { parts - done }
+      none => if stretch.end <= index * whole { 0 } else { parts - done }
     }
 
     done += share

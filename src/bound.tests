@@ -18,15 +18,15 @@ test "at any prices, a state that's left out leads to none that's kept" (seed: u
     next = bound.after(course, index, edit paces)
     for state in states {
       is_kept = cost_of(course, bound.price, state) < bound.limit
-      for end in model.states_after(race, leg.action, [state], keep_all: true) {
+      for end in model.states_after(race, leg, [state], keep_all: true) {
         ticks = race.hours.racing_seconds(state.0, end.0) / race.tick
-        is_tried = paces.any(pace => pace.ticks == ticks or leg.action is :stop(_))
+        is_tried = paces.any(pace => pace.ticks == ticks or leg is :stop(_))
         expect cost_of(course, next.price, end)
           >= if is_kept and is_tried { next.least } else { next.limit }
       }
     }
 
-    (bound, states) = (next, model.states_after(race, leg.action, states, keep_all: false))
+    (bound, states) = (next, model.states_after(race, leg, states, keep_all: false))
   }
 }
 
@@ -36,7 +36,7 @@ test "the paces of a long segment are all those within the gap" (
   price: u16,
   gap: u16,
 ) {
-  action = Action.drive(Segment { meters: 5000, grade: grade / 10, limit: 130 })
+  leg = Leg.drive(Segment(meters: 5000, grade: grade / 10, limit: 130))
   long = Race { ..samples.short_race(), car: each(vehicle, samples.racer), min_speed: 20 }
   course = Course {
     race: long,
@@ -49,8 +49,8 @@ test "the paces of a long segment are all those within the gap" (
   // The guess at the cheapest pace is for another price, since it only says where to start looking.
   stretch = Stretch { end: whole, price, cruise: course.car.cruise(500) }
   var paces = List<Pace>()
-  cheapest = cheap_paces(course, action, stretch, Int(gap) + 1, edit paces)
-  all = List.filled_by(900 - 139 + 1, i => pace_of(long, action, 139 + i, price))
+  cheapest = cheap_paces(course, leg, stretch, Int(gap) + 1, edit paces)
+  all = List.filled_by(900 - 139 + 1, i => pace_of(long, leg, 139 + i, price))
   expect all.map(pace => pace.cost).min() == cheapest
   expect paces == all.filter(pace => pace.cost <= cheapest + gap)
 }

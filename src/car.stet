@@ -2,12 +2,13 @@
 // the same watts, and it's rounded against the car.
 
 pub const max_watts = 50_000_000
+pub const max_solar_watts = 200_000
 pub const max_meters = 10_000_000
 pub const max_speed = 300
 
 // Power that's drawn from the battery. It's negative while the brakes are charging it.
 pub type Watts = Int where -max_watts <= it <= max_watts
-pub type SolarWatts = Int where 0 <= it <= 200_000
+pub type SolarWatts = Int where 0 <= it <= max_solar_watts
 pub type Irradiance = Int where 0 <= it <= 2000  // W/m²
 pub type Meters = Int where 1 <= it <= max_meters
 pub type Speed = Int where 1 <= it <= max_speed  // km/h

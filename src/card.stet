@@ -3,7 +3,7 @@ import unicode
 import ./calendar { Time, format_time }
 import ./digits
 import ./input
-import ./race { Action, Leg, Race, Seconds, Segment }
+import ./race { Leg, Race, Seconds, Segment }
 import ./replay { Row, State }
 
 pub data Mismatch { message: Text }
@@ -46,6 +46,7 @@ pub fn write<E>(race: Race, rows: [Row], add: fn([u8]) fails E) {
   add_numbers(edit text, ends, none, race.position, Row { seconds: 0, end: before })
   text.push('\n')
 
+  var position = race.position, names = race.names[..]
   for index, leg in race.legs {
     if text.size >= piece_size {
       add(text)
@@ -53,10 +54,13 @@ pub fn write<E>(race: Race, rows: [Row], add: fn([u8]) fails E) {
     }
 
     row = rows[index]
-    add_numbers(edit text, ends, leg.action, leg.end, row)
-    has_night = row.end.time - before.time > row.seconds
-    if has_night or not leg.name.is_empty() {
-      text.extend(last_cell(race, leg, before.time, row))
+    position += leg.meters()
+    add_numbers(edit text, ends, leg, position, row)
+    if names.first() is some(name) and name.leg == index {
+      text.extend(last_cell([name.text] + night_notes(race, leg, position, before.time, row)))
+      names = names[1..]
+    } else if row.end.time - before.time > row.seconds {
+      text.extend(last_cell(night_notes(race, leg, position, before.time, row)))
     } else {
       text.push('\n')
     }
@@ -79,9 +83,9 @@ fn column_ends(race: Race, rows: [Row]) -> Ends {
   var position = race.position, limit = 0, speed = 0, seconds = 0, charge = race.charge
   for index, leg in race.legs {
     row = rows[index]
-    (position, seconds) = (max(position, leg.end), max(seconds, row.seconds))
+    (position, seconds) = (position + leg.meters(), max(seconds, row.seconds))
     charge = max(charge, row.end.charge)
-    if leg.action is :drive(segment) {
+    if leg is :drive(segment) {
       (limit, speed) = (max(limit, segment.limit), max(speed, speed_of(segment, row.seconds)))
     }
   }
@@ -107,10 +111,12 @@ fn column_ends(race: Race, rows: [Row]) -> Ends {
 }
 
 // In tenths of a km/h. It's rounded down, so that the speed on the card is within the limit too.
-inline fn speed_of(segment: Segment, seconds: Seconds) -> Size { segment.meters * 36 / seconds }
+inline fn speed_of(segment: Segment, seconds: Seconds) -> Size {
+  Int(segment.meters) * 36 / seconds
+}
 
-// Adds a line as far as its note. The start's line has no action.
-fn add_numbers(edit text: List<u8>, ends: Ends, action: Action?, position: Size, row: Row) {
+// Adds a line as far as its note. The start's line has no leg.
+fn add_numbers(edit text: List<u8>, ends: Ends, leg: Leg?, position: Size, row: Row) {
   start = text.size
   text.grow_by(ends[Int(Column.joules)], ' ')
   edit line = text[start..]
@@ -119,13 +125,13 @@ fn add_numbers(edit text: List<u8>, ends: Ends, action: Action?, position: Size,
   digits.put(edit line, ends[Int(Column.joules)], row.end.charge)
   digits.put_tenths(edit line, ends[Int(Column.watt_hours)], row.end.charge / 360)
   digits.put_time(edit line, ends[Int(Column.time)], row.end.time)
-  if action is none {
+  if leg is none {
     line[ends[Int(Column.seconds)] - 1] = '-'
   } else {
     digits.put(edit line, ends[Int(Column.seconds)], row.seconds)
   }
 
-  if action is some(:drive(segment)) {
+  if leg is some(:drive(segment)) {
     digits.put_tenths(edit line, ends[Int(Column.speed)], speed_of(segment, row.seconds))
     digits.put(edit line, ends[Int(Column.limit)], segment.limit)
   } else {
@@ -134,7 +140,7 @@ fn add_numbers(edit text: List<u8>, ends: Ends, action: Action?, position: Size,
   }
 
   digits.put_thousandths(edit line, ends[Int(Column.km)], position)
-  match action {
+  match leg {
     none => line[..5].copy_from("start")
     some(:drive(_)) => line[..5].copy_from("drive")
     some(:stop(_)) => line[..4].copy_from("stop")
@@ -142,9 +148,7 @@ fn add_numbers(edit text: List<u8>, ends: Ends, action: Action?, position: Size,
 }
 
 // The rest of a line that may have a note. `format_table` makes a name safe to print.
-fn last_cell(race: Race, leg: Leg, start: Time, row: Row) -> Text {
-  var notes = night_notes(race, leg, start, row)
-  if not leg.name.is_empty() { notes.insert(0, leg.name) }
+fn last_cell(notes: [Text]) -> Text {
   if notes.is_empty() { "\n" } else { unicode.format_table([["-", notes.join("; ")]], [])[1..] }
 }
 
@@ -153,15 +157,14 @@ pub fn summary(race: Race, rows: [Row]) -> Text {
   "Finish at {format_time(end.time)} with {watt_hours(end.charge)} Wh."
 }
 
-// Says where the car spends each night that falls within a leg.
-fn night_notes(race: Race, leg: Leg, start: Time, row: Row) -> List<Text> {
+// Says where the car spends each night that falls within a leg, which ends at the meter `end`.
+fn night_notes(race: Race, leg: Leg, end: Size, start: Time, row: Row) -> List<Text> {
   var notes = List<Text>()
   for day_index in start / calendar.day..=row.end.time / calendar.day {
     morning = day_index * calendar.day + race.hours.open
     if not start < morning < row.end.time or race.hours.is_open(morning - 1) { continue }
-    length = if leg.action is :drive(segment) { segment.meters } else { 0 }
-    meters_left = length * race.hours.racing_seconds(morning, row.end.time) / row.seconds
-    notes.push("parked at km {km(leg.end - meters_left)} until {format_time(morning)}")
+    meters_left = leg.meters() * race.hours.racing_seconds(morning, row.end.time) / row.seconds
+    notes.push("parked at km {km(end - meters_left)} until {format_time(morning)}")
   }
 
   notes

@@ -1,5 +1,6 @@
 import ./car
 import ./planner
+import ./race { Name }
 import ./samples { car_text, card_text, race_text }
 
 fn sample_race() -> Race {
@@ -57,23 +58,27 @@ fn plain_render(race: Race, rows: [Row]) -> Text {
   ]
   for index, leg in race.legs {
     row = rows[index]
-    var notes = night_notes(race, leg, replay.state_before(race, rows, index).time, row)
-    if not leg.name.is_empty() { notes.insert(0, leg.name) }
-    lines.push(line_of(leg_cells(leg, row.seconds), row.end, notes.join("; ")))
+    end = race.position + race.legs[..=index].sum(each => each.meters())
+    var notes = night_notes(race, leg, end, replay.state_before(race, rows, index).time, row)
+    if race.names.first_where(each => each.leg == index) is some(name) {
+      notes.insert(0, name.text)
+    }
+
+    lines.push(line_of(leg_cells(leg, end, row.seconds), row.end, notes.join("; ")))
   }
 
   alignments = heading.map(name => if name is "leg" | "note" { unicode.Align.left } else { :right })
   unicode.format_table(lines, alignments) + "# {summary(race, rows)}\n"
 }
 
-fn leg_cells(leg: Leg, seconds: Seconds) -> List<Text> {
-  match leg.action {
+fn leg_cells(leg: Leg, end: Size, seconds: Seconds) -> List<Text> {
+  match leg {
     :drive(segment) => {
       // It's rounded down, so that the speed on the card is within the limit too.
       speed = Tenths.units(segment.meters * 36 / seconds)
-      ["drive", km(leg.end), "{segment.limit}", "{speed}", "{seconds}"]
+      ["drive", km(end), "{segment.limit}", "{speed}", "{seconds}"]
     }
-    :stop(_) => ["stop", km(leg.end), "-", "-", "{seconds}"]
+    :stop(_) => ["stop", km(end), "-", "-", "{seconds}"]
   }
 }
 
@@ -90,9 +95,8 @@ test "it prints what the plain version does" (
   vehicle: car.Car,
 ) {
   base = each(samples.random_race(seed, 6, 100), samples.extreme_race(seed, vehicle))
-  var legs = base.legs.map(leg => Leg { ..leg, end: leg.end + position })
-  legs[1].name = each(name, "\u{200e}", "a\u{1}b")
-  race = Race { ..base, position, legs }
+  text = each(name, "\u{200e}", "a\u{1}b")
+  race = Race { ..base, position, names: [Name { leg: 1, text }] }
   rows = planner.plan(race) catch _ { return }
   expect render(race, rows) == plain_render(race, rows)
 }

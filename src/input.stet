@@ -1,7 +1,7 @@
 // Reads a race from text files, which README.md describes. Each number's range is checked here.
 import ./calendar { Hours, Time }
 import ./car { Car }
-import ./race { Forecast, Leg, Race, Segment, Spell }
+import ./race { Forecast, Leg, Name, Race, Segment, Spell }
 import ./shortcut { Cursor, Sunshine }
 
 pub data Source { name: Text, text: Text }
@@ -63,12 +63,18 @@ type Draft {
   deadline: Time? = none,
   hours: Hours? = none,
   legs: List<Leg> = [],
+  names: List<Name> = [],
   sunshine: List<Sunshine> = [],
 }
 
 // The files are read in order, as if they were one.
 pub fn read_race(sources: [Source]) -> Race {
   var draft = Draft {}
+
+  // Room that's never used costs nothing, and growing a list would copy it.
+  most_lines = sources.sum(source => source.text.size) / "road 1 0 1".size
+  draft.legs.reserve_exact(most_lines)
+  draft.sunshine.reserve_exact(most_lines)
   for source in sources {
     text = source.text.trim_prefix("\u{feff}")
     var at: Size = 0, line_number = 0
@@ -90,12 +96,12 @@ pub fn words_of(line: Str) -> List<Str> { line.trim_prefix("\u{feff}").cut('#').
 inline fn Draft.add_line(edit self, text: Str, at: Size) -> Size {
   var road = Cursor { text, at }, sun = Cursor { text, at }
   if road.road_line() is some(segment) {
-    @add_segment(segment, "")
+    @legs.push(:drive(segment))
     return road.at
   }
 
   if sun.sun_line() is some(line) {
-    @add_sunshine(line.from, line.to, line.irradiance)
+    @add_sunshine(line)
     return sun.at
   }
 
@@ -108,20 +114,20 @@ fn Draft.add(edit self, words: [Str]) {
   match words {
     [] => {}
     ["road", length, grade, limit, ..] => {
-      segment = Segment {
+      segment = Segment(
         meters: Quantity.length.read(length),
         grade: Quantity.grade.read(grade),
         limit: Quantity.limit.read(limit),
-      }
+      )
 
-      @add_segment(segment, words[4..].join(" "))
+      @add_leg(:drive(segment), words[4..])
     }
     ["stop", minutes, ..] => {
       seconds = Quantity.stop.read(minutes) * seconds_per_unit
-      @legs.push(Leg { action: :stop(seconds), end: @road_end(), name: words[2..].join(" ") })
+      @add_leg(:stop(u32(seconds)), words[2..])
     }
     ["sun", from, to, irradiance] =>
-      @add_sunshine(read_time(from), read_time(to), Quantity.sunshine.read(irradiance))
+      @add_sunshine(Sunshine(read_time(from), read_time(to), Quantity.sunshine.read(irradiance)))
     ["start", time] => set_once("start", edit @start, read_time(time))
     ["deadline", time] => set_once("deadline", edit @deadline, read_time(time))
     ["hours", open, close] => set_once("hours", edit @hours, read_hours(open, close))
@@ -134,11 +140,10 @@ fn Draft.add(edit self, words: [Str]) {
   }
 }
 
-fn Draft.add_segment(edit self, segment: Segment, take name: Text) {
-  @legs.push(Leg { action: :drive(segment), end: @road_end() + segment.meters, name })
+fn Draft.add_leg(edit self, leg: Leg, name: [Str]) {
+  if not name.is_empty() { @names.push(Name { leg: @legs.size, text: name.join(" ") }) }
+  @legs.push(leg)
 }
-
-fn Draft.road_end(self) -> Size { @legs.last()?.end else 0 }
 
 fn Draft.add_setting(edit self, name: Str, values: [Str]) {
   quantity = Quantity.all.first_where(each => each.name == name and each.is_setting())
@@ -148,16 +153,16 @@ fn Draft.add_setting(edit self, name: Str, values: [Str]) {
   @settings[quantity] = quantity.read(value)
 }
 
-fn Draft.add_sunshine(edit self, from: Time, to: Time, irradiance: car.Irradiance) {
-  if to <= from {
+fn Draft.add_sunshine(edit self, sun: Sunshine) {
+  if sun.to <= sun.from {
     fail Error { message: "the sunshine must end after it begins" }
   }
 
-  if @sunshine.last() is some(last) and from < last.to {
+  if @sunshine.last() is some(last) and sun.from < last.to {
     fail Error { message: "the sunshine begins before the last sun line ends" }
   }
 
-  @sunshine.push(Sunshine { from, to, irradiance })
+  @sunshine.push(sun)
 }
 
 fn set_once<T>(name: Str, edit slot: T?, take value: T) {
@@ -179,15 +184,23 @@ fn read_hours(open_word: Str, close_word: Str) -> Hours {
   Hours { open, close }
 }
 
-// What's left of a leg for a car at this position. A stop right there is still to be served.
-fn part_ahead(leg: Leg, position: Size) -> Leg? {
-  match leg.action {
-    :stop(_) => if leg.end >= position { leg } else { none }
-    :drive(segment) => {
-      meters = try car.Meters.of(min(segment.meters, leg.end - position))
-      Leg { ..leg, action: :drive(Segment { ..segment, meters }) }
+// Drops the road behind a car at this position. A stop right there is still to be served.
+fn Draft.drop_behind(edit self, position: Size) {
+  var passed: Size = 0, left: Int = position
+  while left > 0 {
+    if edit @legs[passed] is :drive(segment) and segment.meters > left {
+      segment.meters -= u32(left)
+      break
     }
+
+    left -= @legs[passed].meters()
+    passed += 1
   }
+
+  if passed == 0 { return }
+  @legs.remove_range(0, passed)
+  @names.retain(name => name.leg >= passed)
+  for edit name in @names { name.leg -= passed }
 }
 
 fn missing(name: Str) -> Error { Error { message: "there's no {name} line" } }
@@ -196,7 +209,7 @@ fn Draft.get(self, quantity: Quantity) -> Int {
   @settings.get(quantity) else fail missing(quantity.name)
 }
 
-fn Draft.finish(self) -> Race {
+fn Draft.finish(edit self) -> Race {
   vehicle = Car {
     mass: @get(:mass),
     drag_area: @get(:drag_area),
@@ -222,17 +235,17 @@ fn Draft.finish(self) -> Race {
   start = @start else fail missing("start")
   deadline = @deadline else fail missing("deadline")
   if deadline < start { fail Error { message: "the deadline is before the start" } }
-  if @road_end() == 0 { fail missing("road") }
+  road_end = @legs.sum(leg => leg.meters())
+  if road_end == 0 { fail missing("road") }
   position = @settings.get(:start_km) else 0
-  if position >= @road_end() { fail Error { message: "start_km leaves no road to drive" } }
+  if position >= road_end { fail Error { message: "start_km leaves no road to drive" } }
+  @drop_behind(position)
 
   // A race in the dark is allowed, but more likely the forecast's file was left out.
   if @sunshine.is_empty() { fail missing("sun") }
-  spells = @sunshine.map(sun => Spell {
-    from: sun.from,
-    to: sun.to,
-    watts: vehicle.solar_watts(sun.irradiance),
-  })
+  spells = @sunshine.map(
+    sun => Spell(from: sun.from, to: sun.to, watts: vehicle.solar_watts(sun.irradiance))
+  )
 
   Race {
     car: vehicle,
@@ -245,7 +258,8 @@ fn Draft.finish(self) -> Race {
     tick: @settings.get(:tick) else 1,
     min_speed: @get(:min_speed),
     position,
-    legs: @legs.filter_map(leg => part_ahead(leg, position)),
+    legs: @legs.take(),
+    names: @names.take(),
     forecast: Forecast { spells },
   }
 }

@@ -30,18 +30,15 @@ test "a race is read from several files" {
     tick: 1,
     min_speed: 36,
     legs: [
-      Leg { action: :drive(Segment { meters: 1000, grade: 0, limit: 90 }), end: 1000 },
-      Leg { action: :stop(60), end: 1000, name: "Glen Control" },
-      Leg {
-        action: :drive(Segment { meters: 800, grade: -250, limit: 60 }),
-        end: 1800,
-        name: "the descent",
-      },
+      :drive(Segment(meters: 1000, grade: 0, limit: 90)),
+      :stop(60),
+      :drive(Segment(meters: 800, grade: -250, limit: 60)),
     ],
+    names: [Name { leg: 1, text: "Glen Control" }, Name { leg: 2, text: "the descent" }],
     forecast: Forecast {
       spells: [
-        Spell { from: 57_600, to: 61_140, watts: 480 },
-        Spell { from: day + 28_740, to: day + 43_200, watts: 96 },
+        Spell(from: 57_600, to: 61_140, watts: 480),
+        Spell(from: day + 28_740, to: day + 43_200, watts: 96),
       ],
     },
   }
@@ -50,8 +47,9 @@ test "a race is read from several files" {
 test "start_km drops the road behind the car" {
   whole = read("{car_text}\n{race_text}").legs
   expect read("{car_text}\n{race_text}\nstart_km 1").legs == whole[1..]
-  expect read("{car_text}\n{race_text}\nstart_km 1.3").legs
-    == [Leg { ..whole[2], action: :drive(Segment { meters: 500, grade: -250, limit: 60 }) }]
+  rest = read("{car_text}\n{race_text}\nstart_km 1.3")
+  expect rest.legs == [:drive(Segment(meters: 500, grade: -250, limit: 60))]
+  expect rest.position == 1300 and rest.names == [Name { leg: 0, text: "the descent" }]
 }
 
 test complaint {

@@ -86,11 +86,8 @@ test "it matches the plain version in changing weather" (seed: u64) {
 
 test "it matches the plain version where 32 bits would overflow" (seed: u64, is_dark: Bool) {
   var rng = random.new(seed)
-  spell = Spell {
-    from: rng.below(calendar.day),
-    to: rng.between(1, 30) * calendar.day,
-    watts: 200_000,
-  }
+  spell =
+    Spell(from: rng.below(calendar.day), to: rng.between(1, 30) * calendar.day, watts: 200_000)
 
   race = Race {
     ..samples.short_race(),

@@ -3,7 +3,7 @@
 // A cell holds it as a cost, which at any one tick is lower by a joule for each joule of charge.
 import ./bound { Bound, Course, Pace, pace_of }
 import ./kernel { Departures, Scale, block_size, chunk_size, unreachable }
-import ./race { Action, Joules }
+import ./race { Leg, Joules }
 
 // With fewer cells times paces than this, waking the threads takes longer than the work.
 const work_to_share = 1_000_000
@@ -99,29 +99,28 @@ fn Layer.trim(edit self) {
 
 // Becomes the layer that follows `before`, from the tick `earliest` on.
 pub fn Layer.advance(edit self, before: Layer, course: Course, earliest: Int = 0) {
-  leg = before.legs_done
-  @legs_done = leg + 1
-  (action, tick) = (course.race.legs[leg].action, course.race.tick)
-  @scale.bound = before.scale.bound.after(course, leg, edit @paces)
+  @legs_done = before.legs_done + 1
+  (leg, tick) = (course.race.legs[before.legs_done], course.race.tick)
+  @scale.bound = before.scale.bound.after(course, before.legs_done, edit @paces)
   @scale.base = if @scale.bound.stretch == before.scale.bound.stretch {
     before.scale.base + (@scale.bound.limit - before.scale.bound.limit)
   } else {
     @scale.bound.least
   }
 
-  @last_tick = before.last_tick + course.race.fewest_ticks(action)
+  @last_tick = before.last_tick + course.race.fewest_ticks(leg)
   if before.is_empty() or @paces.is_empty() {
     (@end, @scale.bound.least) = (@first, @scale.bound.limit)
     return
   }
 
   // A long stay grows out of a shorter one, so a stop can't skip its early ticks.
-  first = max(before.first + @paces[0].ticks, if action is :stop(_) { 0 } else { earliest })
+  first = max(before.first + @paces[0].ticks, if leg is :stop(_) { 0 } else { earliest })
   end = max(min(before.end + @paces[@paces.size - 1].ticks, @last_tick + 1), first)
   @cover(first, end)
   @scale.period = course.band.find_near(before.first * tick, before.scale.period)
   @last_period = course.band.find_near(end * tick, before.last_period)
-  @is_clear = action is :drive(_) and @stays_clear(before, course)
+  @is_clear = leg is :drive(_) and @stays_clear(before, course)
 
   departures = before.departures()
   edit out = @cells[block_size..][..(end - first).round_up(block_size)]
@@ -140,7 +139,7 @@ pub fn Layer.advance(edit self, before: Layer, course: Course, earliest: Int = 0
   }
 
   @trim()
-  if action is :stop(_) { @linger(course, action) }
+  if leg is :stop(_) { @linger(course, leg) }
   if not @is_clear { @scale.bound.least = @least_cost(course) }
 }
 
@@ -157,8 +156,8 @@ inline fn Layer.stays_clear(self, before: Layer, course: Course) -> Bool {
 }
 
 // Lets the car stay at a stop for as long as it likes.
-fn Layer.linger(edit self, course: Course, action: Action) {
-  one_tick = pace_of(course.race, action, 1, @scale.bound.price)
+fn Layer.linger(edit self, course: Course, leg: Leg) {
+  one_tick = pace_of(course.race, leg, 1, @scale.bound.price)
   var tick = @first + 1, near = @scale.period
   while tick <= min(@end, @last_tick) {
     if @arrive(course, one_tick, tick, edit near) is some(spent) {
@@ -203,11 +202,11 @@ pub fn Layer.toward(take self, course: Course, later: Layer, tick: Size) -> Laye
 // Undoes `advance` for one of its cells, and returns the tick of `before` that it came from. If
 // several would do, it's the latest.
 pub fn Layer.departure(self, before: Layer, course: Course, arrival: Size) -> Size {
-  action = course.race.legs[before.legs_done].action
+  leg = course.race.legs[before.legs_done]
   var near = @scale.period
-  if action is :stop(_) {
+  if leg is :stop(_) {
     for ticks in @paces[0].ticks..=arrival - before.first {
-      pace = pace_of(course.race, action, ticks, before.scale.bound.price)
+      pace = pace_of(course.race, leg, ticks, before.scale.bound.price)
       if @comes_from(before, course, pace, arrival, edit near) { return arrival - ticks }
     }
   } else {

@@ -1,14 +1,14 @@
 // A slow planner that follows README.md's words, a second at a time. All that it takes from the
 // real code is the car's power, which car.tests checks.
-import ./race { Action, Race }
+import ./race { Leg, Race }
 
 // A time and a charge.
 pub type State = (Int, Int)
 
 // With `keep_all` it follows every plan. Otherwise it keeps only the most charge for each time.
-pub fn states_after(race: Race, action: Action, states: [State], keep_all: Bool) -> List<State> {
+pub fn states_after(race: Race, leg: Leg, states: [State], keep_all: Bool) -> List<State> {
   var ends = Set<State>()
-  for state in states { ends.extend(ways(race, action, state)) }
+  for state in states { ends.extend(ways(race, leg, state)) }
   var sorted = ends.keys().sorted_by(((time, charge)) => (time, -charge))
   if not keep_all { sorted.dedup_by(state => state.0) }
   sorted
@@ -17,13 +17,13 @@ pub fn states_after(race: Race, action: Action, states: [State], keep_all: Bool)
 // The earliest finish, with the most charge for that time.
 pub fn best_finish(race: Race, keep_all: Bool) -> State? {
   var states: List<State> = [(race.start, race.charge)]
-  for leg in race.legs { states = states_after(race, leg.action, states, keep_all) }
+  for leg in race.legs { states = states_after(race, leg, states, keep_all) }
   states.first()
 }
 
-fn ways(race: Race, action: Action, start: State) -> List<State> {
+fn ways(race: Race, leg: Leg, start: State) -> List<State> {
   var ends = List<State>(), seconds = 0
-  match action {
+  match leg {
     :stop(required) => {
       var state = start
       loop {

@@ -1,6 +1,6 @@
 // The planner as it was before it was tuned, but with no vectors, threads or saved layers. It fills
 // the whole table, with a charge in each cell.
-import ./race { Action, Race }
+import ./race { Leg, Race }
 
 // The seconds of each leg. Of the ways to reach a cell, it takes the one that sets out latest.
 pub fn best_plan(race: Race) -> List<Int>? {
@@ -8,14 +8,12 @@ pub fn best_plan(race: Race) -> List<Int>? {
   var layers: List<List<Int?>> = [
     List.filled_by(size, tick => if tick == 0 { some(Int(race.charge)) } else { none }),
   ]
-  for index, leg in race.legs { layers.push(layer_after(race, leg.action, layers[index])) }
+  for index, leg in race.legs { layers.push(layer_after(race, leg, layers[index])) }
 
   var tick = try layers[race.legs.size].find_where(cell => cell is not none), plan = List<Int>()
   for index, leg in reverse race.legs {
-    var ticks: Int = race.fewest_ticks(leg.action)
-    while arrive(race, leg.action, layers[index], ticks, tick) != layers[index + 1][tick] {
-      ticks += 1
-    }
+    var ticks: Int = race.fewest_ticks(leg)
+    while arrive(race, leg, layers[index], ticks, tick) != layers[index + 1][tick] { ticks += 1 }
 
     plan.push(ticks * race.tick)
     tick -= ticks
@@ -24,21 +22,15 @@ pub fn best_plan(race: Race) -> List<Int>? {
   plan.reversed()
 }
 
-fn layer_after(race: Race, action: Action, before: [Int?]) -> List<Int?> {
-  fewest = race.fewest_ticks(action)
-  most = if action is :stop(_) { fewest } else { race.most_ticks(action) }
+fn layer_after(race: Race, leg: Leg, before: [Int?]) -> List<Int?> {
+  fewest = race.fewest_ticks(leg)
+  most = if leg is :stop(_) { fewest } else { race.most_ticks(leg) }
   var layer = List<Int?>()
   for tick in 0..before.size {
-    var best = if action is :stop(_) and tick > 0 {
-      arrive(race, action, layer, 1, tick)
-    } else {
-      none
-    }
+    var best = if leg is :stop(_) and tick > 0 { arrive(race, leg, layer, 1, tick) } else { none }
 
     for ticks in fewest..=min(most, tick) {
-      if arrive(race, action, before, ticks, tick) is some(charge) {
-        best = max(best else 0, charge)
-      }
+      if arrive(race, leg, before, ticks, tick) is some(charge) { best = max(best else 0, charge) }
     }
 
     layer.push(best)
@@ -47,9 +39,9 @@ fn layer_after(race: Race, action: Action, before: [Int?]) -> List<Int?> {
   layer
 }
 
-fn arrive(race: Race, action: Action, before: [Int?], ticks: Int, tick: Int) -> Int? {
+fn arrive(race: Race, leg: Leg, before: [Int?], ticks: Int, tick: Int) -> Int? {
   var level = try before[tick - ticks]
-  watts = race.watts(action, ticks * race.tick)
+  watts = race.watts(leg, ticks * race.tick)
   var time = race.hours.after(race.start, (tick - ticks) * race.tick)
   end = race.hours.after(race.start, tick * race.tick)
   while time < end {

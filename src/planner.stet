@@ -18,12 +18,12 @@ pub fn plan(race: Race) -> List<Row> {
   claim if succeeds { replay.is_sound(race, result) }
 
   route = best_route(race)
-  rows = replay.replay(race, route.map(step => step.seconds)) catch violation {
+  rows = replay.replay(race, route.seconds) catch violation {
     panic("the plan is unsound at leg {violation.leg}: {violation.problem.message}")
   }
 
   for index, row in rows {
-    if row.end.charge != route[index].charge {
+    if row.end.charge != route.charges[index] {
       panic("the table and the replay differ at leg {index}")
     }
   }
@@ -31,12 +31,12 @@ pub fn plan(race: Race) -> List<Row> {
   rows
 }
 
-// A leg's time, and the charge that the table has at its end.
-data Step { seconds: Seconds, charge: Joules }
+// Each leg's time, and the charge that the table has at its end.
+data Route { seconds: List<Seconds>, charges: List<u32> }
 
-fn best_route(race: Race) -> List<Step> {
+fn best_route(race: Race) -> Route {
   band = Band.new(race)
-  fastest = race.legs.sum(leg => race.fewest_ticks(leg.action))
+  fastest = race.legs.sum(leg => race.fewest_ticks(leg))
   spare_ticks = band.end / race.tick - fastest
   if spare_ticks < 0 { fail NoPlan.too_little_time }
 
@@ -49,7 +49,7 @@ fn best_route(race: Race) -> List<Step> {
 // Fills a table of the states that are within `slack` milliseconds of the best, and widens it until
 // nothing that it leaves out could finish sooner. A cell that's kept has the same charge as in the
 // whole table, and so does every cell that it could come from, so the plan is the same too.
-fn search(course: Course, first_slack: Size) -> List<Step> {
+fn search(course: Course, first_slack: Size) -> Route {
   var slack = first_slack
   loop {
     if fill_table(course, slack) is some(route) { return route }
@@ -63,7 +63,7 @@ const wide_slack = 10_000
 
 // The table is cut into spans of about √n legs, and only the layer that begins each span is saved.
 // A leg in which the price changes is a span of its own. Returns none if the slack is too little.
-fn fill_table(course: Course, slack: Size) -> List<Step>? {
+fn fill_table(course: Course, slack: Size) -> Route? {
   legs = course.race.legs.size
   var saved = List<Layer>(), next_save = 0
   var current = Layer.at_start(course, slack), next = Layer.at_start(course, slack)
@@ -88,9 +88,14 @@ fn fill_table(course: Course, slack: Size) -> List<Step>? {
 
 // Works out one span at a time again, last first. Only the cells that could lead to the route's
 // cell at the span's end are needed.
-fn walk_back(course: Course, take saved: List<Layer>, take finish: Layer) -> List<Step> {
+fn walk_back(course: Course, take saved: List<Layer>, take finish: Layer) -> Route {
   race = course.race
-  var steps = List.filled(race.legs.size, Step { seconds: 0, charge: 0 }), tick = finish.first
+  var route = Route {
+    seconds: List.filled(race.legs.size, 0),
+    charges: List.filled(race.legs.size, 0),
+  }
+
+  var tick = finish.first
   var layers: List<Layer> = [finish]
   while saved.pop() is some(start) {
     legs = race.legs[start.legs_done..layers[0].legs_done]
@@ -98,23 +103,20 @@ fn walk_back(course: Course, take saved: List<Layer>, take finish: Layer) -> Lis
     layers.swap(0, legs.size)
     layers[0] = start.toward(course, layers[legs.size], tick)
 
-    var earliest = tick - legs.sum(leg => race.most_ticks(leg.action))
+    var earliest = tick - legs.sum(leg => race.most_ticks(leg))
     for index, leg in legs[..legs.size - 1] {
-      earliest += race.most_ticks(leg.action)
+      earliest += race.most_ticks(leg)
       layers.edit_two(index, index + 1, (before, next) => next.advance(before, course, earliest))
     }
 
     for index in reverse 0..legs.size {
       (before, after) = (layers[index], layers[index + 1])
       departure = after.departure(before, course, tick)
-      steps[before.legs_done] = Step {
-        seconds: (tick - departure) * race.tick,
-        charge: after.charge(course, tick),
-      }
-
+      route.seconds[before.legs_done] = (tick - departure) * race.tick
+      route.charges[before.legs_done] = u32(after.charge(course, tick))
       tick = departure
     }
   }
 
-  steps
+  route
 }

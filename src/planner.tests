@@ -45,12 +45,12 @@ test "so it is with the largest numbers" (seed: u64, vehicle: car.Car) {
 // Plans with prices that have nothing to do with the race.
 fn misguided(race: Race, seed: u64) -> List<Int>? {
   band = Band.new(race)
-  fastest = race.legs.sum(leg => race.fewest_ticks(leg.action))
+  fastest = race.legs.sum(leg => race.fewest_ticks(leg))
   spare_ticks = try Size.of(band.end / race.tick - fastest)
   stretches = samples.random_prices(seed, race)
   course = Course { race, band, car: race.car.rough(), stretches, spare_ticks }
   route = search(course, 1) catch _ { return none }
-  route.map(step => Int(step.seconds))
+  route.seconds.map(time => Int(time))
 }
 
 test "any prices give the same plan" (seed: u64, vehicle: car.Car) {
@@ -68,7 +68,7 @@ test "the random races are a mix of easy, tight and impossible ones" {
       continue
     }
 
-    fastest = race.legs.sum(leg => race.fewest_ticks(leg.action)) * race.tick
+    fastest = race.legs.sum(leg => race.fewest_ticks(leg)) * race.tick
     if total == fastest { easy += 1 } else { tight += 1 }
   }
 
@@ -93,7 +93,7 @@ test "the car stays at a stop until it has the charge to go on" {
     deadline: 2000,
     min_speed: 90,
     legs: race.legs.reversed(),
-    forecast: Forecast { spells: [Spell { from: 500, to: 2000, watts: 310 }] },
+    forecast: Forecast { spells: [Spell(from: 500, to: 2000, watts: 310)] },
   }
 
   // The segment takes (1310 - 310) * 40 J, which is 129.03 s of sun.

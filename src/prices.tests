@@ -3,14 +3,14 @@ import ./samples
 
 // Sixty flat kilometers with a small battery, and a sun that changes after half an hour.
 fn prices_under(first_watts: Int, second_watts: Int) -> List<Int> {
-  segment = Segment { meters: 1000, grade: 0, limit: 130 }
+  segment = Segment(meters: 1000, grade: 0, limit: 130)
   race = Race {
     ..samples.short_race(),
-    legs: List.filled_by(60, i => Leg { action: :drive(segment), end: 1000 * (i + 1) }),
+    legs: List.filled(60, Leg.drive(segment)),
     forecast: Forecast {
       spells: [
-        Spell { from: 0, to: 1800, watts: first_watts },
-        Spell { from: 1800, to: 9000, watts: second_watts },
+        Spell(from: 0, to: 1800, watts: first_watts),
+        Spell(from: 1800, to: 9000, watts: second_watts),
       ],
     },
   }

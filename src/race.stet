@@ -8,16 +8,38 @@ pub type Joules = Int where 0 <= it <= max_joules
 pub type TickLength = Int where 1 <= it <= 3600  // seconds
 pub type Seconds = Int where 0 <= it <= 1 << 26
 
-pub data Segment { meters: Meters, grade: Grade, limit: Speed }
+// A race has thousands of segments and spells, so their fields are narrow.
+pub data Segment {
+  meters: u32 where 1 <= it <= car.max_meters,
+  grade: i16 where -5000 <= it <= 5000,
+  limit: u16 where 1 <= it <= car.max_speed,
+}
+
+pub inline fn Segment.new(meters: Meters, grade: Grade, limit: Speed) -> Segment {
+  Segment { meters: u32(meters), grade: i16(grade), limit: u16(limit) }
+}
+
+type ShortTime = u32 where it <= calendar.max_time
 
 // A stop lasts for at least its number of seconds.
-pub type Action = drive(Segment) | stop(Time)
+pub type Leg = drive(Segment) | stop(ShortTime)
 
-// `end` is where the leg ends, in meters along the road.
-pub data Leg { action: Action, end: Size, name: Text = "" }
+pub fn Leg.meters(self) -> Size {
+  if self is :drive(segment) { segment.meters } else { 0 }
+}
+
+// The leg is counted from 0.
+pub data Name { leg: Size, text: Text }
 
 // A stretch of time in which the panels give a steady power.
-pub data Spell { from: Time, to: Time, watts: SolarWatts } where from < to
+pub data Spell { from: ShortTime, to: ShortTime, watts: u32 where it <= car.max_solar_watts }
+  where from < to
+
+pub inline fn Spell.new(from: Time, to: Time, watts: SolarWatts) -> Spell {
+  require from < to
+
+  Spell { from: u32(from), to: u32(to), watts: u32(watts) }
+}
 
 // The spells are in order and don't overlap. It's dark between them.
 pub data Forecast { spells: List<Spell> }
@@ -35,6 +57,7 @@ pub data Race {
   min_speed: Speed,
   position: Size = 0,  // where the first leg begins, in meters along the road
   legs: List<Leg>,
+  names: List<Name> = [],  // in order
   forecast: Forecast,
 } where reserve <= charge <= capacity, start <= deadline
 
@@ -58,35 +81,35 @@ pub inline fn Forecast.next_at(self, time: Time, edit next: Size) -> (SolarWatts
 }
 
 // Whether a leg that takes this long keeps to its speed limit, or serves its whole stop.
-pub spec fn is_lawful(action: Action, seconds: Int) -> Bool {
-  match action {
+pub spec fn is_lawful(leg: Leg, seconds: Int) -> Bool {
+  match leg {
     :drive(segment) => segment.meters * 3600 <= segment.limit * 1000 * seconds
     :stop(required) => seconds >= required
   }
 }
 
-pub fn Race.fewest_ticks(self, action: Action) -> Seconds {
+// A km/h is 5/18 of a meter a second.
+pub fn Race.fewest_ticks(self, leg: Leg) -> Seconds {
   // It's lawful, and nothing faster on the grid is.
-  claim is_lawful(action, result * @tick) and not is_lawful(action, (result - 1) * @tick)
+  claim is_lawful(leg, result * @tick) and not is_lawful(leg, (result - 1) * @tick)
 
-  match action {
-    :drive(segment) => (segment.meters * 3600).ceil_div(segment.limit * 1000 * @tick)
-    :stop(required) => required.ceil_div(@tick)
+  match leg {
+    :drive(segment) => (Int(segment.meters) * 18).ceil_div(Int(segment.limit) * 5 * @tick)
+    :stop(required) => Int(required).ceil_div(@tick)
   }
 }
 
 // The minimum speed gives way where the limit or the grid leaves no lawful speed above it.
-pub fn Race.most_ticks(self, action: Action) -> Seconds {
-  match action {
-    :drive(segment) =>
-      max(segment.meters * 3600 / (@min_speed * 1000 * @tick), @fewest_ticks(action))
+pub fn Race.most_ticks(self, leg: Leg) -> Seconds {
+  match leg {
+    :drive(segment) => max(Int(segment.meters) * 18 / (@min_speed * 5 * @tick), @fewest_ticks(leg))
     :stop(_) => calendar.max_time
   }
 }
 
 // The power that a leg draws in each of its racing seconds.
-pub fn Race.watts(self, action: Action, seconds: Seconds) -> Watts {
-  match action {
+pub fn Race.watts(self, leg: Leg, seconds: Seconds) -> Watts {
+  match leg {
     :drive(segment) => @car.driving_watts(segment.meters, segment.grade, seconds)
     :stop(_) => @car.electronics
   }

@@ -2,7 +2,7 @@
 // battery arithmetic with the planner's table.
 import ./calendar { Time }
 import ./car { Watts }
-import ./race { Action, Joules, Race, Seconds, is_lawful }
+import ./race { Leg, Joules, Race, Seconds, is_lawful }
 
 pub data State { time: Time, charge: Joules }
 
@@ -34,12 +34,12 @@ pub fn replay(race: Race, plan: [Seconds]) -> List<Row> {
     invariant rows.size == index
     invariant every i in 0..index {
       rows[i].seconds == plan[i]
-        and is_sound_row(race, race.legs[i].action, state_before(race, rows, i), rows[i])
+        and is_sound_row(race, race.legs[i], state_before(race, rows, i), rows[i])
     }
 
     row = follow(
       race,
-      leg.action,
+      leg,
       state_before(race, rows, index),
       plan[index],
       edit spell,
@@ -59,19 +59,19 @@ pub fn state_before(race: Race, rows: [Row], leg: Size) -> State {
   if leg == 0 { State { time: race.start, charge: race.charge } } else { rows[leg - 1].end }
 }
 
-fn follow(race: Race, action: Action, start: State, seconds: Seconds, edit spell: Size) -> Row {
+fn follow(race: Race, leg: Leg, start: State, seconds: Seconds, edit spell: Size) -> Row {
   require race.reserve <= start.charge <= race.capacity, race.forecast.have_ended(spell, start.time)
   claim if succeeds {
-    result.seconds == seconds and is_sound_row(race, action, start, result)
+    result.seconds == seconds and is_sound_row(race, leg, start, result)
   }
 
   if seconds % race.tick != 0 { fail Problem.off_grid }
-  if seconds < race.fewest_ticks(action) * race.tick {
-    fail if action is :drive(_) { Problem.too_fast } else { Problem.stop_too_short }
+  if seconds < race.fewest_ticks(leg) * race.tick {
+    fail if leg is :drive(_) { Problem.too_fast } else { Problem.stop_too_short }
   }
 
-  if seconds > race.most_ticks(action) * race.tick { fail Problem.too_slow }
-  Row { seconds, end: run(race, race.watts(action, seconds), start, seconds, edit spell) }
+  if seconds > race.most_ticks(leg) * race.tick { fail Problem.too_slow }
+  Row { seconds, end: run(race, race.watts(leg, seconds), start, seconds, edit spell) }
 }
 
 // While the sun and the racing hours stay the same, the battery only rises or only falls, so it's
@@ -104,13 +104,13 @@ fn run(race: Race, watts: Watts, start: State, seconds: Seconds, edit spell: Siz
 // There's a row for each leg, and each carries on from the one before it.
 pub spec fn is_sound(race: Race, rows: [Row]) -> Bool {
   rows.size == race.legs.size and every i in 0..rows.size {
-    is_sound_row(race, race.legs[i].action, state_before(race, rows, i), rows[i])
+    is_sound_row(race, race.legs[i], state_before(race, rows, i), rows[i])
   }
 }
 
-pub spec fn is_sound_row(race: Race, action: Action, start: State, row: Row) -> Bool {
-  is_lawful(action, row.seconds)
-    and is_safe_run(race, race.watts(action, row.seconds), start, row.seconds, row.end)
+pub spec fn is_sound_row(race: Race, leg: Leg, start: State, row: Row) -> Bool {
+  is_lawful(leg, row.seconds)
+    and is_safe_run(race, race.watts(leg, row.seconds), start, row.seconds, row.end)
 }
 
 // The run has the right length and the exact final charge, and no second of it is below the reserve

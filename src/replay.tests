@@ -6,9 +6,7 @@ fn ends(race: Race, plan: [Seconds]) -> List<(Int, Int)> {
   replay(race, plan).map(row => (Int(row.end.time), Int(row.end.charge)))
 }
 
-fn sunny(from: Time, to: Time) -> Forecast {
-  Forecast { spells: [Spell { from, to, watts: 2330 }] }
-}
+fn sunny(from: Time, to: Time) -> Forecast { Forecast { spells: [Spell(from, to, watts: 2330)] } }
 
 test "driving and stopping drain the battery" {
   expect ends(short_race(), [40, 60]) == [(40, 80_000 - 1330 * 40), (100, 26_800 - 20 * 60)]

@@ -30,10 +30,7 @@ pub fn short_race() -> Race {
     hours: calendar.all_day,
     tick: 1,
     min_speed: 36,
-    legs: [
-      Leg { action: :drive(Segment { meters: 1000, grade: 0, limit: 90 }), end: 1000 },
-      Leg { action: :stop(60), end: 1000 },
-    ],
+    legs: [:drive(Segment(meters: 1000, grade: 0, limit: 90)), :stop(60)],
     forecast: Forecast { spells: [] },
   }
 }
@@ -80,19 +77,18 @@ pub const card_text = """
 // sun changes within a segment, and the nights are a few seconds around midnight.
 pub fn random_race(seed: u64, leg_count: Int, max_meters: Int) -> Race {
   var rng = random.new(seed)
-  var legs = List<Leg>(), end = 0
+  var legs = List<Leg>()
   for _ in 0..leg_count {
     if rng.chance(0.2) {
-      legs.push(Leg { action: :stop(rng.between(0, 12)), end })
+      legs.push(:stop(u32(rng.between(0, 12))))
     } else {
-      segment = Segment {
+      segment = Segment(
         meters: rng.between(1, max_meters),
         grade: rng.between(-400, 400),
         limit: rng.between(50, 130),
-      }
+      )
 
-      end += segment.meters
-      legs.push(Leg { action: :drive(segment), end })
+      legs.push(:drive(segment))
     }
   }
 
@@ -102,7 +98,7 @@ pub fn random_race(seed: u64, leg_count: Int, max_meters: Int) -> Race {
   var spells = List<Spell>(), from = start - rng.below(5)
   while from < start + length {
     to = from + rng.between(1, longest_spell)
-    if rng.chance(0.8) { spells.push(Spell { from, to, watts: rng.between(0, 2500) }) }
+    if rng.chance(0.8) { spells.push(Spell(from, to, watts: rng.between(0, 2500))) }
     from = to
   }
 
@@ -152,23 +148,20 @@ pub fn extreme_race(seed: u64, vehicle: Car) -> Race {
   var rng = random.new(seed)
   tick = rng.choice([60, 3600]) else panic("there are choices")
   legs = List.filled_by(5, _ => {
-    segment = Segment {
-      meters: rng.between(1, 100 * tick),
-      grade: rng.between(-5000, 100),
-      limit: 300,
-    }
+    segment =
+      Segment(meters: rng.between(1, 100 * tick), grade: rng.between(-5000, 100), limit: 300)
 
-    Leg {
-      action: if rng.chance(0.3) { :stop(rng.below(3 * tick)) } else { :drive(segment) },
-      end: 0,
-    }
+    if rng.chance(0.3) { Leg.stop(u32(rng.below(3 * tick))) } else { :drive(segment) }
   })
 
-  spells = List.filled_by(10, i => Spell {
-    from: i * 8 * tick + rng.below(4 * tick),
-    to: (i + 1) * 8 * tick,
-    watts: rng.between(0, 200_000),
-  })
+  spells = List.filled_by(
+    10,
+    i => Spell(
+      from: i * 8 * tick + rng.below(4 * tick),
+      to: (i + 1) * 8 * tick,
+      watts: rng.between(0, 200_000),
+    ),
+  )
 
   Race {
     ..short_race(),

@@ -5,7 +5,11 @@ import ./calendar { Time }
 import ./car { Grade, Irradiance, Meters, Speed }
 import ./race { Segment }
 
-pub data Sunshine { from: Time, to: Time, irradiance: Irradiance }
+pub data Sunshine { from: u32, to: u32, irradiance: u16 }
+
+pub inline fn Sunshine.new(from: Time, to: Time, irradiance: Irradiance) -> Sunshine {
+  Sunshine { from: u32(from), to: u32(to), irradiance: u16(irradiance) }
+}
 
 // After a line has been read, `at` is where the next one begins.
 pub data Cursor { text: [u8], at: Size }
@@ -16,7 +20,7 @@ pub inline fn Cursor.road_line(edit self) -> Segment? {
   meters = try Meters.of(try @number(3))
   grade = try Grade.of(try @number(2))
   limit = try Speed.of(try @number(0))
-  if @skip_line_end() { Segment { meters, grade, limit } } else { none }
+  if @skip_line_end() { Segment(meters, grade, limit) } else { none }
 }
 
 pub inline fn Cursor.sun_line(edit self) -> Sunshine? {
@@ -25,7 +29,7 @@ pub inline fn Cursor.sun_line(edit self) -> Sunshine? {
   from = try @time()
   to = try @time()
   irradiance = try Irradiance.of(try @number(0))
-  if @skip_line_end() { Sunshine { from, to, irradiance } } else { none }
+  if @skip_line_end() { Sunshine(from, to, irradiance) } else { none }
 }
 
 inline fn Cursor.skip(edit self, byte: u8) -> Bool {

@@ -42,8 +42,8 @@ pub fn Sketch.new(race: Race) -> Sketch {
   for index, leg in race.legs {
     edit block = blocks[index / lanes]
     k = index % lanes
-    block.fewest_ticks[k] = F32(race.fewest_ticks(leg.action))
-    if leg.action is :drive(segment) {
+    block.fewest_ticks[k] = F32(race.fewest_ticks(leg))
+    if leg is :drive(segment) {
       block.meters[k] = F32(segment.meters)
       block.force[k] = rough.road_force(segment.grade)
       block.coasting[k] = rough.coasting(block.force[k])

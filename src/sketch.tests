@@ -4,10 +4,10 @@ test "it's close to the cheapest way to do each leg" (seed: u64) {
   race = samples.random_race(seed, 20, 400)
   price = each(0, 100, 1000, 1_000_000)
   cheapest = race.legs.sum(leg => {
-    fewest = race.fewest_ticks(leg.action)
-    costs = List.filled_by(min(race.most_ticks(leg.action), 100) + 1 - fewest, i => {
+    fewest = race.fewest_ticks(leg)
+    costs = List.filled_by(min(race.most_ticks(leg), 100) + 1 - fewest, i => {
       seconds = (fewest + i) * race.tick
-      (race.watts(leg.action, seconds) + price) * seconds
+      (race.watts(leg, seconds) + price) * seconds
     })
 
     costs.min() else panic("a leg has a pace")
