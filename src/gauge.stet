@@ -1,6 +1,6 @@
 // Measures how far a sketched trip strays outside the band.
 import ./band { Band }
-import ./sketch { Blend, Effort, Piece, Sketch }
+import ./sketch { Blend, Effort, Piece, Sketch, whole }
 
 pub type Edge = empty | full
 
@@ -112,16 +112,9 @@ pub data Trip { from: Size, to: Size, start: Effort, blend: Blend, price: Size }
 
 // Where it's furthest outside the band, if that's by more than `tolerance` seconds.
 pub fn Trip.worst_stray(self, sketch: Sketch, band: Band, tolerance: F64) -> Contact? {
-  var lookouts =
-    Edge.all.map(edge => Lookout { edge, gauge: Gauge.new(band, edge, @price, @start) })
-  sketch.each_block(@from, @to, @blend, block => {
-    for edit lookout in lookouts { lookout.pass(band, block) }
-  })
-
+  lookouts = @look_out(sketch, band)
   var worst: Contact? = none, most_seconds = tolerance
-  for edit lookout in lookouts {
-    lookout.look_closer(sketch, band, @blend)
-
+  for lookout in lookouts {
     // What's still amiss at the end can't be mended by a contact before it.
     seconds = lookout.worst - max(lookout.gauge.stray(band, lookout.edge), 0.0)
     if seconds > most_seconds and lookout.contact is some(contact) and @from < contact.place < @to {
@@ -129,5 +122,24 @@ pub fn Trip.worst_stray(self, sketch: Sketch, band: Band, tolerance: F64) -> Con
     }
   }
 
-  worst
+  if worst is not none { return worst }
+
+  // This trip kept any sun that a full battery would lose, and much of that could hide a dip to the
+  // reserve. So it's cut where the battery is fullest in its first half.
+  lost = -lookouts[Int(Edge.full)].gauge.lead(band) * F64(@price)
+  middle = (@from + @to) / 2 / whole * whole
+  if lost < F64(band.room / 16) or middle <= @from { return none }
+  Trip { ..self, to: middle }.look_out(sketch, band)[Int(Edge.full)].contact
+}
+
+// Returns a lookout for each edge that has seen the whole trip.
+fn Trip.look_out(self, sketch: Sketch, band: Band) -> List<Lookout> {
+  var lookouts =
+    Edge.all.map(edge => Lookout { edge, gauge: Gauge.new(band, edge, @price, @start) })
+  sketch.each_block(@from, @to, @blend, block => {
+    for edit lookout in lookouts { lookout.pass(band, block) }
+  })
+
+  for edit lookout in lookouts { lookout.look_closer(sketch, band, @blend) }
+  lookouts
 }

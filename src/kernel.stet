@@ -131,7 +131,7 @@ fn Extremes.of(paces: [Pace]) -> Extremes {
 }
 
 // A change of sun at which the battery might be at one of its limits.
-data Hazard { second: Int, most: Int, solar_before: Int, solar_after: Int }
+data Hazard { second: Int, next_tick: Int, most: Int, solar_before: Int, solar_after: Int }
 
 // Bounds on `spent - watts * second`, which stays the same during a leg while the battery isn't
 // full.
@@ -171,7 +171,13 @@ fn hazards_of(
       and solar_before >= low_watts
       and period.solar < high_watts
     if may_empty or may_fill {
-      hazards.push(Hazard { second, most: period.most, solar_before, solar_after: period.solar })
+      hazards.push(Hazard {
+        second,
+        next_tick: second / tick + 1,
+        most: period.most,
+        solar_before,
+        solar_after: period.solar,
+      })
     }
 
     at += 1
@@ -197,35 +203,73 @@ simd fn fill_through(
     before.scale.cost(band, (origin + i) * tick, cell) else no_cost
   })
 
-  room = band.room
+  // A sample of the paces goes first, so that most of the others can be seen not to help.
   var costs = [no_cost; chunk_size]
-  for pace in paces {
-    (from, to) =
-      (max(first - pace.ticks, before.first), min(first + out.size - pace.ticks, before.end()))
-    if from >= to { continue }
+  for stride in [16, 1] {
+    for index in stride / 2..paces.size by stride {
+      pace = paces[index]
+      (from, to) = (max(first - pace.ticks, origin), min(first + out.size - pace.ticks, end))
+      if from >= to { continue }
 
-    costs[..to - from].copy_from(starts[from - origin..to - origin])
-    var envelope = Envelope.new(before.scale.bound, pace.watts, from * tick, to * tick)
-    slope = (before.scale.bound.price + pace.watts) * tick
-    for hazard in hazards {
-      most = hazard.most - pace.watts * hazard.second
-      if envelope.high <= most and envelope.low >= most - room { continue }
-      if (hazard.solar_before < pace.watts) == (hazard.solar_after < pace.watts) { continue }
-
-      // These are the departures that are under way at the hazard.
-      next_tick = hazard.second / tick + 1
-      (low, high) = (max(next_tick - pace.ticks, from), min(next_tick, to))
-      if low >= high { continue }
-      confine(edit costs[low - from..high - from], most + slope * low, slope, room)
-
-      envelope.high = max(envelope.high, most - room)
-      if high - low == to - from {
-        envelope = Envelope { low: max(envelope.low, most - room), high: min(envelope.high, most) }
-      }
+      departures = starts[from - origin..to - origin]
+      edit best = out[from + pace.ticks - first..][..to - from]
+      if not could_lower(best, departures, pace.cost) { continue }
+      costs[..to - from].copy_from(departures)
+      pass_hazards(
+        hazards,
+        before.scale.bound,
+        pace,
+        band.room,
+        tick,
+        from,
+        edit costs[..to - from],
+      )
+      keep_least(edit best, costs[..to - from], pace.cost)
     }
-
-    keep_least(edit out[from + pace.ticks - first..][..to - from], costs[..to - from], pace.cost)
   }
+}
+
+// Takes the costs of departing at each tick from `first` on, and adds the sun that they'd lose at
+// this pace. Those that would dip below the reserve become unreachable.
+inline fn pass_hazards(
+  hazards: [Hazard],
+  bound: Bound,
+  pace: Pace,
+  room: Int,
+  tick: Size,
+  first: Size,
+  edit costs: [Int],
+) {
+  end = first + costs.size
+  var envelope = Envelope.new(bound, pace.watts, first * tick, end * tick)
+  slope = (bound.price + pace.watts) * tick
+  for hazard in hazards {
+    if (hazard.solar_before < pace.watts) == (hazard.solar_after < pace.watts) { continue }
+    most = hazard.most - pace.watts * hazard.second
+    if envelope.high <= most and envelope.low >= most - room { continue }
+
+    // These are the departures that are under way at the hazard.
+    (low, high) = (max(hazard.next_tick - pace.ticks, first), min(hazard.next_tick, end))
+    if low >= high { continue }
+    confine(edit costs[low - first..high - first], most + slope * low, slope, room)
+
+    envelope.high = max(envelope.high, most - room)
+    if high - low == costs.size {
+      if envelope.low > most { return }
+      envelope = Envelope { low: max(envelope.low, most - room), high: min(envelope.high, most) }
+    }
+  }
+}
+
+inline fn could_lower(best: [Int], costs: [Int], added: Int) -> Bool {
+  require costs.size == best.size
+
+  var change = 0
+  for i in 0..best.size {
+    change = min(change, if costs[i] == no_cost { 0 } else { costs[i] +% added -% best[i] })
+  }
+
+  change < 0
 }
 
 // Keeps each cost within `room` below a line, or makes it unreachable if it's above the line.

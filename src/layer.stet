@@ -36,9 +36,18 @@ pub fn Layer.keep_within(edit self, course: Course, slack: Size) {
   @lower_limit(course, @scale.bound.within(slack).limit)
 }
 
-fn Layer.lower_limit(edit self, course: Course, limit: Int) {
-  for tick in @first..@end {
-    if @cost(course, tick) is some(cost) and cost >= limit { @cells[tick - @origin] = unreachable }
+simd fn Layer.lower_limit(edit self, course: Course, limit: Int) {
+  if @scale.is_narrow() {
+    width = i32(limit - @scale.base)
+    for edit cell in @cells[@first - @origin..@end - @origin] {
+      cell = if cell < width { cell } else { unreachable }
+    }
+  } else {
+    for tick in @first..@end {
+      if @cost(course, tick) is some(cost) and cost >= limit {
+        @cells[tick - @origin] = unreachable
+      }
+    }
   }
 
   @scale.bound.limit = limit

@@ -13,8 +13,8 @@ import ./sketch { Blend, Effort, Sketch, whole }
 // within a leg does so at a corner of the band, and has that corner's cost at its price.
 pub data Stretch { end: Size, price: Size, cruise: Cruise, corner: Int? = none }
 
-// Prices are tried in steps of 1.5%. At the last, every car drives flat out.
-const steps_per_doubling = 48
+// Prices are tried in steps of 0.4%. At the last, every car drives flat out.
+const steps_per_doubling = 192
 const last_step = 26 * steps_per_doubling
 pub const max_price = (1 << 26) - 1
 
