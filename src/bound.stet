@@ -5,25 +5,9 @@
 // that much with each leg. The table keeps the states that are under the limit. At the finish, the
 // limit says how soon any of the others could have arrived.
 import ./band { Band }
-import ./car { RoughCar, Watts }
+import ./paces { Course, Pace, Scout, no_limit, pace_of }
 import ./prices { Stretch }
-import ./race { Leg, Race, Segment }
 import ./sketch { whole }
-
-// It's above every cost.
-pub const no_limit = 1 << 60
-
-// What every layer of the table is worked out from.
-pub data Course {
-  race: read Race,
-  band: Band,
-  car: RoughCar,
-  stretches: List<Stretch>,
-  spare_ticks: Size,  // what the deadline leaves at the speed limits
-}
-
-// One way to do a leg. Its cost is at the price where the leg begins.
-pub data Pace { ticks: Size, watts: Watts, cost: Int }
 
 // The costs of the states that are kept are from `least` up to, but not including, `limit`.
 pub data Bound { stretch: Size, price: Size, least: Int, limit: Int }
@@ -44,17 +28,22 @@ pub fn Bound.first_tick_left_out(self, course: Course) -> Size {
 }
 
 // Returns the bound after a leg, and lists the paces that could stay within it, fastest first.
-pub fn Bound.after(self, course: Course, index: Size, edit paces: List<Pace>) -> Bound {
-  leg = course.race.legs[index]
+pub fn Bound.after(
+  self,
+  course: Course,
+  index: Size,
+  edit scout: Scout,
+  edit paces: List<Pace>,
+) -> Bound {
   stretch = course.stretches[@stretch]
-  cheapest = cheap_paces(course, leg, stretch, @gap(), edit paces)
+  cheapest = scout.cheap_paces(course, index, @stretch, @gap(), edit paces)
   has_ended = match stretch.corner {
     some(cost) => @limit + cheapest >= cost
     none => stretch.end <= (index + 1) * whole
   }
 
   if has_ended and @stretch + 1 < course.stretches.size {
-    return @after_new_prices(course, index, edit paces)
+    return @after_new_prices(course, index, edit scout, edit paces)
   }
 
   Bound { ..self, least: @least + cheapest, limit: @limit + cheapest }
@@ -62,133 +51,33 @@ pub fn Bound.after(self, course: Course, index: Size, edit paces: List<Pace>) ->
 
 fn Bound.gap(self) -> Int { max(@limit - @least, 1) }
 
-pub inline fn pace_of(race: Race, leg: Leg, ticks: Size, price: Size) -> Pace {
-  seconds = ticks * race.tick
-  watts = race.watts(leg, seconds)
-  Pace { ticks, watts, cost: (watts + price) * seconds }
-}
-
-const lanes = 8
-
-// The paces from a number of ticks on, one in each vector lane.
-data Batch { ticks: Size, watts: [Int; lanes], costs: [Int; lanes] }
-
-const lane_numbers: List<F64> = List.filled_by(lanes, k => F64(k))
-
-// Any pace beyond `most` ticks costs `no_limit`.
-inline fn Batch.new(race: Race, segment: Segment, price: Size, ticks: Size, most: Size) -> Batch {
-  draw = race.car.draw(segment.meters, segment.grade)
-  var watts = [0; lanes], costs = [0; lanes], doubts = 0
-  for k in 0..lanes {
-    (rounded, is_sure) = draw.watts((F64(ticks) + lane_numbers[k]) * F64(race.tick))
-    watts[k] = rounded
-    doubts |= if is_sure { 0 } else { 1 }
-  }
-
-  if doubts != 0 {
-    for k in 0..lanes {
-      watts[k] = race.watts(:drive(segment), (ticks + k) * race.tick)
-    }
-  }
-
-  for k in 0..lanes {
-    costs[k] = if ticks + k <= most {
-      (watts[k] +% price) *% ((ticks + k) *% race.tick)
-    } else {
-      no_limit
-    }
-  }
-
-  Batch { ticks, watts, costs }
-}
-
-inline fn Batch.least(self) -> Int {
-  var least = no_limit
-  for k in 0..lanes { least = min(least, @costs[k]) }
-  least
-}
-
-// Before its watts are rounded up, a segment's cost is convex in its time, and the rounding adds
-// less than a joule a second. So once a pace is too dear by that much, so are all beyond it.
-inline fn Batch.is_beyond(self, k: Size, limit: Int, tick: Size) -> Bool {
-  @costs[k] - (@ticks + k) * tick >= limit
-}
-
-// Returns the cost of the cheapest pace, and lists those that cost less than `gap` more. A stop has
-// only its shortest, since staying longer is handled a tick at a time.
-simd fn cheap_paces(
-  course: Course,
-  leg: Leg,
-  stretch: Stretch,
-  gap: Int,
-  edit paces: List<Pace>,
-) -> Int {
-  race = course.race
-  fewest = race.fewest_ticks(leg)
-  paces.clear()
-  :drive(segment) = leg else {
-    paces.push(pace_of(race, leg, fewest, stretch.price))
-    return paces[0].cost
-  }
-
-  most = min(race.most_ticks(leg), fewest + course.spare_ticks)
-  coasting = course.car.coasting(course.car.road_force(segment.grade))
-  ideal = F32(segment.meters) / F32(race.tick) * stretch.cruise.seconds_per_meter(coasting)
-  start = max(ideal.to_int_clamped(0, most) - (lanes / 2 - 1), fewest)
-
-  // It goes back in growing steps until the paces are too fast, and then forward until they're too
-  // slow.
-  var batch = Batch.new(race, segment, stretch.price, start, most), least = batch.least()
-  while batch.ticks > fewest and not batch.is_beyond(0, least + gap, race.tick) {
-    batch =
-      Batch.new(race, segment, stretch.price, max(2 * batch.ticks - start - lanes, fewest), most)
-    least = min(least, batch.least())
-  }
-
-  var has_stale = false
-  loop {
-    var cheap: u32 = 0
-    for k in 0..lanes {
-      cheap |= if batch.costs[k] < least + gap { u32(1) << k } else { 0 }
-    }
-
-    while cheap != 0 {
-      k = cheap.trailing_zeros()
-      paces.push(Pace { ticks: batch.ticks + k, watts: batch.watts[k], cost: batch.costs[k] })
-      cheap &= cheap - 1
-    }
-
-    if batch.ticks + lanes > most { break }
-    if not paces.is_empty() and batch.is_beyond(lanes - 1, least + gap, race.tick) { break }
-    batch = Batch.new(race, segment, stretch.price, batch.ticks + lanes, most)
-    if batch.least() < least { (least, has_stale) = (batch.least(), true) }
-  }
-
-  if has_stale { paces.retain(pace => pace.cost < least + gap) }
-  least
-}
-
 // The same as `after`, for a leg in which the price changes.
-fn Bound.after_new_prices(self, course: Course, index: Size, edit paces: List<Pace>) -> Bound {
+fn Bound.after_new_prices(
+  self,
+  course: Course,
+  index: Size,
+  edit scout: Scout,
+  edit paces: List<Pace>,
+) -> Bound {
   last = course.stretches
     .partition_point(stretch => stretch.end <= (index + 1) * whole)
     .clamp(@stretch + 1, course.stretches.size - 1)
   (leg, stretches) = (course.race.legs[index], course.stretches[@stretch..=last])
-  highest = stretches.max_by(stretch => stretch.price) else panic("there are two stretches")
-  lowest = stretches.min_by(stretch => stretch.price) else panic("there are two stretches")
+  highest = stretches.find_max_by(stretch => stretch.price) else panic("there are two stretches")
+  lowest = stretches.find_min_by(stretch => stretch.price) else panic("there are two stretches")
 
-  fast = cheap_paces(course, leg, highest, @gap(), edit paces)
+  fast = scout.cheap_paces(course, index, @stretch + highest, @gap(), edit paces)
   fewest = paces[0].ticks
-  slow = cheap_paces(course, leg, lowest, @gap(), edit paces)
+  slow = scout.cheap_paces(course, index, @stretch + lowest, @gap(), edit paces)
   most = paces[paces.size - 1].ticks
 
   // Any slower pace costs at least the gap more than `slow` at the lowest price, and a higher price
   // only adds to that. The same goes for a faster pace and a lower price.
   (race, tick) = (course.race, course.race.tick)
-  too_slow = Outlay.costing(slow + @gap(), lowest.price, (most + 1) * tick)
+  too_slow = Outlay.costing(slow + @gap(), stretches[lowest].price, (most + 1) * tick)
   var limit = least_after(course, index, stretches, @least, too_slow)
   if fewest > race.fewest_ticks(leg) {
-    too_fast = Outlay.costing(fast + @gap(), highest.price, (fewest - 1) * tick)
+    too_fast = Outlay.costing(fast + @gap(), stretches[highest].price, (fewest - 1) * tick)
     limit = min(limit, least_after(course, index, stretches, @least, too_fast))
   }
 

@@ -1,6 +1,7 @@
 // The hot loops. They work out neighboring cells at once, one in each vector lane.
 import ./band { Band }
-import ./bound { Bound, Pace, no_limit }
+import ./bound { Bound }
+import ./paces { Pace, no_limit }
 
 const lanes = 16
 const rows = 4

@@ -1,8 +1,9 @@
 // One row of the table: for each tick at which the car could end a leg, the most charge that it
 // could have then. More charge is never worse, so that's all that the later legs need to know.
 // A cell holds it as a cost, which at any one tick is lower by a joule for each joule of charge.
-import ./bound { Bound, Course, Pace, pace_of }
+import ./bound { Bound }
 import ./kernel { Departures, Scale, block_size, chunk_size, unreachable }
+import ./paces { Course, Pace, Scout, pace_of }
 import ./race { Leg, Joules }
 
 // With fewer cells times paces than this, waking the threads takes longer than the work.
@@ -107,10 +108,16 @@ fn Layer.trim(edit self) {
 }
 
 // Becomes the layer that follows `before`, from the tick `earliest` on.
-pub fn Layer.advance(edit self, before: Layer, course: Course, earliest: Int = 0) {
+pub fn Layer.advance(
+  edit self,
+  before: Layer,
+  course: Course,
+  edit scout: Scout,
+  earliest: Int = 0,
+) {
   @legs_done = before.legs_done + 1
   (leg, tick) = (course.race.legs[before.legs_done], course.race.tick)
-  @scale.bound = before.scale.bound.after(course, before.legs_done, edit @paces)
+  @scale.bound = before.scale.bound.after(course, before.legs_done, edit scout, edit @paces)
   @scale.base = if @scale.bound.stretch == before.scale.bound.stretch {
     before.scale.base + (@scale.bound.limit - before.scale.bound.limit)
   } else {

@@ -1,8 +1,8 @@
 // Finds the earliest finish by dynamic programming. It fills the table a layer at a time, and then
 // walks back from the finish to recover the plan.
 import ./band { Band }
-import ./bound { Course }
 import ./layer { Layer }
+import ./paces { Course, Scout }
 import ./prices
 import ./race { Joules, Race, Seconds }
 import ./replay { Row }
@@ -65,10 +65,10 @@ const wide_slack = 10_000
 // A leg in which the price changes is a span of its own. Returns none if the slack is too little.
 fn fill_table(course: Course, slack: Size) -> Route? {
   legs = course.race.legs.size
-  var saved = List<Layer>(), next_save = 0
+  var saved = List<Layer>(), next_save = 0, scout = Scout.new()
   var current = Layer.at_start(course, slack), next = Layer.at_start(course, slack)
   for leg in 0..legs {
-    next.advance(current, course)
+    next.advance(current, course, edit scout)
     has_new_price = next.scale.bound.stretch != current.scale.bound.stretch
     if leg == next_save or has_new_price {
       saved.push(current.compact())
@@ -95,7 +95,7 @@ fn walk_back(course: Course, take saved: List<Layer>, take finish: Layer) -> Rou
     charges: List.filled(race.legs.size, 0),
   }
 
-  var tick = finish.first
+  var tick = finish.first, scout = Scout.new()
   var layers: List<Layer> = [finish]
   while saved.pop() is some(start) {
     legs = race.legs[start.legs_done..layers[0].legs_done]
@@ -106,7 +106,11 @@ fn walk_back(course: Course, take saved: List<Layer>, take finish: Layer) -> Rou
     var earliest = tick - legs.sum(leg => race.most_ticks(leg))
     for index, leg in legs[..legs.size - 1] {
       earliest += race.most_ticks(leg)
-      layers.edit_two(index, index + 1, (before, next) => next.advance(before, course, earliest))
+      layers.edit_two(
+        index,
+        index + 1,
+        (before, next) => next.advance(before, course, edit scout, earliest),
+      )
     }
 
     for index in reverse 0..legs.size {

@@ -89,7 +89,7 @@ pub spec fn is_lawful(leg: Leg, seconds: Int) -> Bool {
 }
 
 // A km/h is 5/18 of a meter a second.
-pub fn Race.fewest_ticks(self, leg: Leg) -> Seconds {
+pub inline fn Race.fewest_ticks(self, leg: Leg) -> Seconds {
   // It's lawful, and nothing faster on the grid is.
   claim is_lawful(leg, result * @tick) and not is_lawful(leg, (result - 1) * @tick)
 
@@ -100,7 +100,7 @@ pub fn Race.fewest_ticks(self, leg: Leg) -> Seconds {
 }
 
 // The minimum speed gives way where the limit or the grid leaves no lawful speed above it.
-pub fn Race.most_ticks(self, leg: Leg) -> Seconds {
+pub inline fn Race.most_ticks(self, leg: Leg) -> Seconds {
   match leg {
     :drive(segment) => max(Int(segment.meters) * 18 / (@min_speed * 5 * @tick), @fewest_ticks(leg))
     :stop(_) => calendar.max_time
