@@ -260,6 +260,7 @@ fn Draft.finish(edit self) -> Race {
     position,
     legs: @legs.take(),
     names: @names.take(),
+    // allow(slow-guard): The order is checked once for the whole race.
     forecast: Forecast { spells },
   }
 }
