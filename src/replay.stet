@@ -78,10 +78,13 @@ fn follow(race: Race, leg: Leg, start: State, seconds: Seconds, edit spell: Size
 // enough to look at the last second before each change.
 fn run(race: Race, watts: Watts, start: State, seconds: Seconds, edit spell: Size) -> State {
   require race.reserve <= start.charge <= race.capacity, race.forecast.have_ended(spell, start.time)
-  tested claim if succeeds { is_safe_run(race, watts, start, seconds, result) }
+  claim if succeeds { is_safe_run(race, watts, start, seconds, result) }
 
   var time = start.time, charge = start.charge, left = seconds
   while left > 0 {
+    invariant is_safe_run(race, watts, start, seconds - left, State { time, charge })
+    invariant race.reserve <= charge <= race.capacity
+
     if time >= race.deadline { fail Problem.late }
     (solar, sun_change) = race.forecast.next_at(time, edit spell)
     var steady = min(min(sun_change, race.hours.next_change(time)), race.deadline) - time
@@ -94,6 +97,12 @@ fn run(race: Race, watts: Watts, start: State, seconds: Seconds, edit spell: Siz
 
     next = charge + net * steady
     if next < race.reserve { fail Problem.below_reserve }
+    prove every later in time..=time + steady {
+      level(race, watts, start, later) == min(charge + net * (later - time), race.capacity)
+    } by {
+      steady_level(race, watts, start, time, later, net)
+    }
+
     charge = min(next, race.capacity)
     time += steady
   }
@@ -132,6 +141,20 @@ pub spec fn level(race: Race, watts: Int, start: State, time: Int) -> Int {
   if time <= start.time or time > calendar.max_time { return start.charge }
   drawn = if race.hours.is_open(time - 1) { watts } else { 0 }
   min(level(race, watts, start, time - 1) + race.forecast.at(time - 1).0 - drawn, race.capacity)
+}
+
+// While the net power is steady, the level follows a line until the battery is full.
+proof fn steady_level(race: Race, watts: Int, start: State, from: Time, to: Time, net: Int) {
+  require start.time <= from <= to, level(race, watts, start, from) <= race.capacity
+  require every time in from..to {
+    race.forecast.at(time).0 - (if race.hours.is_open(time) { watts } else { 0 }) == net
+  }
+
+  claim level(race, watts, start, to)
+    == min(level(race, watts, start, from) + net * (to - from), race.capacity)
+  decreases to
+
+  if from < to { steady_level(race, watts, start, from, to - 1, net) }
 }
 
 // This is why the table only needs the most charge for each time.
