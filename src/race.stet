@@ -79,41 +79,10 @@ pub inline fn Forecast.next_at(self, time: Time, edit next: Size) -> (SolarWatts
   claim @have_ended(next, time) and (result.1 > time or time == calendar.max_time)
   claim every later in time..result.1 { @at(later).0 == result.0 }
 
-  while next < @spells.size and @spells[next].to <= time {
-    invariant @have_ended(next, time)
-
-    next += 1
-  }
-
-  prove every later in time..=calendar.max_time {
-    if next == @spells.size or later < @spells[next].to {
-      @spells.partition_point(each => each.to <= later) == next
-    }
-  } by {
-    search_finds(self, next, later)
-  }
+  while next < @spells.size and @spells[next].to <= time { next += 1 }
 
   spell = @spells.get(next) else return (0, calendar.max_time)
   if spell.from <= time { (spell.watts, spell.to) } else { (0, spell.from) }
-}
-
-proof fn search_finds(forecast: Forecast, next: Size, time: Time) {
-  claim if forecast.have_ended(next, time)
-      and (next == forecast.spells.size or time < forecast.spells[next].to) {
-    forecast.spells.partition_point(each => each.to <= time) == next
-  }
-
-  found = forecast.spells.partition_point(each => each.to <= time)
-  if found < next <= forecast.spells.size { end_in_order(forecast, found, next - 1) }
-  if next < found { end_in_order(forecast, next, found - 1) }
-}
-
-proof fn end_in_order(forecast: Forecast, first: Size, last: Size) {
-  require first <= last < forecast.spells.size
-  claim forecast.spells[first].to <= forecast.spells[last].to
-  decreases last
-
-  if first < last { end_in_order(forecast, first, last - 1) }
 }
 
 // Whether a leg that takes this long keeps to its speed limit, or serves its whole stop.

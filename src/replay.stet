@@ -32,6 +32,8 @@ pub fn replay(race: Race, plan: [Seconds]) -> List<Row> {
   rows.reserve_exact(plan.size)
   for index, leg in race.legs {
     invariant rows.size == index
+
+    // The rows so far follow the plan, and each carries on soundly from the one before it.
     invariant every i in 0..index {
       rows[i].seconds == plan[i]
         and is_sound_row(race, race.legs[i], state_before(race, rows, i), rows[i])
