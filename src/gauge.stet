@@ -129,7 +129,8 @@ pub fn Trip.worst_stray(self, sketch: Sketch, band: Band, tolerance: F64) -> Con
   lost = -lookouts[Int(Edge.full)].gauge.lead(band) * F64(@price)
   middle = (@from + @to) / 2 / whole * whole
   if lost < F64(band.room / 16) or middle <= @from { return none }
-  Trip { ..self, to: middle }.look_out(sketch, band)[Int(Edge.full)].contact
+  fullest = try Trip { ..self, to: middle }.look_out(sketch, band)[Int(Edge.full)].contact
+  if fullest.place > @from { fullest } else { none }
 }
 
 // Returns a lookout for each edge that has seen the whole trip.

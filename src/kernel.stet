@@ -1,7 +1,7 @@
 // The hot loops. They work out neighboring cells at once, one in each vector lane.
 import ./band { Band }
 import ./bound { Bound }
-import ./paces { Pace, no_limit }
+import ./paces { Pace, impossible }
 
 const lanes = 16
 const rows = 4
@@ -13,9 +13,6 @@ pub const chunk_size = 4 * block_size
 // all are, the limit is so near the base that nothing wraps.
 const cell_range = 1 << 30
 pub const unreachable: i32 = cell_range
-
-// The cost of an unreachable cell. Even after a leg that gains energy, it's over every limit.
-const no_cost = 2 * no_limit
 
 // What a layer's cells mean. `period` is one of the band's that's near them.
 pub data Scale { base: Int, bound: Bound, period: Size }
@@ -93,13 +90,13 @@ pub simd fn fill(
 
   extremes = Extremes.of(paces)
   hazards = hazards_of(before, paces, extremes, band, tick, first, first + out.size)
-  var costs = [no_cost; chunk_size]
+  var costs = [impossible; chunk_size]
   if hazards.is_empty()
       and before.scale.width() + extremes.high_cost - extremes.low_cost <= cell_range {
     base = before.scale.base + extremes.low_cost
     fill_freely(before, paces, base, unreachable, first, edit out)
     for i in 0..out.size {
-      costs[i] = if out[i] == unreachable { no_cost } else { base +% Int(out[i]) }
+      costs[i] = if out[i] == unreachable { impossible } else { base +% Int(out[i]) }
     }
   } else {
     fill_through(hazards, before, paces, band, tick, first, edit costs[..out.size])
@@ -201,11 +198,11 @@ simd fn fill_through(
   end = min(first + out.size - paces[0].ticks, before.end())
   starts = List.filled_by(max(end - origin, 0), i => {
     cell = before.cells[origin + i - before.first + block_size]
-    before.scale.cost(band, (origin + i) * tick, cell) else no_cost
+    before.scale.cost(band, (origin + i) * tick, cell) else impossible
   })
 
   // A sample of the paces goes first, so that most of the others can be seen not to help.
-  var costs = [no_cost; chunk_size]
+  var costs = [impossible; chunk_size]
   for stride in [16, 1] {
     for index in stride / 2..paces.size by stride {
       pace = paces[index]
@@ -267,7 +264,7 @@ inline fn could_lower(best: [Int], costs: [Int], added: Int) -> Bool {
 
   var change = 0
   for i in 0..best.size {
-    change = min(change, if costs[i] == no_cost { 0 } else { costs[i] +% added -% best[i] })
+    change = min(change, if costs[i] == impossible { 0 } else { costs[i] +% added -% best[i] })
   }
 
   change < 0
@@ -277,7 +274,7 @@ inline fn could_lower(best: [Int], costs: [Int], added: Int) -> Bool {
 inline fn confine(edit costs: [Int], first_most: Int, slope: Int, room: Int) {
   var most = first_most
   for edit cost in costs {
-    cost = if cost > most { no_cost } else { max(cost, most -% room) }
+    cost = if cost > most { impossible } else { max(cost, most -% room) }
     most = most +% slope
   }
 }

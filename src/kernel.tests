@@ -1,6 +1,7 @@
 import random
 import ./calendar { Hours }
 import ./car
+import ./paces { no_limit }
 import ./race { Forecast, Race, Spell, max_joules }
 import ./samples
 
@@ -32,14 +33,14 @@ fn compare(race: Race, seed: u64, max_watts: Int) {
     second = (origin + i) * race.tick
     when_empty = band.most(second) + price * second
     match rng.below(6) {
-      0 => no_cost
+      0 => impossible
       1 => when_empty
       2 => when_empty - band.room
       else => when_empty - rng.between(0, band.room)
     }
   })
 
-  kept = costs.filter(cost => cost != no_cost)
+  kept = costs.filter(cost => cost != impossible)
   limits = Bound { stretch: 0, price, least: kept.min() else 0, limit: (kept.max() else 0) + 1 }
   edge = List.filled(block_size, unreachable)
   scale = Scale { base: limits.least, bound: limits, period: 0 }
@@ -66,7 +67,7 @@ fn compare(race: Race, seed: u64, max_watts: Int) {
     expected = plain_cost(
       tick => {
         cost = try costs.get(tick - origin)
-        if cost == no_cost { none } else { some(cost - price * tick * race.tick) }
+        if cost == impossible { none } else { some(cost - price * tick * race.tick) }
       },
       paces,
       band,

@@ -7,6 +7,9 @@ import ./race { Leg, Race, Segment }
 // It's above every cost.
 pub const no_limit = 1 << 60
 
+// The cost of what can't be done. It's over every limit, even with a leg's gain taken off.
+pub const impossible = 2 * no_limit
+
 // What every layer of the table is worked out from.
 pub data Course {
   race: read Race,
@@ -32,7 +35,7 @@ data Batch { ticks: Size, watts: [Int; lanes], costs: [Int; lanes] }
 
 const lane_numbers: List<F64> = List.filled_by(lanes, k => F64(k))
 
-// Any pace beyond `most` ticks costs `no_limit`.
+// Any pace beyond `most` ticks costs `impossible`.
 inline fn Batch.new(race: Race, segment: Segment, price: Size, ticks: Size, most: Size) -> Batch {
   draw = race.car.draw(segment.meters, segment.grade)
   var watts = [0; lanes], costs = [0; lanes], doubts = 0
@@ -52,7 +55,7 @@ inline fn Batch.new(race: Race, segment: Segment, price: Size, ticks: Size, most
     costs[k] = if ticks + k <= most {
       (watts[k] +% price) *% ((ticks + k) *% race.tick)
     } else {
-      no_limit
+      impossible
     }
   }
 

@@ -49,7 +49,7 @@ fn misguided(race: Race, seed: u64) -> List<Int>? {
   spare_ticks = try Size.of(band.end / race.tick - fastest)
   stretches = samples.random_prices(seed, race)
   course = Course { race, band, car: race.car.rough(), stretches, spare_ticks }
-  route = search(course, 1) catch _ { return none }
+  route = search(course, each(1, 1 << 55)) catch _ { return none }
   route.seconds.map(time => Int(time))
 }
 
@@ -98,6 +98,25 @@ test "the car stays at a stop until it has the charge to go on" {
 
   // The segment takes (1310 - 310) * 40 J, which is 129.03 s of sun.
   expect seconds(dawn) == [500 + 130, 40]
+}
+
+// Only a slower car would get through these eight dark seconds.
+test "a table with no limit still keeps to the minimum speed" {
+  race = short_race()
+  dusk = Race {
+    ..race,
+    deadline: 1000,
+    min_speed: 90,
+    legs: [race.legs[0], race.legs[0]],
+    capacity: 20_000,
+    charge: 20_000,
+    forecast: Forecast { spells: [Spell(0, 40, 200_000), Spell(48, 1000, 200_000)] },
+  }
+
+  band = Band.new(dusk)
+  stretches = prices.guess(dusk, band)
+  course = Course { race: dusk, band, car: race.car.rough(), stretches, spare_ticks: 920 }
+  expect search(course, 1 << 55) fails :too_little_energy
 }
 
 test "a distant deadline doesn't change the plan" {
