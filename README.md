@@ -20,9 +20,9 @@ Plans a solar car's speed over a long road. From the car, the road and the morni
     drive  330.000     60  60.0      480  1/12:47:33   351.5  1265474  the finish
     # Finish at 1/12:47:33 with 351.5 Wh.
 
-Each line has the place, time and battery level at the **end** of its leg. `seconds` and `joules` are exact, and `km/h` and `Wh` are rounded down. `replay` follows a card's seconds, one at a time, and checks that the rest of the card comes out the same.
+Each line has the place, time and battery level at the **end** of its leg. `seconds` and `joules` are exact, and `km/h` and `Wh` are rounded down. `replay` follows a card's seconds, and checks that the rest of the card comes out the same.
 
-`plan` uses every core, or at most N with `--threads N`. The exit code is 1 if there's no plan or the card doesn't replay, 2 for bad input, and 3 if the output couldn't be written.
+`plan` uses every core when there's enough work to share, or at most N with `--threads N`. The exit code is 1 if there's no plan or the card doesn't replay, 2 for bad input, and 3 if the output couldn't be written.
 
 ## Input
 The files are read in order as if they were one, so split them as you like. `#` begins a comment. A time is `08:30` or `08:30:15`, or `2/08:30` on day 2, up to day 99.
@@ -49,16 +49,24 @@ A segment has one speed, so segments of about 1 to 10 km work best. On a much sh
 ## How it plans
 At speed v the wheels need `(mass × 9.81 × (Crr + grade) + ½ × 1.2 × CdA × v²) × v` watts. Each second, the battery gains the sun's watts and loses the car's, both rounded to whole watts against the car, and what doesn't fit is lost. Changing speed is free, and there's no wind.
 
-For each leg in turn, threads share out the ticks at which it could end, and find the most charge obtainable at each, 64 ticks at a time in vector lanes. Only about √n of the n layers are saved, and the walk back from the finish works out what it needs of the others again.
+For each leg in turn, it finds the most charge obtainable at each tick at which the leg could end, 64 ticks at a time in vector lanes. Threads share out the ticks of a large layer. Only about √n of the n layers are saved, with those where the price below changes, and the walk back from the finish works out what it needs of the others again.
 
-These times are for 3,000 km over six days, on a grid of one second. A longer `tick` is much quicker.
+Nearly all of that table can't hold the best plan, and is left out:
+1. It guesses a price in joules for a second, all along the road (src/prices.stet). A state's cost is the energy that it has spent, plus the price of its time.
+2. It keeps the states whose cost is under a limit, a little above the cheapest. The limit moves so that a state that's over it can't lead to one that's under it (src/bound.stet).
+3. If a state that was left out might have finished sooner, it starts again with a higher limit.
 
-| Segments | Forecast | Threads | Time | Memory |
-|-|-|-|-|-|
-| 1 km | every 30 minutes | 1 | 1.8 s | 21 MB |
-| 1 km | every 30 minutes | 4 | 0.6 s | 21 MB |
-| 1 km | every minute | 4 | 4 s | 22 MB |
-| 10 km | every minute | 4 | 16 s | 10 MB |
+So a poor guess costs time, and the card is still the one that the whole table gives.
+
+These times are for 3,000 km on a grid of one second, on four cores, over forecasts for every 1 to 15 minutes and minimum speeds of 5 to 30 km/h. `bench/load.sh tmp/solarplan` measures them.
+
+| Segments | Time | Memory |
+|-|-|-|
+| 0.1 to 0.3 km | 9 to 17 ms | 4.0 MB |
+| 1 to 10 km | 2 to 6 ms | 2.8 MB |
+| 10 to 70 km | 2 to 5 ms | 2.4 MB |
+
+The guess is poor where the car would rather wait than keep to its minimum speed, as when it has to drive through the night, or where one climb makes the race impossible. Then most of the table is filled, several times over. With 15,000 segments, that has taken up to 3.5 s and 130 MB. A longer `tick` is much quicker.
 
 ## What's proved, and what isn't
 **Proved,** of any plan that the replay accepts: each segment is within its limit, each stop is served in full, the battery is at or above the reserve after every second, the deadline is met, and each leg's level is exactly what the rule for each second gives. Also proved: the fastest time that's considered for a leg is the fastest lawful one on the grid, and starting a leg with more charge never leaves less.
@@ -66,6 +74,6 @@ These times are for 3,000 km over six days, on a grid of one second. A longer `t
 **Checked on every run:** the planner's table isn't proved. Its plan is replayed before it's printed, and the program panics if the replay refuses it or differs by a joule.
 
 **Only tested:**
-- That the finish is the earliest, and that "no plan" is true. Small random races are compared with trying every plan, and the vector code with a plain version.
-- That the card is the same on any number of threads, and that 3,000 segments take under a minute. Memory was measured by hand.
+- That the finish is the earliest, and that "no plan" is true. That includes the limit, which decides what's left out. Small random races are compared with trying every plan, and with a plain version that fills the whole table, under good prices and arbitrary ones. The cards of 26 races of 3,000 km are compared with checksums of those that the whole table gave.
+- That the card is the same on any number of threads, and that 15,000 segments take under a minute. Memory was measured by hand.
 - What the proofs take as given: the power formula, finding the sunshine for a time, reading the input, and printing and reading the card.
