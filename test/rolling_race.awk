@@ -1,6 +1,9 @@
 # Prints a race over 3,000 km of rolling road, for the car in example/car.txt. Segments are from
 # `shortest` to `longest` km, the forecast has a line every `minutes`, and `min_speed` is in km/h.
 # Each `seed` has its own hills and weather.
+#
+# These may be left out: the `charge` in Wh, the `deadline`, how many times as `steep` the road is,
+# and the digits of the `dull` days, which get only this `percent` of their sun.
 function clock(day, minute) { return sprintf("%d/%02d:%02d", day, minute / 60, minute % 60) }
 
 # Every awk has its own rand(), and this gives the same numbers in all of them.
@@ -11,7 +14,11 @@ function between(low, high) {
 
 BEGIN {
   state = 1234567 * (seed + 1) % 2147483647
-  print "start 08:00\ndeadline 8/17:00\nhours 08:00 17:00\ncharge 3000\nmin_speed " min_speed
+  if (charge == "") charge = 3000
+  if (deadline == "") deadline = "8/17:00"
+  if (steep == "") steep = 1
+  print "start 08:00\ndeadline " deadline "\nhours 08:00 17:00"
+  print "charge " charge "\nmin_speed " min_speed
   hills = between(0.8, 2.5)
   bumps = between(0, 1)
   phase = between(0, 1000)
@@ -35,7 +42,7 @@ BEGIN {
     meters = int(1000 * between(shortest, longest))
     if (meters > 3000000 - at) meters = 3000000 - at
     km = phase + at / 1000
-    grade = hills * sin(km / 7) * sin(km / 53) + between(-bumps, bumps)
+    grade = steep * (hills * sin(km / 7) * sin(km / 53) + between(-bumps, bumps))
     printf "road %.3f %.2f %d\n", meters / 1000, grade / (1 + meters / 50000), limit
   }
 
@@ -43,7 +50,9 @@ BEGIN {
     for (minute = 360; minute < 1140; minute += minutes) {
       arc = 1000 * sin(3.14159 * (minute + minutes / 2 - 360) / 780)
       cloud = clearness[day] * (0.85 + 0.15 * sin(day * 2 + minute / 47)) * (1 - between(0, flicker))
-      printf "sun %s %s %d\n", clock(day, minute), clock(day, minute + minutes), arc * cloud
+      sun = int(arc * cloud)
+      if (index(dull, day)) sun = sun * percent / 100
+      printf "sun %s %s %d\n", clock(day, minute), clock(day, minute + minutes), sun
     }
   }
 }
