@@ -42,13 +42,17 @@ test "so it is with the largest numbers" (seed: u64, vehicle: car.Car) {
   expect planned(race) == plain.best_plan(race)
 }
 
-// Plans with prices that have nothing to do with the race.
-fn misguided(race: Race, seed: u64) -> List<Int>? {
+// Its prices have nothing to do with the race.
+fn misguided_course(race: Race, seed: u64) -> Course? {
   band = Band.new(race)
   fastest = race.legs.sum(leg => race.fewest_ticks(leg))
   spare_ticks = try Size.of(band.end / race.tick - fastest)
   stretches = samples.random_prices(seed, race)
-  course = Course { race, band, car: race.car.rough(), stretches, spare_ticks }
+  Course { race, band, car: race.car.rough(), stretches, spare_ticks }
+}
+
+fn misguided(race: Race, seed: u64) -> List<Int>? {
+  course = try misguided_course(race, seed)
   route = search(course, each(1, 1 << 55)) catch _ { return none }
   route.seconds.map(time => Int(time))
 }
@@ -56,6 +60,15 @@ fn misguided(race: Race, seed: u64) -> List<Int>? {
 test "any prices give the same plan" (seed: u64, vehicle: car.Car) {
   race = each(random_race(seed, 8, 150), samples.extreme_race(seed, vehicle))
   expect misguided(race, seed) == plain.best_plan(race)
+}
+
+// Otherwise a wider table would be no nearer to the answer, and the search would fill one after
+// another.
+test "at any prices, an hour of slack settles a race of two minutes" (seed: u64) {
+  race = random_race(seed, 8, 125)
+  course = misguided_course(race, seed) else return
+  is_settled = (fill_table(course, 3_600_000) is not none) catch _ { true }
+  expect is_settled
 }
 
 // The tests above would pass if every race were impossible, or could be driven flat out.
