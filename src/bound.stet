@@ -72,10 +72,15 @@ fn Bound.after_new_prices(
   most = paces[paces.size - 1].ticks
 
   // Any slower pace costs at least the gap more than `slow` at the lowest price, and a higher price
-  // only adds to that. The same goes for a faster pace and a lower price.
+  // only adds to that. The same goes for a faster pace and a lower price. They count only if the
+  // leg has such a pace, since they hold the limit down however far the price rises.
   (race, tick) = (course.race, course.race.tick)
-  too_slow = Outlay.costing(slow + @gap(), stretches[lowest].price, (most + 1) * tick)
-  var limit = least_after(course, index, stretches, @least, too_slow)
+  var limit = no_limit
+  if leg is :drive(_) and most < course.most_ticks(leg) {
+    too_slow = Outlay.costing(slow + @gap(), stretches[lowest].price, (most + 1) * tick)
+    limit = least_after(course, index, stretches, @least, too_slow)
+  }
+
   if fewest > race.fewest_ticks(leg) {
     too_fast = Outlay.costing(fast + @gap(), stretches[highest].price, (fewest - 1) * tick)
     limit = min(limit, least_after(course, index, stretches, @least, too_fast))

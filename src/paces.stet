@@ -19,6 +19,11 @@ pub data Course {
   spare_ticks: Size,  // what the deadline leaves at the speed limits
 }
 
+// Any slower is below the minimum speed, or misses the deadline.
+pub inline fn Course.most_ticks(self, leg: Leg) -> Size {
+  min(@race.most_ticks(leg), @race.fewest_ticks(leg) + @spare_ticks)
+}
+
 // One way to do a leg. Its cost is at the price where the leg begins.
 pub data Pace { ticks: Size, watts: Watts, cost: Int }
 
@@ -101,7 +106,7 @@ simd fn Scout.look_from(edit self, course: Course, first: Size, stretch: Size) {
     :drive(segment) = leg else continue
     edit opening = @openings[index]
     opening.fewest = race.fewest_ticks(leg)
-    opening.most = min(race.most_ticks(leg), opening.fewest + course.spare_ticks)
+    opening.most = course.most_ticks(leg)
     coasting = course.car.coasting(course.car.road_force(segment.grade))
     ideal = F32(segment.meters) / F32(race.tick) * cruise.seconds_per_meter(coasting)
     opening.batch.ticks =
