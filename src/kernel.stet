@@ -1,4 +1,5 @@
 // The hot loops. They work out neighboring cells at once, one in each vector lane.
+import cpu/simd512
 import ./band { Band }
 import ./bound { Bound }
 import ./paces { Pace, impossible }
@@ -14,8 +15,8 @@ pub const chunk_size = 4 * block_size
 const cell_range = 1 << 30
 pub const unreachable: i32 = cell_range
 
-// What a layer's cells mean. `period` is one of the band's that's near them.
-pub data Scale { base: Int, bound: Bound, period: Size }
+// What a layer's cells mean.
+pub data Scale { base: Int, bound: Bound }
 
 pub fn Scale.width(self) -> Int { @bound.limit - @base }
 
@@ -32,11 +33,54 @@ pub inline fn Scale.cost(self, band: Band, second: Int, cell: i32) -> Int? {
   when_empty - (when_empty - @base - cell).floor_mod(cell_range)
 }
 
+// What it costs to be at the reserve, at each tick from `first` on.
+inline fn costs_when_empty(band: Band, price: Size, tick: Size, first: Size, edit costs: [Int]) {
+  var at: Size = 0, near = band.find(first * tick)
+  while at < costs.size {
+    second = (first + at) * tick
+    near = band.find_near(second, near)
+    period = band.periods[near]
+    end = min(Int(band.periods[near + 1].start) / tick + 1 - first, costs.size)
+    slope = (price + period.solar) * tick
+    var line = period.most_at(second) + price * second
+    for edit cost in costs[at..end] {
+      cost = line
+      line = line +% slope
+    }
+
+    at = end
+  }
+}
+
 // The layer that a leg starts from. `cells[block_size]` is for the tick `first`, and there's a
 // block of unreachable cells on each side.
 pub data Departures { first: Size, cells: [i32], scale: read Scale }
 
 fn Departures.end(self) -> Int { @first + @cells.size - 2 * block_size }
+
+// `Scale.cost` for each tick from `from` up to `to`, but with `impossible` in place of none.
+pub simd fn Departures.costs(self, band: Band, tick: Size, from: Int, to: Int) -> List<Int> {
+  simd512.enable()
+  var all = List.filled(to - from, impossible)
+  (first, end, base) = (max(from, @first), min(to, @end()), @scale.base)
+  if first >= end { return all }
+
+  edit costs = all[first - from..end - from]
+  cells = @cells[first - @first + block_size..][..costs.size]
+  if @scale.is_narrow() {
+    for i in 0..cells.size {
+      costs[i] = if cells[i] == unreachable { impossible } else { base +% Int(cells[i]) }
+    }
+  } else {
+    costs_when_empty(band, @scale.bound.price, tick, first, edit costs)
+    for i in 0..cells.size {
+      charge = (costs[i] -% base -% Int(cells[i])) & (cell_range - 1)
+      costs[i] = if cells[i] == unreachable { impossible } else { costs[i] -% charge }
+    }
+  }
+
+  all
+}
 
 // Fills whole blocks of `out` with the least cost of arriving at each tick from `first` on, as if
 // the battery had no limits. Both layers have to be narrow, and `base` and `width` are the new
@@ -102,11 +146,15 @@ pub simd fn fill(
     fill_through(hazards, before, paces, band, tick, first, edit costs[..out.size])
   }
 
-  settle(before.scale, band, tick, first, edit costs[..out.size])
+  // The battery's limits apply on arrival too.
+  var when_empty = [0; chunk_size]
+  costs_when_empty(band, before.scale.bound.price, tick, first, edit when_empty[..out.size])
   slope = (after.bound.price - before.scale.bound.price) * tick
   var repricing = slope * first
   for i in 0..out.size {
-    out[i] = after.cell(costs[i] +% repricing)
+    when_full = when_empty[i] -% band.room
+    cost = if costs[i] > when_empty[i] { impossible } else { max(costs[i], when_full) }
+    out[i] = after.cell(cost +% repricing)
     repricing = repricing +% slope
   }
 }
@@ -157,7 +205,7 @@ fn hazards_of(
   Extremes { low_watts, high_watts, .. } = extremes
   low = Envelope.new(before.scale.bound, low_watts, from, to).low
   var high = Envelope.new(before.scale.bound, high_watts, from, to).high
-  var hazards = List<Hazard>(), at = band.find_near(from, before.scale.period) + 1
+  var hazards = List<Hazard>(), at = band.find(from) + 1
   while band.periods[at].start < (end - 1) * tick {
     (solar_before, period) = (band.periods[at - 1].solar, band.periods[at])
     second = Int(period.start)
@@ -196,10 +244,7 @@ simd fn fill_through(
 ) {
   origin = max(first - paces[paces.size - 1].ticks, before.first)
   end = min(first + out.size - paces[0].ticks, before.end())
-  starts = List.filled_by(max(end - origin, 0), i => {
-    cell = before.cells[origin + i - before.first + block_size]
-    before.scale.cost(band, (origin + i) * tick, cell) else impossible
-  })
+  starts = before.costs(band, tick, origin, max(end, origin))
 
   // A sample of the paces goes first, so that most of the others can be seen not to help.
   var costs = [impossible; chunk_size]
@@ -283,23 +328,4 @@ inline fn keep_least(edit out: [Int], costs: [Int], added: Int) {
   require costs.size == out.size
 
   for i in 0..out.size { out[i] = min(out[i], costs[i] +% added) }
-}
-
-// Applies the battery's limits on arrival.
-inline fn settle(scale: Scale, band: Band, tick: Size, first: Size, edit out: [Int]) {
-  price = scale.bound.price
-  var at: Size = 0, near = scale.period
-  while at < out.size {
-    second = (first + at) * tick
-    near = band.find_near(second, near)
-    period = band.periods[near]
-    end = min(Int(band.periods[near + 1].start) / tick + 1 - first, out.size)
-    confine(
-      edit out[at..end],
-      period.most_at(second) + price * second,
-      (price + period.solar) * tick,
-      band.room,
-    )
-    at = end
-  }
 }

@@ -43,9 +43,12 @@ fn compare(race: Race, seed: u64, max_watts: Int) {
   kept = costs.filter(cost => cost != impossible)
   limits = Bound { stretch: 0, price, least: kept.min() else 0, limit: (kept.max() else 0) + 1 }
   edge = List.filled(block_size, unreachable)
-  scale = Scale { base: limits.least, bound: limits, period: 0 }
+  scale = Scale { base: limits.least, bound: limits }
   cells = edge + costs.map(cost => scale.cell(cost)) + edge
   before = Departures { first: origin, cells, scale }
+  expect before.costs(band, race.tick, origin - 1, origin + costs.size + 1)
+    == [impossible] + costs + [impossible]
+
   fewest = rng.below(40)
   paces = List.filled_by(rng.between(1, 12), i => {
     watts = rng.between(-max_watts / 4, max_watts)
@@ -59,7 +62,7 @@ fn compare(race: Race, seed: u64, max_watts: Int) {
     limit: if rng.chance(0.3) { limits.limit } else { no_limit },
   }
 
-  new_scale = Scale { base: -max_joules, bound: after, period: 0 }
+  new_scale = Scale { base: -max_joules, bound: after }
   var out = List.filled(chunk_size, i32(0))
   fill(before, paces, band, race.tick, new_scale, first, edit out)
 

@@ -21,11 +21,12 @@ pub type Layer {
   cells: List<i32> = [],
   paces: List<Pace> = [],  // of the leg that led here
   is_clear: Bool = false,  // whether that leg stayed clear of the battery's limits
-  last_period: Size = 0,   // one of the band's that's near the end
+  first_period: Size = 0,  // one of the band's that's near that leg's start
+  last_period: Size = 0,   // and one that's near its end
 }
 
 pub fn Layer.at_start(course: Course, slack: Size) -> Layer {
-  scale = Scale { base: 0, bound: Bound.at_start(course, slack), period: 0 }
+  scale = Scale { base: 0, bound: Bound.at_start(course, slack) }
   var layer = Layer { last_tick: course.spare_ticks, scale }
   layer.cover(0, 1)
   layer.cells[block_size] = 0
@@ -44,9 +45,10 @@ simd fn Layer.lower_limit(edit self, course: Course, limit: Int) {
       cell = if cell < width { cell } else { unreachable }
     }
   } else {
-    for tick in @first..@end {
-      if @cost(course, tick) is some(cost) and cost >= limit {
-        @cells[tick - @origin] = unreachable
+    for first in @first..@end by ticks_to_read {
+      costs = @costs_from(course, first)
+      for index, cost in costs {
+        if cost >= limit { @cells[first + index - @origin] = unreachable }
       }
     }
   }
@@ -62,6 +64,13 @@ inline fn Layer.cost(self, course: Course, tick: Int) -> Int? {
   @scale.cost(course.band, tick * course.race.tick, @cells[tick - @origin])
 }
 
+// This many costs fit in the processor's nearest cache.
+const ticks_to_read = 2048
+
+fn Layer.costs_from(self, course: Course, first: Size) -> List<Int> {
+  @departures().costs(course.band, course.race.tick, first, min(first + ticks_to_read, @end))
+}
+
 simd fn Layer.least_cost(self, course: Course) -> Int {
   var least = @scale.bound.limit
   if @scale.is_narrow() {
@@ -70,7 +79,10 @@ simd fn Layer.least_cost(self, course: Course) -> Int {
     return min(least, @scale.base + lowest)
   }
 
-  for tick in @first..@end { least = min(least, @cost(course, tick) else least) }
+  for first in @first..@end by ticks_to_read {
+    for cost in @costs_from(course, first) { least = min(least, cost) }
+  }
+
   least
 }
 
@@ -134,7 +146,7 @@ pub fn Layer.advance(
   first = max(before.first + @paces[0].ticks, if leg is :stop(_) { 0 } else { earliest })
   end = max(min(before.end + @paces[@paces.size - 1].ticks, @last_tick + 1), first)
   @cover(first, end)
-  @scale.period = course.band.find_near(before.first * tick, before.scale.period)
+  @first_period = course.band.find_near(before.first * tick, before.first_period)
   @last_period = course.band.find_near(end * tick, before.last_period)
   @is_clear = leg is :drive(_) and @stays_clear(before, course)
 
@@ -166,7 +178,7 @@ inline fn Layer.stays_clear(self, before: Layer, course: Course) -> Bool {
   periods = course.band.periods
   @scale.bound.stretch == before.scale.bound.stretch
     and max(before.scale.bound.limit, @scale.bound.limit) - @scale.bound.price * from
-      <= periods[@scale.period].most_at(from)
+      <= periods[@first_period].most_at(from)
     and min(before.scale.bound.least, @scale.bound.least) - @scale.bound.price * to
       >= periods[@last_period].most_at(to) - course.band.room
 }
@@ -174,7 +186,7 @@ inline fn Layer.stays_clear(self, before: Layer, course: Course) -> Bool {
 // Lets the car stay at a stop for as long as it likes.
 fn Layer.linger(edit self, course: Course, leg: Leg) {
   one_tick = pace_of(course.race, leg, 1, @scale.bound.price)
-  var tick = @first + 1, near = @scale.period
+  var tick = @first + 1, near = @first_period
   while tick <= min(@end, @last_tick) {
     if @arrive(course, one_tick, tick, edit near) is some(spent) {
       cost = spent + @scale.bound.price * tick * course.race.tick
@@ -219,7 +231,7 @@ pub fn Layer.toward(take self, course: Course, later: Layer, tick: Size) -> Laye
 // several would do, it's the latest.
 pub fn Layer.departure(self, before: Layer, course: Course, arrival: Size) -> Size {
   leg = course.race.legs[before.legs_done]
-  var near = @scale.period
+  var near = @first_period
   if leg is :stop(_) {
     for ticks in @paces[0].ticks..=arrival - before.first {
       pace = pace_of(course.race, leg, ticks, before.scale.bound.price)
