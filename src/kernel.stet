@@ -1,5 +1,6 @@
 // The hot loops. They work out neighboring cells at once, one in each vector lane.
 import cpu/simd512
+import ./arrivals { Arrivals, few_paces }
 import ./band { Band }
 import ./bound { Bound }
 import ./paces { Pace, impossible }
@@ -132,24 +133,47 @@ pub simd fn fill(
 ) {
   require out.size <= chunk_size
 
-  extremes = Extremes.of(paces)
-  hazards = hazards_of(before, paces, extremes, band, tick, first, first + out.size)
-  var costs = [impossible; chunk_size]
+  // These are the paces that have somewhere to depart from.
+  end = first + out.size
+  too_fast = paces.partition_point(pace => first - pace.ticks >= before.end())
+  usable = paces[too_fast..paces.partition_point(pace => end - pace.ticks > before.first)]
+  if usable.is_empty() {
+    out.fill(unreachable)
+    return
+  }
+
+  price = before.scale.bound.price
+  var costs = [0; chunk_size], when_empty = [0; chunk_size]
+  costs_when_empty(band, price, tick, first, edit when_empty[..out.size])
+  extremes = Extremes.of(usable)
+  hazards = hazards_of(before, usable, extremes, band, tick, first, end)
   if hazards.is_empty()
+      and usable.size <= few_paces
       and before.scale.width() + extremes.high_cost - extremes.low_cost <= cell_range {
     base = before.scale.base + extremes.low_cost
-    fill_freely(before, paces, base, unreachable, first, edit out)
+    fill_freely(before, usable, base, unreachable, first, edit out)
     for i in 0..out.size {
       costs[i] = if out[i] == unreachable { impossible } else { base +% Int(out[i]) }
     }
   } else {
-    fill_through(hazards, before, paces, band, tick, first, edit costs[..out.size])
+    origin = first - usable[usable.size - 1].ticks
+    starts = before.costs(band, tick, origin, end - usable[0].ticks)
+    chunk = Arrivals {
+      first,
+      when_empty: when_empty[..out.size],
+      origin,
+      starts,
+      hazards,
+      tick,
+      price,
+      room: band.room,
+    }
+
+    chunk.least_costs(usable, edit costs[..out.size])
   }
 
   // The battery's limits apply on arrival too.
-  var when_empty = [0; chunk_size]
-  costs_when_empty(band, before.scale.bound.price, tick, first, edit when_empty[..out.size])
-  slope = (after.bound.price - before.scale.bound.price) * tick
+  slope = (after.bound.price - price) * tick
   var repricing = slope * first
   for i in 0..out.size {
     when_full = when_empty[i] -% band.room
@@ -177,7 +201,7 @@ fn Extremes.of(paces: [Pace]) -> Extremes {
 }
 
 // A change of sun at which the battery might be at one of its limits.
-data Hazard { second: Int, next_tick: Int, most: Int, solar_before: Int, solar_after: Int }
+pub data Hazard { second: Int, next_tick: Int, most: Int, solar_before: Int, solar_after: Int }
 
 // Bounds on `spent - watts * second`, which stays the same during a leg while the battery isn't
 // full.
@@ -230,102 +254,4 @@ fn hazards_of(
   }
 
   hazards
-}
-
-// Lowers each cost in `out` to the least that any pace gives, after taking it through the hazards.
-simd fn fill_through(
-  hazards: [Hazard],
-  before: Departures,
-  paces: [Pace],
-  band: Band,
-  tick: Size,
-  first: Size,
-  edit out: [Int],
-) {
-  origin = max(first - paces[paces.size - 1].ticks, before.first)
-  end = min(first + out.size - paces[0].ticks, before.end())
-  starts = before.costs(band, tick, origin, max(end, origin))
-
-  // A sample of the paces goes first, so that most of the others can be seen not to help.
-  var costs = [impossible; chunk_size]
-  for stride in [16, 1] {
-    for index in stride / 2..paces.size by stride {
-      pace = paces[index]
-      (from, to) = (max(first - pace.ticks, origin), min(first + out.size - pace.ticks, end))
-      if from >= to { continue }
-
-      departures = starts[from - origin..to - origin]
-      edit best = out[from + pace.ticks - first..][..to - from]
-      if not could_lower(best, departures, pace.cost) { continue }
-      costs[..to - from].copy_from(departures)
-      pass_hazards(
-        hazards,
-        before.scale.bound,
-        pace,
-        band.room,
-        tick,
-        from,
-        edit costs[..to - from],
-      )
-      keep_least(edit best, costs[..to - from], pace.cost)
-    }
-  }
-}
-
-// Takes the costs of departing at each tick from `first` on, and adds the sun that they'd lose at
-// this pace. Those that would dip below the reserve become unreachable.
-inline fn pass_hazards(
-  hazards: [Hazard],
-  bound: Bound,
-  pace: Pace,
-  room: Int,
-  tick: Size,
-  first: Size,
-  edit costs: [Int],
-) {
-  end = first + costs.size
-  var envelope = Envelope.new(bound, pace.watts, first * tick, end * tick)
-  slope = (bound.price + pace.watts) * tick
-  for hazard in hazards {
-    if (hazard.solar_before < pace.watts) == (hazard.solar_after < pace.watts) { continue }
-    most = hazard.most - pace.watts * hazard.second
-    if envelope.high <= most and envelope.low >= most - room { continue }
-
-    // These are the departures that are under way at the hazard.
-    (low, high) = (max(hazard.next_tick - pace.ticks, first), min(hazard.next_tick, end))
-    if low >= high { continue }
-    confine(edit costs[low - first..high - first], most + slope * low, slope, room)
-
-    envelope.high = max(envelope.high, most - room)
-    if high - low == costs.size {
-      if envelope.low > most { return }
-      envelope = Envelope { low: max(envelope.low, most - room), high: min(envelope.high, most) }
-    }
-  }
-}
-
-inline fn could_lower(best: [Int], costs: [Int], added: Int) -> Bool {
-  require costs.size == best.size
-
-  var change = 0
-  for i in 0..best.size {
-    change = min(change, if costs[i] == impossible { 0 } else { costs[i] +% added -% best[i] })
-  }
-
-  change < 0
-}
-
-// Keeps each cost within `room` below a line, or makes it unreachable if it's above the line.
-inline fn confine(edit costs: [Int], first_most: Int, slope: Int, room: Int) {
-  var most = first_most
-  for edit cost in costs {
-    cost = if cost > most { impossible } else { max(cost, most -% room) }
-    most = most +% slope
-  }
-}
-
-inline fn keep_least(edit out: [Int], costs: [Int], added: Int) {
-  require costs.size == out.size
-
-  for i in 0..out.size { out[i] = min(out[i], costs[i] +% added) }
 }

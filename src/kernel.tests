@@ -1,8 +1,8 @@
 import random
 import ./calendar { Hours }
 import ./car
-import ./paces { no_limit }
-import ./race { Forecast, Race, Spell, max_joules }
+import ./paces { no_limit, pace_of }
+import ./race { Forecast, Race, Segment, Spell, max_joules }
 import ./samples
 
 // The plain version.
@@ -40,6 +40,21 @@ fn compare(race: Race, seed: u64, max_watts: Int) {
     }
   })
 
+  fewest = rng.below(40)
+  paces = List.filled_by(rng.between(1, 12), i => {
+    watts = rng.between(-max_watts / 4, max_watts)
+    Pace { ticks: fewest + i, watts, cost: (watts + price) * (fewest + i) * race.tick }
+  })
+
+  compare_chunk(race, Sample { origin, price, costs, paces, first: rng.below(100) }, edit rng)
+}
+
+// The costs of a layer from the tick `origin` on, and a chunk of the next from the tick `first` on.
+data Sample { origin: Size, price: Size, costs: List<Int>, paces: List<Pace>, first: Size }
+
+fn compare_chunk(race: Race, sample: Sample, edit rng: random.Rng) {
+  Sample { origin, price, costs, paces, first } = sample
+  band = Band.new(race)
   kept = costs.filter(cost => cost != impossible)
   limits = Bound { stretch: 0, price, least: kept.min() else 0, limit: (kept.max() else 0) + 1 }
   edge = List.filled(block_size, unreachable)
@@ -49,13 +64,6 @@ fn compare(race: Race, seed: u64, max_watts: Int) {
   expect before.costs(band, race.tick, origin - 1, origin + costs.size + 1)
     == [impossible] + costs + [impossible]
 
-  fewest = rng.below(40)
-  paces = List.filled_by(rng.between(1, 12), i => {
-    watts = rng.between(-max_watts / 4, max_watts)
-    Pace { ticks: fewest + i, watts, cost: (watts + price) * (fewest + i) * race.tick }
-  })
-
-  first = rng.below(100)
   after = Bound {
     ..limits,
     price: rng.below(2000),
@@ -86,6 +94,27 @@ fn compare(race: Race, seed: u64, max_watts: Int) {
 test "it matches the plain version in changing weather" (seed: u64) {
   race = samples.random_race(seed, 10, 300)
   compare(Race { ..race, deadline: race.start + calendar.day }, seed, 2500)
+}
+
+// Here most of the paces can be ruled out, and some only just.
+test "it matches the plain version on a smooth layer, with a long leg's paces" (seed: u64) {
+  var rng = random.new(seed)
+  short = samples.random_race(seed, 10, 1000)
+  race = Race { ..short, deadline: short.start + calendar.day }
+  (band, origin, price) = (Band.new(race), rng.below(70), rng.below(2000))
+  (draw, bend, noise) = (rng.between(-500, 1500), rng.between(-1, 1), rng.between(1, 300))
+  costs = List.filled_by(rng.between(100, 600), i => {
+    second = (origin + i) * race.tick
+    spent = draw * (i - 200) + bend * i * i + rng.below(noise) + band.most(200 * race.tick)
+    most = band.most(second)
+    if spent > most { impossible } else { max(spent, most - band.room) + price * second }
+  })
+
+  segment = Segment(meters: rng.between(100, 1500), grade: rng.between(-400, 800), limit: 130)
+  fewest = race.fewest_ticks(:drive(segment))
+  paces =
+    List.filled_by(rng.between(2, 300), i => pace_of(race, :drive(segment), fewest + i, price))
+  compare_chunk(race, Sample { origin, price, costs, paces, first: rng.below(500) }, edit rng)
 }
 
 test "it matches the plain version where 32 bits would overflow" (seed: u64, is_dark: Bool) {

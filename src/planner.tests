@@ -37,6 +37,11 @@ test "it's the very plan that the whole table gives" (seed: u64) {
   expect planned(race) == plain.best_plan(race)
 }
 
+test "so it is when a leg has hundreds of paces" (seed: u64) {
+  race = Race { ..random_race(seed, 4, 600), min_speed: 1, tick: 1 }
+  expect planned(race) == plain.best_plan(race)
+}
+
 test "so it is with the largest numbers" (seed: u64, vehicle: car.Car) {
   race = samples.extreme_race(seed, vehicle)
   expect planned(race) == plain.best_plan(race)
