@@ -29,8 +29,41 @@ pub simd fn Arrivals.least_costs(self, paces: [Pace], edit best: [Int]) {
 
   simd512.enable()
   for i in 0..best.size { best[i] = @when_empty[i] +% 1 }
-  @try_halves(paces, edit best)
+  (from, to) = @sift(paces, edit best)
+  @try_halves(paces[from..to], edit best)
 }
+
+// The starts are often close to a line. This tries the pace that would be best if they
+// were on it, and returns the range of those that could still do better, which is usually tiny.
+inline fn Arrivals.sift(self, paces: [Pace], edit best: [Int]) -> (Size, Size) {
+  (earliest, latest) = (@starts[0], @starts[@starts.size - 1])
+  if @starts.size == 1 or earliest == impossible or latest == impossible { return (0, paces.size) }
+
+  slope = (latest - earliest) / (@starts.size - 1)
+  likeliest = paces.find_min_by(pace => tilted(pace, slope)) else panic("there's a pace")
+  @try_each(paces[likeliest..=likeliest], edit best)
+
+  // With the line taken off, no start is below `low`, and no arrival so far is above `high`.
+  var low = no_limit, high = -no_limit, line = 0
+  for start in @starts {
+    low = min(low, start -% line)
+    line = line +% slope
+  }
+
+  line = slope * (@first - @origin)
+  for cost in best {
+    high = max(high, cost -% line)
+    line = line +% slope
+  }
+
+  too_dear = high - low
+  from = paces.find_where(pace => tilted(pace, slope) < too_dear) else return (0, 0)
+  last = paces.find_last_where(pace => tilted(pace, slope) < too_dear) else panic("one was found")
+  (from, last + 1)
+}
+
+// A pace's cost, less what a line with this slope rises by in its time.
+inline fn tilted(pace: Pace, slope: Int) -> Int { pace.cost -% slope *% pace.ticks }
 
 // The more hopeful half goes first, and then the other often has no hope left.
 simd fn Arrivals.try_halves(self, paces: [Pace], edit best: [Int]) {
@@ -87,12 +120,13 @@ simd fn Arrivals.hopes(self, paces: [Pace]) -> List<Int> {
   (fastest, slowest) = (paces[0], paces[paces.size - 1])
   span = slowest.ticks - fastest.ticks
   slope = (slowest.cost - fastest.cost) / span
-  var base = fastest.cost, low_watts: Int = fastest.watts, high_watts: Int = fastest.watts
+  var least = no_limit, low_watts: Int = fastest.watts, high_watts: Int = fastest.watts
   for pace in paces {
-    base = min(base, pace.cost -% slope *% (pace.ticks -% fastest.ticks))
+    least = min(least, tilted(pace, slope))
     (low_watts, high_watts) = (min(low_watts, pace.watts), max(high_watts, pace.watts))
   }
 
+  base = least + slope * fastest.ticks
   starts = @starts[@first - slowest.ticks - @origin..][..@when_empty.size + span]
   var hopes = least_of_each_run(starts, span + 1, slope)
 
@@ -121,13 +155,10 @@ inline fn least_of_each_run(costs: [Int], length: Size, slope: Int) -> List<Int>
   for at in 0..out.size by length {
     edit runs = out[at..min(at + length, out.size)]
     (early, late) = (costs[at..][..length], costs[at + length - 1..][..runs.size])
-    var least = impossible, added = slope * (length - 1 - runs.size)
-    for cost in early[runs.size..] {
-      least = min(least, cost +% added)
-      added = added -% slope
-    }
+    var least = impossible
+    for i in runs.size..length { least = min(least, early[i] +% slope *% (length - 1 - i)) }
 
-    added = slope * (length - runs.size)
+    var added = slope * (length - runs.size)
     for i in reverse 0..runs.size {
       least = min(least, early[i] +% added)
       runs[i] = least

@@ -9,6 +9,9 @@ import ./race { Leg, Joules }
 // With fewer cells times paces than this, waking the threads takes longer than the work.
 const work_to_share = 1_000_000
 
+// Minding the battery's limits takes about as long for each cell as this many more paces would.
+const limits_work = 256
+
 // It covers just the ticks from the first that's kept to the last. They're somewhere in `cells`,
 // whose first item is for the tick `origin`, with a block of unreachable ones on each side.
 pub type Layer {
@@ -152,7 +155,8 @@ pub fn Layer.advance(
 
   departures = before.departures()
   edit out = @cells[block_size..][..(end - first).round_up(block_size)]
-  if out.size * @paces.size >= work_to_share {
+  work_per_cell = @paces.size + if @is_clear { 0 } else { limits_work }
+  if out.size * work_per_cell >= work_to_share {
     // A cell depends only on the layer before, so it's the same however they're shared out.
     out.parallel_chunks(chunk_size, (at, edit chunk) => {
       kernel.fill(departures, @paces, course.band, tick, @scale, first + at, edit chunk)
