@@ -1,6 +1,7 @@
 // Finds the earliest finish by dynamic programming. It fills the table a layer at a time, and then
 // walks back from the finish to recover the plan.
 import ./band { Band }
+import ./calendar
 import ./layer { Layer }
 import ./paces { Course, Scout }
 import ./prices
@@ -53,9 +54,14 @@ fn search(course: Course, first_slack: Size) -> Route {
   var slack = first_slack
   loop {
     if fill_table(course, slack) is some(route) { return route }
-    slack *= 4
+    slack = if 4 * slack <= most_slack { 4 * slack } else { endless_slack }
   }
 }
+
+// A table with more slack than this leaves out next to nothing, so it might as well be the whole
+// one, which always has the answer. That keeps down the number of large tables.
+const most_slack = 3 * calendar.day * 1000
+const endless_slack = 1 << 55
 
 // With this much slack, the bound is followed to the finish even after a layer is empty, to find
 // out whether there's no plan at all.

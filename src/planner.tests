@@ -1,4 +1,3 @@
-import ./calendar
 import ./car
 import ./model
 import ./plain
@@ -58,7 +57,7 @@ fn misguided_course(race: Race, seed: u64) -> Course? {
 
 fn misguided(race: Race, seed: u64) -> List<Int>? {
   course = try misguided_course(race, seed)
-  route = search(course, each(1, 1 << 55)) catch _ { return none }
+  route = search(course, each(1, endless_slack)) catch _ { return none }
   route.seconds.map(time => Int(time))
 }
 
@@ -67,13 +66,23 @@ test "any prices give the same plan" (seed: u64, vehicle: car.Car) {
   expect misguided(race, seed) == plain.best_plan(race)
 }
 
+// Whether one table finds the plan, or shows that there's none.
+fn is_settled(course: Course, slack: Size) -> Bool {
+  (fill_table(course, slack) is not none) catch _ { true }
+}
+
 // Otherwise a wider table would be no nearer to the answer, and the search would fill one after
 // another.
 test "at any prices, an hour of slack settles a race of two minutes" (seed: u64) {
   race = random_race(seed, 8, 125)
   course = misguided_course(race, seed) else return
-  is_settled = (fill_table(course, 3_600_000) is not none) catch _ { true }
-  expect is_settled
+  expect is_settled(course, 3_600_000)
+}
+
+test "endless slack settles any race" (seed: u64, vehicle: car.Car) {
+  race = each(random_race(seed, 8, 150), samples.extreme_race(seed, vehicle))
+  course = misguided_course(race, seed) else return
+  expect is_settled(course, endless_slack)
 }
 
 // The tests above would pass if every race were impossible, or could be driven flat out.
@@ -134,7 +143,7 @@ test "a table with no limit still keeps to the minimum speed" {
   band = Band.new(dusk)
   stretches = prices.guess(dusk, band)
   course = Course { race: dusk, band, car: race.car.rough(), stretches, spare_ticks: 920 }
-  expect search(course, 1 << 55) fails :too_little_energy
+  expect search(course, endless_slack) fails :too_little_energy
 }
 
 test "a distant deadline doesn't change the plan" {
