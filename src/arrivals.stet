@@ -33,8 +33,8 @@ pub simd fn Arrivals.least_costs(self, paces: [Pace], edit best: [Int]) {
   @try_halves(paces[from..to], edit best)
 }
 
-// The starts are often close to a line. This tries the pace that would be best if they
-// were on it, and returns the range of those that could still do better, which is usually tiny.
+// The starts are often close to a line. This tries the pace that would be best if they were on it,
+// and returns the range of those that could still do better, which is usually tiny.
 inline fn Arrivals.sift(self, paces: [Pace], edit best: [Int]) -> (Size, Size) {
   (earliest, latest) = (@starts[0], @starts[@starts.size - 1])
   if @starts.size == 1 or earliest == impossible or latest == impossible { return (0, paces.size) }

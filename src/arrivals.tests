@@ -60,6 +60,35 @@ test "a pace's cost is what carrying it gives, and its group hopes for no more" 
   }
 }
 
+// The costs differ by only a few joules, so a bound that's off by one rules out a winner.
+test "no pace is ruled out that would save a joule" (seed: u64) {
+  var rng = random.new(seed)
+  (first, count, slope) = (400, rng.between(1, 20), rng.between(-50, 50))
+  (start_noise, pace_noise) = (each(1, 5), rng.between(1, 100))
+  starts = List.filled_by(first + count, i => slope * i + rng.below(start_noise))
+  paces = List.filled_by(rng.between(1, first), ticks => {
+    Pace { ticks, watts: 0, cost: slope * ticks + rng.below(pace_noise) }
+  })
+
+  when_empty = List.filled(count, 1_000_000)
+  chunk = Arrivals {
+    first,
+    when_empty,
+    origin: 0,
+    starts,
+    hazards: [],
+    tick: 1,
+    price: 0,
+    room: 1 << 30,
+  }
+
+  var costs = List.filled(count, 0)
+  chunk.least_costs(paces, edit costs)
+  for i, cost in costs {
+    expect paces.map(pace => starts[first + i - pace.ticks] + pace.cost).min() == cost
+  }
+}
+
 test "each run's least is the least of its costs" (numbers: List<i16>, skip: u8, slope: i8) {
   costs = numbers.map(number => Int(number)) + [0]
   length = 1 + Int(skip) % costs.size
