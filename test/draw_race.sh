@@ -1,5 +1,6 @@
-# Prints a car and a race of 3,000 km in bad weather. Usage: sh draw_race.sh SEED
+# Prints a car and a race of 3,000 km in bad weather. Usage: sh draw_race.sh SEED [DAYS]
 # The seed picks the road, the battery, the starting charge and the days that are overcast.
+# With DAYS, both the forecast and the deadline go on for that many days.
 set -eu
 here=$(dirname "$0")
 seed=$1
@@ -27,12 +28,15 @@ pick deadline 8/17:00 8/17:00 8/17:00 7/12:00 99/12:00
 pick nights parked parked parked parked driven
 pick finish flat flat flat flat climb
 
+days=${2:-}
+if [ -n "$days" ]; then deadline=$days/17:00; fi
+
 echo "# $lengths km, min_speed $min_speed, $battery Wh, nights $nights, deadline $deadline"
 sed "s/^battery 3000/battery $battery/" "$here/../example/car.txt"
 awk -v shortest="${lengths%-*}" -v longest="${lengths#*-}" -v minutes="$minutes" \
   -v min_speed="$min_speed" -v seed="$seed" -v steep="$steep" -v deadline="$deadline" \
   -v charge=$((300 + (battery - 300) * tenths / 10)) -v dull="$day_a$day_b$day_c" \
-  -v percent="$percent" -f "$here/rolling_race.awk" |
+  -v percent="$percent" -v days="$days" -f "$here/rolling_race.awk" |
   if [ "$nights" = driven ]; then grep -v '^hours'; else cat; fi
 
 # It's too much for a small battery, at least under clouds.

@@ -3,7 +3,8 @@
 # Each `seed` has its own hills and weather.
 #
 # These may be left out: the `charge` in Wh, the `deadline`, how many times as `steep` the road is,
-# and the digits of the `dull` days, which get only this `percent` of their sun.
+# the digits of the `dull` days, which get only this `percent` of their sun, and how many `days` the
+# forecast has. After the eighth, the same kinds of day come around again.
 function clock(day, minute) { return sprintf("%d/%02d:%02d", day, minute / 60, minute % 60) }
 
 # Every awk has its own rand(), and this gives the same numbers in all of them.
@@ -17,6 +18,7 @@ BEGIN {
   if (charge == "") charge = 3000
   if (deadline == "") deadline = "8/17:00"
   if (steep == "") steep = 1
+  if (days == "") days = 8
   print "start 08:00\ndeadline " deadline "\nhours 08:00 17:00"
   print "charge " charge "\nmin_speed " min_speed
   hills = between(0.8, 2.5)
@@ -46,12 +48,13 @@ BEGIN {
     printf "road %.3f %.2f %d\n", meters / 1000, grade / (1 + meters / 50000), limit
   }
 
-  for (day = 1; day <= 8; day++) {
+  for (day = 1; day <= days; day++) {
+    like = (day - 1) % 8 + 1
     for (minute = 360; minute < 1140; minute += minutes) {
       arc = 1000 * sin(3.14159 * (minute + minutes / 2 - 360) / 780)
-      cloud = clearness[day] * (0.85 + 0.15 * sin(day * 2 + minute / 47)) * (1 - between(0, flicker))
+      cloud = clearness[like] * (0.85 + 0.15 * sin(day * 2 + minute / 47)) * (1 - between(0, flicker))
       sun = int(arc * cloud)
-      if (index(dull, day)) sun = sun * percent / 100
+      if (index(dull, like)) sun = sun * percent / 100
       printf "sun %s %s %d\n", clock(day, minute), clock(day, minute + minutes), sun
     }
   }
