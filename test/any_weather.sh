@@ -1,16 +1,21 @@
 #!/bin/sh
-# Draws 40 races in bad weather, and checks that each is answered within the minute that the team
+# Draws 60 races in bad weather, and checks that each is answered within the minute that the team
 # has. The checksums are of the cards and messages that earlier, slower planners printed.
 set -eu
 here=$(dirname "$0")
 
-while read -r seed checksum; do
-  sh "$here/draw_race.sh" "$seed" > race
-  code=0
-  timeout 60 "$PROGRAM" plan race > answer 2>&1 || code=$?
-  [ "$code" != 124 ] || { echo "race $seed has no answer in a minute"; exit 1; }
-  [ "$(cksum < answer)" = "$checksum" ] || { echo "race $seed has a different answer"; exit 1; }
-done <<END
+# Reads seeds and checksums. It may be given how many days the forecast and the deadline go on for.
+check_races() {
+  while read -r seed checksum; do
+    sh "$here/draw_race.sh" "$seed" "$@" > race
+    code=0
+    timeout 60 "$PROGRAM" plan race > answer 2>&1 || code=$?
+    [ "$code" != 124 ] || { echo "race $seed has no answer in a minute"; exit 1; }
+    [ "$(cksum < answer)" = "$checksum" ] || { echo "race $seed has a different answer"; exit 1; }
+  done
+}
+
+check_races <<END
 141 2250052442 1022042
 142 2972931227 1009039
 143 1716092788 6065
@@ -51,4 +56,27 @@ done <<END
 178 2962965755 38824
 179 505761523 1023969
 180 186693144 1053924
+END
+
+check_races 99 <<END
+221 1769393501 5965
+222 177630951 100
+223 177630951 100
+224 177630951 100
+225 177630951 100
+226 3157174729 5833
+227 2470629132 38136
+228 1172744887 37016
+229 2339128838 416777
+230 177630951 100
+231 177630951 100
+232 3733113125 38286
+233 177630951 100
+234 823250271 409424
+235 2471000938 1006952
+236 1804488557 1024575
+237 1868731081 6412
+238 3035952433 6865
+239 177630951 100
+240 177630951 100
 END
