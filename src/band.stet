@@ -62,6 +62,12 @@ pub inline fn Band.find_near(self, second: Int, near: Size) -> Size {
 
 pub fn Band.most(self, second: Int) -> Int { @periods[@find(second)].most_at(second) }
 
+// The racing second at which the band stops rising, or 0 if it never rises.
+pub fn Band.last_sun(self) -> Size {
+  top = @periods[@periods.size - 1].most
+  max(Int(@periods[@periods.partition_point(period => period.most < top)].start), 0)
+}
+
 // The moment that's `rise / rate` seconds after `start`.
 pub data Crossing { start: Int, rise: Int = 0, rate: Int = 1 }
 

@@ -13,6 +13,14 @@ test "the band rises with the sun, and jumps just after a day's last racing seco
 
   expect (band.room, band.end) == (90_000, 60)
   expect [0, 5, 6, 10, 11, 60].map(second => band.most(second) - 70_000) == [0, 0, 7, 35, 735, 735]
+  expect band.last_sun() == 10
+}
+
+test "the last sun is where the forecast ends, however distant the deadline is" {
+  dark = Race { ..samples.short_race(), deadline: calendar.max_time }
+  forecast = Forecast { spells: [Spell(10, 20, 7), Spell(50, 60, 1)] }
+  expect Band.new(dark).last_sun() == 0
+  expect Band.new(Race { ..dark, forecast }).last_sun() == 60
 }
 
 test "a period at a time gives the same charge as a second at a time" (

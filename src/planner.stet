@@ -54,14 +54,19 @@ fn search(course: Course, first_slack: Size) -> Route {
   var slack = first_slack
   loop {
     if fill_table(course, slack) is some(route) { return route }
-    slack = if 4 * slack <= most_slack { 4 * slack } else { endless_slack }
+    slack *= if slack < large_slack { 4 } else { 2 }
+    if slack > most_slack(course.band) { slack = endless_slack }
   }
 }
 
-// A table with more slack than this leaves out next to nothing, so it might as well be the whole
-// one, which always has the answer. That keeps down the number of large tables.
-const most_slack = 3 * calendar.day * 1000
+// A table with this much slack takes seconds, so it's widened in smaller steps.
+const large_slack = 8 * 3600 * 1000
 const endless_slack = 1 << 55
+
+// A table with more slack than this leaves out so little that it might as well be the whole one,
+// which always has the answer. But that one is as long as the sun lasts, however soon the finish
+// is.
+fn most_slack(band: Band) -> Size { max(band.last_sun(), 3 * calendar.day) * 1000 / 2 }
 
 // With this much slack, the bound is followed to the finish even after a layer is empty, to find
 // out whether there's no plan at all.
