@@ -3,7 +3,7 @@
 // A cell holds it as a cost, which at any one tick is lower by a joule for each joule of charge.
 import ./bound { Bound }
 import ./kernel { Departures, Scale, block_size, chunk_size, unreachable }
-import ./paces { Course, Pace, Scout, pace_of }
+import ./paces { Course, Pace, Scout, no_limit, pace_of }
 import ./race { Leg, Joules }
 
 // With fewer cells times paces than this, waking the threads takes longer than the work.
@@ -34,6 +34,25 @@ pub fn Layer.at_start(course: Course, slack: Size) -> Layer {
   layer.cover(0, 1)
   layer.cells[block_size] = 0
   layer.trim()
+  layer
+}
+
+// A full battery at every tick that the speed limits and the deadline allow after this many legs.
+// It has the first stretch's price, and no limit.
+pub fn Layer.fully_charged(course: Course, legs_done: Size) -> Layer {
+  (race, band, price) = (course.race, course.band, course.stretches[0].price)
+  first = race.legs[..legs_done].sum(leg => race.fewest_ticks(leg))
+  least = band.most(first * race.tick) - band.room + price * first * race.tick
+  scale = Scale { base: least, bound: Bound { stretch: 0, price, least, limit: no_limit } }
+  var layer = Layer { legs_done, last_tick: first + course.spare_ticks, scale }, near: Size = 0
+  layer.cover(first, layer.last_tick + 1)
+  for tick in first..=layer.last_tick {
+    second = tick * race.tick
+    near = band.find_near(second, near)
+    spent = band.periods[near].most_at(second) - band.room
+    layer.cells[tick - layer.origin] = scale.cell(spent + price * second)
+  }
+
   layer
 }
 

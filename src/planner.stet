@@ -78,6 +78,7 @@ fn fill_table(course: Course, slack: Size) -> Route? {
   legs = course.race.legs.size
   var saved = List<Layer>(), next_save = 0, scout = Scout.new()
   var current = Layer.at_start(course, slack), next = Layer.at_start(course, slack)
+  var legs_passed: Size = 0, cells_filled = 0
   for leg in 0..legs {
     next.advance(current, course, edit scout)
     has_new_price = next.scale.bound.stretch != current.scale.bound.stretch
@@ -89,12 +90,42 @@ fn fill_table(course: Course, slack: Size) -> Route? {
     if has_new_price { next.keep_within(course, 2 * slack) }
     swap(edit current, edit next)
     if current.is_empty() and slack < wide_slack { return none }
+    if not current.is_empty() { legs_passed += 1 }
+    cells_filled += current.end - current.first
   }
 
   left_out = current.scale.bound.first_tick_left_out(course)
-  if current.is_empty() and left_out > current.last_tick { fail NoPlan.too_little_energy }
-  if current.is_empty() or left_out < current.first { return none }
-  walk_back(course, saved, current)
+  if not current.is_empty() {
+    return if left_out < current.first { none } else { walk_back(course, saved, current) }
+  }
+
+  if left_out > current.last_tick { fail NoPlan.too_little_energy }
+
+  // The road where the table ran out may be too much for any plan. Trying this many legs on each
+  // side takes an eighth as many cells as the table did, and may save filling the whole one.
+  reach = cells_filled / (course.spare_ticks + 1) / 16
+  if reach > 0
+      and is_impassable(course, max(legs_passed - reach, 0), min(legs_passed + reach, legs)) {
+    fail NoPlan.too_little_energy
+  }
+
+  none
+}
+
+// Whether the legs from `from` up to `to` can't be done in time even with a full battery, whenever
+// the car sets out on them. More charge is never worse, so then there's no plan.
+fn is_impassable(course: Course, from: Size, to: Size) -> Bool {
+  // Nothing is left out, so any one price will do.
+  steady = Course { ..course, stretches: [course.stretches[0]] }
+  var current = Layer.fully_charged(steady, from), next = Layer.at_start(steady, 1)
+  var scout = Scout.new()
+  for _ in from..to {
+    next.advance(current, steady, edit scout)
+    if next.is_empty() { return true }
+    swap(edit current, edit next)
+  }
+
+  false
 }
 
 // Works out one span at a time again, last first. Only the cells that could lead to the route's

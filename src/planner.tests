@@ -85,6 +85,49 @@ test "endless slack settles any race" (seed: u64, vehicle: car.Car) {
   expect is_settled(course, endless_slack)
 }
 
+// Whether the model gets through these legs from a full battery, with time left for the others.
+fn is_passable(race: Race, from: Size, to: Size) -> Bool {
+  (legs, hours) = (race.legs, race.hours)
+  first = legs[..from].sum(leg => race.fewest_ticks(leg))
+  last = hours.racing_seconds(race.start, race.deadline) / race.tick
+    - legs[to..].sum(leg => race.fewest_ticks(leg))
+  var states = List<model.State>()
+  for tick in first..=last {
+    states.push((hours.after(race.start, tick * race.tick), race.capacity))
+  }
+
+  for leg in legs[from..to] {
+    states = model.states_after(race, leg, states, keep_all: false)
+  }
+
+  states.any(state => hours.racing_seconds(race.start, state.0) <= last * race.tick)
+}
+
+test "legs are impassable just when the model can't get through them" (seed: u64) {
+  race = random_race(seed, 5, 120)
+  course = misguided_course(race, seed) else return
+  for from in 0..5 {
+    for to in from + 1..=5 {
+      expect is_impassable(course, from, to) == not is_passable(race, from, to)
+    }
+  }
+}
+
+test "a race that has a plan has no impassable legs" (seed: u64, vehicle: car.Car) {
+  race = each(random_race(seed, 5, 600), samples.extreme_race(seed, vehicle))
+  course = misguided_course(race, seed) else return
+  if plain.best_plan(race) is none { return }
+  for from in 0..5 { expect not is_impassable(course, from, 5) }
+}
+
+test "a leg that takes the last joule of a full battery is passable" {
+  // The kilometer takes 1,330 W for 40 s.
+  race = Race { ..short_race(), deadline: 200, min_speed: 90, charge: 10_000, capacity: 63_200 }
+  enough = misguided_course(race, 0) else panic("there's time")
+  too_small = misguided_course(Race { ..race, capacity: 63_199 }, 0) else panic("there's time")
+  expect not is_impassable(enough, 0, 1) and is_impassable(too_small, 0, 1)
+}
+
 // The tests above would pass if every race were impossible, or could be driven flat out.
 test "the random races are a mix of easy, tight and impossible ones" {
   var easy = 0, tight = 0, impossible = 0
