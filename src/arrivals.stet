@@ -5,7 +5,7 @@ import ./kernel { Hazard, chunk_size }
 import ./paces { Pace, impossible, no_limit }
 
 // Trying this many paces takes about as long as ruling them out.
-pub const few_paces = 64
+const few_paces = 64
 
 // The cost of arriving with a full battery, for as long as the search lasts. No pace can lower it.
 const unbeatable = -no_limit

@@ -1,6 +1,6 @@
 // The hot loops. They work out neighboring cells at once, one in each vector lane.
 import cpu/simd512
-import ./arrivals { Arrivals, few_paces }
+import ./arrivals { Arrivals }
 import ./band { Band }
 import ./bound { Bound }
 import ./paces { Pace, impossible }
@@ -121,7 +121,10 @@ pub simd fn fill_freely(
   }
 }
 
-// The same for up to a chunk of any layer, within the battery's limits.
+// `fill_freely` is so quick that trying this many paces costs less than ruling them out.
+const most_free_paces = 512
+
+// Like `fill_freely`, for up to a chunk of any layer, within the battery's limits.
 pub simd fn fill(
   before: Departures,
   paces: [Pace],
@@ -148,7 +151,7 @@ pub simd fn fill(
   extremes = Extremes.of(usable)
   hazards = hazards_of(before, usable, extremes, band, tick, first, end)
   if hazards.is_empty()
-      and usable.size <= few_paces
+      and usable.size <= most_free_paces
       and before.scale.width() + extremes.high_cost - extremes.low_cost <= cell_range {
     base = before.scale.base + extremes.low_cost
     fill_freely(before, usable, base, unreachable, first, edit out)
