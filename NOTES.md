@@ -1,23 +1,23 @@
 # Notes
 
 ## Open questions
-SPEC.md is a short brief, so these were decided without the owner.
-
-- **Does a change of speed cost energy?** Not here. The table's state is a time and a charge, as the spec has it, so the car holds one speed over a segment and changes it for free. Wind isn't modeled either.
-- **May the car wait to charge?** Only at a stop, which it may leave later than it has to. Elsewhere it keeps to a minimum speed that the team chooses. "Earliest" means among those plans.
-- **Is the night a required stop?** It's taken to be one. Outside the racing hours the car parks wherever it is, even partway through a segment or a stop, and does the rest in the morning.
-- **Does sunshine vary along the road?** Only with time. The team gives the forecast for where it expects to be.
+- **How long a race does the minute have to cover?** The input allows 99 days and any number of segments. It's taken to mean 3,000 km in segments of 0.1 km or more, finished within a few weeks, on four cores. A larger race still gets the right answer, but may get it late. README.md has the times.
 
 ## Rules that must always hold
 1. The card never tells me to drive faster than a speed limit.
 2. If I follow the card, the battery is never below the reserve, not even for a second in the middle of a segment.
 3. The card never skips a required stop or cuts one short.
 4. No plan on my grid finishes sooner, and I'm only told that there's no plan if there is none.
-5. I get the same card on any number of threads.
+5. I get the same card on any number of threads, and the same one as before the planner was made faster.
 6. Replaying the card gives every listed battery level, to the joule.
-7. I have my plan within a minute, and it fits in a laptop's memory.
+7. In any weather, I have my plan, or am told that there is none, within a minute. It fits in a laptop's memory.
 
 ## Other rules
+- Changing speed is free, and there's no wind. The car holds one speed over a segment.
+- The car waits only at a stop, which it may leave later than it has to. Elsewhere it keeps to the team's minimum speed. "Earliest" means among those plans.
+- Outside the racing hours the car parks wherever it is, even partway through a segment or a stop, and does the rest in the morning.
+- Sunshine varies only with time. The team gives the forecast for where it expects to be.
+- A week's race with overcast days takes a few seconds at most, whatever the battery and its starting charge.
 - Of the plans that finish earliest, the card is one with the most charge left. The same input always gives the same card.
 - A stop's length is rounded up to whole ticks, and the night doesn't count toward it.
 - A leg that ends just as the racing hours close is listed at that time, and the night belongs to the next leg.
