@@ -49,24 +49,35 @@ A segment has one speed, so segments of about 1 to 10 km work best. On a much sh
 ## How it plans
 At speed v the wheels need `(mass × 9.81 × (Crr + grade) + ½ × 1.2 × CdA × v²) × v` watts. Each second, the battery gains the sun's watts and loses the car's, both rounded to whole watts against the car, and what doesn't fit is lost. Changing speed is free, and there's no wind.
 
-For each leg in turn, it finds the most charge obtainable at each tick at which the leg could end, 64 ticks at a time in vector lanes. Threads share out the ticks of a large layer. Only about √n of the n layers are saved, with those where the price below changes, and the walk back from the finish works out what it needs of the others again.
+For each leg in turn, it finds the most charge obtainable at each tick at which the leg could end, 64 ticks at a time in vector lanes. Where a leg can take many different times, most are ruled out a group at a time (src/arrivals.stet). Threads share out the ticks of a large layer. Only about √n of the n layers are saved, with those where the price below changes, and the walk back from the finish works out what it needs of the others again.
 
 Nearly all of that table can't hold the best plan, and is left out:
 1. It guesses a price in joules for a second, all along the road (src/prices.stet). A state's cost is the energy that it has spent, plus the price of its time.
 2. It keeps the states whose cost is under a limit, a little above the cheapest. The limit moves so that a state that's over it can't lead to one that's under it (src/bound.stet).
-3. If a state that was left out might have finished sooner, it starts again with a higher limit.
+3. If a state that was left out might have finished sooner, it starts again with a higher limit, and in the end with none. But first, if no state reached the finish, it tries the road where they ran out with a full battery at every tick. If that fails too, there's no plan.
 
 So a poor guess costs time, and the card is still the one that the whole table gives.
 
-These times are for 3,000 km on a grid of one second, on four cores, over forecasts for every 1 to 15 minutes and minimum speeds of 5 to 30 km/h. `bench/load.sh tmp/solarplan` measures them.
+## How long it takes
+All of these times are for 3,000 km on a grid of one second, on four cores. The first are for fair weather and a full battery, over forecasts for every 1 to 15 minutes and minimum speeds of 5 to 30 km/h. `bench/load.sh tmp/solarplan` measures them.
 
 | Segments | Time | Memory |
 |-|-|-|
-| 0.1 to 0.3 km | 9 to 17 ms | 4.0 MB |
-| 1 to 10 km | 2 to 6 ms | 2.8 MB |
-| 10 to 70 km | 2 to 5 ms | 2.4 MB |
+| 0.1 to 0.3 km | 8 to 17 ms | 4 MB |
+| 1 to 10 km | 2 to 6 ms | 3 MB |
+| 10 to 70 km | 2 to 5 ms | 3 MB |
 
-The guess is poor where the car would rather wait than keep to its minimum speed, as when it has to drive through the night, or where one climb makes the race impossible. Then most of the table is filled, several times over. With 15,000 segments, that has taken up to 3.5 s and 130 MB. A longer `tick` is much quicker.
+The guess is poor where the car would rather wait than keep to its minimum speed, as on an overcast day with little charge, or when it has to drive through the night. Then much of the table is filled. A week with two overcast days, from 900 Wh and with 15,000 segments, takes about 1.3 s and 30 MB.
+
+About 1,400 races were drawn in bad weather, with batteries of 400 to 20,000 Wh, any starting charge, hills, minimum speeds of 5 to 50 km/h and forecasts of up to 99 days. `bench/weather.sh tmp/solarplan` times 400 of them, or with `99` after it, 400 more. Most take under 0.1 s, and these were the worst:
+
+| Race | Time | Memory |
+|-|-|-|
+| With `hours`, and 8 days of forecast | 7 s | 0.2 GB |
+| With `hours`, and a longer forecast | 15 s | 0.5 GB |
+| Driven through the night | 37 s | 1 GB |
+
+Those are the worst that were found, and not limits. The time grows with the number of segments, and with how many days the plan takes. One race was built to be slow, with 15,000 segments, 600 places to wait and 7% of the usual sun on every day. It finishes on day 73, and **takes 71 s** and 1.3 GB. One thread takes up to four times as long as four. A longer `tick` is much quicker.
 
 ## What's proved, and what isn't
 **Proved,** of any plan that the replay accepts: each segment is within its limit, each stop is served in full, the battery is at or above the reserve after every second, the deadline is met, and each leg's level is exactly what the rule for each second gives. Also proved: the fastest time that's considered for a leg is the fastest lawful one on the grid, and starting a leg with more charge never leaves less.
@@ -74,6 +85,6 @@ The guess is poor where the car would rather wait than keep to its minimum speed
 **Checked on every run:** the planner's table isn't proved. Its plan is replayed before it's printed, and the program panics if the replay refuses it or differs by a joule.
 
 **Only tested:**
-- That the finish is the earliest, and that "no plan" is true. That includes the limit, which decides what's left out. Small random races are compared with trying every plan, and with a plain version that fills the whole table, under good prices and arbitrary ones. The cards of 26 races of 3,000 km are compared with checksums of those that the whole table gave.
-- That the card is the same on any number of threads, and that 15,000 segments take under a minute. Memory was measured by hand.
+- That the finish is the earliest, and that "no plan" is true. That includes the limit, which decides what's left out, the ruling out of a leg's times, and the finding that part of the road is impassable. Small random races are compared with trying every plan, and with a plain version that fills the whole table, under good prices and arbitrary ones. The cards of 28 races of 3,000 km are compared with checksums of those that the whole table gave, and the answers to 60 more, in bad weather, with those of earlier planners.
+- That the card is the same on any number of threads, and that those races take under a minute. Memory was measured by hand.
 - What the proofs take as given: the power formula, finding the sunshine for a time, reading the input, and printing and reading the card.
