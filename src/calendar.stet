@@ -55,6 +55,30 @@ fn Hours.racing_seconds_before(self, time: Time) -> Int {
   time / day * (@close - @open) + (time % day).clamp(@open, @close) - @open
 }
 
+// `racing_seconds` counts just the seconds that are open.
+pub proof fn racing_seconds_count(hours: Hours, from: Time, to: Time) {
+  require from <= to
+  claim hours.racing_seconds(from, to) == range_list(from, to).count(time => hours.is_open(time))
+  decreases to
+
+  if from < to {
+    racing_seconds_count(hours, from, to - 1)
+    one_more_second(hours, from, to - 1)
+  }
+}
+
+pub proof fn one_more_second(hours: Hours, from: Time, time: Time) {
+  require time < max_time
+  claim hours.racing_seconds(from, time + 1)
+    == hours.racing_seconds(from, time) + if hours.is_open(time) { 1 } else { 0 }
+}
+
+pub proof fn racing_seconds_grow(hours: Hours, from: Time, to: Time) {
+  claim if from < to {
+    hours.racing_seconds(from, to) >= if hours.is_open(to - 1) { 1 } else { 0 }
+  }
+}
+
 // The first time at which this many racing seconds have passed. So a night belongs to whatever
 // comes after it.
 pub fn Hours.after(self, from: Time, seconds: Int) -> Time {

@@ -33,6 +33,14 @@ const half_air_density = 6000  // in units of 0.0001 kg/m³
 pub fn Car.driving_watts(self, meters: Meters, grade: Grade, seconds: Int) -> Watts {
   require 1 <= seconds <= 1 << 26, meters * 3600 <= max_speed * 1000 * seconds
 
+  claim never panics
+
+  // It's README.md's formula, rounded up to a whole watt.
+  spec power = exact_power(self, meters, grade, seconds)
+  claim (result - @electronics - 1) * power.divisor
+    < power.watts
+    <= (result - @electronics) * power.divisor
+
   // The forces are in units of 0.0000001 N, and are multiplied by the time squared.
   (distance, time) = (i128(meters), i128(seconds))
   road_force = i128(@mass * gravity * (@rolling_resistance + 10 * grade)) * time * time
@@ -41,11 +49,35 @@ pub fn Car.driving_watts(self, meters: Meters, grade: Grade, seconds: Int) -> Wa
   // The power at the wheels is exactly `work / divisor` watts.
   work = (road_force + air_force) * distance
   divisor = 10_000_000 * time * time * time
+  prove 3 * meters <= 250 * seconds and 9 * meters * meters <= 62_500 * seconds * seconds
+  prove -250_000_000_000 * time * time <= road_force <= 300_000_000_000 * time * time
+  prove 0 <= air_force <= 210_000_000_000 * time * time
+  prove -250_000_000_000 * time * time * distance
+    <= work
+    <= 510_000_000_000 * time * time * distance
+  prove -2_100_000 * divisor <= work <= 4_250_000 * divisor
   if work >= 0 {
     with_losses = divisor * i128(@motor_efficiency)
+    prove work * 1000 <= 42_500_000 * with_losses
+    proof quotient_bound(work * 1000 + with_losses - 1, with_losses, 42_500_001)
     @electronics + Int((work * 1000 + with_losses - 1) / with_losses)
   } else {
     @electronics - Int(-work * i128(@regen_efficiency) / (divisor * 1000))
+  }
+}
+
+pub spec data Power { watts: Int, divisor: Int }
+
+// What the battery gives the motor, or if it's negative, gets from the brakes.
+pub spec fn exact_power(car: Car, meters: Int, grade: Int, seconds: Int) -> Power {
+  // These are mass × 9.81 × (Crr + grade) and ½ × 1.2 × CdA × v², times 10,000,000 × seconds².
+  road = car.mass * 981 * (car.rolling_resistance + 10 * grade) * seconds * seconds
+  air = 6000 * car.drag_area * meters * meters
+  (wheels, divisor) = ((road + air) * meters, 10_000_000 * seconds * seconds * seconds)
+  if wheels >= 0 {
+    Power { watts: wheels * 1000, divisor: divisor * car.motor_efficiency }
+  } else {
+    Power { watts: wheels * car.regen_efficiency, divisor: divisor * 1000 }
   }
 }
 

@@ -63,6 +63,12 @@ pub data Race {
 
 // Returns the solar power at this time, and the next time at which it may change.
 pub fn Forecast.at(self, time: Time) -> (SolarWatts, Time) {
+  claim every spell in @spells {
+    if spell.from <= time < spell.to { result.0 == spell.watts }
+  }
+
+  claim result.0 == 0 or any spell in @spells { spell.from <= time < spell.to }
+
   next = @spells.partition_point(spell => spell.to <= time)
   spell = @spells.get(next) else return (0, calendar.max_time)
   if spell.from <= time { (spell.watts, spell.to) } else { (0, spell.from) }
@@ -93,6 +99,16 @@ pub spec fn is_lawful(leg: Leg, seconds: Int) -> Bool {
   }
 }
 
+// Whether a leg that takes this long keeps up the minimum speed. That gives way where a tick less
+// would break the limit.
+pub spec fn is_brisk(race: Race, leg: Leg, seconds: Int) -> Bool {
+  match leg {
+    :drive(segment) => segment.meters * 3600 >= race.min_speed * 1000 * seconds
+      or not is_lawful(leg, seconds - race.tick)
+    :stop(_) => true
+  }
+}
+
 // A km/h is 5/18 of a meter a second.
 pub inline fn Race.fewest_ticks(self, leg: Leg) -> Seconds {
   // It's lawful, and nothing faster on the grid is.
@@ -106,6 +122,9 @@ pub inline fn Race.fewest_ticks(self, leg: Leg) -> Seconds {
 
 // The minimum speed gives way where the limit or the grid leaves no lawful speed above it.
 pub inline fn Race.most_ticks(self, leg: Leg) -> Seconds {
+  claim is_brisk(self, leg, result * @tick)
+  claim leg is :stop(_) or not is_brisk(self, leg, (result + 1) * @tick)
+
   match leg {
     :drive(segment) => max(Int(segment.meters) * 18 / (@min_speed * 5 * @tick), @fewest_ticks(leg))
     :stop(_) => calendar.max_time
@@ -114,6 +133,9 @@ pub inline fn Race.most_ticks(self, leg: Leg) -> Seconds {
 
 // The power that a leg draws in each of its racing seconds.
 pub fn Race.watts(self, leg: Leg, seconds: Seconds) -> Watts {
+  require leg.meters() * 3600 <= car.max_speed * 1000 * seconds
+  claim never panics
+
   match leg {
     :drive(segment) => @car.driving_watts(segment.meters, segment.grade, seconds)
     :stop(_) => @car.electronics

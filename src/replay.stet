@@ -2,7 +2,7 @@
 // battery arithmetic with the planner's table.
 import ./calendar { Time }
 import ./car { Watts }
-import ./race { Leg, Joules, Race, Seconds, is_lawful }
+import ./race { Leg, Joules, Race, Seconds, is_brisk, is_lawful }
 
 pub data State { time: Time, charge: Joules }
 
@@ -24,8 +24,11 @@ pub data Violation { leg: Size, problem: Problem }
 // Takes the number of racing seconds for each leg.
 pub fn replay(race: Race, plan: [Seconds]) -> List<Row> {
   require plan.size == race.legs.size
-  claim if succeeds {
-    is_sound(race, result) and every i in 0..plan.size { result[i].seconds == plan[i] }
+  claim if succeeds { follows(race, plan, result) }
+
+  // Only a plan that breaks a rule is refused, and a plan has only one set of levels.
+  claim every sound: List<Row> {
+    if follows(race, plan, sound) { succeeds and result == sound }
   }
 
   var rows = List<Row>(), spell: Size = 0
@@ -37,6 +40,12 @@ pub fn replay(race: Race, plan: [Seconds]) -> List<Row> {
     invariant every i in 0..index {
       rows[i].seconds == plan[i]
         and is_sound_row(race, race.legs[i], state_before(race, rows, i), rows[i])
+    }
+
+    invariant every sound: List<Row> {
+      if follows(race, plan, sound) {
+        every i in 0..index { rows[i] == sound[i] }
+      }
     }
 
     row = follow(
@@ -67,6 +76,10 @@ fn follow(race: Race, leg: Leg, start: State, seconds: Seconds, edit spell: Size
     result.seconds == seconds and is_sound_row(race, leg, start, result)
   }
 
+  claim every row: Row {
+    if row.seconds == seconds and is_sound_row(race, leg, start, row) { succeeds and result == row }
+  }
+
   if seconds % race.tick != 0 { fail Problem.off_grid }
   if seconds < race.fewest_ticks(leg) * race.tick {
     fail if leg is :drive(_) { Problem.too_fast } else { Problem.stop_too_short }
@@ -81,11 +94,22 @@ fn follow(race: Race, leg: Leg, start: State, seconds: Seconds, edit spell: Size
 fn run(race: Race, watts: Watts, start: State, seconds: Seconds, edit spell: Size) -> State {
   require race.reserve <= start.charge <= race.capacity, race.forecast.have_ended(spell, start.time)
   claim if succeeds { is_safe_run(race, watts, start, seconds, result) }
+  claim every end: State {
+    if is_safe_run(race, watts, start, seconds, end) { succeeds and result == end }
+  }
 
   var time = start.time, charge = start.charge, left = seconds
   while left > 0 {
-    invariant is_safe_run(race, watts, start, seconds - left, State { time, charge })
+    invariant start.time <= time and race.hours.racing_seconds(start.time, time) == seconds - left
+    invariant charge == level(race, watts, start, time) and is_safe_until(race, watts, start, time)
+    invariant left > 0 or time == start.time or race.hours.is_open(time - 1)
     invariant race.reserve <= charge <= race.capacity
+
+    prove every end: State {
+      if is_safe_run(race, watts, start, seconds, end) { time < end.time }
+    } by {
+      calendar.racing_seconds_grow(race.hours, end.time, time)
+    }
 
     if time >= race.deadline { fail Problem.late }
     (solar, sun_change) = race.forecast.next_at(time, edit spell)
@@ -98,18 +122,38 @@ fn run(race: Race, watts: Watts, start: State, seconds: Seconds, edit spell: Siz
     }
 
     next = charge + net * steady
-    if next < race.reserve { fail Problem.below_reserve }
     prove every later in time..=time + steady {
       level(race, watts, start, later) == min(charge + net * (later - time), race.capacity)
     } by {
       steady_level(race, watts, start, time, later, net)
     }
 
+    prove race.hours.racing_seconds(start.time, time + steady) == seconds - left
+    prove every end: State {
+      if is_safe_run(race, watts, start, seconds, end) { time + steady <= end.time }
+    } by {
+      calendar.racing_seconds_grow(race.hours, end.time, time + steady)
+    }
+
+    if next < race.reserve { fail Problem.below_reserve }
     charge = min(next, race.capacity)
     time += steady
   }
 
+  prove every end: State {
+    if is_safe_run(race, watts, start, seconds, end) { end.time == time }
+  } by {
+    calendar.racing_seconds_grow(race.hours, end.time, time)
+    calendar.racing_seconds_grow(race.hours, time, end.time)
+  }
+
   State { time, charge }
+}
+
+pub spec fn follows(race: Race, plan: [Seconds], rows: [Row]) -> Bool {
+  is_sound(race, rows)
+    and plan.size == rows.size
+    and every i in 0..plan.size { rows[i].seconds == plan[i] }
 }
 
 // There's a row for each leg, and each carries on from the one before it.
@@ -121,18 +165,25 @@ pub spec fn is_sound(race: Race, rows: [Row]) -> Bool {
 
 pub spec fn is_sound_row(race: Race, leg: Leg, start: State, row: Row) -> Bool {
   is_lawful(leg, row.seconds)
+    and is_brisk(race, leg, row.seconds)
+    and row.seconds % race.tick == 0
     and is_safe_run(race, race.watts(leg, row.seconds), start, row.seconds, row.end)
 }
 
 // The run has the right length and the exact final charge, and no second of it is below the reserve
-// or past the deadline.
+// or past the deadline. It ends with its last racing second, and not later in the night.
 pub spec fn is_safe_run(race: Race, watts: Int, start: State, seconds: Int, end: State) -> Bool {
   start.time <= end.time
     and race.hours.racing_seconds(start.time, end.time) == seconds
+    and (end.time == start.time or race.hours.is_open(end.time - 1))
     and end.charge == level(race, watts, start, end.time)
-    and every time in start.time + 1..=end.time {
-      level(race, watts, start, time) >= race.reserve and time <= race.deadline
-    }
+    and is_safe_until(race, watts, start, end.time)
+}
+
+pub spec fn is_safe_until(race: Race, watts: Int, start: State, end: Int) -> Bool {
+  every time in start.time + 1..=end {
+    level(race, watts, start, time) >= race.reserve and time <= race.deadline
+  }
 }
 
 // The battery's level at a time. Each second adds the sun's power and, except at night, takes the
