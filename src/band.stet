@@ -4,8 +4,11 @@
 // If it has spent the `most` that it can, the battery is at the reserve, and if it has spent `room`
 // less, the battery is full. So a plan is a path that stays inside a band, which rises with the
 // sun. Away from the band's edges, what a leg spends doesn't depend on when it's driven.
+import ./calendar { Time }
 import ./car { Watts }
 import ./race { Joules, Race }
+
+part proofs/band
 
 // A stretch of racing seconds with a steady sun, which lasts until the next period starts. A night
 // is a period of no length, in which the band jumps. It belongs to whatever comes after it.
@@ -23,18 +26,67 @@ pub type Band {
   // end.
   pub readonly periods: List<Period>,
 }
+  claim is_well_formed(@periods, @end)
+
+// The most that can have been spent by this second.
+pub spec fn Band.ceiling(self, second: Int) -> Int {
+  opaque
+
+  @periods[@period_of(second)].height(second)
+}
+
+// The same, once any night that follows it is over.
+pub spec fn Band.dawn(self, second: Int) -> Int {
+  opaque
+
+  @periods[@period_of(second + 1)].height(second)
+}
+
+pub spec fn Band.describes(self, race: Race) -> Bool {
+  opaque
+
+  @room == race.capacity - race.reserve
+    and @end == race.second_at(race.deadline)
+    and @ceiling(0) == supply(race, race.start)
+    and every time in race.start..race.deadline { @has_second(race, time) }
+}
+
+// If a racing second begins at this time, the band has the race's supply at both of its ends.
+pub spec fn Band.has_second(self, race: Race, time: Time) -> Bool {
+  second = race.second_at(time)
+  not race.hours.is_open(time)
+    or (@dawn(second) == supply(race, time) and @ceiling(second + 1) == supply(race, time + 1))
+}
 
 pub fn Band.new(race: Race) -> Band {
+  claim result.describes(race)
+
   var most: Int = race.charge - race.reserve, second = 0, time = race.start, spell: Size = 0
   var periods: List<Period> = [Period { start: -1, solar: 0, most }]
   periods.reserve(race.forecast.spells.size)
+  prove agrees_until(race, periods, time) by { unfold agrees_until(race, periods, time) }
   while time < race.deadline {
+    invariant race.start <= time <= race.deadline and second == race.second_at(time)
+    invariant 0 <= second <= time and most == supply(race, time)
+    invariant most <= race.charge + car.max_solar_watts * time
+    invariant is_chain(periods) and periods[periods.size - 1].leads_to(second, most)
+    invariant periods[0].most == race.charge - race.reserve
+    invariant every period in periods { period.start <= second }
+    invariant agrees_until(race, periods, time)
+
     (watts, sun_change) = race.forecast.next_at(time, edit spell)
     until = min(min(sun_change, race.hours.next_change(time)), race.deadline)
     is_open = race.hours.is_open(time)
     solar = if is_open { i32(watts) } else { night }
     if solar != periods[periods.size - 1].solar {
+      proof agrees_after_push(race, periods, time, Period { start: i32(second), solar, most })
       periods.push(Period { start: i32(second), solar, most })
+    }
+
+    proof {
+      agrees_for_longer(race, periods, time, until)
+      steady_supply(race, time, until, watts)
+      calendar.steady_hours(race.hours, race.start, time, until)
     }
 
     most += watts * (until - time)
@@ -42,25 +94,39 @@ pub fn Band.new(race: Race) -> Band {
     time = until
   }
 
+  proof agrees_after_push(race, periods, time, Period { start: i32(second), solar: 0, most })
   periods.push(Period { start: i32(second), solar: 0, most })
+  proof agrees_after_push(race, periods, time, Period { start: i32.max_value(), solar: 0, most })
   periods.push(Period { start: i32.max_value(), solar: 0, most })
-  Band { room: race.capacity - race.reserve, end: second, periods }
+  band = Band { room: race.capacity - race.reserve, end: second, periods }
+  proof agreeing_band(race, band)
+  band
 }
 
 // The period that leads up to this second.
 pub fn Band.find(self, second: Int) -> Size {
+  claim if second <= i32.max_value() { @is_in(result, second) }
+
   @periods.partition_point(period => period.start < second) - 1
 }
 
 // The same, by walking from a period that's close to it.
 pub inline fn Band.find_near(self, second: Int, near: Size) -> Size {
+  claim @is_in(result, second)
+
   var at = near
   while @periods[at].start >= second { at -= 1 }
   while @periods[at + 1].start < second { at += 1 }
   at
 }
 
-pub fn Band.most(self, second: Int) -> Int { @periods[@find(second)].most_at(second) }
+pub fn Band.most(self, second: Int) -> Int {
+  claim if second <= i32.max_value() { result == @ceiling(second) }
+
+  period = @find(second)
+  proof if second <= i32.max_value() { in_period(self, period, second) }
+  @periods[period].most_at(second)
+}
 
 // The racing second at which the band stops rising, or 0 if it never rises.
 pub fn Band.last_sun(self) -> Size {

@@ -79,6 +79,13 @@ pub proof fn racing_seconds_grow(hours: Hours, from: Time, to: Time) {
   }
 }
 
+pub proof fn steady_hours(hours: Hours, from: Time, time: Time, later: Time) {
+  require time <= later <= hours.next_change(time)
+  claim later == hours.next_change(time) or hours.is_open(later) == hours.is_open(time)
+  claim hours.racing_seconds(from, later)
+    == hours.racing_seconds(from, time) + if hours.is_open(time) { later - time } else { 0 }
+}
+
 // The first time at which this many racing seconds have passed. So a night belongs to whatever
 // comes after it.
 pub fn Hours.after(self, from: Time, seconds: Int) -> Time {

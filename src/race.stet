@@ -91,6 +91,9 @@ pub inline fn Forecast.next_at(self, time: Time, edit next: Size) -> (SolarWatts
   if spell.from <= time { (spell.watts, spell.to) } else { (0, spell.from) }
 }
 
+// The racing seconds since the start.
+pub spec fn Race.second_at(self, time: Time) -> Int { @hours.racing_seconds(@start, time) }
+
 // Whether a leg that takes this long keeps to its speed limit, or serves its whole stop.
 pub spec fn is_lawful(leg: Leg, seconds: Int) -> Bool {
   match leg {
