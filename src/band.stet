@@ -7,6 +7,7 @@
 import ./calendar { Time }
 import ./car { Watts }
 import ./race { Joules, Race }
+import ./run { Run }
 
 part proofs/band
 
@@ -163,15 +164,57 @@ pub inline fn Band.carry(
   to: Size,
   edit near: Size,
 ) -> Int? {
+  require from <= to <= @end
+
+  // No run that has spent as much by `from` does better.
+  claim every rival: Run {
+    if rival.is_safe(self) and rival.is_behind(spent, watts, from, to) {
+      result is some(total) and total <= rival.last_spent(self)
+    }
+  }
+
+  claim if result is some(total) {
+    @is_in(near, to) and total >= @periods[near].height(to) - @room
+  }
+
   var total = spent, second: Int = from
   near = @find_near(from, near)
   while @periods[near + 1].start < to {
+    invariant near < @periods.size - 1 and @periods[near].start < to
+    invariant second == max(from, @periods[near].start) and second <= @periods[near + 1].start
+    invariant every rival: Run {
+      if rival.is_safe(self) and rival.is_behind(spent, watts, from, to) {
+        total <= rival.spent_in(self, near)
+      }
+    }
+
+    prove every rival: Run {
+      if rival.is_safe(self) and rival.is_behind(spent, watts, from, to) {
+        max(total + watts * (@periods[near + 1].start - second), @periods[near + 1].most - @room)
+          <= rival.spent_in(self, near + 1)
+          <= @periods[near + 1].most
+      }
+    } by {
+      run.passes_corner(self, rival, near, near + 1)
+    }
+
     near += 1
     period = @periods[near]
     total = try @settle(total + watts * (period.start - second), period.most)
     second = period.start
   }
 
+  prove every rival: Run {
+    if rival.is_safe(self) and rival.is_behind(spent, watts, from, to) {
+      total + watts * (to - second) <= rival.last_spent(self)
+        and run.is_in_band(self, to, rival.last_spent(self))
+    }
+  } by {
+    run.after_corner(self, rival, near)
+    run.ends_in_band(self, rival)
+  }
+
+  proof in_period(self, near, to)
   @settle(total + watts * (to - second), @periods[near].most_at(to))
 }
 
