@@ -66,7 +66,7 @@ pub fn Car.driving_watts(self, meters: Meters, grade: Grade, seconds: Int) -> Wa
   }
 }
 
-pub spec data Power { watts: Int, divisor: Int }
+pub spec data Power { watts: Int, divisor: Int, is_motoring: Bool }
 
 // What the battery gives the motor, or if it's negative, gets from the brakes.
 pub spec fn exact_power(car: Car, meters: Int, grade: Int, seconds: Int) -> Power {
@@ -75,9 +75,9 @@ pub spec fn exact_power(car: Car, meters: Int, grade: Int, seconds: Int) -> Powe
   air = 6000 * car.drag_area * meters * meters
   (wheels, divisor) = ((road + air) * meters, 10_000_000 * seconds * seconds * seconds)
   if wheels >= 0 {
-    Power { watts: wheels * 1000, divisor: divisor * car.motor_efficiency }
+    Power { watts: wheels * 1000, divisor: divisor * car.motor_efficiency, is_motoring: true }
   } else {
-    Power { watts: wheels * car.regen_efficiency, divisor: divisor * 1000 }
+    Power { watts: wheels * car.regen_efficiency, divisor: divisor * 1000, is_motoring: false }
   }
 }
 

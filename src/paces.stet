@@ -1,8 +1,10 @@
 // Finds the ways to do a leg that cost little more than the cheapest.
 import ./band { Band }
-import ./car { RoughCar, Watts }
-import ./prices { Stretch }
-import ./race { Leg, Race, Segment }
+import ./car { Car, Draw, RoughCar, Watts }
+import ./prices { Price, Stretch }
+import ./race { Leg, Race, Seconds, Segment, TickLength }
+
+part proofs/paces
 
 // It's above every cost.
 pub const no_limit = 1 << 60
@@ -24,8 +26,49 @@ pub inline fn Course.most_ticks(self, leg: Leg) -> Size {
   min(@race.most_ticks(leg), @race.fewest_ticks(leg) + @spare_ticks)
 }
 
+// Whether a leg has a pace of this many ticks. A stop has only its shortest.
+pub spec fn Course.allows(self, leg: Leg, ticks: Int) -> Bool {
+  fewest = @race.fewest_ticks(leg)
+  ticks == fewest
+    or (leg is :drive(_) and fewest <= ticks <= min(@race.most_ticks(leg), fewest + @spare_ticks))
+}
+
+pub spec fn Course.cost(self, leg: Leg, ticks: Int, price: Price) -> Int {
+  opaque
+
+  require @allows(leg, ticks)
+  claim -max_pace_cost <= result <= max_pace_cost
+
+  (@race.watts(leg, ticks * @race.tick) + price) * ticks * @race.tick
+}
+
+pub const max_pace_cost = 1 << 53
+
 // One way to do a leg. Its cost is at the price where the leg begins.
 pub data Pace { ticks: Size, watts: Watts, cost: Int }
+
+pub spec fn Course.has_pace(self, leg: Leg, price: Price, pace: Pace) -> Bool {
+  opaque
+
+  @allows(leg, pace.ticks)
+    and pace.watts == @race.watts(leg, pace.ticks * @race.tick)
+    and pace.cost == @cost(leg, pace.ticks, price)
+}
+
+// Whether these are some of a leg's paces, fastest first.
+pub spec fn Course.has_paces(self, leg: Leg, price: Price, paces: [Pace]) -> Bool {
+  is_fastest_first(paces) and every pace in paces { @has_pace(leg, price, pace) }
+}
+
+pub spec fn is_fastest_first(paces: [Pace]) -> Bool {
+  every slow in 0..paces.size {
+    every fast in 0..slow { paces[fast].ticks < paces[slow].ticks }
+  }
+}
+
+pub spec fn lists(paces: [Pace], ticks: Int) -> Bool {
+  any pace in paces { pace.ticks == ticks }
+}
 
 pub inline fn pace_of(race: Race, leg: Leg, ticks: Size, price: Size) -> Pace {
   seconds = ticks * race.tick
@@ -40,12 +83,67 @@ data Batch { ticks: Size, watts: [Int; lanes], costs: [Int; lanes] }
 
 const lane_numbers: List<F64> = List.filled_by(lanes, k => F64(k))
 
+inline fn lane_watts(draw: Draw, ticks: Size, k: Size, tick: TickLength) -> (Int, Bool) {
+  draw.watts((F64(ticks) + lane_numbers[k]) * F64(tick))
+}
+
+// Whether the floats give the exact watts wherever they say that they're sure. The prover can't
+// follow their rounding, so this is only tested, and the claims that need it say so.
+pub spec fn floats_are_exact() -> Bool {
+  opaque
+
+  every vehicle: Car, segment: Segment, ticks: Seconds, tick: TickLength {
+    every k in 0..lanes { is_exact_lane(vehicle, segment, ticks, k, tick) }
+  }
+}
+
+spec fn is_exact_lane(
+  vehicle: Car,
+  segment: Segment,
+  ticks: Seconds,
+  k: Size,
+  tick: TickLength,
+) -> Bool {
+  seconds = (ticks + k) * tick
+  if seconds > 1 << 26 or segment.meters * 3600 > car.max_speed * 1000 * seconds { return true }
+  (watts, is_sure) = lane_watts(vehicle.draw(segment.meters, segment.grade), ticks, k, tick)
+  not is_sure or watts == vehicle.driving_watts(segment.meters, segment.grade, seconds)
+}
+
+spec fn Batch.is_for(self, course: Course, leg: Leg, price: Price) -> Bool {
+  course.allows(leg, @ticks) and every k in 0..lanes {
+    if course.allows(leg, @ticks + k) {
+      @watts[k] == course.race.watts(leg, (@ticks + k) * course.race.tick)
+        and @costs[k] == course.cost(leg, @ticks + k, price)
+    } else {
+      @costs[k] == impossible
+    }
+  }
+}
+
 // Any pace beyond `most` ticks costs `impossible`.
-inline fn Batch.new(race: Race, segment: Segment, price: Size, ticks: Size, most: Size) -> Batch {
+inline fn Batch.new(
+  course: Course,
+  segment: Segment,
+  price: Price,
+  ticks: Size,
+  most: Size,
+) -> Batch {
+  spec leg = Leg.drive(segment)
+  claim result.ticks == ticks
+  claim if floats_are_exact() and course.allows(leg, ticks) and most == course.most_ticks(leg) {
+    result.is_for(course, leg, price)
+  }
+
+  race = course.race
   draw = race.car.draw(segment.meters, segment.grade)
   var watts = [0; lanes], costs = [0; lanes], doubts = 0
   for k in 0..lanes {
-    (rounded, is_sure) = draw.watts((F64(ticks) + lane_numbers[k]) * F64(race.tick))
+    invariant doubts != 0 or every done in 0..k {
+      lane_watts(draw, ticks, done, race.tick) == (watts[done], true)
+    }
+
+    (rounded, is_sure) = lane_watts(draw, ticks, k, race.tick)
     watts[k] = rounded
     doubts |= if is_sure { 0 } else { 1 }
   }
@@ -54,6 +152,19 @@ inline fn Batch.new(race: Race, segment: Segment, price: Size, ticks: Size, most
     for k in 0..lanes {
       watts[k] = race.watts(:drive(segment), (ticks + k) * race.tick)
     }
+  }
+
+  spec is_usual =
+    floats_are_exact() and course.allows(leg, ticks) and most == course.most_ticks(leg)
+  prove every k in 0..lanes {
+    if is_usual and ticks + k <= most {
+      watts[k] == race.watts(leg, (ticks + k) * race.tick)
+        and (watts[k] +% price) *% ((ticks + k) *% race.tick) == course.cost(leg, ticks + k, price)
+    }
+  } by {
+    allowed_time(course, leg, ticks + k)
+    prove is_exact_lane(race.car, segment, ticks, k, race.tick) by { unfold floats_are_exact() }
+    unfold course.cost(leg, ticks + k, price)
   }
 
   for k in 0..lanes {
@@ -68,6 +179,9 @@ inline fn Batch.new(race: Race, segment: Segment, price: Size, ticks: Size, most
 }
 
 inline fn Batch.least(self) -> Int {
+  claim every k in 0..lanes { result <= @costs[k] }
+  claim result == no_limit or any k in 0..lanes { result == @costs[k] }
+
   var least = no_limit
   for k in 0..lanes { least = min(least, @costs[k]) }
   least
@@ -77,6 +191,43 @@ inline fn Batch.least(self) -> Int {
 // less than a joule a second. So once a pace is too dear by that much, so are all beyond it.
 inline fn Batch.is_beyond(self, k: Size, limit: Int, tick: Size) -> Bool {
   @costs[k] - (@ticks + k) * tick >= limit
+}
+
+inline fn Batch.list_under(self, limit: Int, edit paces: List<Pace>) {
+  claim @adds_under(limit, old paces, paces)
+
+  var cheap: u32 = 0
+  for k in 0..lanes {
+    cheap |= if @costs[k] < limit { u32(1) << k } else { 0 }
+  }
+
+  spec var passed = 0
+  while cheap != 0 {
+    invariant cheap < 1 << lanes and 0 <= passed <= lanes
+    invariant every k in 0..lanes {
+      ((cheap >> k) & 1 == 1) == (k >= passed and @costs[k] < limit)
+    }
+
+    invariant (old paces).is_prefix_of(paces)
+    invariant every k in 0..passed {
+      if @costs[k] < limit { lists(paces, @ticks + k) }
+    }
+
+    invariant is_fastest_first(paces[(old paces).size..])
+    invariant every at in (old paces).size..paces.size {
+      @has_under(limit, paces[at]) and paces[at].ticks < @ticks + passed
+    }
+
+    k = cheap.trailing_zeros()
+    paces.push(Pace { ticks: @ticks + k, watts: @watts[k], cost: @costs[k] })
+    spec passed = k + 1
+    cheap &= cheap - 1
+  }
+}
+
+spec fn Batch.has_under(self, limit: Int, pace: Pace) -> Bool {
+  k = pace.ticks - @ticks
+  0 <= k < lanes and pace.watts == @watts[k] and pace.cost == @costs[k] and pace.cost < limit
 }
 
 // The batch around a segment's ideal time, and the range of ticks that the segment may take.
@@ -92,9 +243,42 @@ pub type Scout {
   openings: List<Opening> = [],
 }
 
-pub fn Scout.new() -> Scout { Scout {} }
+// Whether what it has worked out is for this course.
+pub spec fn Scout.is_for(self, course: Course) -> Bool {
+  every index in 0..@openings.size {
+    @stretch < course.stretches.size
+      and @first + index < course.race.legs.size
+      and @openings[index].is_for(
+        course,
+        course.race.legs[@first + index],
+        course.stretches[@stretch].price,
+      )
+  }
+}
+
+spec fn Opening.is_for(self, course: Course, leg: Leg, price: Price) -> Bool {
+  opaque
+
+  leg is :stop(_)
+    or (@has_range(course, leg) and @batch.is_for(course, leg, price) and @least == @batch.least())
+}
+
+spec fn Opening.has_range(self, course: Course, leg: Leg) -> Bool {
+  @fewest == course.race.fewest_ticks(leg)
+    and @most == course.most_ticks(leg)
+    and course.allows(leg, @batch.ticks)
+}
+
+pub fn Scout.new() -> Scout {
+  claim every course: Course { result.is_for(course) }
+
+  Scout {}
+}
 
 simd fn Scout.look_from(edit self, course: Course, first: Size, stretch: Size) {
+  claim @stretch == stretch and @first == first
+  claim if floats_are_exact() { @is_for(course) }
+
   race = course.race
   legs = race.legs[first..].first_items(look_ahead)
   Stretch { price, cruise, .. } = course.stretches[stretch]
@@ -103,6 +287,11 @@ simd fn Scout.look_from(edit self, course: Course, first: Size, stretch: Size) {
   blank = Batch { ticks: 0, watts: [0; lanes], costs: [0; lanes] }
   @openings.grow_to(legs.size, Opening { batch: blank, least: 0, fewest: 0, most: 0 })
   for index, leg in legs {
+    invariant @openings.size == legs.size
+    invariant every done in 0..index {
+      legs[done] is :stop(_) or @openings[done].has_range(course, legs[done])
+    }
+
     :drive(segment) = leg else continue
     edit opening = @openings[index]
     opening.fewest = race.fewest_ticks(leg)
@@ -114,11 +303,50 @@ simd fn Scout.look_from(edit self, course: Course, first: Size, stretch: Size) {
   }
 
   for index, leg in legs {
+    invariant @openings.size == legs.size
+    invariant every at in index..legs.size {
+      legs[at] is :stop(_) or @openings[at].has_range(course, legs[at])
+    }
+
+    invariant every done in 0..index {
+      not floats_are_exact() or @openings[done].is_for(course, legs[done], price)
+    }
+
     :drive(segment) = leg else continue
     edit opening = @openings[index]
-    batch = Batch.new(race, segment, price, opening.batch.ticks, opening.most)
+    batch = Batch.new(course, segment, price, opening.batch.ticks, opening.most)
     (opening.batch, opening.least) = (batch, batch.least())
   }
+}
+
+// With a wider gap, an `impossible` pace might count as cheap.
+const max_gap = impossible - max_pace_cost
+
+// Whether no pace costs less than `least`, and these are all that cost less than `gap` more.
+pub spec fn Course.lists_cheap(
+  self,
+  leg: Leg,
+  price: Price,
+  least: Int,
+  gap: Int,
+  paces: [Pace],
+) -> Bool {
+  -max_pace_cost <= least <= max_pace_cost
+    and @has_paces(leg, price, paces)
+    and every ticks: Size { @is_dealt_with(leg, price, least, gap, paces, ticks) }
+}
+
+pub spec fn Course.is_dealt_with(
+  self,
+  leg: Leg,
+  price: Price,
+  least: Int,
+  gap: Int,
+  paces: [Pace],
+  ticks: Int,
+) -> Bool {
+  not @allows(leg, ticks)
+    or @cost(leg, ticks, price) >= least + if lists(paces, ticks) { 0 } else { gap }
 }
 
 // Returns the cost of a leg's cheapest pace at a stretch's price, and lists those that cost less
@@ -131,11 +359,23 @@ pub simd fn Scout.cheap_paces(
   gap: Int,
   edit paces: List<Pace>,
 ) -> Int {
+  require 1 <= gap <= max_gap
+  spec is_usual = floats_are_exact() and (old self).is_for(course)
+  claim if is_usual { @is_for(course) }
+  claim if is_usual {
+    course.lists_cheap(course.race.legs[index], course.stretches[stretch].price, result, gap, paces)
+  }
+
   race = course.race
   (leg, price) = (race.legs[index], course.stretches[stretch].price)
   paces.clear()
   :drive(segment) = leg else {
     paces.push(pace_of(race, leg, race.fewest_ticks(leg), price))
+    proof {
+      unfold course.cost(leg, paces[0].ticks, price)
+      unfold course.has_pace(leg, price, paces[0])
+    }
+
     return paces[0].cost
   }
 
@@ -144,35 +384,79 @@ pub simd fn Scout.cheap_paces(
   }
 
   opening = @openings[index - @first]
-  (start, fewest, most) = (opening.batch.ticks, opening.fewest, opening.most)
+  prove if is_usual { opening.is_for(course, leg, price) }
+  opening.cheap_paces(course, segment, price, gap, edit paces)
+}
 
-  // It goes back in growing steps until the paces are too fast, and then forward until they're too
-  // slow.
-  var batch = opening.batch, least = opening.least
-  while batch.ticks > fewest and not batch.is_beyond(0, least + gap, race.tick) {
-    batch = Batch.new(race, segment, price, max(2 * batch.ticks - start - lanes, fewest), most)
+// It goes back in growing steps until the paces are too fast, and then forward until they're too
+// slow.
+inline fn Opening.cheap_paces(
+  self,
+  course: Course,
+  segment: Segment,
+  price: Price,
+  gap: Int,
+  edit paces: List<Pace>,
+) -> Int {
+  proved require 1 <= gap <= max_gap and paces.is_empty()
+  spec leg = Leg.drive(segment)
+  spec is_usual = floats_are_exact() and @is_for(course, leg, price)
+  claim if is_usual { course.lists_cheap(leg, price, result, gap, paces) }
+
+  proof unfold @is_for(course, leg, price)
+  (start, tick) = (@batch.ticks, course.race.tick)
+  var batch = @batch, least = @least
+  while batch.ticks > @fewest and not batch.is_beyond(0, least + gap, tick) {
+    invariant if is_usual {
+      batch.ticks <= start and batch.is_for(course, leg, price) and least <= batch.least()
+    }
+
+    invariant if is_usual { course.has_cost(leg, price, least, batch.ticks, @most) }
+
+    batch = Batch.new(course, segment, price, max(2 * batch.ticks - start - lanes, @fewest), @most)
     least = min(least, batch.least())
+  }
+
+  proof if is_usual and batch.ticks > @fewest {
+    all_faster_are_dear(course, leg, price, least, gap, batch.ticks)
   }
 
   var has_stale = false
   loop {
-    var cheap: u32 = 0
-    for k in 0..lanes {
-      cheap |= if batch.costs[k] < least + gap { u32(1) << k } else { 0 }
+    invariant if is_usual {
+      batch.is_for(course, leg, price) and -max_pace_cost <= least <= batch.least()
     }
 
-    while cheap != 0 {
-      k = cheap.trailing_zeros()
-      paces.push(Pace { ticks: batch.ticks + k, watts: batch.watts[k], cost: batch.costs[k] })
-      cheap &= cheap - 1
+    invariant if is_usual {
+      course.lists_until(leg, price, least, gap, paces, batch.ticks)
     }
 
-    if batch.ticks + lanes > most { break }
-    if not paces.is_empty() and batch.is_beyond(lanes - 1, least + gap, race.tick) { break }
-    batch = Batch.new(race, segment, price, batch.ticks + lanes, most)
+    invariant if is_usual and not paces.is_empty() {
+      course.has_cost_under(leg, price, least + gap, batch.ticks + lanes)
+    }
+
+    spec listed = paces
+    batch.list_under(least + gap, edit paces)
+    proof if is_usual {
+      lists_batch(course, leg, price, least, gap, listed, batch, paces)
+    }
+
+    if batch.ticks + lanes > @most { break }
+    if not paces.is_empty() and batch.is_beyond(lanes - 1, least + gap, tick) {
+      proof if is_usual {
+        all_slower_are_dear(course, leg, price, least + gap, batch.ticks + lanes - 1)
+      }
+
+      break
+    }
+
+    batch = Batch.new(course, segment, price, batch.ticks + lanes, @most)
     if batch.least() < least { (least, has_stale) = (batch.least(), true) }
   }
 
+  prove if is_usual { course.lists_cheap(leg, price, least, gap, paces) }
+  spec listed = paces
   if has_stale { paces.retain(pace => pace.cost < least + gap) }
+  proof if is_usual and has_stale { drops_dear(course, leg, price, least, gap, listed, paces) }
   least
 }

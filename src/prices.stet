@@ -11,12 +11,14 @@ import ./sketch { Blend, Effort, Sketch, whole }
 
 // The price up to a place on the road, from where the stretch before it ends. One that ends
 // within a leg does so at a corner of the band, and has that corner's cost at its price.
-pub data Stretch { end: Size, price: Size, cruise: Cruise, corner: Int? = none }
+pub data Stretch { end: Size, price: Price, cruise: Cruise, corner: Int? = none }
 
 // Prices are tried in steps of 0.4%. At the last, every car drives flat out.
 const steps_per_doubling = 192
 const last_step = 26 * steps_per_doubling
 pub const max_price = (1 << 26) - 1
+
+pub type Price = Int where 0 <= it <= max_price
 
 // A second's delay is worth its price, and also about this many joules of sunshine.
 pub const usual_sun = 500
