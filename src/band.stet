@@ -144,7 +144,16 @@ pub fn Crossing.next_second(self) -> Size { @start + max(@rise.ceil_div(@rate), 
 
 // When `most + price * second` reaches `cost`, or just after the deadline if it doesn't.
 pub fn Band.crossing(self, price: Size, cost: Int) -> Crossing {
+  claim @has_crossing(price, cost, result)
+
   below = @periods.partition_point(period => period.most + price * period.start < cost)
+  crossing = @crossing_after(below, price, cost)
+  prove @crosses_at(below, price, cost, crossing)
+  crossing
+}
+
+// `below` counts the periods that start at a lower cost.
+inline fn Band.crossing_after(self, below: Size, price: Size, cost: Int) -> Crossing {
   if below == 0 { return Crossing { start: -1 } }
   if below >= @periods.size - 1 { return Crossing { start: @end } }
 

@@ -4,13 +4,24 @@
 // than its cheapest pace does, so a state that's over a limit stays over it, if the limit grows by
 // that much with each leg. The table keeps the states that are under the limit. At the finish, the
 // limit says how soon any of the others could have arrived.
-import ./band { Band }
-import ./paces { Course, Pace, Scout, no_limit, pace_of }
-import ./prices { Stretch }
+import ./band { Band, Crossing, Period, band_rises, in_period, periods_are_ordered }
+import ./paces { Course, Pace, Scout, floats_are_exact, lists, no_limit, pace_of }
+import ./prices { Price, Stretch }
+import ./race { Leg, TickLength }
+import ./run { Run, ends_in_band, is_in_band, keeps_drawing, stays_in_band }
 import ./sketch { whole }
 
+part proofs/bound
+
+// A real state's cost is within 2^51 of zero, and the highest limit is as near to `no_limit`.
+pub type Cost = Int where -(1 << 58) <= it <= no_limit + (1 << 58)
+
 // The costs of the states that are kept are from `least` up to, but not including, `limit`.
-pub data Bound { stretch: Size, price: Size, least: Int, limit: Int }
+pub data Bound { stretch: Size, price: Price, least: Cost, limit: Cost }
+
+pub spec fn Bound.is_for(self, course: Course) -> Bool {
+  @stretch < course.stretches.size and @price == course.stretches[@stretch].price
+}
 
 pub fn Bound.at_start(course: Course, slack: Size) -> Bound {
   Bound { stretch: 0, price: course.stretches[0].price, least: 0, limit: no_limit }.within(slack)
@@ -24,7 +35,36 @@ pub fn Bound.within(self, slack: Size) -> Bound {
 
 // The first tick at which a state that's left out could be above the reserve.
 pub fn Bound.first_tick_left_out(self, course: Course) -> Size {
-  course.band.crossing(@price, @limit).next_second().ceil_div(course.race.tick)
+  claim every tick: Size, spent: Int {
+    if is_in_band(course.band, tick * course.race.tick, spent)
+        and spent + @price * tick * course.race.tick >= @limit {
+      tick >= result
+    }
+  }
+
+  crossing = course.band.crossing(@price, @limit)
+  second = crossing.next_second()
+  prove every later in 0..=course.band.end {
+    if course.band.ceiling(later) + @price * later >= @limit { later >= second }
+  } by {
+    from_next_second(course.band, @price, @limit, crossing, later)
+  }
+
+  second.ceil_div(course.race.tick)
+}
+
+// A run that begins at or above `least` ends at or above the next. If it ends under the next limit,
+// it began under this one, at a pace that's listed.
+pub spec fn Bound.holds_for(self, next: Bound, band: Band, paces: [Pace], run: Run) -> Bool {
+  (first, last) = (run.first_cost(@price), run.last_cost(band, next.price))
+  first < @least
+    or (last >= next.least and (last >= next.limit or (first < @limit and lists(paces, run.ticks))))
+}
+
+pub spec fn Bound.leads_to(self, next: Bound, course: Course, leg: Leg, paces: [Pace]) -> Bool {
+  next.is_for(course) and course.has_paces(leg, @price, paces) and every run: Run {
+    if course.has_run(leg, run) { @holds_for(next, course.band, paces, run) }
+  }
 }
 
 // Returns the bound after a leg, and lists the paces that could stay within it, fastest first.
@@ -35,6 +75,23 @@ pub fn Bound.after(
   edit scout: Scout,
   edit paces: List<Pace>,
 ) -> Bound {
+  spec is_usual = floats_are_exact() and (old scout).is_for(course) and @is_for(course)
+  claim if is_usual {
+    scout.is_for(course) and @leads_to(result, course, course.race.legs[index], paces)
+  }
+
+  // At a steady price, both costs rise by what the cheapest pace adds.
+  spec rise = result.limit - @limit
+  claim if is_usual and result.stretch == @stretch {
+    result.least == @least + rise
+      and (every pace in paces { pace.cost >= rise })
+      and every run: Run {
+        if course.has_run(course.race.legs[index], run) {
+          run.last_cost(course.band, @price) >= run.first_cost(@price) + rise
+        }
+      }
+  }
+
   stretch = course.stretches[@stretch]
   cheapest = scout.cheap_paces(course, index, @stretch, @gap(), edit paces)
   has_ended = match stretch.corner {
@@ -44,6 +101,25 @@ pub fn Bound.after(
 
   if has_ended and @stretch + 1 < course.stretches.size {
     return @after_new_prices(course, index, edit scout, edit paces)
+  }
+
+  spec leg = course.race.legs[index]
+  prove every pace in paces {
+    if is_usual { pace.cost >= cheapest }
+  } by {
+    unfold course.has_pace(leg, @price, pace)
+    prove course.is_dealt_with(leg, @price, cheapest, @gap(), paces, pace.ticks)
+  }
+
+  prove every run: Run {
+    if is_usual and course.has_run(leg, run) {
+      run.last_cost(course.band, @price)
+        >= run.first_cost(@price) + cheapest + if lists(paces, run.ticks) { 0 } else { @gap() }
+    }
+  } by {
+    ends_in_band(course.band, run)
+    unfold course.cost(leg, run.ticks, @price)
+    prove course.is_dealt_with(leg, @price, cheapest, @gap(), paces, run.ticks)
   }
 
   Bound { ..self, least: @least + cheapest, limit: @limit + cheapest }
@@ -59,6 +135,13 @@ fn Bound.after_new_prices(
   edit scout: Scout,
   edit paces: List<Pace>,
 ) -> Bound {
+  proved require @stretch + 1 < course.stretches.size
+  claim result.stretch > @stretch
+  spec is_usual = floats_are_exact() and (old scout).is_for(course) and @is_for(course)
+  claim if is_usual {
+    scout.is_for(course) and @leads_to(result, course, course.race.legs[index], paces)
+  }
+
   last = course.stretches
     .partition_point(stretch => stretch.end <= (index + 1) * whole)
     .clamp(@stretch + 1, course.stretches.size - 1)
@@ -68,8 +151,15 @@ fn Bound.after_new_prices(
 
   fast = scout.cheap_paces(course, index, @stretch + highest, @gap(), edit paces)
   fewest = paces[0].ticks
+  proof if is_usual {
+    unlisted_paces(course, leg, stretches[highest].price, fast, @gap(), paces)
+  }
+
   slow = scout.cheap_paces(course, index, @stretch + lowest, @gap(), edit paces)
   most = paces[paces.size - 1].ticks
+  proof if is_usual {
+    unlisted_paces(course, leg, stretches[lowest].price, slow, @gap(), paces)
+  }
 
   // Any slower pace costs at least the gap more than `slow` at the lowest price, and a higher price
   // only adds to that. The same goes for a faster pace and a lower price. They count only if the
@@ -79,28 +169,73 @@ fn Bound.after_new_prices(
   if leg is :drive(_) and most < course.most_ticks(leg) {
     too_slow = Outlay.costing(slow + @gap(), stretches[lowest].price, (most + 1) * tick)
     limit = least_after(course, index, stretches, @least, too_slow)
+    prove every run: Run {
+      if is_usual and course.has_run(leg, run) and run.ticks > most {
+        too_slow.is_under(stretches, run)
+      }
+    } by {
+      costs_more(course, leg, stretches, run, stretches[lowest].price, too_slow)
+    }
   }
 
   if fewest > race.fewest_ticks(leg) {
     too_fast = Outlay.costing(fast + @gap(), stretches[highest].price, (fewest - 1) * tick)
     limit = min(limit, least_after(course, index, stretches, @least, too_fast))
+    prove every run: Run {
+      if is_usual and course.has_run(leg, run) and run.ticks < fewest {
+        too_fast.is_under(stretches, run)
+      }
+    } by {
+      costs_more(course, leg, stretches, run, stretches[highest].price, too_fast)
+    }
   }
 
+  spec new_price = course.stretches[last].price
   paces.clear()
-  for ticks in fewest..=most {
+  for ticks in fewest..most + 1 {
+    invariant if is_usual { course.has_paces(leg, @price, paces) }
+    invariant paces.size == ticks - fewest
+      and every at in 0..paces.size { paces[at].ticks == fewest + at }
+    invariant every run: Run {
+      if is_usual and course.has_run(leg, run) and run.first_cost(@price) >= @least {
+        run.last_cost(course.band, new_price) >= limit
+          or (fewest <= run.ticks <= most
+            and (run.ticks >= ticks or run.first_cost(@price) < @limit))
+      }
+    }
+
     pace = pace_of(race, leg, ticks, @price)
     outlay = Outlay.costing(pace.cost, @price, ticks * tick)
     limit = min(limit, least_after(course, index, stretches, @limit, outlay))
+    proof if is_usual {
+      unfold course.cost(leg, ticks, @price)
+      unfold course.has_pace(leg, @price, pace)
+      own_outlay(course, leg, stretches, @price, pace)
+    }
+
     paces.push(pace)
   }
 
   var least = limit
-  paces.retain(pace => {
+  tried = paces.take()
+  for at, pace in tried {
+    invariant least <= limit and if is_usual { course.has_paces(leg, @price, paces) }
+    invariant every kept in paces { kept.ticks < fewest + at }
+    invariant every run: Run {
+      if is_usual
+          and course.has_run(leg, run)
+          and run.first_cost(@price) >= @least
+          and fewest <= run.ticks < fewest + at {
+        run.last_cost(course.band, new_price) >= if lists(paces, run.ticks) { least } else { limit }
+      }
+    }
+
     outlay = Outlay.costing(pace.cost, @price, pace.ticks * tick)
     cost = least_after(course, index, stretches, @least, outlay)
+    proof if is_usual { own_outlay(course, leg, stretches, @price, pace) }
     least = min(least, cost)
-    cost < limit
-  })
+    if cost < limit { paces.push(pace) }
+  }
 
   Bound { stretch: last, price: course.stretches[last].price, least, limit }
 }
@@ -110,6 +245,15 @@ data Outlay { seconds: Int, joules: Int }
 
 fn Outlay.costing(cost: Int, price: Size, seconds: Int) -> Outlay {
   Outlay { seconds, joules: cost - price * seconds }
+}
+
+// Whether the run costs at least as much at each of these prices.
+spec fn Outlay.is_under(self, stretches: [Stretch], run: Run) -> Bool {
+  opaque
+
+  every stretch in stretches {
+    @joules + stretch.price * @seconds <= (run.watts + stretch.price) * run.ticks * run.tick
+  }
 }
 
 const parts = 1 << 24
@@ -123,10 +267,41 @@ fn least_after(
   before: Int,
   outlay: Outlay,
 ) -> Int {
+  require stretches.size > 0
+  claim every run: Run {
+    if is_bounded(course, stretches, before, outlay, run) {
+      run.last_cost(course.band, stretches[stretches.size - 1].price) >= result
+    }
+  }
+
   var cost = before, done = 0
+  prove every run: Run { partway(course.band, run, 0).spent == run.spent * parts } by {
+    unfold point_of(course.band, run, run.from() * parts)
+  }
+
   for at, stretch in stretches {
+    invariant 0 <= done <= parts and at < stretches.size
+    invariant every run: Run {
+      if is_bounded(course, stretches, before, outlay, run) {
+        partway(course.band, run, done).cost(stretches[at].price) >= cost * parts
+      }
+    }
+
     leg_cost = outlay.joules + stretch.price * outlay.seconds
-    next = stretches.get(at + 1) else return cost + part_of(leg_cost, parts - done, parts)
+    next = stretches.get(at + 1) else {
+      rest = part_of(leg_cost, parts - done, parts)
+      prove every run: Run {
+        if is_bounded(course, stretches, before, outlay, run) {
+          run.last_cost(course.band, stretch.price) >= cost + rest
+        }
+      } by {
+        unfold outlay.is_under(stretches, run)
+        share_of_run(course.band, run, stretch.price, leg_cost, done, parts - done)
+      }
+
+      return cost + rest
+    }
+
     share = match stretch.corner {
       some(corner) =>
         (F64(corner - cost) / F64(leg_cost) * F64(parts)).to_int_clamped(0, parts - done)
@@ -135,8 +310,17 @@ fn least_after(
 
     done += share
     tick = if done % parts == 0 { some(course.race.tick) } else { none }
-    cost =
-      reprice(course.band, cost + part_of(leg_cost, share, parts), stretch.price, next.price, tick)
+    cost += part_of(leg_cost, share, parts)
+    prove every run: Run {
+      if is_bounded(course, stretches, before, outlay, run) {
+        partway(course.band, run, done).costs_at_least(course.band, cost, stretch.price, tick)
+      }
+    } by {
+      unfold outlay.is_under(stretches, run)
+      share_of_run(course.band, run, stretch.price, leg_cost, done - share, share)
+    }
+
+    cost = reprice(course.band, cost, stretch.price, next.price, tick)
   }
 
   cost
@@ -144,6 +328,8 @@ fn least_after(
 
 // `number * share / total`, rounded down, where the product might not fit.
 inline fn part_of(number: Int, share: Int, total: Int) -> Int {
+  claim if total > 0 { result * total <= number * share }
+
   number.floor_div(total) * share + (number.floor_mod(total) * share).floor_div(total)
 }
 
@@ -152,15 +338,51 @@ inline fn part_of(number: Int, share: Int, total: Int) -> Int {
 //
 // If the price rises, the earliest such state is the cheapest, and its battery is empty. If the
 // price falls, later ones are cheaper until the battery is full.
-fn reprice(band: Band, cost: Int, from: Size, to: Size, tick: Int?) -> Int {
-  if cost > band.periods[band.periods.size - 1].most + from * band.end { return no_limit }
+fn reprice(band: Band, cost: Int, from: Price, to: Price, tick: TickLength?) -> Int {
+  claim every point: Point {
+    if point.costs_at_least(band, cost, from, tick) { point.cost(to) >= result * parts }
+  }
+
+  if cost > band.periods[band.periods.size - 1].most + from * band.end {
+    prove every point: Point { not point.costs_at_least(band, cost, from, tick) } by {
+      under_the_top(band, from, point)
+    }
+
+    return no_limit
+  }
 
   crossing = band.crossing(from, if to >= from { cost } else { cost + band.room })
-  step = tick else return cost
-    + (to - from) * crossing.start
-    + part_of(crossing.rise, to - from, crossing.rate)
+  step = tick else {
+    added = part_of(crossing.rise, to - from, crossing.rate)
+    least = cost + (to - from) * crossing.start + added
+    prove every point: Point {
+      if point.costs_at_least(band, cost, from, tick) { point.cost(to) >= least * parts }
+    } by {
+      around_crossing(
+        band,
+        from,
+        if to >= from { cost } else { cost + band.room },
+        crossing,
+        point.moment,
+      )
+      repriced_anywhere(band, cost, from, to, crossing, point, added)
+    }
+
+    return least
+  }
 
   second = crossing.next_second().round_up(step)
-  if to >= from { return cost + (to - from) * second }
-  min(cost + (to - from) * (second - step), band.most(second) - band.room + to * second)
+  least = if to >= from {
+    cost + (to - from) * second
+  } else {
+    min(cost + (to - from) * (second - step), band.most(second) - band.room + to * second)
+  }
+
+  prove every point: Point {
+    if point.costs_at_least(band, cost, from, tick) { point.cost(to) >= least * parts }
+  } by {
+    repriced_on_grid(band, cost, from, to, crossing, point, step, second)
+  }
+
+  least
 }

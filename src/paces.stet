@@ -3,6 +3,7 @@ import ./band { Band }
 import ./car { Car, Draw, RoughCar, Watts }
 import ./prices { Price, Stretch }
 import ./race { Leg, Race, Seconds, Segment, TickLength }
+import ./run { Run }
 
 part proofs/paces
 
@@ -58,6 +59,14 @@ pub spec fn Course.has_pace(self, leg: Leg, price: Price, pace: Pace) -> Bool {
 // Whether these are some of a leg's paces, fastest first.
 pub spec fn Course.has_paces(self, leg: Leg, price: Price, paces: [Pace]) -> Bool {
   is_fastest_first(paces) and every pace in paces { @has_pace(leg, price, pace) }
+}
+
+// Whether this is a safe way to do the leg, at one of its paces.
+pub spec fn Course.has_run(self, leg: Leg, run: Run) -> Bool {
+  run.tick == @race.tick
+    and @allows(leg, run.ticks)
+    and run.watts == @race.watts(leg, run.ticks * run.tick)
+    and run.is_safe(@band)
 }
 
 pub spec fn is_fastest_first(paces: [Pace]) -> Bool {

@@ -212,3 +212,26 @@ proof fn agreeing_band(race: Race, band: Band) {
 
   unfold band.describes(race)
 }
+
+pub spec fn Band.has_crossing(self, price: Size, cost: Int, crossing: Crossing) -> Bool {
+  opaque
+
+  any below in 0..=@periods.size { @crosses_at(below, price, cost, crossing) }
+}
+
+pub spec fn Band.crosses_at(self, below: Int, price: Size, cost: Int, crossing: Crossing) -> Bool {
+  require 0 <= below <= @periods.size
+
+  if below < @periods.size and @periods[below].most + price * @periods[below].start < cost {
+    return false
+  }
+
+  if below == 0 { return crossing == Crossing { start: -1 } }
+  Period { start, solar, most } = @periods[below - 1]
+  if most + price * start >= cost { return false }
+  if below >= @periods.size - 1 { return crossing == Crossing { start: @end } }
+  if solar == night { return crossing == Crossing { start } }
+  crossing.start == start
+    and crossing.rise == cost - most - price * start
+    and crossing.rate == price + solar
+}
