@@ -173,7 +173,7 @@ pub inline fn Band.carry(
   to: Size,
   edit near: Size,
 ) -> Int? {
-  require from <= to <= @end
+  require from <= to <= i32.max_value()
 
   // No run that has spent as much by `from` does better.
   claim every rival: Run {
