@@ -1,9 +1,15 @@
 // The hot loops. They work out neighboring cells at once, one in each vector lane.
 import cpu/simd512
-import ./arrivals { Arrivals }
-import ./band { Band }
-import ./bound { Bound }
-import ./paces { Pace, impossible }
+import ./arrivals { Arrivals, are_in_order, is_in_race }
+import ./band { Band, at_corner, band_rises, in_period, periods_are_ordered }
+import ./bound { Bound, Cost }
+import ./calendar
+import ./paces { Pace, impossible, is_fastest_first, max_pace_cost }
+import ./prices { Price }
+import ./race { TickLength }
+import ./run { Run, ends_in_band, keeps_drawing, stays_in_band }
+
+part proofs/kernel
 
 const lanes = 16
 const rows = 4
@@ -17,17 +23,34 @@ const cell_range = 1 << 30
 pub const unreachable: i32 = cell_range
 
 // What a layer's cells mean.
-pub data Scale { base: Int, bound: Bound }
+pub data Scale { base: Cost, bound: Bound }
 
 pub fn Scale.width(self) -> Int { @bound.limit - @base }
 
 pub fn Scale.is_narrow(self) -> Bool { @width() <= cell_range }
 
+// No real cost is below the base, but nothing proves that the table's costs are real ones. The
+// `max` keeps a cell from ever standing for more than its cost.
 pub inline fn Scale.cell(self, cost: Int) -> i32 {
-  if cost < @bound.limit { i32((cost -% @base) & (cell_range - 1)) } else { unreachable }
+  if cost < @bound.limit { i32(max(cost -% @base, 0) & (cell_range - 1)) } else { unreachable }
+}
+
+pub spec fn Scale.meaning(self, band: Band, second: Int, cell: i32) -> Int {
+  if cell == unreachable { return impossible }
+  if @is_narrow() { return @base + cell }
+  when_empty = band.ceiling(second) + @bound.price * second
+  when_empty - (when_empty - @base - cell).floor_mod(cell_range)
+}
+
+// Whether a cell stands for a state that has this cost, or for a cheaper one.
+pub spec fn Scale.holds(self, band: Band, second: Int, cell: i32, cost: Int) -> Bool {
+  cell != unreachable and @meaning(band, second, cell) <= cost
 }
 
 pub inline fn Scale.cost(self, band: Band, second: Int, cell: i32) -> Int? {
+  claim (result is none) == (cell == unreachable)
+  claim if result is some(cost) and second <= last_second { cost == @meaning(band, second, cell) }
+
   if cell == unreachable { return none }
   if @is_narrow() { return @base + cell }
   when_empty = band.most(second) + @bound.price * second
@@ -35,16 +58,54 @@ pub inline fn Scale.cost(self, band: Band, second: Int, cell: i32) -> Int? {
 }
 
 // What it costs to be at the reserve, at each tick from `first` on.
-inline fn costs_when_empty(band: Band, price: Size, tick: Size, first: Size, edit costs: [Int]) {
+inline fn costs_when_empty(
+  band: Band,
+  price: Price,
+  tick: TickLength,
+  first: Size,
+  edit costs: [Int],
+) {
+  spec is_usual = (first + (old costs).size) * tick <= last_second
+  claim every i in 0..costs.size {
+    if is_usual { costs[i] == cost_when_empty(band, price, (first + i) * tick) }
+  }
+
   var at: Size = 0, near = band.find(first * tick)
   while at < costs.size {
+    invariant at <= costs.size and every i in 0..at {
+      if is_usual { costs[i] == cost_when_empty(band, price, (first + i) * tick) }
+    }
+
     second = (first + at) * tick
     near = band.find_near(second, near)
     period = band.periods[near]
     end = min(Int(band.periods[near + 1].start) / tick + 1 - first, costs.size)
     slope = (price + period.solar) * tick
     var line = period.most_at(second) + price * second
-    for edit cost in costs[at..end] {
+    spec first_line = line
+    prove every i in at..end {
+      if is_usual {
+        cost_when_empty(band, price, (first + i) * tick) == first_line + slope * (i - at)
+      }
+    } by {
+      in_period(band, near, (first + i) * tick)
+    }
+
+    proof in_period(band, near, second)
+    prove 0 <= slope <= 1 << 40
+    for i, edit cost in costs[at..end] {
+      invariant if is_usual { line == first_line + slope * i }
+      invariant every done in 0..at + i {
+        if is_usual {
+          costs[done] == cost_when_empty(band, price, (first + done) * tick)
+        }
+      }
+
+      prove if is_usual {
+        line == cost_when_empty(band, price, (first + at + i) * tick)
+      }
+
+      proof if is_usual { when_empty_is_small(band, price, (first + at + i) * tick) }
       cost = line
       line = line +% slope
     }
@@ -53,14 +114,36 @@ inline fn costs_when_empty(band: Band, price: Size, tick: Size, first: Size, edi
   }
 }
 
+spec fn cost_when_empty(band: Band, price: Price, second: Int) -> Int {
+  band.ceiling(second) + price * second
+}
+
 // The layer that a leg starts from. `cells[block_size]` is for the tick `first`, and there's a
 // block of unreachable cells on each side.
 pub data Departures { first: Size, cells: [i32], scale: read Scale }
 
 fn Departures.end(self) -> Int { @first + @cells.size - 2 * block_size }
 
+pub spec fn Departures.cell_at(self, tick: Int) -> i32 {
+  if @first <= tick < @end() { @cells[tick - @first + block_size] } else { unreachable }
+}
+
+// Whether the run sets out from a state that's kept here.
+pub spec fn Departures.has_start_of(self, band: Band, run: Run) -> Bool {
+  cost = run.first_cost(@scale.bound.price)
+  cost < @scale.bound.limit and @scale.holds(band, run.from(), @cell_at(run.departure), cost)
+}
+
 // `Scale.cost` for each tick from `from` up to `to`, but with `impossible` in place of none.
-pub simd fn Departures.costs(self, band: Band, tick: Size, from: Int, to: Int) -> List<Int> {
+pub simd fn Departures.costs(self, band: Band, tick: TickLength, from: Int, to: Int) -> List<Int> {
+  spec is_usual = to * tick <= last_second
+  claim result.size == to - from
+  claim every i in 0..result.size {
+    if is_usual {
+      result[i] == @scale.meaning(band, (from + i) * tick, @cell_at(from + i))
+    }
+  }
+
   simd512.enable()
   var all = List.filled(to - from, impossible)
   (first, end, base) = (max(from, @first), min(to, @end()), @scale.base)
@@ -74,7 +157,21 @@ pub simd fn Departures.costs(self, band: Band, tick: Size, from: Int, to: Int) -
     }
   } else {
     costs_when_empty(band, @scale.bound.price, tick, first, edit costs)
+    prove every i in 0..costs.size {
+      if is_usual { 0 <= costs[i] <= 1 << 51 }
+    } by {
+      when_empty_is_small(band, @scale.bound.price, (first + i) * tick)
+    }
+
+    spec when_empty = costs
     for i in 0..cells.size {
+      invariant every later in i..cells.size { costs[later] == when_empty[later] }
+      invariant every done in 0..i {
+        if is_usual {
+          costs[done] == @scale.meaning(band, (first + done) * tick, cells[done])
+        }
+      }
+
       charge = (costs[i] -% base -% Int(cells[i])) & (cell_range - 1)
       costs[i] = if cells[i] == unreachable { impossible } else { costs[i] -% charge }
     }
@@ -94,30 +191,96 @@ pub simd fn fill_freely(
   first: Size,
   edit out: [i32],
 ) {
+  claim every pace in paces {
+    every i in 0..out.size {
+      if is_fastest_first(paces) { before.is_no_lower(pace, base, width, first + i, out[i]) }
+    }
+  }
+
   // The paces from `low` up to `high` are those whose block of departures lies within the cells.
   var low: Size = 0, high: Size = 0
-  for at in 0..out.size by block_size {
+  for block_number in 0..out.size.ceil_div(block_size) {
+    spec done = min(block_number * block_size, out.size)
+
+    invariant low <= high <= paces.size and done % block_size == 0
+    invariant every fast in 0..low { first + done - paces[fast].ticks >= before.end() }
+    invariant every pace in paces {
+      every i in 0..done {
+        if is_fastest_first(paces) { before.is_no_lower(pace, base, width, first + i, out[i]) }
+      }
+    }
+
+    at = block_number * block_size
     offset = first + at - before.first + block_size
     while high < paces.size and paces[high].ticks <= offset { high += 1 }
     while low < high and offset - paces[low].ticks + block_size > before.cells.size { low += 1 }
 
-    var best = [[unreachable; lanes]; rows]
-    shift = before.scale.base - base
-    for pace in paces[low..high] {
-      (cells, cost) = (before.cells[offset - pace.ticks..][..block_size], i32(shift + pace.cost))
-      for row in 0..rows {
-        for k in 0..lanes {
-          best[row][k] = min(best[row][k], cells[row * lanes + k] +% cost)
+    fill_block(before, paces[low..high], base, width, offset, edit out[at..at + block_size])
+    prove every index in 0..paces.size {
+      every i in at..at + block_size {
+        if is_fastest_first(paces) {
+          before.is_no_lower(paces[index], base, width, first + i, out[i])
+        }
+      }
+    } by {
+      if low <= index < high {
+        prove paces[index] == paces[low..high][index - low]
+        prove is_lane_filled(before, paces[index], base, width, offset, i - at, out[i])
+      }
+    }
+  }
+}
+
+inline fn fill_block(
+  before: Departures,
+  paces: [Pace],
+  base: Int,
+  width: i32,
+  offset: Int,
+  edit block: [i32],
+) {
+  require block.size == block_size
+  claim every pace in paces {
+    every i in 0..block_size {
+      is_lane_filled(before, pace, base, width, offset, i, block[i])
+    }
+  }
+
+  var best = [[unreachable; lanes]; rows]
+  shift = before.scale.base - base
+  for at, pace in paces {
+    invariant every done in 0..at {
+      every row in 0..rows {
+        every k in 0..lanes {
+          is_lane_filled(before, paces[done], base, width, offset, row * lanes + k, best[row][k])
         }
       }
     }
 
-    edit block = out[at..at + block_size]
+    (cells, cost) = (before.cells[offset - pace.ticks..][..block_size], i32(shift + pace.cost))
+    spec earlier = best
     for row in 0..rows {
       for k in 0..lanes {
-        block[row * lanes + k] = if best[row][k] < width { best[row][k] } else { unreachable }
+        best[row][k] = min(best[row][k], cells[row * lanes + k] +% cost)
       }
     }
+
+    prove every row in 0..rows {
+      every k in 0..lanes {
+        best[row][k] == min(earlier[row][k], cells[row * lanes + k] +% cost)
+      }
+    }
+  }
+
+  for row in 0..rows {
+    for k in 0..lanes {
+      block[row * lanes + k] = if best[row][k] < width { best[row][k] } else { unreachable }
+    }
+  }
+
+  prove every i in 0..block_size {
+    block[i]
+      == if best[i / lanes][i % lanes] < width { best[i / lanes][i % lanes] } else { unreachable }
   }
 }
 
@@ -129,17 +292,44 @@ pub simd fn fill(
   before: Departures,
   paces: [Pace],
   band: Band,
-  tick: Size,
+  tick: TickLength,
   after: Scale,
   first: Size,
   edit out: [i32],
 ) {
   require out.size <= chunk_size
+  spec is_priced = are_priced(paces, before.scale.bound.price, tick)
+  claim every run: Run {
+    if is_priced
+        and before.leads_to(paces, band, tick, run)
+        and 0 <= run.arrival() - first < out.size {
+      after.has_end_of(band, run, out[run.arrival() - first])
+    }
+  }
 
   // These are the paces that have somewhere to depart from.
   end = first + out.size
   too_fast = paces.partition_point(pace => first - pace.ticks >= before.end())
-  usable = paces[too_fast..paces.partition_point(pace => end - pace.ticks > before.first)]
+  too_slow = paces.partition_point(pace => end - pace.ticks > before.first)
+  usable = paces[too_fast..too_slow]
+  spec is_usual = is_priced and first * tick <= calendar.max_time
+  proof if is_usual {
+    usable_paces(paces, too_fast, too_slow, first - before.end(), end - before.first)
+  }
+
+  prove every run: Run {
+    if is_priced and before.leads_to(paces, band, tick, run) and first <= run.arrival() < end {
+      is_usual and before.leads_to(usable, band, tick, run)
+    }
+  } by {
+    ends_in_band(band, run)
+    mul_monotonic(first, run.arrival(), tick)
+  }
+
+  prove if is_usual {
+    end * tick <= last_second and are_priced(usable, before.scale.bound.price, tick)
+  }
+
   if usable.is_empty() {
     out.fill(unreachable)
     return
@@ -148,6 +338,15 @@ pub simd fn fill(
   price = before.scale.bound.price
   var costs = [0; chunk_size], when_empty = [0; chunk_size]
   costs_when_empty(band, price, tick, first, edit when_empty[..out.size])
+  prove every i in 0..out.size {
+    if is_usual {
+      when_empty[i] == cost_when_empty(band, price, (first + i) * tick)
+        and 0 <= when_empty[i] <= 1 << 51
+    }
+  } by {
+    when_empty_is_small(band, price, (first + i) * tick)
+  }
+
   extremes = Extremes.of(usable)
   hazards = hazards_of(before, usable, extremes, band, tick, first, end)
   if hazards.is_empty()
@@ -157,6 +356,16 @@ pub simd fn fill(
     fill_freely(before, usable, base, unreachable, first, edit out)
     for i in 0..out.size {
       costs[i] = if out[i] == unreachable { impossible } else { base +% Int(out[i]) }
+    }
+
+    prove every run: Run {
+      if is_usual and before.leads_to(usable, band, tick, run) and first <= run.arrival() < end {
+        costs[run.arrival() - first] <= run.last_cost(band, price)
+      }
+    } by {
+      if usable.first_where(pace => pace.is_of(run)) is some(pace) {
+        freely_under_run(before, band, run, pace, base, unreachable, out[run.arrival() - first])
+      }
     }
   } else {
     origin = first - usable[usable.size - 1].ticks
@@ -172,15 +381,56 @@ pub simd fn fill(
       room: band.room,
     }
 
+    prove every i in 0..starts.size {
+      if is_usual { arrivals.lowest_start <= starts[i] <= impossible }
+    } by {
+      mul_monotonic(origin + i, end, tick)
+      if origin + i >= 0 { when_empty_is_small(band, price, (origin + i) * tick) }
+    }
+
+    prove if is_usual { are_in_order(hazards, tick) } by { unfold are_in_order(hazards, tick) }
+    prove if is_usual { chunk.takes(usable) }
     chunk.least_costs(usable, edit costs[..out.size])
+    prove every run: Run {
+      if is_usual and before.leads_to(usable, band, tick, run) and first <= run.arrival() < end {
+        costs[run.arrival() - first] <= run.last_cost(band, price)
+      }
+    } by {
+      if usable.first_where(pace => pace.is_of(run)) is some(pace) {
+        plain_cost_is_lower(chunk, band, run, pace, run.arrival() - first)
+        prove chunk.is_beaten(pace, run.arrival() - first, costs[..out.size][run.arrival() - first])
+      }
+    }
   }
 
   // The battery's limits apply on arrival too.
   slope = (after.bound.price - price) * tick
   var repricing = slope * first
   for i in 0..out.size {
+    invariant if is_usual { repricing == slope * (first + i) }
+    invariant every run: Run {
+      if is_usual and before.leads_to(usable, band, tick, run) and 0 <= run.arrival() - first < i {
+        after.has_end_of(band, run, out[run.arrival() - first])
+      }
+    }
+
     when_full = when_empty[i] -% band.room
     cost = if costs[i] > when_empty[i] { impossible } else { max(costs[i], when_full) }
+    proof if is_usual {
+      when_empty_is_small(band, price, (first + i) * tick)
+      when_empty_is_small(band, after.bound.price, (first + i) * tick)
+      prove -(1 << 40) <= slope <= 1 << 40
+    }
+
+    prove every run: Run {
+      if is_usual and before.leads_to(usable, band, tick, run) and run.arrival() == first + i {
+        after.has_end_of(band, run, after.cell(cost +% repricing))
+      }
+    } by {
+      ends_in_band(band, run)
+      cell_holds(after, band, run.to(), cost + repricing, run.last_cost(band, after.bound.price))
+    }
+
     out[i] = after.cell(cost +% repricing)
     repricing = repricing +% slope
   }
@@ -189,6 +439,8 @@ pub simd fn fill(
 data Extremes { low_watts: Int, high_watts: Int, low_cost: Int, high_cost: Int }
 
 fn Extremes.of(paces: [Pace]) -> Extremes {
+  claim every pace in paces { result.low_cost <= pace.cost <= result.high_cost }
+
   Pace { watts, cost, .. } = paces[0]
   var found = Extremes { low_watts: watts, high_watts: watts, low_cost: cost, high_cost: cost }
   for pace in paces {
@@ -223,10 +475,14 @@ fn hazards_of(
   paces: [Pace],
   extremes: Extremes,
   band: Band,
-  tick: Size,
+  tick: TickLength,
   first: Size,
   end: Size,
 ) -> List<Hazard> {
+  // Leaving one out could only make a cost too low, and the replay would refuse that plan.
+  spec is_usual = max(before.first, first) <= end and end * tick <= last_second
+  claim if is_usual { are_corners(result, band, tick) }
+
   from = max(first - paces[paces.size - 1].ticks, before.first) * tick
   to = min(end - paces[0].ticks, before.end()) * tick
   Extremes { low_watts, high_watts, .. } = extremes
@@ -234,6 +490,18 @@ fn hazards_of(
   var high = Envelope.new(before.scale.bound, high_watts, from, to).high
   var hazards = List<Hazard>(), at = band.find(from) + 1
   while band.periods[at].start < (end - 1) * tick {
+    invariant 1 <= at
+      and if is_usual {
+        at < band.periods.size and are_corners(hazards, band, tick) and every hazard in hazards {
+          hazard.second <= band.periods[at].start and hazard.most <= band.periods[at].most
+        }
+      }
+
+    proof if is_usual {
+      at_corner(band, at)
+      periods_are_ordered(band, at, at + 1)
+    }
+
     (solar_before, period) = (band.periods[at - 1].solar, band.periods[at])
     second = Int(period.start)
     high = max(high, period.most - band.room - high_watts * second)

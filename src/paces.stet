@@ -75,6 +75,8 @@ pub spec fn is_fastest_first(paces: [Pace]) -> Bool {
   }
 }
 
+pub spec fn Pace.is_of(self, run: Run) -> Bool { @ticks == run.ticks and @watts == run.watts }
+
 pub spec fn lists(paces: [Pace], ticks: Int) -> Bool {
   any pace in paces { pace.ticks == ticks }
 }
