@@ -1,10 +1,18 @@
 // One row of the table: for each tick at which the car could end a leg, the most charge that it
 // could have then. More charge is never worse, so that's all that the later legs need to know.
 // A cell holds it as a cost, which at any one tick is lower by a joule for each joule of charge.
-import ./bound { Bound }
+import ./band { band_rises, in_period }
+import ./bound { Bound, Cost }
+import ./calendar
 import ./kernel { Departures, Scale, block_size, chunk_size, unreachable }
-import ./paces { Course, Pace, Scout, no_limit, pace_of }
+import ./paces {
+  Course, Pace, Scout, allowed_time, floats_are_exact, max_pace_cost, no_limit, pace_of,
+}
+import ./prices { Price }
 import ./race { Leg, Joules }
+import ./run { Run, Waypoint, ends_in_band, splits }
+
+part proofs/layer
 
 // With fewer cells times paces than this, waking the threads takes longer than the work.
 const work_to_share = 1_000_000
@@ -28,60 +36,188 @@ pub type Layer {
   last_period: Size = 0,   // and one that's near its end
 }
 
+// What every layer is proved to do: a state that a plan could be in is either over the limit, or
+// has a cell at its tick that costs no more.
+pub spec fn Layer.covers(self, course: Course, point: Waypoint) -> Bool {
+  cost = @cost_of(course, point)
+  @admits(course, point)
+    and (cost >= @scale.bound.limit
+      or (@cell_at(point.tick) != unreachable and @meaning(course, point.tick) <= cost))
+}
+
+pub spec fn Layer.cost_of(self, course: Course, point: Waypoint) -> Int {
+  point.spent + @scale.bound.price * point.tick * course.race.tick
+}
+
+spec fn Layer.admits(self, course: Course, point: Waypoint) -> Bool {
+  course.has_waypoint(point) and @cost_of(course, point) >= max(@scale.base, @scale.bound.least)
+}
+
+pub spec fn Layer.next_leg(self, course: Course) -> Leg {
+  course.race.legs.get(@legs_done) else :stop(0)
+}
+
+// Whether the run begins at a state that's covered, and leaves time for the rest of the road.
+pub spec fn Layer.leads_on(self, course: Course, run: Run) -> Bool {
+  @covers(course, run.start())
+    and run.arrival() <= @last_tick + course.race.fewest_ticks(@next_leg(course))
+}
+
+pub spec fn Layer.covers_moves(self, course: Course, before: Layer) -> Bool {
+  every run: Run {
+    if before.leads_on(course, run) and course.has_move(before.next_leg(course), run) {
+      @covers(course, run.end(course.band))
+    }
+  }
+}
+
 pub fn Layer.at_start(course: Course, slack: Size) -> Layer {
+  claim result.legs_done == 0
+    and result.last_tick == course.spare_ticks
+    and result.scale.bound.is_for(course)
+  spec start = Waypoint { tick: 0, spent: 0 }
+  claim if course.has_waypoint(start) { result.covers(course, start) }
+
   scale = Scale { base: 0, bound: Bound.at_start(course, slack) }
   var layer = Layer { last_tick: course.spare_ticks, scale }
   layer.cover(0, 1)
   layer.cells[block_size] = 0
   layer.trim()
+  proof band_rises(course.band, 0, 0)
   layer
 }
 
 // A full battery at every tick that the speed limits and the deadline allow after this many legs.
 // It has the first stretch's price, and no limit.
 pub fn Layer.fully_charged(course: Course, legs_done: Size) -> Layer {
+  spec fastest = course.race.fastest(legs_done)
+  claim result.legs_done == legs_done and result.last_tick == fastest + course.spare_ticks
+  claim result.scale.bound.is_for(course)
+  claim every point: Waypoint {
+    if course.has_waypoint(point) and fastest <= point.tick <= result.last_tick {
+      result.covers(course, point)
+    }
+  }
+
   (race, band, price) = (course.race, course.band, course.stretches[0].price)
   first = race.legs[..legs_done].sum(leg => race.fewest_ticks(leg))
   least = band.most(first * race.tick) - band.room + price * first * race.tick
   scale = Scale { base: least, bound: Bound { stretch: 0, price, least, limit: no_limit } }
   var layer = Layer { legs_done, last_tick: first + course.spare_ticks, scale }, near: Size = 0
   layer.cover(first, layer.last_tick + 1)
-  for tick in first..=layer.last_tick {
+  prove every point: Waypoint {
+    if course.has_waypoint(point) and point.tick >= first { layer.admits(course, point) }
+  } by {
+    in_time(course, point)
+    mul_monotonic(first, point.tick, race.tick)
+    mul_monotonic(first * race.tick, point.tick * race.tick, price)
+    band_rises(band, first * race.tick, point.tick * race.tick)
+  }
+
+  for tick in first..layer.last_tick + 1 {
+    invariant every point: Waypoint {
+      if course.has_waypoint(point) and first <= point.tick < tick { layer.covers(course, point) }
+    }
+
     second = tick * race.tick
     near = band.find_near(second, near)
     spent = band.periods[near].most_at(second) - band.room
     layer.cells[tick - layer.origin] = scale.cell(spent + price * second)
+    prove every point: Waypoint {
+      if course.has_waypoint(point) and point.tick == tick { layer.covers(course, point) }
+    } by {
+      in_period(band, near, second)
+      if layer.cost_of(course, point) < no_limit {
+        cell_covers(course, scale, point, spent + price * second)
+      }
+    }
   }
 
   layer
 }
 
 pub fn Layer.keep_within(edit self, course: Course, slack: Size) {
+  claim @follows_from(course, old self)
+
   @lower_limit(course, @scale.bound.within(slack).limit)
 }
 
-simd fn Layer.lower_limit(edit self, course: Course, limit: Int) {
+// Whether it's at the same place and price as the other, and covers all that that does.
+pub spec fn Layer.follows_from(self, course: Course, other: Layer) -> Bool {
+  @legs_done == other.legs_done
+    and @last_tick == other.last_tick
+    and @scale.bound.stretch == other.scale.bound.stretch
+    and @scale.bound.price == other.scale.bound.price
+    and @covers_all_of(course, other)
+}
+
+simd fn Layer.lower_limit(edit self, course: Course, limit: Cost) {
+  spec before = old self
+  claim if limit <= before.scale.bound.limit { @follows_from(course, before) }
+
+  lower = Scale { ..@scale, bound: Bound { ..@scale.bound, limit } }
   if @scale.is_narrow() {
     width = i32(limit - @scale.base)
     for edit cell in @cells[@first - @origin..@end - @origin] {
       cell = if cell < width { cell } else { unreachable }
     }
+
+    prove every tick in @first..@end {
+      @cell_at(tick)
+        == if before.cell_at(tick) < width { before.cell_at(tick) } else { unreachable }
+    }
   } else {
-    for first in @first..@end by ticks_to_read {
-      costs = @costs_from(course, first)
-      for index, cost in costs {
-        if cost >= limit { @cells[first + index - @origin] = unreachable }
+    var first = @first
+    while first < @end {
+      invariant first >= @first
+        and every tick in first..@end { @cell_at(tick) == before.cell_at(tick) }
+      invariant every point: Waypoint {
+        if point.tick < first and before.keeps(course, point, limit) {
+          @holds_as(course, lower, point)
+        }
       }
+
+      costs = @costs_from(course, first)
+      spec earlier = self
+      for index, cost in costs {
+        invariant every tick in @first..@end {
+          @cell_at(tick)
+            == if first <= tick < first + index {
+              lower.cell(costs[tick - first])
+            } else {
+              earlier.cell_at(tick)
+            }
+        }
+
+        @cells[first + index - @origin] = lower.cell(cost)
+      }
+
+      prove every point: Waypoint {
+        if first <= point.tick < first + ticks_to_read and before.keeps(course, point, limit) {
+          @holds_as(course, lower, point)
+        }
+      } by {
+        in_time(course, point)
+        cell_covers(course, lower, point, costs[point.tick - first])
+      }
+
+      first += ticks_to_read
     }
   }
 
-  @scale.bound.limit = limit
+  @scale = lower
+  prove if limit <= before.scale.bound.limit { @covers_all_of(course, before) }
+  spec untrimmed = self
   @trim()
+  proof same_cover(course, untrimmed, self)
 }
 
 pub fn Layer.is_empty(self) -> Bool { @first == @end }
 
 inline fn Layer.cost(self, course: Course, tick: Int) -> Int? {
+  claim (result is none) == (@cell_at(tick) == unreachable)
+  claim if result is some(cost) and is_in_time(course, tick) { cost == @meaning(course, tick) }
+
   if not @first <= tick < @end { return none }
   @scale.cost(course.band, tick * course.race.tick, @cells[tick - @origin])
 }
@@ -90,19 +226,43 @@ inline fn Layer.cost(self, course: Course, tick: Int) -> Int? {
 const ticks_to_read = 2048
 
 fn Layer.costs_from(self, course: Course, first: Size) -> List<Int> {
+  claim result.size == min(ticks_to_read, @end - first)
+  claim every tick in first..first + result.size {
+    if is_in_time(course, tick) { result[tick - first] == @meaning(course, tick) }
+  } by {
+    mul_monotonic(first + result.size, tick + ticks_to_read, course.race.tick)
+  }
+
   @departures().costs(course.band, course.race.tick, first, min(first + ticks_to_read, @end))
 }
 
 simd fn Layer.least_cost(self, course: Course) -> Int {
-  var least = @scale.bound.limit
+  claim result <= @scale.bound.limit
+  claim every tick in @first..@end {
+    if is_in_time(course, tick) { result <= @meaning(course, tick) }
+  }
+
+  var least: Int = @scale.bound.limit
   if @scale.is_narrow() {
     var lowest = unreachable
-    for cell in @cells[@first - @origin..@end - @origin] { lowest = min(lowest, cell) }
+    cells = @cells[@first - @origin..@end - @origin]
+    for cell in cells { lowest = min(lowest, cell) }
+    prove every tick in @first..@end {
+      lowest <= cells[tick - @first] and cells[tick - @first] == @cell_at(tick)
+    }
+
     return min(least, @scale.base + lowest)
   }
 
-  for first in @first..@end by ticks_to_read {
+  var first = @first
+  while first < @end {
+    invariant least <= @scale.bound.limit and first >= @first
+    invariant every tick in @first..min(first, @end) {
+      if is_in_time(course, tick) { least <= @meaning(course, tick) }
+    }
+
     for cost in @costs_from(course, first) { least = min(least, cost) }
+    first += ticks_to_read
   }
 
   least
@@ -120,6 +280,11 @@ pub fn Layer.charge(self, course: Course, tick: Size) -> Joules {
 }
 
 fn Layer.departures(self) -> Departures {
+  claim result.first == @first
+    and result.cells.size == @end - @first + 2 * block_size
+    and result.scale == @scale
+  claim every tick in @first..@end { result.cell_at(tick) == @cell_at(tick) }
+
   cells = @cells[@first - block_size - @origin..@end + block_size - @origin]
   Departures { first: @first, cells, scale: @scale }
 }
@@ -136,6 +301,8 @@ fn Layer.cover(edit self, first: Size, end: Size) {
 }
 
 fn Layer.trim(edit self) {
+  claim @is_like(old self) and @has_cells_of(old self)
+
   @cells[@end - @origin..][..block_size].fill(unreachable)
   while @first < @end and @cells[@first - @origin] == unreachable { @first += 1 }
   while @first < @end and @cells[@end - 1 - @origin] == unreachable { @end -= 1 }
@@ -149,6 +316,13 @@ pub fn Layer.advance(
   edit scout: Scout,
   earliest: Int = 0,
 ) {
+  spec is_usual =
+    floats_are_exact() and (old scout).is_for(course) and before.scale.bound.is_for(course)
+  claim @legs_done == before.legs_done + 1 and @legs_done <= course.race.legs.size
+  claim @last_tick == before.last_tick + course.race.fewest_ticks(before.next_leg(course))
+  claim if is_usual { scout.is_for(course) and @scale.bound.is_for(course) }
+  claim if is_usual and earliest == 0 { @covers_moves(course, before) }
+
   @legs_done = before.legs_done + 1
   (leg, tick) = (course.race.legs[before.legs_done], course.race.tick)
   @scale.bound = before.scale.bound.after(course, before.legs_done, edit scout, edit @paces)
@@ -159,8 +333,27 @@ pub fn Layer.advance(
   }
 
   @last_tick = before.last_tick + course.race.fewest_ticks(leg)
+  proof if is_usual { priced_paces(course, leg, before.scale.bound.price, @paces) }
+  prove every run: Run {
+    if is_usual and before.leads_on(course, run) and course.has_run(leg, run) {
+      @admits(course, run.end(course.band))
+        and (@cost_of(course, run.end(course.band)) >= @scale.bound.limit
+          or before.starts(course, @paces, run))
+    }
+  } by {
+    ends_in_band(course.band, run)
+    prove before.scale.bound.holds_for(@scale.bound, course.band, @paces, run)
+  }
+
   if before.is_empty() or @paces.is_empty() {
     (@end, @scale.bound.least) = (@first, @scale.bound.limit)
+    prove if is_usual { @covers_runs(course, before) }
+    proof if is_usual and leg is :stop(_) {
+      no_early_stays(course, self)
+      no_late_stays(course, self, self, @last_tick + 1)
+      longer_stops(course, before, self, self)
+    }
+
     return
   }
 
@@ -174,24 +367,114 @@ pub fn Layer.advance(
 
   departures = before.departures()
   edit out = @cells[block_size..][..(end - first).round_up(block_size)]
-  work_per_cell = @paces.size + if @is_clear { 0 } else { limits_work }
-  if out.size * work_per_cell >= work_to_share {
-    // A cell depends only on the layer before, so it's the same however they're shared out.
-    out.parallel_chunks(chunk_size, (at, edit chunk) => {
-      kernel.fill(departures, @paces, course.band, tick, @scale, first + at, edit chunk)
-    })
-  } else if @is_clear and @scale.is_narrow() {
-    kernel.fill_freely(departures, @paces, @scale.base, i32(@scale.width()), first, edit out)
-  } else {
-    for at in 0..out.size by chunk_size {
-      edit chunk = out[at..min(at + chunk_size, out.size)]
-      kernel.fill(departures, @paces, course.band, tick, @scale, first + at, edit chunk)
+  fill(departures, @paces, course, @scale, @is_clear, first, edit out)
+  spec filled = out
+  spec is_whole = is_usual and earliest == 0
+  prove if is_usual {
+    has_ends(departures, @paces, course, @scale, first, filled, filled.size)
+  }
+
+  prove every run: Run {
+    if is_whole
+        and before.leads_on(course, run)
+        and course.has_run(leg, run)
+        and before.starts(course, @paces, run) {
+      first <= run.arrival() < end
+        and departures.leads_to(@paces, course.band, tick, run)
+        and @cell_at(run.arrival()) == filled[run.arrival() - first]
     }
   }
 
+  prove every run: Run {
+    if is_whole and before.leads_on(course, run) and course.has_run(leg, run) {
+      @covers(course, run.end(course.band))
+    }
+  } by {
+    if before.starts(course, @paces, run) { covers_end(course, self, run) }
+  }
+
+  spec untrimmed = self
   @trim()
-  if leg is :stop(_) { @linger(course, leg) }
-  if not @is_clear { @scale.bound.least = @least_cost(course) }
+  proof same_cover(course, untrimmed, self)
+  prove if is_whole { @covers_runs(course, before) }
+  if leg is :stop(_) {
+    spec shortest = self
+    @linger(course, leg)
+    proof if is_whole { longer_stops(course, before, shortest, self) }
+  }
+
+  prove if is_whole { @covers_moves(course, before) }
+  if not @is_clear {
+    spec loose = self
+    @scale.bound.least = @least_cost(course)
+    prove every point: Waypoint {
+      if loose.covers(course, point) { @covers(course, point) }
+    } by {
+      in_time(course, point)
+    }
+  }
+}
+
+// Works out the cells from the tick `first` on.
+inline fn fill(
+  departures: Departures,
+  paces: [Pace],
+  course: Course,
+  scale: Scale,
+  is_clear: Bool,
+  first: Size,
+  edit out: [i32],
+) {
+  spec is_usual = kernel.are_priced(paces, departures.scale.bound.price, course.race.tick)
+    and (not is_clear or is_steady(departures.scale, scale, paces))
+  claim if is_usual {
+    has_ends(departures, paces, course, scale, first, out, out.size)
+  }
+
+  tick = course.race.tick
+  work_per_cell = paces.size + if is_clear { 0 } else { limits_work }
+  if out.size * work_per_cell >= work_to_share {
+    // A cell depends only on the layer before, so it's the same however they're shared out.
+    out.parallel_chunks(chunk_size, (at, edit chunk) => {
+      invariant if is_usual {
+        has_ends(departures, paces, course, scale, first, out, min(at, out.size))
+      }
+
+      kernel.fill(departures, paces, course.band, tick, scale, first + at, edit chunk)
+    })
+  } else if is_clear and scale.is_narrow() {
+    kernel.fill_freely(departures, paces, scale.base, i32(scale.width()), first, edit out)
+    prove every run: Run {
+      if is_usual
+          and departures.leads_to(paces, course.band, tick, run)
+          and 0 <= run.arrival() - first < out.size {
+        scale.has_end_of(course.band, run, out[run.arrival() - first])
+      }
+    } by {
+      if paces.first_where(pace => pace.is_of(run)) is some(pace) {
+        kernel.freely_under_run(
+          departures,
+          course.band,
+          run,
+          pace,
+          scale.base,
+          scale.width(),
+          out[run.arrival() - first],
+        )
+      }
+    }
+  } else {
+    var at: Size = 0
+    while at < out.size {
+      invariant if is_usual {
+        has_ends(departures, paces, course, scale, first, out, min(at, out.size))
+      }
+
+      edit chunk = out[at..min(at + chunk_size, out.size)]
+      kernel.fill(departures, paces, course.band, tick, scale, first + at, edit chunk)
+      at += chunk_size
+    }
+  }
 }
 
 // Whether the price is steady on the way here, and it's plain that the battery is never empty or
@@ -208,25 +491,97 @@ inline fn Layer.stays_clear(self, before: Layer, course: Course) -> Bool {
 
 // Lets the car stay at a stop for as long as it likes.
 fn Layer.linger(edit self, course: Course, leg: Leg) {
+  proved require leg is :stop(_)
+  spec start = old self
+  claim @is_like(start) and @covers_stays(course, start, @last_tick + 1)
+
   one_tick = pace_of(course.race, leg, 1, @scale.bound.price)
   var tick = @first + 1, near = @first_period
+  proof no_early_stays(course, self)
   while tick <= min(@end, @last_tick) {
-    if @arrive(course, one_tick, tick, edit near) is some(spent) {
+    invariant @first < tick and @covers_all_of(course, start) and @covers_stays(course, start, tick)
+
+    spec earlier = self
+    arrival = @arrive(course, one_tick, tick, edit near)
+    prove every run: Run {
+      if is_stay(course, run) and start.covers(course, run.start()) and run.arrival() == tick {
+        @covers(course, run.end(course.band))
+          or (@admits(course, run.end(course.band))
+            and arrival is some(spent)
+            and spent <= run.last_spent(course.band))
+      }
+    } by {
+      stay_until(course, run, max(run.ticks - 1, 0), @scale.bound.price)
+      if run.ticks == 0 {
+        prove run.until(0) == run
+      } else {
+        prove @covers(course, run.until(run.ticks - 1).end(course.band))
+        prove run.after(course.band, run.ticks - 1).start()
+          == run.until(run.ticks - 1).end(course.band)
+      }
+    }
+
+    if arrival is some(spent) {
       cost = spent + @scale.bound.price * tick * course.race.tick
       if cost < (@cost(course, tick) else @scale.bound.limit) {
         @cells[tick - @origin] = @scale.cell(cost)
         @end = max(@end, tick + 1)
         @cells.grow_to(@end + block_size - @origin, unreachable)
         @cells[@end + block_size - 1 - @origin] = unreachable
+        prove @cell_at(tick) == @scale.cell(cost)
+        prove every other in @first..@end {
+          other == tick or @cell_at(other) == earlier.cell_at(other)
+        }
+
+        prove every point: Waypoint {
+          if point.tick == tick
+              and @admits(course, point)
+              and (point.spent >= spent or earlier.covers(course, point)) {
+            @covers(course, point)
+          }
+        } by {
+          in_time(course, point)
+          if @cost_of(course, point) < @scale.bound.limit {
+            cell_covers(course, @scale, point, cost)
+          }
+        }
+      }
+    }
+
+    prove @covers_all_of(course, earlier)
+    prove every point: Waypoint {
+      if point.tick == tick
+          and @admits(course, point)
+          and arrival is some(spent)
+          and point.spent >= spent {
+        @covers(course, point)
       }
     }
 
     tick += 1
   }
+
+  proof if tick > @end { no_late_stays(course, start, self, @last_tick + 1) }
 }
 
 // What's spent on ending the next leg at this tick and this pace.
 inline fn Layer.arrive(self, course: Course, pace: Pace, tick: Size, edit near: Size) -> Int? {
+  claim every run: Run {
+    if run.tick == course.race.tick
+        and run.is_safe(course.band)
+        and run.arrival() == tick
+        and pace.is_of(run)
+        and @keeps(course, run.start(), @scale.bound.limit) {
+      result is some(spent) and spent <= run.last_spent(course.band)
+    }
+  }
+
+  claim if result is some(spent) {
+    spent >= course.band.ceiling(tick * course.race.tick) - course.band.room
+  } by {
+    in_period(course.band, near, tick * course.race.tick)
+  }
+
   departure = tick - pace.ticks
   spent = try @spent(course, departure)
   course.band.carry(

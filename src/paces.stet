@@ -3,7 +3,7 @@ import ./band { Band }
 import ./car { Car, Draw, RoughCar, Watts }
 import ./prices { Price, Stretch }
 import ./race { Leg, Race, Seconds, Segment, TickLength }
-import ./run { Run }
+import ./run { Run, Waypoint, is_in_band }
 
 part proofs/paces
 
@@ -67,6 +67,19 @@ pub spec fn Course.has_run(self, leg: Leg, run: Run) -> Bool {
     and @allows(leg, run.ticks)
     and run.watts == @race.watts(leg, run.ticks * run.tick)
     and run.is_safe(@band)
+}
+
+// The same, but a stop may last longer than it has to.
+pub spec fn Course.has_move(self, leg: Leg, run: Run) -> Bool {
+  if leg is :drive(_) { return @has_run(leg, run) }
+  run.tick == @race.tick
+    and run.ticks >= @race.fewest_ticks(leg)
+    and run.watts == @race.car.electronics
+    and run.is_safe(@band)
+}
+
+pub spec fn Course.has_waypoint(self, point: Waypoint) -> Bool {
+  is_in_band(@band, point.tick * @race.tick, point.spent)
 }
 
 pub spec fn is_fastest_first(paces: [Pace]) -> Bool {

@@ -134,6 +134,11 @@ pub inline fn Race.most_ticks(self, leg: Leg) -> Seconds {
   }
 }
 
+// The ticks that this many legs take at the speed limits.
+pub spec fn Race.fastest(self, legs: Int) -> Int {
+  @legs[..max(min(legs, @legs.size), 0)].sum(leg => @fewest_ticks(leg))
+}
+
 // The power that a leg draws in each of its racing seconds.
 pub fn Race.watts(self, leg: Leg, seconds: Seconds) -> Watts {
   require leg.meters() * 3600 <= car.max_speed * 1000 * seconds

@@ -7,7 +7,17 @@ import ./race { Race, TickLength }
 import ./replay { State, is_safe_run, is_safe_until, level }
 
 // A steady draw for a number of ticks. `spent` is what has been spent when it sets out.
-pub spec data Run { tick: TickLength, departure: Size, ticks: Size, watts: Watts, spent: Int }
+pub spec data Run { tick: TickLength, departure: Int, ticks: Size, watts: Watts, spent: Int }
+  where departure >= 0
+
+// Where a plan is between two legs.
+pub spec data Waypoint { tick: Int, spent: Int }
+
+pub spec fn Run.start(self) -> Waypoint { Waypoint { tick: @departure, spent: @spent } }
+
+pub spec fn Run.end(self, band: Band) -> Waypoint {
+  Waypoint { tick: @arrival(), spent: @last_spent(band) }
+}
 
 pub spec fn Run.arrival(self) -> Int { @departure + @ticks }
 pub spec fn Run.from(self) -> Int { @departure * @tick }
@@ -122,41 +132,45 @@ pub proof fn after_corner(band: Band, run: Run, period: Int) {
   unfold run.last_spent(band)
 }
 
-// A stay is a shorter one and then a single tick.
-pub spec fn Run.but_last_tick(self) -> Run { Run { ..self, ticks: max(@ticks - 1, 0) } }
+// A run is its first ticks, and then the rest.
+pub spec fn Run.until(self, ticks: Size) -> Run { Run { ..self, ticks } }
 
-pub spec fn Run.last_tick(self, band: Band) -> Run {
-  require @arrival() <= 1 << 56
+pub spec fn Run.after(self, band: Band, ticks: Size) -> Run {
+  require ticks <= @ticks
 
-  shorter = @but_last_tick()
-  Run { ..self, departure: shorter.arrival(), ticks: 1, spent: shorter.last_spent(band) }
+  Run {
+    ..self,
+    departure: @departure + ticks,
+    ticks: @ticks - ticks,
+    spent: @until(ticks).last_spent(band),
+  }
 }
 
-pub proof fn splits_off_a_tick(band: Band, run: Run) {
-  require run.is_safe(band), run.ticks >= 1, run.arrival() <= 1 << 56
-  claim run.but_last_tick().is_safe(band) and run.last_tick(band).is_safe(band)
-  claim run.last_tick(band).last_spent(band) == run.last_spent(band)
+pub proof fn splits(band: Band, run: Run, ticks: Size) {
+  require run.is_safe(band), ticks <= run.ticks
 
-  (shorter, last) = (run.but_last_tick(), run.last_tick(band))
-  unfold shorter.last_spent(band)
-  unfold last.last_spent(band)
+  spec (early, late) = (run.until(ticks), run.after(band, ticks))
+  claim early.is_safe(band) and late.is_safe(band) and late.last_spent(band) == run.last_spent(band)
+
+  unfold early.last_spent(band)
+  unfold late.last_spent(band)
   unfold run.last_spent(band)
   prove every second in run.from()..=run.to() {
-    shorter.spent_by(band, second) == run.spent_by(band, second)
+    early.spent_by(band, second) == run.spent_by(band, second)
   } by {
-    carries_on(band, run, shorter, second)
+    carries_on(band, run, early, second)
   }
 
-  prove every second in last.from()..=run.to() {
-    last.spent_by(band, second) == run.spent_by(band, second)
+  prove every second in late.from()..=run.to() {
+    late.spent_by(band, second) == run.spent_by(band, second)
   } by {
-    carries_on(band, run, last, second)
+    carries_on(band, run, late, second)
   }
 
-  stays_in_band(band, run, last.from())
+  stays_in_band(band, run, late.from())
   unfold run.is_safe(band)
-  unfold shorter.is_safe(band)
-  unfold last.is_safe(band)
+  unfold early.is_safe(band)
+  unfold late.is_safe(band)
 }
 
 proof fn carries_on(band: Band, run: Run, rest: Run, second: Int) {

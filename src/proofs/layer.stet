@@ -1,0 +1,231 @@
+// Why a layer covers the end of every run whose start the one before it covers.
+part of layer
+
+spec fn Layer.cell_at(self, tick: Int) -> i32 {
+  if @first <= tick < @end { @cells.get(tick - @origin) else unreachable } else { unreachable }
+}
+
+spec fn Layer.meaning(self, course: Course, tick: Int) -> Int {
+  @scale.meaning(course.band, tick * course.race.tick, @cell_at(tick))
+}
+
+// Whether only the range and the cells differ.
+spec fn Layer.is_like(self, other: Layer) -> Bool {
+  @legs_done == other.legs_done and @last_tick == other.last_tick and @scale == other.scale
+}
+
+spec fn Layer.has_cells_of(self, other: Layer) -> Bool {
+  every tick in min(@first, other.first)..max(@end, other.end) {
+    @cell_at(tick) == other.cell_at(tick)
+  }
+}
+
+spec fn Layer.covers_all_of(self, course: Course, other: Layer) -> Bool {
+  every point: Waypoint {
+    if other.covers(course, point) { @covers(course, point) }
+  }
+}
+
+proof fn same_cover(course: Course, before: Layer, after: Layer) {
+  require after.scale == before.scale, after.has_cells_of(before)
+  claim after.covers_all_of(course, before)
+
+  prove every point: Waypoint { after.cell_at(point.tick) == before.cell_at(point.tick) }
+}
+
+proof fn in_time(course: Course, point: Waypoint) {
+  require course.has_waypoint(point)
+
+  spec second = point.tick * course.race.tick
+  claim 0 <= point.tick <= second <= calendar.max_time and course.band.ceiling(second) >= 0
+
+  band_rises(course.band, second, second)
+}
+
+// A cell that's written for a lower cost covers the waypoint.
+proof fn cell_covers(course: Course, scale: Scale, point: Waypoint, low: Int) {
+  spec second = point.tick * course.race.tick
+  spec cost = point.spent + scale.bound.price * second
+
+  require course.has_waypoint(point), scale.base <= cost < scale.bound.limit
+  require course.band.ceiling(second) + scale.bound.price * second - (1 << 30) < low <= cost
+
+  claim scale.holds(course.band, second, scale.cell(low), cost)
+
+  in_time(course, point)
+  kernel.cell_holds(scale, course.band, second, low, cost)
+}
+
+spec fn is_stay(course: Course, run: Run) -> Bool {
+  run.tick == course.race.tick
+    and run.watts == course.race.car.electronics
+    and run.is_safe(course.band)
+}
+
+// Whether it covers the end of each stay that begins in `start`, and is over before this tick.
+spec fn Layer.covers_stays(self, course: Course, start: Layer, end: Int) -> Bool {
+  every run: Run {
+    if is_stay(course, run) and start.covers(course, run.start()) and run.arrival() < end {
+      @covers(course, run.end(course.band))
+    }
+  }
+}
+
+// A stay only adds to the cost.
+proof fn stay_until(course: Course, run: Run, ticks: Int, price: Price) {
+  require is_stay(course, run), 0 <= ticks <= run.ticks
+
+  spec shorter = run.until(ticks)
+  claim is_stay(course, shorter) and is_stay(course, run.after(course.band, ticks))
+  claim run.after(course.band, ticks).end(course.band) == run.end(course.band)
+  claim run.first_cost(price)
+    <= shorter.last_cost(course.band, price)
+    <= run.last_cost(course.band, price)
+  claim course.has_waypoint(run.end(course.band)) and course.has_waypoint(shorter.end(course.band))
+  claim ticks > 0 or shorter.end(course.band) == run.start()
+
+  splits(course.band, run, ticks)
+  ends_in_band(course.band, shorter)
+  ends_in_band(course.band, run)
+  ends_in_band(course.band, run.after(course.band, ticks))
+  unfold shorter.last_spent(course.band)
+}
+
+// No stay that's kept is at a tick before the first.
+proof fn no_early_stays(course: Course, layer: Layer) {
+  claim layer.covers_stays(course, layer, layer.first + 1)
+
+  prove every run: Run {
+    if is_stay(course, run) and layer.covers(course, run.start()) and run.arrival() <= layer.first {
+      layer.covers(course, run.end(course.band))
+    }
+  } by {
+    stay_until(course, run, 0, layer.scale.bound.price)
+    prove run.ticks > 0 or run.until(0) == run
+  }
+}
+
+// Once a stay is left out, so is any longer one.
+proof fn no_late_stays(course: Course, start: Layer, layer: Layer, end: Int) {
+  require layer.covers_all_of(course, start), layer.covers_stays(course, start, layer.end + 1)
+  claim layer.covers_stays(course, start, end)
+
+  prove every run: Run {
+    if is_stay(course, run) and start.covers(course, run.start()) and run.arrival() > layer.end {
+      layer.covers(course, run.end(course.band))
+    }
+  } by {
+    ticks = max(layer.end - run.departure, 0)
+    stay_until(course, run, ticks, layer.scale.bound.price)
+    prove layer.covers(course, run.until(ticks).end(course.band))
+  }
+}
+
+// Whether it covers the end of each run at one of the leg's paces, that begins in `before`.
+spec fn Layer.covers_runs(self, course: Course, before: Layer) -> Bool {
+  every run: Run {
+    if before.leads_on(course, run) and course.has_run(before.next_leg(course), run) {
+      @covers(course, run.end(course.band))
+    }
+  }
+}
+
+proof fn covers_end(course: Course, layer: Layer, run: Run) {
+  require run.tick == course.race.tick, layer.admits(course, run.end(course.band))
+  require layer.scale.has_end_of(course.band, run, layer.cell_at(run.arrival()))
+  claim layer.covers(course, run.end(course.band))
+
+  prove run.to() == run.arrival() * course.race.tick
+  prove layer.cost_of(course, run.end(course.band))
+    == run.last_cost(course.band, layer.scale.bound.price)
+}
+
+// A stop is its shortest stay, and then a longer one.
+proof fn longer_stops(course: Course, before: Layer, shortest: Layer, layer: Layer) {
+  spec leg = before.next_leg(course)
+
+  require leg is :stop(_), shortest.covers_runs(course, before)
+  require layer.covers_stays(course, shortest, before.last_tick + course.race.fewest_ticks(leg) + 1)
+
+  claim layer.covers_moves(course, before)
+
+  prove every run: Run {
+    if before.leads_on(course, run) and course.has_move(leg, run) {
+      layer.covers(course, run.end(course.band))
+    }
+  } by {
+    fewest = course.race.fewest_ticks(leg)
+    stay_until(course, run, fewest, 0)
+    prove shortest.covers(course, run.until(fewest).end(course.band))
+    prove run.after(course.band, fewest).start() == run.until(fewest).end(course.band)
+  }
+}
+
+proof fn priced_paces(course: Course, leg: Leg, price: Price, paces: [Pace]) {
+  require course.has_paces(leg, price, paces)
+  claim kernel.are_priced(paces, price, course.race.tick)
+  claim every pace in paces {
+    pace.watts == course.race.watts(leg, pace.ticks * course.race.tick)
+  } by {
+    unfold course.has_pace(leg, price, pace)
+  }
+
+  prove every pace in paces {
+    pace.ticks * course.race.tick <= 1 << 26
+      and pace.cost == (pace.watts + price) * pace.ticks * course.race.tick
+      and -max_pace_cost <= pace.cost <= max_pace_cost
+  } by {
+    unfold course.has_pace(leg, price, pace)
+    unfold course.cost(leg, pace.ticks, price)
+    allowed_time(course, leg, pace.ticks)
+  }
+}
+
+// Whether the run is one that the kernel tries.
+spec fn Layer.starts(self, course: Course, paces: [Pace], run: Run) -> Bool {
+  @cost_of(course, run.start()) < @scale.bound.limit
+    and @cell_at(run.departure) != unreachable
+    and @meaning(course, run.departure) <= @cost_of(course, run.start())
+    and any pace in paces { pace.is_of(run) }
+}
+
+// Whether each of these cells, from the tick `first` on, holds the runs that end there.
+spec fn has_ends(
+  departures: Departures,
+  paces: [Pace],
+  course: Course,
+  scale: Scale,
+  first: Int,
+  cells: [i32],
+  count: Int,
+) -> Bool {
+  count <= cells.size and every run: Run {
+    if departures.leads_to(paces, course.band, course.race.tick, run)
+        and 0 <= run.arrival() - first < count {
+      scale.has_end_of(course.band, run, cells[run.arrival() - first])
+    }
+  }
+}
+
+spec fn Layer.keeps(self, course: Course, point: Waypoint, limit: Int) -> Bool {
+  @covers(course, point) and @cost_of(course, point) < limit <= @scale.bound.limit
+}
+
+spec fn Layer.holds_as(self, course: Course, scale: Scale, point: Waypoint) -> Bool {
+  scale.holds(
+    course.band,
+    point.tick * course.race.tick,
+    @cell_at(point.tick),
+    @cost_of(course, point),
+  )
+}
+
+spec fn is_in_time(course: Course, tick: Int) -> Bool {
+  tick * course.race.tick <= calendar.max_time
+}
+
+spec fn is_steady(before: Scale, after: Scale, paces: [Pace]) -> Bool {
+  before.bound.price == after.bound.price
+    and before.width() == after.width()
+    and every pace in paces { before.base + pace.cost >= after.base }
+}
