@@ -90,10 +90,23 @@ pub proof fn steady_hours(hours: Hours, from: Time, time: Time, later: Time) {
 // comes after it.
 pub fn Hours.after(self, from: Time, seconds: Int) -> Time {
   require 0 <= seconds <= @racing_seconds(from, max_time)
+  claim @is_first_after(from, seconds, result)
 
   if seconds == 0 { return from }
   last_second = @racing_seconds_before(from) + seconds - 1
-  last_second / (@close - @open) * day + @open + last_second % (@close - @open) + 1
+  (days, into_day) = (last_second / (@close - @open), last_second % (@close - @open))
+  time = days * day + @open + into_day
+  prove time / day == days and time % day == @open + into_day
+  proof {
+    if time < max_time { one_more_second(self, from, time) }
+    if time < from { racing_seconds_grow(self, time + 1, from) }
+  }
+
+  time + 1
+}
+
+pub spec fn Hours.is_first_after(self, from: Time, seconds: Int, time: Time) -> Bool {
+  @racing_seconds(from, time) == seconds and (time == from or (time > from and @is_open(time - 1)))
 }
 
 // The next time that the race opens or closes, or that a day begins.

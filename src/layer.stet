@@ -273,10 +273,41 @@ inline fn Layer.spent(self, course: Course, tick: Int) -> Int? {
 }
 
 pub fn Layer.charge(self, course: Course, tick: Size) -> Joules {
-  spent = @spent(course, tick) else panic("the route only visits cells that are kept")
+  // No state at this tick has more.
+  claim every point: Waypoint {
+    if @covers(course, point) and point.tick == tick {
+      result >= course.race.reserve + course.band.ceiling(tick * course.race.tick) - point.spent
+    }
+  }
+
   second = tick * course.race.tick
-  period = course.band.periods[course.band.find_near(second, @last_period)]
-  course.race.reserve + period.most_at(second) - spent
+  near = course.band.find_near(second, @last_period)
+  proof in_period(course.band, near, second)
+  spent = @kept_cost(course, tick) - @scale.bound.price * second
+  course.race.reserve + course.band.periods[near].most_at(second) - spent
+}
+
+inline fn Layer.kept_cost(self, course: Course, tick: Size) -> Int {
+  if @cost(course, tick) is some(cost) and cost < @scale.bound.limit { return cost }
+  panic("the route only visits cells that are kept")
+}
+
+// No state that's covered is at an earlier tick, whether it's kept or left out.
+pub fn Layer.earliest_tick(self, course: Course) -> Size {
+  claim every point: Waypoint {
+    if @covers(course, point) { point.tick >= result }
+  }
+
+  left_out = @scale.bound.first_tick_left_out(course)
+  prove every point: Waypoint {
+    if @covers(course, point) and @cost_of(course, point) >= @scale.bound.limit {
+      point.tick >= left_out
+    }
+  } by {
+    in_time(course, point)
+  }
+
+  if @is_empty() { left_out } else { min(left_out, @first) }
 }
 
 fn Layer.departures(self) -> Departures {
@@ -598,7 +629,7 @@ pub fn Layer.toward(take self, course: Course, later: Layer, tick: Size) -> Laye
   var layer = self
   layer.last_tick -= later.last_tick - tick
   if later.scale.bound.stretch == layer.scale.bound.stretch {
-    cost = later.cost(course, tick) else panic("the route only visits cells that are kept")
+    cost = later.kept_cost(course, tick)
     layer.lower_limit(course, layer.scale.bound.limit - (later.scale.bound.limit - (cost + 1)))
   }
 

@@ -1,12 +1,15 @@
 // Finds the earliest finish by dynamic programming. It fills the table a layer at a time, and then
 // walks back from the finish to recover the plan.
-import ./band { Band }
+import ./band { Band, supply }
 import ./calendar
 import ./layer { Layer }
-import ./paces { Course, Scout }
+import ./paces { Course, Scout, floats_are_exact }
 import ./prices
 import ./race { Joules, Race, Seconds }
-import ./replay { Row }
+import ./replay { Row, State, is_sound }
+import ./run { Run, Waypoint, is_at, run_of }
+
+part proofs/planner
 
 pub table NoPlan    | message: Str {
   too_little_time   | "even at the speed limits, the finish is after the deadline"
@@ -16,7 +19,17 @@ pub table NoPlan    | message: Str {
 // Of the plans that finish earliest, this returns one that has the most charge left.
 pub fn plan(race: Race) -> List<Row> {
   // This holds because every plan is replayed before it's returned.
-  claim if succeeds { replay.is_sound(race, result) }
+  claim if succeeds { is_sound(race, result) }
+
+  // No sound plan finishes sooner, or as soon with more charge, and a race that has one isn't
+  // refused.
+  // - The float watts are only tested.
+  // - A call that panics, as it does if the replay differs, isn't covered.
+  claim every other: List<Row> {
+    if floats_are_exact() and is_sound(race, other) {
+      succeeds and not beats(finish_of(race, other), finish_of(race, result))
+    }
+  }
 
   route = best_route(race)
   rows = replay.replay(race, route.seconds) catch violation {
@@ -29,17 +42,38 @@ pub fn plan(race: Race) -> List<Row> {
     }
   }
 
+  if finish_of(race, rows) != route.finish {
+    panic("the table and the replay differ at the finish")
+  }
+
   rows
 }
 
+pub fn finish_of(race: Race, rows: [Row]) -> State { replay.state_before(race, rows, rows.size) }
+
+pub spec fn beats(one: State, other: State) -> Bool {
+  one.time < other.time or (one.time == other.time and one.charge > other.charge)
+}
+
+spec fn has_no_plan(race: Race) -> Bool {
+  every rows: List<Row> { not is_sound(race, rows) }
+}
+
 // Each leg's time, and the charge that the table has at its end.
-data Route { seconds: List<Seconds>, charges: List<u32> }
+data Route { seconds: List<Seconds>, charges: List<u32>, finish: State }
 
 fn best_route(race: Race) -> Route {
+  claim if floats_are_exact() {
+    if succeeds { is_unbeaten(race, result.finish) } else { has_no_plan(race) }
+  }
+
   band = Band.new(race)
   fastest = race.legs.sum(leg => race.fewest_ticks(leg))
   spare_ticks = band.end / race.tick - fastest
-  if spare_ticks < 0 { fail NoPlan.too_little_time }
+  if spare_ticks < 0 {
+    proof too_little_time(race, band)
+    fail NoPlan.too_little_time
+  }
 
   // The longer the legs, the further the best plan tends to be from what the prices promise.
   slack = 100 + 70 * (fastest * race.tick / max(race.legs.size, 1)).isqrt()
@@ -51,6 +85,11 @@ fn best_route(race: Race) -> Route {
 // nothing that it leaves out could finish sooner. A cell that's kept has the same charge as in the
 // whole table, and so does every cell that it could come from, so the plan is the same too.
 fn search(course: Course, first_slack: Size) -> Route {
+  spec is_usual = floats_are_exact() and is_laid_out(course)
+  claim if is_usual {
+    if succeeds { is_unbeaten(course.race, result.finish) } else { has_no_plan(course.race) }
+  }
+
   var slack = first_slack
   loop {
     if fill_table(course, slack) is some(route) { return route }
@@ -75,12 +114,23 @@ const wide_slack = 10_000
 // The table is cut into spans of about √n legs, and only the layer that begins each span is saved.
 // A leg in which the price changes is a span of its own. Returns none if the slack is too little.
 fn fill_table(course: Course, slack: Size) -> Route? {
+  spec is_usual = floats_are_exact() and is_laid_out(course)
+  claim if is_usual and fails { has_no_plan(course.race) }
+  claim if is_usual and succeeds and result is some(route) {
+    is_unbeaten(course.race, route.finish)
+  }
+
   legs = course.race.legs.size
   var saved = List<Layer>(), next_save = 0, scout = Scout.new()
   var current = Layer.at_start(course, slack), next = Layer.at_start(course, slack)
   var legs_passed: Size = 0, cells_filled = 0
+  proof if is_usual { all_in_good_time(course, 0) }
   for leg in 0..legs {
+    invariant current.legs_done == leg
+    invariant if is_usual { scout.is_for(course) and covers_plans(current, course) }
+
     next.advance(current, course, edit scout)
+    proof if is_usual { one_more_leg(course, current, next) }
     has_new_price = next.scale.bound.stretch != current.scale.bound.stretch
     if leg == next_save or has_new_price {
       saved.push(current.compact())
@@ -94,12 +144,11 @@ fn fill_table(course: Course, slack: Size) -> Route? {
     cells_filled += current.end - current.first
   }
 
-  left_out = current.scale.bound.first_tick_left_out(course)
   if not current.is_empty() {
-    return if left_out < current.first { none } else { walk_back(course, saved, current) }
+    return walk_back(course, saved, current, try best_finish(course, current))
   }
 
-  if left_out > current.last_tick { fail NoPlan.too_little_energy }
+  if is_too_late(course, current) { fail NoPlan.too_little_energy }
 
   // The road where the table ran out may be too much for any plan. Trying this many legs on each
   // side takes an eighth as many cells as the table did, and may save filling the whole one.
@@ -112,16 +161,55 @@ fn fill_table(course: Course, slack: Size) -> Route? {
   none
 }
 
+// The state in the last layer's first cell, unless one that was left out might be earlier.
+fn best_finish(course: Course, last: Layer) -> State? {
+  spec is_usual =
+    is_laid_out(course) and covers_plans(last, course) and last.legs_done == course.race.legs.size
+  claim if is_usual and result is some(finish) { is_unbeaten(course.race, finish) }
+
+  if last.earliest_tick(course) < last.first { return none }
+  race = course.race
+  finish = State {
+    time: race.hours.after(race.start, last.first * race.tick),
+    charge: last.charge(course, last.first),
+  }
+
+  prove every rows: List<Row> {
+    if is_usual and is_sound(race, rows) { not beats(finish_of(race, rows), finish) }
+  } by {
+    prove last.covers(course, waypoint(race, rows, rows.size))
+    at_the_finish(course, last, rows, finish)
+  }
+
+  finish
+}
+
+// Whether even the states that were left out would miss the deadline.
+fn is_too_late(course: Course, layer: Layer) -> Bool {
+  spec is_usual = is_laid_out(course) and covers_plans(layer, course)
+  claim if is_usual and result { has_no_plan(course.race) }
+
+  proof if is_usual { all_in_good_time(course, layer.legs_done) }
+  layer.earliest_tick(course) > layer.last_tick
+}
+
 // Whether the legs from `from` up to `to` can't be done in time even with a full battery, whenever
 // the car sets out on them. More charge is never worse, so then there's no plan.
 fn is_impassable(course: Course, from: Size, to: Size) -> Bool {
+  spec is_usual = floats_are_exact() and is_laid_out(course)
+  claim if is_usual and result { has_no_plan(course.race) }
+
   // Nothing is left out, so any one price will do.
   steady = Course { ..course, stretches: [course.stretches[0]] }
   var current = Layer.fully_charged(steady, from), next = Layer.at_start(steady, 1)
   var scout = Scout.new()
+  proof if is_usual { all_in_good_time(steady, from) }
   for _ in from..to {
+    invariant if is_usual { scout.is_for(steady) and covers_plans(current, steady) }
+
     next.advance(current, steady, edit scout)
-    if next.is_empty() { return true }
+    proof if is_usual { one_more_leg(steady, current, next) }
+    if next.is_empty() { return is_too_late(steady, next) }
     swap(edit current, edit next)
   }
 
@@ -130,15 +218,18 @@ fn is_impassable(course: Course, from: Size, to: Size) -> Bool {
 
 // Works out one span at a time again, last first. Only the cells that could lead to the route's
 // cell at the span's end are needed.
-fn walk_back(course: Course, take saved: List<Layer>, take finish: Layer) -> Route {
+fn walk_back(course: Course, take saved: List<Layer>, take last: Layer, finish: State) -> Route {
+  claim result.finish == finish
+
   race = course.race
   var route = Route {
     seconds: List.filled(race.legs.size, 0),
     charges: List.filled(race.legs.size, 0),
+    finish,
   }
 
-  var tick = finish.first, scout = Scout.new()
-  var layers: List<Layer> = [finish]
+  var tick = last.first, scout = Scout.new()
+  var layers: List<Layer> = [last]
   while saved.pop() is some(start) {
     legs = race.legs[start.legs_done..layers[0].legs_done]
     while layers.size <= legs.size { layers.push(Layer.at_start(course, 1)) }
