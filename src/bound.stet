@@ -5,7 +5,7 @@
 // that much with each leg. The table keeps the states that are under the limit. At the finish, the
 // limit says how soon any of the others could have arrived.
 import ./band { Band, Crossing, Period, band_rises, in_period, periods_are_ordered }
-import ./paces { Course, Pace, Scout, floats_are_exact, lists, no_limit, pace_of }
+import ./paces { Course, Pace, Scout, lists, no_limit, pace_of }
 import ./prices { Price, Stretch }
 import ./race { Leg, TickLength }
 import ./run { Run, ends_in_band, is_in_band, keeps_drawing, stays_in_band }
@@ -75,7 +75,7 @@ pub fn Bound.after(
   edit scout: Scout,
   edit paces: List<Pace>,
 ) -> Bound {
-  spec is_usual = floats_are_exact() and (old scout).is_for(course) and @is_for(course)
+  spec is_usual = (old scout).is_for(course) and @is_for(course)
   claim if is_usual {
     scout.is_for(course) and @leads_to(result, course, course.race.legs[index], paces)
   }
@@ -137,7 +137,7 @@ fn Bound.after_new_prices(
 ) -> Bound {
   proved require @stretch + 1 < course.stretches.size
   claim result.stretch > @stretch
-  spec is_usual = floats_are_exact() and (old scout).is_for(course) and @is_for(course)
+  spec is_usual = (old scout).is_for(course) and @is_for(course)
   claim if is_usual {
     scout.is_for(course) and @leads_to(result, course, course.race.legs[index], paces)
   }

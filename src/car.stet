@@ -1,5 +1,6 @@
 // The power that a car draws and collects. It's worked out in integers, so that every machine gets
 // the same watts, and it's rounded against the car.
+part proofs/car
 
 pub const max_watts = 50_000_000
 pub const max_solar_watts = 200_000
@@ -81,41 +82,46 @@ pub spec fn exact_power(car: Car, meters: Int, grade: Int, seconds: Int) -> Powe
   }
 }
 
-// `driving_watts` for one segment, in floats. They're many times faster, and are off by less than a
-// millionth of a watt, so they round the same way unless they're very near a whole number.
-pub type Draw {
-  meters: F64,
-  road_force: F64,
-  drag: F64,
-  motor_loss: F64,
-  regen: F64,
-  electronics: F64,
-}
+// `driving_watts` in floats, and whether they're sure. They're many times faster, and are off by
+// less than a millionth of a watt, so they round the same way unless they're very near a whole
+// number.
+pub inline fn Car.quick_watts(self, meters: Meters, grade: Grade, seconds: i32) -> (Int, Bool) {
+  spec is_usual = 1 <= seconds <= 1 << 26 and meters * 3600 <= max_speed * 1000 * seconds
+  claim if is_usual and result.1 { result.0 == @driving_watts(meters, grade, seconds) }
 
-pub inline fn Car.draw(self, meters: Meters, grade: Grade) -> Draw {
-  Draw {
-    meters: F64(meters),
-    road_force: F64(@mass * gravity * (@rolling_resistance + 10 * grade)) * 1e-7,
-    drag: F64(half_air_density * @drag_area) * 1e-7,
-    motor_loss: 1000.0 / F64(@motor_efficiency),
-    regen: F64(@regen_efficiency) * 1e-3,
-    electronics: F64(@electronics),
+  road = @mass * gravity * (@rolling_resistance + 10 * grade)
+  drag = half_air_density * @drag_area
+  speed = F64(meters) / F64(seconds)
+  force = F64(road) + F64(drag) * (speed * speed)
+  wheels = force * speed
+  (motor, brakes) = (1e-4 / F64(@motor_efficiency), F64(@regen_efficiency) * 1e-10)
+  power = wheels * if wheels >= 0.0 { motor } else { brakes }
+  watts = whole_number(power.ceil())
+  is_sure = is_surely_rounded(watts, power)
+  proof if is_usual and is_sure {
+    drive = Drive { meters, seconds, road, drag }
+    speed_shadow(meters, seconds, drive.speed())
+    square_shadow(speed, drive.speed(), drive.square())
+    force_shadow(speed * speed, drive.square(), road, drag, drive.force())
+    wheels_shadow(force, drive.force(), speed, drive.speed(), drive.wheels())
+    if wheels >= 0.0 {
+      motor_rounds(wheels, drive.wheels(), @motor_efficiency, watts)
+    } else {
+      brakes_round(wheels, drive.wheels(), @regen_efficiency, watts)
+    }
+
+    rounds_exactly(self, grade, drive, watts)
   }
+
+  (Int(watts) + @electronics, is_sure)
 }
 
-// Returns the watts, and whether they're sure.
-pub inline fn Draw.watts(self, seconds: F64) -> (Int, Bool) {
-  speed = @meters / seconds
-  wheels = (@road_force + @drag * speed * speed) * speed
-  power = wheels * if wheels >= 0.0 { @motor_loss } else { @regen }
-  (whole_number(power.ceil() + @electronics), (power.ceil() - power - 0.5).abs() < 0.49999)
+inline fn is_surely_rounded(watts: i32, power: F64) -> Bool {
+  (F64(watts) - power - 0.5).abs() < 0.49999
 }
 
 // `to_int` has no vector version. After this sum, the number is in the float's low bits.
-inline fn whole_number(number: F64) -> Int {
-  offset = F64(3 << 51)
-  Int.wrap((number + offset).bits() -% offset.bits())
-}
+inline fn whole_number(number: F64) -> i32 { i32.wrap((number + F64(3 << 51)).bits()) }
 
 pub fn Car.solar_watts(self, sunshine: Irradiance) -> SolarWatts {
   sunshine * @panel_area * @panel_efficiency / 100_000

@@ -56,12 +56,15 @@ test "where the floats are sure, they give the exact watts" (
   extra_seconds: u16,
 ) {
   seconds = (meters * 36).ceil_div(max_speed * 10) + extra_seconds
-  (watts, is_sure) = car.draw(meters, grade).watts(F64(seconds))
+  (watts, is_sure) = car.quick_watts(meters, grade, i32(seconds))
   expect not is_sure or watts == car.driving_watts(meters, grade, seconds)
 }
 
 test "the floats are sure, except at a whole number of watts" {
-  expect racer.draw(1000, 0).watts(40.0) == (1330, true)
-  expect not Car { ..racer, rolling_resistance: 0, motor_efficiency: 1000 }.draw(1000, 0)
-    .watts(100.0).1
+  expect racer.quick_watts(1000, 0, 40) == (1330, true)
+  expect not Car { ..racer, rolling_resistance: 0, motor_efficiency: 1000 }.quick_watts(
+    1000,
+    0,
+    100,
+  ).1
 }

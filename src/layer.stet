@@ -5,9 +5,7 @@ import ./band { band_rises, in_period }
 import ./bound { Bound, Cost }
 import ./calendar
 import ./kernel { Departures, Scale, block_size, chunk_size, unreachable }
-import ./paces {
-  Course, Pace, Scout, allowed_time, floats_are_exact, max_pace_cost, no_limit, pace_of,
-}
+import ./paces { Course, Pace, Scout, allowed_time, max_pace_cost, no_limit, pace_of }
 import ./prices { Price }
 import ./race { Leg, Joules }
 import ./run { Run, Waypoint, ends_in_band, splits }
@@ -347,8 +345,7 @@ pub fn Layer.advance(
   edit scout: Scout,
   earliest: Int = 0,
 ) {
-  spec is_usual =
-    floats_are_exact() and (old scout).is_for(course) and before.scale.bound.is_for(course)
+  spec is_usual = (old scout).is_for(course) and before.scale.bound.is_for(course)
   claim @legs_done == before.legs_done + 1 and @legs_done <= course.race.legs.size
   claim @last_tick == before.last_tick + course.race.fewest_ticks(before.next_leg(course))
   claim if is_usual { scout.is_for(course) and @scale.bound.is_for(course) }

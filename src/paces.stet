@@ -1,8 +1,8 @@
 // Finds the ways to do a leg that cost little more than the cheapest.
 import ./band { Band }
-import ./car { Car, Draw, RoughCar, Watts }
+import ./car { Car, RoughCar, Watts }
 import ./prices { Price, Stretch }
-import ./race { Leg, Race, Seconds, Segment, TickLength }
+import ./race { Leg, Race, Segment }
 import ./run { Run, Waypoint, is_in_band }
 
 part proofs/paces
@@ -105,35 +105,6 @@ const lanes = 8
 // The paces from a number of ticks on, one in each vector lane.
 data Batch { ticks: Size, watts: [Int; lanes], costs: [Int; lanes] }
 
-const lane_numbers: List<F64> = List.filled_by(lanes, k => F64(k))
-
-inline fn lane_watts(draw: Draw, ticks: Size, k: Size, tick: TickLength) -> (Int, Bool) {
-  draw.watts((F64(ticks) + lane_numbers[k]) * F64(tick))
-}
-
-// Whether the floats give the exact watts wherever they say that they're sure. The prover can't
-// follow their rounding, so this is only tested, and the claims that need it say so.
-pub spec fn floats_are_exact() -> Bool {
-  opaque
-
-  every vehicle: Car, segment: Segment, ticks: Seconds, tick: TickLength {
-    every k in 0..lanes { is_exact_lane(vehicle, segment, ticks, k, tick) }
-  }
-}
-
-spec fn is_exact_lane(
-  vehicle: Car,
-  segment: Segment,
-  ticks: Seconds,
-  k: Size,
-  tick: TickLength,
-) -> Bool {
-  seconds = (ticks + k) * tick
-  if seconds > 1 << 26 or segment.meters * 3600 > car.max_speed * 1000 * seconds { return true }
-  (watts, is_sure) = lane_watts(vehicle.draw(segment.meters, segment.grade), ticks, k, tick)
-  not is_sure or watts == vehicle.driving_watts(segment.meters, segment.grade, seconds)
-}
-
 spec fn Batch.is_for(self, course: Course, leg: Leg, price: Price) -> Bool {
   course.allows(leg, @ticks) and every k in 0..lanes {
     if course.allows(leg, @ticks + k) {
@@ -155,19 +126,22 @@ inline fn Batch.new(
 ) -> Batch {
   spec leg = Leg.drive(segment)
   claim result.ticks == ticks
-  claim if floats_are_exact() and course.allows(leg, ticks) and most == course.most_ticks(leg) {
+  claim if course.allows(leg, ticks) and most == course.most_ticks(leg) {
     result.is_for(course, leg, price)
   }
 
   race = course.race
-  draw = race.car.draw(segment.meters, segment.grade)
   var watts = [0; lanes], costs = [0; lanes], doubts = 0
   for k in 0..lanes {
-    invariant doubts != 0 or every done in 0..k {
-      lane_watts(draw, ticks, done, race.tick) == (watts[done], true)
+    invariant every done in 0..k {
+      if doubts == 0 and course.allows(leg, ticks + done) {
+        watts[done] == race.watts(leg, (ticks + done) * race.tick)
+      }
     }
 
-    (rounded, is_sure) = lane_watts(draw, ticks, k, race.tick)
+    proof if course.allows(leg, ticks + k) { allowed_time(course, leg, ticks + k) }
+    seconds = i32.wrap((ticks + k) *% race.tick)
+    (rounded, is_sure) = race.car.quick_watts(segment.meters, segment.grade, seconds)
     watts[k] = rounded
     doubts |= if is_sure { 0 } else { 1 }
   }
@@ -178,8 +152,7 @@ inline fn Batch.new(
     }
   }
 
-  spec is_usual =
-    floats_are_exact() and course.allows(leg, ticks) and most == course.most_ticks(leg)
+  spec is_usual = course.allows(leg, ticks) and most == course.most_ticks(leg)
   prove every k in 0..lanes {
     if is_usual and ticks + k <= most {
       watts[k] == race.watts(leg, (ticks + k) * race.tick)
@@ -187,7 +160,6 @@ inline fn Batch.new(
     }
   } by {
     allowed_time(course, leg, ticks + k)
-    prove is_exact_lane(race.car, segment, ticks, k, race.tick) by { unfold floats_are_exact() }
     unfold course.cost(leg, ticks + k, price)
   }
 
@@ -301,7 +273,7 @@ pub fn Scout.new() -> Scout {
 
 simd fn Scout.look_from(edit self, course: Course, first: Size, stretch: Size) {
   claim @stretch == stretch and @first == first
-  claim if floats_are_exact() { @is_for(course) }
+  claim @is_for(course)
 
   race = course.race
   legs = race.legs[first..].first_items(look_ahead)
@@ -332,9 +304,7 @@ simd fn Scout.look_from(edit self, course: Course, first: Size, stretch: Size) {
       legs[at] is :stop(_) or @openings[at].has_range(course, legs[at])
     }
 
-    invariant every done in 0..index {
-      not floats_are_exact() or @openings[done].is_for(course, legs[done], price)
-    }
+    invariant every done in 0..index { @openings[done].is_for(course, legs[done], price) }
 
     :drive(segment) = leg else continue
     edit opening = @openings[index]
@@ -384,7 +354,7 @@ pub simd fn Scout.cheap_paces(
   edit paces: List<Pace>,
 ) -> Int {
   require 1 <= gap <= max_gap
-  spec is_usual = floats_are_exact() and (old self).is_for(course)
+  spec is_usual = (old self).is_for(course)
   claim if is_usual { @is_for(course) }
   claim if is_usual {
     course.lists_cheap(course.race.legs[index], course.stretches[stretch].price, result, gap, paces)
@@ -424,7 +394,7 @@ inline fn Opening.cheap_paces(
 ) -> Int {
   proved require 1 <= gap <= max_gap and paces.is_empty()
   spec leg = Leg.drive(segment)
-  spec is_usual = floats_are_exact() and @is_for(course, leg, price)
+  spec is_usual = @is_for(course, leg, price)
   claim if is_usual { course.lists_cheap(leg, price, result, gap, paces) }
 
   proof unfold @is_for(course, leg, price)

@@ -3,7 +3,7 @@
 import ./band { Band, supply }
 import ./calendar
 import ./layer { Layer }
-import ./paces { Course, Scout, floats_are_exact }
+import ./paces { Course, Scout }
 import ./prices
 import ./race { Joules, Race, Seconds }
 import ./replay { Row, State, is_sound }
@@ -23,10 +23,9 @@ pub fn plan(race: Race) -> List<Row> {
 
   // No sound plan finishes sooner, or as soon with more charge, and a race that has one isn't
   // refused.
-  // - The float watts are only tested.
-  // - A call that panics, as it does if the replay differs, isn't covered.
+  // A call that panics, as it does if the replay differs, isn't covered.
   claim every other: List<Row> {
-    if floats_are_exact() and is_sound(race, other) {
+    if is_sound(race, other) {
       succeeds and not beats(finish_of(race, other), finish_of(race, result))
     }
   }
@@ -63,9 +62,7 @@ spec fn has_no_plan(race: Race) -> Bool {
 data Route { seconds: List<Seconds>, charges: List<u32>, finish: State }
 
 fn best_route(race: Race) -> Route {
-  claim if floats_are_exact() {
-    if succeeds { is_unbeaten(race, result.finish) } else { has_no_plan(race) }
-  }
+  claim if succeeds { is_unbeaten(race, result.finish) } else { has_no_plan(race) }
 
   band = Band.new(race)
   fastest = race.legs.sum(leg => race.fewest_ticks(leg))
@@ -85,7 +82,7 @@ fn best_route(race: Race) -> Route {
 // nothing that it leaves out could finish sooner. A cell that's kept has the same charge as in the
 // whole table, and so does every cell that it could come from, so the plan is the same too.
 fn search(course: Course, first_slack: Size) -> Route {
-  spec is_usual = floats_are_exact() and is_laid_out(course)
+  spec is_usual = is_laid_out(course)
   claim if is_usual {
     if succeeds { is_unbeaten(course.race, result.finish) } else { has_no_plan(course.race) }
   }
@@ -114,7 +111,7 @@ const wide_slack = 10_000
 // The table is cut into spans of about √n legs, and only the layer that begins each span is saved.
 // A leg in which the price changes is a span of its own. Returns none if the slack is too little.
 fn fill_table(course: Course, slack: Size) -> Route? {
-  spec is_usual = floats_are_exact() and is_laid_out(course)
+  spec is_usual = is_laid_out(course)
   claim if is_usual and fails { has_no_plan(course.race) }
   claim if is_usual and succeeds and result is some(route) {
     is_unbeaten(course.race, route.finish)
@@ -196,7 +193,7 @@ fn is_too_late(course: Course, layer: Layer) -> Bool {
 // Whether the legs from `from` up to `to` can't be done in time even with a full battery, whenever
 // the car sets out on them. More charge is never worse, so then there's no plan.
 fn is_impassable(course: Course, from: Size, to: Size) -> Bool {
-  spec is_usual = floats_are_exact() and is_laid_out(course)
+  spec is_usual = is_laid_out(course)
   claim if is_usual and result { has_no_plan(course.race) }
 
   // Nothing is left out, so any one price will do.

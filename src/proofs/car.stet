@@ -1,0 +1,186 @@
+// Why the floats give the exact watts. Each float is shadowed by a fixed-point number, which is
+// near both to it and to the exact fraction.
+part of car
+
+// The forces are in units of 0.0000001 N.
+spec data Drive { meters: Int, seconds: Int, road: Int, drag: Int }
+  where 1 <= meters <= max_meters
+    and 1 <= seconds <= 1 << 26
+    and 3 * meters <= 250 * seconds
+    and -250_000_000_000 <= road <= 300_000_000_000
+    and 0 <= drag <= 30_000_000
+
+// These have 46, 40, 13 and 7 bits after the point.
+spec fn Drive.speed(self) -> Int {
+  claim 0 <= result <= 84 << 46
+
+  (@meters << 46) / @seconds
+}
+
+spec fn Drive.square(self) -> Int {
+  claim 0 <= result <= 7056 << 40
+
+  (@speed() * @speed()).floor_div(1 << 52)
+}
+
+spec fn Drive.force(self) -> Int {
+  claim result.abs() <= 520_000_000_000 << 13
+
+  (@road << 13) + (@drag * @square()).floor_div(1 << 27)
+}
+
+spec fn Drive.wheels(self) -> Int {
+  claim result.abs() <= 44_000_000_000_000 << 7
+
+  (@force() * @speed()).floor_div(1 << 52)
+}
+
+// Whether `number` is within `error` of a fraction.
+spec fn is_near(number: Int, top: Int, bottom: Int, error: Int) -> Bool {
+  bottom > 0 and -error * bottom <= number * bottom - top <= error * bottom
+}
+
+proof fn small_product(a: Int, b: Int, most_a: Int, most_b: Int) {
+  require -most_a <= a <= most_a, -most_b <= b <= most_b
+  claim -most_a * most_b <= a * b <= most_a * most_b
+}
+
+// The second factor is a speed.
+proof fn near_product(drive: Drive, a: Int, top: Int, bottom: Int, error: Int, product: Int) {
+  require is_near(a, top, bottom, error), 0 <= error <= 3, a.abs() <= 1 << 53
+  require product == (a * drive.speed()).floor_div(1 << 52)
+  claim is_near(product << 52, top * (drive.meters << 46), bottom * drive.seconds, 8 << 52)
+
+  (b, s) = (drive.speed(), drive.seconds)
+  (a_off, b_off) = (a * bottom - top, b * s - (drive.meters << 46))
+  prove -s <= b_off <= s and 0 <= drive.meters << 46 <= (84 << 46) * s
+  prove -3 * bottom <= a_off <= 3 * bottom
+  small_product(a, bottom, 1 << 53, bottom)
+  small_product(a * bottom, b_off, (1 << 53) * bottom, s)
+  small_product(a_off, drive.meters << 46, 3 * bottom, (84 << 46) * s)
+  small_product((product << 52) - a * b, bottom * s, 1 << 52, bottom * s)
+}
+
+proof fn wheels_are_near(drive: Drive) {
+  spec (m, s) = (drive.meters, drive.seconds)
+  claim is_near(drive.wheels(), (drive.road * s * s + drive.drag * m * m) * m * 128, s * s * s, 8)
+
+  prove is_near(drive.speed(), m << 46, s, 1)
+  near_product(drive, drive.speed(), m << 46, s, 1, drive.square())
+  prove is_near(drive.square(), (m * m) << 40, s * s, 8)
+  small_product(drive.drag, drive.square() * s * s - ((m * m) << 40), 30_000_000, 8 * s * s)
+  small_product(
+    ((drive.force() - (drive.road << 13)) << 27) - drive.drag * drive.square(),
+    s * s,
+    1 << 27,
+    s * s,
+  )
+  force = (drive.road * s * s + drive.drag * m * m) << 13
+  prove is_near(drive.force(), force, s * s, 3)
+  near_product(drive, drive.force(), force, s * s, 3, drive.wheels())
+}
+
+// Whether a float is within `error` of a fixed-point number, which is in units of `1 / one`.
+spec fn is_shadow(number: Int, one: Int, float: F64, error: F64) -> Bool {
+  number.abs() < 1 << 53 and 1 <= one <= 1 << 46 and (float - F64(number) / F64(one)).abs() <= error
+}
+
+proof fn speed_shadow(m: Int, s: Int, speed: Int) {
+  require 1 <= m <= max_meters, 1 <= s <= 1 << 26, 3 * m <= 250 * s, 0 <= speed <= 84 << 46
+  require speed * s <= m << 46 < (speed + 1) * s
+  claim is_shadow(speed, 1 << 46, F64(m) / F64(s), 1e-13)
+}
+
+proof fn square_shadow(float: F64, speed: Int, square: Int) {
+  require 0 <= speed <= 84 << 46, is_shadow(speed, 1 << 46, float, 1e-13), 0 <= square <= 7056 << 40
+  require square << 52 <= speed * speed < (square + 1) << 52
+  claim is_shadow(square, 1 << 40, float * float, 5e-11)
+}
+
+proof fn force_shadow(float: F64, square: Int, road: Int, drag: Int, force: Int) {
+  require 0 <= square <= 7056 << 40, is_shadow(square, 1 << 40, float, 5e-11)
+  require road.abs() <= 300_000_000_000,
+    0 <= drag <= 30_000_000,
+    force.abs() <= 520_000_000_000 << 13
+  require (force - (road << 13)) << 27 <= drag * square < (force - (road << 13) + 1) << 27
+  claim is_shadow(force, 1 << 13, F64(road) + F64(drag) * float, 0.004)
+}
+
+proof fn wheels_shadow(force_float: F64, force: Int, speed_float: F64, speed: Int, wheels: Int) {
+  require force.abs() <= 520_000_000_000 << 13, is_shadow(force, 1 << 13, force_float, 0.004)
+  require 0 <= speed <= 84 << 46, is_shadow(speed, 1 << 46, speed_float, 1e-13)
+  require wheels.abs() <= 44_000_000_000_000 << 7,
+    wheels << 52 <= force * speed < (wheels + 1) << 52
+  claim is_shadow(wheels, 1 << 7, force_float * speed_float, 1.0)
+}
+
+proof fn motor_rounds(float: F64, wheels: Int, efficiency: Int, watts: i32) {
+  require wheels.abs() <= 44_000_000_000_000 << 7, is_shadow(wheels, 1 << 7, float, 1.0)
+  require 100 <= efficiency <= 1000, float >= 0.0
+  require is_surely_rounded(watts, float * (1e-4 / F64(efficiency)))
+
+  spec watt = 1_280_000 * efficiency
+  claim watts >= 1 and (watts - 1) * watt + 8 < wheels < watts * watt - 8
+}
+
+proof fn brakes_round(float: F64, wheels: Int, efficiency: Int, watts: i32) {
+  require wheels.abs() <= 44_000_000_000_000 << 7, is_shadow(wheels, 1 << 7, float, 1.0)
+  require 0 <= efficiency <= 1000, not (float >= 0.0)
+  require is_surely_rounded(watts, float * (F64(efficiency) * 1e-10))
+
+  spec watt = 1_280_000_000_000
+  claim watts <= 0 and (watts - 1) * watt + 8000 < wheels * efficiency < watts * watt - 8000
+}
+
+// A whole number of watts that's clear of the shadow's error is the one that the integers give.
+proof fn rounds_exactly(car: Car, grade: Grade, drive: Drive, watts: Int) {
+  require drive.road == car.mass * gravity * (car.rolling_resistance + 10 * grade)
+  require drive.drag == half_air_density * car.drag_area
+
+  spec gain = if watts >= 1 { 1000 } else { car.regen_efficiency }
+  spec watt = 1_280_000_000 * if watts >= 1 { car.motor_efficiency } else { 1000 }
+
+  require (watts - 1) * watt + 8000 < drive.wheels() * gain < watts * watt - 8000
+
+  claim car.driving_watts(drive.meters, grade, drive.seconds) == watts + car.electronics
+
+  (m, s) = (drive.meters, drive.seconds)
+  work = (drive.road * s * s + drive.drag * m * m) * m
+  wheels_are_near(drive)
+  clear_of_error(drive.wheels(), work * 128, s * s * s, gain, (watts - 1) * watt, watts * watt)
+  prove (work >= 0) == (watts >= 1) by {
+    prove watt * s * s * s > 0
+    if watts >= 1 {
+      mul_monotonic(0, watts - 1, watt * s * s * s)
+    } else {
+      mul_monotonic(watts, 0, watt * s * s * s)
+    }
+  }
+
+  power = exact_power(car, m, grade, s)
+  prove power.watts == work * gain and power.divisor * 128 == watt * s * s * s
+  rounds_one_way(
+    power.watts,
+    power.divisor,
+    watts,
+    car.driving_watts(m, grade, s) - car.electronics,
+  )
+}
+
+proof fn clear_of_error(number: Int, top: Int, bottom: Int, gain: Int, low: Int, high: Int) {
+  require is_near(number, top, bottom, 8),
+    0 <= gain <= 1000,
+    low + 8000 < number * gain < high - 8000
+  claim low * bottom < top * gain < high * bottom
+
+  small_product(number * bottom - top, gain, 8 * bottom, 1000)
+  mul_monotonic(low + 8001, number * gain, bottom)
+  mul_monotonic(number * gain, high - 8001, bottom)
+}
+
+proof fn rounds_one_way(top: Int, bottom: Int, one: Int, other: Int) {
+  require bottom > 0,
+    (one - 1) * bottom < top <= one * bottom,
+    (other - 1) * bottom < top <= other * bottom
+  claim one == other
+}
