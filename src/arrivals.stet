@@ -72,7 +72,8 @@ pub spec fn Arrivals.are_beaten(self, paces: [Pace], costs: [Int]) -> Bool {
 // A cost that's beyond one of them may be anywhere beyond it.
 pub simd fn Arrivals.least_costs(self, paces: [Pace], edit best: [Int]) {
   require best.size == @when_empty.size
-  claim if @takes(paces) { @are_beaten(paces, best) }
+  proved require @takes(paces)
+  claim @are_beaten(paces, best)
 
   simd512.enable()
   for i in 0..best.size { best[i] = @when_empty[i] +% 1 }
@@ -84,11 +85,11 @@ pub simd fn Arrivals.least_costs(self, paces: [Pace], edit best: [Int]) {
 // The starts are often close to a line. This tries the pace that would be best if they were on it,
 // and returns the range of those that could still do better, which is usually tiny.
 inline fn Arrivals.sift(self, paces: [Pace], edit best: [Int]) -> (Size, Size) {
-  spec is_usual = @takes(paces) and @is_partial(old best)
-  claim if is_usual { @is_partial(best) }
+  proved require @takes(paces) and @is_partial(best)
+  claim @is_partial(best)
   claim every at in 0..paces.size {
     every i in 0..best.size {
-      if is_usual and not result.0 <= at < result.1 { @is_beaten(paces[at], i, best[i]) }
+      if not result.0 <= at < result.1 { @is_beaten(paces[at], i, best[i]) }
     }
   }
 
@@ -102,12 +103,10 @@ inline fn Arrivals.sift(self, paces: [Pace], edit best: [Int]) -> (Size, Size) {
   // With the line taken off, no start is below `low`, and no arrival so far is above `high`.
   var low = no_limit, high = -no_limit, line = 0
   for at, start in @starts {
-    invariant if is_usual { line == slope * at and -no_limit <= low <= no_limit }
-    invariant every done in 0..at {
-      if is_usual { low <= @starts[done] - slope * done }
-    }
+    invariant line == slope * at and -no_limit <= low <= no_limit
+    invariant every done in 0..at { low <= @starts[done] - slope * done }
 
-    proof if is_usual {
+    proof {
       is_small_tilt(slope, at)
       is_small_tilt(slope, at + 1)
     }
@@ -118,17 +117,13 @@ inline fn Arrivals.sift(self, paces: [Pace], edit best: [Int]) -> (Size, Size) {
 
   line = slope * (@first - @origin)
   spec offset = @first - @origin
-  prove if is_usual { @has_pace(paces[likeliest]) }
+  prove @has_pace(paces[likeliest])
   for i, cost in best {
-    invariant if is_usual {
-      line == slope * (offset + i) and -no_limit <= high <= no_limit
-    }
+    invariant line == slope * (offset + i) and -no_limit <= high <= no_limit
 
-    invariant every done in 0..i {
-      if is_usual { high >= best[done] - slope * (offset + done) }
-    }
+    invariant every done in 0..i { high >= best[done] - slope * (offset + done) }
 
-    proof if is_usual {
+    proof {
       is_small_tilt(slope, offset + i)
       is_small_tilt(slope, offset + i + 1)
     }
@@ -140,7 +135,7 @@ inline fn Arrivals.sift(self, paces: [Pace], edit best: [Int]) -> (Size, Size) {
   too_dear = high - low
   prove every pace in paces {
     every i in 0..best.size {
-      if is_usual and tilted(pace, slope) >= too_dear { @is_beaten(pace, i, best[i]) }
+      if tilted(pace, slope) >= too_dear { @is_beaten(pace, i, best[i]) }
     }
   } by {
     costs_at_least(self, pace, i)
@@ -164,8 +159,8 @@ inline fn tilted(pace: Pace, slope: Slope) -> Int {
 
 // The more hopeful half goes first, and then the other often has no hope left.
 simd fn Arrivals.try_halves(self, paces: [Pace], edit best: [Int]) {
-  spec is_usual = @takes(paces) and @is_partial(old best)
-  claim if is_usual { @improves(old best, best) and @are_beaten(paces, best) }
+  proved require @takes(paces) and @is_partial(best)
+  claim @improves(old best, best) and @are_beaten(paces, best)
 
   simd512.enable()
   if paces.size <= few_paces {
@@ -175,7 +170,7 @@ simd fn Arrivals.try_halves(self, paces: [Pace], edit best: [Int]) {
 
   (fast, slow) = (paces[..paces.size / 2], paces[paces.size / 2..])
   (fast_hopes, slow_hopes) = (@hopes(fast), @hopes(slow))
-  prove if is_usual { @takes(fast) and @takes(slow) }
+  prove @takes(fast) and @takes(slow)
   slow_saving = saving(best, slow_hopes)
   if saving(best, fast_hopes) > slow_saving {
     @try_halves(fast, edit best)
@@ -185,7 +180,7 @@ simd fn Arrivals.try_halves(self, paces: [Pace], edit best: [Int]) {
     if saving(best, fast_hopes) > 0 { @try_halves(fast, edit best) }
   }
 
-  prove if is_usual { @are_beaten(fast, best) and @are_beaten(slow, best) }
+  prove @are_beaten(fast, best) and @are_beaten(slow, best)
   prove every at in 0..paces.size {
     paces[at] == if at < fast.size { fast[at] } else { slow[at - fast.size] }
   }
@@ -193,24 +188,20 @@ simd fn Arrivals.try_halves(self, paces: [Pace], edit best: [Int]) {
 
 simd fn Arrivals.try_each(self, paces: [Pace], edit best: [Int]) {
   require best.size == @when_empty.size
-  spec is_usual = @takes(paces) and @is_partial(old best)
-  claim if is_usual { @improves(old best, best) and @are_beaten(paces, best) }
+  proved require @takes(paces) and @is_partial(best)
+  claim @improves(old best, best) and @are_beaten(paces, best)
 
   simd512.enable()
   var scratch = [0; chunk_size]
   edit costs = scratch[..best.size]
   for at, pace in reverse paces {
-    invariant costs.size == best.size and if is_usual { @improves(old best, best) }
+    invariant costs.size == best.size and @improves(old best, best)
     invariant every done in at..paces.size {
-      every i in 0..best.size {
-        if is_usual { @is_beaten(paces[done], i, best[i]) }
-      }
+      every i in 0..best.size { @is_beaten(paces[done], i, best[i]) }
     }
 
     starts = @starts[@first - pace.ticks - @origin..][..best.size]
-    prove every i in 0..best.size {
-      if is_usual { @plain_cost(pace, i) >= starts[i] + pace.cost }
-    } by {
+    prove every i in 0..best.size { @plain_cost(pace, i) >= starts[i] + pace.cost } by {
       costs_at_least(self, pace, i)
     }
 
@@ -218,9 +209,7 @@ simd fn Arrivals.try_each(self, paces: [Pace], edit best: [Int]) {
     costs.copy_from(starts)
     @pass_hazards(pace.ticks, pace.watts, edit costs)
     prove every i in 0..best.size {
-      if is_usual {
-        lowest_start <= costs[i] <= impossible and @plain_cost(pace, i) >= costs[i] + pace.cost
-      }
+      lowest_start <= costs[i] <= impossible and @plain_cost(pace, i) >= costs[i] + pace.cost
     } by {
       unfold @plain_cost(pace, i)
     }
@@ -230,9 +219,7 @@ simd fn Arrivals.try_each(self, paces: [Pace], edit best: [Int]) {
       invariant best.size == before.size
         and every later in i..best.size { best[later] == before[later] }
       invariant every done in 0..i {
-        if is_usual {
-          unbeatable <= best[done] <= min(before[done], costs[done] + pace.cost)
-        }
+        unbeatable <= best[done] <= min(before[done], costs[done] + pace.cost)
       }
 
       cost = costs[i] +% pace.cost
@@ -253,11 +240,9 @@ inline fn saving(best: [Int], costs: [Int], added: Int = 0) -> Int {
 
 // For each tick, a cost that none of these two or more paces can beat.
 simd fn Arrivals.hopes(self, paces: [Pace]) -> List<Int> {
-  spec is_usual = @takes(paces)
-  claim if is_usual { @are_beaten(paces, result) }
-  claim every i in 0..@when_empty.size {
-    if is_usual { result[i] >= @when_empty[i] - @room }
-  }
+  proved require @takes(paces)
+  claim @are_beaten(paces, result)
+  claim every i in 0..@when_empty.size { result[i] >= @when_empty[i] - @room }
 
   simd512.enable()
 
@@ -267,7 +252,7 @@ simd fn Arrivals.hopes(self, paces: [Pace]) -> List<Int> {
   slope = slope_of(slowest.cost - fastest.cost, span)
   var least = no_limit, low_watts: Watts = fastest.watts, high_watts: Watts = fastest.watts
   for at, pace in paces {
-    invariant if is_usual { least >= -(1 << 59) }
+    invariant least >= -(1 << 59)
     invariant every done in 0..at {
       least <= tilted(paces[done], slope) and low_watts <= paces[done].watts <= high_watts
     }
@@ -280,9 +265,7 @@ simd fn Arrivals.hopes(self, paces: [Pace]) -> List<Int> {
   starts = @starts[@first - slowest.ticks - @origin..][..@when_empty.size + span]
   var hopes = least_of_each_run(starts, span + 1, slope)
 
-  prove every i in 0..hopes.size {
-    if is_usual { -impossible <= hopes[i] + base <= 2 * impossible }
-  } by {
+  prove every i in 0..hopes.size { -impossible <= hopes[i] + base <= 2 * impossible } by {
     is_small_tilt(slope, fastest.ticks)
     prove least <= tilted(fastest, slope)
       and hopes[i] <= starts[i + span] + slope * (i + span - (i + span))
@@ -290,9 +273,7 @@ simd fn Arrivals.hopes(self, paces: [Pace]) -> List<Int> {
 
   prove every pace in paces {
     every i in 0..hopes.size {
-      if is_usual {
-        hopes[i] + base <= @starts[@first - pace.ticks - @origin + i] + pace.cost
-      }
+      hopes[i] + base <= @starts[@first - pace.ticks - @origin + i] + pace.cost
     }
   } by {
     at = i + slowest.ticks - pace.ticks
@@ -306,19 +287,17 @@ simd fn Arrivals.hopes(self, paces: [Pace]) -> List<Int> {
   (at_high, at_low) = ((high_watts + @price) * seconds, (low_watts + @price) * seconds)
   var under_way = List.filled(hopes.size, 0)
   for i in 0..hopes.size { under_way[i] = hopes[i] +% base -% at_high }
-  proof if is_usual {
+  proof {
     is_small_product(high_watts + @price, seconds)
     is_small_product(low_watts + @price, seconds)
   }
 
-  prove every i in 0..hopes.size {
-    if is_usual { under_way[i] == hopes[i] + base - at_high }
-  }
+  prove every i in 0..hopes.size { under_way[i] == hopes[i] + base - at_high }
 
   @pass_hazards(fastest.ticks, low_watts, edit under_way)
   prove every pace in paces {
     every i in 0..hopes.size {
-      if is_usual and @plain_cost(pace, i) <= @when_empty[i] {
+      if @plain_cost(pace, i) <= @when_empty[i] {
         max(max(hopes[i] +% base, under_way[i] +% at_low), @when_empty[i] - @room)
           <= @plain_cost(pace, i)
       }
@@ -347,11 +326,9 @@ simd fn Arrivals.hopes(self, paces: [Pace]) -> List<Int> {
 // The least of each `length` neighboring costs, with `slope` added for each place that a cost is
 // before the last of them.
 inline fn least_of_each_run(costs: [Int], length: Size, slope: Slope) -> List<Int> {
-  spec is_usual = are_starts(costs)
+  proved require are_starts(costs)
   claim result.size == costs.size - length + 1
-  claim every run in 0..result.size {
-    if is_usual { is_under_run(result[run], costs, run, length, slope) }
-  }
+  claim every run in 0..result.size { is_under_run(result[run], costs, run, length, slope) }
 
   var out = List.filled(costs.size - length + 1, 0)
 
@@ -360,15 +337,13 @@ inline fn least_of_each_run(costs: [Int], length: Size, slope: Slope) -> List<In
   while at < out.size {
     invariant out.size == costs.size - length + 1
     invariant every run in 0..min(at, out.size) {
-      if is_usual { is_under_run(out[run], costs, run, length, slope) }
+      is_under_run(out[run], costs, run, length, slope)
     }
 
     end = min(at + length, out.size)
     (early, late) = (costs[at..][..length], costs[at + length - 1..][..end - at])
     least_of_runs(early, late, slope, edit out[at..end])
-    prove every run in at..end {
-      if is_usual { is_under_run(out[run], costs, run, length, slope) }
-    } by {
+    prove every run in at..end { is_under_run(out[run], costs, run, length, slope) } by {
       joins_parts(costs, at, length, slope, early, late, run - at, out[run])
     }
 
@@ -381,31 +356,25 @@ inline fn least_of_each_run(costs: [Int], length: Size, slope: Slope) -> List<In
 // The last of `early` is the first of `late`.
 inline fn least_of_runs(early: [Int], late: [Int], slope: Slope, edit runs: [Int]) {
   require runs.size == late.size <= early.size
-  spec is_usual = are_starts(early) and are_starts(late)
-  claim every run in 0..runs.size {
-    if is_usual { is_under_parts(runs[run], early, late, run, slope) }
-  }
+  proved require are_starts(early) and are_starts(late)
+  claim every run in 0..runs.size { is_under_parts(runs[run], early, late, run, slope) }
 
   length = early.size
   var least = impossible
   for i in runs.size..length {
-    invariant if is_usual { is_under_early(least, early, i, runs.size, slope) }
+    invariant is_under_early(least, early, i, runs.size, slope)
 
-    proof if is_usual { is_small_tilt(slope, length - 1 - i) }
+    proof is_small_tilt(slope, length - 1 - i)
     least = min(least, early[i] +% slope *% (length - 1 - i))
   }
 
   var added = slope * (length - runs.size)
   for i in reverse 0..runs.size {
-    invariant if is_usual {
-      added == slope * (length - i) and is_under_early(least, early, length, i, slope)
-    }
+    invariant added == slope * (length - i) and is_under_early(least, early, length, i, slope)
 
-    invariant every run in i..runs.size {
-      if is_usual { is_under_early(runs[run], early, length, run, slope) }
-    }
+    invariant every run in i..runs.size { is_under_early(runs[run], early, length, run, slope) }
 
-    proof if is_usual {
+    proof {
       is_small_tilt(slope, length - 1 - i)
       is_small_tilt(slope, length - i)
     }
@@ -417,23 +386,15 @@ inline fn least_of_runs(early: [Int], late: [Int], slope: Slope, edit runs: [Int
 
   (least, added) = (impossible, 0)
   for i in 0..runs.size {
-    invariant if is_usual {
-      added == slope * i and lowest_start - (1 << 58) <= least <= impossible
-    }
+    invariant added == slope * i and lowest_start - (1 << 58) <= least <= impossible
 
-    invariant every at in 0..i {
-      if is_usual { least <= late[at] - slope * at }
-    }
+    invariant every at in 0..i { least <= late[at] - slope * at }
 
-    invariant every run in i..runs.size {
-      if is_usual { is_under_early(runs[run], early, length, run, slope) }
-    }
+    invariant every run in i..runs.size { is_under_early(runs[run], early, length, run, slope) }
 
-    invariant every run in 0..i {
-      if is_usual { is_under_parts(runs[run], early, late, run, slope) }
-    }
+    invariant every run in 0..i { is_under_parts(runs[run], early, late, run, slope) }
 
-    proof if is_usual {
+    proof {
       is_small_tilt(slope, i)
       is_small_tilt(slope, i + 1)
     }
@@ -448,9 +409,9 @@ inline fn least_of_runs(early: [Int], late: [Int], slope: Slope, edit runs: [Int
 // lose at this draw. Those that would dip below the reserve become impossible.
 inline fn Arrivals.pass_hazards(self, ticks: Size, watts: Watts, edit costs: [Int]) {
   spec starts = old costs
-  spec is_usual = @is_in_range() and ticks * @tick <= 1 << 26 and starts.size <= chunk_size
+  proved require @is_in_range() and ticks * @tick <= 1 << 26 and costs.size <= chunk_size
   claim every i in 0..costs.size {
-    if is_usual and starts[i] <= impossible {
+    if starts[i] <= impossible {
       starts[i] <= costs[i] <= min(@passed(@hazards.size, ticks, watts, i, starts[i]), impossible)
     }
   }
@@ -466,20 +427,18 @@ inline fn Arrivals.pass_hazards(self, ticks: Size, watts: Watts, edit costs: [In
   }
 
   for at, hazard in @hazards {
-    invariant if is_usual {
-      (low == -no_limit and high == no_limit)
-        or (-(1 << 56) <= low <= 1 << 56 and -no_limit <= high <= 1 << 56)
-    }
+    invariant (low == -no_limit and high == no_limit)
+      or (-(1 << 56) <= low <= 1 << 56 and -no_limit <= high <= 1 << 56)
 
     invariant costs.size == starts.size and every i in 0..costs.size {
-      if is_usual and starts[i] <= impossible {
+      if starts[i] <= impossible {
         starts[i] <= costs[i] <= impossible
           and pending(costs[i], low, high, slope * i) <= @passed(at, ticks, watts, i, starts[i])
       }
     }
 
     prove every i in 0..costs.size {
-      if is_usual and starts[i] <= impossible {
+      if starts[i] <= impossible {
         -(1 << 55) <= @most_for(hazard, first + i, watts) <= 1 << 55
           and @passed(at, ticks, watts, i, starts[i]) <= impossible
       }
@@ -495,7 +454,7 @@ inline fn Arrivals.pass_hazards(self, ticks: Size, watts: Watts, edit costs: [In
     (from, to) = (max(hazard.next_tick - ticks, first), min(hazard.next_tick, end))
     if from >= to { continue }
     most = hazard.most - watts * hazard.second + slope * from
-    proof if is_usual {
+    proof {
       lane_is_in_range(self, ticks, from - first)
       most_is_in_range(self, at, from, watts)
     }
@@ -516,28 +475,24 @@ inline fn Arrivals.pass_hazards(self, ticks: Size, watts: Watts, edit costs: [In
 // A cost that's above `high` becomes impossible, and any other is raised to at least `low`. Those
 // are the first cost's limits, and both rise by `slope` for each of the others.
 inline fn confine(edit costs: [Int], low: Int, high: Int, slope: Int) {
-  spec is_usual = (old costs).size <= chunk_size
+  proved require costs.size <= chunk_size
     and -(1 << 40) <= slope <= 1 << 40
     and -no_limit <= low <= no_limit
     and -no_limit <= high <= no_limit
   claim every i in 0..costs.size {
-    if is_usual {
-      costs[i] == confined((old costs)[i], low + slope * i, high + slope * i)
-    }
+    costs[i] == confined((old costs)[i], low + slope * i, high + slope * i)
   }
 
   var most = high
   depth = high - low
   for i, edit cost in costs {
-    invariant if is_usual { most == high + slope * i }
+    invariant most == high + slope * i
     invariant every later in i..costs.size { costs[later] == (old costs)[later] }
     invariant every done in 0..i {
-      if is_usual {
-        costs[done] == confined((old costs)[done], low + slope * done, high + slope * done)
-      }
+      costs[done] == confined((old costs)[done], low + slope * done, high + slope * done)
     }
 
-    proof if is_usual {
+    proof {
       is_small_rise(slope, i)
       is_small_rise(slope, i + 1)
     }

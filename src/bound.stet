@@ -19,7 +19,7 @@ pub type Cost = Int where -(1 << 58) <= it <= no_limit + (1 << 58)
 // The costs of the states that are kept are from `least` up to, but not including, `limit`.
 pub data Bound { stretch: Size, price: Price, least: Cost, limit: Cost }
 
-pub spec fn Bound.is_for(self, course: Course) -> Bool {
+pub fn Bound.is_for(self, course: Course) -> Bool {
   @stretch < course.stretches.size and @price == course.stretches[@stretch].price
 }
 
@@ -75,14 +75,12 @@ pub fn Bound.after(
   edit scout: Scout,
   edit paces: List<Pace>,
 ) -> Bound {
-  spec is_usual = (old scout).is_for(course) and @is_for(course)
-  claim if is_usual {
-    scout.is_for(course) and @leads_to(result, course, course.race.legs[index], paces)
-  }
+  proved require scout.is_for(course) and @is_for(course)
+  claim scout.is_for(course) and @leads_to(result, course, course.race.legs[index], paces)
 
   // At a steady price, both costs rise by what the cheapest pace adds.
   spec rise = result.limit - @limit
-  claim if is_usual and result.stretch == @stretch {
+  claim if result.stretch == @stretch {
     result.least == @least + rise
       and (every pace in paces { pace.cost >= rise })
       and every run: Run {
@@ -104,15 +102,13 @@ pub fn Bound.after(
   }
 
   spec leg = course.race.legs[index]
-  prove every pace in paces {
-    if is_usual { pace.cost >= cheapest }
-  } by {
+  prove every pace in paces { pace.cost >= cheapest } by {
     unfold course.has_pace(leg, @price, pace)
     prove course.is_dealt_with(leg, @price, cheapest, @gap(), paces, pace.ticks)
   }
 
   prove every run: Run {
-    if is_usual and course.has_run(leg, run) {
+    if course.has_run(leg, run) {
       run.last_cost(course.band, @price)
         >= run.first_cost(@price) + cheapest + if lists(paces, run.ticks) { 0 } else { @gap() }
     }
@@ -137,10 +133,8 @@ fn Bound.after_new_prices(
 ) -> Bound {
   proved require @stretch + 1 < course.stretches.size
   claim result.stretch > @stretch
-  spec is_usual = (old scout).is_for(course) and @is_for(course)
-  claim if is_usual {
-    scout.is_for(course) and @leads_to(result, course, course.race.legs[index], paces)
-  }
+  proved require scout.is_for(course) and @is_for(course)
+  claim scout.is_for(course) and @leads_to(result, course, course.race.legs[index], paces)
 
   last = course.stretches
     .partition_point(stretch => stretch.end <= (index + 1) * whole)
@@ -151,15 +145,11 @@ fn Bound.after_new_prices(
 
   fast = scout.cheap_paces(course, index, @stretch + highest, @gap(), edit paces)
   fewest = paces[0].ticks
-  proof if is_usual {
-    unlisted_paces(course, leg, stretches[highest].price, fast, @gap(), paces)
-  }
+  proof unlisted_paces(course, leg, stretches[highest].price, fast, @gap(), paces)
 
   slow = scout.cheap_paces(course, index, @stretch + lowest, @gap(), edit paces)
   most = paces[paces.size - 1].ticks
-  proof if is_usual {
-    unlisted_paces(course, leg, stretches[lowest].price, slow, @gap(), paces)
-  }
+  proof unlisted_paces(course, leg, stretches[lowest].price, slow, @gap(), paces)
 
   // Any slower pace costs at least the gap more than `slow` at the lowest price, and a higher price
   // only adds to that. The same goes for a faster pace and a lower price. They count only if the
@@ -170,9 +160,7 @@ fn Bound.after_new_prices(
     too_slow = Outlay.costing(slow + @gap(), stretches[lowest].price, (most + 1) * tick)
     limit = least_after(course, index, stretches, @least, too_slow)
     prove every run: Run {
-      if is_usual and course.has_run(leg, run) and run.ticks > most {
-        too_slow.is_under(stretches, run)
-      }
+      if course.has_run(leg, run) and run.ticks > most { too_slow.is_under(stretches, run) }
     } by {
       costs_more(course, leg, stretches, run, stretches[lowest].price, too_slow)
     }
@@ -182,9 +170,7 @@ fn Bound.after_new_prices(
     too_fast = Outlay.costing(fast + @gap(), stretches[highest].price, (fewest - 1) * tick)
     limit = min(limit, least_after(course, index, stretches, @least, too_fast))
     prove every run: Run {
-      if is_usual and course.has_run(leg, run) and run.ticks < fewest {
-        too_fast.is_under(stretches, run)
-      }
+      if course.has_run(leg, run) and run.ticks < fewest { too_fast.is_under(stretches, run) }
     } by {
       costs_more(course, leg, stretches, run, stretches[highest].price, too_fast)
     }
@@ -193,11 +179,11 @@ fn Bound.after_new_prices(
   spec new_price = course.stretches[last].price
   paces.clear()
   for ticks in fewest..most + 1 {
-    invariant if is_usual { course.has_paces(leg, @price, paces) }
+    invariant course.has_paces(leg, @price, paces)
     invariant paces.size == ticks - fewest
       and every at in 0..paces.size { paces[at].ticks == fewest + at }
     invariant every run: Run {
-      if is_usual and course.has_run(leg, run) and run.first_cost(@price) >= @least {
+      if course.has_run(leg, run) and run.first_cost(@price) >= @least {
         run.last_cost(course.band, new_price) >= limit
           or (fewest <= run.ticks <= most
             and (run.ticks >= ticks or run.first_cost(@price) < @limit))
@@ -207,7 +193,7 @@ fn Bound.after_new_prices(
     pace = pace_of(race, leg, ticks, @price)
     outlay = Outlay.costing(pace.cost, @price, ticks * tick)
     limit = min(limit, least_after(course, index, stretches, @limit, outlay))
-    proof if is_usual {
+    proof {
       unfold course.cost(leg, ticks, @price)
       unfold course.has_pace(leg, @price, pace)
       own_outlay(course, leg, stretches, @price, pace)
@@ -219,11 +205,10 @@ fn Bound.after_new_prices(
   var least = limit
   tried = paces.take()
   for at, pace in tried {
-    invariant least <= limit and if is_usual { course.has_paces(leg, @price, paces) }
+    invariant least <= limit and course.has_paces(leg, @price, paces)
     invariant every kept in paces { kept.ticks < fewest + at }
     invariant every run: Run {
-      if is_usual
-          and course.has_run(leg, run)
+      if course.has_run(leg, run)
           and run.first_cost(@price) >= @least
           and fewest <= run.ticks < fewest + at {
         run.last_cost(course.band, new_price) >= if lists(paces, run.ticks) { least } else { limit }
@@ -232,7 +217,7 @@ fn Bound.after_new_prices(
 
     outlay = Outlay.costing(pace.cost, @price, pace.ticks * tick)
     cost = least_after(course, index, stretches, @least, outlay)
-    proof if is_usual { own_outlay(course, leg, stretches, @price, pace) }
+    proof own_outlay(course, leg, stretches, @price, pace)
     least = min(least, cost)
     if cost < limit { paces.push(pace) }
   }

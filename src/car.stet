@@ -86,8 +86,8 @@ pub spec fn exact_power(car: Car, meters: Int, grade: Int, seconds: Int) -> Powe
 // less than a millionth of a watt, so they round the same way unless they're very near a whole
 // number.
 pub inline fn Car.quick_watts(self, meters: Meters, grade: Grade, seconds: i32) -> (Int, Bool) {
-  spec is_usual = 1 <= seconds <= 1 << 26 and meters * 3600 <= max_speed * 1000 * seconds
-  claim if is_usual and result.1 { result.0 == @driving_watts(meters, grade, seconds) }
+  spec is_lawful = 1 <= seconds <= 1 << 26 and meters * 3600 <= max_speed * 1000 * seconds
+  claim if is_lawful and result.1 { result.0 == @driving_watts(meters, grade, seconds) }
 
   road = @mass * gravity * (@rolling_resistance + 10 * grade)
   drag = half_air_density * @drag_area
@@ -98,7 +98,7 @@ pub inline fn Car.quick_watts(self, meters: Meters, grade: Grade, seconds: i32) 
   power = wheels * if wheels >= 0.0 { motor } else { brakes }
   watts = whole_number(power.ceil())
   is_sure = is_surely_rounded(watts, power)
-  proof if is_usual and is_sure {
+  proof if is_lawful and is_sure {
     drive = Drive { meters, seconds, road, drag }
     speed_shadow(meters, seconds, drive.speed())
     square_shadow(speed, drive.speed(), drive.square())

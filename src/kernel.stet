@@ -65,16 +65,13 @@ inline fn costs_when_empty(
   first: Size,
   edit costs: [Int],
 ) {
-  spec is_usual = (first + (old costs).size) * tick <= last_second
-  claim every i in 0..costs.size {
-    if is_usual { costs[i] == cost_when_empty(band, price, (first + i) * tick) }
-  }
+  proved require (first + costs.size) * tick <= last_second
+  claim every i in 0..costs.size { costs[i] == cost_when_empty(band, price, (first + i) * tick) }
 
   var at: Size = 0, near = band.find(first * tick)
   while at < costs.size {
-    invariant at <= costs.size and every i in 0..at {
-      if is_usual { costs[i] == cost_when_empty(band, price, (first + i) * tick) }
-    }
+    invariant at <= costs.size
+      and every i in 0..at { costs[i] == cost_when_empty(band, price, (first + i) * tick) }
 
     second = (first + at) * tick
     near = band.find_near(second, near)
@@ -84,9 +81,7 @@ inline fn costs_when_empty(
     var line = period.most_at(second) + price * second
     spec first_line = line
     prove every i in at..end {
-      if is_usual {
-        cost_when_empty(band, price, (first + i) * tick) == first_line + slope * (i - at)
-      }
+      cost_when_empty(band, price, (first + i) * tick) == first_line + slope * (i - at)
     } by {
       in_period(band, near, (first + i) * tick)
     }
@@ -94,18 +89,14 @@ inline fn costs_when_empty(
     proof in_period(band, near, second)
     prove 0 <= slope <= 1 << 40
     for i, edit cost in costs[at..end] {
-      invariant if is_usual { line == first_line + slope * i }
+      invariant line == first_line + slope * i
       invariant every done in 0..at + i {
-        if is_usual {
-          costs[done] == cost_when_empty(band, price, (first + done) * tick)
-        }
+        costs[done] == cost_when_empty(band, price, (first + done) * tick)
       }
 
-      prove if is_usual {
-        line == cost_when_empty(band, price, (first + at + i) * tick)
-      }
+      prove line == cost_when_empty(band, price, (first + at + i) * tick)
 
-      proof if is_usual { when_empty_is_small(band, price, (first + at + i) * tick) }
+      proof when_empty_is_small(band, price, (first + at + i) * tick)
       cost = line
       line = line +% slope
     }
@@ -136,12 +127,10 @@ pub spec fn Departures.has_start_of(self, band: Band, run: Run) -> Bool {
 
 // `Scale.cost` for each tick from `from` up to `to`, but with `impossible` in place of none.
 pub simd fn Departures.costs(self, band: Band, tick: TickLength, from: Int, to: Int) -> List<Int> {
-  spec is_usual = to * tick <= last_second
+  require to * tick <= last_second
   claim result.size == to - from
   claim every i in 0..result.size {
-    if is_usual {
-      result[i] == @scale.meaning(band, (from + i) * tick, @cell_at(from + i))
-    }
+    result[i] == @scale.meaning(band, (from + i) * tick, @cell_at(from + i))
   }
 
   simd512.enable()
@@ -157,9 +146,7 @@ pub simd fn Departures.costs(self, band: Band, tick: TickLength, from: Int, to: 
     }
   } else {
     costs_when_empty(band, @scale.bound.price, tick, first, edit costs)
-    prove every i in 0..costs.size {
-      if is_usual { 0 <= costs[i] <= 1 << 51 }
-    } by {
+    prove every i in 0..costs.size { 0 <= costs[i] <= 1 << 51 } by {
       when_empty_is_small(band, @scale.bound.price, (first + i) * tick)
     }
 
@@ -167,9 +154,7 @@ pub simd fn Departures.costs(self, band: Band, tick: TickLength, from: Int, to: 
     for i in 0..cells.size {
       invariant every later in i..cells.size { costs[later] == when_empty[later] }
       invariant every done in 0..i {
-        if is_usual {
-          costs[done] == @scale.meaning(band, (first + done) * tick, cells[done])
-        }
+        costs[done] == @scale.meaning(band, (first + done) * tick, cells[done])
       }
 
       charge = (costs[i] -% base -% Int(cells[i])) & (cell_range - 1)
@@ -297,12 +282,10 @@ pub simd fn fill(
   first: Size,
   edit out: [i32],
 ) {
-  require out.size <= chunk_size
-  spec is_priced = are_priced(paces, before.scale.bound.price, tick)
+  require out.size <= chunk_size, first * tick <= calendar.max_time
+  proved require are_priced(paces, before.scale.bound.price, tick)
   claim every run: Run {
-    if is_priced
-        and before.leads_to(paces, band, tick, run)
-        and 0 <= run.arrival() - first < out.size {
+    if before.leads_to(paces, band, tick, run) and 0 <= run.arrival() - first < out.size {
       after.has_end_of(band, run, out[run.arrival() - first])
     }
   }
@@ -312,23 +295,18 @@ pub simd fn fill(
   too_fast = paces.partition_point(pace => first - pace.ticks >= before.end())
   too_slow = paces.partition_point(pace => end - pace.ticks > before.first)
   usable = paces[too_fast..too_slow]
-  spec is_usual = is_priced and first * tick <= calendar.max_time
-  proof if is_usual {
-    usable_paces(paces, too_fast, too_slow, first - before.end(), end - before.first)
-  }
+  proof usable_paces(paces, too_fast, too_slow, first - before.end(), end - before.first)
 
   prove every run: Run {
-    if is_priced and before.leads_to(paces, band, tick, run) and first <= run.arrival() < end {
-      is_usual and before.leads_to(usable, band, tick, run)
+    if before.leads_to(paces, band, tick, run) and first <= run.arrival() < end {
+      before.leads_to(usable, band, tick, run)
     }
   } by {
     ends_in_band(band, run)
     mul_monotonic(first, run.arrival(), tick)
   }
 
-  prove if is_usual {
-    end * tick <= last_second and are_priced(usable, before.scale.bound.price, tick)
-  }
+  prove end * tick <= last_second and are_priced(usable, before.scale.bound.price, tick)
 
   if usable.is_empty() {
     out.fill(unreachable)
@@ -339,10 +317,8 @@ pub simd fn fill(
   var costs = [0; chunk_size], when_empty = [0; chunk_size]
   costs_when_empty(band, price, tick, first, edit when_empty[..out.size])
   prove every i in 0..out.size {
-    if is_usual {
-      when_empty[i] == cost_when_empty(band, price, (first + i) * tick)
-        and 0 <= when_empty[i] <= 1 << 51
-    }
+    when_empty[i] == cost_when_empty(band, price, (first + i) * tick)
+      and 0 <= when_empty[i] <= 1 << 51
   } by {
     when_empty_is_small(band, price, (first + i) * tick)
   }
@@ -359,7 +335,7 @@ pub simd fn fill(
     }
 
     prove every run: Run {
-      if is_usual and before.leads_to(usable, band, tick, run) and first <= run.arrival() < end {
+      if before.leads_to(usable, band, tick, run) and first <= run.arrival() < end {
         costs[run.arrival() - first] <= run.last_cost(band, price)
       }
     } by {
@@ -381,18 +357,16 @@ pub simd fn fill(
       room: band.room,
     }
 
-    prove every i in 0..starts.size {
-      if is_usual { arrivals.lowest_start <= starts[i] <= impossible }
-    } by {
+    prove every i in 0..starts.size { arrivals.lowest_start <= starts[i] <= impossible } by {
       mul_monotonic(origin + i, end, tick)
       if origin + i >= 0 { when_empty_is_small(band, price, (origin + i) * tick) }
     }
 
-    prove if is_usual { are_in_order(hazards, tick) } by { unfold are_in_order(hazards, tick) }
-    prove if is_usual { chunk.takes(usable) }
+    prove are_in_order(hazards, tick) by { unfold are_in_order(hazards, tick) }
+    prove chunk.takes(usable)
     chunk.least_costs(usable, edit costs[..out.size])
     prove every run: Run {
-      if is_usual and before.leads_to(usable, band, tick, run) and first <= run.arrival() < end {
+      if before.leads_to(usable, band, tick, run) and first <= run.arrival() < end {
         costs[run.arrival() - first] <= run.last_cost(band, price)
       }
     } by {
@@ -407,23 +381,23 @@ pub simd fn fill(
   slope = (after.bound.price - price) * tick
   var repricing = slope * first
   for i in 0..out.size {
-    invariant if is_usual { repricing == slope * (first + i) }
+    invariant repricing == slope * (first + i)
     invariant every run: Run {
-      if is_usual and before.leads_to(usable, band, tick, run) and 0 <= run.arrival() - first < i {
+      if before.leads_to(usable, band, tick, run) and 0 <= run.arrival() - first < i {
         after.has_end_of(band, run, out[run.arrival() - first])
       }
     }
 
     when_full = when_empty[i] -% band.room
     cost = if costs[i] > when_empty[i] { impossible } else { max(costs[i], when_full) }
-    proof if is_usual {
+    proof {
       when_empty_is_small(band, price, (first + i) * tick)
       when_empty_is_small(band, after.bound.price, (first + i) * tick)
       prove -(1 << 40) <= slope <= 1 << 40
     }
 
     prove every run: Run {
-      if is_usual and before.leads_to(usable, band, tick, run) and run.arrival() == first + i {
+      if before.leads_to(usable, band, tick, run) and run.arrival() == first + i {
         after.has_end_of(band, run, after.cell(cost +% repricing))
       }
     } by {
@@ -480,8 +454,8 @@ fn hazards_of(
   end: Size,
 ) -> List<Hazard> {
   // Leaving one out could only make a cost too low, and the replay would refuse that plan.
-  spec is_usual = max(before.first, first) <= end and end * tick <= last_second
-  claim if is_usual { are_corners(result, band, tick) }
+  proved require max(before.first, first) <= end and end * tick <= last_second
+  claim are_corners(result, band, tick)
 
   from = max(first - paces[paces.size - 1].ticks, before.first) * tick
   to = min(end - paces[0].ticks, before.end()) * tick
@@ -491,13 +465,13 @@ fn hazards_of(
   var hazards = List<Hazard>(), at = band.find(from) + 1
   while band.periods[at].start < (end - 1) * tick {
     invariant 1 <= at
-      and if is_usual {
-        at < band.periods.size and are_corners(hazards, band, tick) and every hazard in hazards {
-          hazard.second <= band.periods[at].start and hazard.most <= band.periods[at].most
-        }
+      and at < band.periods.size
+      and are_corners(hazards, band, tick)
+      and every hazard in hazards {
+        hazard.second <= band.periods[at].start and hazard.most <= band.periods[at].most
       }
 
-    proof if is_usual {
+    proof {
       at_corner(band, at)
       periods_are_ordered(band, at, at + 1)
     }

@@ -345,11 +345,12 @@ pub fn Layer.advance(
   edit scout: Scout,
   earliest: Int = 0,
 ) {
-  spec is_usual = (old scout).is_for(course) and before.scale.bound.is_for(course)
+  require before.scale.bound.is_for(course)
+  proved require scout.is_for(course)
   claim @legs_done == before.legs_done + 1 and @legs_done <= course.race.legs.size
   claim @last_tick == before.last_tick + course.race.fewest_ticks(before.next_leg(course))
-  claim if is_usual { scout.is_for(course) and @scale.bound.is_for(course) }
-  claim if is_usual and earliest == 0 { @covers_moves(course, before) }
+  claim scout.is_for(course) and @scale.bound.is_for(course)
+  claim if earliest == 0 { @covers_moves(course, before) }
 
   @legs_done = before.legs_done + 1
   (leg, tick) = (course.race.legs[before.legs_done], course.race.tick)
@@ -361,9 +362,9 @@ pub fn Layer.advance(
   }
 
   @last_tick = before.last_tick + course.race.fewest_ticks(leg)
-  proof if is_usual { priced_paces(course, leg, before.scale.bound.price, @paces) }
+  proof priced_paces(course, leg, before.scale.bound.price, @paces)
   prove every run: Run {
-    if is_usual and before.leads_on(course, run) and course.has_run(leg, run) {
+    if before.leads_on(course, run) and course.has_run(leg, run) {
       @admits(course, run.end(course.band))
         and (@cost_of(course, run.end(course.band)) >= @scale.bound.limit
           or before.starts(course, @paces, run))
@@ -375,8 +376,8 @@ pub fn Layer.advance(
 
   if before.is_empty() or @paces.is_empty() {
     (@end, @scale.bound.least) = (@first, @scale.bound.limit)
-    prove if is_usual { @covers_runs(course, before) }
-    proof if is_usual and leg is :stop(_) {
+    prove @covers_runs(course, before)
+    proof if leg is :stop(_) {
       no_early_stays(course, self)
       no_late_stays(course, self, self, @last_tick + 1)
       longer_stops(course, before, self, self)
@@ -397,10 +398,8 @@ pub fn Layer.advance(
   edit out = @cells[block_size..][..(end - first).round_up(block_size)]
   fill(departures, @paces, course, @scale, @is_clear, first, edit out)
   spec filled = out
-  spec is_whole = is_usual and earliest == 0
-  prove if is_usual {
-    has_ends(departures, @paces, course, @scale, first, filled, filled.size)
-  }
+  spec is_whole = earliest == 0
+  prove has_ends(departures, @paces, course, @scale, first, filled, filled.size)
 
   prove every run: Run {
     if is_whole
@@ -453,28 +452,23 @@ inline fn fill(
   first: Size,
   edit out: [i32],
 ) {
-  spec is_usual = kernel.are_priced(paces, departures.scale.bound.price, course.race.tick)
+  proved require kernel.are_priced(paces, departures.scale.bound.price, course.race.tick)
     and (not is_clear or is_steady(departures.scale, scale, paces))
-  claim if is_usual {
-    has_ends(departures, paces, course, scale, first, out, out.size)
-  }
+  claim has_ends(departures, paces, course, scale, first, out, out.size)
 
   tick = course.race.tick
   work_per_cell = paces.size + if is_clear { 0 } else { limits_work }
   if out.size * work_per_cell >= work_to_share {
     // A cell depends only on the layer before, so it's the same however they're shared out.
     out.parallel_chunks(chunk_size, (at, edit chunk) => {
-      invariant if is_usual {
-        has_ends(departures, paces, course, scale, first, out, min(at, out.size))
-      }
+      invariant has_ends(departures, paces, course, scale, first, out, min(at, out.size))
 
       kernel.fill(departures, paces, course.band, tick, scale, first + at, edit chunk)
     })
   } else if is_clear and scale.is_narrow() {
     kernel.fill_freely(departures, paces, scale.base, i32(scale.width()), first, edit out)
     prove every run: Run {
-      if is_usual
-          and departures.leads_to(paces, course.band, tick, run)
+      if departures.leads_to(paces, course.band, tick, run)
           and 0 <= run.arrival() - first < out.size {
         scale.has_end_of(course.band, run, out[run.arrival() - first])
       }
@@ -494,9 +488,7 @@ inline fn fill(
   } else {
     var at: Size = 0
     while at < out.size {
-      invariant if is_usual {
-        has_ends(departures, paces, course, scale, first, out, min(at, out.size))
-      }
+      invariant has_ends(departures, paces, course, scale, first, out, min(at, out.size))
 
       edit chunk = out[at..min(at + chunk_size, out.size)]
       kernel.fill(departures, paces, course.band, tick, scale, first + at, edit chunk)

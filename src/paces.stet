@@ -125,10 +125,8 @@ inline fn Batch.new(
   most: Size,
 ) -> Batch {
   spec leg = Leg.drive(segment)
-  claim result.ticks == ticks
-  claim if course.allows(leg, ticks) and most == course.most_ticks(leg) {
-    result.is_for(course, leg, price)
-  }
+  proved require course.allows(leg, ticks) and most == course.most_ticks(leg)
+  claim result.ticks == ticks and result.is_for(course, leg, price)
 
   race = course.race
   var watts = [0; lanes], costs = [0; lanes], doubts = 0
@@ -152,9 +150,8 @@ inline fn Batch.new(
     }
   }
 
-  spec is_usual = course.allows(leg, ticks) and most == course.most_ticks(leg)
   prove every k in 0..lanes {
-    if is_usual and ticks + k <= most {
+    if ticks + k <= most {
       watts[k] == race.watts(leg, (ticks + k) * race.tick)
         and (watts[k] +% price) *% ((ticks + k) *% race.tick) == course.cost(leg, ticks + k, price)
     }
@@ -354,11 +351,15 @@ pub simd fn Scout.cheap_paces(
   edit paces: List<Pace>,
 ) -> Int {
   require 1 <= gap <= max_gap
-  spec is_usual = (old self).is_for(course)
-  claim if is_usual { @is_for(course) }
-  claim if is_usual {
-    course.lists_cheap(course.race.legs[index], course.stretches[stretch].price, result, gap, paces)
-  }
+  proved require @is_for(course)
+  claim @is_for(course)
+  claim course.lists_cheap(
+    course.race.legs[index],
+    course.stretches[stretch].price,
+    result,
+    gap,
+    paces,
+  )
 
   race = course.race
   (leg, price) = (race.legs[index], course.stretches[stretch].price)
@@ -378,7 +379,7 @@ pub simd fn Scout.cheap_paces(
   }
 
   opening = @openings[index - @first]
-  prove if is_usual { opening.is_for(course, leg, price) }
+  prove opening.is_for(course, leg, price)
   opening.cheap_paces(course, segment, price, gap, edit paces)
 }
 
@@ -394,52 +395,42 @@ inline fn Opening.cheap_paces(
 ) -> Int {
   proved require 1 <= gap <= max_gap and paces.is_empty()
   spec leg = Leg.drive(segment)
-  spec is_usual = @is_for(course, leg, price)
-  claim if is_usual { course.lists_cheap(leg, price, result, gap, paces) }
+  proved require @is_for(course, leg, price)
+  claim course.lists_cheap(leg, price, result, gap, paces)
 
   proof unfold @is_for(course, leg, price)
   (start, tick) = (@batch.ticks, course.race.tick)
   var batch = @batch, least = @least
   while batch.ticks > @fewest and not batch.is_beyond(0, least + gap, tick) {
-    invariant if is_usual {
-      batch.ticks <= start and batch.is_for(course, leg, price) and least <= batch.least()
-    }
+    invariant batch.ticks <= start and batch.is_for(course, leg, price) and least <= batch.least()
 
-    invariant if is_usual { course.has_cost(leg, price, least, batch.ticks, @most) }
+    invariant course.has_cost(leg, price, least, batch.ticks, @most)
 
     batch = Batch.new(course, segment, price, max(2 * batch.ticks - start - lanes, @fewest), @most)
     least = min(least, batch.least())
   }
 
-  proof if is_usual and batch.ticks > @fewest {
+  proof if batch.ticks > @fewest {
     all_faster_are_dear(course, leg, price, least, gap, batch.ticks)
   }
 
   var has_stale = false
   loop {
-    invariant if is_usual {
-      batch.is_for(course, leg, price) and -max_pace_cost <= least <= batch.least()
-    }
+    invariant batch.is_for(course, leg, price) and -max_pace_cost <= least <= batch.least()
 
-    invariant if is_usual {
-      course.lists_until(leg, price, least, gap, paces, batch.ticks)
-    }
+    invariant course.lists_until(leg, price, least, gap, paces, batch.ticks)
 
-    invariant if is_usual and not paces.is_empty() {
+    invariant if not paces.is_empty() {
       course.has_cost_under(leg, price, least + gap, batch.ticks + lanes)
     }
 
     spec listed = paces
     batch.list_under(least + gap, edit paces)
-    proof if is_usual {
-      lists_batch(course, leg, price, least, gap, listed, batch, paces)
-    }
+    proof lists_batch(course, leg, price, least, gap, listed, batch, paces)
 
     if batch.ticks + lanes > @most { break }
     if not paces.is_empty() and batch.is_beyond(lanes - 1, least + gap, tick) {
-      proof if is_usual {
-        all_slower_are_dear(course, leg, price, least + gap, batch.ticks + lanes - 1)
-      }
+      proof all_slower_are_dear(course, leg, price, least + gap, batch.ticks + lanes - 1)
 
       break
     }
@@ -448,9 +439,9 @@ inline fn Opening.cheap_paces(
     if batch.least() < least { (least, has_stale) = (batch.least(), true) }
   }
 
-  prove if is_usual { course.lists_cheap(leg, price, least, gap, paces) }
+  prove course.lists_cheap(leg, price, least, gap, paces)
   spec listed = paces
   if has_stale { paces.retain(pace => pace.cost < least + gap) }
-  proof if is_usual and has_stale { drops_dear(course, leg, price, least, gap, listed, paces) }
+  proof if has_stale { drops_dear(course, leg, price, least, gap, listed, paces) }
   least
 }

@@ -82,10 +82,8 @@ fn best_route(race: Race) -> Route {
 // nothing that it leaves out could finish sooner. A cell that's kept has the same charge as in the
 // whole table, and so does every cell that it could come from, so the plan is the same too.
 fn search(course: Course, first_slack: Size) -> Route {
-  spec is_usual = is_laid_out(course)
-  claim if is_usual {
-    if succeeds { is_unbeaten(course.race, result.finish) } else { has_no_plan(course.race) }
-  }
+  proved require is_laid_out(course)
+  claim if succeeds { is_unbeaten(course.race, result.finish) } else { has_no_plan(course.race) }
 
   var slack = first_slack
   loop {
@@ -111,23 +109,21 @@ const wide_slack = 10_000
 // The table is cut into spans of about √n legs, and only the layer that begins each span is saved.
 // A leg in which the price changes is a span of its own. Returns none if the slack is too little.
 fn fill_table(course: Course, slack: Size) -> Route? {
-  spec is_usual = is_laid_out(course)
-  claim if is_usual and fails { has_no_plan(course.race) }
-  claim if is_usual and succeeds and result is some(route) {
-    is_unbeaten(course.race, route.finish)
-  }
+  proved require is_laid_out(course)
+  claim if fails { has_no_plan(course.race) }
+  claim if succeeds and result is some(route) { is_unbeaten(course.race, route.finish) }
 
   legs = course.race.legs.size
   var saved = List<Layer>(), next_save = 0, scout = Scout.new()
   var current = Layer.at_start(course, slack), next = Layer.at_start(course, slack)
   var legs_passed: Size = 0, cells_filled = 0
-  proof if is_usual { all_in_good_time(course, 0) }
+  proof all_in_good_time(course, 0)
   for leg in 0..legs {
     invariant current.legs_done == leg
-    invariant if is_usual { scout.is_for(course) and covers_plans(current, course) }
+    invariant scout.is_for(course) and covers_plans(current, course)
 
     next.advance(current, course, edit scout)
-    proof if is_usual { one_more_leg(course, current, next) }
+    proof one_more_leg(course, current, next)
     has_new_price = next.scale.bound.stretch != current.scale.bound.stretch
     if leg == next_save or has_new_price {
       saved.push(current.compact())
@@ -160,9 +156,10 @@ fn fill_table(course: Course, slack: Size) -> Route? {
 
 // The state in the last layer's first cell, unless one that was left out might be earlier.
 fn best_finish(course: Course, last: Layer) -> State? {
-  spec is_usual =
-    is_laid_out(course) and covers_plans(last, course) and last.legs_done == course.race.legs.size
-  claim if is_usual and result is some(finish) { is_unbeaten(course.race, finish) }
+  proved require is_laid_out(course)
+    and covers_plans(last, course)
+    and last.legs_done == course.race.legs.size
+  claim if result is some(finish) { is_unbeaten(course.race, finish) }
 
   if last.earliest_tick(course) < last.first { return none }
   race = course.race
@@ -172,7 +169,7 @@ fn best_finish(course: Course, last: Layer) -> State? {
   }
 
   prove every rows: List<Row> {
-    if is_usual and is_sound(race, rows) { not beats(finish_of(race, rows), finish) }
+    if is_sound(race, rows) { not beats(finish_of(race, rows), finish) }
   } by {
     prove last.covers(course, waypoint(race, rows, rows.size))
     at_the_finish(course, last, rows, finish)
@@ -183,29 +180,29 @@ fn best_finish(course: Course, last: Layer) -> State? {
 
 // Whether even the states that were left out would miss the deadline.
 fn is_too_late(course: Course, layer: Layer) -> Bool {
-  spec is_usual = is_laid_out(course) and covers_plans(layer, course)
-  claim if is_usual and result { has_no_plan(course.race) }
+  proved require is_laid_out(course) and covers_plans(layer, course)
+  claim if result { has_no_plan(course.race) }
 
-  proof if is_usual { all_in_good_time(course, layer.legs_done) }
+  proof all_in_good_time(course, layer.legs_done)
   layer.earliest_tick(course) > layer.last_tick
 }
 
 // Whether the legs from `from` up to `to` can't be done in time even with a full battery, whenever
 // the car sets out on them. More charge is never worse, so then there's no plan.
 fn is_impassable(course: Course, from: Size, to: Size) -> Bool {
-  spec is_usual = is_laid_out(course)
-  claim if is_usual and result { has_no_plan(course.race) }
+  proved require is_laid_out(course)
+  claim if result { has_no_plan(course.race) }
 
   // Nothing is left out, so any one price will do.
   steady = Course { ..course, stretches: [course.stretches[0]] }
   var current = Layer.fully_charged(steady, from), next = Layer.at_start(steady, 1)
   var scout = Scout.new()
-  proof if is_usual { all_in_good_time(steady, from) }
+  proof all_in_good_time(steady, from)
   for _ in from..to {
-    invariant if is_usual { scout.is_for(steady) and covers_plans(current, steady) }
+    invariant scout.is_for(steady) and covers_plans(current, steady)
 
     next.advance(current, steady, edit scout)
-    proof if is_usual { one_more_leg(steady, current, next) }
+    proof one_more_leg(steady, current, next)
     if next.is_empty() { return is_too_late(steady, next) }
     swap(edit current, edit next)
   }
