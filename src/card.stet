@@ -25,7 +25,9 @@ table Column | title: Str {
 const column_count = 7
 type Ends = [Int; column_count]
 
+// These count a line's words from 0.
 const seconds_column = 4
+const joules_column = 7
 const lines_before_legs = 2  // the heading and the start
 
 // The card is handed over in pieces of about this many bytes.
@@ -191,13 +193,24 @@ fn lines_of(card: Str) -> List<Line> {
 pub fn check(race: Race, card: Str) -> List<Row> {
   claim if succeeds { replay.is_sound(race, result) }
 
+  // The replay took the seconds that are listed, and gave each level that's listed, to the joule.
+  claim if succeeds { lists(lines_of(card), race, result) }
+
   listed = lines_of(card)
   line_count = lines_before_legs + race.legs.size
   if listed.size != line_count {
     fail Mismatch { message: "this race needs {line_count} lines, and the card has {listed.size}" }
   }
 
-  plan = listed[lines_before_legs..].map(line => seconds_of(line))
+  var plan = List<Seconds>()
+  for index, line in listed[lines_before_legs..] {
+    invariant plan.size == index and every done in 0..index {
+      listed[lines_before_legs + done].number_in(seconds_column) == plan[done]
+    }
+
+    plan.push(seconds_of(line))
+  }
+
   rows = replay.replay(race, plan) catch violation {
     fail mismatch(listed[lines_before_legs + violation.leg], violation.problem.message)
   }
@@ -209,12 +222,31 @@ pub fn check(race: Race, card: Str) -> List<Row> {
     }
   }
 
+  // The card was printed by the same code as `replayed`, so a slip there would be in both.
+  for legs in 0..=rows.size {
+    line = listed[lines_before_legs - 1 + legs]
+    charge = replay.state_before(race, rows, legs).charge
+    if line.number_in(joules_column) != charge {
+      fail mismatch(line, "the replay gives {charge} joules")
+    }
+  }
+
   rows
 }
 
+spec fn lists(lines: [Line], race: Race, rows: [Row]) -> Bool {
+  lines.size == lines_before_legs + rows.size
+    and lines[lines_before_legs - 1].number_in(joules_column) == race.charge
+    and every index, row in rows {
+      lines[lines_before_legs + index].number_in(seconds_column) == row.seconds
+        and lines[lines_before_legs + index].number_in(joules_column) == row.end.charge
+    }
+}
+
+fn Line.number_in(self, column: Size) -> Int? { @words.get(column)?.parse_digits(10) }
+
 fn seconds_of(line: Line) -> Seconds {
-  number = line.words.get(seconds_column)?.parse_digits(10)
-  if number is some(n) and Seconds.of(n) is some(seconds) { return seconds }
+  if line.number_in(seconds_column) is some(n) and Seconds.of(n) is some(seconds) { return seconds }
   fail mismatch(line, "expected a number of seconds in column {seconds_column + 1}")
 }
 

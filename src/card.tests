@@ -35,6 +35,7 @@ test verdict_with {
   "Finish", "\n\n# Done"  => "accepted"
   "111800", "111801"      => "line 3: the replay gives: drive 1.000 90 90.0 40 1/16:58:40 31.0 111800"
   "90.0", "95.0"          => "line 3: the replay gives: drive 1.000 90 90.0 40 1/16:58:40 31.0 111800"
+  "143192", "143191"      => "line 5: the replay gives: drive 1.800 60 60.0 48 2/08:00:28 39.7 143192 the descent; parked at km 1.334 until 2/08:00:00"
   "145800", "145799"      => "line 2: the replay gives: start 0.000 - - - 1/16:58:00 40.5 145800"
   " 48 ", " 47 "          => "line 5: it breaks the speed limit"
   " 48 ", " 0 "           => "line 5: it breaks the speed limit"
