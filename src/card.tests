@@ -101,3 +101,22 @@ test "it prints what the plain version does" (
   rows = planner.plan(race) catch _ { return }
   expect render(race, rows) == plain_render(race, rows)
 }
+
+test "a long card is handed over in pieces, and its columns widen as its numbers do" {
+  short = samples.short_race()
+  legs = List.filled_by(1200, i => short.legs[i % 2])
+  race = Race {
+    ..short,
+    legs,
+    capacity: 100_000_000,
+    charge: 100_000_000,
+    start: 9 * calendar.day - 1000,
+    deadline: calendar.max_time,
+    position: 999_000,
+  }
+
+  rows = replay.replay(race, List.filled_by(legs.size, i => if i % 2 == 0 { 40 } else { 60 + i }))
+  var pieces = List<Text>()
+  _ = write(race, rows, piece => pieces.push(piece.utf8_lossy()))
+  expect pieces.size >= 3 and pieces.join("") == plain_render(race, rows)
+}

@@ -43,7 +43,7 @@ fn run(command: Command) {
     :plan(files, options) => {
       if options.threads is some(count) { cores.at_most(count) }
       race = read_race(files)
-      card.write(race, planner.plan(race), piece => print(piece))
+      _ = card.write(race, planner.plan(race), piece => print(piece))
     }
     :replay(card_file, files) => {
       race = read_race(files)
