@@ -41,6 +41,25 @@ test "so it is when a leg has hundreds of paces" (seed: u64) {
   expect planned(race) == plain.best_plan(race)
 }
 
+// The table is cut into many spans here, and its price changes many times.
+test "so it is over a hundred legs" (seed: u64) {
+  set_time_limit(120s)
+  race = samples.long_race(seed)
+  expect planned(race) == plain.best_plan(race)
+}
+
+test "most of those long races have a plan, which isn't flat out, and more than one price" {
+  var tight = 0
+  for seed in 0..30 {
+    race = samples.long_race(u64(seed))
+    total = seconds(race).sum() catch _ { continue }
+    is_flat_out = total == race.legs.sum(leg => race.fewest_ticks(leg)) * race.tick
+    if not is_flat_out and prices.guess(race, Band.new(race)).size > 1 { tight += 1 }
+  }
+
+  expect tight >= 20
+}
+
 test "so it is with the largest numbers" (seed: u64, vehicle: car.Car) {
   race = samples.extreme_race(seed, vehicle)
   expect planned(race) == plain.best_plan(race)

@@ -119,6 +119,28 @@ pub fn random_race(seed: u64, leg_count: Int, max_meters: Int) -> Race {
   }
 }
 
+// A race of 100 to 140 legs under passing clouds. Its battery is full or empty again and again.
+pub fn long_race(seed: u64) -> Race {
+  var rng = random.new(seed)
+  race = random_race(seed, rng.between(100, 140), 50)
+  var spells = List<Spell>(), from: Int = race.start
+  while from < race.start + 900 {
+    to = from + rng.between(1, 60)
+    spells.push(Spell(from, to, watts: rng.between(50, 700)))
+    from = to
+  }
+
+  capacity = race.reserve + rng.between(4000, 12_000)
+  Race {
+    ..race,
+    capacity,
+    charge: rng.between(race.reserve + 2000, capacity),
+    deadline: race.start + 900,
+    min_speed: rng.between(8, 15),
+    forecast: Forecast { spells },
+  }
+}
+
 // Prices that have nothing to do with the race, and change between legs and within them.
 pub fn random_prices(seed: u64, race: Race) -> List<Stretch> {
   var rng = random.new(seed), stretches = List<Stretch>(), end = 0
