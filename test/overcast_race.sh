@@ -1,7 +1,7 @@
 #!/bin/sh
 # Plans 3,000 km from 900 Wh, with a fifth of the usual sun on days 1 and 6. Each race should take a
 # few seconds at most, and the time limit leaves room for a slow or busy machine.
-# The checksums are of the cards that the whole table gives.
+# The first checksums are of the cards that the whole table gives.
 set -eu
 here=$(dirname "$0")
 
@@ -29,3 +29,16 @@ plan 0.1 0.3 8/17:00 0
 plan 0.1 0.3 7/12:39:48 1
 [ ! -s card ]
 grep -q 'takes the battery below the reserve' message
+
+# These have no racing hours. Some such races take longer, and slow/night_races.sh has those.
+while read -r seed checksum; do
+  sh "$here/draw_race.sh" "$seed" > race
+  code=0
+  timeout 20 "$PROGRAM" plan race > answer 2>&1 || code=$?
+  [ "$code" != 124 ] || { echo "race $seed has no answer in 20 s"; exit 1; }
+  [ "$(cksum < answer)" = "$checksum" ] || { echo "race $seed has a different answer"; exit 1; }
+done <<END
+36 2498952955 1042055
+156 1837354514 37328
+162 177630951 100
+END
