@@ -79,7 +79,6 @@ pub simd fn Arrivals.least_costs(self, paces: [Pace], edit best: [Int]) {
   for i in 0..best.size { best[i] = @when_empty[i] +% 1 }
   (from, to) = @sift(paces, edit best)
   @try_halves(paces[from..to], edit best)
-  prove every at in from..to { paces[at] == paces[from..to][at - from] }
 }
 
 // The starts are often close to a line. This tries the pace that would be best if they were on it,
@@ -106,10 +105,7 @@ inline fn Arrivals.sift(self, paces: [Pace], edit best: [Int]) -> (Size, Size) {
     invariant line == slope * at and -no_limit <= low <= no_limit
     invariant every done in 0..at { low <= @starts[done] - slope * done }
 
-    proof {
-      is_small_tilt(slope, at)
-      is_small_tilt(slope, at + 1)
-    }
+    proof { is_small_tilt(slope, at) }
 
     low = min(low, start -% line)
     line = line +% slope
@@ -117,16 +113,12 @@ inline fn Arrivals.sift(self, paces: [Pace], edit best: [Int]) -> (Size, Size) {
 
   line = slope * (@first - @origin)
   spec offset = @first - @origin
-  prove @has_pace(paces[likeliest])
   for i, cost in best {
     invariant line == slope * (offset + i) and -no_limit <= high <= no_limit
 
     invariant every done in 0..i { high >= best[done] - slope * (offset + done) }
 
-    proof {
-      is_small_tilt(slope, offset + i)
-      is_small_tilt(slope, offset + i + 1)
-    }
+    proof { is_small_tilt(slope, offset + i) }
 
     high = max(high, cost -% line)
     line = line +% slope
@@ -139,8 +131,6 @@ inline fn Arrivals.sift(self, paces: [Pace], edit best: [Int]) -> (Size, Size) {
     }
   } by {
     costs_at_least(self, pace, i)
-    at = offset - pace.ticks + i
-    prove low <= @starts[at] - slope * at and high >= best[i] - slope * (offset + i)
   }
 
   from = paces.find_where(pace => tilted(pace, slope) < too_dear) else return (0, 0)
@@ -170,7 +160,6 @@ simd fn Arrivals.try_halves(self, paces: [Pace], edit best: [Int]) {
 
   (fast, slow) = (paces[..paces.size / 2], paces[paces.size / 2..])
   (fast_hopes, slow_hopes) = (@hopes(fast), @hopes(slow))
-  prove @takes(fast) and @takes(slow)
   slow_saving = saving(best, slow_hopes)
   if saving(best, fast_hopes) > slow_saving {
     @try_halves(fast, edit best)
@@ -178,11 +167,6 @@ simd fn Arrivals.try_halves(self, paces: [Pace], edit best: [Int]) {
   } else if slow_saving > 0 {
     @try_halves(slow, edit best)
     if saving(best, fast_hopes) > 0 { @try_halves(fast, edit best) }
-  }
-
-  prove @are_beaten(fast, best) and @are_beaten(slow, best)
-  prove every at in 0..paces.size {
-    paces[at] == if at < fast.size { fast[at] } else { slow[at - fast.size] }
   }
 }
 
@@ -210,18 +194,9 @@ simd fn Arrivals.try_each(self, paces: [Pace], edit best: [Int]) {
     @pass_hazards(pace.ticks, pace.watts, edit costs)
     prove every i in 0..best.size {
       lowest_start <= costs[i] <= impossible and @plain_cost(pace, i) >= costs[i] + pace.cost
-    } by {
-      unfold @plain_cost(pace, i)
     }
 
-    spec before = best
     for i in 0..best.size {
-      invariant best.size == before.size
-        and every later in i..best.size { best[later] == before[later] }
-      invariant every done in 0..i {
-        unbeatable <= best[done] <= min(before[done], costs[done] + pace.cost)
-      }
-
       cost = costs[i] +% pace.cost
       best[i] = if cost <= @when_empty[i] -% @room { unbeatable } else { min(best[i], cost) }
     }
@@ -265,21 +240,7 @@ simd fn Arrivals.hopes(self, paces: [Pace]) -> List<Int> {
   starts = @starts[@first - slowest.ticks - @origin..][..@when_empty.size + span]
   var hopes = least_of_each_run(starts, span + 1, slope)
 
-  prove every i in 0..hopes.size { -impossible <= hopes[i] + base <= 2 * impossible } by {
-    is_small_tilt(slope, fastest.ticks)
-    prove least <= tilted(fastest, slope)
-      and hopes[i] <= starts[i + span] + slope * (i + span - (i + span))
-  }
-
-  prove every pace in paces {
-    every i in 0..hopes.size {
-      hopes[i] + base <= @starts[@first - pace.ticks - @origin + i] + pace.cost
-    }
-  } by {
-    at = i + slowest.ticks - pace.ticks
-    prove fastest.ticks <= pace.ticks <= slowest.ticks and least <= tilted(pace, slope)
-    prove hopes[i] <= starts[at] + slope * (i + span - at)
-  }
+  prove every i in 0..hopes.size { -impossible <= hopes[i] + base <= 2 * impossible }
 
   // All of them are under way by the time that the fastest departs. None has a lower cost by then
   // than the highest draw would leave, and none gets through the rest better than the lowest does.
@@ -291,8 +252,6 @@ simd fn Arrivals.hopes(self, paces: [Pace]) -> List<Int> {
     is_small_product(high_watts + @price, seconds)
     is_small_product(low_watts + @price, seconds)
   }
-
-  prove every i in 0..hopes.size { under_way[i] == hopes[i] + base - at_high }
 
   @pass_hazards(fastest.ticks, low_watts, edit under_way)
   prove every pace in paces {
@@ -310,8 +269,6 @@ simd fn Arrivals.hopes(self, paces: [Pace]) -> List<Int> {
   when_empty = @when_empty[..hopes.size]
   spec first_hopes = hopes
   for i in 0..hopes.size {
-    invariant hopes.size == first_hopes.size
-      and every later in i..hopes.size { hopes[later] == first_hopes[later] }
     invariant every done in 0..i {
       hopes[done]
         == max(max(first_hopes[done] +% base, under_way[done] +% at_low), when_empty[done] -% @room)
@@ -335,7 +292,6 @@ inline fn least_of_each_run(costs: [Int], length: Size, slope: Slope) -> List<In
   // Up to `length` neighboring runs share a cost. Each is a part up to that one and a part after.
   var at: Size = 0
   while at < out.size {
-    invariant out.size == costs.size - length + 1
     invariant every run in 0..min(at, out.size) {
       is_under_run(out[run], costs, run, length, slope)
     }
@@ -343,9 +299,6 @@ inline fn least_of_each_run(costs: [Int], length: Size, slope: Slope) -> List<In
     end = min(at + length, out.size)
     (early, late) = (costs[at..][..length], costs[at + length - 1..][..end - at])
     least_of_runs(early, late, slope, edit out[at..end])
-    prove every run in at..end { is_under_run(out[run], costs, run, length, slope) } by {
-      joins_parts(costs, at, length, slope, early, late, run - at, out[run])
-    }
 
     at += length
   }
@@ -361,23 +314,13 @@ inline fn least_of_runs(early: [Int], late: [Int], slope: Slope, edit runs: [Int
 
   length = early.size
   var least = impossible
-  for i in runs.size..length {
-    invariant is_under_early(least, early, i, runs.size, slope)
-
-    proof is_small_tilt(slope, length - 1 - i)
-    least = min(least, early[i] +% slope *% (length - 1 - i))
-  }
+  for i in runs.size..length { least = min(least, early[i] +% slope *% (length - 1 - i)) }
 
   var added = slope * (length - runs.size)
   for i in reverse 0..runs.size {
     invariant added == slope * (length - i) and is_under_early(least, early, length, i, slope)
 
     invariant every run in i..runs.size { is_under_early(runs[run], early, length, run, slope) }
-
-    proof {
-      is_small_tilt(slope, length - 1 - i)
-      is_small_tilt(slope, length - i)
-    }
 
     least = min(least, early[i] +% added)
     runs[i] = least
@@ -390,14 +333,7 @@ inline fn least_of_runs(early: [Int], late: [Int], slope: Slope, edit runs: [Int
 
     invariant every at in 0..i { least <= late[at] - slope * at }
 
-    invariant every run in i..runs.size { is_under_early(runs[run], early, length, run, slope) }
-
     invariant every run in 0..i { is_under_parts(runs[run], early, late, run, slope) }
-
-    proof {
-      is_small_tilt(slope, i)
-      is_small_tilt(slope, i + 1)
-    }
 
     least = min(least, late[i] -% added)
     runs[i] = min(runs[i], least) +% added
@@ -421,10 +357,6 @@ inline fn Arrivals.pass_hazards(self, ticks: Size, watts: Watts, edit costs: [In
 
   // Hazards in a row that every departure meets come to one pair of limits, which are applied once.
   var low = -no_limit, high = no_limit
-  prove -(1 << 40) <= slope <= 1 << 40
-  prove every i in 0..=chunk_size { -(1 << 48) <= slope * i <= 1 << 48 } by {
-    is_small_rise(slope, i)
-  }
 
   for at, hazard in @hazards {
     invariant (low == -no_limit and high == no_limit)
@@ -442,10 +374,6 @@ inline fn Arrivals.pass_hazards(self, ticks: Size, watts: Watts, edit costs: [In
         -(1 << 55) <= @most_for(hazard, first + i, watts) <= 1 << 55
           and @passed(at, ticks, watts, i, starts[i]) <= impossible
       }
-    } by {
-      lane_is_in_range(self, ticks, i)
-      most_is_in_range(self, at, first + i, watts)
-      only_rises(self, at, ticks, watts, i, starts[i])
     }
 
     if (hazard.solar_before < watts) == (hazard.solar_after < watts) { continue }
@@ -454,10 +382,7 @@ inline fn Arrivals.pass_hazards(self, ticks: Size, watts: Watts, edit costs: [In
     (from, to) = (max(hazard.next_tick - ticks, first), min(hazard.next_tick, end))
     if from >= to { continue }
     most = hazard.most - watts * hazard.second + slope * from
-    proof {
-      lane_is_in_range(self, ticks, from - first)
-      most_is_in_range(self, at, from, watts)
-    }
+    proof { most_is_in_range(self, at, from, watts) }
 
     if to - from == costs.size {
       high = if low > most { -no_limit } else { min(high, most) }
@@ -487,15 +412,6 @@ inline fn confine(edit costs: [Int], low: Int, high: Int, slope: Int) {
   depth = high - low
   for i, edit cost in costs {
     invariant most == high + slope * i
-    invariant every later in i..costs.size { costs[later] == (old costs)[later] }
-    invariant every done in 0..i {
-      costs[done] == confined((old costs)[done], low + slope * done, high + slope * done)
-    }
-
-    proof {
-      is_small_rise(slope, i)
-      is_small_rise(slope, i + 1)
-    }
 
     cost = if cost > most { impossible } else { max(cost, most -% depth) }
     most = most +% slope

@@ -65,29 +65,23 @@ pub fn Band.new(race: Race) -> Band {
   var most: Int = race.charge - race.reserve, second = 0, time = race.start, spell: Size = 0
   var periods: List<Period> = [Period { start: -1, solar: 0, most }]
   periods.reserve(race.forecast.spells.size)
-  prove agrees_until(race, periods, time) by { unfold agrees_until(race, periods, time) }
   while time < race.deadline {
     invariant race.start <= time <= race.deadline and second == race.second_at(time)
     invariant 0 <= second <= time and most == supply(race, time)
     invariant most <= race.charge + car.max_solar_watts * time
     invariant is_chain(periods) and periods[periods.size - 1].leads_to(second, most)
-    invariant periods[0].most == race.charge - race.reserve
-    invariant every period in periods { period.start <= second }
-    invariant agrees_until(race, periods, time)
 
     (watts, sun_change) = race.forecast.next_at(time, edit spell)
     until = min(min(sun_change, race.hours.next_change(time)), race.deadline)
     is_open = race.hours.is_open(time)
     solar = if is_open { i32(watts) } else { night }
     if solar != periods[periods.size - 1].solar {
-      proof agrees_after_push(race, periods, time, Period { start: i32(second), solar, most })
       periods.push(Period { start: i32(second), solar, most })
     }
 
     proof {
       agrees_for_longer(race, periods, time, until)
       steady_supply(race, time, until, watts)
-      calendar.steady_hours(race.hours, race.start, time, until)
     }
 
     most += watts * (until - time)
@@ -97,7 +91,6 @@ pub fn Band.new(race: Race) -> Band {
 
   proof agrees_after_push(race, periods, time, Period { start: i32(second), solar: 0, most })
   periods.push(Period { start: i32(second), solar: 0, most })
-  proof agrees_after_push(race, periods, time, Period { start: i32.max_value(), solar: 0, most })
   periods.push(Period { start: i32.max_value(), solar: 0, most })
   band = Band { room: race.capacity - race.reserve, end: second, periods }
   proof agreeing_band(race, band)
@@ -148,7 +141,6 @@ pub fn Band.crossing(self, price: Size, cost: Int) -> Crossing {
 
   below = @periods.partition_point(period => period.most + price * period.start < cost)
   crossing = @crossing_after(below, price, cost)
-  prove @crosses_at(below, price, cost, crossing)
   crossing
 }
 
@@ -189,7 +181,6 @@ pub inline fn Band.carry(
   var total = spent, second: Int = from
   near = @find_near(from, near)
   while @periods[near + 1].start < to {
-    invariant near < @periods.size - 1 and @periods[near].start < to
     invariant second == max(from, @periods[near].start) and second <= @periods[near + 1].start
     invariant every rival: Run {
       if rival.is_safe(self) and rival.is_behind(spent, watts, from, to) {
@@ -220,7 +211,6 @@ pub inline fn Band.carry(
     }
   } by {
     run.after_corner(self, rival, near)
-    run.ends_in_band(self, rival)
   }
 
   proof in_period(self, near, to)

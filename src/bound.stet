@@ -104,7 +104,6 @@ pub fn Bound.after(
   spec leg = course.race.legs[index]
   prove every pace in paces { pace.cost >= cheapest } by {
     unfold course.has_pace(leg, @price, pace)
-    prove course.is_dealt_with(leg, @price, cheapest, @gap(), paces, pace.ticks)
   }
 
   prove every run: Run {
@@ -114,8 +113,6 @@ pub fn Bound.after(
     }
   } by {
     ends_in_band(course.band, run)
-    unfold course.cost(leg, run.ticks, @price)
-    prove course.is_dealt_with(leg, @price, cheapest, @gap(), paces, run.ticks)
   }
 
   Bound { ..self, least: @least + cheapest, limit: @limit + cheapest }
@@ -195,7 +192,6 @@ fn Bound.after_new_prices(
     limit = min(limit, least_after(course, index, stretches, @limit, outlay))
     proof {
       unfold course.cost(leg, ticks, @price)
-      unfold course.has_pace(leg, @price, pace)
       own_outlay(course, leg, stretches, @price, pace)
     }
 
@@ -260,12 +256,8 @@ fn least_after(
   }
 
   var cost = before, done = 0
-  prove every run: Run { partway(course.band, run, 0).spent == run.spent * parts } by {
-    unfold point_of(course.band, run, run.from() * parts)
-  }
 
   for at, stretch in stretches {
-    invariant 0 <= done <= parts and at < stretches.size
     invariant every run: Run {
       if is_bounded(course, stretches, before, outlay, run) {
         partway(course.band, run, done).cost(stretches[at].price) >= cost * parts
@@ -280,7 +272,6 @@ fn least_after(
           run.last_cost(course.band, stretch.price) >= cost + rest
         }
       } by {
-        unfold outlay.is_under(stretches, run)
         share_of_run(course.band, run, stretch.price, leg_cost, done, parts - done)
       }
 

@@ -96,11 +96,6 @@ pub fn Hours.after(self, from: Time, seconds: Int) -> Time {
   last_second = @racing_seconds_before(from) + seconds - 1
   (days, into_day) = (last_second / (@close - @open), last_second % (@close - @open))
   time = days * day + @open + into_day
-  prove time / day == days and time % day == @open + into_day
-  proof {
-    if time < max_time { one_more_second(self, from, time) }
-    if time < from { racing_seconds_grow(self, time + 1, from) }
-  }
 
   time + 1
 }

@@ -100,7 +100,6 @@ pub inline fn Car.quick_watts(self, meters: Meters, grade: Grade, seconds: i32) 
   is_sure = is_surely_rounded(watts, power)
   proof if is_lawful and is_sure {
     drive = Drive { meters, seconds, road, drag }
-    speed_shadow(meters, seconds, drive.speed())
     square_shadow(speed, drive.speed(), drive.square())
     force_shadow(speed * speed, drive.square(), road, drag, drive.force())
     wheels_shadow(force, drive.force(), speed, drive.speed(), drive.wheels())

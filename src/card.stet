@@ -122,7 +122,6 @@ pub fn write<E>(race: Race, rows: [Row], add: fn([u8]) fails E) -> ProofOnly<Lis
 
   var position = race.position, names = race.names[..], before = start_row(race).end
   for index, leg in race.legs {
-    invariant position == position_after(race, index)
     invariant text.size > 0 and text[text.size - 1] == '\n'
     invariant has_lines(sent + text, race, rows, ends, index + 1)
 
@@ -150,7 +149,6 @@ pub fn write<E>(race: Race, rows: [Row], add: fn([u8]) fails E) -> ProofOnly<Lis
   spec lines = sent + text
   spec start = text.size
   text.extend("# {summary(race, rows)}\n")
-  prove sent + text == lines + text[start..]
   proof keeps_lines(lines, text[start..], race, rows, ends, rows.size + 1)
   hand_over(edit text, edit sent, add)
   sent
@@ -205,8 +203,6 @@ fn column_ends(race: Race, rows: [Row]) -> Ends {
       largest.limit = max(largest.limit, segment.limit)
       largest.speed = max(largest.speed, speed_of(segment, seconds))
     }
-
-    prove largest.position == position_after(race, index + 1)
   }
 
   var ends = [0; column_count], end = kind_width
@@ -221,12 +217,6 @@ fn column_ends(race: Race, rows: [Row]) -> Ends {
   }
 
   proof smaller_ones_fit(largest, ends, none, race.position, start_row(race))
-  prove every index in 0..rows.size {
-    Size.of(position_after(race, index + 1)) is not some(position)
-      or fits(ends, race.legs[index], position, rows[index])
-  } by {
-    smaller_ones_fit(largest, ends, race.legs[index], position_after(race, index + 1), rows[index])
-  }
 
   ends
 }
@@ -277,7 +267,6 @@ fn add_numbers(edit text: List<u8>, ends: Ends, leg: Leg?, position: Size, row: 
   put_cell(edit line, :limit, ends, leg, position, row)
   put_cell(edit line, :km, ends, leg, position, row)
   line[..kind_width].copy_from(kind_of(leg))
-  prove line == line_text(ends, leg, position, row)
 }
 
 inline fn put_cell(
@@ -305,10 +294,7 @@ inline fn put_cell(
     (:joules, _) => digits.put(edit line, end, row.end.charge)
   }
 
-  proof {
-    unfold cell(column, leg, position, row)
-    one_more_cell(old line, line, column, ends, leg, position, row)
-  }
+  proof { unfold cell(column, leg, position, row) }
 }
 
 // The rest of a line that may have a note. `format_table` makes a name safe to print.

@@ -70,9 +70,6 @@ inline fn costs_when_empty(
 
   var at: Size = 0, near = band.find(first * tick)
   while at < costs.size {
-    invariant at <= costs.size
-      and every i in 0..at { costs[i] == cost_when_empty(band, price, (first + i) * tick) }
-
     second = (first + at) * tick
     near = band.find_near(second, near)
     period = band.periods[near]
@@ -86,15 +83,11 @@ inline fn costs_when_empty(
       in_period(band, near, (first + i) * tick)
     }
 
-    proof in_period(band, near, second)
-    prove 0 <= slope <= 1 << 40
     for i, edit cost in costs[at..end] {
       invariant line == first_line + slope * i
       invariant every done in 0..at + i {
         costs[done] == cost_when_empty(band, price, (first + done) * tick)
       }
-
-      prove line == cost_when_empty(band, price, (first + at + i) * tick)
 
       proof when_empty_is_small(band, price, (first + at + i) * tick)
       cost = line
@@ -150,13 +143,7 @@ pub simd fn Departures.costs(self, band: Band, tick: TickLength, from: Int, to: 
       when_empty_is_small(band, @scale.bound.price, (first + i) * tick)
     }
 
-    spec when_empty = costs
     for i in 0..cells.size {
-      invariant every later in i..cells.size { costs[later] == when_empty[later] }
-      invariant every done in 0..i {
-        costs[done] == @scale.meaning(band, (first + done) * tick, cells[done])
-      }
-
       charge = (costs[i] -% base -% Int(cells[i])) & (cell_range - 1)
       costs[i] = if cells[i] == unreachable { impossible } else { costs[i] -% charge }
     }
@@ -201,18 +188,6 @@ pub simd fn fill_freely(
     while low < high and offset - paces[low].ticks + block_size > before.cells.size { low += 1 }
 
     fill_block(before, paces[low..high], base, width, offset, edit out[at..at + block_size])
-    prove every index in 0..paces.size {
-      every i in at..at + block_size {
-        if is_fastest_first(paces) {
-          before.is_no_lower(paces[index], base, width, first + i, out[i])
-        }
-      }
-    } by {
-      if low <= index < high {
-        prove paces[index] == paces[low..high][index - low]
-        prove is_lane_filled(before, paces[index], base, width, offset, i - at, out[i])
-      }
-    }
   }
 }
 
@@ -262,11 +237,6 @@ inline fn fill_block(
       block[row * lanes + k] = if best[row][k] < width { best[row][k] } else { unreachable }
     }
   }
-
-  prove every i in 0..block_size {
-    block[i]
-      == if best[i / lanes][i % lanes] < width { best[i / lanes][i % lanes] } else { unreachable }
-  }
 }
 
 // `fill_freely` is so quick that trying this many paces costs less than ruling them out.
@@ -296,15 +266,6 @@ pub simd fn fill(
   too_slow = paces.partition_point(pace => end - pace.ticks > before.first)
   usable = paces[too_fast..too_slow]
   proof usable_paces(paces, too_fast, too_slow, first - before.end(), end - before.first)
-
-  prove every run: Run {
-    if before.leads_to(paces, band, tick, run) and first <= run.arrival() < end {
-      before.leads_to(usable, band, tick, run)
-    }
-  } by {
-    ends_in_band(band, run)
-    mul_monotonic(first, run.arrival(), tick)
-  }
 
   prove end * tick <= last_second and are_priced(usable, before.scale.bound.price, tick)
 
@@ -358,11 +319,9 @@ pub simd fn fill(
     }
 
     prove every i in 0..starts.size { arrivals.lowest_start <= starts[i] <= impossible } by {
-      mul_monotonic(origin + i, end, tick)
       if origin + i >= 0 { when_empty_is_small(band, price, (origin + i) * tick) }
     }
 
-    prove are_in_order(hazards, tick) by { unfold are_in_order(hazards, tick) }
     prove chunk.takes(usable)
     chunk.least_costs(usable, edit costs[..out.size])
     prove every run: Run {
@@ -372,7 +331,6 @@ pub simd fn fill(
     } by {
       if usable.first_where(pace => pace.is_of(run)) is some(pace) {
         plain_cost_is_lower(chunk, band, run, pace, run.arrival() - first)
-        prove chunk.is_beaten(pace, run.arrival() - first, costs[..out.size][run.arrival() - first])
       }
     }
   }
@@ -382,18 +340,12 @@ pub simd fn fill(
   var repricing = slope * first
   for i in 0..out.size {
     invariant repricing == slope * (first + i)
-    invariant every run: Run {
-      if before.leads_to(usable, band, tick, run) and 0 <= run.arrival() - first < i {
-        after.has_end_of(band, run, out[run.arrival() - first])
-      }
-    }
 
     when_full = when_empty[i] -% band.room
     cost = if costs[i] > when_empty[i] { impossible } else { max(costs[i], when_full) }
     proof {
       when_empty_is_small(band, price, (first + i) * tick)
       when_empty_is_small(band, after.bound.price, (first + i) * tick)
-      prove -(1 << 40) <= slope <= 1 << 40
     }
 
     prove every run: Run {
@@ -471,10 +423,7 @@ fn hazards_of(
         hazard.second <= band.periods[at].start and hazard.most <= band.periods[at].most
       }
 
-    proof {
-      at_corner(band, at)
-      periods_are_ordered(band, at, at + 1)
-    }
+    proof { at_corner(band, at) }
 
     (solar_before, period) = (band.periods[at - 1].solar, band.periods[at])
     second = Int(period.start)

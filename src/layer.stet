@@ -81,7 +81,6 @@ pub fn Layer.at_start(course: Course, slack: Size) -> Layer {
   layer.cover(0, 1)
   layer.cells[block_size] = 0
   layer.trim()
-  proof band_rises(course.band, 0, 0)
   layer
 }
 
@@ -106,17 +105,10 @@ pub fn Layer.fully_charged(course: Course, legs_done: Size) -> Layer {
   prove every point: Waypoint {
     if course.has_waypoint(point) and point.tick >= first { layer.admits(course, point) }
   } by {
-    in_time(course, point)
-    mul_monotonic(first, point.tick, race.tick)
-    mul_monotonic(first * race.tick, point.tick * race.tick, price)
     band_rises(band, first * race.tick, point.tick * race.tick)
   }
 
   for tick in first..layer.last_tick + 1 {
-    invariant every point: Waypoint {
-      if course.has_waypoint(point) and first <= point.tick < tick { layer.covers(course, point) }
-    }
-
     second = tick * race.tick
     near = band.find_near(second, near)
     spent = band.periods[near].most_at(second) - band.room
@@ -125,9 +117,6 @@ pub fn Layer.fully_charged(course: Course, legs_done: Size) -> Layer {
       if course.has_waypoint(point) and point.tick == tick { layer.covers(course, point) }
     } by {
       in_period(band, near, second)
-      if layer.cost_of(course, point) < no_limit {
-        cell_covers(course, scale, point, spent + price * second)
-      }
     }
   }
 
@@ -159,11 +148,6 @@ simd fn Layer.lower_limit(edit self, course: Course, limit: Cost) {
     for edit cell in @cells[@first - @origin..@end - @origin] {
       cell = if cell < width { cell } else { unreachable }
     }
-
-    prove every tick in @first..@end {
-      @cell_at(tick)
-        == if before.cell_at(tick) < width { before.cell_at(tick) } else { unreachable }
-    }
   } else {
     var first = @first
     while first < @end {
@@ -176,38 +160,14 @@ simd fn Layer.lower_limit(edit self, course: Course, limit: Cost) {
       }
 
       costs = @costs_from(course, first)
-      spec earlier = self
-      for index, cost in costs {
-        invariant every tick in @first..@end {
-          @cell_at(tick)
-            == if first <= tick < first + index {
-              lower.cell(costs[tick - first])
-            } else {
-              earlier.cell_at(tick)
-            }
-        }
-
-        @cells[first + index - @origin] = lower.cell(cost)
-      }
-
-      prove every point: Waypoint {
-        if first <= point.tick < first + ticks_to_read and before.keeps(course, point, limit) {
-          @holds_as(course, lower, point)
-        }
-      } by {
-        in_time(course, point)
-        cell_covers(course, lower, point, costs[point.tick - first])
-      }
+      for index, cost in costs { @cells[first + index - @origin] = lower.cell(cost) }
 
       first += ticks_to_read
     }
   }
 
   @scale = lower
-  prove if limit <= before.scale.bound.limit { @covers_all_of(course, before) }
-  spec untrimmed = self
   @trim()
-  proof same_cover(course, untrimmed, self)
 }
 
 pub fn Layer.is_empty(self) -> Bool { @first == @end }
@@ -227,8 +187,6 @@ fn Layer.costs_from(self, course: Course, first: Size) -> List<Int> {
   claim result.size == min(ticks_to_read, @end - first)
   claim every tick in first..first + result.size {
     if is_in_time(course, tick) { result[tick - first] == @meaning(course, tick) }
-  } by {
-    mul_monotonic(first + result.size, tick + ticks_to_read, course.race.tick)
   }
 
   @departures().costs(course.band, course.race.tick, first, min(first + ticks_to_read, @end))
@@ -245,16 +203,12 @@ simd fn Layer.least_cost(self, course: Course) -> Int {
     var lowest = unreachable
     cells = @cells[@first - @origin..@end - @origin]
     for cell in cells { lowest = min(lowest, cell) }
-    prove every tick in @first..@end {
-      lowest <= cells[tick - @first] and cells[tick - @first] == @cell_at(tick)
-    }
 
     return min(least, @scale.base + lowest)
   }
 
   var first = @first
   while first < @end {
-    invariant least <= @scale.bound.limit and first >= @first
     invariant every tick in @first..min(first, @end) {
       if is_in_time(course, tick) { least <= @meaning(course, tick) }
     }
@@ -297,13 +251,6 @@ pub fn Layer.earliest_tick(self, course: Course) -> Size {
   }
 
   left_out = @scale.bound.first_tick_left_out(course)
-  prove every point: Waypoint {
-    if @covers(course, point) and @cost_of(course, point) >= @scale.bound.limit {
-      point.tick >= left_out
-    }
-  } by {
-    in_time(course, point)
-  }
 
   if @is_empty() { left_out } else { min(left_out, @first) }
 }
@@ -380,7 +327,6 @@ pub fn Layer.advance(
     proof if leg is :stop(_) {
       no_early_stays(course, self)
       no_late_stays(course, self, self, @last_tick + 1)
-      longer_stops(course, before, self, self)
     }
 
     return
@@ -398,11 +344,10 @@ pub fn Layer.advance(
   edit out = @cells[block_size..][..(end - first).round_up(block_size)]
   fill(departures, @paces, course, @scale, @is_clear, first, edit out)
   spec filled = out
-  spec is_whole = earliest == 0
-  prove has_ends(departures, @paces, course, @scale, first, filled, filled.size)
 
+  // Each run that's tried has its cell among those.
   prove every run: Run {
-    if is_whole
+    if earliest == 0
         and before.leads_on(course, run)
         and course.has_run(leg, run)
         and before.starts(course, @paces, run) {
@@ -413,7 +358,7 @@ pub fn Layer.advance(
   }
 
   prove every run: Run {
-    if is_whole and before.leads_on(course, run) and course.has_run(leg, run) {
+    if earliest == 0 and before.leads_on(course, run) and course.has_run(leg, run) {
       @covers(course, run.end(course.band))
     }
   } by {
@@ -423,21 +368,19 @@ pub fn Layer.advance(
   spec untrimmed = self
   @trim()
   proof same_cover(course, untrimmed, self)
-  prove if is_whole { @covers_runs(course, before) }
+  prove if earliest == 0 { @covers_runs(course, before) }
   if leg is :stop(_) {
     spec shortest = self
     @linger(course, leg)
-    proof if is_whole { longer_stops(course, before, shortest, self) }
+    proof if earliest == 0 { longer_stops(course, before, shortest, self) }
   }
 
-  prove if is_whole { @covers_moves(course, before) }
+  prove if earliest == 0 { @covers_moves(course, before) }
   if not @is_clear {
     spec loose = self
     @scale.bound.least = @least_cost(course)
     prove every point: Waypoint {
       if loose.covers(course, point) { @covers(course, point) }
-    } by {
-      in_time(course, point)
     }
   }
 }
@@ -461,8 +404,6 @@ inline fn fill(
   if out.size * work_per_cell >= work_to_share {
     // A cell depends only on the layer before, so it's the same however they're shared out.
     out.parallel_chunks(chunk_size, (at, edit chunk) => {
-      invariant has_ends(departures, paces, course, scale, first, out, min(at, out.size))
-
       kernel.fill(departures, paces, course.band, tick, scale, first + at, edit chunk)
     })
   } else if is_clear and scale.is_narrow() {
@@ -488,8 +429,6 @@ inline fn fill(
   } else {
     var at: Size = 0
     while at < out.size {
-      invariant has_ends(departures, paces, course, scale, first, out, min(at, out.size))
-
       edit chunk = out[at..min(at + chunk_size, out.size)]
       kernel.fill(departures, paces, course.band, tick, scale, first + at, edit chunk)
       at += chunk_size
@@ -532,9 +471,7 @@ fn Layer.linger(edit self, course: Course, leg: Leg) {
       }
     } by {
       stay_until(course, run, max(run.ticks - 1, 0), @scale.bound.price)
-      if run.ticks == 0 {
-        prove run.until(0) == run
-      } else {
+      if run.ticks > 0 {
         prove @covers(course, run.until(run.ticks - 1).end(course.band))
         prove run.after(course.band, run.ticks - 1).start()
           == run.until(run.ticks - 1).end(course.band)
@@ -549,9 +486,6 @@ fn Layer.linger(edit self, course: Course, leg: Leg) {
         @cells.grow_to(@end + block_size - @origin, unreachable)
         @cells[@end + block_size - 1 - @origin] = unreachable
         prove @cell_at(tick) == @scale.cell(cost)
-        prove every other in @first..@end {
-          other == tick or @cell_at(other) == earlier.cell_at(other)
-        }
 
         prove every point: Waypoint {
           if point.tick == tick
@@ -560,7 +494,6 @@ fn Layer.linger(edit self, course: Course, leg: Leg) {
             @covers(course, point)
           }
         } by {
-          in_time(course, point)
           if @cost_of(course, point) < @scale.bound.limit {
             cell_covers(course, @scale, point, cost)
           }

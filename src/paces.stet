@@ -157,7 +157,6 @@ inline fn Batch.new(
     }
   } by {
     allowed_time(course, leg, ticks + k)
-    unfold course.cost(leg, ticks + k, price)
   }
 
   for k in 0..lanes {
@@ -196,17 +195,14 @@ inline fn Batch.list_under(self, limit: Int, edit paces: List<Pace>) {
 
   spec var passed = 0
   while cheap != 0 {
-    invariant cheap < 1 << lanes and 0 <= passed <= lanes
     invariant every k in 0..lanes {
       ((cheap >> k) & 1 == 1) == (k >= passed and @costs[k] < limit)
     }
 
-    invariant (old paces).is_prefix_of(paces)
     invariant every k in 0..passed {
       if @costs[k] < limit { lists(paces, @ticks + k) }
     }
 
-    invariant is_fastest_first(paces[(old paces).size..])
     invariant every at in (old paces).size..paces.size {
       @has_under(limit, paces[at]) and paces[at].ticks < @ticks + passed
     }
@@ -280,7 +276,6 @@ simd fn Scout.look_from(edit self, course: Course, first: Size, stretch: Size) {
   blank = Batch { ticks: 0, watts: [0; lanes], costs: [0; lanes] }
   @openings.grow_to(legs.size, Opening { batch: blank, least: 0, fewest: 0, most: 0 })
   for index, leg in legs {
-    invariant @openings.size == legs.size
     invariant every done in 0..index {
       legs[done] is :stop(_) or @openings[done].has_range(course, legs[done])
     }
@@ -296,7 +291,6 @@ simd fn Scout.look_from(edit self, course: Course, first: Size, stretch: Size) {
   }
 
   for index, leg in legs {
-    invariant @openings.size == legs.size
     invariant every at in index..legs.size {
       legs[at] is :stop(_) or @openings[at].has_range(course, legs[at])
     }
@@ -366,10 +360,6 @@ pub simd fn Scout.cheap_paces(
   paces.clear()
   :drive(segment) = leg else {
     paces.push(pace_of(race, leg, race.fewest_ticks(leg), price))
-    proof {
-      unfold course.cost(leg, paces[0].ticks, price)
-      unfold course.has_pace(leg, price, paces[0])
-    }
 
     return paces[0].cost
   }
@@ -379,7 +369,6 @@ pub simd fn Scout.cheap_paces(
   }
 
   opening = @openings[index - @first]
-  prove opening.is_for(course, leg, price)
   opening.cheap_paces(course, segment, price, gap, edit paces)
 }
 
@@ -398,13 +387,10 @@ inline fn Opening.cheap_paces(
   proved require @is_for(course, leg, price)
   claim course.lists_cheap(leg, price, result, gap, paces)
 
-  proof unfold @is_for(course, leg, price)
   (start, tick) = (@batch.ticks, course.race.tick)
   var batch = @batch, least = @least
   while batch.ticks > @fewest and not batch.is_beyond(0, least + gap, tick) {
     invariant batch.ticks <= start and batch.is_for(course, leg, price) and least <= batch.least()
-
-    invariant course.has_cost(leg, price, least, batch.ticks, @most)
 
     batch = Batch.new(course, segment, price, max(2 * batch.ticks - start - lanes, @fewest), @most)
     least = min(least, batch.least())
@@ -417,8 +403,6 @@ inline fn Opening.cheap_paces(
   var has_stale = false
   loop {
     invariant batch.is_for(course, leg, price) and -max_pace_cost <= least <= batch.least()
-
-    invariant course.lists_until(leg, price, least, gap, paces, batch.ticks)
 
     invariant if not paces.is_empty() {
       course.has_cost_under(leg, price, least + gap, batch.ticks + lanes)

@@ -22,8 +22,7 @@ pub fn plan(race: Race) -> List<Row> {
   claim if succeeds { is_sound(race, result) }
 
   // No sound plan finishes sooner, or as soon with more charge, and a race that has one isn't
-  // refused.
-  // A call that panics, as it does if the replay differs, isn't covered.
+  // refused. A call that panics, as it does if the replay differs, isn't covered.
   claim every other: List<Row> {
     if is_sound(race, other) {
       succeeds and not beats(finish_of(race, other), finish_of(race, result))
@@ -119,9 +118,6 @@ fn fill_table(course: Course, slack: Size) -> Route? {
   var legs_passed: Size = 0, cells_filled = 0
   proof all_in_good_time(course, 0)
   for leg in 0..legs {
-    invariant current.legs_done == leg
-    invariant scout.is_for(course) and covers_plans(current, course)
-
     next.advance(current, course, edit scout)
     proof one_more_leg(course, current, next)
     has_new_price = next.scale.bound.stretch != current.scale.bound.stretch
@@ -171,7 +167,6 @@ fn best_finish(course: Course, last: Layer) -> State? {
   prove every rows: List<Row> {
     if is_sound(race, rows) { not beats(finish_of(race, rows), finish) }
   } by {
-    prove last.covers(course, waypoint(race, rows, rows.size))
     at_the_finish(course, last, rows, finish)
   }
 
@@ -199,8 +194,6 @@ fn is_impassable(course: Course, from: Size, to: Size) -> Bool {
   var scout = Scout.new()
   proof all_in_good_time(steady, from)
   for _ in from..to {
-    invariant scout.is_for(steady) and covers_plans(current, steady)
-
     next.advance(current, steady, edit scout)
     proof one_more_leg(steady, current, next)
     if next.is_empty() { return is_too_late(steady, next) }

@@ -107,8 +107,6 @@ fn run(race: Race, watts: Watts, start: State, seconds: Seconds, edit spell: Siz
 
     prove every end: State {
       if is_safe_run(race, watts, start, seconds, end) { time < end.time }
-    } by {
-      calendar.racing_seconds_grow(race.hours, end.time, time)
     }
 
     if time >= race.deadline { fail Problem.late }
@@ -122,17 +120,15 @@ fn run(race: Race, watts: Watts, start: State, seconds: Seconds, edit spell: Siz
     }
 
     next = charge + net * steady
+
+    // While the net power is steady, the level follows a line until the battery is full.
     prove every later in time..=time + steady {
       level(race, watts, start, later) == min(charge + net * (later - time), race.capacity)
-    } by {
-      steady_level(race, watts, start, time, later, net)
     }
 
     prove race.hours.racing_seconds(start.time, time + steady) == seconds - left
     prove every end: State {
       if is_safe_run(race, watts, start, seconds, end) { time + steady <= end.time }
-    } by {
-      calendar.racing_seconds_grow(race.hours, end.time, time + steady)
     }
 
     if next < race.reserve { fail Problem.below_reserve }
@@ -194,20 +190,6 @@ pub spec fn level(race: Race, watts: Int, start: State, time: Int) -> Int {
   if time <= start.time or time > calendar.max_time { return start.charge }
   drawn = if race.hours.is_open(time - 1) { watts } else { 0 }
   min(level(race, watts, start, time - 1) + race.forecast.at(time - 1).0 - drawn, race.capacity)
-}
-
-// While the net power is steady, the level follows a line until the battery is full.
-proof fn steady_level(race: Race, watts: Int, start: State, from: Time, to: Time, net: Int) {
-  require start.time <= from <= to, level(race, watts, start, from) <= race.capacity
-  require every time in from..to {
-    race.forecast.at(time).0 - (if race.hours.is_open(time) { watts } else { 0 }) == net
-  }
-
-  claim level(race, watts, start, to)
-    == min(level(race, watts, start, from) + net * (to - from), race.capacity)
-  decreases to
-
-  if from < to { steady_level(race, watts, start, from, to - 1, net) }
 }
 
 // This is why the table only needs the most charge for each time.

@@ -64,8 +64,6 @@ pub spec fn is_in_band(band: Band, second: Int, spent: Int) -> Bool {
 pub proof fn stays_in_band(band: Band, run: Run, second: Int) {
   require run.is_safe(band), run.from() <= second <= run.to()
   claim is_in_band(band, second, run.spent_by(band, second))
-
-  unfold run.is_safe(band)
 }
 
 pub proof fn keeps_drawing(band: Band, run: Run, early: Int, late: Int) {
@@ -88,9 +86,6 @@ pub proof fn ends_in_band(band: Band, run: Run) {
   claim run.last_spent(band) >= run.spent + run.watts * run.ticks * run.tick
   claim 0 <= band.ceiling(run.from()) <= band.ceiling(run.to()) <= 1 << 41
 
-  unfold run.last_spent(band)
-  stays_in_band(band, run, run.from())
-  stays_in_band(band, run, run.to())
   keeps_drawing(band, run, run.from(), run.to())
   band_rises(band, run.from(), run.to())
 }
@@ -112,11 +107,9 @@ pub proof fn passes_corner(band: Band, run: Run, early: Int, late: Int) {
   claim run.spent_in(band, early) + run.watts * seconds <= run.spent_in(band, late)
   claim band.periods[late].most - band.room <= run.spent_in(band, late) <= band.periods[late].most
 
-  ends_in_band(band, run)
   periods_are_ordered(band, early, late)
   at_corner(band, late)
   if early > 0 { at_corner(band, early) }
-  stays_in_band(band, run, band.periods[late].start)
   keeps_drawing(band, run, max(band.periods[early].start, run.from()), band.periods[late].start)
 }
 
@@ -126,10 +119,8 @@ pub proof fn after_corner(band: Band, run: Run, period: Int) {
   spec second = max(band.periods[period].start, run.from())
   claim run.spent_in(band, period) + run.watts * (run.to() - second) <= run.last_spent(band)
 
-  ends_in_band(band, run)
   if period > 0 { at_corner(band, period) }
   keeps_drawing(band, run, max(band.periods[period].start, run.from()), run.to())
-  unfold run.last_spent(band)
 }
 
 // A run is its first ticks, and then the rest.
@@ -152,34 +143,9 @@ pub proof fn splits(band: Band, run: Run, ticks: Size) {
   spec (early, late) = (run.until(ticks), run.after(band, ticks))
   claim early.is_safe(band) and late.is_safe(band) and late.last_spent(band) == run.last_spent(band)
 
-  unfold early.last_spent(band)
-  unfold late.last_spent(band)
-  unfold run.last_spent(band)
-  prove every second in run.from()..=run.to() {
-    early.spent_by(band, second) == run.spent_by(band, second)
-  } by {
-    carries_on(band, run, early, second)
-  }
-
   prove every second in late.from()..=run.to() {
     late.spent_by(band, second) == run.spent_by(band, second)
-  } by {
-    carries_on(band, run, late, second)
   }
-
-  stays_in_band(band, run, late.from())
-  unfold run.is_safe(band)
-  unfold early.is_safe(band)
-  unfold late.is_safe(band)
-}
-
-proof fn carries_on(band: Band, run: Run, rest: Run, second: Int) {
-  require run.from() <= rest.from() <= second, rest.watts == run.watts
-  require rest.spent == run.spent_by(band, rest.from())
-  claim rest.spent_by(band, second) == run.spent_by(band, second)
-  decreases second
-
-  if rest.from() < second { carries_on(band, run, rest, second - 1) }
 }
 
 // Whether a state between two legs is at this second of the band, having spent this much.
@@ -198,12 +164,9 @@ pub proof fn run_of(race: Race, band: Band, start: State, end: State, run: Run) 
 
   follows_level(race, band, start, run, end.time)
   unfold band.describes(race)
-  unfold run.is_safe(band)
-  unfold run.last_spent(band)
   if start.time < end.time {
     calendar.racing_seconds_grow(race.hours, end.time, race.deadline)
     calendar.one_more_second(race.hours, race.start, end.time - 1)
-    prove band.has_second(race, end.time - 1)
   }
 }
 
@@ -219,11 +182,8 @@ proof fn follows_level(race: Race, band: Band, start: State, run: Run, time: Tim
 
   decreases time
 
-  unfold band.describes(race)
   if start.time < time {
     follows_level(race, band, start, run, time - 1)
     calendar.one_more_second(race.hours, race.start, time - 1)
-    prove band.has_second(race, time - 1)
-    cases race.hours.is_open(time - 1)
   }
 }

@@ -67,21 +67,11 @@ proof fn most_is_in_range(chunk: Arrivals, at: Int, departure: Int, watts: Watts
   require are_in_order(chunk.hazards, chunk.tick), 0 <= at < chunk.hazards.size
   require -(1 << 26) <= departure * chunk.tick <= 1 << 26
   claim -(1 << 55) <= chunk.most_for(chunk.hazards[at], departure, watts) <= 1 << 55
-
-  unfold are_in_order(chunk.hazards, chunk.tick)
-  prove is_in_race(chunk.hazards[at], chunk.tick)
-  is_small_product(watts, chunk.hazards[at].second)
-  is_small_product(chunk.price + watts, departure * chunk.tick)
 }
 
 proof fn is_small_product(rate: Int, seconds: Int) {
   require -(1 << 27) <= rate <= 1 << 27, -(1 << 26) <= seconds <= 1 << 26
   claim -(1 << 53) <= rate * seconds <= 1 << 53
-}
-
-proof fn lane_is_in_range(chunk: Arrivals, ticks: Size, i: Int) {
-  require chunk.is_in_range(), ticks * chunk.tick <= 1 << 26, 0 <= i <= chunk_size
-  claim -(1 << 26) <= (chunk.first - ticks + i) * chunk.tick <= 1 << 26
 }
 
 // A hazard never lowers a cost.
@@ -93,7 +83,6 @@ proof fn only_rises(chunk: Arrivals, count: Int, ticks: Size, watts: Watts, i: I
 
   if count > 0 {
     only_rises(chunk, count - 1, ticks, watts, i, start)
-    lane_is_in_range(chunk, ticks, i)
     most_is_in_range(chunk, count - 1, chunk.first - ticks + i, watts)
   }
 }
@@ -105,7 +94,6 @@ proof fn costs_at_least(chunk: Arrivals, pace: Pace, i: Int) {
   claim chunk.plain_cost(pace, i) >= max(start + pace.cost, chunk.when_empty[i] - chunk.room)
 
   only_rises(chunk, chunk.hazards.size, pace.ticks, pace.watts, i, start)
-  unfold chunk.plain_cost(pace, i)
 }
 
 // The cost at a second of a departure that's still under way.
@@ -154,17 +142,11 @@ proof fn stays_ahead(
 
   decreases count
 
-  if count == 0 {
-    mul_monotonic(watts, pace.watts, second - departure * chunk.tick)
-  } else {
+  if count > 0 {
     hazard = chunk.hazards[count - 1]
     stays_ahead(chunk, count - 1, pace, ticks, watts, i, start, head_start, second)
-    lane_is_in_range(chunk, pace.ticks, i)
     most_is_in_range(chunk, count - 1, chunk.first - pace.ticks + i, pace.watts)
     if departure < hazard.next_tick <= chunk.first + i {
-      unfold are_in_order(chunk.hazards, chunk.tick)
-      prove is_in_race(hazard, chunk.tick)
-      mul_monotonic(departure, hazard.next_tick - 1, chunk.tick)
       stays_ahead(chunk, count - 1, pace, ticks, watts, i, start, head_start, hazard.second)
       mul_monotonic(watts, pace.watts, second - hazard.second)
     }
@@ -193,9 +175,6 @@ proof fn hope_is_lower(
     chunk.passed(chunk.hazards.size, ticks, low, i, least - (high + chunk.price) * seconds)
   claim passed + (low + chunk.price) * seconds <= chunk.plain_cost(pace, i)
 
-  unfold chunk.plain_cost(pace, i)
-  mul_monotonic(pace.watts, high, seconds)
-  before_arrival(chunk, i)
   stays_ahead(
     chunk,
     chunk.hazards.size,
@@ -209,27 +188,9 @@ proof fn hope_is_lower(
   )
 }
 
-proof fn before_arrival(chunk: Arrivals, i: Int) {
-  require are_in_order(chunk.hazards, chunk.tick)
-  claim every hazard in chunk.hazards {
-    hazard.next_tick > chunk.first + i or hazard.second <= (chunk.first + i) * chunk.tick
-  } by {
-    unfold are_in_order(chunk.hazards, chunk.tick)
-    prove is_in_race(hazard, chunk.tick)
-    if hazard.next_tick <= chunk.first + i {
-      mul_monotonic(hazard.next_tick, chunk.first + i, chunk.tick)
-    }
-  }
-}
-
 // A cost, with the limits that `pass_hazards` has yet to apply.
 spec fn pending(cost: Int, low: Int, high: Int, rise: Int) -> Int {
   if high < no_limit { confined(cost, low + rise, high + rise) } else { cost }
-}
-
-proof fn is_small_rise(slope: Int, count: Int) {
-  require -(1 << 40) <= slope <= 1 << 40, 0 <= count <= chunk_size
-  claim -(1 << 48) <= slope * count <= 1 << 48
 }
 
 proof fn is_small_tilt(slope: Slope, ticks: Int) {
@@ -261,30 +222,4 @@ spec fn is_under_parts(least: Int, early: [Int], late: [Int], run: Int, slope: I
       least <= early[at] + slope * (early.size - 1 - at) + slope * run
     })
     and every at in 0..=run { least <= late[at] - slope * at + slope * run }
-}
-
-proof fn joins_parts(
-  costs: [Int],
-  first: Int,
-  length: Int,
-  slope: Int,
-  early: [Int],
-  late: [Int],
-  run: Int,
-  least: Int,
-) {
-  require 0 <= first, 1 <= length, first + length - 1 + late.size <= costs.size
-  require early == costs[first..][..length], late == costs[first + length - 1..][..late.size]
-  require is_under_parts(least, early, late, run, slope)
-  claim is_under_run(least, costs, first + run, length, slope)
-
-  prove every at in first + run..first + run + length {
-    least <= costs[at] + slope * (first + run + length - 1 - at)
-  } by {
-    if at < first + length {
-      prove costs[at] == early[at - first]
-    } else {
-      prove costs[at] == late[at - first - length + 1]
-    }
-  }
 }

@@ -65,10 +65,8 @@ pub proof fn in_period(band: Band, period: Int, second: Int) {
   claim 0 <= found.most <= band.dawn(second - 1) <= band.ceiling(second)
   claim band.ceiling(second) <= band.periods[period + 1].most <= max_supply
 
-  periods_are_ordered(band, 0, period)
   other = band.period_of(second)
   if other < period { periods_are_ordered(band, other + 1, period) }
-  if period < other { periods_are_ordered(band, period + 1, other) }
 }
 
 pub proof fn band_rises(band: Band, early: Int, late: Int) {
@@ -80,9 +78,7 @@ pub proof fn band_rises(band: Band, early: Int, late: Int) {
 
   (before, after) = (band.period_of(late), band.period_of(late + 1))
   in_period(band, before, late)
-  in_period(band, after, late + 1)
   if before < after { periods_are_ordered(band, before + 1, after) }
-  if after < before { periods_are_ordered(band, after + 1, before) }
   if early < late { band_rises(band, early, late - 1) }
 }
 
@@ -99,18 +95,8 @@ pub proof fn at_corner(band: Band, period: Int) {
   periods_are_ordered(band, period, band.periods.size - 2)
   (before, after) = (band.period_of(second), band.period_of(second + 1))
   in_period(band, before, second)
-  in_period(band, after, second + 1)
-  if before < period {
-    periods_are_ordered(band, before + 1, period)
-  } else {
-    periods_are_ordered(band, period, before)
-  }
 
-  if after < period {
-    periods_are_ordered(band, after + 1, period)
-  } else {
-    periods_are_ordered(band, period, after)
-  }
+  if after < period { periods_are_ordered(band, after + 1, period) }
 }
 
 // The charge above the reserve at the start, and all the sun since then.
@@ -155,16 +141,6 @@ spec fn agrees_until(race: Race, periods: [Period], until: Time) -> Bool {
 proof fn agrees_after_push(race: Race, periods: [Period], time: Time, next: Period) {
   require agrees_until(race, periods, time), next.start >= race.second_at(time)
   claim agrees_until(race, periods + [next], time)
-
-  prove every past in race.start..time {
-    if race.hours.is_open(past) { race.second_at(past) < race.second_at(time) }
-  } by {
-    calendar.one_more_second(race.hours, race.start, past)
-    calendar.racing_seconds_grow(race.hours, past + 1, time)
-  }
-
-  unfold agrees_until(race, periods, time)
-  unfold agrees_until(race, periods + [next], time)
 }
 
 proof fn agrees_for_longer(race: Race, periods: [Period], time: Time, until: Time) {
@@ -180,18 +156,6 @@ proof fn agrees_for_longer(race: Race, periods: [Period], time: Time, until: Tim
   }
 
   claim agrees_until(race, periods, until)
-
-  prove every later in time..until {
-    every period in 0..periods.size { agrees(race, periods, period, later) }
-  } by {
-    calendar.steady_hours(race.hours, race.start, time, later)
-    if race.hours.is_open(time) {
-      steady_supply(race, time, later, periods[periods.size - 1].solar)
-    }
-  }
-
-  unfold agrees_until(race, periods, time)
-  unfold agrees_until(race, periods, until)
 }
 
 proof fn agreeing_band(race: Race, band: Band) {
@@ -200,17 +164,7 @@ proof fn agreeing_band(race: Race, band: Band) {
   require band.periods[0].most == race.charge - race.reserve
   claim band.describes(race)
 
-  in_period(band, 0, 0)
-  unfold agrees_until(race, band.periods, race.deadline)
-  prove every time in race.start..race.deadline { band.has_second(race, time) } by {
-    calendar.racing_seconds_grow(race.hours, race.start, time)
-    calendar.racing_seconds_grow(race.hours, time, race.deadline)
-    period = band.period_of(race.second_at(time) + 1)
-    in_period(band, period, race.second_at(time) + 1)
-    prove agrees(race, band.periods, period, time)
-  }
-
-  unfold band.describes(race)
+  prove every time in race.start..race.deadline { band.has_second(race, time) }
 }
 
 pub spec fn Band.has_crossing(self, price: Size, cost: Int, crossing: Crossing) -> Bool {

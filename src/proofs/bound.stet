@@ -57,9 +57,6 @@ proof fn edge_in_second(band: Band, moment: Int) {
   spec second = second_of(moment)
   spec left = second * parts - moment
   claim edge(band, moment) == band.dawn(second - 1) * left + band.ceiling(second) * (parts - left)
-
-  in_period(band, band.period_of(second), second)
-  unfold edge(band, moment)
 }
 
 proof fn point_in_band(band: Band, run: Run, moment: Int) {
@@ -67,12 +64,7 @@ proof fn point_in_band(band: Band, run: Run, moment: Int) {
   claim point_of(band, run, moment).is_in(band)
 
   second = second_of(moment)
-  ends_in_band(band, run)
-  edge_in_second(band, moment)
-  unfold point_of(band, run, moment)
   if moment > run.from() * parts {
-    stays_in_band(band, run, second - 1)
-    stays_in_band(band, run, second)
     band_rises(band, second - 1, second)
     at_dawn = max(run.spent_by(band, second - 1), band.dawn(second - 1) - band.room)
     left = second * parts - moment
@@ -95,11 +87,9 @@ proof fn point_in_second(band: Band, run: Run, moment: Int) {
     spent >= run.spent_by(band, second - 1) * parts + run.watts * (parts - left)
   }
 
-  unfold point_of(band, run, moment)
   if moment > run.from() * parts {
     at_dawn = max(run.spent_by(band, second - 1), band.dawn(second - 1) - band.room)
     mul_monotonic(at_dawn + run.watts, run.spent_by(band, second), left)
-    mul_monotonic(at_dawn + run.watts, run.spent_by(band, second), parts - left)
   }
 }
 
@@ -110,14 +100,11 @@ proof fn point_keeps_drawing(band: Band, run: Run, early: Int, late: Int) {
 
   second = second_of(early)
   if second < second_of(late) {
-    point_in_second(band, run, early)
     point_in_second(band, run, late)
     keeps_drawing(band, run, second, second_of(late) - 1)
   } else if early < late {
     at_dawn = max(run.spent_by(band, second - 1), band.dawn(second - 1) - band.room)
     mul_monotonic(at_dawn + run.watts, run.spent_by(band, second), late - early)
-    unfold point_of(band, run, early)
-    unfold point_of(band, run, late)
   }
 }
 
@@ -133,21 +120,9 @@ proof fn share_of_run(band: Band, run: Run, price: Int, leg_cost: Int, done: Int
   claim done + share < parts or point.cost(price) == run.last_cost(band, price) * parts
 
   seconds = run.ticks * run.tick
-  mul_monotonic(0, done, seconds)
-  mul_monotonic(done, done + share, seconds)
-  mul_monotonic(done + share, parts, seconds)
   mul_monotonic(leg_cost, (run.watts + price) * seconds, share)
   point_keeps_drawing(band, run, partway(band, run, done).moment, point.moment)
   point_in_band(band, run, point.moment)
-  point_in_second(band, run, point.moment)
-  unfold run.last_spent(band)
-  if done + share == 0 {
-    division_is_unique(point.moment, run.tick * parts, run.departure, 0)
-  }
-
-  if done + share == parts {
-    division_is_unique(point.moment, run.tick * parts, run.arrival(), 0)
-  }
 }
 
 // Before a crossing, the band's ceiling costs less. After it, the ceiling is no lower than there.
@@ -164,23 +139,16 @@ proof fn around_crossing(band: Band, price: Price, cost: Int, crossing: Crossing
     edge(band, moment) * crossing.rate >= (cost * crossing.rate - price * when) * parts
   }
 
-  unfold band.has_crossing(price, cost, crossing)
   found = range_list(0, band.periods.size + 1)
     .first_where(below => band.crosses_at(below, price, cost, crossing))
   if found is some(below) {
-    if below == 0 {
-      beside_corner(band, 0, moment)
-    } else if below >= band.periods.size - 1 {
+    if below >= band.periods.size - 1 {
       beside_corner(band, band.periods.size - 2, moment)
-      periods_are_ordered(band, band.periods.size - 2, band.periods.size - 1)
-      mul_monotonic(moment, band.end * parts, price)
-      prove band.periods[band.periods.size - 2].most + price * band.end < cost
-    } else {
+    } else if below > 0 {
       period = band.periods[below - 1]
       beside_corner(band, below - 1, moment)
       beside_corner(band, below, moment)
       prove period.leads_to(band.periods[below].start, band.periods[below].most)
-      if moment <= period.start * parts { mul_monotonic(moment, period.start * parts, price) }
       if period.start < band.periods[below].start {
         within_period(period, band.periods[below].start, price, cost, moment, edge(band, moment))
       }
@@ -201,11 +169,7 @@ proof fn beside_corner(band: Band, corner: Int, moment: Int) {
   second = second_of(moment)
   own = band.period_of(second)
   in_period(band, own, second)
-  unfold edge(band, moment)
-  mul_monotonic(band.periods[own].start * parts, moment, band.periods[own].solar)
-  mul_monotonic(moment, second * parts, band.periods[own].solar)
   if own < corner { periods_are_ordered(band, own + 1, corner) }
-  if corner < own { periods_are_ordered(band, corner + 1, own) }
 }
 
 proof fn within_period(period: Period, end: Int, price: Int, cost: Int, moment: Int, height: Int) {
@@ -228,22 +192,6 @@ proof fn within_period(period: Period, end: Int, price: Int, cost: Int, moment: 
   }
 
   claim if moment * rate > when * parts { height * rate >= (cost * rate - price * when) * parts }
-
-  rise = cost - period.most - price * period.start
-  prove 0 < rise <= rate * (end - period.start)
-  prove cost * rate - price * when == period.most * rate + period.solar * rise
-  if moment <= start {
-    mul_monotonic(moment, start, price)
-    mul_monotonic(moment, start, rate)
-  } else if moment <= end * parts {
-    if moment * rate > when * parts {
-      mul_monotonic(rise * parts, (moment - start) * rate, period.solar)
-    }
-  } else {
-    mul_monotonic(end * parts, moment, rate)
-    mul_monotonic(rise, rate * (end - period.start), period.solar)
-    mul_monotonic(period.height(end) * parts, height, rate)
-  }
 }
 
 // No whole second before the crossing's next has reached the cost.
@@ -252,9 +200,7 @@ proof fn from_next_second(band: Band, price: Price, cost: Int, crossing: Crossin
   require band.ceiling(second) + price * second >= cost
   claim second >= crossing.next_second()
 
-  edge_in_second(band, second * parts)
   around_crossing(band, price, cost, crossing, second * parts)
-  prove (second - crossing.start) * crossing.rate >= crossing.rise
 }
 
 proof fn under_the_top(band: Band, price: Price, point: Point) {
@@ -262,8 +208,6 @@ proof fn under_the_top(band: Band, price: Price, point: Point) {
   claim point.cost(price) <= (band.periods[band.periods.size - 1].most + price * band.end) * parts
 
   beside_corner(band, band.periods.size - 2, point.moment)
-  periods_are_ordered(band, band.periods.size - 2, band.periods.size - 1)
-  mul_monotonic(point.moment, band.end * parts, price)
 }
 
 spec fn is_repriced(
@@ -296,18 +240,8 @@ proof fn repriced_anywhere(
   when = crossing.start * rate + crossing.rise
   around_crossing(band, from, if to >= from { cost } else { cost + band.room }, crossing, moment)
   prove point.cost(to) * rate >= (cost * rate + (to - from) * when) * parts by {
-    mul_monotonic(cost * parts, point.cost(from), rate)
-    if to >= from {
-      mul_monotonic(when * parts, moment * rate, to - from)
-    } else if moment * rate <= when * parts {
-      mul_monotonic(moment * rate, when * parts, from - to)
-    } else {
-      mul_monotonic(edge(band, moment) - band.room * parts, point.spent, rate)
-      mul_monotonic(when * parts, moment * rate, to)
-    }
+    if to >= from { mul_monotonic(when * parts, moment * rate, to - from) }
   }
-
-  prove point.cost(to) * rate >= (cost + (to - from) * crossing.start + added) * parts * rate
 }
 
 proof fn repriced_on_grid(
@@ -340,12 +274,8 @@ proof fn repriced_on_grid(
   edge_in_second(band, point.moment)
   if to >= from {
     from_next_second(band, from, cost, crossing, own)
-    mul_monotonic(second, own, to - from)
   } else if own >= second {
     band_rises(band, second, own)
-    mul_monotonic(second, own, to)
-  } else {
-    mul_monotonic(own, second - step, from - to)
   }
 }
 
@@ -380,12 +310,7 @@ proof fn unlisted_paces(
     if course.allows(leg, ticks) and not fewest <= ticks <= most {
       course.cost(leg, ticks, price) >= least + gap
     }
-  } by {
-    prove course.is_dealt_with(leg, price, least, gap, paces, ticks)
   }
-
-  unfold course.has_pace(leg, price, paces[0])
-  unfold course.has_pace(leg, price, paces[paces.size - 1])
 }
 
 // A run that's dearer at one price is dearer at those that favor it less.
@@ -405,10 +330,6 @@ proof fn costs_more(
     or (seconds <= outlay.seconds and every stretch in stretches { stretch.price <= price })
 
   claim outlay.is_under(stretches, run)
-
-  unfold course.cost(leg, run.ticks, price)
-  prove every stretch in stretches { (stretch.price - price) * (seconds - outlay.seconds) >= 0 }
-  unfold outlay.is_under(stretches, run)
 }
 
 proof fn own_outlay(course: Course, leg: Leg, stretches: [Stretch], price: Price, pace: Pace) {
@@ -419,7 +340,5 @@ proof fn own_outlay(course: Course, leg: Leg, stretches: [Stretch], price: Price
     if course.has_run(leg, run) and run.ticks == pace.ticks { outlay.is_under(stretches, run) }
   } by {
     unfold course.has_pace(leg, price, pace)
-    unfold course.cost(leg, pace.ticks, price)
-    unfold outlay.is_under(stretches, run)
   }
 }

@@ -53,11 +53,8 @@ proof fn near_product(drive: Drive, a: Int, top: Int, bottom: Int, error: Int, p
 
   (b, s) = (drive.speed(), drive.seconds)
   (a_off, b_off) = (a * bottom - top, b * s - (drive.meters << 46))
-  prove -s <= b_off <= s and 0 <= drive.meters << 46 <= (84 << 46) * s
   prove -3 * bottom <= a_off <= 3 * bottom
-  small_product(a, bottom, 1 << 53, bottom)
   small_product(a * bottom, b_off, (1 << 53) * bottom, s)
-  small_product(a_off, drive.meters << 46, 3 * bottom, (84 << 46) * s)
   small_product((product << 52) - a * b, bottom * s, 1 << 52, bottom * s)
 }
 
@@ -65,30 +62,16 @@ proof fn wheels_are_near(drive: Drive) {
   spec (m, s) = (drive.meters, drive.seconds)
   claim is_near(drive.wheels(), (drive.road * s * s + drive.drag * m * m) * m * 128, s * s * s, 8)
 
-  prove is_near(drive.speed(), m << 46, s, 1)
   near_product(drive, drive.speed(), m << 46, s, 1, drive.square())
   prove is_near(drive.square(), (m * m) << 40, s * s, 8)
   small_product(drive.drag, drive.square() * s * s - ((m * m) << 40), 30_000_000, 8 * s * s)
-  small_product(
-    ((drive.force() - (drive.road << 13)) << 27) - drive.drag * drive.square(),
-    s * s,
-    1 << 27,
-    s * s,
-  )
   force = (drive.road * s * s + drive.drag * m * m) << 13
-  prove is_near(drive.force(), force, s * s, 3)
   near_product(drive, drive.force(), force, s * s, 3, drive.wheels())
 }
 
 // Whether a float is within `error` of a fixed-point number, which is in units of `1 / one`.
 spec fn is_shadow(number: Int, one: Int, float: F64, error: F64) -> Bool {
   number.abs() < 1 << 53 and 1 <= one <= 1 << 46 and (float - F64(number) / F64(one)).abs() <= error
-}
-
-proof fn speed_shadow(m: Int, s: Int, speed: Int) {
-  require 1 <= m <= max_meters, 1 <= s <= 1 << 26, 3 * m <= 250 * s, 0 <= speed <= 84 << 46
-  require speed * s <= m << 46 < (speed + 1) * s
-  claim is_shadow(speed, 1 << 46, F64(m) / F64(s), 1e-13)
 }
 
 proof fn square_shadow(float: F64, speed: Int, square: Int) {
@@ -150,21 +133,8 @@ proof fn rounds_exactly(car: Car, grade: Grade, drive: Drive, watts: Int) {
   clear_of_error(drive.wheels(), work * 128, s * s * s, gain, (watts - 1) * watt, watts * watt)
   prove (work >= 0) == (watts >= 1) by {
     prove watt * s * s * s > 0
-    if watts >= 1 {
-      mul_monotonic(0, watts - 1, watt * s * s * s)
-    } else {
-      mul_monotonic(watts, 0, watt * s * s * s)
-    }
+    if watts >= 1 { mul_monotonic(0, watts - 1, watt * s * s * s) }
   }
-
-  power = exact_power(car, m, grade, s)
-  prove power.watts == work * gain and power.divisor * 128 == watt * s * s * s
-  rounds_one_way(
-    power.watts,
-    power.divisor,
-    watts,
-    car.driving_watts(m, grade, s) - car.electronics,
-  )
 }
 
 proof fn clear_of_error(number: Int, top: Int, bottom: Int, gain: Int, low: Int, high: Int) {
@@ -174,13 +144,4 @@ proof fn clear_of_error(number: Int, top: Int, bottom: Int, gain: Int, low: Int,
   claim low * bottom < top * gain < high * bottom
 
   small_product(number * bottom - top, gain, 8 * bottom, 1000)
-  mul_monotonic(low + 8001, number * gain, bottom)
-  mul_monotonic(number * gain, high - 8001, bottom)
-}
-
-proof fn rounds_one_way(top: Int, bottom: Int, one: Int, other: Int) {
-  require bottom > 0,
-    (one - 1) * bottom < top <= one * bottom,
-    (other - 1) * bottom < top <= other * bottom
-  claim one == other
 }

@@ -38,12 +38,7 @@ proof fn smaller_ones_fit(largest: Largest, ends: Ends, leg: Leg?, position: Siz
 
   prove every column in Column.all {
     cell(column, leg, position, row).size <= largest.width(column)
-  } by {
-    cases column
-    unfold cell(column, leg, position, row)
   }
-
-  unfold fits(ends, leg, position, row)
 }
 
 // The cells from this column on.
@@ -75,46 +70,15 @@ spec fn is_written(
     and line[start..] == cells_from(first, ends, leg, position, row)
 }
 
-proof fn one_more_cell(
-  before: [u8],
-  after: [u8],
-  column: Column,
-  ends: Ends,
-  leg: Leg?,
-  position: Size,
-  row: Row,
-) {
-  require fits(ends, leg, position, row),
-    is_written(before, Int(column) + 1, ends, leg, position, row)
-  require digits.is_put(before, after, ends[Int(column)], cell(column, leg, position, row))
-  claim is_written(after, Int(column), ends, leg, position, row)
-
-  unfold fits(ends, leg, position, row)
-  prove every each in Column.all { width(ends, each) >= 2 }
-  (text, end) = (cell(column, leg, position, row), ends[Int(column)])
-  start = end - width(ends, column)
-  prove start >= 0 by { cases column }
-  prove after[start..end - text.size] == repeated_byte(' ', width(ends, column) - text.size)
-  prove after[start..] == after[start..end - text.size] + after[end - text.size..]
-}
-
 proof fn one_more_line(before: [u8], rest: [u8], race: Race, rows: [Row], ends: Ends, legs: Size) {
   require rows.size == race.legs.size, legs <= rows.size, has_lines(before, race, rows, ends, legs)
   require before.size > 0,
     before[before.size - 1] == '\n',
     line_after(race, rows, ends, legs).is_prefix_of(rest)
   claim has_lines(before + rest, race, rows, ends, legs + 1)
-
-  prove (before + rest)[..before.size] == before and (before + rest)[before.size..] == rest
-
-  unfold has_lines(before + rest, race, rows, ends, legs + 1)
 }
 
 proof fn keeps_lines(before: [u8], rest: [u8], race: Race, rows: [Row], ends: Ends, count: Int) {
   require has_lines(before, race, rows, ends, count)
   claim has_lines(before + rest, race, rows, ends, count)
-
-  prove every at in 1..=before.size {
-    (before + rest)[..at] == before[..at] and (before + rest)[at..] == before[at..] + rest
-  }
 }

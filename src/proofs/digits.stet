@@ -31,15 +31,11 @@ proof fn in_tables(n: Int) {
 proof fn last_three(n: Int) {
   require n >= 1000
   claim decimal(n) == decimal(n / 1000) + last_digits(n, 3)
-
-  unfold decimal(n) 4
 }
 
 proof fn short_number(n: Int) {
   require 0 <= n < 1000
   claim decimal(n) == last_digits(n, if n < 10 { 1 } else if n < 100 { 2 } else { 3 })
-
-  unfold decimal(n) 3
 }
 
 pub proof fn no_wider(small: Int, large: Int) {

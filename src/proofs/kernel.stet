@@ -12,16 +12,12 @@ pub proof fn cell_holds(scale: Scale, band: Band, second: Int, low: Int, cost: I
   require scale.base <= cost < scale.bound.limit
 
   claim scale.holds(band, second, scale.cell(low), cost)
-
-  prove scale.cell(low) == max(low - scale.base, 0) % cell_range
 }
 
 proof fn when_empty_is_small(band: Band, price: Price, second: Int) {
   require 0 <= second <= last_second
   claim 0 <= band.ceiling(second) and 0 <= price * second
   claim band.ceiling(second) + price * second <= 1 << 51
-
-  band_rises(band, second, second)
 }
 
 // Whether these are corners of the band, in order.
@@ -76,11 +72,7 @@ proof fn passes_under_run(
     keeps_drawing(band, run, run.from(), second)
   } else if run.departure < chunk.hazards[count - 1].next_tick <= run.arrival() {
     hazard = chunk.hazards[count - 1]
-    prove is_corner(hazard, band, chunk.tick)
-    mul_monotonic(run.departure, hazard.next_tick - 1, run.tick)
-    mul_monotonic(hazard.next_tick, run.arrival(), run.tick)
     passes_under_run(chunk, band, run, i, start, count - 1, hazard.second, hazard.most)
-    stays_in_band(band, run, hazard.second)
     keeps_drawing(band, run, hazard.second, second)
   } else {
     passes_under_run(chunk, band, run, i, start, count - 1, second, most)
@@ -100,8 +92,6 @@ proof fn plain_cost_is_lower(chunk: Arrivals, band: Band, run: Run, pace: Pace, 
 
   ends_in_band(band, run)
   passes_under_run(chunk, band, run, i, start, chunk.hazards.size, run.to(), band.ceiling(run.to()))
-  unfold run.last_spent(band)
-  unfold chunk.plain_cost(pace, i)
 }
 
 // The paces that are left out have nowhere to depart from.
@@ -117,8 +107,6 @@ proof fn usable_paces(paces: [Pace], from: Int, to: Int, too_fast: Int, too_slow
   claim every pace in paces {
     if too_fast < pace.ticks < too_slow { usable.has(pace) }
   }
-
-  prove every at in from..to { paces[at] == usable[at - from] }
 }
 
 // What a pace costs in `fill_freely`, for the cell `at` of the next layer.

@@ -29,17 +29,6 @@ spec fn Layer.covers_all_of(self, course: Course, other: Layer) -> Bool {
 proof fn same_cover(course: Course, before: Layer, after: Layer) {
   require after.scale == before.scale, after.has_cells_of(before)
   claim after.covers_all_of(course, before)
-
-  prove every point: Waypoint { after.cell_at(point.tick) == before.cell_at(point.tick) }
-}
-
-proof fn in_time(course: Course, point: Waypoint) {
-  require course.has_waypoint(point)
-
-  spec second = point.tick * course.race.tick
-  claim 0 <= point.tick <= second <= calendar.max_time and course.band.ceiling(second) >= 0
-
-  band_rises(course.band, second, second)
 }
 
 // A cell that's written for a lower cost covers the waypoint.
@@ -51,9 +40,6 @@ proof fn cell_covers(course: Course, scale: Scale, point: Waypoint, low: Int) {
   require course.band.ceiling(second) + scale.bound.price * second - (1 << 30) < low <= cost
 
   claim scale.holds(course.band, second, scale.cell(low), cost)
-
-  in_time(course, point)
-  kernel.cell_holds(scale, course.band, second, low, cost)
 }
 
 spec fn is_stay(course: Course, run: Run) -> Bool {
@@ -86,9 +72,7 @@ proof fn stay_until(course: Course, run: Run, ticks: Int, price: Price) {
 
   splits(course.band, run, ticks)
   ends_in_band(course.band, shorter)
-  ends_in_band(course.band, run)
   ends_in_band(course.band, run.after(course.band, ticks))
-  unfold shorter.last_spent(course.band)
 }
 
 // No stay that's kept is at a tick before the first.
@@ -101,7 +85,6 @@ proof fn no_early_stays(course: Course, layer: Layer) {
     }
   } by {
     stay_until(course, run, 0, layer.scale.bound.price)
-    prove run.ticks > 0 or run.until(0) == run
   }
 }
 
@@ -134,10 +117,6 @@ proof fn covers_end(course: Course, layer: Layer, run: Run) {
   require run.tick == course.race.tick, layer.admits(course, run.end(course.band))
   require layer.scale.has_end_of(course.band, run, layer.cell_at(run.arrival()))
   claim layer.covers(course, run.end(course.band))
-
-  prove run.to() == run.arrival() * course.race.tick
-  prove layer.cost_of(course, run.end(course.band))
-    == run.last_cost(course.band, layer.scale.bound.price)
 }
 
 // A stop is its shortest stay, and then a longer one.
@@ -157,7 +136,6 @@ proof fn longer_stops(course: Course, before: Layer, shortest: Layer, layer: Lay
     fewest = course.race.fewest_ticks(leg)
     stay_until(course, run, fewest, 0)
     prove shortest.covers(course, run.until(fewest).end(course.band))
-    prove run.after(course.band, fewest).start() == run.until(fewest).end(course.band)
   }
 }
 
@@ -176,8 +154,6 @@ proof fn priced_paces(course: Course, leg: Leg, price: Price, paces: [Pace]) {
       and -max_pace_cost <= pace.cost <= max_pace_cost
   } by {
     unfold course.has_pace(leg, price, pace)
-    unfold course.cost(leg, pace.ticks, price)
-    allowed_time(course, leg, pace.ticks)
   }
 }
 

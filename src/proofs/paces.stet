@@ -55,12 +55,9 @@ proof fn is_convex(curve: Curve, a: Int, b: Int, c: Int) {
   if curve.at(a) <= 0 and curve.at(c) <= 0 {
     chord(curve, a, b)
     chord(curve, b, c)
-    prove curve.slope * a * a * b * b > curve.drag * (a + b)
-    prove curve.slope * b * b * c * c < curve.drag * (b + c)
     mul_monotonic(curve.drag * (a + b) + 1, curve.slope * a * a * b * b, c * c)
     mul_monotonic(curve.slope * b * b * c * c, curve.drag * (b + c), a * a)
     prove (b + c) * a * a <= (a + b) * c * c
-    mul_monotonic((b + c) * a * a, (a + b) * c * c, curve.drag)
   }
 }
 
@@ -73,13 +70,6 @@ proof fn chord(curve: Curve, a: Int, b: Int) {
   claim if curve.at(b) <= 0 < curve.at(a) { rise < 0 }
 
   prove curve.at(b) * a * a - curve.at(a) * b * b == rise * (b - a)
-  signs(curve.at(a), curve.at(b), a * a, b * b, rise, b - a)
-}
-
-proof fn signs(x: Int, y: Int, x_weight: Int, y_weight: Int, rise: Int, run: Int) {
-  require x_weight > 0, y_weight > 0, run > 0, y * x_weight - x * y_weight == rise * run
-  claim if x <= 0 < y { rise > 0 }
-  claim if y <= 0 < x { rise < 0 }
 }
 
 // How far the cost is above `limit` before it's rounded, if the motor or the brakes were always in
@@ -241,22 +231,10 @@ proof fn lists_batch(
     course.has_cost_under(leg, price, least + gap, batch.ticks + lanes)
   }
 
-  prove least <= batch.costs[0] <= max_pace_cost
   prove every at in before.size..after.size {
     course.has_pace(leg, price, after[at])
       and course.allows(leg, after[at].ticks)
       and course.cost(leg, after[at].ticks, price) < least + gap
-  } by {
-    prove batch.has_under(least + gap, after[at])
-    unfold course.has_pace(leg, price, after[at])
-  }
-
-  prove is_fastest_first(after)
-  prove every ticks in 0..batch.ticks { course.is_dealt_with(leg, price, least, gap, after, ticks) }
-  prove every ticks in batch.ticks..batch.ticks + lanes {
-    course.is_dealt_with(leg, price, least, gap, after, ticks)
-  } by {
-    prove least <= batch.costs[ticks - batch.ticks]
   }
 }
 
@@ -272,10 +250,4 @@ proof fn drops_dear(
   require course.lists_cheap(leg, price, least, gap, before)
   require after == before.filter(pace => pace.cost < least + gap)
   claim course.lists_cheap(leg, price, least, gap, after)
-
-  prove every pace in before {
-    course.allows(leg, pace.ticks) and pace.cost == course.cost(leg, pace.ticks, price)
-  } by {
-    unfold course.has_pace(leg, price, pace)
-  }
 }

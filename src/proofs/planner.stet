@@ -55,10 +55,7 @@ proof fn at_waypoint(race: Race, band: Band, rows: [Row], legs: Int) {
 
   decreases legs
 
-  unfold waypoint(race, rows, legs)
-  if legs == 0 {
-    unfold band.describes(race)
-  } else {
+  if legs > 0 {
     at_waypoint(race, band, rows, legs - 1)
     takes_its_time(race, rows, legs - 1)
     run = run_in(race, rows, legs - 1)
@@ -75,10 +72,6 @@ proof fn takes_its_time(race: Race, rows: [Row], index: Int) {
   claim ticks * race.tick == rows[index].seconds
   claim ticks >= race.fewest_ticks(leg) and (leg is :stop(_) or ticks <= race.most_ticks(leg))
   claim race.fastest(index + 1) == race.fastest(index) + race.fewest_ticks(leg)
-
-  prove replay.is_sound_row(race, leg, replay.state_before(race, rows, index), rows[index])
-  if ticks < race.fewest_ticks(leg) { mul_monotonic(ticks, race.fewest_ticks(leg) - 1, race.tick) }
-  if ticks > race.most_ticks(leg) { mul_monotonic(race.most_ticks(leg) + 1, ticks, race.tick) }
 }
 
 // A plan that's further behind the speed limits than the spare ticks would miss the deadline.
@@ -124,7 +117,6 @@ proof fn all_in_good_time(course: Course, legs: Int) {
     }
   } by {
     in_good_time(course, rows, legs)
-    at_waypoint(race, course.band, rows, legs)
   }
 }
 
@@ -144,7 +136,6 @@ proof fn one_more_leg(course: Course, before: Layer, after: Layer) {
     at_waypoint(race, course.band, rows, index + 1)
     takes_its_time(race, rows, index)
     prove course.has_move(race.legs[index], run_in(race, rows, index))
-    prove before.leads_on(course, run_in(race, rows, index))
   }
 }
 
@@ -176,6 +167,5 @@ proof fn at_the_finish(course: Course, layer: Layer, rows: [Row], finish: State)
   claim not beats(finish_of(race, rows), finish)
 
   at_waypoint(race, course.band, rows, rows.size)
-  if point.tick > layer.first { mul_monotonic(layer.first + 1, point.tick, race.tick) }
   calendar.racing_seconds_grow(race.hours, finish_of(race, rows).time, finish.time)
 }
