@@ -60,6 +60,11 @@ test "most of those long races have a plan, which isn't flat out, and more than 
   expect tight >= 20
 }
 
+test "so it is with the smallest numbers" (seed: u64) {
+  race = samples.tiny_race(seed)
+  expect planned(race) == plain.best_plan(race)
+}
+
 test "so it is with the largest numbers" (seed: u64, vehicle: car.Car) {
   race = samples.extreme_race(seed, vehicle)
   expect planned(race) == plain.best_plan(race)

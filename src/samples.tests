@@ -141,6 +141,22 @@ pub fn long_race(seed: u64) -> Race {
   }
 }
 
+// The car draws a few watts, the sun gives about as many, and the battery holds a few dozen joules.
+pub fn tiny_race(seed: u64) -> Race {
+  var rng = random.new(seed)
+  race = random_race(seed, 8, 40)
+  capacity = rng.between(5, 40)
+  spells = race.forecast.spells.map(spell => Spell(spell.from, spell.to, rng.below(6)))
+  Race {
+    ..race,
+    car: Car { ..racer, mass: 1, drag_area: 0, electronics: rng.below(2) },
+    capacity,
+    reserve: 0,
+    charge: rng.between(0, capacity),
+    forecast: Forecast { spells },
+  }
+}
+
 // Prices that have nothing to do with the race, and change between legs and within them.
 pub fn random_prices(seed: u64, race: Race) -> List<Stretch> {
   var rng = random.new(seed), stretches = List<Stretch>(), end = 0

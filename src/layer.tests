@@ -1,0 +1,44 @@
+// The proofs show that no cell is too low. These show that none is too high, which would make the
+// program panic when it replays its plan.
+import random
+import ./band { Band }
+import ./model
+import ./prices { Stretch }
+import ./race { Race }
+import ./samples
+import ./sketch { whole }
+
+// Fills a table, and compares each cell that it keeps with the most charge that the model has.
+fn compare(race: Race, stretches: List<Stretch>, slack: Size) {
+  band = Band.new(race)
+  fastest = race.legs.sum(leg => race.fewest_ticks(leg))
+  spare_ticks = Size.of(band.end / race.tick - fastest) else return
+  course = Course { race, band, car: race.car.rough(), stretches, spare_ticks }
+  var current = Layer.at_start(course, slack), next = Layer.at_start(course, slack)
+  var scout = Scout.new(), states: List<model.State> = [(race.start, race.charge)]
+  for leg in race.legs {
+    next.advance(current, course, edit scout)
+    swap(edit current, edit next)
+    states = model.states_after(race, leg, states, keep_all: false)
+    for tick in current.first..current.end {
+      if current.cost(course, tick) is none { continue }
+      time = race.hours.after(race.start, tick * race.tick)
+      expect states.has((time, current.charge(course, tick)))
+    }
+  }
+}
+
+test "at any prices, each cell that's kept has the model's charge" (seed: u64) {
+  race = samples.random_race(seed, 6, 80)
+  compare(race, samples.random_prices(seed, race), each(1, 300, 10_000, 1 << 55))
+}
+
+test "so it does where a single joule decides whether the battery is empty or full" (seed: u64) {
+  var rng = random.new(seed)
+  for _ in 0..10 {
+    race = samples.tiny_race(u64(rng.below(1 << 40)))
+    price = rng.below(4)
+    steady = Stretch { end: race.legs.size * whole, price, cruise: race.car.rough().cruise(price) }
+    compare(race, [steady], rng.between(1, 40))
+  }
+}
