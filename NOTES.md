@@ -1,6 +1,7 @@
 # Notes
 
 ## Open questions
+- **Does "a few seconds" for an overcast week cover a race with no `hours`?** It's taken to, and the planner doesn't meet it. About one in seven of the drawn races that are driven through the night take over 5 s, and `sh test/draw_race.sh 5187` takes 16 to 21 s. They're within rule 7's minute. The guessed prices are poor for them, so billions of cells are filled, and mending that is a job of tuning.
 - **How long a race does the minute have to cover?** The input allows 99 days and any number of segments. It's taken to mean 3,000 km in segments of 0.1 km or more, finished within a few weeks, on four cores. A larger race still gets the right answer, but may get it late. README.md has the times.
 
 ## Rules that must always hold

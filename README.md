@@ -80,11 +80,21 @@ About 1,400 races were drawn in bad weather, with batteries of 400 to 20,000 Wh,
 Those are the worst that were found, and not limits. The time grows with the number of segments, and with how many days the plan takes. One race was built to be slow, with 15,000 segments, 600 places to wait and 7% of the usual sun on every day. It finishes on day 73, and **takes 71 s** and 1.3 GB. One thread takes up to four times as long as four. A longer `tick` is much quicker.
 
 ## What's proved, and what isn't
-**Proved,** of any plan that the replay accepts: each segment is within its limit, each stop is served in full, the battery is at or above the reserve after every second, the deadline is met, and each leg's level is exactly what the rule for each second gives. Also proved: the fastest time that's considered for a leg is the fastest lawful one on the grid, and starting a leg with more charge never leaves less.
+A plan is *sound* if each leg lasts a whole number of ticks, each segment is within its limit and keeps up the minimum speed where it can, each stop is served in full, the battery is at or above the reserve after every second, the deadline is met, and each level is exactly what the rule for each second gives (`is_sound` in src/replay.stet).
 
-**Checked on every run:** the planner's table isn't proved. Its plan is replayed before it's printed, and the program panics if the replay refuses it or differs by a joule.
+**Proved,** for every race, of any run that doesn't panic:
+- **No sound plan finishes sooner than the planner's,** or as soon with more charge. **It only says that there's no plan if there's no sound one.** That's a claim on the real `plan`, with its vectors, threads, float watts and wrapping arithmetic, and all that it leaves out, whatever prices it guesses.
+- The replay accepts every sound plan and no other, and gives its levels. The sunshine at a time is that of the forecast's spell for it, the racing seconds are those within the hours, and the watts for driving are the formula above, rounded up.
+- If the `replay` command accepts a card, its seconds make a sound plan, and each number in its `joules` column is that plan's level. Splitting the card into lines and words is only tested.
+- The printed card has a line for the start and for each leg, in order, with that leg's numbers in their columns. The speed that's listed for a lawful leg is within its limit. The heading, the notes, the last line, and passing the text to standard output are only tested.
+
+The proof of the first point shows that the table never has less charge than a real plan does, except where it has left that plan out as too late. To follow it, start with `plan` in src/planner.stet, and then read `Layer.covers` and src/run.stet. The lemmas are in src/proofs/, and `stet doc FILE --code` prints a file without its proofs.
+
+**Checked on every run:** that the planner's own plan is sound. Nothing proves that the table never has more charge than a real plan does, or that the walk back finds its way. So the plan is replayed before it's printed, and the program panics if the replay refuses it or differs by a joule or a second.
 
 **Only tested:**
-- That the finish is the earliest, and that "no plan" is true. That includes the limit, which decides what's left out, the ruling out of a leg's times, and the finding that part of the road is impassable. Small random races are compared with trying every plan, and with a plain version that fills the whole table, under good prices and arbitrary ones. The cards of 28 races of 3,000 km are compared with checksums of those that the whole table gave, and the answers to 60 more, in bad weather, with those of earlier planners.
-- That the card is the same on any number of threads, and that those races take under a minute. Memory was measured by hand.
-- What the proofs take as given: the power formula, finding the sunshine for a time, reading the input, and printing and reading the card.
+- That it never does panic, and always ends. Each cell that's kept in a small race is compared with a model that goes a second at a time.
+- Which card it prints when several have the same finish and charge. Random races of up to 140 legs are compared with a plain version that fills the whole table. The cards of 28 races of 3,000 km are compared with checksums of those that the whole table gave, and the answers to over 60 more, in bad weather, with those of earlier planners.
+- That the card is the same on any number of threads. test/threads.sh compares six races in bad weather, and counts the threads to see that they were used.
+- Time and memory. The races of 3,000 km in test/ each have a minute, six overcast weeks have 20 s, and test/memory.sh gives seven races about twice the memory that they take. `slow/night_races.sh tmp/solarplan` holds four of the slowest to a minute and a gigabyte, and isn't part of `stet test`.
+- Reading the input, which includes turning W/m² into the panels' watts, and which of the two reasons is given for "no plan".
