@@ -96,5 +96,5 @@ The proof of the first point shows that the table never has less charge than a r
 - That it never does panic, and always ends. Each cell that's kept in a small race is compared with a model that goes a second at a time.
 - Which card it prints when several have the same finish and charge. Random races of up to 140 legs are compared with a plain version that fills the whole table. The cards of 28 races of 3,000 km are compared with checksums of those that the whole table gave, and the answers to over 60 more, in bad weather, with those of earlier planners.
 - That the card is the same on any number of threads. test/threads.sh compares six races in bad weather, and counts the threads to see that they were used.
-- Time and memory. The races of 3,000 km in test/ each have a minute, six overcast weeks have 20 s, and test/memory.sh gives seven races about twice the memory that they take. `slow/night_races.sh tmp/solarplan` holds four of the slowest to a minute and a gigabyte, and isn't part of `stet test`.
+- Time and memory. The races of 3,000 km in test/ each have a minute, six overcast weeks have 20 s, and test/memory.sh gives seven races 16 MB, or about twice what they take. `slow/night_races.sh tmp/solarplan` holds four of the slowest to a minute and a gigabyte, and isn't part of `stet test`.
 - Reading the input, which includes turning W/m² into the panels' watts, and which of the two reasons is given for "no plan".

@@ -1,6 +1,6 @@
 #!/bin/sh
 # Checks the most memory that a plan takes. Each limit is about twice what it takes today, or 16 MB.
-# If every layer were saved, the overcast races would take gigabytes.
+# If every layer were saved, race 142 would take over a gigabyte.
 set -eu
 here=$(dirname "$0")
 /usr/bin/time -f %M true 2> /dev/null || { echo 'measuring memory needs GNU time' > "$SKIP_FILE"; exit 0; }
