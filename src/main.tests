@@ -21,6 +21,17 @@ test "a race is planned" with scenarios {
   })
 }
 
+fn is_leg(line: Str) -> Bool { line.starts_with("road") or line.starts_with("stop") }
+
+test "a road whose lines end with CR alone is planned to its end" with scenarios {
+  with_tool(() => {
+    lines = race_text.lines()
+    scenarios.write_file("race", lines.filter(line => not is_leg(line)).join("\n"))
+    scenarios.write_file("road", lines.filter(is_leg).join("\r"))
+    expect run_command("plan car race road") == CommandResult { stdout: card_text }
+  })
+}
+
 test "the next morning's plan begins where the car is parked" with scenarios {
   with_tool(() => {
     scenarios.write_file("race", race_text.replace("16:58", "2/07:59\nstart_km 1.334"))
