@@ -30,6 +30,11 @@ test "every planned card replays, with the same levels" (seed: u64) {
   expect check(race, render(race, rows)) == rows
 }
 
+test "a card replays however its lines end" (seed: u64) {
+  race = sample_race()
+  expect check(race, samples.with_any_line_ends(card_text, seed)) == check(race, card_text)
+}
+
 test verdict_with {
   "  ", " "               => "accepted"
   "Finish", "\n\n# Done"  => "accepted"

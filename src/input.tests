@@ -44,6 +44,17 @@ test "a race is read from several files" {
   }
 }
 
+// The text may come from any editor, so its lines may be broken in any way that Unicode has.
+test "a line that a person sees is never taken for the name or the comment before it" (seed: u64) {
+  text = "{car_text}\n{race_text}\nroad 2 0 80\nstop 5"
+  expect read(samples.with_any_line_ends(text, seed)) == read(text)
+}
+
+test "a line has the same number however the lines end" {
+  end = each(samples.line_ends)
+  expect complaint("road 1 0 90{end}{end}# note{end}wind 5{end}") == "in:4: unknown keyword wind"
+}
+
 test "start_km drops the road behind the car" {
   whole = read("{car_text}\n{race_text}").legs
   expect read("{car_text}\n{race_text}\nstart_km 1").legs == whole[1..]

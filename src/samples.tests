@@ -73,6 +73,29 @@ pub const card_text = """
 
   """
 
+pub const line_ends: List<Text> = [
+  "\n",
+  "\r\n",
+  "\r",
+  "\u{b}",
+  "\u{c}",
+  "\u{85}",
+  "\u{2028}",
+  "\u{2029}",
+]
+
+// The same lines, with a mix of endings, and a comment on some.
+pub fn with_any_line_ends(text: Str, seed: u64) -> Text {
+  var rng = random.new(seed), mixed = ""
+  for line in text.lines() {
+    mixed.add(line)
+    if rng.chance(0.3) { mixed.add(" # W/m² — Å") }
+    mixed.add(line_ends[rng.below(line_ends.size)])
+  }
+
+  mixed
+}
+
 // A short race in which every rule gets in the way: the battery holds a few segments' worth, the
 // sun changes within a segment, and the nights are a few seconds around midnight.
 pub fn random_race(seed: u64, leg_count: Int, max_meters: Int) -> Race {
