@@ -328,10 +328,12 @@ fn watt_hours(joules: Int) -> Text { "{Tenths.units(joules / 360)}" }
 data Line { number: Size, words: List<Str> }
 
 fn lines_of(card: Str) -> List<Line> {
-  var lines = List<Line>()
-  for index, text in card.lines() {
+  var lines = List<Line>(), rest = card, number: Size = 1
+  while not rest.is_empty() {
+    (text, after) = input.cut_line(rest)
     words = input.words_of(text)
-    if not words.is_empty() { lines.push(Line { number: index + 1, words }) }
+    if not words.is_empty() { lines.push(Line { number, words }) }
+    (rest, number) = (after, number + 1)
   }
 
   lines

@@ -89,6 +89,22 @@ pub fn read_race(sources: [Source]) -> Race {
   draft.finish()
 }
 
+// Returns the first line, and the text after its end. Whatever an editor shows as a new line has to
+// be one here, or it would pass for part of a name or a comment.
+pub fn cut_line(text: Str) -> (Str, Str) {
+  var size: Size = 0
+  for char in text.chars {
+    if char is '\n' | '\r' | '\u{b}' | '\u{c}' | '\u{85}' | '\u{2028}' | '\u{2029}' {
+      end_size = if text[size..].starts_with("\r\n") { 2 } else { char.utf8_size() }
+      return (text[..size], text[size + end_size..])
+    }
+
+    size += char.utf8_size()
+  }
+
+  (text, "")
+}
+
 // Leaves out a comment, and the byte-order mark that some editors begin a file with.
 pub fn words_of(line: Str) -> List<Str> { line.trim_prefix("\u{feff}").cut('#').0.words().list() }
 
@@ -105,9 +121,9 @@ inline fn Draft.add_line(edit self, text: Str, at: Size) -> Size {
     return sun.at
   }
 
-  (line, _) = text[at..].cut('\n')
+  (line, rest) = cut_line(text[at..])
   @add(words_of(line))
-  at + line.size + 1
+  text.size - rest.size
 }
 
 fn Draft.add(edit self, words: [Str]) {

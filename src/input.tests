@@ -151,6 +151,6 @@ test "a line means the same with the shortcut as without it" (seed: u64) {
 
     line.add(["\n", "\n", "\r\n", " \n", "\r1\n"][rng.below(5)])
     expect read_by((edit draft) => { _ = draft.add_line(line, 0) })
-      == read_by((edit draft) => draft.add(words_of(line)))
+      == read_by((edit draft) => draft.add(words_of(cut_line(line).0)))
   }
 }
