@@ -51,6 +51,8 @@ At speed v the wheels need `(mass × 9.81 × (Crr + grade) + ½ × 1.2 × CdA ×
 
 For each leg in turn, it finds the most charge obtainable at each tick at which the leg could end, 64 ticks at a time in vector lanes. Where a leg can take many different times, most are ruled out a group at a time (src/arrivals.stet). Threads share out the ticks of a large layer. Only about √n of the n layers are saved, with those where the price below changes, and the walk back from the finish works out what it needs of the others again.
 
+The table ends at the deadline, or sooner if the forecast does. Waiting gains nothing once the sun is gone, so the best plan finishes by then plus the time that the road takes at the minimum speed.
+
 Nearly all of that table can't hold the best plan, and is left out:
 1. It guesses a price in joules for a second, all along the road (src/prices.stet). A state's cost is the energy that it has spent, plus the price of its time.
 2. It keeps the states whose cost is under a limit, a little above the cheapest. The limit moves so that a state that's over it can't lead to one that's under it (src/bound.stet).
@@ -88,7 +90,7 @@ A plan is *sound* if each leg lasts a whole number of ticks, each segment is wit
 - If the `replay` command accepts a card, its seconds make a sound plan, and each number in its `joules` column is that plan's level. Splitting the card into lines and words is only tested.
 - The printed card has a line for the start and for each leg, in order, with that leg's numbers in their columns. The speed that's listed for a lawful leg is within its limit. The heading, the notes, the last line, and passing the text to standard output are only tested.
 
-The proof of the first point shows that the table never has less charge than a real plan does, except where it has left that plan out as too late. To follow it, start with `plan` in src/planner.stet, and then read `Layer.covers` and src/run.stet. The lemmas are in src/proofs/, and `stet doc FILE --code` prints a file without its proofs.
+The proof of the first point shows that the table never has less charge than a real plan does, except where it has left that plan out as too late. A plan that waits after the last sun is first replaced by one that doesn't, and is no worse (src/proofs/haste.stet). To follow it, start with `plan` in src/planner.stet, and then read `Layer.covers` and src/run.stet. The lemmas are in src/proofs/, and `stet doc FILE --code` prints a file without its proofs.
 
 **Checked on every run:** that the planner's own plan is sound. Nothing proves that the table never has more charge than a real plan does, or that the walk back finds its way. So the plan is replayed before it's printed, and the program panics if the replay refuses it or differs by a joule or a second.
 
@@ -96,5 +98,5 @@ The proof of the first point shows that the table never has less charge than a r
 - That it never does panic, and always ends. Each cell that's kept in a small race is compared with a model that goes a second at a time.
 - Which card it prints when several have the same finish and charge. Random races of up to 140 legs are compared with a plain version that fills the whole table. The cards of 28 races of 3,000 km are compared with checksums of those that the whole table gave, and the answers to over 60 more, in bad weather, with those of earlier planners.
 - That the card is the same on any number of threads. test/threads.sh compares six races in bad weather, and counts the threads to see that they were used.
-- Time and memory. The races of 3,000 km in test/ each have a minute, six overcast weeks have 20 s, and test/memory.sh gives seven races 16 MB, or about twice what they take. `slow/night_races.sh tmp/solarplan` holds four of the slowest to a minute and a gigabyte, and isn't part of `stet test`.
+- Time and memory. The races of 3,000 km in test/ each have a minute, six overcast weeks have 20 s, and test/memory.sh gives seven races 16 MB, or about twice what they take. test/distant_deadline.sh checks that a deadline long after the forecast takes no more memory than a near one. `slow/night_races.sh tmp/solarplan` holds four of the slowest to a minute and a gigabyte, and isn't part of `stet test`.
 - Reading the input, which includes turning W/m² into the panels' watts, and which of the two reasons is given for "no plan".

@@ -43,6 +43,12 @@ pub spec fn Band.dawn(self, second: Int) -> Int {
   @periods[@period_of(second + 1)].height(second)
 }
 
+// Whether there's no more sun from this second on, by day or by night.
+pub spec fn Band.is_dark_from(self, first: Int) -> Bool {
+  top = @periods[@periods.size - 1].most
+  every second in first..=@end { @ceiling(second) == top and @dawn(second) == top }
+}
+
 pub spec fn Band.describes(self, race: Race) -> Bool {
   opaque
 
@@ -124,8 +130,12 @@ pub fn Band.most(self, second: Int) -> Int {
 
 // The racing second at which the band stops rising, or 0 if it never rises.
 pub fn Band.last_sun(self) -> Size {
+  claim @is_dark_from(result + 1)
+
   top = @periods[@periods.size - 1].most
-  max(Int(@periods[@periods.partition_point(period => period.most < top)].start), 0)
+  period = @periods.partition_point(each => each.most < top)
+  proof stays_at_top(self, period)
+  max(Int(@periods[period].start), 0)
 }
 
 // The moment that's `rise / rate` seconds after `start`.

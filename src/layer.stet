@@ -84,8 +84,8 @@ pub fn Layer.at_start(course: Course, slack: Size) -> Layer {
   layer
 }
 
-// A full battery at every tick that the speed limits and the deadline allow after this many legs.
-// It has the first stretch's price, and no limit.
+// A full battery at every tick that the speed limits and the spare ticks allow after this many
+// legs. It has the first stretch's price, and no limit.
 pub fn Layer.fully_charged(course: Course, legs_done: Size) -> Layer {
   spec fastest = course.race.fastest(legs_done)
   claim result.legs_done == legs_done and result.last_tick == fastest + course.spare_ticks

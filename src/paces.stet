@@ -19,10 +19,10 @@ pub data Course {
   band: Band,
   car: RoughCar,
   stretches: List<Stretch>,
-  spare_ticks: Size,  // what the deadline leaves at the speed limits
+  spare_ticks: Size,  // the most that the best plan can be behind the speed limits
 }
 
-// Any slower is below the minimum speed, or misses the deadline.
+// Any slower is below the minimum speed, or too late.
 pub inline fn Course.most_ticks(self, leg: Leg) -> Size {
   min(@race.most_ticks(leg), @race.fewest_ticks(leg) + @spare_ticks)
 }

@@ -5,11 +5,11 @@ import ./calendar
 import ./layer { Layer }
 import ./paces { Course, Scout }
 import ./prices
-import ./race { Joules, Race, Seconds }
+import ./race { Joules, Leg, Race, Seconds }
 import ./replay { Row, State, is_sound }
-import ./run { Run, Waypoint, is_at, run_of }
+import ./run { Run, Waypoint, ends_in_band, is_at, moves_earlier, run_of, splits }
 
-part proofs/planner
+part proofs/planner, proofs/haste
 
 pub table NoPlan    | message: Str {
   too_little_time   | "even at the speed limits, the finish is after the deadline"
@@ -65,9 +65,13 @@ fn best_route(race: Race) -> Route {
 
   band = Band.new(race)
   fastest = race.legs.sum(leg => race.fewest_ticks(leg))
-  spare_ticks = band.end / race.tick - fastest
+  spare_ticks = latest_finish(race, band) - fastest
   if spare_ticks < 0 {
-    proof too_little_time(race, band)
+    proof {
+      slower_legs(race, race.legs.size)
+      too_little_time(race, band)
+    }
+
     fail NoPlan.too_little_time
   }
 
@@ -75,6 +79,22 @@ fn best_route(race: Race) -> Route {
   slack = 100 + 70 * (fastest * race.tick / max(race.legs.size, 1)).isqrt()
   stretches = prices.guess(race, band)
   search(Course { race, band, car: race.car.rough(), stretches, spare_ticks }, slack)
+}
+
+// The last tick at which the best plan could finish. Waiting gains nothing once the sun is gone, so
+// it may be long before the deadline.
+fn latest_finish(race: Race, band: Band) -> Size {
+  claim result == last_hastened_tick(race, band)
+
+  slowest = race.legs.sum(leg => race.most_ticks_without_waiting(leg))
+  min(band.end / race.tick, dark_tick(race, band) + slowest)
+}
+
+// A tick by which the car has had all of the sun, even any that comes while it's parked.
+fn dark_tick(race: Race, band: Band) -> Size {
+  claim band.is_dark_from(result * race.tick)
+
+  band.last_sun() / race.tick + 1
 }
 
 // Fills a table of the states that are within `slack` milliseconds of the best, and widens it until
@@ -173,7 +193,7 @@ fn best_finish(course: Course, last: Layer) -> State? {
   finish
 }
 
-// Whether even the states that were left out would miss the deadline.
+// Whether even the states that were left out would be too late.
 fn is_too_late(course: Course, layer: Layer) -> Bool {
   proved require is_laid_out(course) and covers_plans(layer, course)
   claim if result { has_no_plan(course.race) }

@@ -218,6 +218,36 @@ test "a distant deadline doesn't change the plan" {
   expect plan(Race { ..race, deadline: calendar.max_time }) == plan(Race { ..race, deadline: 120 })
 }
 
+// The table ends before the deadline in most of these, and the plain one doesn't.
+test "it's the whole table's plan when the sun is gone long before the deadline" (seed: u64) {
+  base = each(random_race(seed, 5, 80), samples.tiny_race(seed))
+  race = Race {
+    ..base,
+    car: car.Car { ..base.car, electronics: each(0, 1) },
+    deadline: base.deadline + 200,
+    forecast: Forecast { spells: base.forecast.spells.first_items(each(1, 4)) },
+  }
+
+  expect planned(race) == plain.best_plan(race)
+}
+
+test "the car may wait out the last of the sun, even at night, and then go as slowly as it may" {
+  race = short_race()
+  night_sun = Race {
+    ..race,
+    car: car.Car { ..race.car, electronics: 0 },
+    charge: race.reserve,
+    deadline: calendar.max_time,
+    hours: calendar.Hours { open: 0, close: 100 },
+    min_speed: 72,
+    legs: race.legs.reversed(),
+    forecast: Forecast { spells: [Spell(from: 500, to: 550, watts: 764)] },
+  }
+
+  // At 72 km/h, the segment takes 764 W for 50 s. The night belongs to it, and not to the stop.
+  expect seconds(night_sun) == [100, 50]
+}
+
 test "an impossible race says what it lacks" {
   expect seconds(Race { ..short_race(), deadline: 100 }) == [40, 60]
   expect plan(Race { ..short_race(), deadline: 99 }) fails :too_little_time

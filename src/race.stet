@@ -139,6 +139,16 @@ pub spec fn Race.fastest(self, legs: Int) -> Int {
   @legs[..max(min(legs, @legs.size), 0)].sum(leg => @fewest_ticks(leg))
 }
 
+// The longest that a leg can take without staying on at a stop.
+pub inline fn Race.most_ticks_without_waiting(self, leg: Leg) -> Seconds {
+  if leg is :stop(_) { @fewest_ticks(leg) } else { @most_ticks(leg) }
+}
+
+// The ticks that this many legs take at the minimum speed, without waiting.
+pub spec fn Race.slowest(self, legs: Int) -> Int {
+  @legs[..max(min(legs, @legs.size), 0)].sum(leg => @most_ticks_without_waiting(leg))
+}
+
 // The power that a leg draws in each of its racing seconds.
 pub fn Race.watts(self, leg: Leg, seconds: Seconds) -> Watts {
   require leg.meters() * 3600 <= car.max_speed * 1000 * seconds

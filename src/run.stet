@@ -148,6 +148,42 @@ pub proof fn splits(band: Band, run: Run, ticks: Size) {
   }
 }
 
+// The same draw for as long, but from another waypoint.
+pub spec fn Run.moved_to(self, start: Waypoint) -> Run {
+  Run { ..self, departure: max(start.tick, 0), spent: start.spent }
+}
+
+// Once the sun is gone, it's no worse to set out earlier, or with more charge.
+pub proof fn moves_earlier(band: Band, run: Run, start: Waypoint) {
+  require run.is_safe(band), start.tick <= run.departure, start.spent <= run.spent
+  require band.is_dark_from(start.tick * run.tick),
+    is_in_band(band, start.tick * run.tick, start.spent)
+
+  spec moved = run.moved_to(start)
+  claim moved.is_safe(band) and moved.last_spent(band) <= run.last_spent(band)
+
+  unfold run.is_safe(band)
+  prove every second in moved.from()..=moved.to() {
+    moved.spent_by(band, second) <= band.ceiling(second)
+  } by {
+    keeps_ahead(band, run, moved, second - moved.from())
+    stays_in_band(band, run, second - moved.from() + run.from())
+  }
+
+  keeps_ahead(band, run, moved, run.ticks * run.tick)
+}
+
+proof fn keeps_ahead(band: Band, late: Run, early: Run, seconds: Int) {
+  require band.is_dark_from(early.from()), early.from() <= late.from()
+  require early.watts == late.watts,
+    early.spent <= late.spent,
+    0 <= seconds <= band.end - late.from()
+  claim early.spent_by(band, early.from() + seconds) <= late.spent_by(band, late.from() + seconds)
+  decreases seconds
+
+  if seconds > 0 { keeps_ahead(band, late, early, seconds - 1) }
+}
+
 // Whether a state between two legs is at this second of the band, having spent this much.
 pub spec fn is_at(race: Race, band: Band, state: State, second: Int, spent: Int) -> Bool {
   race.start <= state.time

@@ -99,6 +99,24 @@ pub proof fn at_corner(band: Band, period: Int) {
   if after < period { periods_are_ordered(band, after + 1, period) }
 }
 
+proof fn stays_at_top(band: Band, period: Int) {
+  spec top = band.periods[band.periods.size - 1].most
+
+  require 0 <= period < band.periods.size, band.periods[period].most >= top
+
+  claim band.is_dark_from(max(band.periods[period].start, 0) + 1)
+
+  prove every second in max(band.periods[period].start, 0) + 1..=band.end + 1 {
+    band.dawn(second - 1) == top and band.ceiling(second) == top
+  } by {
+    found = band.period_of(second)
+    in_period(band, found, second)
+    if found < period { periods_are_ordered(band, found + 1, period) }
+    periods_are_ordered(band, period, found)
+    periods_are_ordered(band, found + 1, band.periods.size - 1)
+  }
+}
+
 // The charge above the reserve at the start, and all the sun since then.
 pub spec fn supply(race: Race, time: Int) -> Int {
   decreases time

@@ -1,10 +1,10 @@
-// Why every sound plan passes through the table.
+// Why every sound plan passes through the table, once it's hastened.
 part of planner
 
 spec fn is_laid_out(course: Course) -> Bool {
   course.band.describes(course.race)
     and course.spare_ticks
-      == last_tick(course.race, course.band) - course.race.fastest(course.race.legs.size)
+      == last_hastened_tick(course.race, course.band) - course.race.fastest(course.race.legs.size)
 }
 
 spec fn last_tick(race: Race, band: Band) -> Int { band.end / race.tick }
@@ -74,20 +74,21 @@ proof fn takes_its_time(race: Race, rows: [Row], index: Int) {
   claim race.fastest(index + 1) == race.fastest(index) + race.fewest_ticks(leg)
 }
 
-// A plan that's further behind the speed limits than the spare ticks would miss the deadline.
+// A plan that's further behind the speed limits than the spare ticks would finish too late.
 proof fn in_good_time(course: Course, rows: [Row], legs: Int) {
   require is_laid_out(course), is_sound(course.race, rows), 0 <= legs <= rows.size
 
-  spec (race, point) = (course.race, waypoint(course.race, rows, legs))
+  spec (race, point) = (course.race, hastened(course, rows, legs))
   claim race.fastest(legs) <= point.tick <= race.fastest(legs) + course.spare_ticks
   claim course.has_waypoint(point)
 
   decreases rows.size - legs
 
   at_waypoint(race, course.band, rows, legs)
+  no_worse_for_haste(course, rows, legs)
   if legs < rows.size {
     in_good_time(course, rows, legs + 1)
-    at_waypoint(race, course.band, rows, legs + 1)
+    no_worse_for_haste(course, rows, legs + 1)
     takes_its_time(race, rows, legs)
   }
 }
@@ -99,7 +100,7 @@ spec fn covers_plans(layer: Layer, course: Course) -> Bool {
     and layer.last_tick == course.race.fastest(layer.legs_done) + course.spare_ticks
     and every rows: List<Row> {
       if is_sound(course.race, rows) {
-        layer.covers(course, waypoint(course.race, rows, layer.legs_done))
+        layer.covers(course, hastened(course, rows, layer.legs_done))
       }
     }
 }
@@ -111,9 +112,9 @@ proof fn all_in_good_time(course: Course, legs: Int) {
   spec (race, fastest) = (course.race, course.race.fastest(legs))
   claim every rows: List<Row> {
     if is_sound(race, rows) {
-      course.has_waypoint(waypoint(race, rows, legs))
-        and fastest <= waypoint(race, rows, legs).tick <= fastest + course.spare_ticks
-        and (legs > 0 or waypoint(race, rows, legs) == Waypoint { tick: 0, spent: 0 })
+      course.has_waypoint(hastened(course, rows, legs))
+        and fastest <= hastened(course, rows, legs).tick <= fastest + course.spare_ticks
+        and (legs > 0 or hastened(course, rows, legs) == Waypoint { tick: 0, spent: 0 })
     }
   } by {
     in_good_time(course, rows, legs)
@@ -129,13 +130,16 @@ proof fn one_more_leg(course: Course, before: Layer, after: Layer) {
 
   (race, index) = (course.race, before.legs_done)
   prove every rows: List<Row> {
-    if is_sound(race, rows) { after.covers(course, waypoint(race, rows, index + 1)) }
+    if is_sound(race, rows) { after.covers(course, hastened(course, rows, index + 1)) }
   } by {
     in_good_time(course, rows, index)
     in_good_time(course, rows, index + 1)
-    at_waypoint(race, course.band, rows, index + 1)
+    no_worse_for_haste(course, rows, index + 1)
     takes_its_time(race, rows, index)
-    prove course.has_move(race.legs[index], run_in(race, rows, index))
+    prove course.has_move(
+      race.legs[index],
+      hastened_run(course, rows, index, hastened(course, rows, index)),
+    )
   }
 }
 
@@ -157,7 +161,7 @@ spec fn is_unbeaten(race: Race, finish: State) -> Bool {
 
 // A plan that finishes no later than the layer's first tick is at its first cell.
 proof fn at_the_finish(course: Course, layer: Layer, rows: [Row], finish: State) {
-  spec (race, point) = (course.race, waypoint(course.race, rows, rows.size))
+  spec (race, point) = (course.race, hastened(course, rows, rows.size))
 
   require is_laid_out(course), is_sound(race, rows), point.tick >= layer.first
   require race.hours.is_first_after(race.start, layer.first * race.tick, finish.time)
@@ -167,5 +171,6 @@ proof fn at_the_finish(course: Course, layer: Layer, rows: [Row], finish: State)
   claim not beats(finish_of(race, rows), finish)
 
   at_waypoint(race, course.band, rows, rows.size)
+  no_worse_for_haste(course, rows, rows.size)
   calendar.racing_seconds_grow(race.hours, finish_of(race, rows).time, finish.time)
 }
