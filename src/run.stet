@@ -162,12 +162,10 @@ pub proof fn moves_earlier(band: Band, run: Run, start: Waypoint) {
   spec moved = run.moved_to(start)
   claim moved.is_safe(band) and moved.last_spent(band) <= run.last_spent(band)
 
-  unfold run.is_safe(band)
   prove every second in moved.from()..=moved.to() {
     moved.spent_by(band, second) <= band.ceiling(second)
   } by {
     keeps_ahead(band, run, moved, second - moved.from())
-    stays_in_band(band, run, second - moved.from() + run.from())
   }
 
   keeps_ahead(band, run, moved, run.ticks * run.tick)

@@ -113,7 +113,6 @@ proof fn stays_at_top(band: Band, period: Int) {
     in_period(band, found, second)
     if found < period { periods_are_ordered(band, found + 1, period) }
     periods_are_ordered(band, period, found)
-    periods_are_ordered(band, found + 1, band.periods.size - 1)
   }
 }
 
