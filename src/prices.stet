@@ -63,7 +63,23 @@ pub fn guess(race: Race, band: Band) -> List<Stretch> {
   }
 
   runs = anchors.chunks_by(anchor => anchor.price)
-  runs.map(run => run[run.size - 1].stretch(sketch, band))
+  stretches = runs.map(run => run[run.size - 1].stretch(sketch, band))
+  stretches.chunks_by(stretch => stretch.last_leg()).flat_map(in_leg => thinned(race, in_leg))
+}
+
+fn Stretch.last_leg(self) -> Size { max(@end - 1, 0) / whole }
+
+// The table takes each of a leg's paces through each price that ends in that leg. Beyond this many
+// such steps, a rougher guess is quicker.
+const most_repricings = 1_000_000
+const fewest_prices = 4
+
+// Keeps an even spread of the stretches that end in one leg, including the last.
+fn thinned(race: Race, stretches: [Stretch]) -> List<Stretch> {
+  leg = race.legs[stretches[0].last_leg()]
+  paces = race.most_ticks_without_waiting(leg) - race.fewest_ticks(leg) + 1
+  count = min(stretches.size, max(most_repricings / paces, fewest_prices))
+  List.filled_by(count, index => stretches[(index + 1) * stretches.size / count - 1])
 }
 
 fn Anchor.stretch(self, sketch: Sketch, band: Band) -> Stretch {

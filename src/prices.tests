@@ -35,3 +35,17 @@ test "the stretches are in order, and cover the road" (seed: u64) {
 
   expect place == 20 * whole
 }
+
+test "a leg with a million paces keeps a few of its prices, and any other keeps them all" {
+  short = samples.short_race()
+  long = Race {
+    ..short,
+    min_speed: 1,
+    legs: [:drive(Segment(meters: 300_000, grade: 0, limit: 90))],
+  }
+
+  cruise = short.car.rough().cruise(0)
+  stretches = List.filled_by(16, i => Stretch { end: (i + 1) * whole / 16, price: i, cruise })
+  expect thinned(long, stretches).map(stretch => Int(stretch.price)) == [3, 7, 11, 15]
+  expect thinned(short, stretches) == stretches
+}
