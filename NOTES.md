@@ -1,8 +1,10 @@
 # Notes
 
 ## Open questions
-- **Does "a few seconds" for an overcast week cover a race with no `hours`?** It's taken to, and the planner doesn't meet it. About one in seven of the drawn races that are driven through the night take over 5 s, and `sh test/draw_race.sh 5187` takes 16 to 21 s. They're within rule 7's minute. The guessed prices are poor for them, so billions of cells are filled, and mending that is a job of tuning.
+- **Does the minute have to cover a race with no `hours` that may wait after every segment?** It's taken to, and the planner doesn't meet it. `sh test/draw_race.sh 5187 | sed '/^road/a stop 0'` finishes on day 7, and takes 162 s. It's the next question's race with 15,000 places to wait, each of which is worked out a tick at a time on one thread. With `hours`, the worst of 97 such races took 31 s.
+- **Does "a few seconds" for an overcast week cover a race with no `hours`?** It's taken to, and the planner doesn't meet it. About one in seven of the drawn races that are driven through the night take over 5 s, and `sh test/draw_race.sh 5187` takes 16 to 21 s. With only their control stops, they're within rule 7's minute. The guessed prices are poor for them, so billions of cells are filled, and mending that is a job of tuning.
 - **How long a race does the minute have to cover?** The input allows 99 days and any number of segments. It's taken to mean 3,000 km in segments of 0.1 km or more, finished within a few weeks, on four cores. A larger race still gets the right answer, but may get it late. README.md has the times.
+- **Should planning again remember a stop that's been served?** It doesn't. If the car is parked at a stop overnight, with some or all of it served, `start_km` there serves the whole stop again, so the card finishes later than it has to. The team has to shorten or remove that `stop` line. The alternative is a line that says how much has been served.
 
 ## Rules that must always hold
 1. The card never tells me to drive faster than a speed limit.

@@ -79,12 +79,12 @@ About 1,400 races were drawn in bad weather, with batteries of 400 to 20,000 Wh,
 | With `hours`, and a longer forecast | 15 s | 0.5 GB |
 | Driven through the night | 37 s | 1 GB |
 
-Those are the worst that were found, and not limits. The time grows with the number of segments, and with how many days the plan takes. One race was built to be slow, with 15,000 segments, 600 places to wait and 7% of the usual sun on every day. It finishes on day 73, and **takes 71 s** and 1.3 GB. One thread takes up to four times as long as four. A longer `tick` is much quicker.
+Those are the worst that were found, and not limits. The time grows with the number of segments, and with how many days the plan takes. One race was built to be slow, with 15,000 segments, 600 places to wait and 7% of the usual sun on every day. It finishes on day 73, and **takes 71 s** and 1.3 GB. A week's race that's driven through the night, with a place to wait after each of its 15,000 segments, **takes 162 s**. One thread takes up to four times as long as four. A longer `tick` is much quicker.
 
 ## What's proved, and what isn't
 A plan is *sound* if each leg lasts a whole number of ticks, each segment is within its limit and keeps up the minimum speed where it can, each stop is served in full, the battery is at or above the reserve after every second, the deadline is met, and each level is exactly what the rule for each second gives (`is_sound` in src/replay.stet).
 
-**Proved,** for every race, of any run that doesn't panic:
+**Proved,** for every race as it was read, of any run that ends and doesn't panic:
 - **No sound plan finishes sooner than the planner's,** or as soon with more charge. **It only says that there's no plan if there's no sound one.** That's a claim on the real `plan`, with its vectors, threads, float watts and wrapping arithmetic, and all that it leaves out, whatever prices it guesses.
 - The replay accepts every sound plan and no other, and gives its levels. The sunshine at a time is that of the forecast's spell for it, the racing seconds are those within the hours, and the watts for driving are the formula above, rounded up.
 - If the `replay` command accepts a card, its seconds make a sound plan, and each number in its `joules` column is that plan's level. Splitting the card into lines and words is only tested.
@@ -98,5 +98,5 @@ The proof of the first point shows that the table never has less charge than a r
 - That it never does panic, and always ends. Each cell that's kept in a small race is compared with a model that goes a second at a time.
 - Which card it prints when several have the same finish and charge. Random races of up to 140 legs are compared with a plain version that fills the whole table. The cards of 28 races of 3,000 km are compared with checksums of those that the whole table gave, and the answers to over 60 more, in bad weather, with those of earlier planners.
 - That the card is the same on any number of threads. test/threads.sh compares six races in bad weather, and counts the threads to see that they were used.
-- Time and memory. The races of 3,000 km in test/ each have a minute, six overcast weeks have 20 s, and test/memory.sh gives seven races 16 MB, or about twice what they take. test/distant_deadline.sh checks that a deadline long after the forecast takes no more memory than a near one. `slow/night_races.sh tmp/solarplan` holds four of the slowest to a minute and a gigabyte, and isn't part of `stet test`.
-- Reading the input, which includes turning W/m² into the panels' watts, and which of the two reasons is given for "no plan".
+- Time and memory. The races of 3,000 km in test/ each have a minute, six overcast weeks have 20 s, and test/memory.sh gives seven races 16 MB, or about twice what they take. test/distant_deadline.sh checks that a deadline long after the forecast takes little more memory than a near one. `slow/night_races.sh tmp/solarplan` holds four of the slowest to a minute and a gigabyte, and `slow/long_segments.sh tmp/solarplan` holds 30 with segments of 250 km or more to a minute. Those two aren't part of `stet test`.
+- Reading the input, which includes turning W/m² into the panels' watts and dropping the road before `start_km`, and which of the two reasons is given for "no plan".
