@@ -41,8 +41,11 @@ The files are read in order as if they were one, so split them as you like. `#` 
 | `stop MINUTES [NAME]` | A required stop here. The plan may stay longer to charge, so `stop 0` marks a place where it may wait |
 | `sun FROM TO W/M²` | Sunshine on the panels, in order of time. Any time that no line covers is dark |
 | `hours OPEN CLOSE` | Optional. The racing hours of each day. Outside them the car parks wherever it is, switched off and charging, and the card says where |
-| `start_km KM` | Optional. Where the car is now, for planning again on a later morning. A stop exactly there is still to be served |
+| `start_km KM` | Optional. Where the car is now, for planning again on a later morning. A stop exactly there is still to be served, apart from `served` |
+| `served MINUTES` | Optional. The time already served at the place where the plan starts: `start_km`, or km 0 without it |
 | `tick SECONDS` | Optional, and 1 by default. The grid: every leg lasts a whole number of ticks |
+
+If night fell during a stop, give its place as `start_km` the next morning, and the minutes before the hours closed as `served`, rounded down to a tenth. They're taken off the stops exactly at that place, in their order, and what remains of each is rounded up to whole ticks. Anything left over is ignored. A stop that's fully served keeps its line on the card, and the plan may still wait there. `replay` needs the same `served` line. If it's above zero and there's no stop at that place, that's bad input.
 
 A segment has one speed, so segments of about 1 to 10 km work best. On a much shorter one, a tick is a large step in speed.
 

@@ -24,6 +24,7 @@ table Quantity       | places: Int | low: Int | high: Int                       
   charge             | 1           | 0        | race.max_joules / joules_per_unit    | " Wh"
   min_speed          | 0           | 1        | car.max_speed                        | " km/h"
   start_km           | 3           | 0        | 1_000_000_000                        | " km"
+  served             | 1           | 0        | calendar.max_time / seconds_per_unit | " minutes"
   tick               | 0           | 1        | 3600                                 | " s"
   length             | 3           | 1        | car.max_meters                       | " km"
   grade              | 2           | -5000    | 5000                                 | "%"
@@ -200,7 +201,7 @@ fn read_hours(open_word: Str, close_word: Str) -> Hours {
   Hours { open, close }
 }
 
-// Drops the road behind a car at this position. A stop right there is still to be served.
+// Drops the road behind a car at this position. A stop right there stays.
 fn Draft.drop_behind(edit self, position: Size) {
   var passed: Size = 0, left: Int = position
   while left > 0 {
@@ -217,6 +218,37 @@ fn Draft.drop_behind(edit self, position: Size) {
   @legs.remove_range(0, passed)
   @names.retain(name => name.leg >= passed)
   for edit name in @names { name.leg -= passed }
+}
+
+// Takes the seconds that were already served off the stops where the plan starts, in their order.
+fn shorten_first_stops(edit legs: [Leg], served: Size) {
+  spec before = old legs
+
+  // Nothing from the first segment on changes.
+  claim every at in 0..legs.size {
+    legs[at] == before[at] or (legs[at] is :stop(_) and every i in 0..=at { before[i] is :stop(_) })
+  }
+
+  // No stop grows. Up to any of those first stops, what's gone is all that was served, or else all
+  // that they required, and never more.
+  claim every at in 0..legs.size { required(legs[at]) <= required(before[at]) }
+  claim every count in 0..=legs.size {
+    if every i in 0..count { before[i] is :stop(_) } {
+      legs[..count].sum(required) == max(before[..count].sum(required) - served, 0)
+    }
+  }
+
+  var left = served
+  for edit leg in legs {
+    :stop(seconds) = leg else break
+    taken = min(Int(seconds), left)
+    leg = :stop(u32(seconds - taken))
+    left -= taken
+  }
+}
+
+spec fn required(leg: Leg) -> Int {
+  if leg is :stop(seconds) { seconds } else { 0 }
 }
 
 fn missing(name: Str) -> Error { Error { message: "there's no {name} line" } }
@@ -256,6 +288,12 @@ fn Draft.finish(edit self) -> Race {
   position = @settings.get(:start_km) else 0
   if position >= road_end { fail Error { message: "start_km leaves no road to drive" } }
   @drop_behind(position)
+  served = (@settings.get(:served) else 0) * seconds_per_unit
+  if served > 0 and @legs[0] is :drive(_) {
+    fail Error { message: "served is above zero, but there's no stop where the plan starts" }
+  }
+
+  shorten_first_stops(edit @legs, served)
 
   // A race in the dark is allowed, but more likely the forecast's file was left out.
   if @sunshine.is_empty() { fail missing("sun") }

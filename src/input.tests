@@ -63,6 +63,48 @@ test "start_km drops the road behind the car" {
   expect rest.position == 1300 and rest.names == [Name { leg: 0, text: "the descent" }]
 }
 
+fn tenths(count: Int) -> Text { "{count / 10}.{count % 10}" }
+
+// The road has stops at km 0, 1 and 2, and the plan starts at one of the first two.
+test "served is the same as shortening the stops at the start by hand" (seed: u64) {
+  var rng = random.new(seed)
+  (start_km, served) = (each(0, 1), rng.below(60))
+  var road = "", by_hand = "", left = served
+  for km in 0..3 {
+    for index in 0..rng.between(1, 3) {
+      length = rng.below(3) * rng.below(15)
+      var rest = length
+      while km == start_km and left > 0 and rest > 0 { (left, rest) = (left - 1, rest - 1) }
+      road.add("stop {tenths(length)} Stop {index}\n")
+      by_hand.add("stop {tenths(rest)} Stop {index}\n")
+    }
+
+    if km < 2 {
+      road.add("road 1 0 90\n")
+      by_hand.add("road 1 0 90\n")
+    }
+  }
+
+  today = """
+    {car_text}
+    start 8:00
+    deadline 9:00
+    charge 50
+    min_speed 30
+    sun 8:00 9:00 500
+    tick {rng.between(1, 20)}
+    start_km {start_km}
+    """
+  expect read("{today}\nserved {tenths(served)}\n{road}") == read("{today}\n{by_hand}")
+}
+
+test "served needs a stop exactly where the plan starts, unless it's 0" {
+  text = "{car_text}\n{race_text}\n{each("", "start_km 0.999", "start_km 1.001")}"
+  expect complaint("{text}\nserved 0.1")
+    == "served is above zero, but there's no stop where the plan starts"
+  expect read("{text}\nserved 0") == read(text)
+}
+
 test complaint {
   "\nwind 5"                          => "in:2: unknown keyword wind"
   "grade 5"                           => "in:1: unknown keyword grade"
@@ -73,6 +115,8 @@ test complaint {
   "road 1 x 90"                       => "in:1: grade must be from -50 to 50%, in steps of 0.01, not x"
   "road 1 0"                          => "in:1: expected: road KM GRADE LIMIT [NAME]"
   "stop"                              => "in:1: expected: stop MINUTES [NAME]"
+  "served 0\nserved 0"                => "in:2: served is given twice"
+  "served 0.05"                       => "in:1: served must be from 0 to 142559.9 minutes, in steps of 0.1, not 0.05"
   "sun 8:00 500"                      => "in:1: expected: sun FROM TO SUNSHINE"
   "sun 8:00 8:00 500"                 => "in:1: the sunshine must end after it begins"
   "sun 8:00 9:00 5\nsun 8:59 10:00 5" => "in:2: the sunshine begins before the last sun line ends"
@@ -103,7 +147,9 @@ test "both ends of every range are accepted, and nothing beyond them" {
   var text = "start 0:00\ndeadline 1:00\nstop {words[Int(Quantity.stop)]}\n"
   text.add("sun 0:00 1:00 {words[Int(Quantity.sunshine)]}\n")
   text.add("road {words[Int(Quantity.length)..=Int(Quantity.limit)].join(" ")}\n")
-  text.add("road 10000 0 100\n".repeat(100))  // start_km has to be on the road.
+
+  // start_km has to be on the road, and served needs a stop there.
+  text.add("road 10000 0 100\nstop 0\n".repeat(100))
   for quantity in Quantity.all {
     if quantity.is_setting() { text.add("{quantity.name} {words[Int(quantity)]}\n") }
     beyond = if is_high { quantity.high + 1 } else { quantity.low - 1 }

@@ -85,6 +85,102 @@ test "a nearly empty battery at dusk meets a deadline to the second" with scenar
   })
 }
 
+const wells_text = """
+  hours 08:00 17:00
+  min_speed 40
+  road 5 0 110
+  stop 30 Wells control stop
+  road 1.5 0.5 110
+  road 1 -1 80
+  stop 5 Weighbridge
+  road 1.2 0 60 the finish
+  start 2/08:00
+  deadline 2/08:45
+  charge 900
+  sun 2/08:00 2/09:00 300
+  """
+
+// Plans a race for the car with a battery of 3,000 Wh.
+fn plan_text(text: Str) -> CommandResult {
+  scenarios.write_file("car", car_text.replace("100\nreserve 10", "3000\nreserve 300"))
+  scenarios.write_file("race", text)
+  run_command("plan car race")
+}
+
+test "the card has only the rest of a stop that's partly served, and replays" with scenarios {
+  with_tool(() => {
+    expected = """
+      leg       km  limit   km/h  seconds        time     Wh   joules  note
+      start  5.000      -      -        -  2/08:00:00  900.0  3240000
+      stop   5.000      -      -      480  2/08:08:00  935.7  3368640  Wells control stop
+      drive  6.500    110  108.0       50  2/08:08:50  905.0  3258040
+      drive  7.500     80   80.0       45  2/08:09:35  903.2  3251785
+      stop   7.500      -      -      300  2/08:14:35  925.6  3332185  Weighbridge
+      drive  8.700     60   60.0       72  2/08:15:47  920.8  3314905  the finish
+      # Finish at 2/08:15:47 with 920.8 Wh.
+
+      """
+    expect plan_text("{wells_text}\nstart_km 5\nserved 22") == CommandResult { stdout: expected }
+    scenarios.write_file("card", expected)
+    expect run_command("replay card car race")
+      == CommandResult { stdout: "The card replays exactly. Finish at 2/08:15:47 with 920.8 Wh.\n" }
+    scenarios.write_file("race", "{wells_text}\nstart_km 5\nserved 21.9")
+    expect run_command("replay card car race")
+      == refusal(1, "the card doesn't replay: line 3: the stop is too short")
+  })
+}
+
+test "a stop that's fully served keeps its line, and the next is served in full" with scenarios {
+  with_tool(() => {
+    expect plan_text("{wells_text}\nstart_km 5\nserved 45").stdout == """
+      leg       km  limit   km/h  seconds        time     Wh   joules  note
+      start  5.000      -      -        -  2/08:00:00  900.0  3240000
+      stop   5.000      -      -        0  2/08:00:00  900.0  3240000  Wells control stop
+      drive  6.500    110  108.0       50  2/08:00:50  869.2  3129400
+      drive  7.500     80   80.0       45  2/08:01:35  867.5  3123145
+      stop   7.500      -      -      300  2/08:06:35  889.8  3203545  Weighbridge
+      drive  8.700     60   60.0       72  2/08:07:47  885.0  3186265  the finish
+      # Finish at 2/08:07:47 with 885.0 Wh.
+
+      """
+  })
+}
+
+test "served is taken off two stops in order, and then the rest is rounded up" with scenarios {
+  with_tool(() => {
+    two_stops = wells_text.replace("road 1.5", "stop 10 Driver change\nroad 1.5")
+    expect plan_text("{two_stops}\nstart_km 5\nserved 33.3\ntick 10").stdout == """
+      leg       km  limit   km/h  seconds        time     Wh   joules  note
+      start  5.000      -      -        -  2/08:00:00  900.0  3240000
+      stop   5.000      -      -        0  2/08:00:00  900.0  3240000  Wells control stop
+      stop   5.000      -      -      410  2/08:06:50  930.5  3349880  Driver change
+      drive  6.500    110  108.0       50  2/08:07:40  899.8  3239280
+      drive  7.500     80   72.0       50  2/08:08:30  900.0  3240280
+      stop   7.500      -      -      300  2/08:13:30  922.4  3320680  Weighbridge
+      drive  8.700     60   54.0       80  2/08:14:50  919.3  3309560  the finish
+      # Finish at 2/08:14:50 with 919.3 Wh.
+
+      """
+  })
+}
+
+test "a meter past the stop, only served 0 is accepted" with scenarios {
+  with_tool(() => {
+    expect plan_text("{wells_text}\nstart_km 5.001\nserved 22")
+      == refusal(2, "served is above zero, but there's no stop where the plan starts")
+    expect plan_text("{wells_text}\nstart_km 5.001\nserved 0").stdout == """
+      leg       km  limit   km/h  seconds        time     Wh   joules  note
+      start  5.001      -      -        -  2/08:00:00  900.0  3240000
+      drive  6.500    110  107.9       50  2/08:00:50  869.3  3129600
+      drive  7.500     80   80.0       45  2/08:01:35  867.5  3123345
+      stop   7.500      -      -      300  2/08:06:35  889.9  3203745  Weighbridge
+      drive  8.700     60   60.0       72  2/08:07:47  885.1  3186465  the finish
+      # Finish at 2/08:07:47 with 885.1 Wh.
+
+      """
+  })
+}
+
 test "a card is replayed" with scenarios {
   with_tool(() => {
     expect run_command("replay card car race")
