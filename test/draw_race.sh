@@ -1,6 +1,7 @@
-# Prints a car and a race of 3,000 km in bad weather. Usage: sh draw_race.sh SEED [DAYS]
+# Prints a car and a race of 3,000 km in bad weather. Usage: sh draw_race.sh SEED [DAYS [LENGTHS]]
 # The seed picks the road, the battery, the starting charge and the days that are overcast.
-# With DAYS, both the forecast and the deadline go on for that many days.
+# With DAYS, both the forecast and the deadline go on for that many days. LENGTHS, such as
+# 0.1-0.3, is the range of the segments in km, in place of the one that the seed picks.
 set -eu
 here=$(dirname "$0")
 seed=$1
@@ -28,6 +29,7 @@ pick deadline 8/17:00 8/17:00 8/17:00 7/12:00 99/12:00
 pick nights parked parked parked parked driven
 pick finish flat flat flat flat climb
 
+lengths=${3:-$lengths}
 days=${2:-}
 if [ -n "$days" ]; then deadline=$days/17:00; fi
 
