@@ -16,6 +16,12 @@ const rows = 4
 pub const block_size = rows * lanes
 pub const chunk_size = 4 * block_size
 
+// This many costs fit in the processor's nearest cache.
+pub const ticks_to_read = 2048
+
+// One pass over this many cells is worth giving to a thread.
+pub const piece_size = 8192
+
 // A cell holds its cost, less its layer's base, modulo `cell_range`. That loses nothing, because
 // the costs at one tick differ by no more than the battery holds. In a narrow layer, which nearly
 // all are, the limit is so near the base that nothing wraps.
@@ -58,7 +64,7 @@ pub inline fn Scale.cost(self, band: Band, second: Int, cell: i32) -> Int? {
 }
 
 // What it costs to be at the reserve, at each tick from `first` on.
-inline fn costs_when_empty(
+pub inline fn costs_when_empty(
   band: Band,
   price: Price,
   tick: TickLength,
@@ -106,7 +112,7 @@ spec fn cost_when_empty(band: Band, price: Price, second: Int) -> Int {
 // block of unreachable cells on each side.
 pub data Departures { first: Size, cells: [i32], scale: read Scale }
 
-fn Departures.end(self) -> Int { @first + @cells.size - 2 * block_size }
+pub fn Departures.end(self) -> Int { @first + @cells.size - 2 * block_size }
 
 pub spec fn Departures.cell_at(self, tick: Int) -> i32 {
   if @first <= tick < @end() { @cells[tick - @first + block_size] } else { unreachable }

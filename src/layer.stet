@@ -4,11 +4,12 @@
 import ./band { band_rises, in_period }
 import ./bound { Bound, Cost }
 import ./calendar
-import ./kernel { Departures, Scale, block_size, chunk_size, unreachable }
+import ./kernel { Departures, Scale, block_size, chunk_size, ticks_to_read, unreachable }
 import ./paces { Course, Pace, Scout, allowed_time, max_pace_cost, no_limit, pace_of }
 import ./prices { Price }
 import ./race { Leg, Joules }
 import ./run { Run, Waypoint, ends_in_band, splits }
+import ./stays { Stay }
 
 part proofs/layer
 
@@ -180,9 +181,6 @@ inline fn Layer.cost(self, course: Course, tick: Int) -> Int? {
   @scale.cost(course.band, tick * course.race.tick, @cells[tick - @origin])
 }
 
-// This many costs fit in the processor's nearest cache.
-const ticks_to_read = 2048
-
 fn Layer.costs_from(self, course: Course, first: Size) -> List<Int> {
   claim result.size == min(ticks_to_read, @end - first)
   claim every tick in first..first + result.size {
@@ -340,6 +338,12 @@ pub fn Layer.advance(
   @last_period = course.band.find_near(end * tick, before.last_period)
   @is_clear = leg is :drive(_) and @stays_clear(before, course)
 
+  // The shortest stay at a mere place to wait changes no cell.
+  if leg is :stop(0) and @scale == before.scale {
+    @linger(course, before)
+    return
+  }
+
   departures = before.departures()
   edit out = @cells[block_size..][..(end - first).round_up(block_size)]
   fill(departures, @paces, course, @scale, @is_clear, first, edit out)
@@ -370,8 +374,8 @@ pub fn Layer.advance(
   proof same_cover(course, untrimmed, self)
   prove if earliest == 0 { @covers_runs(course, before) }
   if leg is :stop(_) {
-    spec shortest = self
-    @linger(course, leg)
+    shortest = @compact()
+    @linger(course, shortest)
     proof if earliest == 0 { longer_stops(course, before, shortest, self) }
   }
 
@@ -448,93 +452,39 @@ inline fn Layer.stays_clear(self, before: Layer, course: Course) -> Bool {
       >= periods[@last_period].most_at(to) - course.band.room
 }
 
-// Lets the car stay at a stop for as long as it likes.
-fn Layer.linger(edit self, course: Course, leg: Leg) {
-  proved require leg is :stop(_)
-  spec start = old self
-  claim @is_like(start) and @covers_stays(course, start, @last_tick + 1)
+// Lets the car stay at a stop for as long as it likes, from any state in `start`.
+fn Layer.linger(edit self, course: Course, start: Layer) {
+  proved require start.scale == @scale
+  claim @is_like(old self) and @covers_stays(course, start, @last_tick + 1)
 
-  one_tick = pace_of(course.race, leg, 1, @scale.bound.price)
-  var tick = @first + 1, near = @first_period
-  proof no_early_stays(course, self)
-  while tick <= min(@end, @last_tick) {
-    invariant @first < tick and @covers_all_of(course, start) and @covers_stays(course, start, tick)
-
-    spec earlier = self
-    arrival = @arrive(course, one_tick, tick, edit near)
-    prove every run: Run {
-      if is_stay(course, run) and start.covers(course, run.start()) and run.arrival() == tick {
-        @covers(course, run.end(course.band))
-          or (@admits(course, run.end(course.band))
-            and arrival is some(spent)
-            and spent <= run.last_spent(course.band))
-      }
-    } by {
-      stay_until(course, run, max(run.ticks - 1, 0), @scale.bound.price)
-      if run.ticks > 0 {
-        prove @covers(course, run.until(run.ticks - 1).end(course.band))
-        prove run.after(course.band, run.ticks - 1).start()
-          == run.until(run.ticks - 1).end(course.band)
-      }
+  (race, band) = (course.race, course.band)
+  stay = Stay { starts: start.departures(), band, tick: race.tick, watts: race.car.electronics }
+  pieces = stay.pieces(@last_tick + 1)
+  @cover(start.first, start.first + pieces.size())
+  edit out = @cells[block_size..]
+  stay.fill(pieces, edit out)
+  spec filled = out
+  prove every run: Run {
+    if is_stay(course, run) and start.covers(course, run.start()) and run.arrival() <= @last_tick {
+      @covers(course, run.end(band))
     }
-
-    if arrival is some(spent) {
-      cost = spent + @scale.bound.price * tick * course.race.tick
-      if cost < (@cost(course, tick) else @scale.bound.limit) {
-        @cells[tick - @origin] = @scale.cell(cost)
-        @end = max(@end, tick + 1)
-        @cells.grow_to(@end + block_size - @origin, unreachable)
-        @cells[@end + block_size - 1 - @origin] = unreachable
-        prove @cell_at(tick) == @scale.cell(cost)
-
-        prove every point: Waypoint {
-          if point.tick == tick
-              and @admits(course, point)
-              and (point.spent >= spent or earlier.covers(course, point)) {
-            @covers(course, point)
-          }
-        } by {
-          if @cost_of(course, point) < @scale.bound.limit {
-            cell_covers(course, @scale, point, cost)
-          }
-        }
-      }
+  } by {
+    stay_until(course, run, 0, @scale.bound.price)
+    if @cost_of(course, run.end(band)) < @scale.bound.limit {
+      prove stay.has_run(run)
+      prove @first <= run.arrival() < @end
+      prove @cell_at(run.arrival()) == filled[run.arrival() - @first]
+      covers_end(course, self, run)
     }
-
-    prove @covers_all_of(course, earlier)
-    prove every point: Waypoint {
-      if point.tick == tick
-          and @admits(course, point)
-          and arrival is some(spent)
-          and point.spent >= spent {
-        @covers(course, point)
-      }
-    }
-
-    tick += 1
   }
 
-  proof if tick > @end { no_late_stays(course, start, self, @last_tick + 1) }
+  spec untrimmed = self
+  @trim()
+  proof same_cover(course, untrimmed, self)
 }
 
 // What's spent on ending the next leg at this tick and this pace.
 inline fn Layer.arrive(self, course: Course, pace: Pace, tick: Size, edit near: Size) -> Int? {
-  claim every run: Run {
-    if run.tick == course.race.tick
-        and run.is_safe(course.band)
-        and run.arrival() == tick
-        and pace.is_of(run)
-        and @keeps(course, run.start(), @scale.bound.limit) {
-      result is some(spent) and spent <= run.last_spent(course.band)
-    }
-  }
-
-  claim if result is some(spent) {
-    spent >= course.band.ceiling(tick * course.race.tick) - course.band.room
-  } by {
-    in_period(course.band, near, tick * course.race.tick)
-  }
-
   departure = tick - pace.ticks
   spent = try @spent(course, departure)
   course.band.carry(

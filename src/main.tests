@@ -181,6 +181,49 @@ test "a meter past the stop, only served 0 is accepted" with scenarios {
   })
 }
 
+test "with a place to wait after every segment, the car waits at the first" with scenarios {
+  with_tool(() => {
+    text = """
+      min_speed 40
+      road 0.2 0 110
+      stop 0
+      road 0.3 1 110
+      stop 0
+      road 0.1 -1 110
+      stop 0
+      road 0.25 2 110
+      stop 0
+      road 0.15 0 110
+      stop 0
+      road 0.3 0.5 110
+      stop 0
+      start 23:57
+      deadline 2/00:30
+      charge 304
+      sun 2/00:01 2/00:04 100
+      sun 2/00:04 2/00:30 400
+      """
+    expect plan_text(text).stdout == """
+      leg       km  limit  km/h  seconds        time     Wh   joules  note
+      start  0.000      -     -        -  1/23:57:00  304.0  1094400
+      drive  0.200    110  40.0       18  1/23:57:18  302.7  1089882
+      stop   0.200      -     -      380  2/00:03:38  304.8  1097450
+      drive  0.500    110  40.0       27  2/00:04:05  301.9  1086983
+      stop   0.500      -     -        0  2/00:04:05  301.9  1086983
+      drive  0.600    110  40.0        9  2/00:04:14  302.9  1090547
+      stop   0.600      -     -        0  2/00:04:14  302.9  1090547
+      drive  0.850    110  40.9       22  2/00:04:36  300.1  1080361
+      stop   0.850      -     -        0  2/00:04:36  300.1  1080361
+      drive  1.000    110  41.5       13  2/00:04:49  300.5  1081895
+      stop   1.000      -     -        0  2/00:04:49  300.5  1081895
+      drive  1.300    110  43.2       25  2/00:05:14  300.1  1080520
+      stop   1.300      -     -        0  2/00:05:14  300.1  1080520
+      # Finish at 2/00:05:14 with 300.1 Wh.
+
+      """
+  })
+}
+
 test "a card is replayed" with scenarios {
   with_tool(() => {
     expect run_command("replay card car race")

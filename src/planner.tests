@@ -41,6 +41,18 @@ test "so it is when a leg has hundreds of paces" (seed: u64) {
   expect planned(race) == plain.best_plan(race)
 }
 
+test "so it is with a place to wait after every leg, whatever the electronics draw" (seed: u64) {
+  base = each(random_race(seed, 6, 150), samples.tiny_race(seed))
+  race = Race {
+    ..base,
+    car: car.Car { ..base.car, electronics: base.car.electronics * each(0, 1, 20) },
+    legs: base.legs.flat_map(leg => [leg, :stop(0)]),
+  }
+
+  expected = plain.best_plan(race)
+  expect planned(race) == expected and misguided(race, seed) == expected
+}
+
 // The table is cut into many spans here, and its price changes many times.
 test "so it is over a hundred legs" (seed: u64) {
   set_time_limit(120s)

@@ -31,17 +31,6 @@ proof fn same_cover(course: Course, before: Layer, after: Layer) {
   claim after.covers_all_of(course, before)
 }
 
-// A cell that's written for a lower cost covers the waypoint.
-proof fn cell_covers(course: Course, scale: Scale, point: Waypoint, low: Int) {
-  spec second = point.tick * course.race.tick
-  spec cost = point.spent + scale.bound.price * second
-
-  require course.has_waypoint(point), scale.base <= cost < scale.bound.limit
-  require course.band.ceiling(second) + scale.bound.price * second - (1 << 30) < low <= cost
-
-  claim scale.holds(course.band, second, scale.cell(low), cost)
-}
-
 spec fn is_stay(course: Course, run: Run) -> Bool {
   run.tick == course.race.tick
     and run.watts == course.race.car.electronics
