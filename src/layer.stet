@@ -1,10 +1,13 @@
 // One row of the table: for each tick at which the car could end a leg, the most charge that it
 // could have then. More charge is never worse, so that's all that the later legs need to know.
 // A cell holds it as a cost, which at any one tick is lower by a joule for each joule of charge.
+import parallel
 import ./band { band_rises, in_period }
 import ./bound { Bound, Cost }
 import ./calendar
-import ./kernel { Departures, Scale, block_size, chunk_size, ticks_to_read, unreachable }
+import ./kernel {
+  Departures, Scale, block_size, chunk_size, piece_size, ticks_to_read, unreachable,
+}
 import ./paces { Course, Pace, Scout, allowed_time, max_pace_cost, no_limit, pace_of }
 import ./prices { Price }
 import ./race { Leg, Joules }
@@ -190,26 +193,40 @@ fn Layer.costs_from(self, course: Course, first: Size) -> List<Int> {
   @departures().costs(course.band, course.race.tick, first, min(first + ticks_to_read, @end))
 }
 
-simd fn Layer.least_cost(self, course: Course) -> Int {
-  claim result <= @scale.bound.limit
-  claim every tick in @first..@end {
-    if is_in_time(course, tick) { result <= @meaning(course, tick) }
+fn Layer.least_cost(self, course: Course) -> Int {
+  claim @has_none_under(course, result, @first, @end)
+
+  leasts = parallel.filled_by((@end - @first).ceil_div(piece_size), piece => {
+    from = @first + piece * piece_size
+    @least_cost_in(course, from, min(from + piece_size, @end))
+  })
+
+  var least: Int = @scale.bound.limit
+  for piece, cost in leasts {
+    invariant @has_none_under(course, least, @first, min(@first + piece * piece_size, @end))
+
+    least = min(least, cost)
   }
+
+  least
+}
+
+simd fn Layer.least_cost_in(self, course: Course, from: Size, to: Size) -> Int {
+  require @first <= from, to <= @end
+  claim @has_none_under(course, result, from, to)
 
   var least: Int = @scale.bound.limit
   if @scale.is_narrow() {
     var lowest = unreachable
-    cells = @cells[@first - @origin..@end - @origin]
+    cells = @cells[from - @origin..to - @origin]
     for cell in cells { lowest = min(lowest, cell) }
 
     return min(least, @scale.base + lowest)
   }
 
-  var first = @first
-  while first < @end {
-    invariant every tick in @first..min(first, @end) {
-      if is_in_time(course, tick) { least <= @meaning(course, tick) }
-    }
+  var first = from
+  while first < to {
+    invariant first >= from and @has_none_under(course, least, from, min(first, to))
 
     for cost in @costs_from(course, first) { least = min(least, cost) }
     first += ticks_to_read

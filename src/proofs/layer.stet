@@ -185,6 +185,13 @@ spec fn Layer.holds_as(self, course: Course, scale: Scale, point: Waypoint) -> B
   )
 }
 
+// Whether a cost is no higher than the limit, or than any cell from one tick up to another.
+spec fn Layer.has_none_under(self, course: Course, cost: Int, from: Int, to: Int) -> Bool {
+  cost <= @scale.bound.limit and every tick in from..to {
+    if is_in_time(course, tick) { cost <= @meaning(course, tick) }
+  }
+}
+
 spec fn is_in_time(course: Course, tick: Int) -> Bool {
   tick * course.race.tick <= calendar.max_time
 }
