@@ -266,6 +266,8 @@ pub simd fn fill(
     }
   }
 
+  simd512.enable()
+
   // These are the paces that have somewhere to depart from.
   end = first + out.size
   too_fast = paces.partition_point(pace => first - pace.ticks >= before.end())
