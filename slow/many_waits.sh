@@ -1,6 +1,6 @@
 #!/bin/sh
-# Plans races that are driven through the night, with a place to wait after each of their 15,000
-# segments. Each has to be answered within the minute. Run this alone, on four cores.
+# Plans races that are driven through the night, with a place to wait after every segment.
+# Each has to be answered within the minute. Run this alone, on four cores.
 # Usage: slow/many_waits.sh PROGRAM
 set -eu
 program=$1
@@ -8,13 +8,17 @@ top=$(dirname "$0")/..
 work=$(mktemp -d)
 trap 'rm -r "$work"' EXIT
 
-# Each line has a seed, and the checksum of the card that an earlier, slower planner printed.
-while read -r seed checksum; do
-  sh "$top/test/draw_race.sh" "$seed" | sed -e '/^hours/d' -e '/^road/a stop 0' > "$work/race"
+# Takes the race's name, and the checksum of the card that an earlier, slower planner printed.
+check() {
   code=0
   timeout 60 "$program" plan "$work/race" > "$work/answer" 2>&1 || code=$?
-  [ "$code" != 124 ] || { echo "race $seed has no answer in a minute"; exit 1; }
-  [ "$(cksum < "$work/answer")" = "$checksum" ] || { echo "race $seed has a different answer"; exit 1; }
+  [ "$code" != 124 ] || { echo "$1 has no answer in a minute"; exit 1; }
+  [ "$(cksum < "$work/answer")" = "$2" ] || { echo "$1 has a different answer"; exit 1; }
+}
+
+while read -r seed checksum; do
+  sh "$top/test/draw_race.sh" "$seed" | sed -e '/^hours/d' -e '/^road/a stop 0' > "$work/race"
+  check "race $seed" "$checksum"
 done <<END
 5187 1510647603 2014364
 104 694166942 2050275
@@ -22,3 +26,8 @@ done <<END
 115 1646276025 2016508
 119 3988441717 2016374
 END
+
+# At 1 km/h, each of these 30,000 segments has 360 paces.
+sh "$top/test/draw_race.sh" 2 '' 0.1-0.1 |
+  sed -e '/^hours/d' -e '/^road/a stop 0' -e 's/^min_speed.*/min_speed 1/' > "$work/race"
+check 'race 2 at 1 km/h' '2220329717 4021014'
