@@ -78,7 +78,46 @@ pub simd fn Arrivals.least_costs(self, paces: [Pace], edit best: [Int]) {
   simd512.enable()
   for i in 0..best.size { best[i] = @when_empty[i] +% 1 }
   (from, to) = @sift(paces, edit best)
-  @try_halves(paces[from..to], edit best)
+  if to - from > few_paces and @hazards.is_empty() and @steepest_rise() is some(slope) {
+    worthwhile = @worth_their_time(paces[from..to], slope)
+    @try_halves(worthwhile, edit best)
+    proof outdone_are_beaten(self, paces[from..to], worthwhile, slope, best)
+  } else {
+    @try_halves(paces[from..to], edit best)
+  }
+}
+
+// The most that setting out a tick later can add to a start's cost, if there's a limit to that.
+inline fn Arrivals.steepest_rise(self) -> Slope? {
+  proved require @is_in_range()
+  claim if result is some(slope) { @rises_within(slope) }
+
+  var most = 0
+  (earlier, later) = (@starts[..@starts.size - 1], @starts[1..])
+  for i in 0..later.size { most = max(most, later[i] -% earlier[i]) }
+  Slope.of(most)
+}
+
+// Leaves out each pace that's no cheaper than setting out later at a faster one. Where the car may
+// wait, that's most of the slow ones, since they lose more to rounding than they save in drag.
+inline fn Arrivals.worth_their_time(self, paces: [Pace], slope: Slope) -> List<Pace> {
+  proved require @takes(paces)
+  claim @takes(result) and every pace in paces { is_outdone(pace, result, slope) }
+
+  var kept = List<Pace>(), least = no_limit
+  for at, pace in paces {
+    invariant @takes(kept) and every each in kept { at > 0 and each.ticks <= paces[at - 1].ticks }
+    invariant least
+      == if kept.last() is some(last) { last.cost - slope * last.ticks } else { no_limit }
+    invariant every done in 0..at { is_outdone(paces[done], kept, slope) }
+
+    if tilted(pace, slope) < least {
+      least = tilted(pace, slope)
+      kept.push(pace)
+    }
+  }
+
+  kept
 }
 
 // The starts are often close to a line. This tries the pace that would be best if they were on it,

@@ -14,7 +14,8 @@ part proofs/kernel
 const lanes = 16
 const rows = 4
 pub const block_size = rows * lanes
-pub const chunk_size = 4 * block_size
+pub const chunk_size = 8 * block_size
+pub const short_chunk_size = 4 * block_size
 
 // This many costs fit in the processor's nearest cache.
 pub const ticks_to_read = 2048
@@ -246,7 +247,9 @@ inline fn fill_block(
 }
 
 // `fill_freely` is so quick that trying this many paces costs less than ruling them out.
-const most_free_paces = 512
+inline fn most_free_paces(cells: Size) -> Size {
+  if cells <= short_chunk_size { 512 } else { 64 }
+}
 
 // Like `fill_freely`, for up to a chunk of any layer, within the battery's limits.
 pub simd fn fill(
@@ -295,7 +298,7 @@ pub simd fn fill(
   extremes = Extremes.of(usable)
   hazards = hazards_of(before, usable, extremes, band, tick, first, end)
   if hazards.is_empty()
-      and usable.size <= most_free_paces
+      and usable.size <= most_free_paces(out.size)
       and before.scale.width() + extremes.high_cost - extremes.low_cost <= cell_range {
     base = before.scale.base + extremes.low_cost
     fill_freely(before, usable, base, unreachable, first, edit out)

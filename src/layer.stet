@@ -22,6 +22,9 @@ const work_to_share = 1_000_000
 // Minding the battery's limits takes about as long for each cell as this many more paces would.
 const limits_work = 256
 
+// A layer with this many cells is mostly smooth, so its paces can be ruled out for longer chunks.
+const wide_layer = 32_768
+
 // It covers just the ticks from the first that's kept to the last. They're somewhere in `cells`,
 // whose first item is for the tick `origin`, with a block of unreachable ones on each side.
 pub type Layer {
@@ -423,8 +426,10 @@ inline fn fill(
   tick = course.race.tick
   work_per_cell = paces.size + if is_clear { 0 } else { limits_work }
   if out.size * work_per_cell >= work_to_share {
+    size = if out.size >= wide_layer { chunk_size } else { kernel.short_chunk_size }
+
     // A cell depends only on the layer before, so it's the same however they're shared out.
-    out.parallel_chunks(chunk_size, (at, edit chunk) => {
+    out.parallel_chunks(size, (at, edit chunk) => {
       kernel.fill(departures, paces, course.band, tick, scale, first + at, edit chunk)
     })
   } else if is_clear and scale.is_narrow() {
@@ -450,9 +455,9 @@ inline fn fill(
   } else {
     var at: Size = 0
     while at < out.size {
-      edit chunk = out[at..min(at + chunk_size, out.size)]
+      edit chunk = out[at..min(at + kernel.short_chunk_size, out.size)]
       kernel.fill(departures, paces, course.band, tick, scale, first + at, edit chunk)
-      at += chunk_size
+      at += kernel.short_chunk_size
     }
   }
 }

@@ -223,3 +223,50 @@ spec fn is_under_parts(least: Int, early: [Int], late: [Int], run: Int, slope: I
     })
     and every at in 0..=run { least <= late[at] - slope * at + slope * run }
 }
+
+spec fn Arrivals.rises_within(self, slope: Int) -> Bool {
+  every at in 1..@starts.size { @starts[at] <= @starts[at - 1] + slope }
+}
+
+proof fn rises_slowly(chunk: Arrivals, slope: Int, early: Int, late: Int) {
+  require chunk.rises_within(slope), 0 <= early <= late < chunk.starts.size
+  claim chunk.starts[late] <= chunk.starts[early] + slope * (late - early)
+  decreases late
+
+  if early < late { rises_slowly(chunk, slope, early, late - 1) }
+}
+
+// Whether it's as fast as the pace, and as cheap even with `slope` added for each tick saved.
+spec fn outdoes(other: Pace, pace: Pace, slope: Int) -> Bool {
+  other.ticks <= pace.ticks and other.cost - slope * other.ticks <= pace.cost - slope * pace.ticks
+}
+
+spec fn is_outdone(pace: Pace, others: [Pace], slope: Int) -> Bool {
+  any other in others { outdoes(other, pace, slope) }
+}
+
+proof fn outdone_are_beaten(
+  chunk: Arrivals,
+  paces: [Pace],
+  tried: [Pace],
+  slope: Int,
+  best: [Int],
+) {
+  require chunk.hazards.is_empty(), chunk.rises_within(slope)
+  require chunk.takes(paces), chunk.takes(tried), chunk.are_beaten(tried, best)
+  require every pace in paces { is_outdone(pace, tried, slope) }
+  claim chunk.are_beaten(paces, best)
+
+  prove every pace in paces {
+    every i in 0..best.size { chunk.is_beaten(pace, i, best[i]) }
+  } by {
+    if tried.first_where(each => outdoes(each, pace, slope)) is some(other) {
+      offset = chunk.first - chunk.origin + i
+      rises_slowly(chunk, slope, offset - pace.ticks, offset - other.ticks)
+      prove chunk.plain_cost(other, i) <= chunk.plain_cost(pace, i) by {
+        unfold chunk.plain_cost(other, i)
+        unfold chunk.plain_cost(pace, i)
+      }
+    }
+  }
+}
