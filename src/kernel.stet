@@ -278,6 +278,12 @@ pub simd fn fill(
   usable = paces[too_fast..too_slow]
   proof usable_paces(paces, too_fast, too_slow, first - before.end(), end - before.first)
 
+  prove every run: Run {
+    if before.leads_to(paces, band, tick, run) and first <= run.arrival() < end {
+      before.leads_to(usable, band, tick, run)
+    }
+  }
+
   prove end * tick <= last_second and are_priced(usable, before.scale.bound.price, tick)
 
   if usable.is_empty() {
@@ -351,6 +357,11 @@ pub simd fn fill(
   var repricing = slope * first
   for i in 0..out.size {
     invariant repricing == slope * (first + i)
+    invariant every run: Run {
+      if before.leads_to(usable, band, tick, run) and 0 <= run.arrival() - first < i {
+        after.has_end_of(band, run, out[run.arrival() - first])
+      }
+    }
 
     when_full = when_empty[i] -% band.room
     cost = if costs[i] > when_empty[i] { impossible } else { max(costs[i], when_full) }
