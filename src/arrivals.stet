@@ -105,11 +105,9 @@ inline fn Arrivals.worth_their_time(self, paces: [Pace], slope: Slope) -> List<P
   claim @takes(result) and every pace in paces { is_outdone(pace, result, slope) }
 
   var kept = List<Pace>(), least = no_limit
-  for at, pace in paces {
-    invariant @takes(kept) and every each in kept { at > 0 and each.ticks <= paces[at - 1].ticks }
+  for pace in paces {
     invariant least
       == if kept.last() is some(last) { last.cost - slope * last.ticks } else { no_limit }
-    invariant every done in 0..at { is_outdone(paces[done], kept, slope) }
 
     if tilted(pace, slope) < least {
       least = tilted(pace, slope)

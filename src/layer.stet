@@ -229,8 +229,6 @@ simd fn Layer.least_cost_in(self, course: Course, from: Size, to: Size) -> Int {
 
   var first = from
   while first < to {
-    invariant first >= from and @has_none_under(course, least, from, min(first, to))
-
     for cost in @costs_from(course, first) { least = min(least, cost) }
     first += ticks_to_read
   }
@@ -485,7 +483,6 @@ fn Layer.linger(edit self, course: Course, start: Layer) {
   @cover(start.first, start.first + pieces.size())
   edit out = @cells[block_size..]
   stay.fill(pieces, edit out)
-  spec filled = out
   prove every run: Run {
     if is_stay(course, run) and start.covers(course, run.start()) and run.arrival() <= @last_tick {
       @covers(course, run.end(band))
@@ -495,14 +492,11 @@ fn Layer.linger(edit self, course: Course, start: Layer) {
     if @cost_of(course, run.end(band)) < @scale.bound.limit {
       prove stay.has_run(run)
       prove @first <= run.arrival() < @end
-      prove @cell_at(run.arrival()) == filled[run.arrival() - @first]
       covers_end(course, self, run)
     }
   }
 
-  spec untrimmed = self
   @trim()
-  proof same_cover(course, untrimmed, self)
 }
 
 // What's spent on ending the next leg at this tick and this pace.

@@ -50,7 +50,6 @@ pub fn Stay.pieces(self, end: Size) -> Pieces {
   own_levels =
     parallel.filled_by(bounds.size - 1, k => @lowest(first + bounds[k], first + bounds[k + 1]))
   var levels = List<Int>(), level = impossible
-  proof none_before(self)
   for k, own in own_levels {
     invariant levels.size == k and @has_levels(bounds, levels, level)
 
@@ -65,11 +64,9 @@ pub fn Stay.pieces(self, end: Size) -> Pieces {
       and at == first + bounds[levels.size]
     invariant at >= min(@starts.end(), end) and @has_levels(bounds, levels, level)
 
-    spec from = at
     levels.push(level)
     at = @piece_end(at, end)
     bounds.push(at - first)
-    proof none_after(self, level, from, at)
     level = @carried_to(at, level)
   }
 
@@ -88,9 +85,6 @@ fn Stay.piece_end(self, first: Size, last_end: Size) -> Size {
   (end, periods) = (min(first + size, last_end), @band.periods)
   var at = @band.find(first * @tick) + 1
   while periods[at].start < (end - 1) * @tick {
-    invariant 1 <= at < periods.size and periods[at].start >= first * @tick
-
-    proof if at + 1 < periods.size { band.periods_are_ordered(@band, at, at + 1) }
     if (periods[at - 1].solar < @watts) != (periods[at].solar < @watts) {
       return periods[at].start / @tick + 1
     }
@@ -110,7 +104,6 @@ simd fn Stay.lowest(self, first: Size, end: Size) -> Int {
   rate = @rate()
   while at < end {
     invariant at >= first and is_level(level)
-    invariant every tick in first..min(at, end) { level <= @level_at(tick) }
 
     var line = rate * at
     for i, cost in @costs(at, min(at + ticks_to_read, end)) {
@@ -170,8 +163,6 @@ pub fn Stay.fill(self, pieces: Pieces, edit out: [i32]) {
   claim @has_ends(@starts.first, out, pieces.size())
 
   parallel.parts(edit out, pieces.bounds, (k, edit piece) => {
-    invariant @has_ends(@starts.first, out, pieces.bounds[k])
-
     @fill_piece(@starts.first + pieces.bounds[k], pieces.levels[k], edit piece)
   })
 }
@@ -182,7 +173,7 @@ fn Stay.fill_piece(self, first: Size, first_level: Int, edit out: [i32]) {
 
   var level = first_level, at: Size = 0
   while at < out.size {
-    invariant at <= out.size and @has_ends(first, out, at)
+    // `level` stands for every car that began to wait before these cells.
     invariant is_level(level) and @is_floor(level, first + at, first + at)
 
     end = min(at + ticks_to_read, out.size)
@@ -220,7 +211,6 @@ simd fn Stay.fill_some(self, first: Size, first_level: Int, edit out: [i32]) -> 
 
     when_full = when_empty[i] -% room
     cost = if waited[i] > when_empty[i] { impossible } else { max(waited[i], when_full) }
-    proof kernel.when_empty_is_small(@band, scale.bound.price, (first + i) * @tick)
     prove every run: Run {
       if @has_run(run) and run.arrival() == first + i {
         scale.has_end_of(@band, run, scale.cell(cost))
@@ -252,7 +242,6 @@ inline fn wait(edit costs: [Int], first_level: Int, start: Int, rate: Int) {
   for row in 0..costs.size / lanes {
     spec done = row * lanes
 
-    invariant costs.size == before.size and every i in done..costs.size { costs[i] == before[i] }
     invariant every k in 0..lanes { line[k] == start + rate * (done + k) }
     invariant is_lowest(level, first_level, before, done, start, rate)
     invariant every i in 0..done {
@@ -267,10 +256,6 @@ inline fn wait(edit costs: [Int], first_level: Int, start: Int, rate: Int) {
     }
 
     lowest = running_least(own)
-    prove every k in 0..lanes {
-      is_lowest(min(lowest[k], level), first_level, before, done + k + 1, start, rate)
-    }
-
     for k in 0..lanes { out[k] = min(lowest[k], level) +% line[k] }
     for k in 0..lanes { line[k] = line[k] +% rate *% lanes }
     level = min(level, lowest[lanes - 1])

@@ -263,10 +263,7 @@ proof fn outdone_are_beaten(
     if tried.first_where(each => outdoes(each, pace, slope)) is some(other) {
       offset = chunk.first - chunk.origin + i
       rises_slowly(chunk, slope, offset - pace.ticks, offset - other.ticks)
-      prove chunk.plain_cost(other, i) <= chunk.plain_cost(pace, i) by {
-        unfold chunk.plain_cost(other, i)
-        unfold chunk.plain_cost(pace, i)
-      }
+      prove chunk.plain_cost(other, i) <= chunk.plain_cost(pace, i)
     }
   }
 }

@@ -14,7 +14,7 @@ pub proof fn cell_holds(scale: Scale, band: Band, second: Int, low: Int, cost: I
   claim scale.holds(band, second, scale.cell(low), cost)
 }
 
-pub proof fn when_empty_is_small(band: Band, price: Price, second: Int) {
+proof fn when_empty_is_small(band: Band, price: Price, second: Int) {
   require 0 <= second <= last_second
   claim 0 <= band.ceiling(second) and 0 <= price * second
   claim band.ceiling(second) + price * second <= 1 << 51

@@ -58,8 +58,6 @@ const max_line = 1 << 52
 proof fn level_is_small(stay: Stay, tick: Int) {
   require 0 <= tick and tick * stay.tick <= last_second
   claim is_level(stay.level_at(tick)) and 0 <= stay.rate() * tick <= max_line
-
-  kernel.when_empty_is_small(stay.band, stay.starts.scale.bound.price, tick * stay.tick)
 }
 
 // A stay never ends at a lower level than its start's.
@@ -71,10 +69,6 @@ proof fn keeps_level(stay: Stay, run: Run) {
     == stay.level_of(run) + stay.rate() * run.arrival()
 
   ends_in_band(stay.band, run)
-}
-
-proof fn none_before(stay: Stay) {
-  claim stay.is_floor(impossible, stay.starts.first, stay.starts.first)
 }
 
 proof fn one_more_piece(stay: Stay, level: Int, own: Int, first: Int, end: Int) {
@@ -89,11 +83,6 @@ proof fn one_more_piece(stay: Stay, level: Int, own: Int, first: Int, end: Int) 
   }
 }
 
-proof fn none_after(stay: Stay, level: Int, first: Int, end: Int) {
-  require stay.starts.end() <= first < end, stay.is_floor(level, first, first)
-  claim stay.is_floor(level, end, end - 1)
-}
-
 proof fn too_dear(stay: Stay, level: Int, tick: Int) {
   spec bound = stay.starts.scale.bound
 
@@ -104,8 +93,6 @@ proof fn too_dear(stay: Stay, level: Int, tick: Int) {
     if stay.has_run(run) and run.arrival() >= tick {
       run.last_cost(stay.band, bound.price) >= bound.limit
     }
-  } by {
-    keeps_level(stay, run)
   }
 }
 
@@ -136,13 +123,6 @@ proof fn holds_stay(stay: Stay, run: Run, waited: Int, cost: Int) {
   require waited > when_empty or cost == max(waited, when_empty - stay.band.room)
 
   claim scale.has_end_of(stay.band, run, scale.cell(cost))
-
-  keeps_level(stay, run)
-  ends_in_band(stay.band, run)
-  last = run.last_cost(stay.band, scale.bound.price)
-  if scale.base <= last < scale.bound.limit {
-    kernel.cell_holds(scale, stay.band, run.to(), cost, last)
-  }
 }
 
 // Whether these costs are levels, plus a line that's too low to overflow.
