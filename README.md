@@ -52,7 +52,7 @@ A segment has one speed, so segments of about 1 to 10 km work best. On a much sh
 ## How it plans
 At speed v the wheels need `(mass × 9.81 × (Crr + grade) + ½ × 1.2 × CdA × v²) × v` watts. Each second, the battery gains the sun's watts and loses the car's, both rounded to whole watts against the car, and what doesn't fit is lost. Changing speed is free, and there's no wind.
 
-For each leg in turn, it finds the most charge obtainable at each tick at which the leg could end, 64 ticks at a time in vector lanes. Where a leg can take many different times, most are ruled out a group at a time (src/arrivals.stet). Threads share out the ticks of a large layer. Only about √n of the n layers are saved, with those where the price below changes, and the walk back from the finish works out what it needs of the others again.
+For each leg in turn, it finds the most charge obtainable at each tick at which the leg could end, 64 ticks at a time in vector lanes. Where a leg can take many different times, most are ruled out a group at a time (src/arrivals.stet). At a stop, the best way to have waited is a running minimum (src/stays.stet). Threads share out the ticks of a large layer. Only about √n of the n layers are saved, with those where the price below changes, and the walk back from the finish works out what it needs of the others again.
 
 The table ends at the deadline, or sooner if the forecast does. Waiting gains nothing once the sun is gone, so the best plan finishes by then plus the time that the road takes at the minimum speed.
 
@@ -74,15 +74,22 @@ All of these times are for 3,000 km on a grid of one second, on four cores. The 
 
 The guess is poor where the car would rather wait than keep to its minimum speed, as on an overcast day with little charge, or when it has to drive through the night. Then much of the table is filled. A week with two overcast days, from 900 Wh and with 15,000 segments, takes about 1.3 s and 30 MB.
 
-About 1,400 races were drawn in bad weather, with batteries of 400 to 20,000 Wh, any starting charge, hills, minimum speeds of 5 to 50 km/h and forecasts of up to 99 days. `bench/weather.sh tmp/solarplan` times 400 of them, or with `99` after it, 400 more. Most take under 0.1 s, and these were the worst:
+`bench/weather.sh tmp/solarplan` times 400 races that are drawn in bad weather, with batteries of 500 to 20,000 Wh, any starting charge, hills and minimum speeds of 5 to 30 km/h. With `99` after it, their forecasts are of 99 days. Most take under 0.1 s, and the first three rows are the worst of those 800. The others are the worst of about 150 that were drawn or built to be slow, with up to 30,000 segments of 0.1 km.
 
 | Race | Time | Memory |
 |-|-|-|
-| With `hours`, and 8 days of forecast | 7 s | 0.2 GB |
-| With `hours`, and a longer forecast | 15 s | 0.5 GB |
-| Driven through the night | 37 s | 1 GB |
+| With `hours`, and 8 days of forecast | 6 s | 0.1 GB |
+| With `hours`, and a longer forecast | 6 s | 0.4 GB |
+| Driven through the night | 17 s | 0.5 GB |
+| The same, with 30,000 segments and three weeks of forecast | 27 s | 0.9 GB |
+| With `hours`, and a place to wait after each of 30,000 segments | 9 s | 0.1 GB |
+| Driven through the night, with a place to wait after each of 15,000 segments | 30 s | 1.3 GB |
+| The same, with 30,000 segments | 35 s | 1.7 GB |
+| Any of those with `min_speed 1` | **55 s** | 1.7 GB |
 
-Those are the worst that were found, and not limits. The time grows with the number of segments, and with how many days the plan takes. One race was built to be slow, with 15,000 segments, 600 places to wait and 7% of the usual sun on every day. It finishes on day 73, and **takes 71 s** and 1.3 GB. A week's race that's driven through the night, with a place to wait after each of its 15,000 segments, **takes 162 s**. One thread takes up to four times as long as four. A longer `tick` is much quicker.
+Those are the worst that were found, and not limits. They're from a processor with AVX-512, and vary by about 15% from run to run, so the last has little to spare. One thread takes up to four times as long as four. A longer `tick` is much quicker.
+
+The time grows with the number of segments, and with how many days the plan takes. NOTES.md says which races have the minute. A larger one still gets the right answer, but may get it late. One with 15,000 segments, 600 places to wait and 7% of the usual sun on every day finishes after ten weeks, and **takes about 70 s** and 1.5 GB.
 
 ## What's proved, and what isn't
 A plan is *sound* if each leg lasts a whole number of ticks, each segment is within its limit and keeps up the minimum speed where it can, each stop is served in full, the battery is at or above the reserve after every second, the deadline is met, and each level is exactly what the rule for each second gives (`is_sound` in src/replay.stet).
@@ -92,6 +99,7 @@ A plan is *sound* if each leg lasts a whole number of ticks, each segment is wit
 - The replay accepts every sound plan and no other, and gives its levels. The sunshine at a time is that of the forecast's spell for it, the racing seconds are those within the hours, and the watts for driving are the formula above, rounded up.
 - If the `replay` command accepts a card, its seconds make a sound plan, and each number in its `joules` column is that plan's level. Splitting the card into lines and words is only tested.
 - The printed card has a line for the start and for each leg, in order, with that leg's numbers in their columns. The speed that's listed for a lawful leg is within its limit. The heading, the notes, the last line, and passing the text to standard output are only tested.
+- `served` only shortens the stops that come before the first segment ahead, in their order. It takes off all that was served, or all that they require if that's less, and never more. Reading the line, and finding the place from `start_km`, are only tested.
 
 The proof of the first point shows that the table never has less charge than a real plan does, except where it has left that plan out as too late. A plan that waits after the last sun is first replaced by one that doesn't, and is no worse (src/proofs/haste.stet). To follow it, start with `plan` in src/planner.stet, and then read `Layer.covers` and src/run.stet. The lemmas are in src/proofs/, and `stet doc FILE --code` prints a file without its proofs.
 
@@ -100,6 +108,6 @@ The proof of the first point shows that the table never has less charge than a r
 **Only tested:**
 - That it never does panic, and always ends. Each cell that's kept in a small race is compared with a model that goes a second at a time.
 - Which card it prints when several have the same finish and charge. Random races of up to 140 legs are compared with a plain version that fills the whole table. The cards of 28 races of 3,000 km are compared with checksums of those that the whole table gave, and the answers to over 60 more, in bad weather, with those of earlier planners.
-- That the card is the same on any number of threads. test/threads.sh compares six races in bad weather, and counts the threads to see that they were used.
-- Time and memory. The races of 3,000 km in test/ each have a minute, six overcast weeks have 20 s, and test/memory.sh gives seven races 16 MB, or about twice what they take. test/distant_deadline.sh checks that a deadline long after the forecast takes little more memory than a near one. `slow/night_races.sh tmp/solarplan` holds four of the slowest to a minute and a gigabyte, and `slow/long_segments.sh tmp/solarplan` holds 30 with segments of 250 km or more to a minute. Those two aren't part of `stet test`.
+- That the card is the same on any number of threads. test/threads.sh compares six races in bad weather, and counts the threads to see that they were used. test/many_waits.sh compares three with a place to wait after every segment.
+- Time and memory. The races of 3,000 km in test/ each have a minute, six overcast weeks have 20 s, and test/memory.sh gives seven races 16 MB, or about twice what they take. test/distant_deadline.sh checks that a deadline long after the forecast takes little more memory than a near one. `slow/night_races.sh tmp/solarplan` holds four races that are driven through the night to a minute and a gigabyte. The other scripts in slow/ give a minute each to 30 races with segments of 250 km or more (long_segments.sh), six with a place to wait after every segment (many_waits.sh), and 60 with 30,000 segments, half of them with those places (drawn_waits.sh). The scripts in slow/ aren't part of `stet test`.
 - Reading the input, which includes turning W/m² into the panels' watts and dropping the road before `start_km`, and which of the two reasons is given for "no plan".

@@ -1,7 +1,6 @@
 #!/bin/sh
 # Plans some of the slowest races that have been drawn, which are all driven through the night. Each
-# has to be answered within the minute and a gigabyte. They miss the few seconds that NOTES.md asks
-# of a week's race. Run this alone, on four cores, with GNU time.
+# has to be answered within the minute and a gigabyte. Run this alone, on four cores, with GNU time.
 # Usage: slow/night_races.sh PROGRAM
 set -eu
 program=$1
