@@ -4,19 +4,23 @@
 None.
 
 ## Rules that must always hold
-1. The card never tells me to drive faster than a speed limit.
-2. If I follow the card, the battery is never below the reserve, not even for a second in the middle of a segment.
+1. The card never tells me to drive faster than the road's limit or my crosswind limit.
+2. If I follow the card, the battery is never below the reserve, not even for a second in the middle of a segment. The card never counts on kinder wind than my forecast gives, on any part of the road.
 3. The card never skips a required stop or cuts one short. The time that I've already served and the time on the card together cover every required stop in full.
-4. No plan on my grid finishes sooner, and I'm only told that there's no plan if there is none.
-5. I get the same card on any number of threads. Without `served`, it's the same one as before the planner was made faster.
+4. In any wind, no plan on my grid finishes sooner, and I'm only told that there's no plan if there is none.
+5. I get the same card on any number of threads. Without `served` or `wind`, it's the same one as before the planner was made faster.
 6. Replaying the card gives every listed battery level, to the joule.
-7. In any weather, I have my plan, or am told that there is none, within a minute. It fits in a laptop's memory.
+7. In any weather and any wind, I have my plan, or am told that there is none, within a minute. It fits in a laptop's memory.
 
 ## Other rules
-- Changing speed is free, and there's no wind. The car holds one speed over a segment.
+- Changing speed is free. The car holds one speed over a segment.
 - The car waits only at a stop, which it may leave later than it has to. Elsewhere it keeps to the team's minimum speed. "Earliest" means among those plans.
 - Outside the racing hours the car parks wherever it is, even partway through a segment or a stop, and does the rest in the morning.
-- Sunshine varies only with time. The team gives the forecast for where it expects to be.
+- Sunshine varies only with time, and wind only with place. The team gives the forecast for where and when it expects to be.
+- A segment takes the greatest headwind and, separately, the greatest crosswind on any part of it that's still ahead. Calm parts count as 0.
+- The KM/H of a `crosswind` line is a wind speed, from 0 to 100 in tenths. Two lines may give the same one, and then the lower limit holds.
+- Any `wind` line gives the card its `wind` column and makes `heading` required, even if its speed is 0 or it's nowhere on the road ahead. A `road` line behind `start_km` needs a heading too, and a `stop` doesn't.
+- With no `wind` line, `heading` and `crosswind` change nothing, but one that's malformed or out of range is still refused.
 - The minute covers about 3,000 km in segments of 0.1 km or more, finished within a few weeks, on four cores, with or without `hours`. With a place to wait after every segment, it need only cover a forecast of eight days. A larger race still gets the right answer, but may get it late.
 - A week's race with overcast days takes a few seconds at most, whatever the battery and its starting charge, if it has `hours` and no more than a few dozen stops. Any other has the minute.
 - Of the plans that finish earliest, the card is one with the most charge left. The same input always gives the same card.
