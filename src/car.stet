@@ -2,10 +2,11 @@
 // the same watts, and it's rounded against the car.
 part proofs/car
 
-pub const max_watts = 50_000_000
+pub const max_watts = 60_000_000
 pub const max_solar_watts = 200_000
 pub const max_meters = 10_000_000
 pub const max_speed = 300
+pub const max_wind = 1000
 
 // Power that's drawn from the battery. It's negative while the brakes are charging it.
 pub type Watts = Int where -max_watts <= it <= max_watts
@@ -14,6 +15,9 @@ pub type Irradiance = Int where 0 <= it <= 2000  // W/m²
 pub type Meters = Int where 1 <= it <= max_meters
 pub type Speed = Int where 1 <= it <= max_speed  // km/h
 pub type Grade = Int where -5000 <= it <= 5000   // the rise per 10,000 of road
+
+// In tenths of a km/h, which are 36ths of a meter a second. A tailwind is negative.
+pub type Headwind = Int where -max_wind <= it <= max_wind
 pub type PerMille = Int where 0 <= it <= 1000
 
 pub data Car {
@@ -31,50 +35,63 @@ const gravity = 981            // cm/s²
 const half_air_density = 6000  // in units of 0.0001 kg/m³
 
 // The power that it takes to cover a distance in a given time, at a steady speed.
-pub fn Car.driving_watts(self, meters: Meters, grade: Grade, seconds: Int) -> Watts {
+pub fn Car.driving_watts(
+  self,
+  meters: Meters,
+  grade: Grade,
+  headwind: Headwind,
+  seconds: Int,
+) -> Watts {
   require 1 <= seconds <= 1 << 26, meters * 3600 <= max_speed * 1000 * seconds
 
   claim never panics
 
   // It's README.md's formula, rounded up to a whole watt.
-  spec power = exact_power(self, meters, grade, seconds)
+  spec power = exact_power(self, meters, grade, headwind, seconds)
   claim (result - @electronics - 1) * power.divisor
     < power.watts
     <= (result - @electronics) * power.divisor
 
-  // The forces are in units of 0.0000001 N, and are multiplied by the time squared.
+  // The forces are in 27ths of 0.0000001 N, and are multiplied by the time squared. That's the
+  // largest unit in which the drag is whole, as the air's flow is in 36ths of a meter.
   (distance, time) = (i128(meters), i128(seconds))
-  road_force = i128(@mass * gravity * (@rolling_resistance + 10 * grade)) * time * time
-  air_force = i128(half_air_density * @drag_area) * distance * distance
+  flow = i128(max(36 * meters + headwind * seconds, 0))
+  road_force = i128(27 * @mass * gravity * (@rolling_resistance + 10 * grade)) * time * time
+  air_force = i128(27 * half_air_density / (36 * 36) * @drag_area) * flow * flow
 
-  // The power at the wheels is exactly `work / divisor` watts.
+  // The power at the wheels is exactly `work / divisor` kilowatts.
   work = (road_force + air_force) * distance
-  divisor = 10_000_000 * time * time * time
-  prove 3 * meters <= 250 * seconds and 9 * meters * meters <= 62_500 * seconds * seconds
-  prove -250_000_000_000 * time * time <= road_force <= 300_000_000_000 * time * time
-  prove 0 <= air_force <= 210_000_000_000 * time * time
-  prove -250_000_000_000 * time * time * distance
+  divisor = 270_000_000_000 * time * time * time
+  prove 3 * meters <= 250 * seconds and 0 <= flow <= 4000 * time
+  prove flow * flow <= 16_000_000 * time * time
+  prove -6_750_000_000_000 * time * time <= road_force <= 8_100_000_000_000 * time * time
+  prove 0 <= air_force <= 10_000_000_000_000 * time * time
+  prove -6_750_000_000_000 * time * time * distance
     <= work
-    <= 510_000_000_000 * time * time * distance
-  prove -2_100_000 * divisor <= work <= 4_250_000 * divisor
+    <= 18_100_000_000_000 * time * time * distance
+  prove -2100 * divisor <= work <= 5600 * divisor
   if work >= 0 {
-    with_losses = divisor * i128(@motor_efficiency)
-    prove work * 1000 <= 42_500_000 * with_losses
-    proof quotient_bound(work * 1000 + with_losses - 1, with_losses, 42_500_001)
-    @electronics + Int((work * 1000 + with_losses - 1) / with_losses)
+    with_losses = 270_000 * time * time * time * i128(@motor_efficiency)
+    prove work <= 56_000_000 * with_losses
+    proof quotient_bound(work + with_losses - 1, with_losses, 56_000_001)
+    @electronics + Int((work + with_losses - 1) / with_losses)
   } else {
-    @electronics - Int(-work * i128(@regen_efficiency) / (divisor * 1000))
+    // All of the work times the efficiency might not fit, so the whole kilowatts go first.
+    (kilowatts, rest) = (Int(-work / divisor), -work % divisor)
+    @electronics - kilowatts * @regen_efficiency - Int(rest * i128(@regen_efficiency) / divisor)
   }
 }
 
 pub spec data Power { watts: Int, divisor: Int, is_motoring: Bool }
 
 // What the battery gives the motor, or if it's negative, gets from the brakes.
-pub spec fn exact_power(car: Car, meters: Int, grade: Int, seconds: Int) -> Power {
-  // These are mass × 9.81 × (Crr + grade) and ½ × 1.2 × CdA × v², times 10,000,000 × seconds².
-  road = car.mass * 981 * (car.rolling_resistance + 10 * grade) * seconds * seconds
-  air = 6000 * car.drag_area * meters * meters
-  (wheels, divisor) = ((road + air) * meters, 10_000_000 * seconds * seconds * seconds)
+pub spec fn exact_power(car: Car, meters: Int, grade: Int, headwind: Int, seconds: Int) -> Power {
+  // These are mass × 9.81 × (Crr + grade) and ½ × 1.2 × CdA × the air speed², times
+  // 270,000,000 × seconds².
+  road = 27 * car.mass * 981 * (car.rolling_resistance + 10 * grade) * seconds * seconds
+  flow = air_flow(meters, headwind, seconds)
+  air = 125 * car.drag_area * flow * flow
+  (wheels, divisor) = ((road + air) * meters, 270_000_000 * seconds * seconds * seconds)
   if wheels >= 0 {
     Power { watts: wheels * 1000, divisor: divisor * car.motor_efficiency, is_motoring: true }
   } else {
@@ -82,26 +99,40 @@ pub spec fn exact_power(car: Car, meters: Int, grade: Int, seconds: Int) -> Powe
   }
 }
 
+// How much air passes the car, in 36ths of a meter. A tailwind that's faster never pushes it.
+pub spec fn air_flow(meters: Int, headwind: Int, seconds: Int) -> Int {
+  max(36 * meters + headwind * seconds, 0)
+}
+
 // `driving_watts` in floats, and whether they're sure. They're many times faster, and are off by
 // less than a millionth of a watt, so they round the same way unless they're very near a whole
 // number.
-pub inline fn Car.quick_watts(self, meters: Meters, grade: Grade, seconds: i32) -> (Int, Bool) {
+pub inline fn Car.quick_watts(
+  self,
+  meters: Meters,
+  grade: Grade,
+  headwind: Headwind,
+  seconds: i32,
+) -> (Int, Bool) {
   spec is_lawful = 1 <= seconds <= 1 << 26 and meters * 3600 <= max_speed * 1000 * seconds
-  claim if is_lawful and result.1 { result.0 == @driving_watts(meters, grade, seconds) }
+  claim if is_lawful and result.1 { result.0 == @driving_watts(meters, grade, headwind, seconds) }
 
   road = @mass * gravity * (@rolling_resistance + 10 * grade)
   drag = half_air_density * @drag_area
   speed = F64(meters) / F64(seconds)
-  force = F64(road) + F64(drag) * (speed * speed)
+  through_air = speed + F64(headwind) / 36.0
+  air_speed = if through_air > 0.0 { through_air } else { 0.0 }
+  force = F64(road) + F64(drag) * (air_speed * air_speed)
   wheels = force * speed
   (motor, brakes) = (1e-4 / F64(@motor_efficiency), F64(@regen_efficiency) * 1e-10)
   power = wheels * if wheels >= 0.0 { motor } else { brakes }
   watts = whole_number(power.ceil())
   is_sure = is_surely_rounded(watts, power)
   proof if is_lawful and is_sure {
-    drive = Drive { meters, seconds, road, drag }
-    square_shadow(speed, drive.speed(), drive.square())
-    force_shadow(speed * speed, drive.square(), road, drag, drive.force())
+    drive = Drive { meters, headwind, seconds, road, drag }
+    air_shadow(speed, drive.speed(), headwind, drive.air_speed())
+    square_shadow(air_speed, drive.air_speed(), drive.square())
+    force_shadow(air_speed * air_speed, drive.square(), road, drag, drive.force())
     wheels_shadow(force, drive.force(), speed, drive.speed(), drive.wheels())
     if wheels >= 0.0 {
       motor_rounds(wheels, drive.wheels(), @motor_efficiency, watts)

@@ -35,7 +35,7 @@ fn ways(race: Race, leg: Leg, start: State) -> List<State> {
     :drive(segment) => {
       while segment.meters * 36 > segment.limit * 10 * seconds { seconds += race.tick }
       loop {
-        watts = race.car.driving_watts(segment.meters, segment.grade, seconds)
+        watts = race.car.driving_watts(segment.meters, segment.grade, segment.headwind, seconds)
         if after(race, watts, start, seconds) is some(state) { ends.push(state) }
         seconds += race.tick
         if segment.meters * 36 < race.min_speed * 10 * seconds { break }

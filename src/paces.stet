@@ -139,7 +139,8 @@ inline fn Batch.new(
 
     proof if course.allows(leg, ticks + k) { allowed_time(course, leg, ticks + k) }
     seconds = i32.wrap((ticks + k) *% race.tick)
-    (rounded, is_sure) = race.car.quick_watts(segment.meters, segment.grade, seconds)
+    (rounded, is_sure) =
+      race.car.quick_watts(segment.meters, segment.grade, segment.headwind, seconds)
     watts[k] = rounded
     doubts |= if is_sure { 0 } else { 1 }
   }

@@ -5,10 +5,11 @@ import ./sketch { whole }
 test "the paces of a long segment are all those within the gap" (
   vehicle: car.Car,
   grade: car.Grade,
+  wind: car.Headwind,
   price: u16,
   gap: u16,
 ) {
-  leg = Leg.drive(Segment(meters: 5000, grade: grade / 10, limit: 130))
+  leg = Leg.drive(Segment(meters: 5000, grade: grade / 10, limit: 130, headwind: each(0, wind)))
   long = Race {
     ..samples.short_race(),
     car: each(vehicle, samples.racer),

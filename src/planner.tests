@@ -53,6 +53,19 @@ test "so it is with a place to wait after every leg, whatever the electronics dr
   expect planned(race) == expected and misguided(race, seed) == expected
 }
 
+test "in any wind, no plan at all finishes sooner, or as soon with more charge" (seed: u64) {
+  race = samples.in_wind(random_race(seed, 4, 80), seed)
+  expect finish(race) == model.best_finish(race, keep_all: true)
+}
+
+test "in any wind, it's the whole table's plan, at any prices" (seed: u64, vehicle: car.Car) {
+  many_paces = Race { ..random_race(seed, 4, 400), min_speed: 2, tick: 1 }
+  calm = each(random_race(seed, 8, 150), many_paces, samples.extreme_race(seed, vehicle))
+  race = samples.in_wind(calm, seed)
+  expected = plain.best_plan(race)
+  expect planned(race) == expected and misguided(race, seed) == expected
+}
+
 // The table is cut into many spans here, and its price changes many times.
 test "so it is over a hundred legs" (seed: u64) {
   set_time_limit(120s)

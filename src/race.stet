@@ -1,6 +1,6 @@
 // A race: the car, the road ahead, the forecast, and the rules that a plan has to keep.
 import ./calendar { Hours, Time }
-import ./car { Car, Grade, Meters, SolarWatts, Speed, Watts }
+import ./car { Car, Grade, Headwind, Meters, SolarWatts, Speed, Watts }
 
 pub const max_joules = 200_000 * 3600  // Twice this has to fit in the table's 32-bit cells.
 
@@ -13,10 +13,16 @@ pub data Segment {
   meters: u32 where 1 <= it <= car.max_meters,
   grade: i16 where -5000 <= it <= 5000,
   limit: u16 where 1 <= it <= car.max_speed,
+  headwind: i16 where -car.max_wind <= it <= car.max_wind,
 }
 
-pub inline fn Segment.new(meters: Meters, grade: Grade, limit: Speed) -> Segment {
-  Segment { meters: u32(meters), grade: i16(grade), limit: u16(limit) }
+pub inline fn Segment.new(
+  meters: Meters,
+  grade: Grade,
+  limit: Speed,
+  headwind: Headwind = 0,
+) -> Segment {
+  Segment { meters: u32(meters), grade: i16(grade), limit: u16(limit), headwind: i16(headwind) }
 }
 
 type ShortTime = u32 where it <= calendar.max_time
@@ -155,7 +161,7 @@ pub fn Race.watts(self, leg: Leg, seconds: Seconds) -> Watts {
   claim never panics
 
   match leg {
-    :drive(segment) => @car.driving_watts(segment.meters, segment.grade, seconds)
+    :drive(segment) => @car.driving_watts(segment.meters, segment.grade, segment.headwind, seconds)
     :stop(_) => @car.electronics
   }
 }

@@ -142,6 +142,17 @@ pub fn random_race(seed: u64, leg_count: Int, max_meters: Int) -> Race {
   }
 }
 
+// The same race, with a wind on each segment. Many of the tailwinds are faster than the car.
+pub fn in_wind(race: Race, seed: u64) -> Race {
+  var rng = random.new(seed), legs = race.legs
+  for edit leg in legs {
+    most = rng.choice([100, 400, car.max_wind]) else panic("there are choices")
+    if edit leg is :drive(segment) { segment.headwind = i16(rng.between(-most, most)) }
+  }
+
+  Race { ..race, legs }
+}
+
 // A race of 100 to 140 legs under passing clouds. Its battery is full or empty again and again.
 pub fn long_race(seed: u64) -> Race {
   var rng = random.new(seed)

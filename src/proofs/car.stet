@@ -3,34 +3,41 @@
 part of car
 
 // The forces are in units of 0.0000001 N.
-spec data Drive { meters: Int, seconds: Int, road: Int, drag: Int }
+spec data Drive { meters: Int, headwind: Int, seconds: Int, road: Int, drag: Int }
   where 1 <= meters <= max_meters
+    and -max_wind <= headwind <= max_wind
     and 1 <= seconds <= 1 << 26
     and 3 * meters <= 250 * seconds
     and -250_000_000_000 <= road <= 300_000_000_000
     and 0 <= drag <= 30_000_000
 
-// These have 46, 40, 13 and 7 bits after the point.
+// These have 46, 46, 39, 13 and 7 bits after the point.
 spec fn Drive.speed(self) -> Int {
   claim 0 <= result <= 84 << 46
 
   (@meters << 46) / @seconds
 }
 
-spec fn Drive.square(self) -> Int {
-  claim 0 <= result <= 7056 << 40
+spec fn Drive.air_speed(self) -> Int {
+  claim 0 <= result <= 112 << 46
 
-  (@speed() * @speed()).floor_div(1 << 52)
+  max(@speed() + (@headwind << 46).floor_div(36), 0)
+}
+
+spec fn Drive.square(self) -> Int {
+  claim 0 <= result <= 12_544 << 39
+
+  (@air_speed() * @air_speed()).floor_div(1 << 53)
 }
 
 spec fn Drive.force(self) -> Int {
-  claim result.abs() <= 520_000_000_000 << 13
+  claim result.abs() <= 680_000_000_000 << 13
 
-  (@road << 13) + (@drag * @square()).floor_div(1 << 27)
+  (@road << 13) + (@drag * @square()).floor_div(1 << 26)
 }
 
 spec fn Drive.wheels(self) -> Int {
-  claim result.abs() <= 44_000_000_000_000 << 7
+  claim result.abs() <= 58_000_000_000_000 << 7
 
   (@force() * @speed()).floor_div(1 << 52)
 }
@@ -74,31 +81,42 @@ spec fn is_shadow(number: Int, one: Int, float: F64, error: F64) -> Bool {
   number.abs() < 1 << 53 and 1 <= one <= 1 << 46 and (float - F64(number) / F64(one)).abs() <= error
 }
 
+proof fn air_shadow(float: F64, speed: Int, headwind: Int, air_speed: Int) {
+  require 0 <= speed <= 84 << 46, is_shadow(speed, 1 << 46, float, 1e-13)
+  require -max_wind <= headwind <= max_wind
+  require air_speed == max(speed + (headwind << 46).floor_div(36), 0)
+
+  spec sum = float + F64(headwind) / 36.0
+  claim is_shadow(air_speed, 1 << 46, if sum > 0.0 { sum } else { 0.0 }, 2e-13)
+}
+
 proof fn square_shadow(float: F64, speed: Int, square: Int) {
-  require 0 <= speed <= 84 << 46, is_shadow(speed, 1 << 46, float, 1e-13), 0 <= square <= 7056 << 40
-  require square << 52 <= speed * speed < (square + 1) << 52
-  claim is_shadow(square, 1 << 40, float * float, 5e-11)
+  require 0 <= speed <= 112 << 46,
+    is_shadow(speed, 1 << 46, float, 2e-13),
+    0 <= square <= 12_544 << 39
+  require square << 53 <= speed * speed < (square + 1) << 53
+  claim is_shadow(square, 1 << 39, float * float, 7e-11)
 }
 
 proof fn force_shadow(float: F64, square: Int, road: Int, drag: Int, force: Int) {
-  require 0 <= square <= 7056 << 40, is_shadow(square, 1 << 40, float, 5e-11)
+  require 0 <= square <= 12_544 << 39, is_shadow(square, 1 << 39, float, 7e-11)
   require road.abs() <= 300_000_000_000,
     0 <= drag <= 30_000_000,
-    force.abs() <= 520_000_000_000 << 13
-  require (force - (road << 13)) << 27 <= drag * square < (force - (road << 13) + 1) << 27
+    force.abs() <= 680_000_000_000 << 13
+  require (force - (road << 13)) << 26 <= drag * square < (force - (road << 13) + 1) << 26
   claim is_shadow(force, 1 << 13, F64(road) + F64(drag) * float, 0.004)
 }
 
 proof fn wheels_shadow(force_float: F64, force: Int, speed_float: F64, speed: Int, wheels: Int) {
-  require force.abs() <= 520_000_000_000 << 13, is_shadow(force, 1 << 13, force_float, 0.004)
+  require force.abs() <= 680_000_000_000 << 13, is_shadow(force, 1 << 13, force_float, 0.004)
   require 0 <= speed <= 84 << 46, is_shadow(speed, 1 << 46, speed_float, 1e-13)
-  require wheels.abs() <= 44_000_000_000_000 << 7,
+  require wheels.abs() <= 58_000_000_000_000 << 7,
     wheels << 52 <= force * speed < (wheels + 1) << 52
   claim is_shadow(wheels, 1 << 7, force_float * speed_float, 1.0)
 }
 
 proof fn motor_rounds(float: F64, wheels: Int, efficiency: Int, watts: i32) {
-  require wheels.abs() <= 44_000_000_000_000 << 7, is_shadow(wheels, 1 << 7, float, 1.0)
+  require wheels.abs() <= 58_000_000_000_000 << 7, is_shadow(wheels, 1 << 7, float, 1.0)
   require 100 <= efficiency <= 1000, float >= 0.0
   require is_surely_rounded(watts, float * (1e-4 / F64(efficiency)))
 
@@ -107,7 +125,7 @@ proof fn motor_rounds(float: F64, wheels: Int, efficiency: Int, watts: i32) {
 }
 
 proof fn brakes_round(float: F64, wheels: Int, efficiency: Int, watts: i32) {
-  require wheels.abs() <= 44_000_000_000_000 << 7, is_shadow(wheels, 1 << 7, float, 1.0)
+  require wheels.abs() <= 58_000_000_000_000 << 7, is_shadow(wheels, 1 << 7, float, 1.0)
   require 0 <= efficiency <= 1000, not (float >= 0.0)
   require is_surely_rounded(watts, float * (F64(efficiency) * 1e-10))
 
@@ -125,7 +143,8 @@ proof fn rounds_exactly(car: Car, grade: Grade, drive: Drive, watts: Int) {
 
   require (watts - 1) * watt + 8000 < drive.wheels() * gain < watts * watt - 8000
 
-  claim car.driving_watts(drive.meters, grade, drive.seconds) == watts + car.electronics
+  claim car.driving_watts(drive.meters, grade, drive.headwind, drive.seconds)
+    == watts + car.electronics
 
   (m, s) = (drive.meters, drive.seconds)
   work = (drive.road * s * s + drive.drag * m * m) * m

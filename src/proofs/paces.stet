@@ -28,7 +28,8 @@ proof fn stays_dear(
   allowed_time(course, leg, beyond)
   if leg is :drive(segment) {
     // The curve of the motor, or of the brakes, whichever is in use at `b`.
-    is_motoring = car.exact_power(vehicle, segment.meters, segment.grade, b).is_motoring
+    is_motoring =
+      car.exact_power(vehicle, segment.meters, segment.grade, segment.headwind, b).is_motoring
     curve = curve_of(vehicle, segment, price, limit, is_motoring)
     cost_on_curve(vehicle, segment, price, limit, is_motoring, a)
     cost_on_curve(vehicle, segment, price, limit, is_motoring, b)
@@ -107,13 +108,15 @@ proof fn cost_on_curve(
 ) {
   require 1 <= s <= 1 << 26, segment.meters * 3600 <= car.max_speed * 1000 * s
 
-  spec cost = (vehicle.driving_watts(segment.meters, segment.grade, s) + price) * s
-  spec power = car.exact_power(vehicle, segment.meters, segment.grade, s)
+  spec cost =
+    (vehicle.driving_watts(segment.meters, segment.grade, segment.headwind, s) + price) * s
+  spec power = car.exact_power(vehicle, segment.meters, segment.grade, segment.headwind, s)
   spec height = curve_of(vehicle, segment, price, limit, is_motoring).at(s)
   claim if height > 0 { cost > limit }
   claim if power.is_motoring == is_motoring and cost - s >= limit { height > 0 }
 
-  watts = vehicle.driving_watts(segment.meters, segment.grade, s) - vehicle.electronics
+  watts =
+    vehicle.driving_watts(segment.meters, segment.grade, segment.headwind, s) - vehicle.electronics
   road = vehicle.mass * 981 * (vehicle.rolling_resistance + 10 * segment.grade) * s * s
   wheels = (road + 6000 * vehicle.drag_area * segment.meters * segment.meters) * segment.meters
   (gain, loss) = if is_motoring {
