@@ -3,6 +3,7 @@ import ./calendar { Hours, Time }
 import ./car { Car }
 import ./race { Forecast, Leg, Name, Race, Segment, Spell }
 import ./shortcut { Cursor, Sunshine }
+import ./wind { Degrees, Winds, Zone }
 
 pub data Source { name: Text, text: Text }
 pub data Error { message: Text }
@@ -23,7 +24,7 @@ table Quantity       | places: Int | low: Int | high: Int                       
   reserve            | 1           | 0        | race.max_joules / joules_per_unit    | " Wh"
   charge             | 1           | 0        | race.max_joules / joules_per_unit    | " Wh"
   min_speed          | 0           | 1        | car.max_speed                        | " km/h"
-  start_km           | 3           | 0        | 1_000_000_000                        | " km"
+  start_km           | 3           | 0        | max_position                         | " km"
   served             | 1           | 0        | calendar.max_time / seconds_per_unit | " minutes"
   tick               | 0           | 1        | 3600                                 | " s"
   length             | 3           | 1        | car.max_meters                       | " km"
@@ -31,13 +32,18 @@ table Quantity       | places: Int | low: Int | high: Int                       
   limit              | 0           | 1        | car.max_speed                        | " km/h"
   stop               | 1           | 0        | calendar.max_time / seconds_per_unit | " minutes"
   sunshine           | 0           | 0        | 2000                                 | " W/m²"
+  heading            | 0           | 0        | 360                                  | "°"
+  wind_km            | 3           | 0        | max_position                         | " km"
+  wind_speed         | 1           | 0        | car.max_wind                         | " km/h"
+  wind_direction     | 0           | 0        | 360                                  | "°"
 }
 
-const joules_per_unit = 360  // a tenth of a Wh
-const seconds_per_unit = 6   // a tenth of a minute
+const joules_per_unit = 360         // a tenth of a Wh
+const seconds_per_unit = 6          // a tenth of a minute
+const max_position = 1_000_000_000  // meters
 
-// The other quantities are only parts of a line.
-fn Quantity.is_setting(self) -> Bool { self is not :length | :grade | :limit | :stop | :sunshine }
+// The quantities from `length` on are only parts of a line.
+fn Quantity.is_setting(self) -> Bool { Int(self) < Int(Quantity.length) }
 
 fn Quantity.read(self, word: Str) -> Int {
   scale = 10.pow(Number.places - @places)
@@ -57,6 +63,9 @@ fn Quantity.text(self, count: Int) -> Text {
   Number.units(count * 10.pow(Number.places - @places)).text().without_trailing_zeros()
 }
 
+// The heading from this leg on.
+data Turn { leg: Size, heading: Degrees }
+
 // What the lines so far have said.
 type Draft {
   settings: Map<Quantity, Int> = Map(),
@@ -66,6 +75,8 @@ type Draft {
   legs: List<Leg> = [],
   names: List<Name> = [],
   sunshine: List<Sunshine> = [],
+  turns: List<Turn> = [],
+  zones: List<Zone> = [],
 }
 
 // The files are read in order, as if they were one.
@@ -145,12 +156,16 @@ fn Draft.add(edit self, words: [Str]) {
     }
     ["sun", from, to, irradiance] =>
       @add_sunshine(Sunshine(read_time(from), read_time(to), Quantity.sunshine.read(irradiance)))
+    ["heading", degrees] => @add_heading(Quantity.heading.read(degrees))
+    ["wind", from, to, speed, direction] => @add_wind(from, to, speed, direction)
     ["start", time] => set_once("start", edit @start, read_time(time))
     ["deadline", time] => set_once("deadline", edit @deadline, read_time(time))
     ["hours", open, close] => set_once("hours", edit @hours, read_hours(open, close))
     ["road", ..] => fail Error { message: "expected: road KM GRADE LIMIT [NAME]" }
     ["stop", ..] => fail Error { message: "expected: stop MINUTES [NAME]" }
     ["sun", ..] => fail Error { message: "expected: sun FROM TO SUNSHINE" }
+    ["heading", ..] => fail Error { message: "expected: heading DEGREES" }
+    ["wind", ..] => fail Error { message: "expected: wind FROM_KM TO_KM KM/H DEGREES" }
     ["start" | "deadline", ..] => fail Error { message: "expected: {words[0]} TIME" }
     ["hours", ..] => fail Error { message: "expected: hours OPEN CLOSE" }
     [name, ..] => @add_setting(name, words[1..])
@@ -182,6 +197,23 @@ fn Draft.add_sunshine(edit self, sun: Sunshine) {
   @sunshine.push(sun)
 }
 
+fn Draft.add_heading(edit self, heading: Degrees) { @turns.push(Turn { leg: @legs.size, heading }) }
+
+fn Draft.add_wind(edit self, from_km: Str, to_km: Str, speed: Str, direction: Str) {
+  (from, to) = (Quantity.wind_km.read(from_km), Quantity.wind_km.read(to_km))
+  if to <= from { fail Error { message: "the wind must end after it begins" } }
+  if @zones.last() is some(last) and from < last.to {
+    fail Error { message: "the wind begins before the last wind line ends" }
+  }
+
+  @zones.push(Zone {
+    from,
+    to,
+    speed: Quantity.wind_speed.read(speed),
+    direction: Quantity.wind_direction.read(direction),
+  })
+}
+
 fn set_once<T>(name: Str, edit slot: T?, take value: T) {
   if slot is not none { fail Error { message: "{name} is given twice" } }
   slot = some(value)
@@ -199,6 +231,20 @@ fn read_hours(open_word: Str, close_word: Str) -> Hours {
   }
 
   Hours { open, close }
+}
+
+// Each leg's heading. A stop has no use for one, so any that comes before the first gets that.
+fn Draft.headings(self) -> List<Degrees> {
+  if @legs[..@turns.first()?.leg else @legs.size].any(leg => leg is :drive(_)) {
+    fail Error { message: "there's wind, so the first road line needs a heading line before it" }
+  }
+
+  var headings = List<Degrees>()
+  for index, turn in @turns {
+    headings.grow_to(@turns.get(index + 1)?.leg else @legs.size, turn.heading)
+  }
+
+  headings
 }
 
 // Drops the road behind a car at this position. A stop right there stays.
@@ -287,7 +333,13 @@ fn Draft.finish(edit self) -> Race {
   if road_end == 0 { fail missing("road") }
   position = @settings.get(:start_km) else 0
   if position >= road_end { fail Error { message: "start_km leaves no road to drive" } }
+  has_wind = not @zones.is_empty()
+  headings = if has_wind { @headings() } else { List<Degrees>() }
   @drop_behind(position)
+  if has_wind {
+    Winds { zones: @zones.take() }.apply(edit @legs, position, headings.last_items(@legs.size))
+  }
+
   served = (@settings.get(:served) else 0) * seconds_per_unit
   if served > 0 and @legs[0] is :drive(_) {
     fail Error { message: "served is above zero, but there's no stop where the plan starts" }

@@ -52,7 +52,7 @@ test "a line that a person sees is never taken for the name or the comment befor
 
 test "a line has the same number however the lines end" {
   end = each(samples.line_ends)
-  expect complaint("road 1 0 90{end}{end}# note{end}wind 5{end}") == "in:4: unknown keyword wind"
+  expect complaint("road 1 0 90{end}{end}# note{end}rain 5{end}") == "in:4: unknown keyword rain"
 }
 
 test "start_km drops the road behind the car" {
@@ -105,8 +105,41 @@ test "served needs a stop exactly where the plan starts, unless it's 0" {
   expect read("{text}\nserved 0") == read(text)
 }
 
+fn headwinds(road: Str) -> List<Int> {
+  today = "start 8:00\ndeadline 9:00\ncharge 50\nmin_speed 30\nsun 8:00 9:00 500"
+  read("{car_text}\n{today}\n{road.replace("; ", "\n")}").legs.filter_map(leg => {
+    if leg is :drive(segment) { some(Int(segment.headwind)) } else { none }
+  })
+}
+
+const bends = "stop 1; heading 9; heading 0; road 1 0 90; road 1 0 90; heading 120; stop 1; road 1 0 90; heading 5"
+
+test headwinds {
+  "{bends}; wind 0 9 20 0"                     => [200, 200, -100]
+  "{bends}; wind 0 9 20 0; start_km 1.5"       => [200, -100]
+  "{bends}; wind 0 9 20 0; start_km 2"         => [-100]
+  "wind 1 2 20 0; {bends}"                     => [0, 200, 0]
+  "{bends}; wind 0.999 2.001 20 0"             => [200, 200, 0]
+  "{bends}; wind 0 1.5 20 0; start_km 1.499"   => [200, 0]
+  "{bends}; wind 0 1.5 20 0; start_km 1.5"     => [0, 0]
+  "{bends}; wind 1.5 2 20 180; start_km 1.499" => [0, 0]
+  "{bends}; wind 1.5 2 20 180; start_km 1.5"   => [-200, 0]
+}
+
+test "with any wind line, even the road behind the car needs a heading" {
+  road =
+    each(race_text, race_text.replace("road 0.8", "heading 0\nroad 0.8"), "{race_text}\nheading 0")
+  expect complaint("{car_text}\n{road}\nwind 500 501 0 0\n{each("", "start_km 1.2")}")
+    == "there's wind, so the first road line needs a heading line before it"
+}
+
+test "with no wind line, a heading changes nothing" {
+  text = "{car_text}\n{race_text}"
+  expect read(text.replace("road 0.8", "heading 90\nroad 0.8")) == read(text)
+}
+
 test complaint {
-  "\nwind 5"                          => "in:2: unknown keyword wind"
+  "\nrain 5"                          => "in:2: unknown keyword rain"
   "grade 5"                           => "in:1: unknown keyword grade"
   "mass"                              => "in:1: expected: mass NUMBER"
   "mass 1\nmass 1"                    => "in:2: mass is given twice"
@@ -120,6 +153,15 @@ test complaint {
   "sun 8:00 500"                      => "in:1: expected: sun FROM TO SUNSHINE"
   "sun 8:00 8:00 500"                 => "in:1: the sunshine must end after it begins"
   "sun 8:00 9:00 5\nsun 8:59 10:00 5" => "in:2: the sunshine begins before the last sun line ends"
+  "heading"                           => "in:1: expected: heading DEGREES"
+  "heading 361"                       => "in:1: heading must be from 0 to 360°, in steps of 1, not 361"
+  "wind 5"                            => "in:1: expected: wind FROM_KM TO_KM KM/H DEGREES"
+  "wind_speed 5"                      => "in:1: unknown keyword wind_speed"
+  "wind -1 2 5 0"                     => "in:1: wind_km must be from 0 to 1000000 km, in steps of 0.001, not -1"
+  "wind 1 2 5.25 0"                   => "in:1: wind_speed must be from 0 to 100 km/h, in steps of 0.1, not 5.25"
+  "wind 1 2 5 22.5"                   => "in:1: wind_direction must be from 0 to 360°, in steps of 1, not 22.5"
+  "wind 2 2 5 0"                      => "in:1: the wind must end after it begins"
+  "wind 0 2 5 0\nwind 1.999 3 5 0"    => "in:2: the wind begins before the last wind line ends"
   "start"                             => "in:1: expected: start TIME"
   "start 8"                           => "in:1: expected a time such as 08:30 or 2/08:30, not 8"
   "start 8:00\nstart 9:00"            => "in:2: start is given twice"
@@ -146,6 +188,8 @@ test "both ends of every range are accepted, and nothing beyond them" {
     Quantity.all.map(quantity => quantity.text(if is_high { quantity.high } else { quantity.low }))
   var text = "start 0:00\ndeadline 1:00\nstop {words[Int(Quantity.stop)]}\n"
   text.add("sun 0:00 1:00 {words[Int(Quantity.sunshine)]}\n")
+  wind_words = words[Int(Quantity.wind_speed)..=Int(Quantity.wind_direction)].join(" ")
+  text.add("heading {words[Int(Quantity.heading)]}\nwind 0 1000000 {wind_words}\n")
   text.add("road {words[Int(Quantity.length)..=Int(Quantity.limit)].join(" ")}\n")
 
   // start_km has to be on the road, and served needs a stop there.

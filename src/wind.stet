@@ -1,0 +1,76 @@
+// Turns the wind's forecast into what each segment has to reckon with.
+import math { pi }
+import ./car { Headwind, max_wind }
+import ./race { Leg }
+
+pub type WindSpeed = Int where 0 <= it <= max_wind  // tenths of a km/h
+pub type Degrees = Int where 0 <= it <= 360         // clockwise from north
+
+// A steady wind between two meters of the road. Its direction is the one that it blows from.
+pub data Zone { from: Size, to: Size, speed: WindSpeed, direction: Degrees } where from < to
+
+// The zones are in order and don't overlap. It's calm between them.
+pub data Winds { zones: List<Zone> }
+  where every i in 1..zones.size { zones[i - 1].to <= zones[i].from }
+
+// Both parts are rounded up, against the car.
+data Exposure { headwind: Headwind, crosswind: WindSpeed }
+
+const calm = Exposure { headwind: 0, crosswind: 0 }
+
+// The cosine of each whole degree, in units of `1 / one`. Those that are rational (0, ½ and 1) come
+// out exact. No other gives a wind so near a whole tenth that this rounding could matter, which
+// wind.tests checks for every speed.
+const one = 1 << 40
+type Cosine = Int where -one <= it <= one
+const cosines: List<Cosine> = List.filled_by(360, cosine_of)
+
+fn cosine_of(degrees: Int) -> Cosine {
+  ((F64(degrees) * pi / 180.0).cos() * F64(one)).round().to_int() else panic("it's at most one")
+}
+
+fn Zone.exposure(self, heading: Degrees) -> Exposure {
+  angle = @direction - heading
+  (cosine, sine) = (cosines[angle.floor_mod(360)], cosines[(angle - 90).floor_mod(360)])
+  Exposure {
+    headwind: (@speed * cosine).ceil_div(one),
+    crosswind: (@speed * sine.abs()).ceil_div(one),
+  }
+}
+
+// The greatest headwind and, separately, the greatest crosswind between two meters of the road.
+fn Winds.worst(self, from: Size, to: Size, heading: Degrees) -> Exposure {
+  require from < to
+
+  var worst = Exposure { headwind: -max_wind, crosswind: 0 }
+  var at = from, next = @zones.partition_point(zone => zone.to <= from)
+  while at < to {
+    var here = calm
+    if @zones.get(next) is some(zone) and zone.from <= at {
+      here = zone.exposure(heading)
+      (at, next) = (zone.to, next + 1)
+    } else {
+      at = @zones.get(next)?.from else to
+    }
+
+    worst = Exposure {
+      headwind: max(worst.headwind, here.headwind),
+      crosswind: max(worst.crosswind, here.crosswind),
+    }
+  }
+
+  worst
+}
+
+// Gives each segment its headwind. The legs begin at the meter `start`, and each has a heading.
+pub fn Winds.apply(self, edit legs: [Leg], start: Size, headings: [Degrees]) {
+  require headings.size == legs.size
+
+  var at = start
+  for index, edit leg in legs {
+    :drive(segment) = edit leg else continue
+    worst = @worst(at, at + segment.meters, headings[index])
+    segment.headwind = i16(worst.headwind)
+    at += segment.meters
+  }
+}
