@@ -3,7 +3,7 @@ import ./calendar { Hours, Time }
 import ./car { Car }
 import ./race { Forecast, Leg, Name, Race, Segment, Spell }
 import ./shortcut { Cursor, Sunshine }
-import ./wind { Degrees, Winds, Zone }
+import ./wind { Caution, Degrees, Winds, Zone }
 
 pub data Source { name: Text, text: Text }
 pub data Error { message: Text }
@@ -36,6 +36,7 @@ table Quantity       | places: Int | low: Int | high: Int                       
   wind_km            | 3           | 0        | max_position                         | " km"
   wind_speed         | 1           | 0        | car.max_wind                         | " km/h"
   wind_direction     | 0           | 0        | 360                                  | "°"
+  crosswind          | 1           | 0        | car.max_wind                         | " km/h"
 }
 
 const joules_per_unit = 360         // a tenth of a Wh
@@ -77,6 +78,7 @@ type Draft {
   sunshine: List<Sunshine> = [],
   turns: List<Turn> = [],
   zones: List<Zone> = [],
+  cautions: List<Caution> = [],
 }
 
 // The files are read in order, as if they were one.
@@ -158,6 +160,10 @@ fn Draft.add(edit self, words: [Str]) {
       @add_sunshine(Sunshine(read_time(from), read_time(to), Quantity.sunshine.read(irradiance)))
     ["heading", degrees] => @add_heading(Quantity.heading.read(degrees))
     ["wind", from, to, speed, direction] => @add_wind(from, to, speed, direction)
+    ["crosswind", above, limit] => @cautions.push(Caution {
+      above: Quantity.crosswind.read(above),
+      limit: Quantity.limit.read(limit),
+    })
     ["start", time] => set_once("start", edit @start, read_time(time))
     ["deadline", time] => set_once("deadline", edit @deadline, read_time(time))
     ["hours", open, close] => set_once("hours", edit @hours, read_hours(open, close))
@@ -166,6 +172,7 @@ fn Draft.add(edit self, words: [Str]) {
     ["sun", ..] => fail Error { message: "expected: sun FROM TO SUNSHINE" }
     ["heading", ..] => fail Error { message: "expected: heading DEGREES" }
     ["wind", ..] => fail Error { message: "expected: wind FROM_KM TO_KM KM/H DEGREES" }
+    ["crosswind", ..] => fail Error { message: "expected: crosswind KM/H LIMIT" }
     ["start" | "deadline", ..] => fail Error { message: "expected: {words[0]} TIME" }
     ["hours", ..] => fail Error { message: "expected: hours OPEN CLOSE" }
     [name, ..] => @add_setting(name, words[1..])
@@ -337,7 +344,8 @@ fn Draft.finish(edit self) -> Race {
   headings = if has_wind { @headings() } else { List<Degrees>() }
   @drop_behind(position)
   if has_wind {
-    Winds { zones: @zones.take() }.apply(edit @legs, position, headings.last_items(@legs.size))
+    winds = Winds { zones: @zones.take() }
+    winds.apply(edit @legs, position, headings.last_items(@legs.size), @cautions)
   }
 
   served = (@settings.get(:served) else 0) * seconds_per_unit

@@ -105,12 +105,16 @@ test "served needs a stop exactly where the plan starts, unless it's 0" {
   expect read("{text}\nserved 0") == read(text)
 }
 
-fn headwinds(road: Str) -> List<Int> {
+// The road's lines are joined by semicolons.
+fn segments(road: Str) -> List<Segment> {
   today = "start 8:00\ndeadline 9:00\ncharge 50\nmin_speed 30\nsun 8:00 9:00 500"
   read("{car_text}\n{today}\n{road.replace("; ", "\n")}").legs.filter_map(leg => {
-    if leg is :drive(segment) { some(Int(segment.headwind)) } else { none }
+    if leg is :drive(segment) { some(segment) } else { none }
   })
 }
+
+fn headwinds(road: Str) -> List<Int> { segments(road).map(segment => Int(segment.headwind)) }
+fn limits(road: Str) -> List<Int> { segments(road).map(segment => Int(segment.limit)) }
 
 const bends = "stop 1; heading 9; heading 0; road 1 0 90; road 1 0 90; heading 120; stop 1; road 1 0 90; heading 5"
 
@@ -126,6 +130,17 @@ test headwinds {
   "{bends}; wind 1.5 2 20 180; start_km 1.5"   => [-200, 0]
 }
 
+test limits {
+  "{bends}; wind 0 9 40 30; crosswind 20 70"                  => [90, 90, 70]
+  "{bends}; wind 0 9 40 30; crosswind 19.9 70"                => [70, 70, 70]
+  "{bends}; wind 0 9 40 30; crosswind 0 120"                  => [90, 90, 90]
+  "{bends}; wind 0 9 40 30; crosswind 30 80; crosswind 5 60"  => [60, 60, 60]
+  "{bends}; wind 0 9 40 30; crosswind 5 80; crosswind 5 70"   => [70, 70, 70]
+  "{bends}; wind 0 9 40 180; crosswind 0 70"                  => [90, 90, 70]
+  "{bends}; wind 0 1.5 40 90; crosswind 0 70; start_km 1.499" => [70, 90]
+  "{bends}; wind 0 1.5 40 90; crosswind 0 70; start_km 1.5"   => [90, 90]
+}
+
 test "with any wind line, even the road behind the car needs a heading" {
   road =
     each(race_text, race_text.replace("road 0.8", "heading 0\nroad 0.8"), "{race_text}\nheading 0")
@@ -133,9 +148,9 @@ test "with any wind line, even the road behind the car needs a heading" {
     == "there's wind, so the first road line needs a heading line before it"
 }
 
-test "with no wind line, a heading changes nothing" {
+test "with no wind line, heading and crosswind change nothing" {
   text = "{car_text}\n{race_text}"
-  expect read(text.replace("road 0.8", "heading 90\nroad 0.8")) == read(text)
+  expect read(text.replace("road 0.8", "crosswind 0 1\nheading 90\nroad 0.8")) == read(text)
 }
 
 test complaint {
@@ -162,6 +177,9 @@ test complaint {
   "wind 1 2 5 22.5"                   => "in:1: wind_direction must be from 0 to 360°, in steps of 1, not 22.5"
   "wind 2 2 5 0"                      => "in:1: the wind must end after it begins"
   "wind 0 2 5 0\nwind 1.999 3 5 0"    => "in:2: the wind begins before the last wind line ends"
+  "crosswind 20"                      => "in:1: expected: crosswind KM/H LIMIT"
+  "crosswind 100.1 80"                => "in:1: crosswind must be from 0 to 100 km/h, in steps of 0.1, not 100.1"
+  "crosswind 20 0"                    => "in:1: limit must be from 1 to 300 km/h, in steps of 1, not 0"
   "start"                             => "in:1: expected: start TIME"
   "start 8"                           => "in:1: expected a time such as 08:30 or 2/08:30, not 8"
   "start 8:00\nstart 9:00"            => "in:2: start is given twice"
@@ -190,6 +208,7 @@ test "both ends of every range are accepted, and nothing beyond them" {
   text.add("sun 0:00 1:00 {words[Int(Quantity.sunshine)]}\n")
   wind_words = words[Int(Quantity.wind_speed)..=Int(Quantity.wind_direction)].join(" ")
   text.add("heading {words[Int(Quantity.heading)]}\nwind 0 1000000 {wind_words}\n")
+  text.add("crosswind {words[Int(Quantity.crosswind)]} {words[Int(Quantity.limit)]}\n")
   text.add("road {words[Int(Quantity.length)..=Int(Quantity.limit)].join(" ")}\n")
 
   // start_km has to be on the road, and served needs a stop there.

@@ -1,6 +1,6 @@
 // Turns the wind's forecast into what each segment has to reckon with.
 import math { pi }
-import ./car { Headwind, max_wind }
+import ./car { Headwind, Speed, max_wind }
 import ./race { Leg }
 
 pub type WindSpeed = Int where 0 <= it <= max_wind  // tenths of a km/h
@@ -13,7 +13,11 @@ pub data Zone { from: Size, to: Size, speed: WindSpeed, direction: Degrees } whe
 pub data Winds { zones: List<Zone> }
   where every i in 1..zones.size { zones[i - 1].to <= zones[i].from }
 
-// Both parts are rounded up, against the car.
+// The team's safety rule: where the crosswind is above this, drive no faster than the limit.
+pub data Caution { above: WindSpeed, limit: Speed }
+
+// Both parts are rounded up, against the car. A caution is in whole tenths too, so the rounding
+// never changes whether it applies.
 data Exposure { headwind: Headwind, crosswind: WindSpeed }
 
 const calm = Exposure { headwind: 0, crosswind: 0 }
@@ -62,8 +66,18 @@ fn Winds.worst(self, from: Size, to: Size, heading: Degrees) -> Exposure {
   worst
 }
 
-// Gives each segment its headwind. The legs begin at the meter `start`, and each has a heading.
-pub fn Winds.apply(self, edit legs: [Leg], start: Size, headings: [Degrees]) {
+fn limit_in(crosswind: WindSpeed, road_limit: Speed, cautions: [Caution]) -> Speed {
+  var limit = road_limit
+  for caution in cautions {
+    if crosswind > caution.above { limit = min(limit, caution.limit) }
+  }
+
+  limit
+}
+
+// Gives each segment its headwind, and lowers its limit as the cautions ask. The legs begin at the
+// meter `start`, and each has a heading.
+pub fn Winds.apply(self, edit legs: [Leg], start: Size, headings: [Degrees], cautions: [Caution]) {
   require headings.size == legs.size
 
   var at = start
@@ -71,6 +85,7 @@ pub fn Winds.apply(self, edit legs: [Leg], start: Size, headings: [Degrees]) {
     :drive(segment) = edit leg else continue
     worst = @worst(at, at + segment.meters, headings[index])
     segment.headwind = i16(worst.headwind)
+    segment.limit = u16(limit_in(worst.crosswind, segment.limit, cautions))
     at += segment.meters
   }
 }

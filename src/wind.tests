@@ -70,12 +70,23 @@ test "each segment takes the worst of its meters" (seed: u64) {
   })
 
   (start, headings) = (rng.below(10), List.filled_by(road.size, _ => Degrees(rng.below(361))))
+  cautions = List.filled_by(rng.below(5), _ => Caution {
+    above: rng.below(1001),
+    limit: rng.between(1, 150),
+  })
+
   var legs = copy road, expected = copy road, at = start
-  winds.apply(edit legs, start, headings)
+  winds.apply(edit legs, start, headings, cautions)
   for index, edit leg in expected {
     if edit leg is :drive(segment) {
       meters = each_meter(winds, at, segment.meters, headings[index])
       segment.headwind = i16(meters.map(each => each.headwind).max() else panic("it has a meter"))
+      for caution in cautions {
+        if meters.any(each => each.crosswind > caution.above) and caution.limit < segment.limit {
+          segment.limit = u16(caution.limit)
+        }
+      }
+
       at += segment.meters
     }
   }
