@@ -22,10 +22,16 @@ table Column | title: Str {
   time       | "time"
   watt_hours | "Wh"
   joules     | "joules"
+  wind       | "wind"
 }
 
-const column_count = 7
+const column_count = 8
 type Ends = [Int; column_count]
+
+// A race with no wind has no such column, so it ends where the one before it does.
+inline fn is_left_out(ends: Ends, column: Column) -> Bool {
+  column is :wind and ends[Int(Column.wind)] == ends[Int(Column.joules)]
+}
 
 // These count a line's words from 0.
 const seconds_column = 4
@@ -53,6 +59,11 @@ spec fn cell(column: Column, leg: Leg?, position: Size, row: Row) -> [u8] {
     :time => digits.time_text(row.end.time)
     :watt_hours => digits.tenths_text(row.end.charge / 360)
     :joules => decimal(row.end.charge)
+    :wind => if leg is some(:drive(segment)) {
+      digits.signed_tenths_text(segment.headwind)
+    } else {
+      ['-']
+    }
   }
 }
 
@@ -107,10 +118,15 @@ pub fn write<E>(race: Race, rows: [Row], add: fn([u8]) fails E) -> ProofOnly<Lis
     has_lines(result, race, rows, column_ends(race, rows), rows.size + 1)
   }
 
+  claim if succeeds {
+    is_left_out(column_ends(race, rows), :wind) == not race.has_wind
+  }
+
   ends = column_ends(race, rows)
   var text = List<u8>(), sent: ProofOnly<List<u8>> = proof_only([])
   text.extend("leg")
   for column in Column.all {
+    if is_left_out(ends, column) { continue }
     text.extend(column.title.pad_start(ends[Int(column)] - text.size))
   }
 
@@ -173,6 +189,7 @@ fn start_row(race: Race) -> Row {
 // Where each column ends in a line. Its widest cell is its title or its largest number.
 fn column_ends(race: Race, rows: [Row]) -> Ends {
   require rows.size == race.legs.size
+  claim is_left_out(result, :wind) == not race.has_wind
   claim fits(result, none, race.position, start_row(race))
   claim every index in 0..rows.size {
     Size.of(position_after(race, index + 1)) is not some(position)
@@ -186,6 +203,8 @@ fn column_ends(race: Race, rows: [Row]) -> Ends {
     seconds: 0,
     time: race.start,
     charge: race.charge,
+    headwind: 0,
+    tailwind: 0,
   }
 
   for index, leg in race.legs {
@@ -202,6 +221,8 @@ fn column_ends(race: Race, rows: [Row]) -> Ends {
     if leg is :drive(segment) {
       largest.limit = max(largest.limit, segment.limit)
       largest.speed = max(largest.speed, speed_of(segment, seconds))
+      largest.headwind = max(largest.headwind, Int(segment.headwind))
+      largest.tailwind = max(largest.tailwind, -Int(segment.headwind))
     }
   }
 
@@ -209,10 +230,18 @@ fn column_ends(race: Race, rows: [Row]) -> Ends {
   for at, column in Column.all {
     invariant end == if at == 0 { kind_width } else { ends[at - 1] }
     invariant every done in Column.all {
-      Int(done) >= at or width(ends, done) >= 2 + largest.width(done)
+      Int(done) >= at
+        or if done is :wind and not race.has_wind {
+          width(ends, done) == 0
+        } else {
+          width(ends, done) >= 2 + largest.width(done)
+        }
     }
 
-    end += 2 + max(largest.width(column), column.title.size)
+    if column is not :wind or race.has_wind {
+      end += 2 + max(largest.width(column), column.title.size)
+    }
+
     ends[at] = end
   }
 
@@ -222,7 +251,16 @@ fn column_ends(race: Race, rows: [Row]) -> Ends {
 }
 
 // The largest number of each kind.
-data Largest { position: Size, limit: Size, speed: Size, seconds: Size, time: Time, charge: Size }
+data Largest {
+  position: Size,
+  limit: Size,
+  speed: Size,
+  seconds: Size,
+  time: Time,
+  charge: Size,
+  headwind: Size,
+  tailwind: Size,
+}
 
 fn Largest.width(self, column: Column) -> Size {
   match column {
@@ -233,6 +271,7 @@ fn Largest.width(self, column: Column) -> Size {
     :time => "{@time / calendar.day + 1}/00:00:00".size
     :watt_hours => "{@charge / 360 / 10}.0".size
     :joules => "{@charge}".size
+    :wind => max("{@headwind / 10}.0".size, "-{@tailwind / 10}.0".size)
   }
 }
 
@@ -255,10 +294,11 @@ fn add_numbers(edit text: List<u8>, ends: Ends, leg: Leg?, position: Size, row: 
   claim text == old text + line_text(ends, leg, position, row)
 
   start = text.size
-  text.grow_by(ends[Int(Column.joules)], ' ')
+  text.grow_by(ends[column_count - 1], ' ')
   edit line = text[start..]
 
   // A number blanks a few bytes to its left, so they go in from right to left.
+  put_cell(edit line, :wind, ends, leg, position, row)
   put_cell(edit line, :joules, ends, leg, position, row)
   put_cell(edit line, :watt_hours, ends, leg, position, row)
   put_cell(edit line, :time, ends, leg, position, row)
@@ -281,6 +321,7 @@ inline fn put_cell(
     and is_written(line, Int(column) + 1, ends, leg, position, row)
   claim is_written(line, Int(column), ends, leg, position, row)
 
+  if is_left_out(ends, column) { return }
   end = ends[Int(column)]
   match (column, leg) {
     (:km, _) => digits.put_thousandths(edit line, end, position)
@@ -288,7 +329,8 @@ inline fn put_cell(
     (:speed, some(:drive(segment))) =>
       digits.put_tenths(edit line, end, speed_of(segment, row.seconds))
     (:seconds, some(_)) => digits.put(edit line, end, row.seconds)
-    (:limit | :speed | :seconds, _) => line[end - 1] = '-'
+    (:wind, some(:drive(segment))) => digits.put_signed_tenths(edit line, end, segment.headwind)
+    (:limit | :speed | :seconds | :wind, _) => line[end - 1] = '-'
     (:time, _) => digits.put_time(edit line, end, row.end.time)
     (:watt_hours, _) => digits.put_tenths(edit line, end, row.end.charge / 360)
     (:joules, _) => digits.put(edit line, end, row.end.charge)

@@ -25,7 +25,8 @@ test "midnight isn't a night if the race runs all day" {
 }
 
 test "every planned card replays, with the same levels" (seed: u64) {
-  race = samples.random_race(seed, 6, 100)
+  calm = samples.random_race(seed, 6, 100)
+  race = each(calm, samples.in_wind(calm, seed))
   rows = planner.plan(race) catch _ { return }
   expect check(race, render(race, rows)) == rows
 }
@@ -73,7 +74,15 @@ fn plain_render(race: Race, rows: [Row]) -> Text {
     lines.push(line_of(leg_cells(leg, end, row.seconds), row.end, notes.join("; ")))
   }
 
-  alignments = heading.map(name => if name is "leg" | "note" { unicode.Align.left } else { :right })
+  if race.has_wind {
+    winds: List<Text> = ["wind", "-"]
+    for index, text in winds + race.legs.map(wind_cell) {
+      lines[index].insert(heading.size - 1, text)
+    }
+  }
+
+  alignments =
+    lines[0].map(name => if name is "leg" | "note" { unicode.Align.left } else { :right })
   unicode.format_table(lines, alignments) + "# {summary(race, rows)}\n"
 }
 
@@ -88,6 +97,10 @@ fn leg_cells(leg: Leg, end: Size, seconds: Seconds) -> List<Text> {
   }
 }
 
+fn wind_cell(leg: Leg) -> Text {
+  if leg is :drive(segment) { "{Tenths.units(segment.headwind)}" } else { "-" }
+}
+
 fn line_of(take cells: List<Text>, state: State, note: Str) -> List<Text> {
   cells.append([format_time(state.time), watt_hours(state.charge), "{state.charge}"])
   if not note.is_empty() { cells.push(note) }
@@ -100,10 +113,19 @@ test "it prints what the plain version does" (
   position: u32,
   vehicle: car.Car,
 ) {
-  base = each(samples.random_race(seed, 6, 100), samples.extreme_race(seed, vehicle))
+  calm = each(samples.random_race(seed, 6, 100), samples.extreme_race(seed, vehicle))
+  base = each(calm, samples.in_wind(calm, seed))
   text = each(name, "\u{200e}", "a\u{1}b")
   race = Race { ..base, position, names: [Name { leg: 1, text }] }
   rows = planner.plan(race) catch _ { return }
+  expect render(race, rows) == plain_render(race, rows)
+}
+
+test "the wind column is as wide as its widest cell" {
+  (first, second) = (each(0, 1, -1, 99, -99, 100, -100, 1000, -1000), each(0, 1000, -999))
+  legs = [first, second].map(headwind => Leg.drive(Segment(100, 0, 90, headwind)))
+  race = Race { ..samples.short_race(), legs, has_wind: true }
+  rows = replay.replay(race, [10, 10])
   expect render(race, rows) == plain_render(race, rows)
 }
 

@@ -31,6 +31,12 @@ pub spec fn tenths_text(tenths: Size) -> [u8] {
   decimal(tenths / 10) + ['.'] + last_digits(tenths, 1)
 }
 
+pub spec fn signed_tenths_text(tenths: Int) -> [u8] {
+  require tenths.abs() <= 1 << 56
+
+  if tenths < 0 { ['-'] + tenths_text(-tenths) } else { tenths_text(tenths) }
+}
+
 pub spec fn thousandths_text(count: Size) -> [u8] {
   decimal(count / 1000) + ['.'] + last_digits(count, 3)
 }
@@ -86,6 +92,14 @@ pub inline fn put_tenths(edit line: [u8], end: Size, tenths: Size) {
 
   put_after(edit line, end, '.', 1, tenths % 10)
   put(edit line, end - 2, tenths / 10)
+}
+
+pub fn put_signed_tenths(edit line: [u8], end: Size, tenths: Int) {
+  proved require is_blank(line, end) and tenths.abs() <= 1 << 56
+  claim is_put(old line, line, end, signed_tenths_text(tenths))
+
+  put_tenths(edit line, end, tenths.abs())
+  if tenths < 0 { line[end - "-{-tenths / 10}.0".size] = '-' }
 }
 
 pub inline fn put_thousandths(edit line: [u8], end: Size, thousandths: Size) {

@@ -376,5 +376,6 @@ fn Draft.finish(edit self) -> Race {
     names: @names.take(),
     // allow(slow-guard): The order is checked once for the whole race.
     forecast: Forecast { spells },
+    has_wind,
   }
 }

@@ -65,6 +65,7 @@ pub data Race {
   legs: List<Leg>,
   names: List<Name> = [],  // in order
   forecast: Forecast,
+  has_wind: Bool = false,  // whether any was forecast, even if every segment is calm
 } where reserve <= charge <= capacity, start <= deadline
 
 // Returns the solar power at this time, and the next time at which it may change.

@@ -150,7 +150,7 @@ pub fn in_wind(race: Race, seed: u64) -> Race {
     if edit leg is :drive(segment) { segment.headwind = i16(rng.between(-most, most)) }
   }
 
-  Race { ..race, legs }
+  Race { ..race, legs, has_wind: true }
 }
 
 // A race of 100 to 140 legs under passing clouds. Its battery is full or empty again and again.

@@ -7,18 +7,22 @@ spec fn Largest.has(self, leg: Leg?, position: Int, row: Row) -> Bool {
     and row.end.time <= @time
     and row.end.charge <= @charge
     and (leg is not some(:drive(segment))
-      or (segment.limit <= @limit and listed_speed(segment, row) <= @speed))
+      or (segment.limit <= @limit
+        and listed_speed(segment, row) <= @speed
+        and -@tailwind <= segment.headwind <= @headwind))
 }
 
 spec fn Largest.fits(self, ends: Ends) -> Bool {
-  every column in Column.all { width(ends, column) >= 2 + @width(column) }
+  every column in Column.all {
+    is_left_out(ends, column) or width(ends, column) >= 2 + @width(column)
+  }
 }
 
 spec fn fits(ends: Ends, leg: Leg?, position: Size, row: Row) -> Bool {
   opaque
 
   every column in Column.all {
-    width(ends, column) >= 2 + cell(column, leg, position, row).size
+    is_left_out(ends, column) or width(ends, column) >= 2 + cell(column, leg, position, row).size
   }
 }
 
@@ -34,6 +38,10 @@ proof fn smaller_ones_fit(largest: Largest, ends: Ends, leg: Leg?, position: Siz
   if leg is some(:drive(segment)) {
     digits.no_wider(segment.limit, largest.limit)
     digits.no_wider(listed_speed(segment, row) / 10, largest.speed / 10)
+    digits.no_wider(
+      Int(segment.headwind).abs() / 10,
+      if segment.headwind < 0 { largest.tailwind / 10 } else { largest.headwind / 10 },
+    )
   }
 
   prove every column in Column.all {
@@ -47,6 +55,7 @@ spec fn cells_from(first: Int, ends: Ends, leg: Leg?, position: Size, row: Row) 
 
   if not 0 <= first < column_count { return [] }
   column = Column.all[first]
+  if is_left_out(ends, column) { return cells_from(first + 1, ends, leg, position, row) }
   text = cell(column, leg, position, row)
   repeated_byte(' ', max(width(ends, column) - text.size, 0))
     + text
