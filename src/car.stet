@@ -194,9 +194,31 @@ pub fn RoughCar.cruise(self, price: Size) -> Cruise {
   }
 }
 
-// The seconds per meter at which the car rolls freely. It's huge except downhill.
-pub inline fn RoughCar.coasting(self, road_force: F32) -> F32 {
-  (@drag / larger(-road_force, 1e-9)).sqrt()
+// The same in a headwind of this many meters a second.
+pub inline fn Cruise.in_wind(self, headwind: F32) -> Cruise {
+  Cruise {
+    price: @price,
+    motoring: @motoring * slowdown(headwind * @motoring),
+    braking: @braking * slowdown(headwind * @braking),
+  }
+}
+
+// How many times as long the car should take, if the headwind is this share of its speed in calm
+// air. A second saves joules in proportion to v² × the air speed, so that's where x³ = 1 + share ×
+// x. Three steps of Newton's method from above are good to five digits.
+inline fn slowdown(share: F32) -> F32 {
+  var x = (1.0 + larger(share, 0.0)).sqrt() / larger(-share, 1.0)
+  for _ in 0..3 { x = (2.0 * x * x * x + 1.0) / (3.0 * x * x - share) }
+  x
+}
+
+pub inline fn meters_per_second(headwind: Headwind) -> F32 { F32(headwind) / 36.0 }
+
+// The seconds per meter at which the car rolls freely. Unless it's going downhill, that's huge, or
+// as fast as a tailwind.
+pub inline fn RoughCar.coasting(self, road_force: F32, headwind: F32) -> F32 {
+  calm = (@drag / larger(-road_force, 1e-9)).sqrt()
+  calm / larger(1.0 - headwind * calm, 1e-9)
 }
 
 pub inline fn Cruise.seconds_per_meter(self, coasting: F32) -> F32 {

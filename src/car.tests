@@ -89,3 +89,11 @@ test "the floats are sure, except at a whole number of watts" {
     100,
   ).1
 }
+
+test "the slowdown solves its equation, and is exactly 1 in calm air" {
+  expect slowdown(0.0) == 1.0
+  share = each(-1000.0, -3.0, -1.0, -0.5, -0.01, 0.01, 0.5, 1.0, 3.0, 1000.0)
+  x = F64(slowdown(F32(share)))
+  (below, above) = (x * (1.0 - 1e-4), x * (1.0 + 1e-4))
+  expect below.powi(3) < 1.0 + share * below and above.powi(3) > 1.0 + share * above
+}

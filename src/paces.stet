@@ -285,8 +285,10 @@ simd fn Scout.look_from(edit self, course: Course, first: Size, stretch: Size) {
     edit opening = @openings[index]
     opening.fewest = race.fewest_ticks(leg)
     opening.most = course.most_ticks(leg)
-    coasting = course.car.coasting(course.car.road_force(segment.grade))
-    ideal = F32(segment.meters) / F32(race.tick) * cruise.seconds_per_meter(coasting)
+    headwind = car.meters_per_second(segment.headwind)
+    coasting = course.car.coasting(course.car.road_force(segment.grade), headwind)
+    here = if race.has_wind { cruise.in_wind(headwind) } else { cruise }
+    ideal = F32(segment.meters) / F32(race.tick) * here.seconds_per_meter(coasting)
     opening.batch.ticks =
       max(ideal.to_int_clamped(0, opening.most) - (lanes / 2 - 1), opening.fewest)
   }

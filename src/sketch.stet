@@ -10,7 +10,7 @@ const lanes = 16
 type Row = [F32; lanes]
 
 // A stop has no meters, and the lanes after the last leg take no time either.
-data Block { meters: Row, force: Row, coasting: Row, fewest_ticks: Row }
+data Block { meters: Row, force: Row, headwind: Row, coasting: Row, fewest_ticks: Row }
 
 // The time and energy that part of the road takes.
 pub data Effort { seconds: F64, joules: F64 }
@@ -32,12 +32,13 @@ pub type Sketch {
   pub readonly car: RoughCar,
   tick: F32,
   most_ticks_per_meter: F32,
+  has_wind: Bool,
   blocks: List<Block>,
 }
 
 pub fn Sketch.new(race: Race) -> Sketch {
   (rough, zero) = (race.car.rough(), [F32(0); lanes])
-  empty = Block { meters: zero, force: zero, coasting: zero, fewest_ticks: zero }
+  empty = Block { meters: zero, force: zero, headwind: zero, coasting: zero, fewest_ticks: zero }
   var blocks = List.filled(race.legs.size.ceil_div(lanes), empty)
   for index, leg in race.legs {
     edit block = blocks[index / lanes]
@@ -46,12 +47,13 @@ pub fn Sketch.new(race: Race) -> Sketch {
     if leg is :drive(segment) {
       block.meters[k] = F32(segment.meters)
       block.force[k] = rough.road_force(segment.grade)
-      block.coasting[k] = rough.coasting(block.force[k])
+      block.headwind[k] = car.meters_per_second(segment.headwind)
+      block.coasting[k] = rough.coasting(block.force[k], block.headwind[k])
     }
   }
 
   most_ticks_per_meter = 3.600001 / F32(race.min_speed * race.tick)
-  Sketch { car: rough, tick: F32(race.tick), most_ticks_per_meter, blocks }
+  Sketch { car: rough, tick: F32(race.tick), most_ticks_per_meter, has_wind: race.has_wind, blocks }
 }
 
 // The effort between two places.
@@ -127,14 +129,15 @@ inline fn Sketch.blended(self, index: Size, from: Size, to: Size, blend: Blend) 
 inline fn Sketch.efforts(self, index: Size, from: Size, to: Size, cruise: Cruise) -> Efforts {
   block = @blocks[index]
   var seconds = [F32(0); lanes], joules = [F32(0); lanes]
-  per_tick = 1.0 / @tick
+  (per_tick, seconds_per_meter) = (1.0 / @tick, @ideal_paces(block, cruise))
   for k in 0..lanes {
     (meters, force, fewest) = (block.meters[k], block.force[k], block.fewest_ticks[k])
     most = (meters * @most_ticks_per_meter).floor()
-    ideal = (meters * cruise.seconds_per_meter(block.coasting[k]) * per_tick).floor()
+    ideal = (meters * seconds_per_meter[k] * per_tick).floor()
     short = larger(smaller(ideal, most), fewest) * @tick
     long = larger(smaller(ideal + 1.0, most), fewest) * @tick
-    (hurried, relaxed) = (@joules(meters, force, short), @joules(meters, force, long))
+    hurried = @joules(meters, force, block.headwind[k], short)
+    relaxed = @joules(meters, force, block.headwind[k], long)
     is_worth_it = hurried - relaxed <= cruise.price * @tick
     seconds[k] = if is_worth_it { short } else { long }
     joules[k] = if is_worth_it { hurried } else { relaxed }
@@ -153,14 +156,29 @@ inline fn Sketch.efforts(self, index: Size, from: Size, to: Size, cruise: Cruise
   Efforts { seconds, joules }
 }
 
+// In seconds per meter. Allowing for the wind takes longer than all the rest of a leg's effort.
+inline fn Sketch.ideal_paces(self, block: Block, cruise: Cruise) -> Row {
+  var paces = [F32(0); lanes]
+  if @has_wind {
+    for k in 0..lanes {
+      paces[k] = cruise.in_wind(block.headwind[k]).seconds_per_meter(block.coasting[k])
+    }
+  } else {
+    for k in 0..lanes { paces[k] = cruise.seconds_per_meter(block.coasting[k]) }
+  }
+
+  paces
+}
+
 const lane_numbers: List<F32> = List.filled_by(lanes, k => F32(k))
 
 // Watts are rounded up, but a long leg has so many times to choose from that one of them loses
 // little by it.
-inline fn Sketch.joules(self, meters: F32, road_force: F32, seconds: F32) -> F32 {
+inline fn Sketch.joules(self, meters: F32, road_force: F32, headwind: F32, seconds: F32) -> F32 {
   per_second = 1.0 / larger(seconds, 1.0)
   speed = meters * per_second
-  wheels = (road_force + @car.drag * speed * speed) * speed
+  air_speed = larger(speed + headwind, 0.0)
+  wheels = (road_force + @car.drag * air_speed * air_speed) * speed
   watts = larger(wheels * @car.motor_loss, wheels * @car.regen)
   (smaller(watts.ceil(), watts + 0.03 + 80.0 * per_second) + @car.electronics) * seconds
 }

@@ -1,7 +1,8 @@
 import ./samples
 
 test "it's close to the cheapest way to do each leg" (seed: u64) {
-  race = samples.random_race(seed, 20, 400)
+  calm = samples.random_race(seed, 20, 400)
+  race = each(calm, samples.in_wind(calm, seed))
   price = each(0, 100, 1000, 1_000_000)
   cheapest = race.legs.sum(leg => {
     fewest = race.fewest_ticks(leg)
