@@ -78,6 +78,10 @@ pub fn Car.driving_watts(
   } else {
     // All of the work times the efficiency might not fit, so the whole kilowatts go first.
     (kilowatts, rest) = (Int(-work / divisor), -work % divisor)
+    prove 0 <= rest < divisor <= 270_000_000_000 * i128(1 << 39) * (1 << 39)
+    prove 0 <= kilowatts <= 2100 and rest * @regen_efficiency < 1000 * divisor
+    proof quotient_bound(rest * @regen_efficiency, divisor, 1000)
+    prove 0 <= kilowatts * @regen_efficiency <= 2_100_000
     @electronics - kilowatts * @regen_efficiency - Int(rest * i128(@regen_efficiency) / divisor)
   }
 }
@@ -102,6 +106,35 @@ pub spec fn exact_power(car: Car, meters: Int, grade: Int, headwind: Int, second
 // How much air passes the car, in 36ths of a meter. A tailwind that's faster never pushes it.
 pub spec fn air_flow(meters: Int, headwind: Int, seconds: Int) -> Int {
   max(36 * meters + headwind * seconds, 0)
+}
+
+// This is why it's safe to plan for a segment's greatest headwind.
+pub proof fn kinder_wind_never_hurts(
+  car: Car,
+  meters: Meters,
+  grade: Grade,
+  kind: Headwind,
+  harsh: Headwind,
+  seconds: Int,
+) {
+  require 1 <= seconds <= 1 << 26, meters * 3600 <= max_speed * 1000 * seconds, kind <= harsh
+  claim car.driving_watts(meters, grade, kind, seconds)
+    <= car.driving_watts(meters, grade, harsh, seconds)
+
+  mul_monotonic(kind, harsh, seconds)
+  (low, high) = (air_flow(meters, kind, seconds), air_flow(meters, harsh, seconds))
+  prove low * low <= high * high
+  mul_monotonic(low * low, high * high, car.drag_area * meters)
+  (less, more) = (
+    exact_power(car, meters, grade, kind, seconds),
+    exact_power(car, meters, grade, harsh, seconds),
+  )
+  prove less.divisor > 0 and more.divisor > 0
+  prove if less.is_motoring == more.is_motoring {
+    less.watts <= more.watts and less.divisor == more.divisor
+  } else {
+    less.watts <= 0 <= more.watts
+  }
 }
 
 // `driving_watts` in floats, and whether they're sure. They're many times faster, and are off by

@@ -42,13 +42,41 @@ fn Zone.exposure(self, heading: Degrees) -> Exposure {
   }
 }
 
+// The wind on the meter of road that begins here.
+spec fn Winds.at(self, meter: Int, heading: Degrees) -> Exposure {
+  zone = @zones.first_where(each => each.from <= meter < each.to) else return calm
+  zone.exposure(heading)
+}
+
+// Whether no meter has more of either wind than this, and each is met somewhere.
+spec fn Winds.has_worst(self, from: Int, to: Int, heading: Degrees, worst: Exposure) -> Bool {
+  (every meter in from..to {
+    @at(meter, heading).headwind <= worst.headwind
+      and @at(meter, heading).crosswind <= worst.crosswind
+  })
+    and (any meter in from..to { @at(meter, heading).headwind == worst.headwind })
+    and (any meter in from..to { @at(meter, heading).crosswind == worst.crosswind })
+}
+
 // The greatest headwind and, separately, the greatest crosswind between two meters of the road.
 fn Winds.worst(self, from: Size, to: Size, heading: Degrees) -> Exposure {
   require from < to
+  claim @has_worst(from, to, heading, result)
 
   var worst = Exposure { headwind: -max_wind, crosswind: 0 }
   var at = from, next = @zones.partition_point(zone => zone.to <= from)
   while at < to {
+    invariant from <= at and next <= @zones.size
+    invariant at >= to
+      or ((every done in 0..next { @zones[done].to <= at })
+        and (next == @zones.size or at < @zones[next].to))
+    invariant if at == from {
+      worst == Exposure { headwind: -max_wind, crosswind: 0 }
+    } else {
+      @has_worst(from, min(at, to), heading, worst)
+    }
+
+    spec first = at
     var here = calm
     if @zones.get(next) is some(zone) and zone.from <= at {
       here = zone.exposure(heading)
@@ -57,6 +85,8 @@ fn Winds.worst(self, from: Size, to: Size, heading: Degrees) -> Exposure {
       at = @zones.get(next)?.from else to
     }
 
+    prove first < at and @at(first, heading) == here
+    prove every meter in first..at { @at(meter, heading) == here }
     worst = Exposure {
       headwind: max(worst.headwind, here.headwind),
       crosswind: max(worst.crosswind, here.crosswind),
@@ -66,7 +96,17 @@ fn Winds.worst(self, from: Size, to: Size, heading: Degrees) -> Exposure {
   worst
 }
 
+// Whether it's the lowest of the road's own limit and those of the cautions that apply.
+spec fn is_lowest(limit: Int, crosswind: Int, road_limit: Int, cautions: [Caution]) -> Bool {
+  limit <= road_limit
+    and (every caution in cautions { crosswind <= caution.above or limit <= caution.limit })
+    and (limit == road_limit
+      or any caution in cautions { crosswind > caution.above and limit == caution.limit })
+}
+
 fn limit_in(crosswind: WindSpeed, road_limit: Speed, cautions: [Caution]) -> Speed {
+  claim is_lowest(result, crosswind, road_limit, cautions)
+
   var limit = road_limit
   for caution in cautions {
     if crosswind > caution.above { limit = min(limit, caution.limit) }
@@ -75,13 +115,47 @@ fn limit_in(crosswind: WindSpeed, road_limit: Speed, cautions: [Caution]) -> Spe
   limit
 }
 
+spec fn place_of(legs: [Leg], start: Int, index: Int) -> Int {
+  require 0 <= index <= legs.size
+
+  start + legs[..index].sum(leg => leg.meters())
+}
+
+// Whether a leg that begins at this meter is as it was, but for its worst headwind, and the limit
+// for its worst crosswind.
+spec fn Winds.turns_into(
+  self,
+  before: Leg,
+  after: Leg,
+  from: Int,
+  heading: Degrees,
+  cautions: [Caution],
+) -> Bool {
+  :drive(road) = before else return after == before
+  :drive(segment) = after else return false
+  segment.meters == road.meters and segment.grade == road.grade and any worst: Exposure {
+    @has_worst(from, from + road.meters, heading, worst)
+      and segment.headwind == worst.headwind
+      and is_lowest(segment.limit, worst.crosswind, road.limit, cautions)
+  }
+}
+
 // Gives each segment its headwind, and lowers its limit as the cautions ask. The legs begin at the
 // meter `start`, and each has a heading.
 pub fn Winds.apply(self, edit legs: [Leg], start: Size, headings: [Degrees], cautions: [Caution]) {
   require headings.size == legs.size
+  spec road = old legs
+  claim every index in 0..legs.size {
+    @turns_into(road[index], legs[index], place_of(road, start, index), headings[index], cautions)
+  }
 
   var at = start
   for index, edit leg in legs {
+    invariant at == place_of(road, start, index)
+    invariant every done in 0..index {
+      @turns_into(road[done], legs[done], place_of(road, start, done), headings[done], cautions)
+    }
+
     :drive(segment) = edit leg else continue
     worst = @worst(at, at + segment.meters, headings[index])
     segment.headwind = i16(worst.headwind)

@@ -11,6 +11,8 @@ spec data Drive { meters: Int, headwind: Int, seconds: Int, road: Int, drag: Int
     and -250_000_000_000 <= road <= 300_000_000_000
     and 0 <= drag <= 30_000_000
 
+spec fn Drive.flow(self) -> Int { air_flow(@meters, @headwind, @seconds) }
+
 // These have 46, 46, 39, 13 and 7 bits after the point.
 spec fn Drive.speed(self) -> Int {
   claim 0 <= result <= 84 << 46
@@ -52,28 +54,60 @@ proof fn small_product(a: Int, b: Int, most_a: Int, most_b: Int) {
   claim -most_a * most_b <= a * b <= most_a * most_b
 }
 
+proof fn air_is_near(drive: Drive) {
+  claim is_near(drive.air_speed(), drive.flow() << 46, 36 * drive.seconds, 2)
+
+  s = drive.seconds
+  wind = (drive.headwind << 46).floor_div(36)
+  prove is_near(drive.speed(), drive.meters << 46, s, 1)
+  small_product(36 * wind - (drive.headwind << 46), s, 36, s)
+  prove is_near(drive.speed() + wind, (36 * drive.meters + drive.headwind * s) << 46, 36 * s, 2)
+  prove if drive.speed() + wind <= 0 { (drive.speed() + wind) * s <= 0 }
+  prove if drive.speed() + wind >= 0 { (drive.speed() + wind) * s >= 0 }
+}
+
+proof fn square_is_near(a: Int, top: Int, bottom: Int, square: Int) {
+  require is_near(a, top << 46, bottom, 2), 0 <= a <= 112 << 46
+  require square == (a * a).floor_div(1 << 53)
+  claim is_near(square, (top * top) << 39, bottom * bottom, 5)
+
+  off = a * bottom - (top << 46)
+  mul_monotonic(a, 112 << 46, bottom)
+  mul_nonnegative(a, bottom)
+  small_product(a * bottom + (top << 46), off, (225 << 46) * bottom, 2 * bottom)
+  small_product((square << 53) - a * a, bottom * bottom, 1 << 53, bottom * bottom)
+}
+
 // The second factor is a speed.
-proof fn near_product(drive: Drive, a: Int, top: Int, bottom: Int, error: Int, product: Int) {
-  require is_near(a, top, bottom, error), 0 <= error <= 3, a.abs() <= 1 << 53
+proof fn near_product(drive: Drive, a: Int, top: Int, bottom: Int, product: Int) {
+  require is_near(a, top, bottom, 4), a.abs() <= 680_000_000_000 << 13
   require product == (a * drive.speed()).floor_div(1 << 52)
   claim is_near(product << 52, top * (drive.meters << 46), bottom * drive.seconds, 8 << 52)
 
   (b, s) = (drive.speed(), drive.seconds)
   (a_off, b_off) = (a * bottom - top, b * s - (drive.meters << 46))
-  prove -3 * bottom <= a_off <= 3 * bottom
-  small_product(a * bottom, b_off, (1 << 53) * bottom, s)
+  small_product(a_off, drive.meters << 46, 4 * bottom, (84 << 46) * s)
+  small_product(a * bottom, b_off, (680_000_000_000 << 13) * bottom, s)
   small_product((product << 52) - a * b, bottom * s, 1 << 52, bottom * s)
 }
 
-proof fn wheels_are_near(drive: Drive) {
-  spec (m, s) = (drive.meters, drive.seconds)
-  claim is_near(drive.wheels(), (drive.road * s * s + drive.drag * m * m) * m * 128, s * s * s, 8)
+// The force, times the square of 36 × the seconds.
+spec fn Drive.exact_force(self) -> Int {
+  1296 * @road * @seconds * @seconds + @drag * @flow() * @flow()
+}
 
-  near_product(drive, drive.speed(), m << 46, s, 1, drive.square())
-  prove is_near(drive.square(), (m * m) << 40, s * s, 8)
-  small_product(drive.drag, drive.square() * s * s - ((m * m) << 40), 30_000_000, 8 * s * s)
-  force = (drive.road * s * s + drive.drag * m * m) << 13
-  near_product(drive, drive.force(), force, s * s, 3, drive.wheels())
+proof fn wheels_are_near(drive: Drive) {
+  spec s = drive.seconds
+  claim is_near(drive.wheels(), drive.exact_force() * drive.meters * 128, 1296 * s * s * s, 8)
+
+  (flow, bottom) = (drive.flow(), 1296 * s * s)
+  air_is_near(drive)
+  square_is_near(drive.air_speed(), flow, 36 * s, drive.square())
+  prove is_near(drive.square(), (flow * flow) << 39, bottom, 5)
+  small_product(drive.drag, drive.square() * bottom - ((flow * flow) << 39), 30_000_000, 5 * bottom)
+  rounding = ((drive.force() - (drive.road << 13)) << 26) - drive.drag * drive.square()
+  small_product(rounding, bottom, 1 << 26, bottom)
+  near_product(drive, drive.force(), drive.exact_force() << 13, bottom, drive.wheels())
 }
 
 // Whether a float is within `error` of a fixed-point number, which is in units of `1 / one`.
@@ -146,14 +180,24 @@ proof fn rounds_exactly(car: Car, grade: Grade, drive: Drive, watts: Int) {
   claim car.driving_watts(drive.meters, grade, drive.headwind, drive.seconds)
     == watts + car.electronics
 
-  (m, s) = (drive.meters, drive.seconds)
-  work = (drive.road * s * s + drive.drag * m * m) * m
+  (s, work) = (drive.seconds, drive.exact_force() * drive.meters)
   wheels_are_near(drive)
-  clear_of_error(drive.wheels(), work * 128, s * s * s, gain, (watts - 1) * watt, watts * watt)
+  clear_of_error(
+    drive.wheels(),
+    work * 128,
+    1296 * s * s * s,
+    gain,
+    (watts - 1) * watt,
+    watts * watt,
+  )
   prove (work >= 0) == (watts >= 1) by {
     prove watt * s * s * s > 0
     if watts >= 1 { mul_monotonic(0, watts - 1, watt * s * s * s) }
   }
+
+  power = exact_power(car, drive.meters, grade, drive.headwind, s)
+  prove 48 * power.watts == work * gain and 128 * 48 * power.divisor == watt * 1296 * s * s * s
+  prove power.divisor > 0 and (watts - 1) * power.divisor < power.watts < watts * power.divisor
 }
 
 proof fn clear_of_error(number: Int, top: Int, bottom: Int, gain: Int, low: Int, high: Int) {

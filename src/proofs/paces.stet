@@ -44,33 +44,59 @@ pub proof fn allowed_time(course: Course, leg: Leg, ticks: Int) {
   claim leg.meters() * 3600 <= car.max_speed * 1000 * ticks * course.race.tick
 }
 
-// At `s` seconds, its sign is that of `slope * s + level + drag / s²`.
-spec data Curve { slope: Int, level: Int, drag: Int }
+// At `s` seconds, its sign is that of `slope * s + level + drag * (flow / s)²`.
+spec data Curve { slope: Int, level: Int, drag: Int, meters: Int, headwind: Int }
 
-spec fn Curve.at(self, s: Int) -> Int { @slope * s * s * s + @level * s * s + @drag }
+spec fn Curve.flow(self, s: Int) -> Int { car.air_flow(@meters, @headwind, s) }
 
-proof fn is_convex(curve: Curve, a: Int, b: Int, c: Int) {
-  require 1 <= a < b < c, curve.drag >= 0, curve.at(b) > 0
-  claim curve.at(a) > 0 or curve.at(c) > 0
-
-  if curve.at(a) <= 0 and curve.at(c) <= 0 {
-    chord(curve, a, b)
-    chord(curve, b, c)
-    mul_monotonic(curve.drag * (a + b) + 1, curve.slope * a * a * b * b, c * c)
-    mul_monotonic(curve.slope * b * b * c * c, curve.drag * (b + c), a * a)
-    prove (b + c) * a * a <= (a + b) * c * c
-  }
+spec fn Curve.at(self, s: Int) -> Int {
+  @slope * s * s * s + @level * s * s + @drag * @flow(s) * @flow(s)
 }
 
-// If the curve changes sign between two times, that says which way it slopes there.
-proof fn chord(curve: Curve, a: Int, b: Int) {
-  require 1 <= a < b
+// It has the sign of the curve's slope.
+spec fn Curve.rise(self, s: Int) -> Int { @slope * s * s * s - 72 * @drag * @meters * @flow(s) }
 
-  spec rise = curve.slope * a * a * b * b - curve.drag * (a + b)
-  claim if curve.at(a) <= 0 < curve.at(b) { rise > 0 }
-  claim if curve.at(b) <= 0 < curve.at(a) { rise < 0 }
+proof fn is_convex(curve: Curve, a: Int, b: Int, c: Int) {
+  require 1 <= a < b < c, curve.drag >= 0, curve.meters >= 0, curve.at(b) > 0
+  claim curve.at(a) > 0 or curve.at(c) > 0
 
-  prove curve.at(b) * a * a - curve.at(a) * b * b == rise * (b - a)
+  uphill = if curve.rise(b) >= 0 { c } else { a }
+  above_tangent(curve, b, uphill)
+  stays_positive(curve.at(uphill), curve.at(b), curve.rise(b), b, uphill)
+}
+
+proof fn stays_positive(there: Int, here: Int, rise: Int, b: Int, s: Int) {
+  require 1 <= b, 1 <= s, here > 0, if rise >= 0 { s >= b } else { s <= b }
+  require there * b * b * b >= s * s * (here * b + rise * (s - b))
+  claim there > 0
+
+  prove rise * (s - b) >= 0
+  prove here * b + rise * (s - b) > 0
+  prove s * s * (here * b + rise * (s - b)) > 0
+}
+
+// At `s`, the curve is on or above its tangent at `b`.
+proof fn above_tangent(curve: Curve, b: Int, s: Int) {
+  require 1 <= b, 1 <= s, curve.drag >= 0, curve.meters >= 0
+  claim curve.at(s) * b * b * b >= s * s * (curve.at(b) * b + curve.rise(b) * (s - b))
+
+  (here, there, m) = (curve.flow(b), curve.flow(s), 36 * curve.meters)
+  if here > 0 { mul_monotonic(m + curve.headwind * s, there, b) }
+  flow_above_tangent(here, there, m, b, s)
+  mul_monotonic(s * s * here * (here * b - 2 * m * (s - b)), there * there * b * b * b, curve.drag)
+}
+
+// The same for the square of the air speed, which is `here / b` and `there / s`.
+proof fn flow_above_tangent(here: Int, there: Int, m: Int, b: Int, s: Int) {
+  require 1 <= b, 1 <= s, m >= 0, here >= 0
+  require here == 0 or there * b >= here * s - m * (s - b)
+  claim there * there * b * b * b >= s * s * here * (here * b - 2 * m * (s - b))
+
+  mul_nonnegative((there * b - here * s) * (there * b - here * s), b)
+  mul_nonnegative((s - b) * (s - b), here * m * s)
+  if here > 0 {
+    mul_monotonic(here * s - m * (s - b), there * b, here * s * b)
+  }
 }
 
 // How far the cost is above `limit` before it's rounded, if the motor or the brakes were always in
@@ -82,7 +108,7 @@ spec fn curve_of(
   limit: Int,
   is_motoring: Bool,
 ) -> Curve {
-  claim result.drag >= 0
+  claim result.drag >= 0 and result.meters >= 0
 
   (gain, loss) = if is_motoring {
     (1000, vehicle.motor_efficiency)
@@ -90,11 +116,14 @@ spec fn curve_of(
     (vehicle.regen_efficiency, 1000)
   }
 
-  road = vehicle.mass * 981 * (vehicle.rolling_resistance + 10 * segment.grade) * segment.meters
+  road =
+    27 * vehicle.mass * 981 * (vehicle.rolling_resistance + 10 * segment.grade) * segment.meters
   Curve {
-    slope: 10_000_000 * loss * (vehicle.electronics + price),
-    level: gain * road - 10_000_000 * loss * limit,
-    drag: gain * 6000 * vehicle.drag_area * segment.meters * segment.meters * segment.meters,
+    slope: 270_000_000 * loss * (vehicle.electronics + price),
+    level: gain * road - 270_000_000 * loss * limit,
+    drag: gain * 125 * vehicle.drag_area * segment.meters,
+    meters: segment.meters,
+    headwind: segment.headwind,
   }
 }
 
@@ -117,15 +146,16 @@ proof fn cost_on_curve(
 
   watts =
     vehicle.driving_watts(segment.meters, segment.grade, segment.headwind, s) - vehicle.electronics
-  road = vehicle.mass * 981 * (vehicle.rolling_resistance + 10 * segment.grade) * s * s
-  wheels = (road + 6000 * vehicle.drag_area * segment.meters * segment.meters) * segment.meters
+  road = 27 * vehicle.mass * 981 * (vehicle.rolling_resistance + 10 * segment.grade) * s * s
+  flow = car.air_flow(segment.meters, segment.headwind, s)
+  wheels = (road + 125 * vehicle.drag_area * flow * flow) * segment.meters
   (gain, loss) = if is_motoring {
     (1000, vehicle.motor_efficiency)
   } else {
     (vehicle.regen_efficiency, 1000)
   }
 
-  unit = 10_000_000 * s * s
+  unit = 270_000_000 * s * s
   prove height == wheels * gain - watts * unit * s * loss + unit * loss * (cost - limit)
   prove unit * loss > 0
   rounds_up(wheels, unit * s, watts, vehicle.motor_efficiency, vehicle.regen_efficiency)
