@@ -513,6 +513,7 @@ inline fn Layer.arrive(self, course: Course, pace: Pace, tick: Size, edit near: 
 }
 
 // Lowers the limit and the last tick, to leave out what can't lead to this cell of a later layer.
+// Both have to be as the table had them, or less is left out.
 pub fn Layer.toward(take self, course: Course, later: Layer, tick: Size) -> Layer {
   var layer = self
   layer.last_tick -= later.last_tick - tick

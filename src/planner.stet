@@ -260,6 +260,9 @@ fn walk_back(course: Course, take saved: List<Layer>, take last: Layer, finish: 
       route.charges[before.legs_done] = u32(after.charge(course, tick))
       tick = departure
     }
+
+    // The span before this one needs the limit and the last tick as the table had them.
+    layers[0] = start
   }
 
   route
