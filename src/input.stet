@@ -124,7 +124,7 @@ pub fn words_of(line: Str) -> List<Str> { line.trim_prefix("\u{feff}").cut('#').
 
 // Reads the line that begins at `at`, and returns where the next one begins.
 inline fn Draft.add_line(edit self, text: Str, at: Size) -> Size {
-  var road = Cursor { text, at }, sun = Cursor { text, at }
+  var road = Cursor { text, at }, sun = Cursor { text, at }, heading = Cursor { text, at }
   if road.road_line() is some(segment) {
     @legs.push(:drive(segment))
     return road.at
@@ -133,6 +133,11 @@ inline fn Draft.add_line(edit self, text: Str, at: Size) -> Size {
   if sun.sun_line() is some(line) {
     @add_sunshine(line)
     return sun.at
+  }
+
+  if heading.heading_line() is some(degrees) {
+    @add_heading(degrees)
+    return heading.at
   }
 
   (line, rest) = cut_line(text[at..])
@@ -344,6 +349,7 @@ fn Draft.finish(edit self) -> Race {
   headings = if has_wind { @headings() } else { List<Degrees>() }
   @drop_behind(position)
   if has_wind {
+    // allow(slow-guard): The order is checked once for the whole race.
     winds = Winds { zones: @zones.take() }
     winds.apply(edit @legs, position, headings.last_items(@legs.size), @cautions)
   }

@@ -263,3 +263,10 @@ test "a line means the same with the shortcut as without it" (seed: u64) {
       == read_by((edit draft) => draft.add(words_of(cut_line(line).0)))
   }
 }
+
+test "so does a heading" {
+  word = each(numbers + odd_words + ["360", "361", "-1"])
+  line = "heading{each(" ", "  ", "\t", "")}{word}{each("\n", "\r\n", " \n", "\r1\n")}"
+  expect read_by((edit draft) => { _ = draft.add_line(line, 0) })
+    == read_by((edit draft) => draft.add(words_of(cut_line(line).0)))
+}

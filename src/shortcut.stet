@@ -1,9 +1,10 @@
-// Quickly reads the two kinds of line that a long race has thousands of, when they hold nothing but
-// plainly written numbers. It returns none for any other line, which the input module then reads or
-// refuses. So it has to accept nothing that the input module wouldn't.
+// Quickly reads the three kinds of line that a long race has thousands of, when they hold nothing
+// but plainly written numbers. It returns none for any other line, which the input module then
+// reads or refuses. So it has to accept nothing that the input module wouldn't.
 import ./calendar { Time }
 import ./car { Grade, Irradiance, Meters, Speed }
 import ./race { Segment }
+import ./wind { Degrees }
 
 pub data Sunshine { from: u32, to: u32, irradiance: u16 }
 
@@ -30,6 +31,13 @@ pub inline fn Cursor.sun_line(edit self) -> Sunshine? {
   to = try @time()
   irradiance = try Irradiance.of(try @number(0))
   if @skip_line_end() { Sunshine(from, to, irradiance) } else { none }
+}
+
+pub inline fn Cursor.heading_line(edit self) -> Degrees? {
+  if not @text[@at..].starts_with("heading") { return none }
+  @at += 7
+  degrees = try Degrees.of(try @number(0))
+  if @skip_line_end() { degrees } else { none }
 }
 
 inline fn Cursor.skip(edit self, byte: u8) -> Bool {
