@@ -1,5 +1,7 @@
 import random
-import ./race { Segment }
+import ./planner
+import ./race { Race, Segment }
+import ./samples
 
 fn felt(speed: WindSpeed, direction: Degrees, heading: Degrees) -> (Int, Int) {
   exposure = Zone { from: 0, to: 1, speed, direction }.exposure(heading)
@@ -92,4 +94,50 @@ test "each segment takes the worst of its meters" (seed: u64) {
   }
 
   expect legs == expected
+}
+
+// The plan only knows each segment's worst wind. This drives it through the forecast itself, with
+// the wind of the meter that the car is on in each second.
+test "following a plan in the forecast's wind keeps to the reserve and to every limit" (seed: u64) {
+  var rng = random.new(seed)
+  (road, winds, heading) =
+    (samples.random_race(seed, 4, 30), random_winds(edit rng), rng.below(361))
+  caution = Caution { above: rng.below(600), limit: rng.between(15, 60) }
+  var legs = copy road.legs
+  winds.apply(edit legs, 0, List.filled(legs.size, Degrees(heading)), [caution])
+  rows = planner.plan(Race { ..road, legs, has_wind: true }) catch _ { return }
+
+  var time: Int = road.start, charge: Int = road.charge, place = 0
+  for index, leg in road.legs {
+    seconds = rows[index].seconds
+    meters = each_meter(winds, place, leg.meters(), heading)
+    var done = 0
+    while done < seconds {
+      charge += road.forecast.at(time).0
+      if road.hours.is_open(time) {
+        charge -= match leg {
+          :stop(_) => road.car.electronics
+          :drive(segment) => {
+            headwind = meters[meters.size * done / seconds].headwind
+            road.car.driving_watts(segment.meters, segment.grade, headwind, seconds)
+          }
+        }
+
+        done += 1
+      }
+
+      (time, charge) = (time + 1, min(charge, road.capacity))
+      expect charge >= road.reserve
+    }
+
+    expect charge >= rows[index].end.charge
+    if leg is :drive(segment) {
+      for here in meters {
+        expect meters.size * 36 <= segment.limit * 10 * seconds
+        expect here.crosswind <= caution.above or meters.size * 36 <= caution.limit * 10 * seconds
+      }
+    }
+
+    place += meters.size
+  }
 }
