@@ -25,6 +25,15 @@ diff card.txt out
 expect_exit 0 "$PROGRAM" replay card.txt car.txt road.txt today.txt
 expect_text out 'The card replays exactly.'
 
+# Its windy example. The calm card doesn't last in that wind.
+expect_exit 0 "$PROGRAM" plan car.txt windy_road.txt today.txt wind.txt
+diff windy_card.txt out
+expect_exit 0 "$PROGRAM" replay windy_card.txt car.txt windy_road.txt today.txt wind.txt
+expect_exit 1 "$PROGRAM" replay card.txt car.txt windy_road.txt today.txt wind.txt
+expect_text err 'the battery falls below the reserve'
+expect_exit 0 "$PROGRAM" plan car.txt windy_road.txt today.txt
+diff card.txt out
+
 sed 's/ 640$/ 600/' today.txt > cloudier.txt
 expect_exit 1 "$PROGRAM" replay card.txt car.txt road.txt cloudier.txt
 expect_text err 'line 12: the battery falls below the reserve'
