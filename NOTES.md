@@ -1,7 +1,7 @@
 # Notes
 
 ## Open questions
-None.
+- Does the minute have to cover `min_speed 1` with a place to wait after each of 30,000 segments and no `hours`? The rules below say so, but in a strong tailwind that race takes up to 70 s on a slow machine, which breaks rule 7. Its card is still right. Mending it probably takes prices below zero, and new proofs for the bound.
 
 ## Rules that must always hold
 1. The card never tells me to drive faster than the road's limit or my crosswind limit.

@@ -40,6 +40,9 @@ The files are read in order as if they were one, so split them as you like. `#` 
 | `road KM GRADE% LIMIT [NAME]` | The next segment. Its grade is negative downhill |
 | `stop MINUTES [NAME]` | A required stop here. The plan may stay longer to charge, so `stop 0` marks a place where it may wait |
 | `sun FROM TO W/M²` | Sunshine on the panels, in order of time. Any time that no line covers is dark |
+| `heading DEGREES` | Optional. The compass direction of travel on the `road` lines after it, until the next `heading` |
+| `wind FROM_KM TO_KM KM/H DEGREES` | Optional. The wind on that stretch, and the direction that it blows **from**, in order along the road. Any road that no line covers is calm |
+| `crosswind KM/H LIMIT` | Optional. Where the crosswind is above KM/H, drive no faster than LIMIT. There may be several, in any order |
 | `hours OPEN CLOSE` | Optional. The racing hours of each day. Outside them the car parks wherever it is, switched off and charging, and the card says where |
 | `start_km KM` | Optional. Where the car is now, for planning again on a later morning. A stop exactly there is still to be served, apart from `served` |
 | `served MINUTES` | Optional. The time already served at the place where the plan starts: `start_km`, or km 0 without it |
@@ -49,8 +52,43 @@ If night fell during a stop, give its place as `start_km` the next morning, and 
 
 A segment has one speed, so segments of about 1 to 10 km work best. On a much shorter one, a tick is a large step in speed.
 
+## Wind
+example/windy_road.txt is the same road with its headings, and the rules `crosswind 20 80` and `crosswind 35 60`. This is example/wind.txt:
+
+    #    from  to   km/h  from
+    wind   0   100  10    180
+    wind 100   250  24    150
+    wind 250   330  18.5   20
+
+The card gets a `wind` column, with each segment's headwind in km/h. A tailwind is negative. From km 188 to 252 the road turns across the wind, so 130 becomes 80.
+
+    tmp/solarplan plan example/car.txt example/windy_road.txt example/today.txt example/wind.txt
+
+    leg         km  limit  km/h  seconds        time      Wh   joules   wind  note
+    start    0.000      -     -        -  1/08:00:00  2000.0  7200000      -
+    drive    6.000     60  60.0      360  1/08:06:00  1977.1  7117560    9.9  Harbor Town
+    drive   46.000    110  72.6     1982  1/08:39:02  1618.1  5825296    9.9
+    drive   58.000     90  74.2      582  1/08:48:44  1233.8  4441882    5.0  the pass
+    drive   73.000     80  80.0      675  1/08:59:59  1375.2  4950832    5.0  the descent
+    drive  128.000    110  69.3     2856  1/09:47:35  1044.3  3759669   20.8
+    stop   128.000      -     -     1800  1/10:17:35  1231.7  4434299      -  Wells control stop
+    drive  188.000    130  69.4     3111  1/11:09:26   502.3  1808615   20.8
+    drive  248.000     80  78.1     2763  1/11:55:29   338.8  1219748   -4.1
+    drive  252.000     50  50.0      288  1/12:00:17   384.4  1383908   -4.1  Salt Creek
+    drive  322.000    130  84.9     2968  1/12:49:45   300.3  1081172  -18.5
+    drive  330.000     60  60.0      480  1/12:57:45   371.7  1338452  -18.5  the finish
+    # Finish at 1/12:57:45 with 371.7 Wh.
+
+- Degrees are whole, from 0 to 360, and both ends mean north. Wind speeds are from 0 to 100, in tenths. Kilometers are as for `start_km`, and may lie behind the car or beyond the finish.
+- Each `wind` line must end after it begins, and begin no earlier than the last one ends. If there's any, every `road` line needs a `heading` somewhere before it. With none, the card has no `wind` column, and `heading` and `crosswind` change nothing.
+- The angle is the wind's direction less the heading. The headwind is the wind's speed × the angle's cosine, rounded up to a tenth, so −10.39 becomes −10.3. The crosswind is the speed × the sine, from either side. Both are exact: 40 km/h at 30° isn't above `crosswind 20`.
+- A segment takes the greatest headwind and, separately, the greatest crosswind on any part of it that's still ahead of the car. Calm parts count as 0, and a stretch that only touches its end doesn't count. So cut a long segment where the wind changes.
+- Its limit is the lowest of the road's own and those of the `crosswind` lines that apply. The card lists that limit, the minimum speed gives way to it, and `replay` enforces it.
+- Wind varies only with place, so give the forecast for when you expect to be there. It does nothing at a stop, or while the car is parked.
+- `replay` needs the same lines, and checks the `wind` column too.
+
 ## How it plans
-At speed v the wheels need `(mass × 9.81 × (Crr + grade) + ½ × 1.2 × CdA × v²) × v` watts. Each second, the battery gains the sun's watts and loses the car's, both rounded to whole watts against the car, and what doesn't fit is lost. Changing speed is free, and there's no wind.
+At speed v the wheels need `(mass × 9.81 × (Crr + grade) + ½ × 1.2 × CdA × a²) × v` watts. The air speed a is v plus the headwind, or 0 if that's negative, so a tailwind never pushes the car. Each second, the battery gains the sun's watts and loses the car's, both rounded to whole watts against the car, and what doesn't fit is lost. Changing speed is free.
 
 For each leg in turn, it finds the most charge obtainable at each tick at which the leg could end, 64 ticks at a time in vector lanes. Where a leg can take many different times, most are ruled out a group at a time (src/arrivals.stet). At a stop, the best way to have waited is a running minimum (src/stays.stet). Threads share out the ticks of a large layer. Only about √n of the n layers are saved, with those where the price below changes, and the walk back from the finish works out what it needs of the others again.
 
@@ -89,6 +127,14 @@ The guess is poor where the car would rather wait than keep to its minimum speed
 
 Those are the worst that were found, and not limits. They're from a processor with AVX-512, and vary by about 15% from run to run, so the last has little to spare. One thread takes up to four times as long as four. A longer `tick` is much quicker.
 
+Wind takes about as long. In fair weather, 15,000 segments take 25 to 70 ms. Of 315 races that were drawn in bad weather and wind (test/add_wind.awk), the worst took 6 s with `hours` and a deadline within eight days, and 14 s otherwise. These were built to be slow, and are driven through the night. They were timed on a machine that's about 1.4 times slower than the one above.
+
+| Race | Time | Memory |
+|-|-|-|
+| 30,000 segments, in a headwind of 55 km/h that makes it last 15 days | 40 to 50 s | 0.7 GB |
+| A place to wait after each of 30,000 segments, with `min_speed 1`, in calm air or a headwind | **53 to 58 s** | 0.5 GB |
+| The same in a tailwind of 15 to 100 km/h | **63 to 69 s, which misses the minute** | 0.5 GB |
+
 The time grows with the number of segments, and with how many days the plan takes. NOTES.md says which races have the minute. A larger one still gets the right answer, but may get it late. One with 15,000 segments, 600 places to wait and 7% of the usual sun on every day finishes after ten weeks, and **takes about 70 s** and 1.5 GB.
 
 ## What's proved, and what isn't
@@ -98,7 +144,8 @@ A plan is *sound* if each leg lasts a whole number of ticks, each segment is wit
 - **No sound plan finishes sooner than the planner's,** or as soon with more charge. **It only says that there's no plan if there's no sound one.** That's a claim on the real `plan`, with its vectors, threads, float watts and wrapping arithmetic, and all that it leaves out, whatever prices it guesses.
 - The replay accepts every sound plan and no other, and gives its levels. The sunshine at a time is that of the forecast's spell for it, the racing seconds are those within the hours, and the watts for driving are the formula above, rounded up.
 - If the `replay` command accepts a card, its seconds make a sound plan, and each number in its `joules` column is that plan's level. Splitting the card into lines and words is only tested.
-- The printed card has a line for the start and for each leg, in order, with that leg's numbers in their columns. The speed that's listed for a lawful leg is within its limit. The heading, the notes, the last line, and passing the text to standard output are only tested.
+- The printed card has a line for the start and for each leg, in order, with that leg's numbers in their columns. The `wind` column is among them just when the race has wind. The speed that's listed for a lawful leg is within its limit. The heading, the notes, the last line, and passing the text to standard output are only tested.
+- Each segment gets the greatest headwind of any of its meters, and the lowest of the road's limit and those of the `crosswind` lines that apply on any of its meters. Nothing else about the road changes. At the same speed, a lesser headwind never takes more watts. Reading the three lines, and working out one wind's two parts from its angle, are only tested.
 - `served` only shortens the stops that come before the first segment ahead, in their order. It takes off all that was served, or all that they require if that's less, and never more. Reading the line, and finding the place from `start_km`, are only tested.
 
 The proof of the first point shows that the table never has less charge than a real plan does, except where it has left that plan out as too late. A plan that waits after the last sun is first replaced by one that doesn't, and is no worse (src/proofs/haste.stet). To follow it, start with `plan` in src/planner.stet, and then read `Layer.covers` and src/run.stet. The lemmas are in src/proofs/, and `stet doc FILE --code` prints a file without its proofs.
@@ -108,6 +155,7 @@ The proof of the first point shows that the table never has less charge than a r
 **Only tested:**
 - That it never does panic, and always ends. Each cell that's kept in a small race is compared with a model that goes a second at a time.
 - Which card it prints when several have the same finish and charge. Random races of up to 140 legs are compared with a plain version that fills the whole table. The cards of 28 races of 3,000 km are compared with checksums of those that the whole table gave, and the answers to over 60 more, in bad weather, with those of earlier planners.
-- That the card is the same on any number of threads. test/threads.sh compares six races in bad weather, and counts the threads to see that they were used. test/many_waits.sh compares three with a place to wait after every segment.
-- Time and memory. The races of 3,000 km in test/ each have a minute, six overcast weeks have 20 s, and test/memory.sh gives seven races 16 MB, or about twice what they take. test/distant_deadline.sh checks that a deadline long after the forecast takes little more memory than a near one. `slow/night_races.sh tmp/solarplan` holds four races that are driven through the night to a minute and a gigabyte. The other scripts in slow/ give a minute each to 30 races with segments of 250 km or more (long_segments.sh), six with a place to wait after every segment (many_waits.sh), and 60 with 30,000 segments, half of them with those places (drawn_waits.sh). The scripts in slow/ aren't part of `stet test`.
+- That the headwind and crosswind are rounded exactly, which is tried for every speed at every angle. And that a plan keeps above the reserve where the wind varies within a segment: small races are followed a second at a time, in the wind of each meter.
+- That the card is the same on any number of threads. test/threads.sh compares six races in bad weather, and counts the threads to see that they were used. test/many_waits.sh compares three with a place to wait after every segment, and test/wind.sh 18 in wind.
+- Time and memory. The races of 3,000 km in test/ each have a minute, six overcast weeks have 20 s, and test/memory.sh gives seven races 16 MB, or about twice what they take. test/distant_deadline.sh checks that a deadline long after the forecast takes little more memory than a near one. `slow/night_races.sh tmp/solarplan` holds four races that are driven through the night to a minute and a gigabyte. The other scripts in slow/ give a minute each to 30 races with segments of 250 km or more (long_segments.sh), six with a place to wait after every segment (many_waits.sh), four in a steady wind (windy_races.sh), and 60 with 30,000 segments, half of them with those places (drawn_waits.sh). The scripts in slow/ aren't part of `stet test`.
 - Reading the input, which includes turning W/m² into the panels' watts and dropping the road before `start_km`, and which of the two reasons is given for "no plan".
