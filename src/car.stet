@@ -64,11 +64,6 @@ pub fn Car.driving_watts(
   divisor = 270_000_000_000 * time * time * time
   prove 3 * meters <= 250 * seconds and 0 <= flow <= 4000 * time
   prove flow * flow <= 16_000_000 * time * time
-  prove -6_750_000_000_000 * time * time <= road_force <= 8_100_000_000_000 * time * time
-  prove 0 <= air_force <= 10_000_000_000_000 * time * time
-  prove -6_750_000_000_000 * time * time * distance
-    <= work
-    <= 18_100_000_000_000 * time * time * distance
   prove -2100 * divisor <= work <= 5600 * divisor
   if work >= 0 {
     with_losses = 270_000 * time * time * time * i128(@motor_efficiency)
@@ -81,7 +76,6 @@ pub fn Car.driving_watts(
     prove 0 <= rest < divisor <= 270_000_000_000 * i128(1 << 39) * (1 << 39)
     prove 0 <= kilowatts <= 2100 and rest * @regen_efficiency < 1000 * divisor
     proof quotient_bound(rest * @regen_efficiency, divisor, 1000)
-    prove 0 <= kilowatts * @regen_efficiency <= 2_100_000
     @electronics - kilowatts * @regen_efficiency - Int(rest * i128(@regen_efficiency) / divisor)
   }
 }
@@ -121,10 +115,8 @@ pub proof fn kinder_wind_never_hurts(
   claim car.driving_watts(meters, grade, kind, seconds)
     <= car.driving_watts(meters, grade, harsh, seconds)
 
-  mul_monotonic(kind, harsh, seconds)
   (low, high) = (air_flow(meters, kind, seconds), air_flow(meters, harsh, seconds))
   prove low * low <= high * high
-  mul_monotonic(low * low, high * high, car.drag_area * meters)
   (less, more) = (
     exact_power(car, meters, grade, kind, seconds),
     exact_power(car, meters, grade, harsh, seconds),

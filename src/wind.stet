@@ -66,7 +66,6 @@ fn Winds.worst(self, from: Size, to: Size, heading: Degrees) -> Exposure {
   var worst = Exposure { headwind: -max_wind, crosswind: 0 }
   var at = from, next = @zones.partition_point(zone => zone.to <= from)
   while at < to {
-    invariant from <= at and next <= @zones.size
     invariant at >= to
       or ((every done in 0..next { @zones[done].to <= at })
         and (next == @zones.size or at < @zones[next].to))
@@ -151,6 +150,7 @@ pub fn Winds.apply(self, edit legs: [Leg], start: Size, headings: [Degrees], cau
 
   var at = start
   for index, edit leg in legs {
+    // Each leg so far has had the wind of its own place on the road.
     invariant at == place_of(road, start, index)
     invariant every done in 0..index {
       @turns_into(road[done], legs[done], place_of(road, start, done), headings[done], cautions)

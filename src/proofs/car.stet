@@ -54,26 +54,12 @@ proof fn small_product(a: Int, b: Int, most_a: Int, most_b: Int) {
   claim -most_a * most_b <= a * b <= most_a * most_b
 }
 
-proof fn air_is_near(drive: Drive) {
-  claim is_near(drive.air_speed(), drive.flow() << 46, 36 * drive.seconds, 2)
-
-  s = drive.seconds
-  wind = (drive.headwind << 46).floor_div(36)
-  prove is_near(drive.speed(), drive.meters << 46, s, 1)
-  small_product(36 * wind - (drive.headwind << 46), s, 36, s)
-  prove is_near(drive.speed() + wind, (36 * drive.meters + drive.headwind * s) << 46, 36 * s, 2)
-  prove if drive.speed() + wind <= 0 { (drive.speed() + wind) * s <= 0 }
-  prove if drive.speed() + wind >= 0 { (drive.speed() + wind) * s >= 0 }
-}
-
 proof fn square_is_near(a: Int, top: Int, bottom: Int, square: Int) {
   require is_near(a, top << 46, bottom, 2), 0 <= a <= 112 << 46
   require square == (a * a).floor_div(1 << 53)
   claim is_near(square, (top * top) << 39, bottom * bottom, 5)
 
   off = a * bottom - (top << 46)
-  mul_monotonic(a, 112 << 46, bottom)
-  mul_nonnegative(a, bottom)
   small_product(a * bottom + (top << 46), off, (225 << 46) * bottom, 2 * bottom)
   small_product((square << 53) - a * a, bottom * bottom, 1 << 53, bottom * bottom)
 }
@@ -86,7 +72,6 @@ proof fn near_product(drive: Drive, a: Int, top: Int, bottom: Int, product: Int)
 
   (b, s) = (drive.speed(), drive.seconds)
   (a_off, b_off) = (a * bottom - top, b * s - (drive.meters << 46))
-  small_product(a_off, drive.meters << 46, 4 * bottom, (84 << 46) * s)
   small_product(a * bottom, b_off, (680_000_000_000 << 13) * bottom, s)
   small_product((product << 52) - a * b, bottom * s, 1 << 52, bottom * s)
 }
@@ -101,9 +86,7 @@ proof fn wheels_are_near(drive: Drive) {
   claim is_near(drive.wheels(), drive.exact_force() * drive.meters * 128, 1296 * s * s * s, 8)
 
   (flow, bottom) = (drive.flow(), 1296 * s * s)
-  air_is_near(drive)
   square_is_near(drive.air_speed(), flow, 36 * s, drive.square())
-  prove is_near(drive.square(), (flow * flow) << 39, bottom, 5)
   small_product(drive.drag, drive.square() * bottom - ((flow * flow) << 39), 30_000_000, 5 * bottom)
   rounding = ((drive.force() - (drive.road << 13)) << 26) - drive.drag * drive.square()
   small_product(rounding, bottom, 1 << 26, bottom)
@@ -190,14 +173,10 @@ proof fn rounds_exactly(car: Car, grade: Grade, drive: Drive, watts: Int) {
     (watts - 1) * watt,
     watts * watt,
   )
-  prove (work >= 0) == (watts >= 1) by {
-    prove watt * s * s * s > 0
-    if watts >= 1 { mul_monotonic(0, watts - 1, watt * s * s * s) }
-  }
+  prove (work >= 0) == (watts >= 1) by { prove watt * s * s * s > 0 }
 
   power = exact_power(car, drive.meters, grade, drive.headwind, s)
   prove 48 * power.watts == work * gain and 128 * 48 * power.divisor == watt * 1296 * s * s * s
-  prove power.divisor > 0 and (watts - 1) * power.divisor < power.watts < watts * power.divisor
 }
 
 proof fn clear_of_error(number: Int, top: Int, bottom: Int, gain: Int, low: Int, high: Int) {

@@ -69,10 +69,6 @@ proof fn stays_positive(there: Int, here: Int, rise: Int, b: Int, s: Int) {
   require 1 <= b, 1 <= s, here > 0, if rise >= 0 { s >= b } else { s <= b }
   require there * b * b * b >= s * s * (here * b + rise * (s - b))
   claim there > 0
-
-  prove rise * (s - b) >= 0
-  prove here * b + rise * (s - b) > 0
-  prove s * s * (here * b + rise * (s - b)) > 0
 }
 
 // At `s`, the curve is on or above its tangent at `b`.
@@ -83,7 +79,6 @@ proof fn above_tangent(curve: Curve, b: Int, s: Int) {
   (here, there, m) = (curve.flow(b), curve.flow(s), 36 * curve.meters)
   if here > 0 { mul_monotonic(m + curve.headwind * s, there, b) }
   flow_above_tangent(here, there, m, b, s)
-  mul_monotonic(s * s * here * (here * b - 2 * m * (s - b)), there * there * b * b * b, curve.drag)
 }
 
 // The same for the square of the air speed, which is `here / b` and `there / s`.
@@ -94,9 +89,6 @@ proof fn flow_above_tangent(here: Int, there: Int, m: Int, b: Int, s: Int) {
 
   mul_nonnegative((there * b - here * s) * (there * b - here * s), b)
   mul_nonnegative((s - b) * (s - b), here * m * s)
-  if here > 0 {
-    mul_monotonic(here * s - m * (s - b), there * b, here * s * b)
-  }
 }
 
 // How far the cost is above `limit` before it's rounded, if the motor or the brakes were always in
