@@ -125,7 +125,7 @@ The guess is poor where the car would rather wait than keep to its minimum speed
 | The same, with 30,000 segments | 35 s | 1.7 GB |
 | Any of those with `min_speed 1` | **55 s** | 1.7 GB |
 
-Those are the worst that were found, and not limits. They're from a processor with AVX-512, and vary by about 15% from run to run, so the last has little to spare. One thread takes up to four times as long as four. A longer `tick` is much quicker.
+Those are the worst that were found, and not limits. They're from a processor with AVX-512, and vary by about 15% from run to run, so the last has little to spare. The walk back has got quicker since, which takes up to a quarter off the slow ones. One thread takes up to four times as long as four. A longer `tick` is much quicker.
 
 Wind takes about as long. In fair weather, 15,000 segments take 25 to 70 ms. Of 315 races that were drawn in bad weather and wind (test/add_wind.awk), the worst took 6 s with `hours` and a deadline within eight days, and 14 s otherwise. These were built to be slow, and are driven through the night. They were timed on a machine that's about 1.4 times slower than the one above.
 

@@ -52,8 +52,8 @@ pub fn Car.driving_watts(
     < power.watts
     <= (result - @electronics) * power.divisor
 
-  // The forces are in 27ths of 0.0000001 N, and are multiplied by the time squared. That's the
-  // largest unit in which the drag is whole, as the air's flow is in 36ths of a meter.
+  // The forces are in 27ths of 0.0000001 N, and are multiplied by the time squared. That keeps
+  // the drag whole, with the air's flow in 36ths of a meter.
   (distance, time) = (i128(meters), i128(seconds))
   flow = i128(max(36 * meters + headwind * seconds, 0))
   road_force = i128(27 * @mass * gravity * (@rolling_resistance + 10 * grade)) * time * time
