@@ -1,16 +1,16 @@
 # Notes
 
 ## Open questions
-- Does the minute have to cover `min_speed 1` with a place to wait after each of 30,000 segments and no `hours`? The rules below say so, but in a strong tailwind that race takes up to 70 s on a slow machine, which breaks rule 7. Its card is still right. Mending it probably takes prices below zero, and new proofs for the bound.
+- Should a `roadworks` line ever raise a limit? The ticket for roadworks says that a segment "takes LIMIT as its speed limit", which would turn a town's 50 into 60 under "60 from km 1412 to 1431", and likewise a crosswind limit. That breaks rule 1, so there the lower limit stays.
 
 ## Rules that must always hold
-1. The card never tells me to drive faster than the road's limit or my crosswind limit.
+1. The card never tells me to drive faster than the road's limit, my crosswind limit or the limit of any roadworks that I drive through.
 2. If I follow the card, the battery is never below the reserve, not even for a second in the middle of a segment. The card never counts on kinder wind than my forecast gives, on any part of the road.
 3. The card never skips a required stop or cuts one short. The time that I've already served and the time on the card together cover every required stop in full.
-4. In any wind, no plan on my grid finishes sooner, and I'm only told that there's no plan if there is none.
-5. I get the same card on any number of threads. Without `served` or `wind`, it's the same one as before the planner was made faster.
+4. In any wind and with any roadworks, no plan on my grid finishes sooner, and I'm only told that there's no plan if there is none.
+5. I get the same card on any number of threads. Without `served`, `wind` or `roadworks`, it's the same one as before the planner was made faster.
 6. Replaying the card gives every listed battery level, to the joule.
-7. In any weather and any wind, I have my plan, or am told that there is none, within a minute. It fits in a laptop's memory.
+7. In any weather and any wind, I have my plan, or am told that there is none, within a minute, for a race of the size that's given below. It fits in a laptop's memory.
 
 ## Other rules
 - Changing speed is free. The car holds one speed over a segment.
@@ -21,7 +21,9 @@
 - The KM/H of a `crosswind` line is a wind speed, from 0 to 100 in tenths. Two lines may give the same one, and then the lower limit holds.
 - Any `wind` line gives the card its `wind` column and makes `heading` required, even if its speed is 0 or it's nowhere on the road ahead. A `road` line behind `start_km` needs a heading too, and a `stop` doesn't.
 - With no `wind` line, `heading` and `crosswind` change nothing, but one that's malformed or out of range is still refused.
-- The minute covers about 3,000 km in segments of 0.1 km or more, finished within a few weeks, on four cores, with or without `hours`. With a place to wait after every segment, it need only cover a forecast of eight days. A larger race still gets the right answer, but may get it late.
+- A segment's limit is the lowest of its own, its crosswind limit and those of the `roadworks` stretches that reach any part of it that's still ahead. Touching its end doesn't count.
+- `roadworks` lines have to be in order across all of the files, even those that lie behind the car or beyond the finish. They may overlap `wind` lines.
+- The minute covers about 3,000 km in segments of 0.1 km or more, finished within a few weeks, on four cores, with or without `hours`. With a place to wait after every segment, it need only cover a forecast of eight days, and if there are no `hours` either, about 15,000 segments at a minimum speed of 5 km/h or more. A larger race still gets the right answer, but may get it late.
 - A week's race with overcast days takes a few seconds at most, whatever the battery and its starting charge, if it has `hours` and no more than a few dozen stops. Any other has the minute.
 - Of the plans that finish earliest, the card is one with the most charge left. The same input always gives the same card.
 - What remains of a stop after `served` is rounded up to whole ticks, and the night doesn't count toward it.
