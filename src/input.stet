@@ -2,6 +2,7 @@
 import ./calendar { Hours, Time }
 import ./car { Car }
 import ./race { Forecast, Leg, Name, Race, Segment, Spell }
+import ./roadworks { Roadworks, Site }
 import ./shortcut { Cursor, Sunshine }
 import ./wind { Caution, Degrees, Winds, Zone }
 
@@ -37,6 +38,7 @@ table Quantity       | places: Int | low: Int | high: Int                       
   wind_speed         | 1           | 0        | car.max_wind                         | " km/h"
   wind_direction     | 0           | 0        | 360                                  | "°"
   crosswind          | 1           | 0        | car.max_wind                         | " km/h"
+  roadworks_km       | 3           | 0        | max_position                         | " km"
 }
 
 const joules_per_unit = 360         // a tenth of a Wh
@@ -79,6 +81,7 @@ type Draft {
   turns: List<Turn> = [],
   zones: List<Zone> = [],
   cautions: List<Caution> = [],
+  sites: List<Site> = [],
 }
 
 // The files are read in order, as if they were one.
@@ -169,6 +172,7 @@ fn Draft.add(edit self, words: [Str]) {
       above: Quantity.crosswind.read(above),
       limit: Quantity.limit.read(limit),
     })
+    ["roadworks", from, to, limit] => @add_roadworks(from, to, limit)
     ["start", time] => set_once("start", edit @start, read_time(time))
     ["deadline", time] => set_once("deadline", edit @deadline, read_time(time))
     ["hours", open, close] => set_once("hours", edit @hours, read_hours(open, close))
@@ -178,6 +182,7 @@ fn Draft.add(edit self, words: [Str]) {
     ["heading", ..] => fail Error { message: "expected: heading DEGREES" }
     ["wind", ..] => fail Error { message: "expected: wind FROM_KM TO_KM KM/H DEGREES" }
     ["crosswind", ..] => fail Error { message: "expected: crosswind KM/H LIMIT" }
+    ["roadworks", ..] => fail Error { message: "expected: roadworks FROM_KM TO_KM LIMIT" }
     ["start" | "deadline", ..] => fail Error { message: "expected: {words[0]} TIME" }
     ["hours", ..] => fail Error { message: "expected: hours OPEN CLOSE" }
     [name, ..] => @add_setting(name, words[1..])
@@ -224,6 +229,19 @@ fn Draft.add_wind(edit self, from_km: Str, to_km: Str, speed: Str, direction: St
     speed: Quantity.wind_speed.read(speed),
     direction: Quantity.wind_direction.read(direction),
   })
+}
+
+fn Draft.add_roadworks(edit self, from_km: Str, to_km: Str, limit: Str) {
+  (from, to) = (Quantity.roadworks_km.read(from_km), Quantity.roadworks_km.read(to_km))
+  if to <= from {
+    fail Error { message: "the roadworks must end after they begin" }
+  }
+
+  if @sites.last() is some(last) and from < last.to {
+    fail Error { message: "the roadworks begin before the last roadworks line ends" }
+  }
+
+  @sites.push(Site { from, to, limit: Quantity.limit.read(limit) })
 }
 
 fn set_once<T>(name: Str, edit slot: T?, take value: T) {
@@ -352,6 +370,12 @@ fn Draft.finish(edit self) -> Race {
     // allow(slow-guard): The order is checked once for the whole race.
     winds = Winds { zones: @zones.take() }
     winds.apply(edit @legs, position, headings.last_items(@legs.size), @cautions)
+  }
+
+  if not @sites.is_empty() {
+    // allow(slow-guard): The order is checked once for the whole race.
+    works = Roadworks { sites: @sites.take() }
+    works.apply(edit @legs, position)
   }
 
   served = (@settings.get(:served) else 0) * seconds_per_unit

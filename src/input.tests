@@ -153,6 +153,69 @@ test "with no wind line, heading and crosswind change nothing" {
   expect read(text.replace("road 0.8", "crosswind 0 1\nheading 90\nroad 0.8")) == read(text)
 }
 
+const town = "road 1 0 90; stop 1; road 1 0 50; road 1 0 110"
+
+fn town_limits(lines: Str) -> List<Int> { limits("{town}; {lines}") }
+
+test town_limits {
+  "roadworks 1 2 30"                   => [90, 30, 110]
+  "roadworks 0.999 2.001 30"           => [30, 30, 30]
+  "roadworks 2.5 2.501 30"             => [90, 50, 30]
+  "roadworks 3 1000000 30"             => [90, 50, 110]
+  "roadworks 0 0.2 70; roadworks 0.2 0.4 40; roadworks 0.9 3 45" => [40, 45, 45]
+  "roadworks 0 0.5 30; start_km 0.499" => [30, 50, 110]
+  "roadworks 0 0.5 30; start_km 0.5"   => [90, 50, 110]
+  "roadworks 2 2.001 30; start_km 1.7" => [50, 30]
+}
+
+test "roadworks never raise the road's own limit, or a crosswind limit" {
+  expect town_limits("roadworks 0 3 60") == [60, 50, 60]
+  expect town_limits("roadworks 0 3 300") == [90, 50, 110]
+  expect limits("{bends}; wind 0 9 40 30; crosswind 20 70; roadworks 0 9 80") == [80, 80, 70]
+}
+
+test "roadworks give the same race as editing the limits by hand" (seed: u64) {
+  var rng = random.new(seed)
+
+  // Everything is a few meters long, so that the ends often meet.
+  var works = "", signs = List<Int>()  // the limit on each meter
+  for _ in 0..rng.below(12) {
+    signs.grow_by(rng.below(2) * rng.below(12), car.max_speed)
+    (from, limit) = (signs.size, rng.between(1, 150))
+    signs.grow_by(rng.between(1, 9), limit)
+    works.add("roadworks {kilometers(from)} {kilometers(signs.size)} {limit}\n")
+  }
+
+  start = rng.below(10)
+  var road = "", by_hand = "", at = 0
+  for _ in 0..10 {
+    (meters, limit) = (rng.between(1, 8), rng.between(60, 130))
+    var lowest = limit
+    for meter, sign in signs {
+      if meter >= start and at <= meter < at + meters { lowest = min(lowest, sign) }
+    }
+
+    stop = if rng.chance(0.2) { "stop 1 Control\n" } else { "" }
+    road.add("road {kilometers(meters)} 1.5 {limit} a name\n{stop}")
+    by_hand.add("road {kilometers(meters)} 1.5 {lowest} a name\n{stop}")
+    at += meters
+  }
+
+  today = """
+    {car_text}
+    start 8:00
+    deadline 9:00
+    charge 50
+    min_speed 30
+    sun 8:00 9:00 500
+    start_km {kilometers(start)}
+    {each("", "heading 0\nwind 0.01 0.03 30 60\ncrosswind 20 70")}
+    """
+  expect read("{today}\n{works}{road}") == read("{today}\n{by_hand}")
+}
+
+fn kilometers(meters: Int) -> Text { "{meters / 1000}.{(meters % 1000).zero_pad(3)}" }
+
 test complaint {
   "\nrain 5"                          => "in:2: unknown keyword rain"
   "grade 5"                           => "in:1: unknown keyword grade"
@@ -180,6 +243,15 @@ test complaint {
   "crosswind 20"                      => "in:1: expected: crosswind KM/H LIMIT"
   "crosswind 100.1 80"                => "in:1: crosswind must be from 0 to 100 km/h, in steps of 0.1, not 100.1"
   "crosswind 20 0"                    => "in:1: limit must be from 1 to 300 km/h, in steps of 1, not 0"
+  "roadworks 1 2"                     => "in:1: expected: roadworks FROM_KM TO_KM LIMIT"
+  "roadworks 1 2 60 bridge"           => "in:1: expected: roadworks FROM_KM TO_KM LIMIT"
+  "roadworks_km 5"                    => "in:1: unknown keyword roadworks_km"
+  "roadworks -1 2 60"                 => "in:1: roadworks_km must be from 0 to 1000000 km, in steps of 0.001, not -1"
+  "roadworks 1 2 0"                   => "in:1: limit must be from 1 to 300 km/h, in steps of 1, not 0"
+  "roadworks 1 2 301"                 => "in:1: limit must be from 1 to 300 km/h, in steps of 1, not 301"
+  "roadworks 2 2 60"                  => "in:1: the roadworks must end after they begin"
+  "roadworks 2 1 60"                  => "in:1: the roadworks must end after they begin"
+  "roadworks 5 6 9\nroadworks 1 2 9"  => "in:2: the roadworks begin before the last roadworks line ends"
   "start"                             => "in:1: expected: start TIME"
   "start 8"                           => "in:1: expected a time such as 08:30 or 2/08:30, not 8"
   "start 8:00\nstart 9:00"            => "in:2: start is given twice"
@@ -209,6 +281,7 @@ test "both ends of every range are accepted, and nothing beyond them" {
   wind_words = words[Int(Quantity.wind_speed)..=Int(Quantity.wind_direction)].join(" ")
   text.add("heading {words[Int(Quantity.heading)]}\nwind 0 1000000 {wind_words}\n")
   text.add("crosswind {words[Int(Quantity.crosswind)]} {words[Int(Quantity.limit)]}\n")
+  text.add("roadworks 0 1000000 {words[Int(Quantity.limit)]}\n")
   text.add("road {words[Int(Quantity.length)..=Int(Quantity.limit)].join(" ")}\n")
 
   // start_km has to be on the road, and served needs a stop there.
