@@ -34,6 +34,13 @@ pub fn Leg.meters(self) -> Size {
   if self is :drive(segment) { segment.meters } else { 0 }
 }
 
+// The meter at which a leg begins, if the first begins at `start`.
+pub spec fn place_of(legs: [Leg], start: Int, index: Int) -> Int {
+  require 0 <= index <= legs.size
+
+  start + legs[..index].sum(leg => leg.meters())
+}
+
 // The leg is counted from 0.
 pub data Name { leg: Size, text: Text }
 

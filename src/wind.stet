@@ -1,7 +1,7 @@
 // Turns the wind's forecast into what each segment has to reckon with.
 import math { pi }
 import ./car { Headwind, Speed, max_wind }
-import ./race { Leg }
+import ./race { Leg, place_of }
 
 pub type WindSpeed = Int where 0 <= it <= max_wind  // tenths of a km/h
 pub type Degrees = Int where 0 <= it <= 360         // clockwise from north
@@ -112,12 +112,6 @@ fn limit_in(crosswind: WindSpeed, road_limit: Speed, cautions: [Caution]) -> Spe
   }
 
   limit
-}
-
-spec fn place_of(legs: [Leg], start: Int, index: Int) -> Int {
-  require 0 <= index <= legs.size
-
-  start + legs[..index].sum(leg => leg.meters())
 }
 
 // Whether a leg that begins at this meter is as it was, but for its worst headwind, and the limit
