@@ -34,6 +34,13 @@ expect_text err 'the battery falls below the reserve'
 expect_exit 0 "$PROGRAM" plan car.txt windy_road.txt today.txt
 diff card.txt out
 
+# Its roadworks. The card that was planned without them is too fast there.
+expect_exit 0 "$PROGRAM" plan car.txt road.txt today.txt roadworks.txt
+diff roadworks_card.txt out
+expect_exit 0 "$PROGRAM" replay roadworks_card.txt car.txt road.txt today.txt roadworks.txt
+expect_exit 1 "$PROGRAM" replay card.txt car.txt road.txt today.txt roadworks.txt
+expect_text err 'line 5: it breaks the speed limit'
+
 sed 's/ 640$/ 600/' today.txt > cloudier.txt
 expect_exit 1 "$PROGRAM" replay card.txt car.txt road.txt cloudier.txt
 expect_text err 'line 12: the battery falls below the reserve'
