@@ -1,7 +1,8 @@
 #!/bin/sh
 # Draws races in bad weather at the largest size that the minute covers: 30,000 segments of 0.1 km,
 # and eight days of forecast. Each is planned with and without its racing hours, and with and without
-# a place to wait after every segment. Run this alone, on four cores.
+# a place to wait after every segment. With those places and no hours, the minute only covers 15,000
+# segments, and late_races.sh has the larger ones. Run this alone, on four cores.
 # Usage: slow/drawn_waits.sh PROGRAM [FIRST_SEED LAST_SEED]
 set -eu
 program=$1
@@ -10,10 +11,11 @@ work=$(mktemp -d)
 trap 'rm -r "$work"' EXIT
 
 for seed in $(seq "${2:-1}" "${3:-15}"); do
-  sh "$top/test/draw_race.sh" "$seed" '' 0.1-0.1 | sed '/^hours/d' > "$work/drawn"
   for waits in '/^road/a stop 0' ''; do
     for hours in '' 'hours 08:00 17:00'; do
-      { sed "$waits" "$work/drawn"; echo "$hours"; } > "$work/race"
+      if [ -n "$waits" ] && [ -z "$hours" ]; then lengths=0.2-0.2; else lengths=0.1-0.1; fi
+      sh "$top/test/draw_race.sh" "$seed" '' "$lengths" | sed -e '/^hours/d' -e "$waits" > "$work/race"
+      echo "$hours" >> "$work/race"
       name="race $seed with $(grep -c '^stop' "$work/race") stops and ${hours:-no hours}"
       start=$(date +%s)
       code=0

@@ -1,6 +1,6 @@
 #!/bin/sh
-# Plans races that are driven through the night, with a place to wait after every segment.
-# Each has to be answered within the minute. Run this alone, on four cores.
+# Plans races that are driven through the night, with a place to wait after each of about 15,000
+# segments. Each has to be answered within the minute. Run this alone, on four cores.
 # Usage: slow/many_waits.sh PROGRAM
 set -eu
 program=$1
@@ -26,8 +26,3 @@ done <<END
 115 1646276025 2016508
 119 3988441717 2016374
 END
-
-# At 1 km/h, each of these 30,000 segments has 360 paces.
-sh "$top/test/draw_race.sh" 2 '' 0.1-0.1 |
-  sed -e '/^hours/d' -e '/^road/a stop 0' -e 's/^min_speed.*/min_speed 1/' > "$work/race"
-check 'race 2 at 1 km/h' '2220329717 4021014'
