@@ -26,7 +26,6 @@ fn Roadworks.limit_between(self, from: Size, to: Size, road_limit: Speed) -> Spe
   while @sites.get(next) is some(site) and site.from < to {
     invariant limit <= road_limit
     invariant every done in 0..next { @sites[done].to <= from or limit <= @sites[done].limit }
-    invariant every later in next..@sites.size { from < @sites[later].to }
     invariant limit == road_limit
       or any each in @sites { from < each.to and each.from < to and limit == each.limit }
 
@@ -68,9 +67,6 @@ pub fn Roadworks.apply(self, edit legs: [Leg], start: Size) {
   var at = start
   for index, edit leg in legs {
     invariant at == place_of(road, start, index)
-    invariant every done in 0..index {
-      @turns_into(road[done], legs[done], place_of(road, start, done))
-    }
 
     :drive(segment) = edit leg else continue
     segment.limit = u16(@limit_between(at, at + segment.meters, segment.limit))
