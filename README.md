@@ -43,6 +43,7 @@ The files are read in order as if they were one, so split them as you like. `#` 
 | `heading DEGREES` | Optional. The compass direction of travel on the `road` lines after it, until the next `heading` |
 | `wind FROM_KM TO_KM KM/H DEGREES` | Optional. The wind on that stretch, and the direction that it blows **from**, in order along the road. Any road that no line covers is calm |
 | `crosswind KM/H LIMIT` | Optional. Where the crosswind is above KM/H, drive no faster than LIMIT. There may be several, in any order |
+| `roadworks FROM_KM TO_KM LIMIT` | Optional. Drive no faster than LIMIT on any segment that this stretch reaches. There may be several, in order along the road |
 | `hours OPEN CLOSE` | Optional. The racing hours of each day. Outside them the car parks wherever it is, switched off and charging, and the card says where |
 | `start_km KM` | Optional. Where the car is now, for planning again on a later morning. A stop exactly there is still to be served, apart from `served` |
 | `served MINUTES` | Optional. The time already served at the place where the plan starts: `start_km`, or km 0 without it |
@@ -83,9 +84,42 @@ The card gets a `wind` column, with each segment's headwind in km/h. A tailwind 
 - Each `wind` line must end after it begins, and begin no earlier than the last one ends. If there's any, every `road` line needs a `heading` somewhere before it. With none, the card has no `wind` column, and `heading` and `crosswind` change nothing.
 - The angle is the wind's direction less the heading. The headwind is the wind's speed × the angle's cosine, rounded up to a tenth, so −10.39 becomes −10.3. The crosswind is the speed × the sine, from either side. Both are exact: 40 km/h at 30° isn't above `crosswind 20`.
 - A segment takes the greatest headwind and, separately, the greatest crosswind on any part of it that's still ahead of the car. Calm parts count as 0, and a stretch that only touches its end doesn't count. So cut a long segment where the wind changes.
-- Its limit is the lowest of the road's own and those of the `crosswind` lines that apply. The card lists that limit, the minimum speed gives way to it, and `replay` enforces it.
+- Its limit is the lowest of the road's own and those of the `crosswind` lines that apply, and roadworks may lower it further. The card lists that limit, the minimum speed gives way to it, and `replay` enforces it.
 - Wind varies only with place, so give the forecast for when you expect to be there. It does nothing at a stop, or while the car is parked.
 - `replay` needs the same lines, and checks the `wind` column too.
+
+## Roadworks
+Put the briefing's roadworks beside the forecast, and leave the road file as it is. This is example/roadworks.txt:
+
+    #         from  to   limit
+    roadworks  50   55   60
+    roadworks 245  250   70
+
+The first is on the pass, so all of that segment has a limit of 60. The second reaches two segments: 130 becomes 70, and Salt Creek keeps its 50.
+
+    tmp/solarplan plan example/car.txt example/road.txt example/today.txt example/roadworks.txt
+
+    leg         km  limit  km/h  seconds        time      Wh   joules  note
+    start    0.000      -     -        -  1/08:00:00  2000.0  7200000
+    drive    6.000     60  60.0      360  1/08:06:00  1987.5  7155000  Harbor Town
+    drive   46.000    110  81.3     1771  1/08:35:31  1617.0  5821437
+    drive   58.000     60  60.0      720  1/08:47:31  1290.8  4647117  the pass
+    drive   73.000     80  80.0      675  1/08:58:46  1441.8  5190492  the descent
+    drive  128.000    110  81.9     2416  1/09:39:02  1138.8  4099758
+    stop   128.000      -     -     1800  1/10:09:02  1379.5  4966250  Wells control stop
+    drive  188.000    130  81.3     2655  1/10:53:17   746.0  2685605
+    drive  248.000     70  69.9     3086  1/11:44:43   529.3  1905711
+    drive  252.000     50  50.0      288  1/11:49:31   572.8  2062095  Salt Creek
+    drive  322.000    130  81.7     3081  1/12:40:52   300.6  1082337
+    drive  330.000     60  60.0      480  1/12:48:52   351.8  1266657  the finish
+    # Finish at 1/12:48:52 with 351.8 Wh.
+
+- Kilometers are as for `wind`, and may lie behind the car or beyond the finish. LIMIT is whole, from 1 to 300 km/h, like any speed limit.
+- Each `roadworks` line must end after it begins, and begin no earlier than the last one ends.
+- A segment takes LIMIT over its whole length, if any part of it that's still ahead of the car is in the stretch. So cut a long segment where the roadworks begin and end. A stretch that only touches its end doesn't count, and of several, the lowest LIMIT holds.
+- **Roadworks never raise a limit.** Where the road's own limit or a crosswind limit is lower than LIMIT, that one stays.
+- The card lists the limit, the minimum speed gives way to it, and `replay`, given the same lines, enforces it.
+- Roadworks need no `heading`, add no column or note to the card, and do nothing to a stop.
 
 ## How it plans
 At speed v the wheels need `(mass × 9.81 × (Crr + grade) + ½ × 1.2 × CdA × a²) × v` watts. The air speed a is v plus the headwind, or 0 if that's negative, so a tailwind never pushes the car. Each second, the battery gains the sun's watts and loses the car's, both rounded to whole watts against the car, and what doesn't fit is lost. Changing speed is free.
@@ -133,9 +167,11 @@ Wind takes about as long. In fair weather, 15,000 segments take 25 to 70 ms. Of 
 |-|-|-|
 | 30,000 segments, in a headwind of 55 km/h that makes it last 15 days | 40 to 50 s | 0.7 GB |
 | A place to wait after each of 30,000 segments, with `min_speed 1`, in calm air or a headwind | **53 to 58 s** | 0.5 GB |
-| The same in a tailwind of 15 to 100 km/h | **63 to 69 s, which misses the minute** | 0.5 GB |
+| The same in a tailwind of 15 to 100 km/h | **63 to 69 s** | 0.5 GB |
 
-The time grows with the number of segments, and with how many days the plan takes. NOTES.md says which races have the minute. A larger one still gets the right answer, but may get it late. One with 15,000 segments, 600 places to wait and 7% of the usual sun on every day finishes after ten weeks, and **takes about 70 s** and 1.5 GB.
+A race with roadworks takes as long as it would with those limits in its road file. Of 320 that were drawn in bad weather, with up to 160,000 lines of them (test/draw_roadworks.awk), the worst took 9 s.
+
+The time grows with the number of segments, and with how many days the plan takes. NOTES.md says which races have the minute. **With no `hours` and a place to wait after every segment, the minute only covers about 15,000 segments, at a minimum speed of 5 km/h or more.** The tables above go beyond that. A race beyond the limits still gets the right answer, but may get it late. One with 15,000 segments, 600 places to wait and 7% of the usual sun on every day finishes after ten weeks, and **takes about 70 s** and 1.5 GB.
 
 ## What's proved, and what isn't
 A plan is *sound* if each leg lasts a whole number of ticks, each segment is within its limit and keeps up the minimum speed where it can, each stop is served in full, the battery is at or above the reserve after every second, the deadline is met, and each level is exactly what the rule for each second gives (`is_sound` in src/replay.stet).
@@ -146,6 +182,7 @@ A plan is *sound* if each leg lasts a whole number of ticks, each segment is wit
 - If the `replay` command accepts a card, its seconds make a sound plan, and each number in its `joules` column is that plan's level. Splitting the card into lines and words is only tested.
 - The printed card has a line for the start and for each leg, in order, with that leg's numbers in their columns. The `wind` column is among them just when the race has wind. The speed that's listed for a lawful leg is within its limit. The heading, the notes, the last line, and passing the text to standard output are only tested.
 - Each segment gets the greatest headwind of any of its meters, and the lowest of the road's limit and those of the `crosswind` lines that apply on any of its meters. Nothing else about the road changes. At the same speed, a lesser headwind never takes more watts. Reading the three lines, and working out one wind's two parts from its angle, are only tested.
+- Roadworks give each segment the lowest of the limit that it had and those of the stretches that reach into it, and change nothing else about the road. They never allow a pace that was too fast without them, and a lawful pace is within LIMIT on every meter of a stretch that the car drives. Reading the line, and finding the road that's still ahead from `start_km`, are only tested.
 - `served` only shortens the stops that come before the first segment ahead, in their order. It takes off all that was served, or all that they require if that's less, and never more. Reading the line, and finding the place from `start_km`, are only tested.
 
 The proof of the first point shows that the table never has less charge than a real plan does, except where it has left that plan out as too late. A plan that waits after the last sun is first replaced by one that doesn't, and is no worse (src/proofs/haste.stet). To follow it, start with `plan` in src/planner.stet, and then read `Layer.covers` and src/run.stet. The lemmas are in src/proofs/, and `stet doc FILE --code` prints a file without its proofs.
@@ -156,6 +193,7 @@ The proof of the first point shows that the table never has less charge than a r
 - That it never does panic, and always ends. Each cell that's kept in a small race is compared with a model that goes a second at a time.
 - Which card it prints when several have the same finish and charge. Random races of up to 140 legs are compared with a plain version that fills the whole table. The cards of 28 races of 3,000 km are compared with checksums of those that the whole table gave, and the answers to over 60 more, in bad weather, with those of earlier planners.
 - That the headwind and crosswind are rounded exactly, which is tried for every speed at every angle. And that a plan keeps above the reserve where the wind varies within a segment: small races are followed a second at a time, in the wind of each meter.
+- That roadworks give the card that editing the limits by hand does. Small races are compared meter by meter, with `start_km` and wind, and test/roadworks.sh compares ten of 3,000 km.
 - That the card is the same on any number of threads. test/threads.sh compares six races in bad weather, and counts the threads to see that they were used. test/many_waits.sh compares three with a place to wait after every segment, and test/wind.sh 18 in wind.
-- Time and memory. The races of 3,000 km in test/ each have a minute, six overcast weeks have 20 s, and test/memory.sh gives seven races 16 MB, or about twice what they take. test/distant_deadline.sh checks that a deadline long after the forecast takes little more memory than a near one. `slow/night_races.sh tmp/solarplan` holds four races that are driven through the night to a minute and a gigabyte. The other scripts in slow/ give a minute each to 30 races with segments of 250 km or more (long_segments.sh), six with a place to wait after every segment (many_waits.sh), four in a steady wind (windy_races.sh), and 60 with 30,000 segments, half of them with those places (drawn_waits.sh). The scripts in slow/ aren't part of `stet test`.
+- Time and memory. The races of 3,000 km in test/ each have a minute, six overcast weeks have 20 s, and test/memory.sh gives seven races 16 MB, or about twice what they take. test/distant_deadline.sh checks that a deadline long after the forecast takes little more memory than a near one. `slow/night_races.sh tmp/solarplan` holds four races that are driven through the night to a minute and a gigabyte. The other scripts in slow/ give a minute each to 30 races with segments of 250 km or more (long_segments.sh), five with a place to wait after each of 15,000 segments (many_waits.sh), four in a steady wind (windy_races.sh), three with roadworks (roadworks.sh), and 60 at the largest sizes that the minute covers, half of them with those places (drawn_waits.sh). slow/late_races.sh checks the answers to 17 races that are beyond the minute's limit, however long they take. The scripts in slow/ aren't part of `stet test`. Those in test/ need the optimized build that `stet test --thorough --scripts` makes, and run out of time without `--thorough`.
 - Reading the input, which includes turning W/m² into the panels' watts and dropping the road before `start_km`, and which of the two reasons is given for "no plan".
