@@ -177,23 +177,26 @@ The time grows with the number of segments, and with how many days the plan take
 A plan is *sound* if each leg lasts a whole number of ticks, each segment is within its limit and keeps up the minimum speed where it can, each stop is served in full, the battery is at or above the reserve after every second, the deadline is met, and each level is exactly what the rule for each second gives (`is_sound` in src/replay.stet).
 
 **Proved,** for every race as it was read, of any run that ends and doesn't panic:
-- **No sound plan finishes sooner than the planner's,** or as soon with more charge. **It only says that there's no plan if there's no sound one.** That's a claim on the real `plan`, with its vectors, threads, float watts and wrapping arithmetic, and all that it leaves out, whatever prices it guesses.
-- The replay accepts every sound plan and no other, and gives its levels. The sunshine at a time is that of the forecast's spell for it, the racing seconds are those within the hours, and the watts for driving are the formula above, rounded up.
-- If the `replay` command accepts a card, its seconds make a sound plan, and each number in its `joules` column is that plan's level. Splitting the card into lines and words is only tested.
-- The printed card has a line for the start and for each leg, in order, with that leg's numbers in their columns. The `wind` column is among them just when the race has wind. The speed that's listed for a lawful leg is within its limit. The heading, the notes, the last line, and passing the text to standard output are only tested.
-- Each segment gets the greatest headwind of any of its meters, and the lowest of the road's limit and those of the `crosswind` lines that apply on any of its meters. Nothing else about the road changes. At the same speed, a lesser headwind never takes more watts. Reading the three lines, and working out one wind's two parts from its angle, are only tested.
-- Roadworks give each segment the lowest of the limit that it had and those of the stretches that reach into it, and change nothing else about the road. They never allow a pace that was too fast without them, and a lawful pace is within LIMIT on every meter of a stretch that the car drives. Reading the line, and finding the road that's still ahead from `start_km`, are only tested.
-- `served` only shortens the stops that come before the first segment ahead, in their order. It takes off all that was served, or all that they require if that's less, and never more. Reading the line, and finding the place from `start_km`, are only tested.
+- **No sound plan finishes sooner than the planner's,** or as soon with more charge. **It only says that there's no plan if there's no sound one.** That's proved of the code that really runs, with its threads and all of its shortcuts.
+- Following a plan gives its exact battery levels if it's sound, and refuses it if it isn't. It takes each second's sunshine from the forecast, and counts only the seconds within the hours as racing. The watts for driving are the formula above, after the motor's or the brakes' losses, rounded up, plus the electronics.
+- If the `replay` command accepts a card, its `seconds` make a sound plan, and its `joules` are that plan's levels.
+- The printed card has a line for the start and for each leg, in order, with that leg's numbers in their columns. It has a `wind` column just when the race has wind. If a leg keeps to its limit, so does the speed that's listed for it.
+- Each segment gets the greatest headwind of any of its meters, and the lowest of the road's limit and those of the `crosswind` lines that apply on any of its meters. Wind changes nothing else about the road. At the same speed, a lesser headwind never takes more watts.
+- Roadworks give each segment the lowest of the limit that it had and those of the stretches that reach into it, and change nothing else about the road. So they never raise a limit, and a car that keeps to each segment's limit is within LIMIT on every meter of a stretch.
+- `served` only shortens the stops that come before the first segment ahead, in their order. It takes off all that was served, or all that they require if that's less, and never more.
 
 The proof of the first point shows that the table never has less charge than a real plan does, except where it has left that plan out as too late. A plan that waits after the last sun is first replaced by one that doesn't, and is no worse (src/proofs/haste.stet). To follow it, start with `plan` in src/planner.stet, and then read `Layer.covers` and src/run.stet. The lemmas are in src/proofs/, and `stet doc FILE --code` prints a file without its proofs.
 
 **Checked on every run:** that the planner's own plan is sound. Nothing proves that the table never has more charge than a real plan does, or that the walk back finds its way. So the plan is replayed before it's printed, and the program panics if the replay refuses it or differs by a joule or a second.
 
 **Only tested:**
-- That it never does panic, and always ends. Each cell that's kept in a small race is compared with a model that goes a second at a time.
+- Reading the input, which all of the proved points rely on. That includes turning W/m² into the panels' watts, finding the road that's still ahead from `start_km`, giving each segment its heading, and handing the wind, the roadworks and `served` to the proved code.
+- That the `replay` command accepts every card that `plan` prints, splits a card into lines and words properly, and checks the columns other than `seconds` and `joules`.
+- The card's heading, its notes and its last line, and passing its text to standard output.
+- That the planner never does panic, and always ends. Each cell that's kept in a small race is compared with a model that goes a second at a time.
 - Which card it prints when several have the same finish and charge. Random races of up to 140 legs are compared with a plain version that fills the whole table. The cards of 28 races of 3,000 km are compared with checksums of those that the whole table gave, and the answers to over 60 more, in bad weather, with those of earlier planners.
 - That the headwind and crosswind are rounded exactly, which is tried for every speed at every angle. And that a plan keeps above the reserve where the wind varies within a segment: small races are followed a second at a time, in the wind of each meter.
 - That roadworks give the card that editing the limits by hand does. Small races are compared meter by meter, with `start_km` and wind, and test/roadworks.sh compares ten of 3,000 km.
 - That the card is the same on any number of threads. test/threads.sh compares six races in bad weather, and counts the threads to see that they were used. test/many_waits.sh compares three with a place to wait after every segment, and test/wind.sh 18 in wind.
 - Time and memory. The races of 3,000 km in test/ each have a minute, six overcast weeks have 20 s, and test/memory.sh gives seven races 16 MB, or about twice what they take. test/distant_deadline.sh checks that a deadline long after the forecast takes little more memory than a near one. `slow/night_races.sh tmp/solarplan` holds four races that are driven through the night to a minute and a gigabyte. The other scripts in slow/ give a minute each to 30 races with segments of 250 km or more (long_segments.sh), five with a place to wait after each of 15,000 segments (many_waits.sh), four in a steady wind (windy_races.sh), three with roadworks (roadworks.sh), and 60 at the largest sizes that the minute covers, half of them with those places (drawn_waits.sh). slow/late_races.sh checks the answers to 17 races that are beyond the minute's limit, however long they take. The scripts in slow/ aren't part of `stet test`. Those in test/ need the optimized build that `stet test --thorough --scripts` makes, and run out of time without `--thorough`.
-- Reading the input, which includes turning W/m² into the panels' watts and dropping the road before `start_km`, and which of the two reasons is given for "no plan".
+- Which of the two reasons is given for "no plan".
