@@ -550,6 +550,29 @@ test "roadworks that overlap are refused, and so are those of no length" with sc
   })
 }
 
+const morning_text = """
+  start 08:00
+  deadline 08:09
+  charge 322
+  sun 08:00 09:00 600
+  min_speed 40
+  road 1.5 0 110
+  road 1.2 0.4 110 the bridge
+  """
+
+test "a line that's joined to a name is refused, even behind the car" with scenarios {
+  with_tool(() => {
+    joined = "road 1 0 90 the finishroadworks 1.5 2.7 60"
+    expect plan_text("{morning_text}\nstop 1 Wells control stop\n{joined}")
+      == refusal(2, "race:9: the name seems to run into another line: finishroadworks 1.5 2.7")
+
+    behind = "stop 1 Wells control stoproad 0.8 -0.3 70 the ford"
+    expected = refusal(2, "race:8: the name seems to run into another line: stoproad 0.8 -0.3")
+    expect plan_text("{morning_text}\n{behind}\nroad 1 0 90 the finish\nstart_km 3") == expected
+    expect run_command("replay card car race") == expected
+  })
+}
+
 test "a card is replayed" with scenarios {
   with_tool(() => {
     expect run_command("replay card car race")
