@@ -50,6 +50,51 @@ test "a line that a person sees is never taken for the name or the comment befor
   expect read(samples.with_any_line_ends(text, seed)) == read(text)
 }
 
+// A number that's in range for any of these lines, in one of the ways that it may be written.
+fn spelled(count: Int, edit rng: random.Rng) -> Text {
+  ["{count}", "+{count}", "0{count}", "{count}.", "{count}.0000000", ".{count}e2"][rng.below(6)]
+}
+
+// Any of these lines might lower a limit, or make the road harder.
+test "a lost line break never hides a line of road, roadworks or wind in a name" (seed: u64) {
+  var rng = random.new(seed)
+  (from, to) = (spelled(rng.between(10, 19), edit rng), spelled(rng.between(20, 49), edit rng))
+  first = each("road 1 0 90", "stop 30")
+  name = each("", " the finish", " Gate 12", " Ring road", " Ring road 2", " Å")
+  second = each(
+    "road {from} -3 70",
+    "road 0.2 {to} 70 the ford",
+    "roadworks {from} {to} 60",
+    "wind {from} {to} 24 150",
+    "crosswind {from} {to}",
+  )
+
+  before = "{car_text}\nheading 0\n{race_text}\n{first}{name}"
+  expect complaint("{before}\n{second}") == "accepted"
+  expect complaint("{before}{each("", " ", "\t")}{second}").starts_with("in:22: ")
+}
+
+test "any other name is kept as it's written" {
+  name = each(
+    "Ring road 2",
+    "Control stop 2",
+    "Gate 12 14",
+    "past the roadworks",
+    "Ring Road 2 3",
+    "roads 2 3",
+    "road 2 km 3",
+    "road A1 3",
+    "road 2 3rd",
+    "road - 3",
+    "road 2 .",
+    "road 1.2.3 4",
+    "wind inf nan",
+  )
+
+  race = read("{car_text}\n{race_text}\n{each("road 1 0 90", "stop 30")} {name} # road 1 0 90")
+  expect race.names.last() == Name { leg: 3, text: name }
+}
+
 test "a line has the same number however the lines end" {
   end = each(samples.line_ends)
   expect complaint("road 1 0 90{end}{end}# note{end}rain 5{end}") == "in:4: unknown keyword rain"
