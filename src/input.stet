@@ -190,8 +190,25 @@ fn Draft.add(edit self, words: [Str]) {
 }
 
 fn Draft.add_leg(edit self, leg: Leg, name: [Str]) {
+  if find_joined_line(name) is some(words) {
+    fail Error { message: "the name seems to run into another line: {words.join(" ")}" }
+  }
+
   if not name.is_empty() { @names.push(Name { leg: @legs.size, text: name.join(" ") }) }
   @legs.push(leg)
+}
+
+// If a file lacks its last line break, a line that's appended to it becomes part of a name.
+// Returns the first three words of what looks like one.
+fn find_joined_line(name: [Str]) -> [Str]? {
+  for at in 0..name.size - 2 {
+    has_keyword = ["road", "roadworks", "wind"].any(keyword => name[at].ends_with(keyword))
+    if has_keyword and name[at + 1..at + 3].all(word => word.to_float() is not none) {
+      return name[at..at + 3]
+    }
+  }
+
+  none
 }
 
 fn Draft.add_setting(edit self, name: Str, values: [Str]) {
