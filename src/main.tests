@@ -573,6 +573,49 @@ test "a line that's joined to a name is refused, even behind the car" with scena
   })
 }
 
+test "a stop that's given in hours is refused, even behind the car" with scenarios {
+  with_tool(() => {
+    message = "a stop is given in minutes, so its name can't begin with"
+    expect plan_text("{morning_text}\nstop 1 hour\nroad 1 0 90 the finish")
+      == refusal(2, "race:8: {message} hour")
+
+    expected = refusal(2, "race:8: {message} Hrs")
+    road = "{morning_text}\nstop 1.5 Hrs at Wells\nroad 1 0 90 the finish"
+    expect plan_text("{road}\n{each("", "start_km 3")}") == expected
+    expect run_command("replay card car race") == expected
+  })
+}
+
+test "names that only look like hours or like other lines are on the card" with scenarios {
+  with_tool(() => {
+    text = """
+      min_speed 40
+      road 1.5 0 110 Ring road 2
+      stop 0.5 Hourglass Inn
+      road 1.2 0.4 110 hour 2 of 9
+      stop 0.5 min Control stop 2
+      road 0.8 0 90 Gate 12 14
+      road 1 0 90 past the roadworks
+      start 08:00
+      deadline 08:09
+      charge 322
+      sun 08:00 09:00 600
+      """
+    expect plan_text(text).stdout == """
+      leg       km  limit  km/h  seconds        time     Wh   joules  note
+      start  0.000      -     -        -  1/08:00:00  322.0  1159200
+      drive  1.500    110  81.8       66  1/08:01:06  313.2  1127586  Ring road 2
+      stop   1.500      -     -       30  1/08:01:36  317.8  1144266  Hourglass Inn
+      drive  2.700    110  83.0       52  1/08:02:28  306.9  1104902  hour 2 of 9
+      stop   2.700      -     -       30  1/08:02:58  311.5  1121582  min Control stop 2
+      drive  3.500     90  82.2       35  1/08:03:33  306.7  1104292  Gate 12 14
+      drive  4.500     90  83.7       43  1/08:04:16  300.3  1081115  past the roadworks
+      # Finish at 1/08:04:16 with 300.3 Wh.
+
+      """
+  })
+}
+
 test "a card is replayed" with scenarios {
   with_tool(() => {
     expect run_command("replay card car race")
