@@ -95,6 +95,22 @@ test "any other name is kept as it's written" {
   expect race.names.last() == Name { leg: 3, text: name }
 }
 
+test "hours are never taken for a stop's minutes, however they're written" (seed: u64) {
+  var rng = random.new(seed), unit = ""
+  for letter in each("h", "hr", "hrs", "hour", "hours").chars {
+    unit.add(if rng.chance(0.5) { "{letter}" } else { "{letter}".upper_ascii() })
+  }
+
+  rest = each("", " at Wells", "# at Wells", " at Wellsroad 1 0 90")
+  line = "stop {spelled(rng.between(10, 99), edit rng)}{each(" ", "\t ")}{unit}{rest}"
+  expect complaint(line) == "in:1: a stop is given in minutes, so its name can't begin with {unit}"
+}
+
+test "only the first word of a stop's name can be taken for hours" {
+  line = each("stop 30 min", "stop 30 Hourglass Inn", "stop 30 Happy hour", "road 1 0 90 hour 2")
+  expect complaint("{car_text}\n{race_text}\n{line}") == "accepted"
+}
+
 test "a line has the same number however the lines end" {
   end = each(samples.line_ends)
   expect complaint("road 1 0 90{end}{end}# note{end}rain 5{end}") == "in:4: unknown keyword rain"
