@@ -31,6 +31,6 @@
 - A leg that ends just as the racing hours close is listed at that time, and the night belongs to the next leg.
 - A number that's out of range, or has too many decimal places, is refused with its range, and never rounded. The ranges keep the integer arithmetic exact, and are far beyond any solar car's.
 - A line of the input or of a card may end with LF, CR LF, CR or any of Unicode's other line breaks.
-- A name is checked even on a line behind `start_km`. A number in it is any that the other lines would read, in range or not, such as `+1`, `.5` or `1e3`.
+- In the rule for a name that runs into another line, a number is anything that's written as one, in range or not, such as `+1`, `.5` or `1e3`.
 - Input with no `sun` line is refused, since the forecast was probably left out. So is a starting charge below the reserve.
 - `replay` ignores spacing and comments, but every word on a card's other lines has to match, including the notes.

@@ -51,6 +51,8 @@ The files are read in order as if they were one, so split them as you like. `#` 
 
 **End every file with a line break,** or a line that you append is joined to its last one. To catch that, a segment's or a stop's name is bad input if one of its words is or ends in `road`, `roadworks` or `wind`, in lower case, and its next two words are both numbers, such as 50, 0.2 or -3. So "the finishroadworks 50 55 60" is refused, and "Ring road 2" and "Control stop 2" are good. Other joined lines, such as a `stop`, and any line that joins a comment, can go unnoticed.
 
+**A stop is always in minutes.** It's bad input if the first word of its name is `h`, `hr`, `hrs`, `hour` or `hours`, in any mix of capitals, so write `stop 60` for `stop 1 hour`. `stop 30 min` and `stop 30 Hourglass Inn` are good. Both of these rules apply to `replay` too, and to lines behind `start_km`.
+
 If night fell during a stop, give its place as `start_km` the next morning, and the minutes before the hours closed as `served`, rounded down to a tenth. They're taken off the stops exactly at that place, in their order, and what remains of each is rounded up to whole ticks. Anything left over is ignored. A stop that's fully served keeps its line on the card, and the plan may still wait there. `replay` needs the same `served` line. If it's above zero and there's no stop at that place, that's bad input.
 
 A segment has one speed, so segments of about 1 to 10 km work best. On a much shorter one, a tick is a large step in speed.

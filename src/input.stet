@@ -160,6 +160,10 @@ fn Draft.add(edit self, words: [Str]) {
 
       @add_leg(:drive(segment), words[4..])
     }
+    ["stop", _, unit, ..]
+      if unit.lower_ascii() is "h" | "hr" | "hrs" | "hour" | "hours" => fail Error {
+        message: "a stop is given in minutes, so its name can't begin with {unit}",
+      }
     ["stop", minutes, ..] => {
       seconds = Quantity.stop.read(minutes) * seconds_per_unit
       @add_leg(:stop(u32(seconds)), words[2..])
