@@ -616,6 +616,34 @@ test "names that only look like hours or like other lines are on the card" with 
   })
 }
 
+// With a tick of 1, the road and its stop take 72 seconds. With this one they take 160.
+const coarse_text = """
+  min_speed 40
+  road 0.2 0 110
+  road 0.2 0 110
+  road 0.2 0 110
+  stop 0.5
+  road 0.2 0 110
+  road 0.2 0 110
+  road 0.2 0 110
+  charge 400
+  tick 20
+  """
+
+test "no plan blames the tick, unless the limits would be too slow with tick 1 too" with scenarios {
+  with_tool(() => {
+    tick = "there's no plan: the tick is too long to meet the deadline, so try a shorter one"
+    limits = "there's no plan: even at the speed limits, the finish is after the deadline"
+    morning = "{coarse_text}\nstart 08:00\nsun 08:00 09:00 600"
+    expect plan_text("{morning}\ndeadline 08:01:12") == refusal(1, tick)
+    expect plan_text("{morning}\ndeadline 08:01:11") == refusal(1, limits)
+
+    dusk = "{coarse_text}\nhours 08:00 17:00\nstart 16:59\nsun 16:00 17:00 600"
+    expect plan_text("{dusk}\ndeadline 2/08:01:39") == refusal(1, tick)
+    expect plan_text("{dusk}\ndeadline 2/08:00:11") == refusal(1, limits)
+  })
+}
+
 test "a card is replayed" with scenarios {
   with_tool(() => {
     expect run_command("replay card car race")
