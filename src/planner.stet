@@ -5,7 +5,7 @@ import ./calendar
 import ./layer { Layer }
 import ./paces { Course, Scout }
 import ./prices
-import ./race { Joules, Leg, Race, Seconds }
+import ./race { Joules, Leg, Race, Seconds, is_lawful }
 import ./replay { Row, State, is_sound }
 import ./run { Run, Waypoint, ends_in_band, is_at, moves_earlier, run_of, splits }
 
@@ -28,6 +28,9 @@ pub fn plan(race: Race) -> List<Row> {
       succeeds and not beats(finish_of(race, other), finish_of(race, result))
     }
   }
+
+  // The speed limits are only blamed if they're too slow on any grid.
+  claim if fails :too_little_time { is_too_far(race) }
 
   route = best_route(race)
   rows = replay.replay(race, route.seconds) catch violation {
@@ -55,6 +58,18 @@ pub spec fn beats(one: State, other: State) -> Bool {
 
 spec fn has_no_plan(race: Race) -> Bool {
   every rows: List<Row> { not is_sound(race, rows) }
+}
+
+// Whether every way to keep to the limits and serve the stops misses the deadline, whatever the
+// tick and the battery.
+pub spec fn is_too_far(race: Race) -> Bool {
+  every seconds: List<Int> {
+    if are_lawful(race.legs, seconds) { seconds.sum() > race.second_at(race.deadline) }
+  }
+}
+
+spec fn are_lawful(legs: [Leg], seconds: [Int]) -> Bool {
+  seconds.size == legs.size and every i in 0..legs.size { is_lawful(legs[i], seconds[i]) }
 }
 
 // Each leg's time, and the charge that the table has at its end.

@@ -278,3 +278,20 @@ test "an impossible race says what it lacks" {
   expect plan(Race { ..short_race(), deadline: 99 }) fails :too_little_time
   expect plan(Race { ..short_race(), charge: 20_000 }) fails :too_little_energy
 }
+
+// Whether the model gets to the finish in time on this grid, with a car that needs no energy.
+fn has_time(race: Race, tick: Int) -> Bool {
+  weightless = car.Car { ..race.car, mass: 1, drag_area: 0, electronics: 0 }
+  easy = Race { ..race, car: weightless, tick, reserve: 0, charge: 10_000, capacity: 10_000 }
+  model.best_finish(easy, keep_all: false) is not none
+}
+
+test "the reason for no plan is the true one, on any grid" (seed: u64) {
+  base = random_race(seed, 4, 80)
+  race = Race { ..base, tick: each(1, 2, 7, 20), deadline: base.start + each(5, 15, 25, 50) }
+  _ = plan(race) catch reason {
+    expect (reason is :too_little_time) == not has_time(race, 1)
+    expect (reason is :too_little_energy) == has_time(race, race.tick)
+    return
+  }
+}
