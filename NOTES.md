@@ -11,6 +11,7 @@
 5. I get the same card on any number of threads. Without `served`, `wind` or `roadworks`, it's the same one as before the planner was made faster.
 6. Replaying the card gives every listed battery level, to the joule.
 7. In any weather and any wind, I have my plan, or am told that there is none, within a minute, for a race of the size that's given below. It fits in a laptop's memory.
+8. "No plan" only blames the speed limits if they'd be too slow with `tick 1` too.
 
 ## Other rules
 - Changing speed is free. The car holds one speed over a segment.
@@ -32,5 +33,6 @@
 - A number that's out of range, or has too many decimal places, is refused with its range, and never rounded. The ranges keep the integer arithmetic exact, and are far beyond any solar car's.
 - A line of the input or of a card may end with LF, CR LF, CR or any of Unicode's other line breaks.
 - In the rule for a name that runs into another line, a number is anything that's written as one, in range or not, such as `+1`, `.5` or `1e3`.
+- When "no plan" says that the tick is too long, a shorter one leaves enough time, but the battery may still fall short.
 - Input with no `sun` line is refused, since the forecast was probably left out. So is a starting charge below the reserve.
 - `replay` ignores spacing and comments, but every word on a card's other lines has to match, including the notes.

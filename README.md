@@ -24,6 +24,8 @@ Each line has the place, time and battery level at the **end** of its leg. `seco
 
 `plan` uses every core when there's enough work to share, or at most N with `--threads N`. The exit code is 1 if there's no plan or the card doesn't replay, 2 for bad input, and 3 if the output couldn't be written.
 
+"No plan" gives one of three reasons. It blames the speed limits if the fastest lawful drive, with its stops and whatever the battery, misses the deadline even with `tick 1`. It says that the tick is too long if that drive only misses it on your grid. Otherwise it blames the battery.
+
 ## Input
 The files are read in order as if they were one, so split them as you like. `#` begins a comment. A time is `08:30` or `08:30:15`, or `2/08:30` on day 2, up to day 99.
 
@@ -182,6 +184,7 @@ A plan is *sound* if each leg lasts a whole number of ticks, each segment is wit
 
 **Proved,** for every race as it was read, of any run that ends and doesn't panic:
 - **No sound plan finishes sooner than the planner's,** or as soon with more charge. **It only says that there's no plan if there's no sound one.** That's proved of the code that really runs, with its threads and all of its shortcuts.
+- "No plan" only blames the speed limits if every drive that keeps to them and serves the stops misses the deadline, with any tick.
 - Following a plan gives its exact battery levels if it's sound, and refuses it if it isn't. It takes each second's sunshine from the forecast, and counts only the seconds within the hours as racing. The watts for driving are the formula above, after the motor's or the brakes' losses, rounded up, plus the electronics.
 - If the `replay` command accepts a card, its `seconds` make a sound plan, and its `joules` are that plan's levels.
 - The printed card has a line for the start and for each leg, in order, with that leg's numbers in their columns. It has a `wind` column just when the race has wind. If a leg keeps to its limit, so does the speed that's listed for it.
@@ -203,4 +206,4 @@ The proof of the first point shows that the table never has less charge than a r
 - That roadworks give the card that editing the limits by hand does. Small races are compared meter by meter, with `start_km` and wind, and test/roadworks.sh compares ten of 3,000 km.
 - That the card is the same on any number of threads. test/threads.sh compares six races in bad weather, and counts the threads to see that they were used. test/many_waits.sh compares three with a place to wait after every segment, and test/wind.sh 18 in wind.
 - Time and memory. The races of 3,000 km in test/ each have a minute, six overcast weeks have 20 s, and test/memory.sh gives seven races 16 MB, or about twice what they take. test/distant_deadline.sh checks that a deadline long after the forecast takes little more memory than a near one. `slow/night_races.sh tmp/solarplan` holds four races that are driven through the night to a minute and a gigabyte. The other scripts in slow/ give a minute each to 30 races with segments of 250 km or more (long_segments.sh), five with a place to wait after each of 15,000 segments (many_waits.sh), four in a steady wind (windy_races.sh), three with roadworks (roadworks.sh), and 60 at the largest sizes that the minute covers, half of them with those places (drawn_waits.sh). slow/late_races.sh checks the answers to 17 races that are beyond the minute's limit, however long they take. The scripts in slow/ aren't part of `stet test`. Those in test/ need the optimized build that `stet test --thorough --scripts` makes, and run out of time without `--thorough`.
-- Which of the two reasons is given for "no plan".
+- When "no plan" blames the tick or the battery, and that it blames the limits whenever they're too slow. Small races are compared with a model.

@@ -13,6 +13,7 @@ part proofs/planner, proofs/haste
 
 pub table NoPlan    | message: Str {
   too_little_time   | "even at the speed limits, the finish is after the deadline"
+  too_long_a_tick   | "the tick is too long to meet the deadline, so try a shorter one"
   too_little_energy | "every way to finish by the deadline takes the battery below the reserve"
 }
 
@@ -77,6 +78,7 @@ data Route { seconds: List<Seconds>, charges: List<u32>, finish: State }
 
 fn best_route(race: Race) -> Route {
   claim if succeeds { is_unbeaten(race, result.finish) } else { has_no_plan(race) }
+  claim if fails :too_little_time { is_too_far(race) }
 
   band = Band.new(race)
   fastest = race.legs.sum(leg => race.fewest_ticks(leg))
@@ -87,13 +89,27 @@ fn best_route(race: Race) -> Route {
       too_little_time(race, band)
     }
 
-    fail NoPlan.too_little_time
+    fail if has_time_on_finest_grid(race) { NoPlan.too_long_a_tick } else { NoPlan.too_little_time }
   }
 
   // The longer the legs, the further the best plan tends to be from what the prices promise.
   slack = 100 + 70 * (fastest * race.tick / max(race.legs.size, 1)).isqrt()
   stretches = prices.guess(race, band)
   search(Course { race, band, car: race.car.rough(), stretches, spare_ticks }, slack)
+}
+
+fn has_time_on_finest_grid(race: Race) -> Bool {
+  claim result or is_too_far(race)
+
+  fine = Race { ..race, tick: 1 }
+  prove every seconds: List<Int> {
+    if are_lawful(race.legs, seconds) { seconds.sum() >= fine.fastest(race.legs.size) }
+  } by {
+    no_faster(fine, seconds, race.legs.size)
+  }
+
+  fine.legs.sum(leg => fine.fewest_ticks(leg))
+    <= race.hours.racing_seconds(race.start, race.deadline)
 }
 
 // The last tick at which the best plan could finish. Waiting gains nothing once the sun is gone, so
@@ -118,6 +134,7 @@ fn dark_tick(race: Race, band: Band) -> Size {
 fn search(course: Course, first_slack: Size) -> Route {
   proved require is_laid_out(course)
   claim if succeeds { is_unbeaten(course.race, result.finish) } else { has_no_plan(course.race) }
+  claim succeeds or fails :too_little_energy
 
   var slack = first_slack
   loop {
@@ -144,7 +161,7 @@ const wide_slack = 10_000
 // A leg in which the price changes is a span of its own. Returns none if the slack is too little.
 fn fill_table(course: Course, slack: Size) -> Route? {
   proved require is_laid_out(course)
-  claim if fails { has_no_plan(course.race) }
+  claim if fails { has_no_plan(course.race) and fails :too_little_energy }
   claim if succeeds and result is some(route) { is_unbeaten(course.race, route.finish) }
 
   legs = course.race.legs.size
