@@ -5,7 +5,7 @@
 
 ## Rules that must always hold
 1. The card never tells me to drive faster than the road's limit, my crosswind limit or the limit of any roadworks that I drive through.
-2. If I follow the card, the battery is never below the reserve, not even for a second in the middle of a segment. The card never counts on kinder wind than my forecast gives, on any part of the road.
+2. If I follow the card, the battery is never below the reserve, not even for a second in the middle of a segment. Following it means taking each leg's `seconds`, at one speed, and so ending it at its `time`. Driving at the rounded `km/h` doesn't count. The card never counts on kinder wind than my forecast gives, on any part of the road.
 3. The card never skips a required stop or cuts one short. The time that I've already served and the time on the card together cover every required stop in full.
 4. In any wind and with any roadworks, no plan on my grid finishes sooner, and I'm only told that there's no plan if there is none.
 5. I get the same card on any number of threads. Without `served`, `wind` or `roadworks`, it's the same one as before the planner was made faster.

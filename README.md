@@ -20,6 +20,8 @@ Plans a solar car's speed over a long road. From the car, the road and the morni
     drive  330.000     60  60.0      480  1/12:47:33   351.5  1265474  the finish
     # Finish at 1/12:47:33 with 351.5 Wh.
 
+**The reserve is kept by following `seconds` and `time`.** `km/h` is only a guide. It's rounded down, so a car that's driven by it falls behind the card and meets other sunshine, and over days that can take the battery below the reserve. Plan again each morning, with the real `charge` and `start_km`.
+
 Each line has the place, time and battery level at the **end** of its leg. `seconds` and `joules` are exact, and `km/h` and `Wh` are rounded down. `replay` follows a card's seconds, and checks that the rest of the card comes out the same.
 
 `plan` uses every core when there's enough work to share, or at most N with `--threads N`. The exit code is 1 if there's no plan or the card doesn't replay, 2 for bad input, and 3 if the output couldn't be written.
