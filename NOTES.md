@@ -1,8 +1,5 @@
 # Notes
 
-## Open questions
-- Should a `roadworks` line ever raise a limit? The ticket for roadworks says that a segment "takes LIMIT as its speed limit", which would turn a town's 50 into 60 under "60 from km 1412 to 1431", and likewise a crosswind limit. That breaks rule 1, so there the lower limit stays.
-
 ## Rules that must always hold
 1. The card never tells me to drive faster than the road's limit, my crosswind limit or the limit of any roadworks that I drive through.
 2. If I follow the card, the battery is never below the reserve, not even for a second in the middle of a segment. Following it means taking each leg's `seconds`, at one speed, and so ending it at its `time`. Driving at the rounded `km/h` doesn't count. The card never counts on kinder wind than my forecast gives, on any part of the road.
