@@ -8,6 +8,7 @@ import ./kernel { Hazard, chunk_size }
 import ./paces { Pace, impossible, is_fastest_first, max_pace_cost, no_limit }
 import ./prices { Price }
 import ./race { TickLength }
+import ./shortlist { is_outdone, outdoes, worth_their_time }
 
 part proofs/arrivals
 
@@ -79,7 +80,7 @@ pub simd fn Arrivals.least_costs(self, paces: [Pace], edit best: [Int]) {
   for i in 0..best.size { best[i] = @when_empty[i] +% 1 }
   (from, to) = @sift(paces, edit best)
   if to - from > few_paces and @hazards.is_empty() and @steepest_rise() is some(slope) {
-    worthwhile = @worth_their_time(paces[from..to], slope)
+    worthwhile = worth_their_time(paces[from..to], slope)
     @try_halves(worthwhile, edit best)
     proof outdone_are_beaten(self, paces[from..to], worthwhile, slope, best)
   } else {
@@ -96,26 +97,6 @@ inline fn Arrivals.steepest_rise(self) -> Slope? {
   (earlier, later) = (@starts[..@starts.size - 1], @starts[1..])
   for i in 0..later.size { most = max(most, later[i] -% earlier[i]) }
   Slope.of(most)
-}
-
-// Leaves out each pace that's no cheaper than setting out later at a faster one. Where the car may
-// wait, that's most of the slow ones, since they lose more to rounding than they save in drag.
-inline fn Arrivals.worth_their_time(self, paces: [Pace], slope: Slope) -> List<Pace> {
-  proved require @takes(paces)
-  claim @takes(result) and every pace in paces { is_outdone(pace, result, slope) }
-
-  var kept = List<Pace>(), least = no_limit
-  for pace in paces {
-    invariant least
-      == if kept.last() is some(last) { last.cost - slope * last.ticks } else { no_limit }
-
-    if tilted(pace, slope) < least {
-      least = tilted(pace, slope)
-      kept.push(pace)
-    }
-  }
-
-  kept
 }
 
 // The starts are often close to a line. This tries the pace that would be best if they were on it,

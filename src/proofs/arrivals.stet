@@ -236,15 +236,6 @@ proof fn rises_slowly(chunk: Arrivals, slope: Int, early: Int, late: Int) {
   if early < late { rises_slowly(chunk, slope, early, late - 1) }
 }
 
-// Whether it's as fast as the pace, and as cheap even with `slope` added for each tick saved.
-spec fn outdoes(other: Pace, pace: Pace, slope: Int) -> Bool {
-  other.ticks <= pace.ticks and other.cost - slope * other.ticks <= pace.cost - slope * pace.ticks
-}
-
-spec fn is_outdone(pace: Pace, others: [Pace], slope: Int) -> Bool {
-  any other in others { outdoes(other, pace, slope) }
-}
-
 proof fn outdone_are_beaten(
   chunk: Arrivals,
   paces: [Pace],

@@ -1,0 +1,109 @@
+// Finds the few paces that could be the cheapest way to arrive, as if the battery had no limits.
+//
+// A faster pace sets out later. Across thousands of ticks, a wide layer's cost often rises by the
+// same amount for each, give or take a joule. That says what setting out later can cost, and of
+// hundreds of paces it leaves two or three.
+import cpu/simd512
+import ./kernel { Departures, block_size }
+import ./paces { Pace, is_fastest_first }
+
+part proofs/shortlist
+
+// Some of the paces, which are enough for the ticks from `first` up to `end`.
+pub fn shortlist(before: Departures, paces: [Pace], first: Size, end: Size) -> List<Pace> {
+  proved require is_fastest_first(paces)
+  claim stand_in(result, paces, before, first, end)
+
+  if paces.is_empty() { return [] }
+  (earliest, latest) = (first - paces[paces.size - 1].ticks, end - paces[0].ticks)
+  (from, to) = (max(earliest, before.first), min(latest, before.end()))
+  if from >= to { return [] }
+  (low, high) = rises(before.cells[from - before.first + block_size..][..to - from])
+  prove rises_between(before, from, to, low, high)
+
+  // Near an end of the layer, the pace that would stand in may have nowhere to depart from.
+  fast = if to == latest { worth_their_time(paces, high) } else { copy paces }
+  proof if to == latest {
+    faster_stand_in(fast, paces, before, first, end, from, low, high)
+  }
+
+  prove stand_in(fast, paces, before, first, end)
+  if from != earliest { return fast }
+
+  few = worth_their_haste(fast, low)
+  proof {
+    slower_stand_in(few, fast, before, first, end, from, to, low, high)
+    stand_in_too(few, fast, paces, before, first, end)
+  }
+
+  few
+}
+
+// The least and the most by which a cell is above the one before it.
+simd fn rises(cells: [i32]) -> (Int, Int) {
+  claim every at in 1..cells.size { result.0 <= cells[at] - cells[at - 1] <= result.1 }
+
+  simd512.enable()
+  (earlier, later) = (cells[..cells.size - 1], cells[1..])
+  var low = i32.max_value(), high = i32.min_value(), least = cells[0]
+  for i in 0..later.size {
+    invariant every at in 0..=i { least <= cells[at] }
+    invariant every at in 1..=i { least < 0 or low <= cells[at] - cells[at - 1] <= high }
+
+    rise = later[i] -% earlier[i]
+    (low, high, least) = (min(low, rise), max(high, rise), min(least, later[i]))
+  }
+
+  if least < 0 { panic("no cell is negative, so no rise wraps") }
+  (low, high)
+}
+
+// Leaves out each pace that's no cheaper than setting out later at a faster one, if each tick later
+// adds `slope`. Where the car may wait, that's most of the slow ones, since they lose more to
+// rounding than they save in drag.
+pub inline fn worth_their_time(paces: [Pace], slope: Int) -> List<Pace> {
+  proved require is_fastest_first(paces)
+  claim are_some_of(result, paces) and every pace in paces { is_outdone(pace, result, slope) }
+
+  var kept = List<Pace>(), least = 0
+  for at, pace in paces {
+    invariant if kept.last() is some(last) { least == tilted(last, slope) }
+    invariant are_some_of(kept, paces[..at])
+    invariant every done in 0..at { is_outdone(paces[done], kept, slope) }
+
+    if kept.is_empty() or tilted(pace, slope) < least {
+      least = tilted(pace, slope)
+      kept.push(pace)
+    }
+  }
+
+  kept
+}
+
+// Leaves out each pace that's no cheaper than setting out earlier at a slower one, if each tick
+// earlier saves `slope`.
+inline fn worth_their_haste(paces: [Pace], slope: Int) -> List<Pace> {
+  proved require is_fastest_first(paces)
+  claim are_some_of(result, paces) and every pace in paces { is_outlasted(pace, result, slope) }
+
+  var kept = List<Pace>()
+  for at, pace in paces {
+    invariant are_some_of(kept, paces[..at])
+    invariant every done in 0..at { is_outlasted(paces[done], kept, slope) }
+
+    while kept.last() is some(last) and tilted(last, slope) >= tilted(pace, slope) {
+      invariant are_some_of(kept, paces[..at])
+      invariant every done in 0..at {
+        is_outlasted(paces[done], kept, slope) or tilted(pace, slope) <= tilted(paces[done], slope)
+      }
+
+      kept.pop()
+    }
+
+    kept.push(pace)
+  }
+
+  kept
+}
+
+inline fn tilted(pace: Pace, slope: Int) -> Int { pace.cost - slope * pace.ticks }
