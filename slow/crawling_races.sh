@@ -39,3 +39,28 @@ draw 3221 14 0.1-0.1 100 1 | check 'two weeks of 30,000 segments' 60 '4271502896
 draw 3221 21 0.1-0.1 50 5 | sed 's/^mass.*/mass 700/' |
   awk '1; /^road/ && ++roads % 10 == 0 { print "stop 0" }' |
   check 'three weeks with a wait every km' 60 '492654546 2278053'
+
+while read -r seed checksum; do
+  sh "$top/test/draw_crawl.sh" "$seed" | check "race $seed" 60 "$checksum"
+done <<END
+1 177630951 100
+2 1553615787 408551
+3 2482707063 38915
+4 177630951 100
+5 1943386897 2100996
+6 2067711992 1021129
+7 3887717721 416114
+8 488306799 36693
+9 3052168066 6263
+10 1486593272 2040891
+11 3144750735 1020971
+12 580235356 409367
+13 612326117 39072
+14 3052925797 6227
+15 828727042 2041169
+16 2158257446 1021209
+17 4095948649 414225
+18 177630951 100
+19 2070524353 6285
+20 3815456670 2070983
+END
