@@ -384,9 +384,9 @@ pub simd fn fill(
   }
 }
 
-data Extremes { low_watts: Int, high_watts: Int, low_cost: Int, high_cost: Int }
+pub data Extremes { low_watts: Int, high_watts: Int, low_cost: Int, high_cost: Int }
 
-fn Extremes.of(paces: [Pace]) -> Extremes {
+pub fn Extremes.of(paces: [Pace]) -> Extremes {
   claim every pace in paces { result.low_cost <= pace.cost <= result.high_cost }
 
   Pace { watts, cost, .. } = paces[0]
@@ -418,7 +418,7 @@ inline fn Envelope.new(bound: Bound, watts: Int, from: Int, to: Int) -> Envelope
 
 // The hazards on the way to the ticks from `first` up to `end`. The battery is only at its lowest
 // where it turns from falling to rising, and at its highest where it turns the other way.
-fn hazards_of(
+pub fn hazards_of(
   before: Departures,
   paces: [Pace],
   extremes: Extremes,

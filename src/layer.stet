@@ -6,13 +6,14 @@ import ./band { band_rises, in_period }
 import ./bound { Bound, Cost }
 import ./calendar
 import ./kernel {
-  Departures, Scale, block_size, chunk_size, piece_size, ticks_to_read, unreachable,
+  Departures, Scale, block_size, chunk_size, is_steady, piece_size, ticks_to_read, unreachable,
 }
 import ./paces { Course, Pace, Scout, allowed_time, max_pace_cost, no_limit, pace_of }
 import ./prices { Price }
 import ./race { Leg, Joules }
 import ./run { Run, Waypoint, ends_in_band, splits }
 import ./stays { Stay }
+import ./strip { Strip }
 
 part proofs/layer
 
@@ -24,6 +25,12 @@ const limits_work = 256
 
 // A layer with this many cells is mostly smooth, so its paces can be ruled out for longer chunks.
 const wide_layer = 32_768
+
+// A smaller layer is mostly its two ends, where a shortlist leaves out little.
+const fewest_for_strips = 4 * chunk_size
+
+// Each strip goes through all of the paces once, so it's longer than this if there are more.
+const strip_size = 8192
 
 // It covers just the ticks from the first that's kept to the last. They're somewhere in `cells`,
 // whose first item is for the tick `origin`, with a block of unreachable ones on each side.
@@ -418,12 +425,24 @@ inline fn fill(
   edit out: [i32],
 ) {
   proved require kernel.are_priced(paces, departures.scale.bound.price, course.race.tick)
-    and (not is_clear or is_steady(departures.scale, scale, paces))
+    and (not is_clear or scale.bound.stretch == departures.scale.bound.stretch)
+    and (scale.bound.stretch != departures.scale.bound.stretch
+      or is_steady(departures.scale, scale, paces))
   claim has_ends(departures, paces, course, scale, first, out, out.size)
 
   tick = course.race.tick
   work_per_cell = paces.size + if is_clear { 0 } else { limits_work }
-  if out.size * work_per_cell >= work_to_share {
+  is_shared = out.size * work_per_cell >= work_to_share
+  has_one_price = scale.bound.stretch == departures.scale.bound.stretch
+  if is_shared and has_one_price and scale.is_narrow() and out.size >= fewest_for_strips {
+    strip = Strip { before: departures, paces, band: course.band, tick, after: scale }
+    size = min(out.size / 16 + 1, max(strip_size, paces.size)).round_up(chunk_size)
+    out.parallel_chunks(size, (at, edit cells) => {
+      invariant strip.has_ends(first, out, min(at, out.size))
+
+      strip.fill(first + at, edit cells)
+    })
+  } else if is_shared {
     size = if out.size >= wide_layer { chunk_size } else { kernel.short_chunk_size }
 
     // A cell depends only on the layer before, so it's the same however they're shared out.

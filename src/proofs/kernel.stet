@@ -194,3 +194,10 @@ pub proof fn freely_under_run(
 
   ends_in_band(band, run)
 }
+
+// Whether the next layer's scale is this one's, moved up by no more than any pace costs.
+pub spec fn is_steady(before: Scale, after: Scale, paces: [Pace]) -> Bool {
+  before.bound.price == after.bound.price
+    and before.width() == after.width()
+    and every pace in paces { before.base + pace.cost >= after.base }
+}

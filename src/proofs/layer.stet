@@ -195,9 +195,3 @@ spec fn Layer.has_none_under(self, course: Course, cost: Int, from: Int, to: Int
 spec fn is_in_time(course: Course, tick: Int) -> Bool {
   tick * course.race.tick <= calendar.max_time
 }
-
-spec fn is_steady(before: Scale, after: Scale, paces: [Pace]) -> Bool {
-  before.bound.price == after.bound.price
-    and before.width() == after.width()
-    and every pace in paces { before.base + pace.cost >= after.base }
-}
