@@ -26,7 +26,7 @@ pub const piece_size = 8192
 // A cell holds its cost, less its layer's base, modulo `cell_range`. That loses nothing, because
 // the costs at one tick differ by no more than the battery holds. In a narrow layer, which nearly
 // all are, the limit is so near the base that nothing wraps.
-const cell_range = 1 << 30
+pub const cell_range = 1 << 30
 pub const unreachable: i32 = cell_range
 
 // What a layer's cells mean.

@@ -6,7 +6,8 @@ import ./band { band_rises, in_period }
 import ./bound { Bound, Cost }
 import ./calendar
 import ./kernel {
-  Departures, Scale, block_size, chunk_size, is_steady, piece_size, ticks_to_read, unreachable,
+  Departures, Scale, block_size, cell_range, chunk_size, is_steady, piece_size, ticks_to_read,
+  unreachable,
 }
 import ./paces { Course, Pace, Scout, allowed_time, max_pace_cost, no_limit, pace_of }
 import ./prices { Price }
@@ -99,7 +100,7 @@ pub fn Layer.at_start(course: Course, slack: Size) -> Layer {
 }
 
 // A full battery at every tick that the speed limits and the spare ticks allow after this many
-// legs. It has the first stretch's price, and no limit.
+// legs. It has the first stretch's price, and a limit that's well above every cost.
 pub fn Layer.fully_charged(course: Course, legs_done: Size) -> Layer {
   spec fastest = course.race.fastest(legs_done)
   claim result.legs_done == legs_done and result.last_tick == fastest + course.spare_ticks
@@ -113,7 +114,11 @@ pub fn Layer.fully_charged(course: Course, legs_done: Size) -> Layer {
   (race, band, price) = (course.race, course.band, course.stretches[0].price)
   first = race.legs[..legs_done].sum(leg => race.fewest_ticks(leg))
   least = band.most(first * race.tick) - band.room + price * first * race.tick
-  scale = Scale { base: least, bound: Bound { stretch: 0, price, least, limit: no_limit } }
+
+  // A narrow layer is many times quicker. Its margin is for a downhill, which lowers the limit.
+  highest = band.most(band.end) + price * band.end
+  limit = if highest - least < cell_range - cell_range / 4 { least + cell_range } else { no_limit }
+  scale = Scale { base: least, bound: Bound { stretch: 0, price, least, limit } }
   var layer = Layer { legs_done, last_tick: first + course.spare_ticks, scale }, near: Size = 0
   layer.cover(first, layer.last_tick + 1)
   prove every point: Waypoint {

@@ -4,10 +4,11 @@ import ./band { Band, supply }
 import ./calendar
 import ./layer { Layer }
 import ./paces { Course, Scout }
-import ./prices
+import ./prices { Stretch }
 import ./race { Joules, Leg, Race, Seconds, is_lawful }
 import ./replay { Row, State, is_sound }
 import ./run { Run, Waypoint, ends_in_band, is_at, moves_earlier, run_of, splits }
+import ./sketch { whole }
 
 part proofs/planner, proofs/haste
 
@@ -240,8 +241,9 @@ fn is_impassable(course: Course, from: Size, to: Size) -> Bool {
   proved require is_laid_out(course)
   claim if result { has_no_plan(course.race) }
 
-  // Nothing is left out, so any one price will do.
-  steady = Course { ..course, stretches: [course.stretches[0]] }
+  // Nothing is left out, so any one price will do, and with none the layers are narrowest.
+  unpriced = Stretch { end: course.race.legs.size * whole, price: 0, cruise: course.car.cruise(0) }
+  steady = Course { ..course, stretches: [unpriced] }
   var current = Layer.fully_charged(steady, from), next = Layer.at_start(steady, 1)
   var scout = Scout.new()
   proof all_in_good_time(steady, from)
