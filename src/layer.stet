@@ -410,7 +410,13 @@ pub fn Layer.advance(
   }
 
   prove if earliest == 0 { @covers_moves(course, before) }
-  if not @is_clear {
+
+  // A least cost that's a little too low only leaves out less, and isn't worth reading a long layer
+  // again for each leg.
+  is_due = @end - @first < strip_size
+    or @legs_done % 16 == 0
+    or @scale.bound.stretch != before.scale.bound.stretch
+  if not @is_clear and is_due {
     spec loose = self
     @scale.bound.least = @least_cost(course)
     prove every point: Waypoint {
