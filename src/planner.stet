@@ -137,12 +137,31 @@ fn search(course: Course, first_slack: Size) -> Route {
   claim if succeeds { is_unbeaten(course.race, result.finish) } else { has_no_plan(course.race) }
   claim succeeds or fails :too_little_energy
 
-  var slack = first_slack
+  var slack = first_slack, furthest = 0
   loop {
-    if fill_table(course, slack) is some(route) { return route }
-    slack *= if slack < large_slack { 4 } else { 2 }
-    if slack > most_slack(course.band) { slack = endless_slack }
+    legs_passed = match fill_table(course, slack) {
+      :found(route) => return route
+      :ran_out(legs) => legs
+    }
+
+    is_stuck = slack >= wide_slack and legs_passed < furthest + course.race.legs.size / 100 + 1
+    if slack >= wide_slack { furthest = legs_passed }
+    slack = widened(slack, is_stuck, most_slack(course.band))
   }
+}
+
+// A table that got hardly any further than the last one is likely to need much more slack.
+fn widened(slack: Size, is_stuck: Bool, most: Size) -> Size {
+  if slack >= most { return endless_slack }
+  factor = if is_stuck and 16 * slack < large_slack {
+    16
+  } else if is_stuck or slack < large_slack {
+    4
+  } else {
+    2
+  }
+
+  min(factor * slack, most)
 }
 
 // A table with this much slack takes seconds, so it's widened in smaller steps.
@@ -151,19 +170,22 @@ const endless_slack = 1 << 55
 
 // A table with more slack than this leaves out so little that it might as well be the whole one,
 // which always has the answer. But that one is as long as the sun lasts, however soon the finish
-// is.
+// is, and its layers aren't narrow enough for strips.
 fn most_slack(band: Band) -> Size { max(band.last_sun(), 3 * calendar.day) * 1000 / 2 }
 
 // With this much slack, the bound is followed to the finish even after a layer is empty, to find
 // out whether there's no plan at all.
 const wide_slack = 10_000
 
+// With too little slack, a table runs out after a number of legs, or ends without being sure.
+type Outcome = found(Route) | ran_out(Size)
+
 // The table is cut into spans of about √n legs, and only the layer that begins each span is saved.
-// A leg in which the price changes is a span of its own. Returns none if the slack is too little.
-fn fill_table(course: Course, slack: Size) -> Route? {
+// A leg in which the price changes is a span of its own.
+fn fill_table(course: Course, slack: Size) -> Outcome {
   proved require is_laid_out(course)
   claim if fails { has_no_plan(course.race) and fails :too_little_energy }
-  claim if succeeds and result is some(route) { is_unbeaten(course.race, route.finish) }
+  claim if succeeds and result is :found(route) { is_unbeaten(course.race, route.finish) }
 
   legs = course.race.legs.size
   var saved = List<Layer>(), next_save = 0, scout = Scout.new()
@@ -181,13 +203,14 @@ fn fill_table(course: Course, slack: Size) -> Route? {
 
     if has_new_price { next.keep_within(course, 2 * slack) }
     swap(edit current, edit next)
-    if current.is_empty() and slack < wide_slack { return none }
+    if current.is_empty() and slack < wide_slack { return :ran_out(legs_passed) }
     if not current.is_empty() { legs_passed += 1 }
     cells_filled += current.end - current.first
   }
 
   if not current.is_empty() {
-    return walk_back(course, saved, current, try best_finish(course, current))
+    finish = best_finish(course, current) else return :ran_out(legs)
+    return :found(walk_back(course, saved, current, finish))
   }
 
   if is_too_late(course, current) { fail NoPlan.too_little_energy }
@@ -200,7 +223,7 @@ fn fill_table(course: Course, slack: Size) -> Route? {
     fail NoPlan.too_little_energy
   }
 
-  none
+  :ran_out(legs_passed)
 }
 
 // The state in the last layer's first cell, unless one that was left out might be earlier.

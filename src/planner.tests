@@ -117,7 +117,7 @@ test "any prices give the same plan" (seed: u64, vehicle: car.Car) {
 
 // Whether one table finds the plan, or shows that there's none.
 fn is_settled(course: Course, slack: Size) -> Bool {
-  (fill_table(course, slack) is not none) catch _ { true }
+  (fill_table(course, slack) is :found(_)) catch _ { true }
 }
 
 // Otherwise a wider table would be no nearer to the answer, and the search would fill one after
@@ -126,6 +126,11 @@ test "at any prices, an hour of slack settles a race of two minutes" (seed: u64)
   race = random_race(seed, 8, 125)
   course = misguided_course(race, seed) else return
   expect is_settled(course, 3_600_000)
+}
+
+test "the slack always grows, and only ends after the most has been tried" (slack: u32, most: u32) {
+  wider = widened(Int(slack) + 1, each(false, true), most)
+  expect wider > Int(slack) + 1 and (wider == endless_slack) == (Int(slack) + 1 >= most)
 }
 
 test "endless slack settles any race" (seed: u64, vehicle: car.Car) {
