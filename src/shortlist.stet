@@ -11,6 +11,31 @@ part proofs/shortlist
 
 // Some of the paces, which are enough for the ticks from `first` up to `end`.
 pub fn shortlist(before: Departures, paces: [Pace], first: Size, end: Size) -> List<Pace> {
+  require first <= end
+  proved require is_fastest_first(paces)
+  claim stand_in(result, paces, before, first, end)
+
+  // A long leg's paces set out over a day or more, and one gap in the layer would save them all. So
+  // they first go in groups, of which only those that are near the gap are left.
+  size = (end - first) / 2 + 1
+  if paces.size <= 2 * size { return sifted(before, paces, first, end) }
+  var joined = List<Pace>(), at: Size = 0
+  while at < paces.size {
+    invariant at <= paces.size and stand_in(joined, paces[..at], before, first, end)
+
+    next = min(at + size, paces.size)
+    more = sifted(before, paces[at..next], first, end)
+    proof one_more_group(joined, more, paces, at, next, before, first, end)
+    joined.append(more)
+    at = next
+  }
+
+  few = sifted(before, joined, first, end)
+  proof stand_in_too(few, joined, paces, before, first, end)
+  few
+}
+
+fn sifted(before: Departures, paces: [Pace], first: Size, end: Size) -> List<Pace> {
   proved require is_fastest_first(paces)
   claim stand_in(result, paces, before, first, end)
 

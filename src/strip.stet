@@ -26,34 +26,46 @@ pub data Strip {
 }
 
 // Does what `kernel.fill` does, for any number of blocks.
-pub simd fn Strip.fill(self, first: Size, edit out: [i32]) {
+pub fn Strip.fill(self, first: Size, edit out: [i32]) {
   require @before.first <= first
   proved require @is_steady()
   claim @has_ends(first, out, out.size)
 
+  @fill_with(shortlist(@before, @paces, first, first + out.size), first, edit out)
+}
+
+simd fn Strip.fill_with(self, few: [Pace], first: Size, edit out: [i32]) {
+  require @before.first <= first
+  proved require @is_steady() and stand_in(few, @paces, @before, first, first + out.size)
+  claim @has_ends(first, out, out.size)
+
   simd512.enable()
-  likely = shortlist(@before, @paces, first, first + out.size)
+  is_cut = out.size > chunk_size and is_worth_shortening(few, out.size)
+  size = if is_cut { (out.size / 4).round_up(chunk_size) } else { chunk_size }
   var scratch = [0; chunk_size], at: Size = 0
   while at < out.size {
     invariant @has_ends(first, out, min(at, out.size))
 
-    edit chunk = out[at..min(at + chunk_size, out.size)]
-    (from, to) = (first + at, first + at + chunk.size)
-    if is_worth_shortening(likely) {
-      few = shortlist(@before, likely, from, to)
-      proof stand_in_too(few, likely, @paces, @before, from, to)
-      @fill_chunk(few, from, edit scratch[..chunk.size], edit chunk)
+    edit part = out[at..min(at + size, out.size)]
+    (from, to) = (first + at, first + at + part.size)
+    if is_cut {
+      fewer = shortlist(@before, few, from, to)
+      proof stand_in_too(fewer, few, @paces, @before, from, to)
+      @fill_with(fewer, from, edit part)
     } else {
-      @fill_chunk(likely, from, edit scratch[..chunk.size], edit chunk)
+      @fill_chunk(few, from, edit scratch[..part.size], edit part)
     }
 
-    at += chunk_size
+    at += size
   }
 }
 
-// A chunk's own shortlist takes a pass over all of its starts.
-inline fn is_worth_shortening(paces: [Pace]) -> Bool {
-  paces.size > 8 and paces.size > (paces[paces.size - 1].ticks - paces[0].ticks) / 128
+// Each quarter of a strip can have a shortlist of its own, which takes a pass over all of its
+// starts. A gap in the layer keeps about as many paces as there are ticks, so if there are far
+// more, the layer is rough all over.
+inline fn is_worth_shortening(paces: [Pace], ticks: Size) -> Bool {
+  8 < paces.size <= 16 * ticks
+    and paces.size * ticks > 16 * (paces[paces.size - 1].ticks - paces[0].ticks)
 }
 
 inline fn Strip.fill_chunk(self, few: [Pace], first: Size, edit scratch: [Int], edit out: [i32]) {

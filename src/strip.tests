@@ -24,7 +24,7 @@ test "a strip has the cells that the kernel gives" (seed: u64) {
   (draw, noise, holes) = (rng.between(-500, 1500), up_to(300, edit rng), rng.below(2))
   middle = band.most((origin + 40) * tick)
     - each(up_to(band.room + 1, edit rng), band.room - up_to(band.room + 1, edit rng))
-  costs = List.filled_by(rng.between(1, 600), i => {
+  costs = List.filled_by(rng.between(1, 900), i => {
     second = (origin + i) * tick
     (spent, most) = (middle + draw * (i - 40) + rng.below(noise), band.most(second))
     if spent > most or rng.below(100) < holes {
@@ -52,7 +52,7 @@ test "a strip has the cells that the kernel gives" (seed: u64) {
   cells = edge + costs.map(cost => scale.cell(cost)) + edge
   before = Departures { first: origin, cells, scale }
   first = origin + rng.below(100)
-  var out = List.filled(up_to(10, edit rng) * block_size, i32(0)), expected = copy out
+  var out = List.filled(up_to(40, edit rng) * block_size, i32(0)), expected = copy out
   Strip { before, paces, band, tick, after }.fill(first, edit out)
   for at in 0..expected.size by block_size {
     kernel.fill(before, paces, band, tick, after, first + at, edit expected[at..at + block_size])

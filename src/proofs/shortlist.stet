@@ -148,3 +148,25 @@ pub proof fn stand_in_too(
     }
   }
 }
+
+proof fn one_more_group(
+  few: [Pace],
+  more: [Pace],
+  paces: [Pace],
+  from: Int,
+  to: Int,
+  before: Departures,
+  first: Int,
+  end: Int,
+) {
+  require is_fastest_first(paces), 0 <= from <= to <= paces.size
+  require stand_in(few, paces[..from], before, first, end)
+  require stand_in(more, paces[from..to], before, first, end)
+  claim stand_in(few + more, paces[..to], before, first, end)
+
+  prove every fast in few {
+    every slow in more { fast.ticks < slow.ticks }
+  }
+
+  prove are_some_of(few + more, paces[..to])
+}
