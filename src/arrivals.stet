@@ -4,7 +4,7 @@ import cpu/simd512
 import ./band
 import ./calendar
 import ./car { Watts }
-import ./kernel { Hazard, chunk_size }
+import ./kernel { Hazard, long_chunk_size }
 import ./paces { Pace, impossible, is_fastest_first, max_pace_cost, no_limit }
 import ./prices { Price }
 import ./race { TickLength }
@@ -194,8 +194,7 @@ simd fn Arrivals.try_each(self, paces: [Pace], edit best: [Int]) {
   claim @improves(old best, best) and @are_beaten(paces, best)
 
   simd512.enable()
-  var scratch = [0; chunk_size]
-  edit costs = scratch[..best.size]
+  var costs = List.filled(best.size, 0)
   for at, pace in reverse paces {
     invariant costs.size == best.size and @improves(old best, best)
     invariant every done in at..paces.size {
@@ -363,7 +362,7 @@ inline fn least_of_runs(early: [Int], late: [Int], slope: Slope, edit runs: [Int
 // lose at this draw. Those that would dip below the reserve become impossible.
 inline fn Arrivals.pass_hazards(self, ticks: Size, watts: Watts, edit costs: [Int]) {
   spec starts = old costs
-  proved require @is_in_range() and ticks * @tick <= 1 << 26 and costs.size <= chunk_size
+  proved require @is_in_range() and ticks * @tick <= 1 << 26 and costs.size <= long_chunk_size
   claim every i in 0..costs.size {
     if starts[i] <= impossible {
       starts[i] <= costs[i] <= min(@passed(@hazards.size, ticks, watts, i, starts[i]), impossible)
@@ -418,7 +417,7 @@ inline fn Arrivals.pass_hazards(self, ticks: Size, watts: Watts, edit costs: [In
 // A cost that's above `high` becomes impossible, and any other is raised to at least `low`. Those
 // are the first cost's limits, and both rise by `slope` for each of the others.
 inline fn confine(edit costs: [Int], low: Int, high: Int, slope: Int) {
-  proved require costs.size <= chunk_size
+  proved require costs.size <= long_chunk_size
     and -(1 << 40) <= slope <= 1 << 40
     and -no_limit <= low <= no_limit
     and -no_limit <= high <= no_limit

@@ -16,6 +16,12 @@ const rows = 4
 pub const block_size = rows * lanes
 pub const chunk_size = 8 * block_size
 pub const short_chunk_size = 4 * block_size
+pub const long_chunk_size = 32 * block_size
+
+// `fill` goes through all of the paces for each chunk, so with very many it takes longer chunks.
+pub fn chunk_size_for(paces: [Pace]) -> Size {
+  min(max(paces.size / 32 / chunk_size, 1) * chunk_size, long_chunk_size)
+}
 
 // This many costs fit in the processor's nearest cache.
 pub const ticks_to_read = 2048
@@ -261,7 +267,7 @@ pub simd fn fill(
   first: Size,
   edit out: [i32],
 ) {
-  require out.size <= chunk_size, first * tick <= calendar.max_time
+  require out.size <= long_chunk_size, first * tick <= calendar.max_time
   proved require are_priced(paces, before.scale.bound.price, tick)
   claim every run: Run {
     if before.leads_to(paces, band, tick, run) and 0 <= run.arrival() - first < out.size {
@@ -292,8 +298,8 @@ pub simd fn fill(
   }
 
   price = before.scale.bound.price
-  var costs = [0; chunk_size], when_empty = [0; chunk_size]
-  costs_when_empty(band, price, tick, first, edit when_empty[..out.size])
+  var costs = List.filled(out.size, 0), when_empty = List.filled(out.size, 0)
+  costs_when_empty(band, price, tick, first, edit when_empty)
   prove every i in 0..out.size {
     when_empty[i] == cost_when_empty(band, price, (first + i) * tick)
       and 0 <= when_empty[i] <= 1 << 51
@@ -324,23 +330,14 @@ pub simd fn fill(
   } else {
     origin = first - usable[usable.size - 1].ticks
     starts = before.costs(band, tick, origin, end - usable[0].ticks)
-    chunk = Arrivals {
-      first,
-      when_empty: when_empty[..out.size],
-      origin,
-      starts,
-      hazards,
-      tick,
-      price,
-      room: band.room,
-    }
+    chunk = Arrivals { first, when_empty, origin, starts, hazards, tick, price, room: band.room }
 
     prove every i in 0..starts.size { arrivals.lowest_start <= starts[i] <= impossible } by {
       if origin + i >= 0 { when_empty_is_small(band, price, (origin + i) * tick) }
     }
 
     prove chunk.takes(usable)
-    chunk.least_costs(usable, edit costs[..out.size])
+    chunk.least_costs(usable, edit costs)
     prove every run: Run {
       if before.leads_to(usable, band, tick, run) and first <= run.arrival() < end {
         costs[run.arrival() - first] <= run.last_cost(band, price)

@@ -447,14 +447,19 @@ inline fn fill(
   has_one_price = scale.bound.stretch == departures.scale.bound.stretch
   if is_shared and has_one_price and scale.is_narrow() and out.size >= fewest_for_strips {
     strip = Strip { before: departures, paces, band: course.band, tick, after: scale }
-    size = min(out.size / 16 + 1, max(strip_size, paces.size)).round_up(chunk_size)
+    size =
+      min(out.size / 16 + 1, max(strip_size, paces.size)).round_up(kernel.chunk_size_for(paces))
     out.parallel_chunks(size, (at, edit cells) => {
       invariant strip.has_ends(first, out, min(at, out.size))
 
       strip.fill(first + at, edit cells)
     })
   } else if is_shared {
-    size = if out.size >= wide_layer { chunk_size } else { kernel.short_chunk_size }
+    size = if out.size >= wide_layer {
+      kernel.chunk_size_for(paces)
+    } else {
+      kernel.short_chunk_size
+    }
 
     // A cell depends only on the layer before, so it's the same however they're shared out.
     out.parallel_chunks(size, (at, edit chunk) => {

@@ -7,7 +7,8 @@ import cpu/simd512
 import ./band { Band }
 import ./calendar
 import ./kernel {
-  Departures, Extremes, Hazard, Scale, are_priced, block_size, chunk_size, is_steady, unreachable,
+  Departures, Extremes, Hazard, Scale, are_priced, block_size, is_steady, long_chunk_size,
+  unreachable,
 }
 import ./paces { Pace, impossible }
 import ./race { TickLength }
@@ -40,9 +41,10 @@ simd fn Strip.fill_with(self, few: [Pace], first: Size, edit out: [i32]) {
   claim @has_ends(first, out, out.size)
 
   simd512.enable()
+  chunk_size = kernel.chunk_size_for(@paces)
   is_cut = out.size > chunk_size and is_worth_shortening(few, out.size)
   size = if is_cut { (out.size / 4).round_up(chunk_size) } else { chunk_size }
-  var scratch = [0; chunk_size], at: Size = 0
+  var scratch = List.filled(chunk_size, 0), at: Size = 0
   while at < out.size {
     invariant @has_ends(first, out, min(at, out.size))
 
@@ -69,7 +71,7 @@ inline fn is_worth_shortening(paces: [Pace], ticks: Size) -> Bool {
 }
 
 inline fn Strip.fill_chunk(self, few: [Pace], first: Size, edit scratch: [Int], edit out: [i32]) {
-  require scratch.size == out.size <= chunk_size, first * @tick <= calendar.max_time
+  require scratch.size == out.size <= long_chunk_size, first * @tick <= calendar.max_time
   require @before.first <= first
   proved require @is_steady() and stand_in(few, @paces, @before, first, first + out.size)
   claim @has_ends(first, out, out.size)
@@ -87,7 +89,7 @@ inline fn Strip.fill_chunk(self, few: [Pace], first: Size, edit scratch: [Int], 
 
 // Applies the battery's limits on arrival.
 inline fn Strip.confine(self, first: Size, edit when_empty: [Int], edit cells: [i32]) {
-  require when_empty.size == cells.size <= chunk_size, first * @tick <= calendar.max_time
+  require when_empty.size == cells.size <= long_chunk_size, first * @tick <= calendar.max_time
   proved require @after.is_narrow() and @has_ends(first, cells, cells.size)
   claim @has_ends(first, cells, cells.size)
 
@@ -123,7 +125,7 @@ inline fn Strip.when_empty(self, tick: Size) -> Int {
 // Whether each of these paces would have been within the battery's limits all the way to each cell.
 // A wrong yes could only make a cost too low, and the replay would refuse that plan.
 inline fn Strip.is_clear(self, paces: [Pace], first: Size, cells: [i32]) -> Bool {
-  require @before.first <= first, cells.size <= chunk_size, first * @tick <= calendar.max_time
+  require @before.first <= first, cells.size <= long_chunk_size, first * @tick <= calendar.max_time
 
   if paces.is_empty() { return true }
   (extremes, end) = (Extremes.of(paces), first + cells.size)

@@ -9,7 +9,7 @@ pub spec fn Arrivals.takes(self, paces: [Pace]) -> Bool {
 pub spec fn Arrivals.is_in_range(self) -> Bool {
   @first * @tick <= calendar.max_time
     and 0 <= @room <= 1 << 30
-    and @when_empty.size <= chunk_size
+    and @when_empty.size <= long_chunk_size
     and (every cost in @when_empty { 0 <= cost <= 1 << 52 })
     and @starts.size <= 1 << 25
     and (every cost in @starts { lowest_start <= cost <= impossible })
@@ -76,7 +76,7 @@ proof fn is_small_product(rate: Int, seconds: Int) {
 
 // A hazard never lowers a cost.
 proof fn only_rises(chunk: Arrivals, count: Int, ticks: Size, watts: Watts, i: Int, start: Int) {
-  require chunk.is_in_range(), ticks * chunk.tick <= 1 << 26, 0 <= i <= chunk_size
+  require chunk.is_in_range(), ticks * chunk.tick <= 1 << 26, 0 <= i <= long_chunk_size
   require 0 <= count <= chunk.hazards.size, start <= impossible
   claim start <= chunk.passed(count, ticks, watts, i, start) <= impossible
   decreases count
@@ -120,7 +120,7 @@ proof fn stays_ahead(
   head_start: Int,
   second: Int,
 ) {
-  require chunk.is_in_range(), chunk.has_pace(pace), 0 <= i <= chunk_size
+  require chunk.is_in_range(), chunk.has_pace(pace), 0 <= i <= long_chunk_size
   require 0 <= count <= chunk.hazards.size,
     ticks <= pace.ticks,
     watts <= pace.watts,
