@@ -18,7 +18,7 @@ pub const chunk_size = 8 * block_size
 pub const short_chunk_size = 4 * block_size
 pub const long_chunk_size = 32 * block_size
 
-// `fill` goes through all of the paces for each chunk, so with very many it takes longer chunks.
+// `fill` goes through all of the paces for each chunk, so a strip with very many has longer chunks.
 pub fn chunk_size_for(paces: [Pace]) -> Size {
   min(max(paces.size / 32 / chunk_size, 1) * chunk_size, long_chunk_size)
 }

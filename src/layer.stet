@@ -30,6 +30,10 @@ const wide_layer = 32_768
 // A smaller layer is mostly its two ends, where a shortlist leaves out little.
 const fewest_for_strips = 4 * chunk_size
 
+// A slow car's battery gains or loses about this many watts. If that fills or empties it within one
+// leg, most of a strip would have to be done again.
+const usual_swing = 100
+
 // Each strip goes through all of the paces once, so it's longer than this if there are more.
 const strip_size = 8192
 
@@ -444,22 +448,21 @@ inline fn fill(
   tick = course.race.tick
   work_per_cell = paces.size + if is_clear { 0 } else { limits_work }
   is_shared = out.size * work_per_cell >= work_to_share
-  has_one_price = scale.bound.stretch == departures.scale.bound.stretch
-  if is_shared and has_one_price and scale.is_narrow() and out.size >= fewest_for_strips {
+  suits_strips = scale.bound.stretch == departures.scale.bound.stretch
+    and scale.is_narrow()
+    and out.size >= fewest_for_strips
+    and course.band.room >= usual_swing * paces.size * tick
+  if is_shared and suits_strips {
     strip = Strip { before: departures, paces, band: course.band, tick, after: scale }
-    size =
-      min(out.size / 16 + 1, max(strip_size, paces.size)).round_up(kernel.chunk_size_for(paces))
+    longest = max(strip_size, paces.size)
+    size = min(out.size / 16 + 1, longest).round_up(kernel.chunk_size_for(paces))
     out.parallel_chunks(size, (at, edit cells) => {
       invariant strip.has_ends(first, out, min(at, out.size))
 
       strip.fill(first + at, edit cells)
     })
   } else if is_shared {
-    size = if out.size >= wide_layer {
-      kernel.chunk_size_for(paces)
-    } else {
-      kernel.short_chunk_size
-    }
+    size = if out.size >= wide_layer { chunk_size } else { kernel.short_chunk_size }
 
     // A cell depends only on the layer before, so it's the same however they're shared out.
     out.parallel_chunks(size, (at, edit chunk) => {
