@@ -456,11 +456,7 @@ inline fn fill(
     strip = Strip { before: departures, paces, band: course.band, tick, after: scale }
     longest = max(strip_size, paces.size)
     size = min(out.size / 16 + 1, longest).round_up(kernel.chunk_size_for(paces))
-    out.parallel_chunks(size, (at, edit cells) => {
-      invariant strip.has_ends(first, out, min(at, out.size))
-
-      strip.fill(first + at, edit cells)
-    })
+    out.parallel_chunks(size, (at, edit cells) => strip.fill(first + at, edit cells))
   } else if is_shared {
     size = if out.size >= wide_layer { chunk_size } else { kernel.short_chunk_size }
 

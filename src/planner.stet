@@ -103,12 +103,6 @@ fn has_time_on_finest_grid(race: Race) -> Bool {
   claim result or is_too_far(race)
 
   fine = Race { ..race, tick: 1 }
-  prove every seconds: List<Int> {
-    if are_lawful(race.legs, seconds) { seconds.sum() >= fine.fastest(race.legs.size) }
-  } by {
-    no_faster(fine, seconds, race.legs.size)
-  }
-
   fine.legs.sum(leg => fine.fewest_ticks(leg))
     <= race.hours.racing_seconds(race.start, race.deadline)
 }

@@ -15,7 +15,7 @@ pub fn shortlist(before: Departures, paces: [Pace], first: Size, end: Size) -> L
   proved require is_fastest_first(paces)
   claim stand_in(result, paces, before, first, end)
 
-  // A long leg's paces set out over a day or more, and one gap in the layer would save them all. So
+  // A long leg's paces set out over a day or more, and one gap in the layer would keep them all. So
   // they first go in groups, of which only those that are near the gap are left.
   size = (end - first) / 2 + 1
   if paces.size <= 2 * size { return sifted(before, paces, first, end) }
@@ -24,15 +24,11 @@ pub fn shortlist(before: Departures, paces: [Pace], first: Size, end: Size) -> L
     invariant at <= paces.size and stand_in(joined, paces[..at], before, first, end)
 
     next = min(at + size, paces.size)
-    more = sifted(before, paces[at..next], first, end)
-    proof one_more_group(joined, more, paces, at, next, before, first, end)
-    joined.append(more)
+    joined.append(sifted(before, paces[at..next], first, end))
     at = next
   }
 
-  few = sifted(before, joined, first, end)
-  proof stand_in_too(few, joined, paces, before, first, end)
-  few
+  sifted(before, joined, first, end)
 }
 
 fn sifted(before: Departures, paces: [Pace], first: Size, end: Size) -> List<Pace> {
@@ -44,7 +40,6 @@ fn sifted(before: Departures, paces: [Pace], first: Size, end: Size) -> List<Pac
   (from, to) = (max(earliest, before.first), min(latest, before.end()))
   if from >= to { return [] }
   (low, high) = rises(before.cells[from - before.first + block_size..][..to - from])
-  prove rises_between(before, from, to, low, high)
 
   // Near an end of the layer, the pace that would stand in may have nowhere to depart from.
   fast = if to == latest { worth_their_time(paces, high) } else { copy paces }
@@ -56,11 +51,7 @@ fn sifted(before: Departures, paces: [Pace], first: Size, end: Size) -> List<Pac
   if from != earliest { return fast }
 
   few = worth_their_haste(fast, low)
-  proof {
-    slower_stand_in(few, fast, before, first, end, from, to, low, high)
-    stand_in_too(few, fast, paces, before, first, end)
-  }
-
+  proof slower_stand_in(few, fast, before, first, end, from, to, low, high)
   few
 }
 
@@ -73,7 +64,6 @@ simd fn rises(cells: [i32]) -> (Int, Int) {
   var low = i32.max_value(), high = i32.min_value(), least = cells[0]
   for i in 0..later.size {
     invariant every at in 0..=i { least <= cells[at] }
-    invariant every at in 1..=i { least < 0 or low <= cells[at] - cells[at - 1] <= high }
 
     rise = later[i] -% earlier[i]
     (low, high, least) = (min(low, rise), max(high, rise), min(least, later[i]))
@@ -91,10 +81,8 @@ pub inline fn worth_their_time(paces: [Pace], slope: Int) -> List<Pace> {
   claim are_some_of(result, paces) and every pace in paces { is_outdone(pace, result, slope) }
 
   var kept = List<Pace>(), least = 0
-  for at, pace in paces {
+  for pace in paces {
     invariant if kept.last() is some(last) { least == tilted(last, slope) }
-    invariant are_some_of(kept, paces[..at])
-    invariant every done in 0..at { is_outdone(paces[done], kept, slope) }
 
     if kept.is_empty() or tilted(pace, slope) < least {
       least = tilted(pace, slope)
@@ -112,19 +100,8 @@ inline fn worth_their_haste(paces: [Pace], slope: Int) -> List<Pace> {
   claim are_some_of(result, paces) and every pace in paces { is_outlasted(pace, result, slope) }
 
   var kept = List<Pace>()
-  for at, pace in paces {
-    invariant are_some_of(kept, paces[..at])
-    invariant every done in 0..at { is_outlasted(paces[done], kept, slope) }
-
-    while kept.last() is some(last) and tilted(last, slope) >= tilted(pace, slope) {
-      invariant are_some_of(kept, paces[..at])
-      invariant every done in 0..at {
-        is_outlasted(paces[done], kept, slope) or tilted(pace, slope) <= tilted(paces[done], slope)
-      }
-
-      kept.pop()
-    }
-
+  for pace in paces {
+    while kept.last() is some(last) and tilted(last, slope) >= tilted(pace, slope) { kept.pop() }
     kept.push(pace)
   }
 

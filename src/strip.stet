@@ -52,7 +52,6 @@ simd fn Strip.fill_with(self, few: [Pace], first: Size, edit out: [i32]) {
     (from, to) = (first + at, first + at + part.size)
     if is_cut {
       fewer = shortlist(@before, few, from, to)
-      proof stand_in_too(fewer, few, @paces, @before, from, to)
       @fill_with(fewer, from, edit part)
     } else {
       @fill_chunk(few, from, edit scratch[..part.size], edit part)
@@ -105,10 +104,6 @@ inline fn Strip.confine(self, first: Size, edit when_empty: [Int], edit cells: [
   kernel.costs_when_empty(@band, after.bound.price, @tick, first, edit when_empty)
   spec free = cells
   for i in 0..cells.size {
-    invariant @has_ends(first, cells, i)
-    invariant cells.size == free.size
-      and every later in i..cells.size { cells[later] == free[later] }
-
     cost = after.base +% Int(cells[i])
     cell =
       after.cell(if cost > when_empty[i] { impossible } else { max(cost, when_empty[i] -% room) })

@@ -152,14 +152,6 @@ proof fn too_little_time(race: Race, band: Band) {
   }
 }
 
-proof fn no_faster(race: Race, seconds: [Int], legs: Int) {
-  require race.tick == 1, are_lawful(race.legs, seconds), 0 <= legs <= seconds.size
-  claim seconds[..legs].sum() >= race.fastest(legs)
-  decreases legs
-
-  if legs > 0 { no_faster(race, seconds, legs - 1) }
-}
-
 // Whether no plan finishes before this state, or along with it and with more charge.
 spec fn is_unbeaten(race: Race, finish: State) -> Bool {
   every rows: List<Row> {

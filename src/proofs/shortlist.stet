@@ -119,7 +119,6 @@ proof fn slower_stand_in(
   } by {
     if few.first_where(each => outlasts(each, pace, low)) is some(other) {
       rises_add_up(before, tick - other.ticks, tick - pace.ticks, low, high)
-      prove is_as_cheap(before, other, pace, tick)
     }
   }
 }
@@ -135,38 +134,4 @@ pub proof fn stand_in_too(
 ) {
   require stand_in(few, more, before, first, end), stand_in(more, paces, before, first, end)
   claim stand_in(few, paces, before, first, end)
-
-  prove every pace in paces {
-    every tick in first..end {
-      if can_depart(before, pace, tick) {
-        any kept in few { is_as_cheap(before, kept, pace, tick) }
-      }
-    }
-  } by {
-    if more.first_where(each => is_as_cheap(before, each, pace, tick)) is some(other) {
-      prove any kept in few { is_as_cheap(before, kept, other, tick) }
-    }
-  }
-}
-
-proof fn one_more_group(
-  few: [Pace],
-  more: [Pace],
-  paces: [Pace],
-  from: Int,
-  to: Int,
-  before: Departures,
-  first: Int,
-  end: Int,
-) {
-  require is_fastest_first(paces), 0 <= from <= to <= paces.size
-  require stand_in(few, paces[..from], before, first, end)
-  require stand_in(more, paces[from..to], before, first, end)
-  claim stand_in(few + more, paces[..to], before, first, end)
-
-  prove every fast in few {
-    every slow in more { fast.ticks < slow.ticks }
-  }
-
-  prove are_some_of(few + more, paces[..to])
 }

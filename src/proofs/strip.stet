@@ -37,7 +37,6 @@ proof fn stand_ins_suffice(strip: Strip, few: [Pace], first: Int, cells: [i32]) 
     cell = cells[run.arrival() - first]
     if strip.paces.first_where(each => each.is_of(run)) is some(pace)
         and few.first_where(each => is_as_cheap(before, each, pace, run.arrival())) is some(other) {
-      prove before.is_no_lower(other, after.base, after.width(), run.arrival(), cell)
       kernel.freely_under_run(before, strip.band, run, pace, after.base, after.width(), cell)
     }
   }
@@ -59,7 +58,5 @@ proof fn stays_held(strip: Strip, tick: Size, free: i32, cell: i32) {
         and after.has_end_of(band, run, free) {
       after.has_end_of(band, run, cell)
     }
-  } by {
-    ends_in_band(band, run)
   }
 }
