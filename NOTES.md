@@ -1,5 +1,9 @@
 # Notes
 
+## Open questions
+- Should "a few seconds" for an overcast week need a higher minimum speed or a larger battery? With `min_speed 1`, some such weeks take 10 to 16 s on any length of segment, mostly with a battery of 1,000 Wh or less. The only limit that you've allowed is on the number of segments, so the rule below stands, and they miss it.
+- Does the minute cover a race that has no plan, if its forecast is longer than a few weeks? One with 99 days, segments of 10 to 70 km and `min_speed 2` took 67 s.
+
 ## Rules that must always hold
 1. The card never tells me to drive faster than the road's limit, my crosswind limit or the limit of any roadworks that I drive through.
 2. If I follow the card, the battery is never below the reserve, not even for a second in the middle of a segment. Following it means taking each leg's `seconds`, at one speed, and so ending it at its `time`. Driving at the rounded `km/h` doesn't count. The card never counts on kinder wind than my forecast gives, on any part of the road.

@@ -132,7 +132,7 @@ The first is on the pass, so all of that segment has a limit of 60. The second r
 ## How it plans
 At speed v the wheels need `(mass × 9.81 × (Crr + grade) + ½ × 1.2 × CdA × a²) × v` watts. The air speed a is v plus the headwind, or 0 if that's negative, so a tailwind never pushes the car. Each second, the battery gains the sun's watts and loses the car's, both rounded to whole watts against the car, and what doesn't fit is lost. Changing speed is free.
 
-For each leg in turn, it finds the most charge obtainable at each tick at which the leg could end, 64 ticks at a time in vector lanes. Where a leg can take many different times, most are ruled out a group at a time (src/arrivals.stet). At a stop, the best way to have waited is a running minimum (src/stays.stet). Threads share out the ticks of a large layer. Only about √n of the n layers are saved, with those where the price below changes, and the walk back from the finish works out what it needs of the others again.
+For each leg in turn, it finds the most charge obtainable at each tick at which the leg could end, 64 ticks at a time in vector lanes. Where a leg can take many different times, most are ruled out a group at a time (src/arrivals.stet). A wide layer is nearly a line over thousands of ticks, which leaves a shortlist of two or three of those times (src/shortlist.stet), unless the battery meets a limit on the way (src/strip.stet). At a stop, the best way to have waited is a running minimum (src/stays.stet). Threads share out the ticks of a large layer. Only about √n of the n layers are saved, with those where the price below changes, and the walk back from the finish works out what it needs of the others again.
 
 The table ends at the deadline, or sooner if the forecast does. Waiting gains nothing once the sun is gone, so the best plan finishes by then plus the time that the road takes at the minimum speed.
 
@@ -167,9 +167,9 @@ The guess is poor where the car would rather wait than keep to its minimum speed
 | The same, with 30,000 segments | 35 s | 1.7 GB |
 | Any of those with `min_speed 1` | **55 s** | 1.7 GB |
 
-Those are the worst that were found, and not limits. They're from a processor with AVX-512, and vary by about 15% from run to run, so the last has little to spare. The walk back has got quicker since, which takes up to a quarter off the slow ones. One thread takes up to four times as long as four. A longer `tick` is much quicker.
+Those are the worst that were found, and not limits. They're from a processor with AVX-512, and vary by about 15% from run to run. They were measured before wide layers had shortlists, and the slow ones that were timed again take half as long or less. One thread takes up to four times as long as four. A longer `tick` is much quicker.
 
-Wind takes about as long. In fair weather, 15,000 segments take 25 to 70 ms. Of 315 races that were drawn in bad weather and wind (test/add_wind.awk), the worst took 6 s with `hours` and a deadline within eight days, and 14 s otherwise. These were built to be slow, and are driven through the night. They were timed on a machine that's about 1.4 times slower than the one above.
+Wind takes about as long. In fair weather, 15,000 segments take 25 to 70 ms. Of 315 races that were drawn in bad weather and wind (test/add_wind.awk), the worst took 6 s with `hours` and a deadline within eight days, and 14 s otherwise. These were built to be slow, and are driven through the night. They were timed on a machine that's about 1.4 times slower than the one above, also before the shortlists. Races like them now take 8 to 20 s.
 
 | Race | Time | Memory |
 |-|-|-|
@@ -177,9 +177,21 @@ Wind takes about as long. In fair weather, 15,000 segments take 25 to 70 ms. Of 
 | A place to wait after each of 30,000 segments, with `min_speed 1`, in calm air or a headwind | **53 to 58 s** | 0.5 GB |
 | The same in a tailwind of 15 to 100 km/h | **63 to 69 s** | 0.5 GB |
 
+The slowest races are those in which the electronics take much of the sun, so that the car crawls for weeks. These have electronics of 60 to 115 W, and `slow/crawling_races.sh tmp/solarplan` times them.
+
+| Race | Time | Memory |
+|-|-|-|
+| An overcast week with `hours`, 30,000 segments and `min_speed 1` | 5 to 6 s | 0.1 GB |
+| Two weeks through the night, with 30,000 segments and `min_speed 1` | 11 s | 0.6 GB |
+| Three weeks, with 549 segments and `min_speed 1` | 17 s | 0.2 GB |
+| Three weeks, with 30,000 segments and no plan, at `min_speed 1` or 5 | 18 to 29 s | 0.8 GB |
+| The worst of 20 that are drawn, which has segments of 10 to 70 km | 37 s | 0.2 GB |
+
+**Two kinds of race are known to be late.** An overcast week with `hours` and `min_speed 1` can take 10 to 16 s, and not a few, mostly with a battery of 1,000 Wh or less. And one with segments of 10 to 70 km, `min_speed 2` and a forecast of 99 days took 67 s to say "no plan".
+
 A race with roadworks takes as long as it would with those limits in its road file. Of 320 that were drawn in bad weather, with up to 160,000 lines of them (test/draw_roadworks.awk), the worst took 9 s.
 
-The time grows with the number of segments, and with how many days the plan takes. NOTES.md says which races have the minute. **With no `hours` and a place to wait after every segment, the minute only covers about 15,000 segments, at a minimum speed of 5 km/h or more.** The tables above go beyond that. A race beyond the limits still gets the right answer, but may get it late. One with 15,000 segments, 600 places to wait and 7% of the usual sun on every day finishes after ten weeks, and **takes about 70 s** and 1.5 GB.
+The time grows with the number of segments, and with how many days the plan takes. NOTES.md says which races have the minute. **With no `hours` and a place to wait after every segment, the minute only covers about 15,000 segments, at a minimum speed of 5 km/h or more.** The tables above go beyond that. A race beyond the limits still gets the right answer, but may get it late. One with 15,000 segments, 600 places to wait and 7% of the usual sun on every day finishes after ten weeks, and **took about 70 s** and 1.5 GB before the shortlists.
 
 ## What's proved, and what isn't
 A plan is *sound* if each leg lasts a whole number of ticks, each segment is within its limit and keeps up the minimum speed where it can, each stop is served in full, the battery is at or above the reserve after every second, the deadline is met, and each level is exactly what the rule for each second gives (`is_sound` in src/replay.stet).
@@ -199,13 +211,13 @@ The proof of the first point shows that the table never has less charge than a r
 **Checked on every run:** that the planner's own plan is sound. Nothing proves that the table never has more charge than a real plan does, or that the walk back finds its way. So the plan is replayed before it's printed, and the program panics if the replay refuses it or differs by a joule or a second.
 
 **Only tested:**
-- Reading the input, which all of the proved points rely on. That includes turning W/m² into the panels' watts, finding the road that's still ahead from `start_km`, giving each segment its heading, and handing the wind, the roadworks and `served` to the proved code.
+- Reading the input, which all of the proved points rely on. That includes refusing names that run into another line or begin with hours, turning W/m² into the panels' watts, finding the road that's still ahead from `start_km`, giving each segment its heading, and handing the wind, the roadworks and `served` to the proved code.
 - That the `replay` command accepts every card that `plan` prints, splits a card into lines and words properly, and checks the columns other than `seconds` and `joules`.
 - The card's heading, its notes and its last line, and passing its text to standard output.
-- That the planner never does panic, and always ends. Each cell that's kept in a small race is compared with a model that goes a second at a time.
+- That the planner never does panic, and always ends. Each cell that's kept in a small race is compared with a model that goes a second at a time, and the cells from a shortlist with those from all of the paces.
 - Which card it prints when several have the same finish and charge. Random races of up to 140 legs are compared with a plain version that fills the whole table. The cards of 28 races of 3,000 km are compared with checksums of those that the whole table gave, and the answers to over 60 more, in bad weather, with those of earlier planners.
 - That the headwind and crosswind are rounded exactly, which is tried for every speed at every angle. And that a plan keeps above the reserve where the wind varies within a segment: small races are followed a second at a time, in the wind of each meter.
 - That roadworks give the card that editing the limits by hand does. Small races are compared meter by meter, with `start_km` and wind, and test/roadworks.sh compares ten of 3,000 km.
 - That the card is the same on any number of threads. test/threads.sh compares six races in bad weather, and counts the threads to see that they were used. test/many_waits.sh compares three with a place to wait after every segment, and test/wind.sh 18 in wind.
-- Time and memory. The races of 3,000 km in test/ each have a minute, six overcast weeks have 20 s, and test/memory.sh gives seven races 16 MB, or about twice what they take. test/distant_deadline.sh checks that a deadline long after the forecast takes little more memory than a near one. `slow/night_races.sh tmp/solarplan` holds four races that are driven through the night to a minute and a gigabyte. The other scripts in slow/ give a minute each to 30 races with segments of 250 km or more (long_segments.sh), five with a place to wait after each of 15,000 segments (many_waits.sh), four in a steady wind (windy_races.sh), three with roadworks (roadworks.sh), and 60 at the largest sizes that the minute covers, half of them with those places (drawn_waits.sh). slow/late_races.sh checks the answers to 17 races that are beyond the minute's limit, however long they take. The scripts in slow/ aren't part of `stet test`. Those in test/ need the optimized build that `stet test --thorough --scripts` makes, and run out of time without `--thorough`.
+- Time and memory. The races of 3,000 km in test/ each have a minute, six overcast weeks have 20 s, and test/memory.sh gives seven races 16 MB, or about twice what they take. test/distant_deadline.sh checks that a deadline long after the forecast takes little more memory than a near one. `slow/night_races.sh tmp/solarplan` holds four races that are driven through the night to a minute and a gigabyte. The other scripts in slow/ give a minute each to 30 races with segments of 250 km or more (long_segments.sh), five with a place to wait after each of 15,000 segments (many_waits.sh), four in a steady wind (windy_races.sh), three with roadworks (roadworks.sh), and 60 at the largest sizes that the minute covers, half of them with those places (drawn_waits.sh). slow/crawling_races.sh gives a minute each to 26 races in which the car crawls, and 10 s to an overcast week. slow/late_races.sh checks the answers to 17 races that are beyond the minute's limit, however long they take. The scripts in slow/ aren't part of `stet test`. Those in test/ need the optimized build that `stet test --thorough --scripts` makes, and run out of time without `--thorough`.
 - When "no plan" blames the tick or the battery, and that it blames the limits whenever they're too slow. Small races are compared with a model.
