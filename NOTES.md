@@ -1,9 +1,5 @@
 # Notes
 
-## Open questions
-- Should "a few seconds" for an overcast week need a higher minimum speed or a larger battery? With `min_speed 1`, some such weeks take 10 to 16 s on any length of segment, mostly with a battery of 1,000 Wh or less. The only limit that you've allowed is on the number of segments, so the rule below stands, and they miss it.
-- Does the minute cover a race that has no plan, if its forecast is longer than a few weeks? One with 99 days, segments of 10 to 70 km and `min_speed 2` took 67 s.
-
 ## Rules that must always hold
 1. The card never tells me to drive faster than the road's limit, my crosswind limit or the limit of any roadworks that I drive through.
 2. If I follow the card, the battery is never below the reserve, not even for a second in the middle of a segment. Following it means taking each leg's `seconds`, at one speed, and so ending it at its `time`. Driving at the rounded `km/h` doesn't count. The card never counts on kinder wind than my forecast gives, on any part of the road.
@@ -25,8 +21,8 @@
 - With no `wind` line, `heading` and `crosswind` change nothing, but one that's malformed or out of range is still refused.
 - A segment's limit is the lowest of its own, its crosswind limit and those of the `roadworks` stretches that reach any part of it that's still ahead. Touching its end doesn't count.
 - `roadworks` lines have to be in order across all of the files, even those that lie behind the car or beyond the finish. They may overlap `wind` lines.
-- The minute covers about 3,000 km in segments of 0.1 km or more, finished within a few weeks, on four cores, with or without `hours`. With a place to wait after every segment, it need only cover a forecast of eight days, and if there are no `hours` either, about 15,000 segments at a minimum speed of 5 km/h or more. A larger race still gets the right answer, but may get it late.
-- A week's race with overcast days takes a few seconds at most, whatever the battery and its starting charge, if it has `hours` and no more than a few dozen stops. Any other has the minute.
+- The minute covers about 3,000 km in segments of 0.1 km or more, finished within a few weeks, on four cores, with or without `hours`. With a place to wait after every segment, it need only cover a forecast of eight days, and if there are no `hours` either, about 15,000 segments at a minimum speed of 5 km/h or more. "No plan" has the minute if the forecast is no longer than a few weeks. Any other race still gets the right answer, but may get it late.
+- A week's race with overcast days takes a few seconds at most, whatever the battery and its starting charge, if it has `hours`, no more than a few dozen stops and a minimum speed of 5 km/h or more. Any other has the minute.
 - Of the plans that finish earliest, the card is one with the most charge left. The same input always gives the same card.
 - What remains of a stop after `served` is rounded up to whole ticks, and the night doesn't count toward it.
 - `served` gives the card that I'd get by shortening the `stop` lines at the start by hand, in their order. What's left over never counts toward a stop further on.
