@@ -2,18 +2,16 @@
 # Checks the most memory that a plan takes. Each limit is about twice what it takes today, or 16 MB.
 # If every layer were saved, race 142 would take over a gigabyte.
 set -eu
-here=$(dirname "$0")
-/usr/bin/time -f %M true 2> /dev/null || { echo 'measuring memory needs GNU time' > "$SKIP_FILE"; exit 0; }
+. "$(dirname "$0")/helpers.sh"
+measure_memory
 
 # Each line has a seed, the exit code, the limit in MB, and the days of forecast if there are more
 # than usual.
-while read -r seed expected_code limit days; do
-  sh "$here/draw_race.sh" "$seed" "$days" > race
-  code=0
-  /usr/bin/time -f %M -o usage "$PROGRAM" plan --threads 4 race > answer 2>&1 || code=$?
-  [ "$code" = "$expected_code" ] || { echo "race $seed: exit code $code: $(tail -n 1 answer)"; exit 1; }
-  megabytes=$(($(tail -n 1 usage) / 1024))
-  [ "$megabytes" -le "$limit" ] || { echo "race $seed takes $megabytes MB, and may take $limit"; exit 1; }
+while read -r seed expected_code megabytes days; do
+  draw_race "$seed" "$days" > race
+  plan "race $seed" $no_time_limit --threads 4 race
+  expect_exit_code "$expected_code"
+  expect_megabytes_at_most "$megabytes"
 done <<END
 141 0 16
 142 0 60

@@ -3,18 +3,15 @@
 # printed before it was tuned, when it filled the whole table.
 # Most layers are too small to share among threads, but race 44 has some that are large enough.
 set -eu
-here=$(dirname "$0")
-car=$here/../example/car.txt
+. "$(dirname "$0")/helpers.sh"
 
 while read -r seed shortest longest minutes min_speed checksum; do
-  awk -v shortest="$shortest" -v longest="$longest" -v minutes="$minutes" \
-    -v min_speed="$min_speed" -v seed="$seed" -f "$here/rolling_race.awk" > race
-  timeout 60 "$PROGRAM" plan "$car" race > card
-  [ "$(cksum < card)" = "$checksum" ] || { echo "race $seed has a different card"; exit 1; }
-  "$PROGRAM" replay card "$car" race
-  for threads in 1 3; do
-    "$PROGRAM" plan --threads $threads "$car" race | cmp - card
-  done
+  draw_rolling_race -v shortest="$shortest" -v longest="$longest" -v minutes="$minutes" \
+    -v min_speed="$min_speed" -v seed="$seed" > race
+  plan "race $seed" 60 "$car" race
+  expect_answer "$checksum"
+  expect_replay "$car" race
+  for threads in 1 3; do expect_same_card --threads $threads "$car" race; done
 done <<END
 1 0.1 0.3 15 30 1465036036 1025169
 2 0.1 0.3 15 20 2974702479 1033284

@@ -1,17 +1,17 @@
 #!/bin/sh
 # Plans races in bad weather on 1, 2 and 3 threads, and checks that the answers are the same.
-# The program only starts its threads when a layer is shared out, so counting them shows that each
-# race still reaches that branch of Layer.advance.
+# The program only starts its threads when some of a layer's work is shared out, so counting them
+# shows that each race still has a layer that's large enough.
 set -eu
-here=$(dirname "$0")
+. "$(dirname "$0")/helpers.sh"
 if [ ! -d /proc/self/task ] || [ "$(nproc)" -lt 3 ]; then
-  echo 'counting threads needs /proc and three cores' > "$SKIP_FILE"
-  exit 0
+  skip 'counting threads needs /proc and three cores'
 fi
 
-# Plans the race on this many threads.
+# Like `plan`, but it takes a number of threads, and watches the program to see that it has as many.
 plan_on() {
-  "$PROGRAM" plan --threads "$1" race > "answer$1" 2>&1 &
+  name="race $seed on $1 threads"
+  "$PROGRAM" plan --threads "$1" race > card 2> message &
   pid=$!
   most=0
   while count=$(awk '/^State:.*zombie/ { exit 1 } /^Threads:/ { print $2 }' "/proc/$pid/status" 2> /dev/null); do
@@ -21,17 +21,18 @@ plan_on() {
 
   code=0
   wait "$pid" || code=$?
-  [ "$code" = "$expected_code" ] || { echo "race $seed: exit code $code: $(tail -n 1 "answer$1")"; exit 1; }
-  [ "$most" = "$1" ] || { echo "race $seed ran on $most threads, and not on $1"; exit 1; }
+  expect_exit_code "$expected_code"
+  [ "$most" = "$1" ] || fail "it ran on $most"
 }
 
 # Each line has a seed, the exit code, and the days of forecast if there are more than usual.
 # They have short, middling and long segments, and 156 is driven through the night.
 while read -r seed expected_code days; do
-  sh "$here/draw_race.sh" "$seed" "$days" > race
+  draw_race "$seed" "$days" > race
   for threads in 1 2 3; do
     plan_on $threads
-    cmp -s answer1 answer$threads || { echo "race $seed differs on $threads threads"; exit 1; }
+    cat card message > answer$threads
+    cmp -s answer1 answer$threads || fail "the answer isn't the same as on one"
   done
 done <<END
 142 0

@@ -1,19 +1,17 @@
 #!/bin/sh
 # Draws races in bad weather and wind, and plans each on 1 and 3 threads, within the minute. Each card
-# has to replay. The checksums are of what a slower planner printed, whose guesses ignored the wind.
+# has to replay. The answers are those of a slower planner, whose guesses ignored the wind.
 set -eu
-here=$(dirname "$0")
+. "$(dirname "$0")/helpers.sh"
 
-while read -r seed checksum; do
-  sh "$here/draw_race.sh" "$seed" | awk -v seed="$seed" -f "$here/add_wind.awk" > race
+while read -r seed answer; do
+  draw_race "$seed" | add_wind "$seed" > race
   for threads in 1 3; do
-    code=0
-    timeout 60 "$PROGRAM" plan --threads $threads race > answer 2>&1 || code=$?
-    [ "$code" != 124 ] || { echo "race $seed has no answer in a minute"; exit 1; }
-    [ "$(cksum < answer)" = "$checksum" ] || { echo "race $seed has a different answer on $threads threads"; exit 1; }
+    plan "race $seed on $threads threads" 60 --threads $threads race
+    expect_answer "$answer"
   done
 
-  if [ "$code" = 0 ]; then "$PROGRAM" replay answer race > /dev/null; fi
+  if [ "$code" = 0 ]; then expect_replay race; fi
 done <<END
 7 670372456 445975
 25 3480746918 1146382
@@ -24,10 +22,10 @@ done <<END
 145 1346749746 44119
 147 800333745 1115044
 151 4251148561 439561
-153 177630951 100
-155 177630951 100
-161 177630951 100
-162 177630951 100
+153 no plan
+155 no plan
+161 no plan
+162 no plan
 163 1210136891 1130705
 165 1682306120 1132621
 170 2554330956 6416
