@@ -5,24 +5,19 @@
 # segments, and late_races.sh has the larger ones. Run this alone, on four cores.
 # Usage: slow/drawn_waits.sh PROGRAM [FIRST_SEED LAST_SEED]
 set -eu
-program=$1
-top=$(dirname "$0")/..
-work=$(mktemp -d)
-trap 'rm -r "$work"' EXIT
+. "$(dirname "$0")/../test/helpers.sh"
+set_up_by_hand "$1"
+
+# Takes the range of the segments in km.
+draw() { draw_race "$seed" '' "$1" | without_hours; }
 
 for seed in $(seq "${2:-1}" "${3:-15}"); do
-  for waits in '/^road/a stop 0' ''; do
-    for hours in '' 'hours 08:00 17:00'; do
-      if [ -n "$waits" ] && [ -z "$hours" ]; then lengths=0.2-0.2; else lengths=0.1-0.1; fi
-      sh "$top/test/draw_race.sh" "$seed" '' "$lengths" | sed -e '/^hours/d' -e "$waits" > "$work/race"
-      echo "$hours" >> "$work/race"
-      name="race $seed with $(grep -c '^stop' "$work/race") stops and ${hours:-no hours}"
-      start=$(date +%s)
-      code=0
-      timeout 60 "$program" plan "$work/race" > "$work/answer" 2>&1 || code=$?
-      [ "$code" != 124 ] || { echo "$name has no answer in a minute"; exit 1; }
-      [ "$code" -le 1 ] || { echo "$name: $(tail -n 1 "$work/answer")"; exit 1; }
-      echo "$name: $(($(date +%s) - start)) s"
-    done
-  done
+  draw 0.2-0.2 | with_waits_every 1 > race
+  plan "race $seed with waits and no hours" 60 race
+  { draw 0.1-0.1 | with_waits_every 1; echo 'hours 08:00 17:00'; } > race
+  plan "race $seed with waits and hours" 60 race
+  draw 0.1-0.1 > race
+  plan "race $seed with no hours" 60 race
+  echo 'hours 08:00 17:00' >> race
+  plan "race $seed with hours" 60 race
 done
