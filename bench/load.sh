@@ -15,7 +15,8 @@ for lengths in 0.1-0.3 1-10 10-70; do
     for min_speed in 30 20 5; do
       seed=$((seed + 1))
       awk -v shortest="${lengths%-*}" -v longest="${lengths#*-}" -v minutes=$minutes \
-        -v min_speed=$min_speed -v seed=$seed -f "$top/test/rolling_race.awk" > "$race"
+        -v min_speed=$min_speed -v seed=$seed \
+        -f "$top/test/random.awk" -f "$top/test/rolling_race.awk" > "$race"
 
       start=$(date +%s%N)
       for _ in $(seq "$runs"); do

@@ -1,12 +1,7 @@
 # Copies a race of 3,000 km, and gives it a heading for each segment and a wind on nearly all of the
 # road. The `seed` picks how the road bends, how the wind blows, and the crosswind limits.
 # To pick the wind yourself, set its `strength` in km/h, and its `angle`, which is 0 from ahead.
-function between(low, high) {
-  state = state * 16807 % 2147483647
-  return low + (high - low) * state / 2147483647
-}
-
-function pick(choices, words) { return words[int(between(1, split(choices, words) + 1))] }
+# It needs random.awk.
 function compass(degrees) { return int(degrees + 720) % 360 }
 
 BEGIN {

@@ -38,7 +38,7 @@ sed "s/^battery 3000/battery $battery/" "$here/../example/car.txt"
 awk -v shortest="${lengths%-*}" -v longest="${lengths#*-}" -v minutes="$minutes" \
   -v min_speed="$min_speed" -v seed="$seed" -v steep="$steep" -v deadline="$deadline" \
   -v charge=$((300 + (battery - 300) * tenths / 10)) -v dull="$day_a$day_b$day_c" \
-  -v percent="$percent" -v days="$days" -f "$here/rolling_race.awk" |
+  -v percent="$percent" -v days="$days" -f "$here/random.awk" -f "$here/rolling_race.awk" |
   if [ "$nights" = driven ]; then grep -v '^hours'; else cat; fi
 
 # It's too much for a small battery, at least under clouds.

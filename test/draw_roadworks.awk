@@ -1,11 +1,5 @@
 # Prints roadworks for a road of 3,000 km. The `seed` picks their lengths, gaps and limits.
-function between(low, high) {
-  state = state * 16807 % 2147483647
-  return low + (high - low) * state / 2147483647
-}
-
-function pick(choices, words) { return words[int(between(1, split(choices, words) + 1))] }
-
+# It needs random.awk.
 BEGIN {
   state = 3456712 * (seed + 1) % 2147483647
   between(0, 1)

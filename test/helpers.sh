@@ -27,9 +27,9 @@ fail() {
 # ---- Drawing races. The file that each of these runs describes its arguments.
 
 draw_race() { sh "$top/test/draw_race.sh" "$@"; }
-draw_rolling_race() { awk "$@" -f "$top/test/rolling_race.awk"; }
-draw_roadworks() { awk -v seed="$1" -f "$top/test/draw_roadworks.awk"; }
-add_wind() { awk -v seed="$1" -f "$top/test/add_wind.awk"; }
+draw_rolling_race() { awk "$@" -f "$top/test/random.awk" -f "$top/test/rolling_race.awk"; }
+draw_roadworks() { awk -v seed="$1" -f "$top/test/random.awk" -f "$top/test/draw_roadworks.awk"; }
+add_wind() { awk -v seed="$1" -f "$top/test/random.awk" -f "$top/test/add_wind.awk"; }
 
 # ---- Changing races. Each of these copies one from its standard input.
 

@@ -5,13 +5,8 @@
 # These may be left out: the `charge` in Wh, the `deadline`, how many times as `steep` the road is,
 # the digits of the `dull` days, which get only this `percent` of their sun, and how many `days` the
 # forecast has. After the eighth, the same kinds of day come around again.
+# It needs random.awk.
 function clock(day, minute) { return sprintf("%d/%02d:%02d", day, minute / 60, minute % 60) }
-
-# Every awk has its own rand(), and this gives the same numbers in all of them.
-function between(low, high) {
-  state = state * 16807 % 2147483647
-  return low + (high - low) * state / 2147483647
-}
 
 BEGIN {
   state = 1234567 * (seed + 1) % 2147483647
