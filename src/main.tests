@@ -1,10 +1,23 @@
 // These tests run the real main on a simulated machine.
 import server/scenarios { CommandResult, run_command }
-import ./samples { car_text, card_text, race_text }
+import ./samples { big_car_text, car_text, card_text, race_text }
 
+// The machine starts with the samples' files.
 fn with_tool(scene: fn()) {
-  files = [("car", car_text), ("race", race_text), ("card", card_text)]
+  files = [("car", car_text), ("big_car", big_car_text), ("race", race_text), ("card", card_text)]
   scenarios.run(main, autostart: false, files: files.map(x => (x.0, x.1.bytes)), scene)
+}
+
+// Saves this as the race, and plans it for the car with the big battery.
+fn plan_text(race: Str) -> CommandResult {
+  scenarios.write_file("race", race)
+  run_command("plan big_car race")
+}
+
+// Replays this card for that car, and for the race that was saved last.
+fn replay_text(card: Str) -> CommandResult {
+  scenarios.write_file("card", card)
+  run_command("replay card big_car race")
 }
 
 fn refusal(exit_code: Int, message: Str) -> CommandResult {
@@ -74,14 +87,11 @@ const dusk_card = """
 
 test "a nearly empty battery at dusk meets a deadline to the second" with scenarios {
   with_tool(() => {
-    scenarios.write_file("car", car_text.replace("100\nreserve 10", "3000\nreserve 300"))
-    scenarios.write_file("race", "deadline 2/09:00\n{dusk_text}")
-    expect run_command("plan car race") == CommandResult { stdout: dusk_card }
+    expect plan_text("deadline 2/09:00\n{dusk_text}") == CommandResult { stdout: dusk_card }
     scenarios.write_file("race", "deadline 2/08:01:52\n{dusk_text}")
-    expect run_command("plan --threads 1 car race") == CommandResult { stdout: dusk_card }
-    scenarios.write_file("race", "deadline 2/08:01:51\n{dusk_text}")
+    expect run_command("plan --threads 1 big_car race") == CommandResult { stdout: dusk_card }
     message = "every way to finish by the deadline takes the battery below the reserve"
-    expect run_command("plan car race") == refusal(1, "there's no plan: {message}")
+    expect plan_text("deadline 2/08:01:51\n{dusk_text}") == refusal(1, "there's no plan: {message}")
   })
 }
 
@@ -100,13 +110,6 @@ const wells_text = """
   sun 2/08:00 2/09:00 300
   """
 
-// Plans a race for the car with a battery of 3,000 Wh.
-fn plan_text(text: Str) -> CommandResult {
-  scenarios.write_file("car", car_text.replace("100\nreserve 10", "3000\nreserve 300"))
-  scenarios.write_file("race", text)
-  run_command("plan car race")
-}
-
 test "the card has only the rest of a stop that's partly served, and replays" with scenarios {
   with_tool(() => {
     expected = """
@@ -121,11 +124,10 @@ test "the card has only the rest of a stop that's partly served, and replays" wi
 
       """
     expect plan_text("{wells_text}\nstart_km 5\nserved 22") == CommandResult { stdout: expected }
-    scenarios.write_file("card", expected)
-    expect run_command("replay card car race")
+    expect replay_text(expected)
       == CommandResult { stdout: "The card replays exactly. Finish at 2/08:15:47 with 920.8 Wh.\n" }
     scenarios.write_file("race", "{wells_text}\nstart_km 5\nserved 21.9")
-    expect run_command("replay card car race")
+    expect run_command("replay card big_car race")
       == refusal(1, "the card doesn't replay: line 3: the stop is too short")
   })
 }
@@ -260,12 +262,10 @@ const compass_card = """
 test "the card has each segment's headwind, and replay checks it" with scenarios {
   with_tool(() => {
     expect plan_text(compass_text) == CommandResult { stdout: compass_card }
-    scenarios.write_file("card", compass_card)
-    expect run_command("replay card car race")
+    expect replay_text(compass_card)
       == CommandResult { stdout: "The card replays exactly. Finish at 1/08:05:48 with 300.1 Wh.\n" }
-    scenarios.write_file("card", compass_card.replace("14.2", "14.1"))
     line = "drive 6.000 110 72.0 45 1/08:05:48 300.1 1080696 14.2 the finish"
-    expect run_command("replay card car race")
+    expect replay_text(compass_card.replace("14.2", "14.1"))
       == refusal(1, "the card doesn't replay: line 8: the replay gives: {line}")
   })
 }
@@ -345,8 +345,7 @@ test "a crosswind limit is the limit in every respect" with scenarios {
 
       """
     expect plan_text(text) == CommandResult { stdout: expected }
-    scenarios.write_file("card", expected.replace(" 45  1/08:01:18", " 44  1/08:01:17"))
-    expect run_command("replay card car race")
+    expect replay_text(expected.replace(" 45  1/08:01:18", " 44  1/08:01:17"))
       == refusal(1, "the card doesn't replay: line 4: it breaks the speed limit")
   })
 }
@@ -376,7 +375,7 @@ test "a tailwind that's faster than the car only takes away its drag" with scena
 
       """
     expect plan_text(text) == CommandResult { stdout: expected }
-    expect run_command("plan --threads 1 car race") == CommandResult { stdout: expected }
+    expect run_command("plan --threads 1 big_car race") == CommandResult { stdout: expected }
   })
 }
 
@@ -446,8 +445,7 @@ test "the card lists the roadworks' limit, and replays" with scenarios {
       """
     expect plan_text("{bridge_text}\ncharge 322\nroadworks 1.5 2.7 60")
       == CommandResult { stdout: expected }
-    scenarios.write_file("card", expected)
-    expect run_command("replay card car race")
+    expect replay_text(expected)
       == CommandResult { stdout: "The card replays exactly. Finish at 1/08:05:39 with 300.1 Wh.\n" }
   })
 }
@@ -469,7 +467,7 @@ test "a card that was planned without the roadworks doesn't replay with them" wi
     expect plan_text("{bridge_text}\ncharge 322") == CommandResult { stdout: unaware }
     scenarios.write_file("card", unaware)
     scenarios.write_file("works", "roadworks 1.5 2.7 60")
-    expect run_command("replay card car race works")
+    expect run_command("replay card big_car race works")
       == refusal(1, "the card doesn't replay: line 4: it breaks the speed limit")
   })
 }
@@ -569,7 +567,7 @@ test "a line that's joined to a name is refused, even behind the car" with scena
     behind = "stop 1 Wells control stoproad 0.8 -0.3 70 the ford"
     expected = refusal(2, "race:8: the name seems to run into another line: stoproad 0.8 -0.3")
     expect plan_text("{morning_text}\n{behind}\nroad 1 0 90 the finish\nstart_km 3") == expected
-    expect run_command("replay card car race") == expected
+    expect run_command("replay card big_car race") == expected
   })
 }
 
@@ -582,7 +580,7 @@ test "a stop that's given in hours is refused, even behind the car" with scenari
     expected = refusal(2, "race:8: {message} Hrs")
     road = "{morning_text}\nstop 1.5 Hrs at Wells\nroad 1 0 90 the finish"
     expect plan_text("{road}\n{each("", "start_km 3")}") == expected
-    expect run_command("replay card car race") == expected
+    expect run_command("replay card big_car race") == expected
   })
 }
 

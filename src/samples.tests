@@ -36,7 +36,7 @@ pub fn short_race() -> Race {
 }
 
 // The same car as `racer`.
-pub const car_text = """
+const racer_text = """
   mass 250
   drag_area 0.1
   rolling_resistance 0.005
@@ -45,9 +45,10 @@ pub const car_text = """
   electronics 20
   panel_area 4
   panel_efficiency 24
-  battery 100
-  reserve 10
   """
+
+pub const car_text: Text = "{racer_text}\nbattery 100\nreserve 10"
+pub const big_car_text: Text = "{racer_text}\nbattery 3000\nreserve 300"
 
 pub const race_text = """
   start 16:58
