@@ -14,6 +14,24 @@ test "a road whose lines end with CR alone is planned to its end" with scenarios
   })
 }
 
+test "a byte-order mark, tabs and a mix of line breaks are all read" with scenarios {
+  with_tool(() => {
+    straight = "road\t0.6\t0.5\t110\tthe  long   straight # resurfaced"
+    scenarios.write_file("road", "\u{feff}min_speed 60\r{straight}\r\rroad 0.5 0 110\r")
+    today = "start 08:00\r\ndeadline 08:03\r\ncharge 306\r\nsun 08:00 09:00 500"
+    scenarios.write_file("today", today)
+    expected = """
+      leg       km  limit  km/h  seconds        time     Wh   joules  note
+      start  0.000      -     -        -  1/08:00:00  306.0  1101600
+      drive  0.600    110  67.5       32  1/08:00:32  302.0  1087488  the long straight
+      drive  1.100    110  69.2       26  1/08:00:58  300.3  1081300
+      # Finish at 1/08:00:58 with 300.3 Wh.
+
+      """
+    expect run_command("plan big_car road today") == CommandResult { stdout: expected }
+  })
+}
+
 const morning_text = """
   start 08:00
   deadline 08:09

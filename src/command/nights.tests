@@ -52,3 +52,56 @@ test "a nearly empty battery at dusk meets a deadline to the second" with scenar
     expect plan_text("deadline 2/08:01:51\n{dusk_text}") == refusal(1, "there's no plan: {message}")
   })
 }
+
+test "a stop that the night interrupts is finished in the morning" with scenarios {
+  with_tool(() => {
+    text = """
+      hours 08:00 17:00
+      min_speed 80
+      tick 2
+      road 1 0 100
+      stop 2 Wells control stop
+      road 0.8 0.5 90 the finish
+      start 16:58:30
+      deadline 2/08:02
+      charge 320
+      sun 16:00 17:30 200
+      sun 2/07:45 2/09:00 300
+      """
+    expected = """
+      leg       km  limit   km/h  seconds        time     Wh   joules  note
+      start  0.000      -      -        -  1/16:58:30  320.0  1152000
+      drive  1.000    100  100.0       36  1/16:59:06  304.5  1096524
+      stop   1.000      -      -      120  2/08:01:06  480.0  1728300  Wells control stop; parked at km 1.000 until 2/08:00:00
+      drive  1.800     90   90.0       32  2/08:01:38  467.9  1684620  the finish
+      # Finish at 2/08:01:38 with 467.9 Wh.
+
+      """
+    expect plan_text(text) == CommandResult { stdout: expected }
+  })
+}
+
+test "a leg that ends as the hours close leaves the night to the next one" with scenarios {
+  with_tool(() => {
+    text = """
+      hours 08:00 17:00
+      min_speed 80
+      road 1 0 90 the ridge
+      road 0.5 0 90 the finish
+      start 16:59:20
+      deadline 2/08:01
+      charge 900
+      sun 16:00 17:10 200
+      sun 2/07:55 2/09:00 300
+      """
+    expected = """
+      leg       km  limit  km/h  seconds        time     Wh   joules  note
+      start  0.000      -     -        -  1/16:59:20  900.0  3240000
+      drive  1.000     90  90.0       40  1/17:00:00  887.3  3194480  the ridge
+      drive  1.500     90  90.0       20  2/08:00:20  937.5  3375240  the finish; parked at km 1.000 until 2/08:00:00
+      # Finish at 2/08:00:20 with 937.5 Wh.
+
+      """
+    expect plan_text(text) == CommandResult { stdout: expected }
+  })
+}

@@ -93,6 +93,36 @@ test "roadworks behind the car or beyond the finish don't count" with scenarios 
   })
 }
 
+test "a segment has the lowest of its own, its crosswind and its roadworks limit" with scenarios {
+  with_tool(() => {
+    text = """
+      min_speed 55
+      crosswind 20 65
+      heading 0
+      road 0.5 0 50 the town
+      road 0.8 0 110
+      heading 90
+      road 0.7 0 110 the causeway
+      start 08:00
+      deadline 08:05
+      charge 900
+      sun 08:00 09:00 500
+      wind 0 2 25 0
+      roadworks 0 2 80
+      """
+    expected = """
+      leg       km  limit  km/h  seconds        time     Wh   joules  wind  note
+      start  0.000      -     -        -  1/08:00:00  900.0  3240000     -
+      drive  0.500     50  50.0       36  1/08:00:36  898.9  3236364  25.0  the town
+      drive  1.300     80  80.0       36  1/08:01:12  888.7  3199608  25.0
+      drive  2.000     65  64.6       39  1/08:01:51  887.2  3194265   0.0  the causeway
+      # Finish at 1/08:01:51 with 887.2 Wh.
+
+      """
+    expect plan_text(text) == CommandResult { stdout: expected }
+  })
+}
+
 test "the minimum speed gives way to roadworks, in a crosswind too" with scenarios {
   with_tool(() => {
     text = """
