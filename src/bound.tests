@@ -1,5 +1,6 @@
 import ./model
 import ./samples
+import ./tables
 
 fn cost_of(course: Course, price: Size, state: model.State) -> Int {
   second = course.race.hours.racing_seconds(course.race.start, state.0)
@@ -8,8 +9,7 @@ fn cost_of(course: Course, price: Size, state: model.State) -> Int {
 
 test "at any prices, a state that's left out leads to none that's kept" (seed: u64) {
   race = samples.random_race(seed, 4, 80)
-  stretches = samples.random_prices(seed, race)
-  course = Course { race, band: Band.new(race), car: race.car.rough(), stretches, spare_ticks: 100 }
+  course = tables.course(race, samples.random_prices(seed, race), spare_ticks: 100)
   var bound = Bound.at_start(course, each(1, 300, 10_000))
   var paces = List<Pace>()
   var scout = Scout.new()

@@ -4,6 +4,7 @@ import ./car
 import ./paces { no_limit, pace_of }
 import ./race { Forecast, Race, Segment, Spell, max_joules }
 import ./samples
+import ./tables { PaddedLayer }
 
 // The plain version.
 fn plain_cost(
@@ -57,10 +58,8 @@ fn compare_chunk(race: Race, sample: Sample, edit rng: random.Rng) {
   band = Band.new(race)
   kept = costs.filter(cost => cost != impossible)
   limits = Bound { stretch: 0, price, least: kept.min() else 0, limit: (kept.max() else 0) + 1 }
-  edge = List.filled(block_size, unreachable)
-  scale = Scale { base: limits.least, bound: limits }
-  cells = edge + costs.map(cost => scale.cell(cost)) + edge
-  before = Departures { first: origin, cells, scale }
+  layer = PaddedLayer.of_costs(origin, costs, Scale { base: limits.least, bound: limits })
+  before = layer.departures()
   expect before.costs(band, race.tick, origin - 1, origin + costs.size + 1)
     == [impossible] + costs + [impossible]
 

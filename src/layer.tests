@@ -1,19 +1,16 @@
 // The proofs show that no cell is too low. These show that none is too high, which would make the
 // program panic when it replays its plan.
 import random
-import ./band { Band }
 import ./model
 import ./prices { Stretch }
 import ./race { Race }
 import ./samples
 import ./sketch { whole }
+import ./tables
 
 // Fills a table, and compares each cell that it keeps with the most charge that the model has.
 fn compare(race: Race, stretches: List<Stretch>, slack: Size) {
-  band = Band.new(race)
-  fastest = race.legs.sum(leg => race.fewest_ticks(leg))
-  spare_ticks = Size.of(band.end / race.tick - fastest) else return
-  course = Course { race, band, car: race.car.rough(), stretches, spare_ticks }
+  course = tables.course_to_deadline(race, stretches) else return
   var current = Layer.at_start(course, slack), next = Layer.at_start(course, slack)
   var scout = Scout.new(), states: List<model.State> = [(race.start, race.charge)]
   for leg in race.legs {

@@ -1,6 +1,7 @@
 import ./car
 import ./samples
 import ./sketch { whole }
+import ./tables
 
 test "the paces of a long segment are all those within the gap" (
   vehicle: car.Car,
@@ -18,9 +19,8 @@ test "the paces of a long segment are all those within the gap" (
   }
 
   // The guess at the cheapest pace is for another price, since it only says where to start looking.
-  rough = long.car.rough()
-  stretches: List<Stretch> = [Stretch { end: whole, price, cruise: rough.cruise(500) }]
-  course = Course { race: long, band: Band.new(long), car: rough, stretches, spare_ticks: 1000 }
+  stretch = Stretch { end: whole, price, cruise: long.car.rough().cruise(500) }
+  course = tables.course(long, [stretch], spare_ticks: 1000)
   var paces = List<Pace>(), scout = Scout.new()
   cheapest = scout.cheap_paces(course, 0, 0, Int(gap) + 1, edit paces)
   all = List.filled_by(900 - 139 + 1, i => pace_of(long, leg, 139 + i, price))

@@ -3,6 +3,7 @@ import ./model
 import ./plain
 import ./race { Forecast, Spell }
 import ./samples { random_race, short_race }
+import ./tables
 
 fn finish(race: Race) -> model.State? {
   rows = plan(race) catch _ { return none }
@@ -97,11 +98,7 @@ test "so it is with the largest numbers" (seed: u64, vehicle: car.Car) {
 
 // Its prices have nothing to do with the race.
 fn misguided_course(race: Race, seed: u64) -> Course? {
-  band = Band.new(race)
-  fastest = race.legs.sum(leg => race.fewest_ticks(leg))
-  spare_ticks = try Size.of(band.end / race.tick - fastest)
-  stretches = samples.random_prices(seed, race)
-  Course { race, band, car: race.car.rough(), stretches, spare_ticks }
+  tables.course_to_deadline(race, samples.random_prices(seed, race))
 }
 
 fn misguided(race: Race, seed: u64) -> List<Int>? {
@@ -237,9 +234,7 @@ test "a table with no limit still keeps to the minimum speed" {
     forecast: Forecast { spells: [Spell(0, 40, 200_000), Spell(48, 1000, 200_000)] },
   }
 
-  band = Band.new(dusk)
-  stretches = prices.guess(dusk, band)
-  course = Course { race: dusk, band, car: race.car.rough(), stretches, spare_ticks: 920 }
+  course = tables.course(dusk, prices.guess(dusk, Band.new(dusk)), spare_ticks: 920)
   expect search(course, endless_slack) fails :too_little_energy
 }
 

@@ -1,16 +1,16 @@
 import random
 import ./bound { Bound }
 import ./kernel { Scale, unreachable }
+import ./tables { PaddedLayer }
 
 fn cheapest(cells: [i32], paces: [Pace], tick: Int) -> Int? {
   paces.filter_map(pace => cells.get(tick - pace.ticks).map(cell => cell + pace.cost)).min()
 }
 
 fn shortlist_for(cells: [i32], paces: [Pace], first: Size, end: Size) -> List<Pace> {
-  edge = List.filled(block_size, unreachable)
   scale = Scale { base: 0, bound: Bound { stretch: 0, price: 0, least: 0, limit: unreachable } }
-  padded = edge + cells + edge
-  shortlist(Departures { first: 0, cells: padded, scale }, paces, first, end)
+  layer = PaddedLayer.of_cells(0, cells, scale)
+  shortlist(layer.departures(), paces, first, end)
 }
 
 // The costs differ by only a few joules, so a bound that's off by one drops a winner.

@@ -1,10 +1,11 @@
 import random
 import ./bound { Bound }
 import ./calendar { Hours }
-import ./kernel { Scale, unreachable }
+import ./kernel { Scale }
 import ./paces { no_limit }
 import ./race { Forecast, Race, Spell }
 import ./samples
+import ./tables { PaddedLayer }
 
 // The plain version, which goes a tick at a time until no stay is left.
 fn plain_costs(stay: Stay, starts: [Int], end: Size) -> List<Int> {
@@ -42,9 +43,8 @@ fn compare(race: Race, watts: Watts, most_starts: Int, edit rng: random.Rng) {
   (least, most) = (kept.min() else panic("one is kept"), kept.max() else panic("one is kept"))
   limit = if rng.chance(0.3) { no_limit } else { most + 1 + rng.below(200 * (price + watts) + 1) }
   scale = Scale { base: least, bound: Bound { stretch: 0, price, least, limit } }
-  edge = List.filled(block_size, unreachable)
-  cells = edge + starts.map(cost => scale.cell(cost)) + edge
-  stay = Stay { starts: Departures { first, cells, scale }, band, tick: race.tick, watts }
+  layer = PaddedLayer.of_costs(first, starts, scale)
+  stay = Stay { starts: layer.departures(), band, tick: race.tick, watts }
 
   end = rng.below(band.end / race.tick + 2)
   pieces = stay.pieces(end)

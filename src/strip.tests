@@ -4,6 +4,7 @@ import ./bound { Bound }
 import ./paces { pace_of }
 import ./race { Race, Segment }
 import ./samples
+import ./tables { PaddedLayer }
 
 // From 1 on, and often small.
 fn up_to(most: Int, edit rng: random.Rng) -> Int {
@@ -48,9 +49,8 @@ test "a strip has the cells that the kernel gives" (seed: u64) {
     bound: Bound { ..scale.bound, least: least + cheapest, limit: limit + cheapest },
   }
 
-  edge = List.filled(block_size, unreachable)
-  cells = edge + costs.map(cost => scale.cell(cost)) + edge
-  before = Departures { first: origin, cells, scale }
+  layer = PaddedLayer.of_costs(origin, costs, scale)
+  before = layer.departures()
   first = origin + rng.below(100)
   var out = List.filled(up_to(40, edit rng) * block_size, i32(0)), expected = copy out
   Strip { before, paces, band, tick, after }.fill(first, edit out)
