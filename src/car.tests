@@ -22,7 +22,7 @@ test "solar power is rounded down" {
   expect racer.solar_watts(1) == 0
 }
 
-test "it's within a watt of the textbook formula, and never in the car's favor" (
+test "the power is within a watt of the textbook formula, and never in the car's favor" (
   car: Car,
   meters: Meters,
   grade: Grade,

@@ -107,7 +107,7 @@ fn line_of(take cells: List<Text>, state: State, note: Str) -> List<Text> {
   cells
 }
 
-test "it prints what the plain version does" (
+test "a card is printed as the plain version prints it" (
   seed: u64,
   name: Text,
   position: u32,

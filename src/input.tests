@@ -374,7 +374,7 @@ fn read_by(read_line: fn(edit Draft) fails Error) -> (Draft, Text) {
   (draft, "accepted")
 }
 
-test "a line means the same with the shortcut as without it" (seed: u64) {
+test "a road or sun line means the same when it's read quickly" (seed: u64) {
   var rng = random.new(seed)
   for _ in 0..50 {
     is_road = rng.chance(0.5)
@@ -398,7 +398,7 @@ test "a line means the same with the shortcut as without it" (seed: u64) {
   }
 }
 
-test "so does a heading" {
+test "a heading line means the same when it's read quickly" {
   word = each(numbers + odd_words + ["360", "361", "-1"])
   line = "heading{each(" ", "  ", "\t", "")}{word}{each("\n", "\r\n", " \n", "\r1\n")}"
   expect read_by((edit draft) => { _ = draft.add_line(line, 0) })

@@ -90,13 +90,13 @@ fn compare_chunk(race: Race, sample: Sample, edit rng: random.Rng) {
   }
 }
 
-test "it matches the plain version in changing weather" (seed: u64) {
+test "the kernel matches the plain version in changing weather" (seed: u64) {
   race = samples.random_race(seed, 10, 300)
   compare(Race { ..race, deadline: race.start + calendar.day }, seed, 2500)
 }
 
 // Here most of the paces can be ruled out, and some only just.
-test "it matches the plain version on a smooth layer, with a long leg's paces" (seed: u64) {
+test "the kernel matches the plain version on a smooth layer, with a long leg's paces" (seed: u64) {
   var rng = random.new(seed)
   short = samples.random_race(seed, 10, 1000)
   race = Race { ..short, deadline: short.start + calendar.day }
@@ -116,7 +116,10 @@ test "it matches the plain version on a smooth layer, with a long leg's paces" (
   compare_chunk(race, Sample { origin, price, costs, paces, first: rng.below(500) }, edit rng)
 }
 
-test "it matches the plain version where 32 bits would overflow" (seed: u64, is_dark: Bool) {
+test "the kernel matches the plain version where 32 bits would overflow" (
+  seed: u64,
+  is_dark: Bool,
+) {
   var rng = random.new(seed)
   spell =
     Spell(from: rng.below(calendar.day), to: rng.between(1, 30) * calendar.day, watts: 200_000)

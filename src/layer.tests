@@ -30,7 +30,7 @@ test "at any prices, each cell that's kept has the model's charge" (seed: u64) {
   compare(race, samples.random_prices(seed, race), each(1, 300, 10_000, 1 << 55))
 }
 
-test "so it does where a single joule decides whether the battery is empty or full" (seed: u64) {
+test "a kept cell has the model's charge where one joule fills or empties the battery" (seed: u64) {
   var rng = random.new(seed)
   for _ in 0..10 {
     race = samples.tiny_race(u64(rng.below(1 << 40)))

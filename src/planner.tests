@@ -32,17 +32,17 @@ fn planned(race: Race) -> List<Int>? {
   some(seconds(race) catch _ { return none })
 }
 
-test "it's the very plan that the whole table gives" (seed: u64) {
+test "the plan is the very one that the whole table gives" (seed: u64) {
   race = random_race(seed, 8, 300)
   expect planned(race) == plain.best_plan(race)
 }
 
-test "so it is when a leg has hundreds of paces" (seed: u64) {
+test "the plan is the whole table's when a leg has hundreds of paces" (seed: u64) {
   race = Race { ..random_race(seed, 4, 600), min_speed: 1, tick: 1 }
   expect planned(race) == plain.best_plan(race)
 }
 
-test "so it is with a place to wait after every leg, whatever the electronics draw" (seed: u64) {
+test "the plan is the whole table's with a place to wait after every leg" (seed: u64) {
   base = each(random_race(seed, 6, 150), samples.tiny_race(seed))
   race = Race {
     ..base,
@@ -59,7 +59,7 @@ test "in any wind, no plan at all finishes sooner, or as soon with more charge" 
   expect finish(race) == model.best_finish(race, keep_all: true)
 }
 
-test "in any wind, it's the whole table's plan, at any prices" (seed: u64, vehicle: car.Car) {
+test "the plan is the whole table's in any wind, at any prices" (seed: u64, vehicle: car.Car) {
   many_paces = Race { ..random_race(seed, 4, 400), min_speed: 2, tick: 1 }
   calm = each(random_race(seed, 8, 150), many_paces, samples.extreme_race(seed, vehicle))
   race = samples.in_wind(calm, seed)
@@ -68,13 +68,13 @@ test "in any wind, it's the whole table's plan, at any prices" (seed: u64, vehic
 }
 
 // The table is cut into many spans here, and its price changes many times.
-test "so it is over a hundred legs" (seed: u64) {
+test "the plan is the whole table's over a hundred legs" (seed: u64) {
   set_time_limit(120s)
   race = samples.long_race(seed)
   expect planned(race) == plain.best_plan(race)
 }
 
-test "most of those long races have a plan, which isn't flat out, and more than one price" {
+test "most of the long races have a plan, which isn't flat out, and more than one price" {
   var tight = 0
   for seed in 0..30 {
     race = samples.long_race(u64(seed))
@@ -86,12 +86,12 @@ test "most of those long races have a plan, which isn't flat out, and more than 
   expect tight >= 20
 }
 
-test "so it is with the smallest numbers" (seed: u64) {
+test "the plan is the whole table's with the smallest numbers" (seed: u64) {
   race = samples.tiny_race(seed)
   expect planned(race) == plain.best_plan(race)
 }
 
-test "so it is with the largest numbers" (seed: u64, vehicle: car.Car) {
+test "the plan is the whole table's with the largest numbers" (seed: u64, vehicle: car.Car) {
   race = samples.extreme_race(seed, vehicle)
   expect planned(race) == plain.best_plan(race)
 }
@@ -244,7 +244,7 @@ test "a distant deadline doesn't change the plan" {
 }
 
 // The table ends before the deadline in most of these, and the plain one doesn't.
-test "it's the whole table's plan when the sun is gone long before the deadline" (seed: u64) {
+test "the plan is the whole table's when the sun is gone long before the deadline" (seed: u64) {
   base = each(random_race(seed, 5, 80), samples.tiny_race(seed))
   race = Race {
     ..base,

@@ -1,6 +1,6 @@
 import ./samples
 
-test "it's close to the cheapest way to do each leg" (seed: u64) {
+test "a sketch is close to the cheapest way to do each leg" (seed: u64) {
   calm = samples.random_race(seed, 20, 400)
   race = each(calm, samples.in_wind(calm, seed))
   price = each(0, 100, 1000, 1_000_000)

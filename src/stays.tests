@@ -60,19 +60,19 @@ fn compare(race: Race, watts: Watts, most_starts: Int, edit rng: random.Rng) {
   expect costs == expected + List.filled(costs.size - expected.size, impossible)
 }
 
-test "it matches the plain version where the sun crosses the draw again and again" (seed: u64) {
+test "stays match the plain version where the sun crosses the draw again and again" (seed: u64) {
   var rng = random.new(seed)
   compare(samples.random_race(seed, 10, 300), rng.below(2500), 150, edit rng)
 }
 
-test "so it does where a single joule decides whether the battery is empty or full" (seed: u64) {
+test "stays match the plain version where one joule fills or empties the battery" (seed: u64) {
   var rng = random.new(seed)
   for _ in 0..10 {
     compare(samples.tiny_race(u64(rng.below(1 << 40))), rng.below(5), 30, edit rng)
   }
 }
 
-test "so it does over several whole pieces, and a night" {
+test "stays match the plain version over several whole pieces, and a night" {
   var rng = random.new(u64(each(0..24)))
   spells = List.filled_by(
     10,
