@@ -332,6 +332,58 @@ test complaint_with {
   "sun", "#"                    => "there's no sun line"
 }
 
+// Each line mends the mistake that was reported, which brings out the next.
+test "what a race lacks is reported in a fixed order" {
+  steps = [
+    ("there's no mass line", "mass 250\ndrag_area 0.1\nrolling_resistance 0.005"),
+    ("there's no motor_efficiency line", "motor_efficiency 95\nregen_efficiency 60"),
+    ("there's no electronics line", "electronics 20\npanel_area 4\npanel_efficiency 24"),
+    ("there's no battery line", "battery 100"),
+    ("there's no reserve line", "reserve 10"),
+    ("there's no charge line", "charge 50"),
+    ("there's no start line", "start 8:00"),
+    ("there's no deadline line", "deadline 9:00"),
+    ("there's no road line", "road 1 0 90"),
+    ("start_km leaves no road to drive", "road 1 0 90"),
+    ("there's no sun line", "sun 8:00 9:00 500"),
+    ("there's no min_speed line", "min_speed 30"),
+  ]
+
+  var text: Text = "start_km 1"
+  for (message, lines) in steps {
+    expect complaint(text) == message
+    text.add("\n{lines}")
+  }
+
+  expect complaint(text) == "accepted"
+}
+
+// The race also has `served` but no stop, and lacks its sun and min_speed lines.
+fn first_complaint(lines: Str) -> Text {
+  complaint("{car_text}\nstart 8:00\nroad 1 0 90\nserved 1\n{lines.replace("; ", "\n")}")
+}
+
+test first_complaint {
+  "charge 101; deadline 7:00; start_km 1; wind 0 1 5 0" => "the charge is more than the battery holds"
+  "charge 9; deadline 7:00; start_km 1; wind 0 1 5 0"   => "the charge is already below the reserve"
+  "charge 50; deadline 7:00; start_km 1; wind 0 1 5 0"  => "the deadline is before the start"
+  "charge 50; deadline 9:00; start_km 1; wind 0 1 5 0"  => "start_km leaves no road to drive"
+  "charge 50; deadline 9:00; wind 0 1 5 0"              => "there's wind, so the first road line needs a heading line before it"
+  "charge 50; deadline 9:00"                            => "served is above zero, but there's no stop where the plan starts"
+}
+
+test "the mistakes in one line are reported in a fixed order" {
+  expect complaint("stop x hours road 1 2").contains("is given in minutes")
+  expect complaint("stop x Ring road 1 2").contains("stop must be from")
+  expect complaint("road 1 0 x Ring road 1 2").contains("limit must be from")
+  expect complaint("wind 0 5 5 0\nwind 2 1 x x").contains("must end after")
+  expect complaint("wind 0 5 5 0\nwind 1 2 x x").contains("begins before")
+  expect complaint("roadworks 0 5 60\nroadworks 2 1 x").contains("must end after")
+  expect complaint("roadworks 0 5 60\nroadworks 1 2 x").contains("begin before")
+  expect complaint("sun 8:00 9:00 5\nsun 8:30 8:00 x").contains("sunshine must be from")
+  expect complaint("sun 8:00 9:00 5\nsun 8:30 8:00 5").contains("must end after")
+}
+
 // The table's ranges have to fit the types that the numbers are stored in.
 test "both ends of every range are accepted, and nothing beyond them" {
   is_high = each(false, true)
