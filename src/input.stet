@@ -1,10 +1,12 @@
 // Reads a race from text files, which README.md describes. Each number's range is checked here.
 import ./calendar { Hours, Time }
 import ./car { Car }
-import ./race { Forecast, Leg, Name, Race, Segment, Spell }
+import ./race { Forecast, Joules, Leg, Name, Race, Segment, Spell }
 import ./roadworks { Roadworks, Site }
 import ./shortcut { Cursor, Sunshine }
 import ./wind { Caution, Degrees, Winds, Zone }
+
+part input/finish
 
 pub data Source { name: Text, text: Text }
 pub data Error { message: Text }
@@ -282,151 +284,4 @@ fn read_hours(open_word: Str, close_word: Str) -> Hours {
   }
 
   Hours { open, close }
-}
-
-// Each leg's heading. A stop has no use for one, so any that comes before the first gets that.
-fn Draft.headings(self) -> List<Degrees> {
-  if @legs[..@turns.first()?.leg else @legs.size].any(leg => leg is :drive(_)) {
-    fail Error { message: "there's wind, so the first road line needs a heading line before it" }
-  }
-
-  var headings = List<Degrees>()
-  for index, turn in @turns {
-    headings.grow_to(@turns.get(index + 1)?.leg else @legs.size, turn.heading)
-  }
-
-  headings
-}
-
-// Drops the road behind a car at this position. A stop right there stays.
-fn Draft.drop_behind(edit self, position: Size) {
-  var passed: Size = 0, left: Int = position
-  while left > 0 {
-    if edit @legs[passed] is :drive(segment) and segment.meters > left {
-      segment.meters -= u32(left)
-      break
-    }
-
-    left -= @legs[passed].meters()
-    passed += 1
-  }
-
-  if passed == 0 { return }
-  @legs.remove_range(0, passed)
-  @names.retain(name => name.leg >= passed)
-  for edit name in @names { name.leg -= passed }
-}
-
-// Takes the seconds that were already served off the stops where the plan starts, in their order.
-fn shorten_first_stops(edit legs: [Leg], served: Size) {
-  spec before = old legs
-
-  // Nothing from the first segment on changes.
-  claim every at in 0..legs.size {
-    legs[at] == before[at] or (legs[at] is :stop(_) and every i in 0..=at { before[i] is :stop(_) })
-  }
-
-  // No stop grows. Up to any of those first stops, what's gone is all that was served, or else all
-  // that they required, and never more.
-  claim every at in 0..legs.size { required(legs[at]) <= required(before[at]) }
-  claim every count in 0..=legs.size {
-    if every i in 0..count { before[i] is :stop(_) } {
-      legs[..count].sum(required) == max(before[..count].sum(required) - served, 0)
-    }
-  }
-
-  var left = served
-  for edit leg in legs {
-    :stop(seconds) = leg else break
-    taken = min(Int(seconds), left)
-    leg = :stop(u32(seconds - taken))
-    left -= taken
-  }
-}
-
-spec fn required(leg: Leg) -> Int {
-  if leg is :stop(seconds) { seconds } else { 0 }
-}
-
-fn missing(name: Str) -> Error { Error { message: "there's no {name} line" } }
-
-fn Draft.get(self, quantity: Quantity) -> Int {
-  @settings.get(quantity) else fail missing(quantity.name)
-}
-
-fn Draft.finish(edit self) -> Race {
-  vehicle = Car {
-    mass: @get(:mass),
-    drag_area: @get(:drag_area),
-    rolling_resistance: @get(:rolling_resistance),
-    motor_efficiency: @get(:motor_efficiency),
-    regen_efficiency: @get(:regen_efficiency),
-    electronics: @get(:electronics),
-    panel_area: @get(:panel_area),
-    panel_efficiency: @get(:panel_efficiency),
-  }
-
-  capacity = @get(:battery) * joules_per_unit
-  reserve = @get(:reserve) * joules_per_unit
-  charge = @get(:charge) * joules_per_unit
-  if charge > capacity {
-    fail Error { message: "the charge is more than the battery holds" }
-  }
-
-  if charge < reserve {
-    fail Error { message: "the charge is already below the reserve" }
-  }
-
-  start = @start else fail missing("start")
-  deadline = @deadline else fail missing("deadline")
-  if deadline < start { fail Error { message: "the deadline is before the start" } }
-  road_end = @legs.sum(leg => leg.meters())
-  if road_end == 0 { fail missing("road") }
-  position = @settings.get(:start_km) else 0
-  if position >= road_end { fail Error { message: "start_km leaves no road to drive" } }
-  has_wind = not @zones.is_empty()
-  headings = if has_wind { @headings() } else { List<Degrees>() }
-  @drop_behind(position)
-  if has_wind {
-    // allow(slow-guard): The order is checked once for the whole race.
-    winds = Winds { zones: @zones.take() }
-    winds.apply(edit @legs, position, headings.last_items(@legs.size), @cautions)
-  }
-
-  if not @sites.is_empty() {
-    // allow(slow-guard): The order is checked once for the whole race.
-    works = Roadworks { sites: @sites.take() }
-    works.apply(edit @legs, position)
-  }
-
-  served = (@settings.get(:served) else 0) * seconds_per_unit
-  if served > 0 and @legs[0] is :drive(_) {
-    fail Error { message: "served is above zero, but there's no stop where the plan starts" }
-  }
-
-  shorten_first_stops(edit @legs, served)
-
-  // A race in the dark is allowed, but more likely the forecast's file was left out.
-  if @sunshine.is_empty() { fail missing("sun") }
-  spells = @sunshine.map(
-    sun => Spell(from: sun.from, to: sun.to, watts: vehicle.solar_watts(sun.irradiance))
-  )
-
-  Race {
-    car: vehicle,
-    capacity,
-    reserve,
-    charge,
-    start,
-    deadline,
-    hours: @hours else calendar.all_day,
-    tick: @settings.get(:tick) else 1,
-    min_speed: @get(:min_speed),
-    position,
-    legs: @legs.take(),
-    names: @names.take(),
-    // allow(slow-guard): The order is checked once for the whole race.
-    forecast: Forecast { spells },
-    has_wind,
-  }
 }
