@@ -6,7 +6,7 @@ import ./roadworks { Roadworks, Site }
 import ./shortcut { Cursor, Sunshine }
 import ./wind { Caution, Degrees, Winds, Zone }
 
-part input/finish
+part input/names, input/finish
 
 pub data Source { name: Text, text: Text }
 pub data Error { message: Text }
@@ -153,23 +153,8 @@ inline fn Draft.add_line(edit self, text: Str, at: Size) -> Size {
 fn Draft.add(edit self, words: [Str]) {
   match words {
     [] => {}
-    ["road", length, grade, limit, ..] => {
-      segment = Segment(
-        meters: Quantity.length.read(length),
-        grade: Quantity.grade.read(grade),
-        limit: Quantity.limit.read(limit),
-      )
-
-      @add_leg(:drive(segment), words[4..])
-    }
-    ["stop", _, unit, ..]
-      if unit.lower_ascii() is "h" | "hr" | "hrs" | "hour" | "hours" => fail Error {
-        message: "a stop is given in minutes, so its name can't begin with {unit}",
-      }
-    ["stop", minutes, ..] => {
-      seconds = Quantity.stop.read(minutes) * seconds_per_unit
-      @add_leg(:stop(u32(seconds)), words[2..])
-    }
+    ["road", length, grade, limit, ..] => @add_road(length, grade, limit, words[4..])
+    ["stop", minutes, ..] => @add_stop(minutes, words[2..])
     ["sun", from, to, irradiance] =>
       @add_sunshine(Sunshine(read_time(from), read_time(to), Quantity.sunshine.read(irradiance)))
     ["heading", degrees] => @add_heading(Quantity.heading.read(degrees))
@@ -195,26 +180,28 @@ fn Draft.add(edit self, words: [Str]) {
   }
 }
 
-fn Draft.add_leg(edit self, leg: Leg, name: [Str]) {
-  if find_joined_line(name) is some(words) {
-    fail Error { message: "the name seems to run into another line: {words.join(" ")}" }
-  }
+fn Draft.add_road(edit self, length: Str, grade: Str, limit: Str, name: [Str]) {
+  segment = Segment(
+    meters: Quantity.length.read(length),
+    grade: Quantity.grade.read(grade),
+    limit: Quantity.limit.read(limit),
+  )
 
-  if not name.is_empty() { @names.push(Name { leg: @legs.size, text: name.join(" ") }) }
-  @legs.push(leg)
+  refuse_joined_line(name)
+  @add_leg(:drive(segment), name)
 }
 
-// If a file lacks its last line break, a line that's appended to it becomes part of a name.
-// Returns the first three words of what looks like one.
-fn find_joined_line(name: [Str]) -> [Str]? {
-  for at in 0..name.size - 2 {
-    has_keyword = ["road", "roadworks", "wind"].any(keyword => name[at].ends_with(keyword))
-    if has_keyword and name[at + 1..at + 3].all(word => word.to_float() is not none) {
-      return name[at..at + 3]
-    }
-  }
+fn Draft.add_stop(edit self, minutes: Str, name: [Str]) {
+  // A wrong unit is reported ahead of a wrong number, which it may explain.
+  refuse_hours(name)
+  seconds = Quantity.stop.read(minutes) * seconds_per_unit
+  refuse_joined_line(name)
+  @add_leg(:stop(u32(seconds)), name)
+}
 
-  none
+fn Draft.add_leg(edit self, leg: Leg, name: [Str]) {
+  if not name.is_empty() { @names.push(Name { leg: @legs.size, text: name.join(" ") }) }
+  @legs.push(leg)
 }
 
 fn Draft.add_setting(edit self, name: Str, values: [Str]) {
@@ -225,27 +212,27 @@ fn Draft.add_setting(edit self, name: Str, values: [Str]) {
   @settings[quantity] = quantity.read(value)
 }
 
+// The kinds of line that each cover a stretch of time or road, and what's said if one is amiss.
+table Span  | backward: Str                             | overlapping: Str {
+  sun       | "the sunshine must end after it begins"   | "the sunshine begins before the last sun line ends"
+  wind      | "the wind must end after it begins"       | "the wind begins before the last wind line ends"
+  roadworks | "the roadworks must end after they begin" | "the roadworks begin before the last roadworks line ends"
+}
+
+// The lines of one kind have to be in order, and mustn't overlap.
+inline fn Span.check(self, from: Int, to: Int, last_end: Int?) {
+  if to <= from { fail Error { message: @backward } }
+  if last_end is some(end) and from < end { fail Error { message: @overlapping } }
+}
+
 fn Draft.add_sunshine(edit self, sun: Sunshine) {
-  if sun.to <= sun.from {
-    fail Error { message: "the sunshine must end after it begins" }
-  }
-
-  if @sunshine.last() is some(last) and sun.from < last.to {
-    fail Error { message: "the sunshine begins before the last sun line ends" }
-  }
-
+  Span.sun.check(sun.from, sun.to, @sunshine.last()?.to)
   @sunshine.push(sun)
 }
 
-fn Draft.add_heading(edit self, heading: Degrees) { @turns.push(Turn { leg: @legs.size, heading }) }
-
 fn Draft.add_wind(edit self, from_km: Str, to_km: Str, speed: Str, direction: Str) {
   (from, to) = (Quantity.wind_km.read(from_km), Quantity.wind_km.read(to_km))
-  if to <= from { fail Error { message: "the wind must end after it begins" } }
-  if @zones.last() is some(last) and from < last.to {
-    fail Error { message: "the wind begins before the last wind line ends" }
-  }
-
+  Span.wind.check(from, to, @zones.last()?.to)
   @zones.push(Zone {
     from,
     to,
@@ -256,16 +243,11 @@ fn Draft.add_wind(edit self, from_km: Str, to_km: Str, speed: Str, direction: St
 
 fn Draft.add_roadworks(edit self, from_km: Str, to_km: Str, limit: Str) {
   (from, to) = (Quantity.roadworks_km.read(from_km), Quantity.roadworks_km.read(to_km))
-  if to <= from {
-    fail Error { message: "the roadworks must end after they begin" }
-  }
-
-  if @sites.last() is some(last) and from < last.to {
-    fail Error { message: "the roadworks begin before the last roadworks line ends" }
-  }
-
+  Span.roadworks.check(from, to, @sites.last()?.to)
   @sites.push(Site { from, to, limit: Quantity.limit.read(limit) })
 }
+
+fn Draft.add_heading(edit self, heading: Degrees) { @turns.push(Turn { leg: @legs.size, heading }) }
 
 fn set_once<T>(name: Str, edit slot: T?, take value: T) {
   if slot is not none { fail Error { message: "{name} is given twice" } }
