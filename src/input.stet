@@ -3,7 +3,7 @@ import ./calendar { Hours, Time }
 import ./car { Car }
 import ./race { Forecast, Joules, Leg, Name, Race, Segment, Spell }
 import ./roadworks { Roadworks, Site }
-import ./shortcut { Cursor, Sunshine }
+import ./quick_lines { Cursor, Sunshine }
 import ./wind { Caution, Degrees, Winds, Zone }
 
 part input/names, input/finish
