@@ -4,11 +4,12 @@ import cpu/simd512
 import ./band
 import ./calendar
 import ./car { Watts }
-import ./kernel { Hazard, long_chunk_size }
+import ./kernel { Hazard }
 import ./paces { Pace, impossible, is_fastest_first, max_pace_cost, no_limit }
 import ./prices { Price }
 import ./race { TickLength }
 import ./shortlist { is_outdone, outdoes, worth_their_time }
+import ./sizes { long_chunk_size }
 
 part proofs/arrivals
 

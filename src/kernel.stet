@@ -8,26 +8,9 @@ import ./paces { Pace, impossible, is_fastest_first, max_pace_cost }
 import ./prices { Price }
 import ./race { TickLength }
 import ./run { Run, ends_in_band, keeps_drawing, stays_in_band }
+import ./sizes { block_size, lanes, long_chunk_size, rows }
 
 part proofs/kernel
-
-const lanes = 16
-const rows = 4
-pub const block_size = rows * lanes
-pub const chunk_size = 8 * block_size
-pub const short_chunk_size = 4 * block_size
-pub const long_chunk_size = 32 * block_size
-
-// `fill` goes through all of the paces for each chunk, so a strip with very many has longer chunks.
-pub fn chunk_size_for(paces: [Pace]) -> Size {
-  min(max(paces.size / 32 / chunk_size, 1) * chunk_size, long_chunk_size)
-}
-
-// This many costs fit in the processor's nearest cache.
-pub const ticks_to_read = 2048
-
-// One pass over this many cells is worth giving to a thread.
-pub const piece_size = 8192
 
 // A cell holds its cost, less its layer's base, modulo `cell_range`. That loses nothing, because
 // the costs at one tick differ by no more than the battery holds. In a narrow layer, which nearly
@@ -252,11 +235,6 @@ inline fn fill_block(
   }
 }
 
-// `fill_freely` is so quick that trying this many paces costs less than ruling them out.
-inline fn most_free_paces(cells: Size) -> Size {
-  if cells <= short_chunk_size { 512 } else { 64 }
-}
-
 // Like `fill_freely`, for up to a chunk of any layer, within the battery's limits.
 pub simd fn fill(
   before: Departures,
@@ -310,7 +288,7 @@ pub simd fn fill(
   extremes = Extremes.of(usable)
   hazards = hazards_of(before, usable, extremes, band, tick, first, end)
   if hazards.is_empty()
-      and usable.size <= most_free_paces(out.size)
+      and usable.size <= sizes.most_free_paces(out.size)
       and before.scale.width() + extremes.high_cost - extremes.low_cost <= cell_range {
     base = before.scale.base + extremes.low_cost
     fill_freely(before, usable, base, unreachable, first, edit out)

@@ -4,6 +4,7 @@ import ./car
 import ./paces { no_limit, pace_of }
 import ./race { Forecast, Race, Segment, Spell, max_joules }
 import ./samples
+import ./sizes { medium_chunk_size, short_chunk_size }
 import ./tables { PaddedLayer }
 
 // The plain version.
@@ -70,7 +71,7 @@ fn compare_chunk(race: Race, sample: Sample, edit rng: random.Rng) {
   }
 
   new_scale = Scale { base: -max_joules, bound: after }
-  var out = List.filled(each(short_chunk_size, chunk_size, long_chunk_size), i32(0))
+  var out = List.filled(each(short_chunk_size, medium_chunk_size, long_chunk_size), i32(0))
   fill(before, paces, band, race.tick, new_scale, first, edit out)
 
   for i, cell in out.first_items(band.end / race.tick + 1 - first) {

@@ -5,37 +5,16 @@ import parallel
 import ./band { band_rises, in_period }
 import ./bound { Bound, Cost }
 import ./calendar
-import ./kernel {
-  Departures, Scale, block_size, cell_range, chunk_size, is_steady, piece_size, ticks_to_read,
-  unreachable,
-}
+import ./kernel { Departures, Scale, cell_range, is_steady, unreachable }
 import ./paces { Course, Pace, Scout, allowed_time, max_pace_cost, no_limit, pace_of }
 import ./prices { Price }
 import ./race { Leg, Joules }
 import ./run { Run, Waypoint, ends_in_band, splits }
+import ./sizes { block_size, piece_size, short_chunk_size, ticks_to_read }
 import ./stays { Stay }
 import ./strip { Strip }
 
 part proofs/layer
-
-// With fewer cells times paces than this, waking the threads takes longer than the work.
-const work_to_share = 1_000_000
-
-// Minding the battery's limits takes about as long for each cell as this many more paces would.
-const limits_work = 256
-
-// A layer with this many cells is mostly smooth, so its paces can be ruled out for longer chunks.
-const wide_layer = 32_768
-
-// A smaller layer is mostly its two ends, where a shortlist leaves out little.
-const fewest_for_strips = 4 * chunk_size
-
-// A slow car's battery gains or loses about this many watts. If that fills or empties it within one
-// leg, most of a strip would have to be done again.
-const usual_swing = 100
-
-// Each strip goes through all of the paces once, so it's longer than this if there are more.
-const strip_size = 8192
 
 // It covers just the ticks from the first that's kept to the last. They're somewhere in `cells`,
 // whose first item is for the tick `origin`, with a block of unreachable ones on each side.
@@ -417,8 +396,8 @@ pub fn Layer.advance(
 
   // A least cost that's a little too low only leaves out less, and isn't worth reading a long layer
   // again for each leg.
-  is_due = @end - @first < strip_size
-    or @legs_done % 16 == 0
+  is_due = @end - @first < sizes.long_layer
+    or @legs_done % sizes.legs_between_readings == 0
     or @scale.bound.stretch != before.scale.bound.stretch
   if not @is_clear and is_due {
     spec loose = self
@@ -446,19 +425,18 @@ inline fn fill(
   claim has_ends(departures, paces, course, scale, first, out, out.size)
 
   tick = course.race.tick
-  work_per_cell = paces.size + if is_clear { 0 } else { limits_work }
-  is_shared = out.size * work_per_cell >= work_to_share
+  work_per_cell = paces.size + if is_clear { 0 } else { sizes.limits_work }
+  is_shared = out.size * work_per_cell >= sizes.work_to_share
   suits_strips = scale.bound.stretch == departures.scale.bound.stretch
     and scale.is_narrow()
-    and out.size >= fewest_for_strips
-    and course.band.room >= usual_swing * paces.size * tick
+    and out.size >= sizes.fewest_for_strips
+    and course.band.room >= sizes.usual_swing * paces.size * tick
   if is_shared and suits_strips {
     strip = Strip { before: departures, paces, band: course.band, tick, after: scale }
-    longest = max(strip_size, paces.size)
-    size = min(out.size / 16 + 1, longest).round_up(kernel.chunk_size_for(paces))
+    size = sizes.strip_size(out.size, paces)
     out.parallel_chunks(size, (at, edit cells) => strip.fill(first + at, edit cells))
   } else if is_shared {
-    size = if out.size >= wide_layer { chunk_size } else { kernel.short_chunk_size }
+    size = sizes.shared_chunk_size(out.size)
 
     // A cell depends only on the layer before, so it's the same however they're shared out.
     out.parallel_chunks(size, (at, edit chunk) => {
@@ -487,9 +465,9 @@ inline fn fill(
   } else {
     var at: Size = 0
     while at < out.size {
-      edit chunk = out[at..min(at + kernel.short_chunk_size, out.size)]
+      edit chunk = out[at..min(at + short_chunk_size, out.size)]
       kernel.fill(departures, paces, course.band, tick, scale, first + at, edit chunk)
-      at += kernel.short_chunk_size
+      at += short_chunk_size
     }
   }
 }

@@ -4,8 +4,9 @@
 // same amount for each, give or take a joule. That says what setting out later can cost, and of
 // hundreds of paces it leaves two or three.
 import cpu/simd512
-import ./kernel { Departures, block_size }
+import ./kernel { Departures }
 import ./paces { Pace, is_fastest_first }
+import ./sizes { block_size }
 
 part proofs/shortlist
 

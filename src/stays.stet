@@ -8,10 +8,11 @@ import parallel
 import cpu/simd512
 import ./band { Band }
 import ./car { Watts }
-import ./kernel { Departures, block_size, last_second, piece_size, ticks_to_read }
+import ./kernel { Departures, last_second }
 import ./paces { impossible }
 import ./race { TickLength }
 import ./run { Run, ends_in_band, splits }
+import ./sizes { block_size, piece_size, ticks_to_read }
 
 part proofs/stays
 

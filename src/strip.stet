@@ -6,14 +6,12 @@
 import cpu/simd512
 import ./band { Band }
 import ./calendar
-import ./kernel {
-  Departures, Extremes, Hazard, Scale, are_priced, block_size, is_steady, long_chunk_size,
-  unreachable,
-}
+import ./kernel { Departures, Extremes, Hazard, Scale, are_priced, is_steady, unreachable }
 import ./paces { Pace, impossible }
 import ./race { TickLength }
 import ./run { Run, ends_in_band }
 import ./shortlist { is_as_cheap, shortlist, stand_in, stand_in_too }
+import ./sizes { block_size, long_chunk_size }
 
 part proofs/strip
 
@@ -41,8 +39,8 @@ simd fn Strip.fill_with(self, few: [Pace], first: Size, edit out: [i32]) {
   claim @has_ends(first, out, out.size)
 
   simd512.enable()
-  chunk_size = kernel.chunk_size_for(@paces)
-  is_cut = out.size > chunk_size and is_worth_shortening(few, out.size)
+  chunk_size = sizes.strip_chunk_size(@paces)
+  is_cut = out.size > chunk_size and sizes.is_worth_shortening(few, out.size)
   size = if is_cut { (out.size / 4).round_up(chunk_size) } else { chunk_size }
   var scratch = List.filled(chunk_size, 0), at: Size = 0
   while at < out.size {
@@ -61,22 +59,13 @@ simd fn Strip.fill_with(self, few: [Pace], first: Size, edit out: [i32]) {
   }
 }
 
-// Each quarter of a strip can have a shortlist of its own, which takes a pass over all of its
-// starts. A gap in the layer keeps about as many paces as there are ticks, so if there are far
-// more, the layer is rough all over.
-inline fn is_worth_shortening(paces: [Pace], ticks: Size) -> Bool {
-  8 < paces.size <= 16 * ticks
-    and paces.size * ticks > 16 * (paces[paces.size - 1].ticks - paces[0].ticks)
-}
-
 inline fn Strip.fill_chunk(self, few: [Pace], first: Size, edit scratch: [Int], edit out: [i32]) {
   require scratch.size == out.size <= long_chunk_size, first * @tick <= calendar.max_time
   require @before.first <= first
   proved require @is_steady() and stand_in(few, @paces, @before, first, first + out.size)
   claim @has_ends(first, out, out.size)
 
-  // With any more paces, the kernel rules them out in less time than it takes to try them.
-  if few.size <= 1024 + @paces.size / 8 {
+  if few.size <= sizes.longest_shortlist(@paces) {
     kernel.fill_freely(@before, few, @after.base, i32(@after.width()), first, edit out)
     proof stand_ins_suffice(self, few, first, out)
     @confine(first, edit scratch, edit out)

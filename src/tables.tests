@@ -1,9 +1,10 @@
 // Pieces of the planner's table, for the other modules' tests.
 import ./band { Band }
-import ./kernel { Departures, Scale, block_size, unreachable }
+import ./kernel { Departures, Scale, unreachable }
 import ./paces { Course }
 import ./prices { Stretch }
 import ./race { Race }
+import ./sizes { block_size }
 
 pub fn course(race: Race, take stretches: List<Stretch>, spare_ticks: Size) -> Course {
   Course { race, band: Band.new(race), car: race.car.rough(), stretches, spare_ticks }
