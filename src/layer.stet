@@ -5,14 +5,14 @@ import parallel
 import ./band { band_rises, in_period }
 import ./bound { Bound, Cost }
 import ./calendar
+import ./filling { Filling }
 import ./kernel { Departures, Scale, cell_range, is_steady, unreachable }
 import ./paces { Course, Pace, Scout, allowed_time, max_pace_cost, no_limit, pace_of }
 import ./prices { Price }
 import ./race { Leg, Joules }
 import ./run { Run, Waypoint, ends_in_band, splits }
-import ./sizes { block_size, piece_size, short_chunk_size, ticks_to_read }
+import ./sizes { block_size, piece_size, ticks_to_read }
 import ./stays { Stay }
-import ./strip { Strip }
 
 part proofs/layer
 
@@ -26,10 +26,10 @@ pub type Layer {
   pub readonly scale: Scale,
   origin: Int = 0,
   cells: List<i32> = [],
-  paces: List<Pace> = [],  // of the leg that led here
-  is_clear: Bool = false,  // whether that leg stayed clear of the battery's limits
-  first_period: Size = 0,  // one of the band's that's near that leg's start
-  last_period: Size = 0,   // and one that's near its end
+  paces: List<Pace> = [],       // of the leg that led here
+  avoids_limits: Bool = false,  // whether the battery was plainly never empty or full in that leg
+  first_period: Size = 0,       // one of the band's that's near that leg's start
+  last_period: Size = 0,        // and one that's near its end
 }
 
 // What every layer is proved to do: a state that a plan could be in is either over the limit, or
@@ -349,7 +349,7 @@ pub fn Layer.advance(
   @cover(first, end)
   @first_period = course.band.find_near(before.first * tick, before.first_period)
   @last_period = course.band.find_near(end * tick, before.last_period)
-  @is_clear = leg is :drive(_) and @stays_clear(before, course)
+  @avoids_limits = leg is :drive(_) and @plainly_avoids_limits(before, course)
 
   // The shortest stay at a mere place to wait changes no cell.
   if leg is :stop(0) and @scale == before.scale {
@@ -359,7 +359,16 @@ pub fn Layer.advance(
 
   departures = before.departures()
   edit out = @cells[block_size..][..(end - first).round_up(block_size)]
-  fill(departures, @paces, course, @scale, @is_clear, first, edit out)
+  filling = Filling {
+    before: departures,
+    paces: @paces,
+    band: course.band,
+    tick,
+    after: @scale,
+    avoids_limits: @avoids_limits,
+  }
+
+  filling.fill(first, edit out)
   spec filled = out
 
   // Each run that's tried has its cell among those.
@@ -399,7 +408,7 @@ pub fn Layer.advance(
   is_due = @end - @first < sizes.long_layer
     or @legs_done % sizes.legs_between_readings == 0
     or @scale.bound.stretch != before.scale.bound.stretch
-  if not @is_clear and is_due {
+  if not @avoids_limits and is_due {
     spec loose = self
     @scale.bound.least = @least_cost(course)
     prove every point: Waypoint {
@@ -408,73 +417,9 @@ pub fn Layer.advance(
   }
 }
 
-// Works out the cells from the tick `first` on.
-inline fn fill(
-  departures: Departures,
-  paces: [Pace],
-  course: Course,
-  scale: Scale,
-  is_clear: Bool,
-  first: Size,
-  edit out: [i32],
-) {
-  proved require kernel.are_priced(paces, departures.scale.bound.price, course.race.tick)
-    and (not is_clear or scale.bound.stretch == departures.scale.bound.stretch)
-    and (scale.bound.stretch != departures.scale.bound.stretch
-      or is_steady(departures.scale, scale, paces))
-  claim has_ends(departures, paces, course, scale, first, out, out.size)
-
-  tick = course.race.tick
-  work_per_cell = paces.size + if is_clear { 0 } else { sizes.limits_work }
-  is_shared = out.size * work_per_cell >= sizes.work_to_share
-  suits_strips = scale.bound.stretch == departures.scale.bound.stretch
-    and scale.is_narrow()
-    and out.size >= sizes.fewest_for_strips
-    and course.band.room >= sizes.usual_swing * paces.size * tick
-  if is_shared and suits_strips {
-    strip = Strip { before: departures, paces, band: course.band, tick, after: scale }
-    size = sizes.strip_size(out.size, paces)
-    out.parallel_chunks(size, (at, edit cells) => strip.fill(first + at, edit cells))
-  } else if is_shared {
-    size = sizes.shared_chunk_size(out.size)
-
-    // A cell depends only on the layer before, so it's the same however they're shared out.
-    out.parallel_chunks(size, (at, edit chunk) => {
-      kernel.fill(departures, paces, course.band, tick, scale, first + at, edit chunk)
-    })
-  } else if is_clear and scale.is_narrow() {
-    kernel.fill_freely(departures, paces, scale.base, i32(scale.width()), first, edit out)
-    prove every run: Run {
-      if departures.leads_to(paces, course.band, tick, run)
-          and 0 <= run.arrival() - first < out.size {
-        scale.has_end_of(course.band, run, out[run.arrival() - first])
-      }
-    } by {
-      if paces.first_where(pace => pace.is_of(run)) is some(pace) {
-        kernel.freely_under_run(
-          departures,
-          course.band,
-          run,
-          pace,
-          scale.base,
-          scale.width(),
-          out[run.arrival() - first],
-        )
-      }
-    }
-  } else {
-    var at: Size = 0
-    while at < out.size {
-      edit chunk = out[at..min(at + short_chunk_size, out.size)]
-      kernel.fill(departures, paces, course.band, tick, scale, first + at, edit chunk)
-      at += short_chunk_size
-    }
-  }
-}
-
 // Whether the price is steady on the way here, and it's plain that the battery is never empty or
 // full.
-inline fn Layer.stays_clear(self, before: Layer, course: Course) -> Bool {
+inline fn Layer.plainly_avoids_limits(self, before: Layer, course: Course) -> Bool {
   (from, to) = (before.first * course.race.tick, @end * course.race.tick)
   periods = course.band.periods
   @scale.bound.stretch == before.scale.bound.stretch
@@ -569,5 +514,5 @@ inline fn Layer.comes_from(
 
   // A full battery only adds to what's spent.
   start + pace.watts * pace.ticks * course.race.tick <= spent
-    and (@is_clear or before.arrive(course, pace, arrival, edit near) == spent)
+    and (@avoids_limits or before.arrive(course, pace, arrival, edit near) == spent)
 }

@@ -69,7 +69,9 @@ inline fn Strip.fill_chunk(self, few: [Pace], first: Size, edit scratch: [Int], 
     kernel.fill_freely(@before, few, @after.base, i32(@after.width()), first, edit out)
     proof stand_ins_suffice(self, few, first, out)
     @confine(first, edit scratch, edit out)
-    if @is_clear(few, first, out) or @is_clear(@winners(few, first, out), first, out) { return }
+    if @clears_hazards(few, first, out) or @clears_hazards(@winners(few, first, out), first, out) {
+      return
+    }
   }
 
   kernel.fill(@before, @paces, @band, @tick, @after, first, edit out)
@@ -108,7 +110,7 @@ inline fn Strip.when_empty(self, tick: Size) -> Int {
 
 // Whether each of these paces would have been within the battery's limits all the way to each cell.
 // A wrong yes could only make a cost too low, and the replay would refuse that plan.
-inline fn Strip.is_clear(self, paces: [Pace], first: Size, cells: [i32]) -> Bool {
+inline fn Strip.clears_hazards(self, paces: [Pace], first: Size, cells: [i32]) -> Bool {
   require @before.first <= first, cells.size <= long_chunk_size, first * @tick <= calendar.max_time
 
   if paces.is_empty() { return true }
@@ -117,7 +119,7 @@ inline fn Strip.is_clear(self, paces: [Pace], first: Size, cells: [i32]) -> Bool
     // These are the arrivals that may be under way at the hazard.
     from = max(hazard.next_tick, first)
     to = min(hazard.next_tick + paces[paces.size - 1].ticks, end)
-    if from < to and not @pass(hazard, extremes, from, cells[from - first..to - first]) {
+    if from < to and not @clears(hazard, extremes, from, cells[from - first..to - first]) {
       return false
     }
   }
@@ -126,7 +128,13 @@ inline fn Strip.is_clear(self, paces: [Pace], first: Size, cells: [i32]) -> Bool
 }
 
 // Follows each cell back to the hazard, at the worst draw for which the battery turns there.
-inline fn Strip.pass(self, hazard: Hazard, extremes: Extremes, first: Size, cells: [i32]) -> Bool {
+inline fn Strip.clears(
+  self,
+  hazard: Hazard,
+  extremes: Extremes,
+  first: Size,
+  cells: [i32],
+) -> Bool {
   brightens = hazard.solar_before < hazard.solar_after
   (watts, edge) = if brightens {
     (max(extremes.low_watts, hazard.solar_before + 1), hazard.most)

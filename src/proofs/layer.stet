@@ -154,24 +154,6 @@ spec fn Layer.starts(self, course: Course, paces: [Pace], run: Run) -> Bool {
     and any pace in paces { pace.is_of(run) }
 }
 
-// Whether each of these cells, from the tick `first` on, holds the runs that end there.
-spec fn has_ends(
-  departures: Departures,
-  paces: [Pace],
-  course: Course,
-  scale: Scale,
-  first: Int,
-  cells: [i32],
-  count: Int,
-) -> Bool {
-  count <= cells.size and every run: Run {
-    if departures.leads_to(paces, course.band, course.race.tick, run)
-        and 0 <= run.arrival() - first < count {
-      scale.has_end_of(course.band, run, cells[run.arrival() - first])
-    }
-  }
-}
-
 spec fn Layer.keeps(self, course: Course, point: Waypoint, limit: Int) -> Bool {
   @covers(course, point) and @cost_of(course, point) < limit <= @scale.bound.limit
 }
