@@ -133,11 +133,7 @@ pub fn Layer.keep_within(edit self, course: Course, slack: Size) {
 
 // Whether it's at the same place and price as the other, and covers all that that does.
 pub spec fn Layer.follows_from(self, course: Course, other: Layer) -> Bool {
-  @legs_done == other.legs_done
-    and @last_tick == other.last_tick
-    and @scale.bound.stretch == other.scale.bound.stretch
-    and @scale.bound.price == other.scale.bound.price
-    and @covers_all_of(course, other)
+  @is_at_place_of(other) and @covers_all_of(course, other)
 }
 
 simd fn Layer.lower_limit(edit self, course: Course, limit: Cost) {
@@ -310,81 +306,140 @@ pub fn Layer.advance(
   claim scout.is_for(course) and @scale.bound.is_for(course)
   claim if earliest == 0 { @covers_moves(course, before) }
 
+  @move_bound(before, course, edit scout)
+  if before.is_empty() or @paces.is_empty() {
+    @leave_all_out(before, course)
+    return
+  }
+
+  match course.race.legs[before.legs_done] {
+    :drive(_) => @drive(before, course, earliest)
+    :stop(seconds) => @stop(before, course, seconds)
+  }
+}
+
+// Moves the bound, the scale and the last tick on by a leg, and lists its paces. The cells are left
+// as they were.
+inline fn Layer.move_bound(edit self, before: Layer, course: Course, edit scout: Scout) {
+  proved require scout.is_for(course) and before.scale.bound.is_for(course)
+  claim scout.is_for(course) and @is_leg_after(course, before)
+
+  leg = course.race.legs[before.legs_done]
   @legs_done = before.legs_done + 1
-  (leg, tick) = (course.race.legs[before.legs_done], course.race.tick)
+  @last_tick = before.last_tick + course.race.fewest_ticks(leg)
   @scale.bound = before.scale.bound.after(course, before.legs_done, edit scout, edit @paces)
-  @scale.base = if @scale.bound.stretch == before.scale.bound.stretch {
+  @scale.base = if @has_price_of(before) {
     before.scale.base + (@scale.bound.limit - before.scale.bound.limit)
   } else {
     @scale.bound.least
   }
 
-  @last_tick = before.last_tick + course.race.fewest_ticks(leg)
   proof priced_paces(course, leg, before.scale.bound.price, @paces)
   prove every run: Run {
     if before.leads_on(course, run) and course.has_run(leg, run) {
-      @admits(course, run.end(course.band))
-        and (@cost_of(course, run.end(course.band)) >= @scale.bound.limit
-          or before.starts(course, @paces, run))
+      @tries_or_leaves_out(course, before, run)
     }
   } by {
     ends_in_band(course.band, run)
     prove before.scale.bound.holds_for(@scale.bound, course.band, @paces, run)
   }
+}
 
-  if before.is_empty() or @paces.is_empty() {
-    (@end, @scale.bound.least) = (@first, @scale.bound.limit)
-    prove @covers_runs(course, before)
-    proof if leg is :stop(_) {
-      no_early_stays(course, self)
-      no_late_stays(course, self, self, @last_tick + 1)
-    }
+// Whether the two are in one stretch of the road, over which the price is steady.
+pub inline fn Layer.has_price_of(self, other: Layer) -> Bool {
+  @scale.bound.stretch == other.scale.bound.stretch
+}
 
-    return
+inline fn Layer.leave_all_out(edit self, before: Layer, course: Course) {
+  proved require @is_leg_after(course, before) and (before.is_empty() or @paces.is_empty())
+  claim @is_at_place_of(old self) and @covers_moves(course, before)
+
+  (@end, @scale.bound.least) = (@first, @scale.bound.limit)
+  prove @covers_runs(course, before)
+  proof if before.next_leg(course) is :stop(_) {
+    no_early_stays(course, self)
+    no_late_stays(course, self, self, @last_tick + 1)
+    longer_stops(course, before, self, self)
   }
+}
+
+inline fn Layer.drive(edit self, before: Layer, course: Course, earliest: Int) {
+  proved require @is_leg_after(course, before) and before.next_leg(course) is :drive(_)
+  claim @is_at_place_of(old self)
+  claim if earliest == 0 { @covers_moves(course, before) }
+
+  @cover_arrivals(before, course, earliest)
+  @avoids_limits = @plainly_avoids_limits(before, course)
+  @fill_arrivals(before, course)
+  if not @avoids_limits { @refresh_least_cost(before, course) }
+}
+
+// A stop is its shortest stay, which is filled in like a drive, and then any longer one.
+inline fn Layer.stop(edit self, before: Layer, course: Course, seconds: u32) {
+  proved require @is_leg_after(course, before) and before.next_leg(course) == :stop(seconds)
+  claim @is_at_place_of(old self) and @covers_moves(course, before)
 
   // A long stay grows out of a shorter one, so a stop can't skip its early ticks.
-  first = max(before.first + @paces[0].ticks, if leg is :stop(_) { 0 } else { earliest })
-  end = max(min(before.end + @paces[@paces.size - 1].ticks, @last_tick + 1), first)
-  @cover(first, end)
-  @first_period = course.band.find_near(before.first * tick, before.first_period)
-  @last_period = course.band.find_near(end * tick, before.last_period)
-  @avoids_limits = leg is :drive(_) and @plainly_avoids_limits(before, course)
+  @cover_arrivals(before, course, earliest: 0)
+  @avoids_limits = false
 
   // The shortest stay at a mere place to wait changes no cell.
-  if leg is :stop(0) and @scale == before.scale {
+  if seconds == 0 and @scale == before.scale {
     @linger(course, before)
     return
   }
 
-  departures = before.departures()
-  edit out = @cells[block_size..][..(end - first).round_up(block_size)]
+  @fill_arrivals(before, course)
+  shortest = @compact()
+  @linger(course, shortest)
+  proof longer_stops(course, before, shortest, self)
+  @refresh_least_cost(before, course)
+}
+
+// Makes room for the ticks at which the paces arrive from `before`, from `earliest` on.
+inline fn Layer.cover_arrivals(edit self, before: Layer, course: Course, earliest: Int) {
+  first = max(before.first + @paces[0].ticks, earliest)
+  end = max(min(before.end + @paces[@paces.size - 1].ticks, @last_tick + 1), first)
+  @cover(first, end)
+  @first_period = course.band.find_near(before.first * course.race.tick, before.first_period)
+  @last_period = course.band.find_near(end * course.race.tick, before.last_period)
+}
+
+// Works out the cells that it has room for, and trims them.
+inline fn Layer.fill_arrivals(edit self, before: Layer, course: Course) {
+  proved require @is_leg_after(course, before) and (not @avoids_limits or @has_price_of(before))
+  spec is_whole = (old self).has_room_for_arrivals(before)
+  claim @is_like(old self)
+  claim if is_whole { @covers_runs(course, before) }
+
   filling = Filling {
-    before: departures,
+    before: before.departures(),
     paces: @paces,
     band: course.band,
-    tick,
+    tick: course.race.tick,
     after: @scale,
     avoids_limits: @avoids_limits,
   }
 
-  filling.fill(first, edit out)
+  edit out = @cells[block_size..][..(@end - @first).round_up(block_size)]
+  filling.fill(@first, edit out)
   spec filled = out
 
   // Each run that's tried has its cell among those.
+  spec leg = before.next_leg(course)
   prove every run: Run {
-    if earliest == 0
+    if is_whole
         and before.leads_on(course, run)
         and course.has_run(leg, run)
         and before.starts(course, @paces, run) {
-      first <= run.arrival() < end
-        and departures.leads_to(@paces, course.band, tick, run)
-        and @cell_at(run.arrival()) == filled[run.arrival() - first]
+      @first <= run.arrival() < @end
+        and filling.before.leads_to(@paces, course.band, course.race.tick, run)
+        and @cell_at(run.arrival()) == filled[run.arrival() - @first]
     }
   }
 
   prove every run: Run {
-    if earliest == 0 and before.leads_on(course, run) and course.has_run(leg, run) {
+    if is_whole and before.leads_on(course, run) and course.has_run(leg, run) {
       @covers(course, run.end(course.band))
     }
   } by {
@@ -394,27 +449,17 @@ pub fn Layer.advance(
   spec untrimmed = self
   @trim()
   proof same_cover(course, untrimmed, self)
-  prove if earliest == 0 { @covers_runs(course, before) }
-  if leg is :stop(_) {
-    shortest = @compact()
-    @linger(course, shortest)
-    proof if earliest == 0 { longer_stops(course, before, shortest, self) }
-  }
+}
 
-  prove if earliest == 0 { @covers_moves(course, before) }
+// The battery's limits may have raised the least cost. One that's a little too low only leaves out
+// less, and isn't worth reading a long layer again for each leg.
+inline fn Layer.refresh_least_cost(edit self, before: Layer, course: Course) {
+  claim @follows_from(course, old self)
 
-  // A least cost that's a little too low only leaves out less, and isn't worth reading a long layer
-  // again for each leg.
   is_due = @end - @first < sizes.long_layer
     or @legs_done % sizes.legs_between_readings == 0
-    or @scale.bound.stretch != before.scale.bound.stretch
-  if not @avoids_limits and is_due {
-    spec loose = self
-    @scale.bound.least = @least_cost(course)
-    prove every point: Waypoint {
-      if loose.covers(course, point) { @covers(course, point) }
-    }
-  }
+    or not @has_price_of(before)
+  if is_due { @scale.bound.least = @least_cost(course) }
 }
 
 // Whether the price is steady on the way here, and it's plain that the battery is never empty or
@@ -422,7 +467,7 @@ pub fn Layer.advance(
 inline fn Layer.plainly_avoids_limits(self, before: Layer, course: Course) -> Bool {
   (from, to) = (before.first * course.race.tick, @end * course.race.tick)
   periods = course.band.periods
-  @scale.bound.stretch == before.scale.bound.stretch
+  @has_price_of(before)
     and max(before.scale.bound.limit, @scale.bound.limit) - @scale.bound.price * from
       <= periods[@first_period].most_at(from)
     and min(before.scale.bound.least, @scale.bound.least) - @scale.bound.price * to
@@ -474,7 +519,7 @@ inline fn Layer.arrive(self, course: Course, pace: Pace, tick: Size, edit near: 
 pub fn Layer.toward(take self, course: Course, later: Layer, tick: Size) -> Layer {
   var layer = self
   layer.last_tick -= later.last_tick - tick
-  if later.scale.bound.stretch == layer.scale.bound.stretch {
+  if later.has_price_of(layer) {
     cost = later.kept_cost(course, tick)
     layer.lower_limit(course, layer.scale.bound.limit - (later.scale.bound.limit - (cost + 1)))
   }

@@ -189,7 +189,7 @@ fn fill_table(course: Course, slack: Size) -> Outcome {
   for leg in 0..legs {
     next.advance(current, course, edit scout)
     proof one_more_leg(course, current, next)
-    has_new_price = next.scale.bound.stretch != current.scale.bound.stretch
+    has_new_price = not next.has_price_of(current)
     if leg == next_save or has_new_price {
       saved.push(current.compact())
       next_save = leg + if has_new_price { 1 } else { legs.isqrt() }

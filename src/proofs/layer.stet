@@ -14,6 +14,14 @@ spec fn Layer.is_like(self, other: Layer) -> Bool {
   @legs_done == other.legs_done and @last_tick == other.last_tick and @scale == other.scale
 }
 
+// Whether the two are after the same legs, and at the same price.
+spec fn Layer.is_at_place_of(self, other: Layer) -> Bool {
+  @legs_done == other.legs_done
+    and @last_tick == other.last_tick
+    and @scale.bound.stretch == other.scale.bound.stretch
+    and @scale.bound.price == other.scale.bound.price
+}
+
 spec fn Layer.has_cells_of(self, other: Layer) -> Bool {
   every tick in min(@first, other.first)..max(@end, other.end) {
     @cell_at(tick) == other.cell_at(tick)
@@ -152,6 +160,38 @@ spec fn Layer.starts(self, course: Course, paces: [Pace], run: Run) -> Bool {
     and @cell_at(run.departure) != unreachable
     and @meaning(course, run.departure) <= @cost_of(course, run.start())
     and any pace in paces { pace.is_of(run) }
+}
+
+// Whether the run is one that the kernel tries, or else ends over the limit.
+spec fn Layer.tries_or_leaves_out(self, course: Course, before: Layer, run: Run) -> Bool {
+  end = run.end(course.band)
+  @admits(course, end)
+    and (@cost_of(course, end) >= @scale.bound.limit or before.starts(course, @paces, run))
+}
+
+// Whether all but the cells are as they should be, one leg after `before`.
+spec fn Layer.is_leg_after(self, course: Course, before: Layer) -> Bool {
+  leg = before.next_leg(course)
+  @legs_done == before.legs_done + 1
+    and @legs_done <= course.race.legs.size
+    and @last_tick == before.last_tick + course.race.fewest_ticks(leg)
+    and @scale.bound.is_for(course)
+    and kernel.are_priced(@paces, before.scale.bound.price, course.race.tick)
+    and (@scale.bound.stretch != before.scale.bound.stretch
+      or is_steady(before.scale, @scale, @paces))
+    and every run: Run {
+      if before.leads_on(course, run) and course.has_run(leg, run) {
+        @tries_or_leaves_out(course, before, run)
+      }
+    }
+}
+
+// Whether it has a cell for each tick at which a pace could arrive in time.
+spec fn Layer.has_room_for_arrivals(self, before: Layer) -> Bool {
+  @origin == @first - block_size
+    and @paces.size > 0
+    and @first <= before.first + @paces[0].ticks
+    and @end >= min(before.end + @paces[@paces.size - 1].ticks, @last_tick + 1)
 }
 
 spec fn Layer.keeps(self, course: Course, point: Waypoint, limit: Int) -> Bool {
