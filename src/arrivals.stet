@@ -406,18 +406,19 @@ inline fn Arrivals.pass_hazards(self, ticks: Size, watts: Watts, edit costs: [In
       high = if low > most { -no_limit } else { min(high, most) }
       low = max(low, most - @room)
     } else {
-      if high < no_limit { confine(edit costs, low, high, slope) }
+      if high < no_limit { limit_departures(edit costs, low, high, slope) }
       (low, high) = (-no_limit, no_limit)
-      confine(edit costs[from - first..to - first], most - @room, most, slope)
+      limit_departures(edit costs[from - first..to - first], most - @room, most, slope)
     }
   }
 
-  if high < no_limit { confine(edit costs, low, high, slope) }
+  if high < no_limit { limit_departures(edit costs, low, high, slope) }
 }
 
-// A cost that's above `high` becomes impossible, and any other is raised to at least `low`. Those
-// are the first cost's limits, and both rise by `slope` for each of the others.
-inline fn confine(edit costs: [Int], low: Int, high: Int, slope: Int) {
+// Applies the limits that hazards on the way put on the costs of departing. A cost that's above
+// `high` becomes impossible, and any other is raised to at least `low`. Those are the first cost's
+// limits, and both rise by `slope` for each of the others.
+inline fn limit_departures(edit costs: [Int], low: Int, high: Int, slope: Int) {
   proved require costs.size <= long_chunk_size
     and -(1 << 40) <= slope <= 1 << 40
     and -no_limit <= low <= no_limit

@@ -98,6 +98,12 @@ spec fn cost_when_empty(band: Band, price: Price, second: Int) -> Int {
   band.ceiling(second) + price * second
 }
 
+// Applies the battery's limits to a cost of arriving. An arrival that's below the reserve is
+// impossible, and one with more than the battery has `room` for loses the rest.
+pub inline fn within_battery(cost: Int, when_empty: Int, room: Int) -> Int {
+  if cost > when_empty { impossible } else { max(cost, when_empty -% room) }
+}
+
 // The layer that a leg starts from. `cells[block_size]` is for the tick `first`, and there's a
 // block of unreachable cells on each side.
 pub data Departures { first: Size, cells: [i32], scale: read Scale }
@@ -338,8 +344,7 @@ pub simd fn fill(
       }
     }
 
-    when_full = when_empty[i] -% band.room
-    cost = if costs[i] > when_empty[i] { impossible } else { max(costs[i], when_full) }
+    cost = within_battery(costs[i], when_empty[i], band.room)
     proof {
       when_empty_is_small(band, price, (first + i) * tick)
       when_empty_is_small(band, after.bound.price, (first + i) * tick)

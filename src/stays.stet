@@ -210,8 +210,7 @@ simd fn Stay.fill_some(self, first: Size, first_level: Int, edit out: [i32]) -> 
   for i in 0..out.size {
     invariant @has_ends(first, out, i)
 
-    when_full = when_empty[i] -% room
-    cost = if waited[i] > when_empty[i] { impossible } else { max(waited[i], when_full) }
+    cost = kernel.within_battery(waited[i], when_empty[i], room)
     prove every run: Run {
       if @has_run(run) and run.arrival() == first + i {
         scale.has_end_of(@band, run, scale.cell(cost))

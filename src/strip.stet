@@ -68,7 +68,7 @@ inline fn Strip.fill_chunk(self, few: [Pace], first: Size, edit scratch: [Int], 
   if few.size <= sizes.longest_shortlist(@paces) {
     kernel.fill_freely(@before, few, @after.base, i32(@after.width()), first, edit out)
     proof stand_ins_suffice(self, few, first, out)
-    @confine(first, edit scratch, edit out)
+    @limit_arrivals(first, edit scratch, edit out)
     if @clears_hazards(few, first, out) or @clears_hazards(@winners(few, first, out), first, out) {
       return
     }
@@ -78,7 +78,7 @@ inline fn Strip.fill_chunk(self, few: [Pace], first: Size, edit scratch: [Int], 
 }
 
 // Applies the battery's limits on arrival.
-inline fn Strip.confine(self, first: Size, edit when_empty: [Int], edit cells: [i32]) {
+inline fn Strip.limit_arrivals(self, first: Size, edit when_empty: [Int], edit cells: [i32]) {
   require when_empty.size == cells.size <= long_chunk_size, first * @tick <= calendar.max_time
   proved require @after.is_narrow() and @has_ends(first, cells, cells.size)
   claim @has_ends(first, cells, cells.size)
@@ -96,8 +96,7 @@ inline fn Strip.confine(self, first: Size, edit when_empty: [Int], edit cells: [
   spec free = cells
   for i in 0..cells.size {
     cost = after.base +% Int(cells[i])
-    cell =
-      after.cell(if cost > when_empty[i] { impossible } else { max(cost, when_empty[i] -% room) })
+    cell = after.cell(kernel.within_battery(cost, when_empty[i], room))
     proof stays_held(self, first + i, free[i], cell)
     cells[i] = cell
   }
