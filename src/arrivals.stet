@@ -5,7 +5,7 @@ import ./band
 import ./calendar
 import ./car { Watts }
 import ./kernel { Hazard }
-import ./paces { Pace, impossible, is_fastest_first, max_pace_cost, no_limit }
+import ./paces { Pace, Slope, impossible, is_fastest_first, max_pace_cost, max_slope, no_limit }
 import ./prices { Price }
 import ./race { TickLength }
 import ./shortlist { is_outdone, outdoes, worth_their_time }
@@ -20,9 +20,6 @@ const few_paces = 64
 const unbeatable = -no_limit
 
 // Any line gives a true bound, so one that's steep enough to overflow is flattened.
-const max_slope = 1 << 33
-type Slope = Int where -max_slope <= it <= max_slope
-
 inline fn slope_of(rise: Int, ticks: Size) -> Slope { (rise / ticks).clamp(-max_slope, max_slope) }
 
 // The ticks from `first` on. Every list of paces that it's given is fastest first.
@@ -115,7 +112,7 @@ inline fn Arrivals.sift(self, paces: [Pace], edit best: [Int]) -> (Size, Size) {
   if @starts.size == 1 or earliest == impossible or latest == impossible { return (0, paces.size) }
 
   slope = slope_of(latest - earliest, @starts.size - 1)
-  likeliest = paces.find_min_by(pace => tilted(pace, slope)) else panic("there's a pace")
+  likeliest = paces.find_min_by(pace => pace.tilted(slope)) else panic("there's a pace")
   @try_each(paces[likeliest..=likeliest], edit best)
 
   // With the line taken off, no start is below `low`, and no arrival so far is above `high`.
@@ -146,24 +143,15 @@ inline fn Arrivals.sift(self, paces: [Pace], edit best: [Int]) -> (Size, Size) {
   too_dear = high - low
   prove every pace in paces {
     every i in 0..best.size {
-      if tilted(pace, slope) >= too_dear { @is_beaten(pace, i, best[i]) }
+      if pace.tilted(slope) >= too_dear { @is_beaten(pace, i, best[i]) }
     }
   } by {
     costs_at_least(self, pace, i)
   }
 
-  from = paces.find_where(pace => tilted(pace, slope) < too_dear) else return (0, 0)
-  last = paces.find_last_where(pace => tilted(pace, slope) < too_dear) else panic("one was found")
+  from = paces.find_where(pace => pace.tilted(slope) < too_dear) else return (0, 0)
+  last = paces.find_last_where(pace => pace.tilted(slope) < too_dear) else panic("one was found")
   (from, last + 1)
-}
-
-// A pace's cost, less what a line with this slope rises by in its time.
-inline fn tilted(pace: Pace, slope: Slope) -> Int {
-  claim if pace.ticks <= 1 << 24 and -max_pace_cost <= pace.cost <= max_pace_cost {
-    result == pace.cost - slope * pace.ticks and -(1 << 59) <= result <= 1 << 59
-  }
-
-  pace.cost -% slope *% pace.ticks
 }
 
 // The more hopeful half goes first, and then the other often has no hope left.
@@ -247,10 +235,10 @@ simd fn Arrivals.hopes(self, paces: [Pace]) -> List<Int> {
   for at, pace in paces {
     invariant least >= -(1 << 59)
     invariant every done in 0..at {
-      least <= tilted(paces[done], slope) and low_watts <= paces[done].watts <= high_watts
+      least <= paces[done].tilted(slope) and low_watts <= paces[done].watts <= high_watts
     }
 
-    least = min(least, tilted(pace, slope))
+    least = min(least, pace.tilted(slope))
     (low_watts, high_watts) = (min(low_watts, pace.watts), max(high_watts, pace.watts))
   }
 

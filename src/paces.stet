@@ -48,6 +48,23 @@ pub const max_pace_cost = 1 << 53
 // One way to do a leg. Its cost is at the price where the leg begins.
 pub data Pace { ticks: Size, watts: Watts, cost: Int }
 
+// How much a line of costs rises for each tick.
+pub const max_slope = 1 << 33
+pub type Slope = Int where -max_slope <= it <= max_slope
+
+// Its cost, less what a line with this slope rises by in its time. Hot loops call it, so its claims
+// stand in for guards.
+pub inline fn Pace.tilted(self, slope: Slope) -> Int {
+  claim if @is_in_range() { result == @cost - slope * @ticks }
+  claim if @is_in_range() and @ticks <= 1 << 24 { -(1 << 59) <= result <= 1 << 59 }
+
+  @cost -% slope *% @ticks
+}
+
+pub spec fn Pace.is_in_range(self) -> Bool {
+  @ticks <= 1 << 26 and -max_pace_cost <= @cost <= max_pace_cost
+}
+
 pub spec fn Course.has_pace(self, leg: Leg, price: Price, pace: Pace) -> Bool {
   opaque
 

@@ -5,7 +5,7 @@
 // hundreds of paces it leaves two or three.
 import cpu/simd512
 import ./kernel { Departures }
-import ./paces { Pace, is_fastest_first }
+import ./paces { Pace, Slope, is_fastest_first }
 import ./sizes { block_size }
 
 part proofs/shortlist
@@ -13,7 +13,7 @@ part proofs/shortlist
 // Some of the paces, which are enough for the ticks from `first` up to `end`.
 pub fn shortlist(before: Departures, paces: [Pace], first: Size, end: Size) -> List<Pace> {
   require first <= end
-  proved require is_fastest_first(paces)
+  proved require can_be_sifted(paces)
   claim stand_in(result, paces, before, first, end)
 
   // A long leg's paces set out over a day or more, and one gap in the layer would keep them all. So
@@ -33,7 +33,7 @@ pub fn shortlist(before: Departures, paces: [Pace], first: Size, end: Size) -> L
 }
 
 fn sifted(before: Departures, paces: [Pace], first: Size, end: Size) -> List<Pace> {
-  proved require is_fastest_first(paces)
+  proved require can_be_sifted(paces)
   claim stand_in(result, paces, before, first, end)
 
   if paces.is_empty() { return [] }
@@ -57,7 +57,7 @@ fn sifted(before: Departures, paces: [Pace], first: Size, end: Size) -> List<Pac
 }
 
 // The least and the most by which a cell is above the one before it.
-simd fn rises(cells: [i32]) -> (Int, Int) {
+simd fn rises(cells: [i32]) -> (i32, i32) {
   claim every at in 1..cells.size { result.0 <= cells[at] - cells[at - 1] <= result.1 }
 
   simd512.enable()
@@ -77,16 +77,16 @@ simd fn rises(cells: [i32]) -> (Int, Int) {
 // Leaves out each pace that's no cheaper than setting out later at a faster one, if each tick later
 // adds `slope`. Where the car may wait, that's most of the slow ones, since they lose more to
 // rounding than they save in drag.
-pub inline fn worth_their_time(paces: [Pace], slope: Int) -> List<Pace> {
-  proved require is_fastest_first(paces)
+pub inline fn worth_their_time(paces: [Pace], slope: Slope) -> List<Pace> {
+  proved require can_be_sifted(paces)
   claim are_some_of(result, paces) and every pace in paces { is_outdone(pace, result, slope) }
 
   var kept = List<Pace>(), least = 0
   for pace in paces {
-    invariant if kept.last() is some(last) { least == tilted(last, slope) }
+    invariant if kept.last() is some(last) { least == last.tilted(slope) }
 
-    if kept.is_empty() or tilted(pace, slope) < least {
-      least = tilted(pace, slope)
+    if kept.is_empty() or pace.tilted(slope) < least {
+      least = pace.tilted(slope)
       kept.push(pace)
     }
   }
@@ -96,17 +96,15 @@ pub inline fn worth_their_time(paces: [Pace], slope: Int) -> List<Pace> {
 
 // Leaves out each pace that's no cheaper than setting out earlier at a slower one, if each tick
 // earlier saves `slope`.
-inline fn worth_their_haste(paces: [Pace], slope: Int) -> List<Pace> {
-  proved require is_fastest_first(paces)
+inline fn worth_their_haste(paces: [Pace], slope: Slope) -> List<Pace> {
+  proved require can_be_sifted(paces)
   claim are_some_of(result, paces) and every pace in paces { is_outlasted(pace, result, slope) }
 
   var kept = List<Pace>()
   for pace in paces {
-    while kept.last() is some(last) and tilted(last, slope) >= tilted(pace, slope) { kept.pop() }
+    while kept.last() is some(last) and last.tilted(slope) >= pace.tilted(slope) { kept.pop() }
     kept.push(pace)
   }
 
   kept
 }
-
-inline fn tilted(pace: Pace, slope: Int) -> Int { pace.cost - slope * pace.ticks }

@@ -1,6 +1,10 @@
 // Why a pace that's left out is never the only cheapest.
 part of shortlist
 
+pub spec fn can_be_sifted(paces: [Pace]) -> Bool {
+  is_fastest_first(paces) and every pace in paces { pace.is_in_range() }
+}
+
 pub spec fn are_some_of(few: [Pace], paces: [Pace]) -> Bool {
   is_fastest_first(few) and every kept in few { paces.has(kept) }
 }
