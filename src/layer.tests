@@ -6,6 +6,7 @@ import ./prices { Stretch }
 import ./race { Race }
 import ./samples
 import ./sketch { whole }
+import ./slack { endless }
 import ./tables
 
 // Fills a table, and compares each cell that it keeps with the most charge that the model has.
@@ -27,7 +28,7 @@ fn compare(race: Race, stretches: List<Stretch>, slack: Size) {
 
 test "at any prices, each cell that's kept has the model's charge" (seed: u64) {
   race = samples.random_race(seed, 6, 80)
-  compare(race, samples.random_prices(seed, race), each(1, 300, 10_000, 1 << 55))
+  compare(race, samples.random_prices(seed, race), each(1, 300, 10_000, endless))
 }
 
 test "a kept cell has the model's charge where one joule fills or empties the battery" (seed: u64) {

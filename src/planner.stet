@@ -9,6 +9,7 @@ import ./race { Joules, Leg, Race, Seconds, is_lawful }
 import ./replay { Row, State, is_sound }
 import ./run { Run, Waypoint, ends_in_band, is_at, moves_earlier, run_of, splits }
 import ./sketch { whole }
+import ./slack { Slack }
 
 part proofs/planner, proofs/haste
 
@@ -93,8 +94,7 @@ fn best_route(race: Race) -> Route {
     fail if has_time_on_finest_grid(race) { NoPlan.too_long_a_tick } else { NoPlan.too_little_time }
   }
 
-  // The longer the legs, the further the best plan tends to be from what the prices promise.
-  slack = 100 + 70 * (fastest * race.tick / max(race.legs.size, 1)).isqrt()
+  slack = Slack.first(seconds: fastest * race.tick, legs: race.legs.size)
   stretches = prices.guess(race, band)
   search(Course { race, band, car: race.car.rough(), stretches, spare_ticks }, slack)
 }
@@ -123,67 +123,36 @@ fn dark_tick(race: Race, band: Band) -> Size {
   band.last_sun() / race.tick + 1
 }
 
-// Fills a table of the states that are within `slack` milliseconds of the best, and widens it until
-// nothing that it leaves out could finish sooner. A cell that's kept has the same charge as in the
-// whole table, and so does every cell that it could come from, so the plan is the same too.
-fn search(course: Course, first_slack: Size) -> Route {
+// Fills a table of the states that are within the slack of the best, and widens it until nothing
+// that it leaves out could finish sooner. A cell that's kept has the same charge as in the whole
+// table, and so does every cell that it could come from, so the plan is the same too.
+fn search(course: Course, first_slack: Slack) -> Route {
   proved require is_laid_out(course)
   claim if succeeds { is_unbeaten(course.race, result.finish) } else { has_no_plan(course.race) }
   claim succeeds or fails :too_little_energy
 
-  var slack = first_slack, furthest = 0
+  var slack = first_slack
   loop {
-    legs_passed = match fill_table(course, slack) {
+    match fill_table(course, slack) {
       :found(route) => return route
-      :ran_out(legs) => legs
+      :ran_out(legs_passed) => slack.widen(course, legs_passed)
     }
-
-    is_stuck = slack >= wide_slack and legs_passed < furthest + course.race.legs.size / 100 + 1
-    if slack >= wide_slack { furthest = legs_passed }
-    slack = widened(slack, is_stuck, most_slack(course.band))
   }
 }
-
-// A table that got hardly any further than the last one is likely to need much more slack.
-fn widened(slack: Size, is_stuck: Bool, most: Size) -> Size {
-  if slack >= most { return endless_slack }
-  factor = if is_stuck and 16 * slack < large_slack {
-    16
-  } else if is_stuck or slack < large_slack {
-    4
-  } else {
-    2
-  }
-
-  min(factor * slack, most)
-}
-
-// A table with this much slack takes seconds, so it's widened in smaller steps.
-const large_slack = 8 * 3600 * 1000
-const endless_slack = 1 << 55
-
-// A table with more slack than this leaves out so little that it might as well be the whole one,
-// which always has the answer. But that one is as long as the sun lasts, however soon the finish
-// is, and its layers aren't narrow enough for strips.
-fn most_slack(band: Band) -> Size { max(band.last_sun(), 3 * calendar.day) * 1000 / 2 }
-
-// With this much slack, the bound is followed to the finish even after a layer is empty, to find
-// out whether there's no plan at all.
-const wide_slack = 10_000
 
 // With too little slack, a table runs out after a number of legs, or ends without being sure.
 type Outcome = found(Route) | ran_out(Size)
 
 // The table is cut into spans of about √n legs, and only the layer that begins each span is saved.
 // A leg in which the price changes is a span of its own.
-fn fill_table(course: Course, slack: Size) -> Outcome {
+fn fill_table(course: Course, slack: Slack) -> Outcome {
   proved require is_laid_out(course)
   claim if fails { has_no_plan(course.race) and fails :too_little_energy }
   claim if succeeds and result is :found(route) { is_unbeaten(course.race, route.finish) }
 
   legs = course.race.legs.size
   var saved = List<Layer>(), next_save = 0, scout = Scout.new()
-  var current = Layer.at_start(course, slack), next = Layer.at_start(course, slack)
+  var current = Layer.at_start(course, slack.milliseconds), next = Layer.at_start(course, 1)
   var legs_passed: Size = 0, cells_filled = 0
   proof all_in_good_time(course, 0)
   for leg in 0..legs {
@@ -195,9 +164,9 @@ fn fill_table(course: Course, slack: Size) -> Outcome {
       next_save = leg + if has_new_price { 1 } else { legs.isqrt() }
     }
 
-    if has_new_price { next.keep_within(course, 2 * slack) }
+    if has_new_price { next.keep_within(course, slack.after_new_price()) }
     swap(edit current, edit next)
-    if current.is_empty() and slack < wide_slack { return :ran_out(legs_passed) }
+    if current.is_empty() and not slack.is_wide() { return :ran_out(legs_passed) }
     if not current.is_empty() { legs_passed += 1 }
     cells_filled += current.end - current.first
   }

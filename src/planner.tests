@@ -103,7 +103,7 @@ fn misguided_course(race: Race, seed: u64) -> Course? {
 
 fn misguided(race: Race, seed: u64) -> List<Int>? {
   course = try misguided_course(race, seed)
-  route = search(course, each(1, endless_slack)) catch _ { return none }
+  route = search(course, Slack(each(1, slack.endless))) catch _ { return none }
   route.seconds.map(time => Int(time))
 }
 
@@ -113,8 +113,8 @@ test "any prices give the same plan" (seed: u64, vehicle: car.Car) {
 }
 
 // Whether one table finds the plan, or shows that there's none.
-fn is_settled(course: Course, slack: Size) -> Bool {
-  (fill_table(course, slack) is :found(_)) catch _ { true }
+fn is_settled(course: Course, milliseconds: Size) -> Bool {
+  (fill_table(course, Slack(milliseconds)) is :found(_)) catch _ { true }
 }
 
 // Otherwise a wider table would be no nearer to the answer, and the search would fill one after
@@ -125,15 +125,10 @@ test "at any prices, an hour of slack settles a race of two minutes" (seed: u64)
   expect is_settled(course, 3_600_000)
 }
 
-test "the slack always grows, and only ends after the most has been tried" (slack: u32, most: u32) {
-  wider = widened(Int(slack) + 1, each(false, true), most)
-  expect wider > Int(slack) + 1 and (wider == endless_slack) == (Int(slack) + 1 >= most)
-}
-
 test "endless slack settles any race" (seed: u64, vehicle: car.Car) {
   race = each(random_race(seed, 8, 150), samples.extreme_race(seed, vehicle))
   course = misguided_course(race, seed) else return
-  expect is_settled(course, endless_slack)
+  expect is_settled(course, slack.endless)
 }
 
 // Whether the model gets through these legs from a full battery, with time left for the others.
@@ -235,7 +230,7 @@ test "a table with no limit still keeps to the minimum speed" {
   }
 
   course = tables.course(dusk, prices.guess(dusk, Band.new(dusk)), spare_ticks: 920)
-  expect search(course, endless_slack) fails :too_little_energy
+  expect search(course, Slack(slack.endless)) fails :too_little_energy
 }
 
 test "a distant deadline doesn't change the plan" {
