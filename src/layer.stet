@@ -95,7 +95,7 @@ pub fn Layer.fully_charged(course: Course, legs_done: Size) -> Layer {
   }
 
   (race, band, price) = (course.race, course.band, course.stretches[0].price)
-  first = race.legs[..legs_done].sum(leg => race.fewest_ticks(leg))
+  first = race.ticks_at_limits(legs_done)
   least = band.most(first * race.tick) - band.room + price * first * race.tick
 
   // A narrow layer is many times quicker. Its margin is for a downhill, which lowers the limit.

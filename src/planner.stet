@@ -83,7 +83,7 @@ fn best_route(race: Race) -> Route {
   claim if fails :too_little_time { is_too_far(race) }
 
   band = Band.new(race)
-  fastest = race.legs.sum(leg => race.fewest_ticks(leg))
+  fastest = race.ticks_at_limits(race.legs.size)
   spare_ticks = latest_finish(race, band) - fastest
   if spare_ticks < 0 {
     proof {
@@ -103,8 +103,7 @@ fn has_time_on_finest_grid(race: Race) -> Bool {
   claim result or is_too_far(race)
 
   fine = Race { ..race, tick: 1 }
-  fine.legs.sum(leg => fine.fewest_ticks(leg))
-    <= race.hours.racing_seconds(race.start, race.deadline)
+  fine.ticks_at_limits(fine.legs.size) <= race.hours.racing_seconds(race.start, race.deadline)
 }
 
 // The last tick at which the best plan could finish. Waiting gains nothing once the sun is gone, so

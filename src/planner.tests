@@ -79,7 +79,7 @@ test "most of the long races have a plan, which isn't flat out, and more than on
   for seed in 0..30 {
     race = samples.long_race(u64(seed))
     total = seconds(race).sum() catch _ { continue }
-    is_flat_out = total == race.legs.sum(leg => race.fewest_ticks(leg)) * race.tick
+    is_flat_out = total == race.ticks_at_limits(race.legs.size) * race.tick
     if not is_flat_out and prices.guess(race, Band.new(race)).size > 1 { tight += 1 }
   }
 
@@ -132,6 +132,7 @@ test "endless slack settles any race" (seed: u64, vehicle: car.Car) {
 }
 
 // Whether the model gets through these legs from a full battery, with time left for the others.
+// It adds up their ticks itself, since the code that it checks calls `ticks_at_limits`.
 fn is_passable(race: Race, from: Size, to: Size) -> Bool {
   (legs, hours) = (race.legs, race.hours)
   first = legs[..from].sum(leg => race.fewest_ticks(leg))
@@ -184,7 +185,7 @@ test "the random races are a mix of easy, tight and impossible ones" {
       continue
     }
 
-    fastest = race.legs.sum(leg => race.fewest_ticks(leg)) * race.tick
+    fastest = race.ticks_at_limits(race.legs.size) * race.tick
     if total == fastest { easy += 1 } else { tight += 1 }
   }
 

@@ -153,6 +153,13 @@ pub spec fn Race.fastest(self, legs: Int) -> Int {
   @legs[..max(min(legs, @legs.size), 0)].sum(leg => @fewest_ticks(leg))
 }
 
+// The same, for the code to call.
+pub inline fn Race.ticks_at_limits(self, legs: Size) -> Int {
+  claim result == @fastest(legs)
+
+  @legs[..legs].sum(leg => @fewest_ticks(leg))
+}
+
 // The longest that a leg can take without staying on at a stop.
 pub inline fn Race.most_ticks_without_waiting(self, leg: Leg) -> Seconds {
   if leg is :stop(_) { @fewest_ticks(leg) } else { @most_ticks(leg) }

@@ -12,7 +12,7 @@ pub fn course(race: Race, take stretches: List<Stretch>, spare_ticks: Size) -> C
 
 // Its table goes on to the deadline. There's none if the speed limits are too slow for that.
 pub fn course_to_deadline(race: Race, take stretches: List<Stretch>) -> Course? {
-  fastest = race.legs.sum(leg => race.fewest_ticks(leg))
+  fastest = race.ticks_at_limits(race.legs.size)
   spare_ticks =
     try Size.of(race.hours.racing_seconds(race.start, race.deadline) / race.tick - fastest)
   course(race, stretches, spare_ticks)
