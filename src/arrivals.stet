@@ -121,8 +121,6 @@ inline fn Arrivals.sift(self, paces: [Pace], edit best: [Int]) -> (Size, Size) {
     invariant line == slope * at and -no_limit <= low <= no_limit
     invariant every done in 0..at { low <= @starts[done] - slope * done }
 
-    proof { is_small_tilt(slope, at) }
-
     low = min(low, start -% line)
     line = line +% slope
   }
@@ -184,11 +182,8 @@ simd fn Arrivals.try_each(self, paces: [Pace], edit best: [Int]) {
 
   simd512.enable()
   var costs = List.filled(best.size, 0)
-  for at, pace in reverse paces {
+  for pace in reverse paces {
     invariant costs.size == best.size and @improves(old best, best)
-    invariant every done in at..paces.size {
-      every i in 0..best.size { @is_beaten(paces[done], i, best[i]) }
-    }
 
     starts = @starts[@first - pace.ticks - @origin..][..best.size]
     prove every i in 0..best.size { @plain_cost(pace, i) >= starts[i] + pace.cost } by {
@@ -339,8 +334,6 @@ inline fn least_of_runs(early: [Int], late: [Int], slope: Slope, edit runs: [Int
 
     invariant every at in 0..i { least <= late[at] - slope * at }
 
-    invariant every run in 0..i { is_under_parts(runs[run], early, late, run, slope) }
-
     least = min(least, late[i] -% added)
     runs[i] = min(runs[i], least) +% added
     added = added +% slope
@@ -372,13 +365,6 @@ inline fn Arrivals.pass_hazards(self, ticks: Size, watts: Watts, edit costs: [In
       if starts[i] <= impossible {
         starts[i] <= costs[i] <= impossible
           and pending(costs[i], low, high, slope * i) <= @passed(at, ticks, watts, i, starts[i])
-      }
-    }
-
-    prove every i in 0..costs.size {
-      if starts[i] <= impossible {
-        -(1 << 55) <= @most_for(hazard, first + i, watts) <= 1 << 55
-          and @passed(at, ticks, watts, i, starts[i]) <= impossible
       }
     }
 

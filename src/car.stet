@@ -67,7 +67,6 @@ pub fn Car.driving_watts(
   prove -2100 * divisor <= work <= 5600 * divisor
   if work >= 0 {
     with_losses = 270_000 * time * time * time * i128(@motor_efficiency)
-    prove work <= 56_000_000 * with_losses
     proof quotient_bound(work + with_losses - 1, with_losses, 56_000_001)
     @electronics + Int((work + with_losses - 1) / with_losses)
   } else {
@@ -121,7 +120,6 @@ pub proof fn kinder_wind_never_hurts(
     exact_power(car, meters, grade, kind, seconds),
     exact_power(car, meters, grade, harsh, seconds),
   )
-  prove less.divisor > 0 and more.divisor > 0
   prove if less.is_motoring == more.is_motoring {
     less.watts <= more.watts and less.divisor == more.divisor
   } else {

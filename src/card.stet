@@ -158,7 +158,6 @@ pub fn write<E>(race: Race, rows: [Row], add: fn([u8]) fails E) -> ProofOnly<Lis
 
     text.push('\n')
     prove sent + text == earlier + text[start..]
-    proof one_more_line(earlier, text[start..], race, rows, ends, index + 1)
     before = row.end
   }
 

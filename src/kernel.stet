@@ -268,6 +268,7 @@ pub simd fn fill(
   usable = paces[too_fast..too_slow]
   proof usable_paces(paces, too_fast, too_slow, first - before.end(), end - before.first)
 
+  // So the rest of the proof need only look at those.
   prove every run: Run {
     if before.leads_to(paces, band, tick, run) and first <= run.arrival() < end {
       before.leads_to(usable, band, tick, run)
@@ -338,11 +339,6 @@ pub simd fn fill(
   var repricing = slope * first
   for i in 0..out.size {
     invariant repricing == slope * (first + i)
-    invariant every run: Run {
-      if before.leads_to(usable, band, tick, run) and 0 <= run.arrival() - first < i {
-        after.has_end_of(band, run, out[run.arrival() - first])
-      }
-    }
 
     cost = within_battery(costs[i], when_empty[i], band.room)
     proof {

@@ -355,7 +355,6 @@ inline fn Layer.leave_all_out(edit self, before: Layer, course: Course) {
   claim @is_at_place_of(old self) and @covers_moves(course, before)
 
   (@end, @scale.bound.least) = (@first, @scale.bound.limit)
-  prove @covers_runs(course, before)
   proof if before.next_leg(course) is :stop(_) {
     no_early_stays(course, self)
     no_late_stays(course, self, self, @last_tick + 1)
@@ -446,9 +445,7 @@ inline fn Layer.fill_arrivals(edit self, before: Layer, course: Course) {
     if before.starts(course, @paces, run) { covers_end(course, self, run) }
   }
 
-  spec untrimmed = self
   @trim()
-  proof same_cover(course, untrimmed, self)
 }
 
 // The battery's limits may have raised the least cost. One that's a little too low only leaves out

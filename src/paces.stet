@@ -311,10 +311,6 @@ simd fn Scout.look_from(edit self, course: Course, first: Size, stretch: Size) {
   }
 
   for index, leg in legs {
-    invariant every at in index..legs.size {
-      legs[at] is :stop(_) or @openings[at].has_range(course, legs[at])
-    }
-
     invariant every done in 0..index { @openings[done].is_for(course, legs[done], price) }
 
     :drive(segment) = leg else continue

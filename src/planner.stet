@@ -153,7 +153,6 @@ fn fill_table(course: Course, slack: Slack) -> Outcome {
   var saved = List<Layer>(), next_save = 0, scout = Scout.new()
   var current = Layer.at_start(course, slack.milliseconds), next = Layer.at_start(course, 1)
   var legs_passed: Size = 0, cells_filled = 0
-  proof all_in_good_time(course, 0)
   for leg in 0..legs {
     next.advance(current, course, edit scout)
     proof one_more_leg(course, current, next)

@@ -63,7 +63,6 @@ pub fn Stay.pieces(self, end: Size) -> Pieces {
     invariant bounds.size == levels.size + 1
       and bounds[0] == 0
       and at == first + bounds[levels.size]
-    invariant at >= min(@starts.end(), end) and @has_levels(bounds, levels, level)
 
     levels.push(level)
     at = @piece_end(at, end)
@@ -104,8 +103,6 @@ simd fn Stay.lowest(self, first: Size, end: Size) -> Int {
   var level = impossible, at = first
   rate = @rate()
   while at < end {
-    invariant at >= first and is_level(level)
-
     var line = rate * at
     for i, cost in @costs(at, min(at + ticks_to_read, end)) {
       invariant line == rate * (at + i) and is_level(level)
@@ -208,8 +205,6 @@ simd fn Stay.fill_some(self, first: Size, first_level: Int, edit out: [i32]) -> 
   kernel.costs_when_empty(@band, scale.bound.price, @tick, first, edit when_empty)
   waited = costs[..out.size]
   for i in 0..out.size {
-    invariant @has_ends(first, out, i)
-
     cost = kernel.within_battery(waited[i], when_empty[i], room)
     prove every run: Run {
       if @has_run(run) and run.arrival() == first + i {
@@ -244,9 +239,6 @@ inline fn wait(edit costs: [Int], first_level: Int, start: Int, rate: Int) {
 
     invariant every k in 0..lanes { line[k] == start + rate * (done + k) }
     invariant is_lowest(level, first_level, before, done, start, rate)
-    invariant every i in 0..done {
-      is_lowest(costs[i] - (start + rate * i), first_level, before, i + 1, start, rate)
-    }
 
     edit out = costs[row * lanes..][..lanes]
     var own = [0; lanes]

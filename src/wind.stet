@@ -144,8 +144,9 @@ pub fn Winds.apply(self, edit legs: [Leg], start: Size, headings: [Degrees], cau
 
   var at = start
   for index, edit leg in legs {
-    // Each leg so far has had the wind of its own place on the road.
     invariant at == place_of(road, start, index)
+
+    // Each leg so far has had the wind of its own place on the road.
     invariant every done in 0..index {
       @turns_into(road[done], legs[done], place_of(road, start, done), headings[done], cautions)
     }

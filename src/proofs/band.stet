@@ -77,7 +77,6 @@ pub proof fn band_rises(band: Band, early: Int, late: Int) {
   decreases late
 
   (before, after) = (band.period_of(late), band.period_of(late + 1))
-  in_period(band, before, late)
   if before < after { periods_are_ordered(band, before + 1, after) }
   if early < late { band_rises(band, early, late - 1) }
 }

@@ -34,11 +34,6 @@ spec fn Layer.covers_all_of(self, course: Course, other: Layer) -> Bool {
   }
 }
 
-proof fn same_cover(course: Course, before: Layer, after: Layer) {
-  require after.scale == before.scale, after.has_cells_of(before)
-  claim after.covers_all_of(course, before)
-}
-
 spec fn is_stay(course: Course, run: Run) -> Bool {
   run.tick == course.race.tick
     and run.watts == course.race.car.electronics
@@ -149,8 +144,6 @@ proof fn priced_paces(course: Course, leg: Leg, price: Price, paces: [Pace]) {
     pace.ticks * course.race.tick <= 1 << 26
       and pace.cost == (pace.watts + price) * pace.ticks * course.race.tick
       and -max_pace_cost <= pace.cost <= max_pace_cost
-  } by {
-    unfold course.has_pace(leg, price, pace)
   }
 }
 
