@@ -8,7 +8,7 @@ import ./band { Band, Crossing, Period, band_rises, in_period, periods_are_order
 import ./paces { Course, Pace, Scout, lists, no_limit, pace_of }
 import ./prices { Price, Stretch }
 import ./race { Leg, TickLength }
-import ./run { Run, ends_in_band, is_in_band, keeps_drawing, stays_in_band }
+import ./run { Run, ends_in_band, is_in_band, keeps_drawing }
 import ./sketch { whole }
 
 part proofs/bound

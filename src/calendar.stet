@@ -79,6 +79,7 @@ pub proof fn racing_seconds_grow(hours: Hours, from: Time, to: Time) {
   }
 }
 
+// This is why time can be taken a whole stretch at once, up to the next change.
 pub proof fn steady_hours(hours: Hours, from: Time, time: Time, later: Time) {
   require time <= later <= hours.next_change(time)
   claim later == hours.next_change(time) or hours.is_open(later) == hours.is_open(time)

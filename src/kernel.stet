@@ -1,13 +1,13 @@
 // The hot loops. They work out neighboring cells at once, one in each vector lane.
 import cpu/simd512
-import ./arrivals { Arrivals, are_in_order, is_in_race }
-import ./band { Band, at_corner, band_rises, in_period, periods_are_ordered }
+import ./arrivals { Arrivals, is_in_race }
+import ./band { Band, at_corner, in_period }
 import ./bound { Bound, Cost }
 import ./calendar
 import ./paces { Pace, impossible, is_fastest_first, max_pace_cost }
 import ./prices { Price }
 import ./race { TickLength }
-import ./run { Run, ends_in_band, keeps_drawing, stays_in_band }
+import ./run { Run, ends_in_band, keeps_drawing }
 import ./sizes { block_size, lanes, long_chunk_size, rows }
 
 part proofs/kernel

@@ -5,7 +5,7 @@ import ./calendar
 import ./layer { Layer }
 import ./paces { Course, Scout }
 import ./prices { Stretch }
-import ./race { Joules, Leg, Race, Seconds, is_lawful }
+import ./race { Leg, Race, Seconds, is_lawful }
 import ./replay { Row, State, is_sound }
 import ./run { Run, Waypoint, ends_in_band, is_at, moves_earlier, run_of, splits }
 import ./sketch { whole }

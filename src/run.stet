@@ -61,11 +61,6 @@ pub spec fn is_in_band(band: Band, second: Int, spent: Int) -> Bool {
   0 <= second <= band.end and band.ceiling(second) - band.room <= spent <= band.ceiling(second)
 }
 
-pub proof fn stays_in_band(band: Band, run: Run, second: Int) {
-  require run.is_safe(band), run.from() <= second <= run.to()
-  claim is_in_band(band, second, run.spent_by(band, second))
-}
-
 pub proof fn keeps_drawing(band: Band, run: Run, early: Int, late: Int) {
   require run.from() <= early <= late
 

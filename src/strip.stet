@@ -9,8 +9,8 @@ import ./calendar
 import ./kernel { Departures, Extremes, Hazard, Scale, are_priced, is_steady, unreachable }
 import ./paces { Pace, impossible }
 import ./race { TickLength }
-import ./run { Run, ends_in_band }
-import ./shortlist { is_as_cheap, shortlist, stand_in, stand_in_too }
+import ./run { Run }
+import ./shortlist { is_as_cheap, shortlist, stand_in }
 import ./sizes { block_size, long_chunk_size }
 
 part proofs/strip

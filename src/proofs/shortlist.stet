@@ -126,16 +126,3 @@ proof fn slower_stand_in(
     }
   }
 }
-
-// What stands in for a stand-in does so for the paces.
-pub proof fn stand_in_too(
-  few: [Pace],
-  more: [Pace],
-  paces: [Pace],
-  before: Departures,
-  first: Int,
-  end: Int,
-) {
-  require stand_in(few, more, before, first, end), stand_in(more, paces, before, first, end)
-  claim stand_in(few, paces, before, first, end)
-}
