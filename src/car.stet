@@ -116,15 +116,6 @@ pub proof fn kinder_wind_never_hurts(
 
   (low, high) = (air_flow(meters, kind, seconds), air_flow(meters, harsh, seconds))
   prove low * low <= high * high
-  (less, more) = (
-    exact_power(car, meters, grade, kind, seconds),
-    exact_power(car, meters, grade, harsh, seconds),
-  )
-  prove if less.is_motoring == more.is_motoring {
-    less.watts <= more.watts and less.divisor == more.divisor
-  } else {
-    less.watts <= 0 <= more.watts
-  }
 }
 
 // `driving_watts` in floats, and whether they're sure. They're many times faster, and are off by

@@ -7,7 +7,7 @@ import ./bound { Bound, Cost }
 import ./calendar
 import ./filling { Filling }
 import ./kernel { Departures, Scale, cell_range, is_steady, unreachable }
-import ./paces { Course, Pace, Scout, max_pace_cost, no_limit, pace_of }
+import ./paces { Course, Pace, Scout, no_limit, pace_of }
 import ./prices { Price }
 import ./race { Leg, Joules }
 import ./run { Run, Waypoint, ends_in_band, splits }

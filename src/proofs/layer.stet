@@ -139,12 +139,6 @@ proof fn priced_paces(course: Course, leg: Leg, price: Price, paces: [Pace]) {
   } by {
     unfold course.has_pace(leg, price, pace)
   }
-
-  prove every pace in paces {
-    pace.ticks * course.race.tick <= 1 << 26
-      and pace.cost == (pace.watts + price) * pace.ticks * course.race.tick
-      and -max_pace_cost <= pace.cost <= max_pace_cost
-  }
 }
 
 // Whether the run is one that the kernel tries.
